@@ -1,0 +1,36 @@
+# Notes
+
+## Open questions
+- **How far are members trusted?** An overlap is a piece of the seller's week, so a member who pretends to be at one spot all day learns when each seller is there. The brief can't be met without showing that much. Nobody can claim two spots at once, and an organizer can make the board invitation-only. It starts out open to anyone. Should it start closed?
+- **Does a confirmed handover outlast a change of routine?** We say yes, since it's a promise. The person whose week has changed is warned, and either of them can call it off.
+
+## Rules that must always hold
+Who may see and do what:
+- A **visitor** sees the board's name, and can sign in or join. They see nothing else.
+- A **member** sees the spots and the items on offer, keeps their own week, sells their own items and proposes handovers for other people's.
+- An **organizer** is a member who also lists the spots, chooses the board's settings, takes down unsuitable items, and invites or disables members.
+- An **admin** is an organizer who also gives out roles.
+
+Suggestions:
+1. A suggested handover falls within both people's times at the same spot.
+2. A handover lasts at least ten minutes.
+3. Nobody can propose or confirm a time that has passed, that's at a closed spot, or that isn't in both people's weeks.
+4. The board lists first whatever I can pick up soonest.
+
+Privacy:
+
+5. I'm shown only my overlaps with a seller, and never the rest of their week. That goes for organizers and admins too.
+6. Only its buyer and its seller see a handover and its messages.
+
+Agreements:
+
+7. An item has at most one confirmed handover, and is sold at most once.
+8. Only the buyer proposes, only the seller confirms, and nobody buys their own item.
+9. What the seller confirms is what the buyer proposed: the same item, price, spot and time.
+10. An item that's promised or sold can't be edited or withdrawn by its seller.
+
+Ownership:
+
+11. Only I can change my week.
+12. Only I can post or edit my items. An organizer can only take one down.
+13. Only an organizer can change the spots or the board's settings.
