@@ -1,5 +1,5 @@
 // The meeting spots, which organizers list and every member sees.
-import calls
+import calls { Edit }
 import unicode
 import server/backend { Staff, Tx, User }
 import ../share/spot_details { SpotDetails }
@@ -28,6 +28,24 @@ export mutation add(_staff: Staff, edit db: State, edit tx: Tx, details: SpotDet
   check_name_is_free(db, id, details.name)
   db.spots.insert(id, state.Spot { details })
   id
+}
+
+export mutation update(
+  _staff: Staff,
+  edit db: State,
+  id: Text,
+  change: Edit<SpotDetails>,
+) -> SpotDetails {
+  saved = access.spot(db, id)
+  details = change.over(saved.details)
+  check_name_is_free(db, id, details.name)
+  db.spots.put(id, state.Spot { ..saved, details })
+  details
+}
+
+export mutation set_open(_staff: Staff, edit db: State, id: Text, is_open: Bool) {
+  saved = access.spot(db, id)
+  db.spots.put(id, state.Spot { ..saved, is_open })
 }
 
 // With two spots of one name, people would wait for each other at different ones.

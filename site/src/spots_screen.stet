@@ -1,6 +1,7 @@
 // Where an organizer lists the meeting spots.
 import editing { Draft }
 import icons
+import widgets/dialog
 import ../../share/spot_details { SpotDetails, SpotKind }
 import ../../src/spots { Spot }
 import ./layout { OrganizerLayout }
@@ -32,12 +33,55 @@ view SpotsScreen() at "/spots" in OrganizerLayout {
 }
 
 view SpotRow(spot: Spot) {
+  live name = spot.details.name
+  var is_editing = false
+
+  action close() {
+    skip if running
+
+    detail = "It won't be suggested until you reopen it. Anyone who has agreed to meet there will see a warning."
+    if await dialog.confirm("Close {@name}?", detail: detail, accept: "Close it") {
+      await Server.spots.set_open(spot.id, false)
+    }
+  }
+
   <li>
     <SpotMark spot={spot}/>
-    <div class="grow">
-      <strong>{spot.details.name}</strong><small>{spot.details.directions}</small>
-    </div>
+    <div class="grow"><strong>{@name}</strong><small>{spot.details.directions}</small></div>
+    if not spot.is_open { <span class="badge warning">"Closed"</span> }
+    <button class="ghost" aria-label="Edit {@name}" on.click={@is_editing = true}>"Edit"</button>
+    if spot.is_open {
+      <button class="ghost" aria-label="Close {@name}" on.click={close()}>"Close"</button>
+    } else {
+      <button aria-label="Reopen {@name}" on.click={await Server.spots.set_open(spot.id, true)}>
+        "Reopen"
+      </button>
+    }
+    if @is_editing { <SpotEditor spot={spot} on.close={@is_editing = false}/> }
   </li>
+}
+
+view SpotEditor(spot: Spot, on.close) {
+  var draft = Draft.of(spot.details)
+
+  <dialog.Dialog aria-label="Edit a spot" on.close={on.close()}>
+    <form
+      edits={edit @draft}
+      key={spot.id}
+      on.submit={
+        await Server.spots.update(spot.id, form)
+        on.close()
+      }
+    >
+      <h2>"Edit a spot"</h2>
+      <p class="muted">"People's weeks follow a new name. For a different place, add a spot."</p>
+      <SpotFields spot={edit @draft}/>
+      <footer>
+        <button type="button" on.click={on.close()}>"Cancel"</button>
+        <button class="primary">"Save"</button>
+      </footer>
+    </form>
+  </dialog.Dialog>
 }
 
 view NewSpotForm() {
