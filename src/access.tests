@@ -13,6 +13,8 @@ test "each route keeps users apart" with scenarios {
     :shared("/_calls/account/join"),
     :shared("/_calls/reset/*"),
     :shared("/_calls/spots/list"),
+    :shared("/_calls/town/welcome"),
+    :shared("/_calls/town/settings"),
   ])
 }
 
@@ -49,6 +51,7 @@ fn set_up_users(name: Str) -> Customer {
     staff: [copy admin, copy clerk],  // They may see every user's data.
     staff_only: [
       "/_calls/people/*", "/_calls/spots/add", "/_calls/spots/update", "/_calls/spots/set_open",
+      "/_calls/town/update", "/_calls/town/zones",
     ],
     refused: [(signed_out, "/_calls/account/me"), (clerk, only_for_admins)],
     leavers: [(leaver, admin.new_call(Server.people.set_disabled(leaver_id, true)))],

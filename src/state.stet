@@ -5,11 +5,20 @@ import server/members
 import server/saved_state
 import server/store
 import ../share/spot_details { SpotDetails }
+import ../share/town_settings { Currency, TownName }
 import ./roles { Role }
 
 // A form shows the message that follows each `where`.
 pub type UserName = Text
   where not it.is_blank() and it.char_count() <= 100, "Enter a name of up to 100 characters."
+
+// Everyone meets in person, so all times are on the clocks of one `zone`, such as Europe/London.
+pub data Town {
+  name: TownName = "Our neighborhood",
+  zone: Text = "UTC",
+  currency: Currency = "USD",
+  is_invitation_only: Bool = false,
+}
 
 // A spot is closed and never removed, since weeks and handovers refer to it.
 pub data Spot { details: SpotDetails, is_open: Bool = true }
@@ -23,6 +32,8 @@ pub SpotIndexes is store.Indexes<Text, Spot> {
 }
 
 pub type State {
+  pub town: Town = Town {},
+
   // By user id. Show these to others, and not email addresses.
   pub names: store.Table<Text, UserName> = store.Table(),
   pub spots: store.Table<Text, Spot, store.InMemory, SpotIndexes> = store.Table(),
@@ -51,13 +62,13 @@ pub State is saved_state.Stored {
   // This runs after every change, whichever mutation, job or sign-up made it. If a rule is broken,
   // nothing is saved. Each `proved require` has `stet prove` show that no mutation breaks its rule.
   fn rules(before: State, after: State, edit tx: saved_state.Tx) {
-    State { names, spots } = after
+    State { town, names, spots } = after
     is_organizer = tx.role >= Role.organizer.rank()
 
     only_own_name = names.all_changes(before.names, (id, _, _) => id == tx.user_id)
     tx.guard_rule("only an organizer can set someone else's name", only_own_name or is_organizer)
 
-    is_same_board = spots.all_changes(before.spots, (_, _, _) => false)
+    is_same_board = town == before.town and spots.all_changes(before.spots, (_, _, _) => false)
     kept_board =
       tx.keeps_rule("only an organizer can set up the board", is_organizer or is_same_board)
     proved require kept_board

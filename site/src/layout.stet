@@ -55,6 +55,7 @@ pub view OrganizerLayout(children: view()) in MemberLayout {
   <nav class="subnav" aria-label="Organizing">
     <NavLink href="/spots" section="spots">"Spots"</NavLink>
     <NavLink href="/people" section="people">"People"</NavLink>
+    <NavLink href="/settings" section="settings">"Settings"</NavLink>
   </nav>
   children()
 }

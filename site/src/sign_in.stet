@@ -1,14 +1,15 @@
 // Signing in and joining. Either one loads the page afresh, at the same address.
 import calls
-import ../../share/joining { anyone_may_join }
 import ../../src/account
+import ../../src/town
 import ./parts { Field }
 
 pub view SignInForm() {
+  live welcome = Server.town.welcome()
   var is_joining = false
 
   <div class="card stack sign-in">
-    <h1>"Welcome"</h1>
+    <h2>"Welcome"</h2>
     if @is_joining {
       <JoinForm/>
     } else {
@@ -26,7 +27,9 @@ pub view SignInForm() {
         <a href="/forgot-password" rel="external">"Forgot your password?"</a>
       </form>
     }
-    if anyone_may_join {
+    if @welcome?.is_invitation_only == true {
+      <p class="muted">"New here? Ask an organizer to invite you."</p>
+    } else {
       <button on.click={@is_joining = not @is_joining}>
         if @is_joining { "Back" } else { "Create an account" }
       </button>
