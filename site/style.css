@@ -16,6 +16,7 @@ main { overflow-wrap: anywhere }
 .brand { font-family: var(--font-heading); font-size: 1.2rem }
 .own-name { max-width: 10rem; overflow: hidden; text-overflow: ellipsis }
 .short-form { max-width: 34rem }
+.pair { display: grid; grid-template-columns: repeat(2, minmax(0, 1fr)); gap: 0.75rem; align-items: start }
 .grow { flex: 1; min-width: 0 }
 
 /* A main column, with a narrow one that goes under it on a small screen. */

@@ -8,6 +8,7 @@ import ./reset
 import ./spots
 import ./state { database }
 import ./town
+import ./week
 
 // To keep one user from filling the server, add `calls_per_tenant` (`stet doc OVERLOAD`).
 pub fn config() -> http.Config {
@@ -23,6 +24,7 @@ pub fn add(edit router: backend.Router) {
   reset.add_routes(edit router)
   spots.add_routes(edit router)
   town.add_routes(edit router)
+  week.add_routes(edit router)
   backend.add_sign_out(edit router, database)
   router.background(() => account_mail.send_codes(database))
   router.background(() => account_mail.send_links(database))

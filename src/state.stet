@@ -2,11 +2,13 @@
 // synced to a log on disk before the reply is sent.
 import unicode
 import server/members
+import server/private_rows { Private }
 import server/saved_state
 import server/store
 import ../share/spot_details { SpotDetails }
 import ../share/town_settings { Currency, TownName }
 import ./roles { Role }
+import ./routine { Routine }
 
 // A form shows the message that follows each `where`.
 pub type UserName = Text
@@ -37,6 +39,7 @@ pub type State {
   // By user id. Show these to others, and not email addresses.
   pub names: store.Table<Text, UserName> = store.Table(),
   pub spots: store.Table<Text, Spot, store.InMemory, SpotIndexes> = store.Table(),
+  pub routines: store.Table<Text, Private<Routine>> = store.Table(),  // by user id
 }
 
 pub State is store.Tables
@@ -62,7 +65,7 @@ pub State is saved_state.Stored {
   // This runs after every change, whichever mutation, job or sign-up made it. If a rule is broken,
   // nothing is saved. Each `proved require` has `stet prove` show that no mutation breaks its rule.
   fn rules(before: State, after: State, edit tx: saved_state.Tx) {
-    State { town, names, spots } = after
+    State { town, names, spots, routines } = after
     is_organizer = tx.role >= Role.organizer.rank()
 
     only_own_name = names.all_changes(before.names, (id, _, _) => id == tx.user_id)
@@ -72,5 +75,12 @@ pub State is saved_state.Stored {
     kept_board =
       tx.keeps_rule("only an organizer can set up the board", is_organizer or is_same_board)
     proved require kept_board
+
+    only_own_week = routines.all_changes(before.routines, (id, _, stored) => {
+      id == tx.user_id and stored?.owner == id
+    })
+
+    kept_weeks = tx.keeps_rule("only its owner can change a week", only_own_week)
+    proved require kept_weeks
   }
 }

@@ -25,3 +25,10 @@ test "only an organizer can change the spots" {
   expect broken_rule("olga", db => db.spots.remove("library")) is none
   expect broken_rule("ann", db => db.spots.remove("library")) is not none
 }
+
+test "only its owner can change a week" {
+  week = Private("ann", Routine {})
+  expect broken_rule("ann", db => db.routines.put("ann", week)) is none
+  expect broken_rule(each("bo", "olga"), db => db.routines.put("ann", week)) is not none
+  expect broken_rule("bo", db => db.routines.put("bo", week)) is not none
+}

@@ -8,6 +8,7 @@ import ./people_screen
 import ./reset_screens
 import ./settings_screen
 import ./spots_screen
+import ./week_screen
 import ./welcome { Welcome }
 
 const config = site.Config {}

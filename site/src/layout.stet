@@ -39,6 +39,7 @@ pub view MemberLayout(children: view()) in Layout {
       <a class="brand" href="/"><Icon name={icons.footprints}/>"Already Passing By"</a>
       <nav aria-label="Main">
         <NavLink href="/" section=""><Icon name={icons.layout_grid}/>"Board"</NavLink>
+        <NavLink href="/week" section="week"><Icon name={icons.calendar_days}/>"My week"</NavLink>
       </nav>
       <div class="row">
         if @me.is_organizer {

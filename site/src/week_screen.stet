@@ -1,0 +1,35 @@
+// Where a member records when they're usually at each spot.
+import icons
+import ../../src/spots
+import ../../src/week
+import ./habit_forms { NewHabitForm }
+import ./layout { MemberLayout }
+import ./parts { Empty }
+import ./week_chart { WeekChart }
+
+view WeekScreen() at "/week" in MemberLayout {
+  live my_week = await Server.week.mine()
+  live all_spots = await Server.spots.list()
+
+  <title>"My week"</title>
+  <header>
+    <hgroup>
+      <h1>"My week"</h1>
+      <p>
+        "Only you see all of this. When you're selling, others see just the times they share with you."
+      </p>
+    </hgroup>
+  </header>
+  <div class="with-aside">
+    <WeekChart visits={@my_week.visits} all_spots={@all_spots}/>
+    <div class="stack">
+      if @all_spots.any(spot => spot.is_open) {
+        <NewHabitForm all_spots={@all_spots}/>
+      } else {
+        <Empty icon={icons.map_pin} title="No spots yet">
+          <p>"You can fill in your week once an organizer has listed some meeting spots."</p>
+        </Empty>
+      }
+    </div>
+  </div>
+}

@@ -1,0 +1,86 @@
+import test_tabs { BrowserTab, css }
+import server/scenarios
+import ./account { joined, signed_in }
+import ./helpers { add_habit, add_spot }
+import ./main { play }
+import ./spots
+
+with scenarios
+
+fn add_by_form(tab: BrowserTab, spot: Str, days: [Str], from: Str, until: Str) {
+  tab.type("Spot", spot)
+  for day in days { tab.click(day) }
+  tab.type("From", from)
+  tab.type("Until", until)
+  tab.click("Add to my week")
+}
+
+test "a member's times are drawn on their days, in order and to scale" with test_tabs {
+  play(() => {
+    (admin, tab) = (signed_in("admin"), joined("ann").open_tab("/week"))
+    expect tab.is_visible("No spots yet")
+    for name in ["Library", "Gate"] { _ = add_spot(admin, name) }
+    tab.reload()
+    add_by_form(tab, "Library", ["Mondays"], "11:15", "12:45")
+    add_by_form(tab, "Gate", ["Mondays", "Sundays"], "08:15", "09:00")
+
+    expect tab.texts(css("[aria-label=Monday] .visit"))
+      == ["Gate 8:15–9:00 AM", "Library 11:15 AM–12:45 PM"]
+    expect tab.count(css(".visit")) == 3
+
+    // The line spans 900 minutes from six o'clock, and this is 45 of them from the 135th.
+    style = tab.attribute(css("[aria-label=Sunday] .stop"), "style") else ""
+    expect style.contains("left: 15%") and style.contains("width: 5%")
+  })
+}
+
+test "each mistake in a week is explained" with test_tabs {
+  play(() => {
+    (admin, ann) = (signed_in("admin"), joined("ann"))
+    add_habit(ann, add_spot(admin, "Gate"), [2], "08:00", "09:00")
+    _ = add_spot(admin, "Library")
+    tab = ann.open_tab("/week")
+
+    add_by_form(tab, "Library", [], "08:30", "10:00")
+    expect tab.is_visible("Choose at least one day.")
+    add_by_form(tab, "Library", ["Mondays", "Tuesdays"], "08:30", each("08:39", "07:00"))
+    expect tab.has_text(css("form"), "A handover takes ten minutes")
+    add_by_form(tab, "Library", [], "08:30", "10:00")
+    expect tab.is_visible("On Tuesdays you're already at Gate then.")
+    expect tab.texts(css(".visit")) == ["Gate 8:00–9:00 AM"]
+  })
+}
+
+test "a time is shortened and then removed, but not from a page that's behind" with test_tabs {
+  play(() => {
+    ann = joined("ann")
+    add_habit(ann, add_spot(signed_in("admin"), "Gate"), [2], "08:00", "09:00")
+    as_it_was = copy ann.send(Server.week.mine()).visits[0]
+    tab = ann.open_tab("/week")
+    tab.click(css(".visit"))
+    tab.type(css("dialog [name=to]"), "08:30")
+    tab.click("Save")
+    expect tab.texts(css("[aria-label=Tuesday] .visit")) == ["Gate 8:00–8:30 AM"]
+    expect ann.send(Server.week.remove(Seen.of(as_it_was))) fails e
+      and e.message.contains("since you saw it")
+
+    tab.click(css(".visit"))
+    tab.click("Remove")
+    expect tab.count(css(".visit")) == 0
+  })
+}
+
+test "a week can't have an unknown or closed spot, or more than 70 times" {
+  play(() => {
+    (admin, ann) = (signed_in("admin"), joined("ann"))
+    gate = add_spot(admin, "Gate")
+    for hour in 10..20 {
+      add_habit(ann, gate, [1, 2, 3, 4, 5, 6, 7], "{hour}:00", "{hour}:30")
+    }
+
+    expect add_habit(ann, gate, [1], "08:00", "09:00") fails e and e.message.contains("up to 70")
+    expect add_habit(ann, "moon", [1], "08:00", "09:00") fails e and e.kind is :not_found
+    admin.send(Server.spots.set_open(gate, false))
+    expect add_habit(ann, gate, [1], "10:00", "10:40") fails e and e.message.contains("closed")
+  })
+}
