@@ -5,6 +5,7 @@ import server/members
 import server/private_rows { Private }
 import server/saved_state
 import server/store
+import ../share/item_details { ItemDetails }
 import ../share/spot_details { SpotDetails }
 import ../share/town_settings { Currency, TownName }
 import ./roles { Role }
@@ -33,6 +34,23 @@ pub SpotIndexes is store.Indexes<Text, Spot> {
   }
 }
 
+// A seller can put back what they've withdrawn, but not what an organizer has taken down.
+pub type ListingStatus = listed | withdrawn | taken_down
+
+pub data Listing {
+  seller_id: Text,
+  details: ItemDetails,
+  posted_at: Moment,
+  status: ListingStatus = :listed,
+}
+
+pub data ListingIndexes { seller: store.Index<Text> }
+
+pub ListingIndexes is store.Indexes<Text, Listing> {
+  fn add_keys(edit self, _id: Text, listing: Listing) { @seller.add(listing.seller_id) }
+}
+
+// Only access.stet and the rules can look inside the rows that are Private.
 pub type State {
   pub town: Town = Town {},
 
@@ -40,9 +58,20 @@ pub type State {
   pub names: store.Table<Text, UserName> = store.Table(),
   pub spots: store.Table<Text, Spot, store.InMemory, SpotIndexes> = store.Table(),
   pub routines: store.Table<Text, Private<Routine>> = store.Table(),  // by user id
+  pub listings: store.Table<Text, Listing, store.InMemory, ListingIndexes> = store.Table(),
 }
 
 pub State is store.Tables
+
+pub type Availability = on_offer | withdrawn | taken_down
+
+pub fn State.availability(self, _id: Str, listing: Listing) -> Availability {
+  match listing.status {
+    :listed => :on_offer
+    :withdrawn => :withdrawn
+    :taken_down => :taken_down
+  }
+}
 
 pub const database = saved_state.Database<State>.new()
 
@@ -65,7 +94,7 @@ pub State is saved_state.Stored {
   // This runs after every change, whichever mutation, job or sign-up made it. If a rule is broken,
   // nothing is saved. Each `proved require` has `stet prove` show that no mutation breaks its rule.
   fn rules(before: State, after: State, edit tx: saved_state.Tx) {
-    State { town, names, spots, routines } = after
+    State { town, names, spots, routines, listings } = after
     is_organizer = tx.role >= Role.organizer.rank()
 
     only_own_name = names.all_changes(before.names, (id, _, _) => id == tx.user_id)
@@ -82,5 +111,20 @@ pub State is saved_state.Stored {
 
     kept_weeks = tx.keeps_rule("only its owner can change a week", only_own_week)
     proved require kept_weeks
+
+    only_own_items = listings.all_changes(before.listings, (_, was, now) => {
+      may_change_listing(tx.user_id, is_organizer, was, now)
+    })
+
+    kept_items = tx.keeps_rule("only its seller can post or edit an item", only_own_items)
+    proved require kept_items
   }
+}
+
+// A listing is never removed, since handovers refer to it.
+fn may_change_listing(user_id: Str, is_organizer: Bool, was: Listing?, now: Listing?) -> Bool {
+  current = now else return false
+  earlier = was else return current.seller_id == user_id
+  if is_organizer and current == (Listing { ..earlier, status: :taken_down }) { return true }
+  earlier.seller_id == user_id and current.seller_id == user_id and earlier.status != :taken_down
 }

@@ -1,9 +1,16 @@
 // These tests break each rule in `State.rules` on purpose. The mutations never do, so nothing else
 // would notice if a rule were weakened or removed.
 
+const kite = Listing {
+  seller_id: "ann",
+  details: ItemDetails { title: "Kite", price: 3 },
+  posted_at: Moment.epoch(),
+}
+
 fn sample_state() -> State {
   var sample = State {}
   sample.spots.insert("library", Spot { details: SpotDetails { name: "Library" } })
+  sample.listings.insert("kite", kite)
   sample
 }
 
@@ -31,4 +38,15 @@ test "only its owner can change a week" {
   expect broken_rule("ann", db => db.routines.put("ann", week)) is none
   expect broken_rule(each("bo", "olga"), db => db.routines.put("ann", week)) is not none
   expect broken_rule("bo", db => db.routines.put("bo", week)) is not none
+}
+
+test "only its seller can post or edit an item, and an organizer can only take it down" {
+  expect broken_rule("ann", db => db.listings.put("new", kite)) is none
+  expect broken_rule("bo", db => db.listings.put("new", kite)) is not none
+  stolen = Listing { ..kite, seller_id: "bo" }
+  expect broken_rule(each("ann", "bo", "olga"), db => db.listings.put("kite", stolen)) is not none
+
+  taken_down = Listing { ..kite, status: :taken_down }
+  expect broken_rule("olga", db => db.listings.put("kite", taken_down)) is none
+  expect broken_rule("bo", db => db.listings.put("kite", taken_down)) is not none
 }

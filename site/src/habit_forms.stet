@@ -1,5 +1,5 @@
 // The forms that add a time to a week, and change one.
-import calls { Seen }
+import calls
 import widgets/dialog
 import widgets/toasts
 import ../../share/schedule { Minute, Visit, time_at, weekday_name }
@@ -12,6 +12,7 @@ pub view NewHabitForm(all_spots: [Spot]) {
     id="add"
     class="card"
     on.submit={
+      // allow(unchecked-edit): with no `visit`, the fields start out blank.
       await Server.week.add(form)
       form.reset()
       toasts.show("Added to your week", kind: :success)
@@ -24,10 +25,12 @@ pub view NewHabitForm(all_spots: [Spot]) {
 }
 
 pub view VisitEditor(visit: Visit, all_spots: [Spot], on.close) {
+  live decision = calls.deciding_on(visit)
+
   <dialog.Dialog aria-label="Change this time" on.close={on.close()}>
     <form
       on.submit={
-        await Server.week.replace(Seen.of(visit), form)
+        await Server.week.replace(@decision.seen, form)
         on.close()
       }
     >
@@ -37,7 +40,7 @@ pub view VisitEditor(visit: Visit, all_spots: [Spot], on.close) {
         <button
           type="button"
           class="ghost danger"
-          on.click={await Server.week.remove(Seen.of(visit))}
+          on.click={await Server.week.remove(@decision.seen)}
         >
           "Remove"
         </button>
