@@ -23,6 +23,8 @@ main { overflow-wrap: anywhere }
 .with-aside { display: grid; grid-template-columns: minmax(0, 1fr) 21rem; gap: 2rem; align-items: start }
 @media (width < 62rem) { .with-aside { grid-template-columns: minmax(0, 1fr) } }
 
+.cards { display: grid; grid-template-columns: repeat(auto-fill, minmax(min(14rem, 45%), 1fr)); gap: clamp(0.6rem, 2vw, 1rem); margin: 0; padding: 0; list-style: none }
+
 .subnav { display: flex; gap: 1.5rem; border-bottom: 1px solid var(--border) }
 .subnav a { padding-block: 0.5rem; color: var(--muted-foreground); font-weight: 500; text-decoration: none }
 .subnav a[aria-current] { color: var(--foreground); box-shadow: 0 2px var(--primary) }

@@ -4,7 +4,9 @@ import server/backend { Staff, Tx, User }
 import ../share/item_details { ItemDetails }
 import ./access
 import ./account
-import ./state { Availability, Listing, State }
+import ./state { Listing, State }
+
+pub type Availability = state.Availability
 
 pub data Item {
   key id: Text,

@@ -1,4 +1,5 @@
-import server/scenarios { kill, start }
+import test_tabs { css }
+import server/scenarios { kill, start, wait }
 import ./account { joined, signed_in }
 import ./helpers { post_item }
 import ./main { play }
@@ -56,5 +57,58 @@ test "an item is posted once, even if it's sent again after the server is killed
     start([])
     _ = post_item(same_call, "Kite")
     expect ann.send(Server.items.mine()).size == 1
+  })
+}
+
+// ## Through the page
+
+test "a member posts an item, edits it, withdraws it and puts it back" with test_tabs {
+  play(() => {
+    tab = joined("ann").open_tab("/selling")
+    expect tab.is_visible("You aren't selling anything")
+    tab.click("Sell something")
+    tab.type("What is it?", "Kite")
+    tab.type("Price in USD", "-1")
+    tab.click("Post it")
+    expect tab.is_visible("Enter a price from 0 to 100,000.")
+    tab.type("Price in USD", "2.5")
+    tab.click("Post it")
+    expect tab.texts(css(".asking")) == ["$2.50"]
+
+    tab.click("Edit")
+    tab.type("Price in USD", "0")
+    tab.click("Save")
+    tab.click("Withdraw")
+    tab.click("My items")
+    expect tab.texts(css(".price, .item-card h3, .item-card .badge"))
+      == ["Free", "Kite", "Withdrawn"]
+    tab.click(css(".item-card"))
+    tab.click("Put back on the board")
+    expect tab.is_visible("On offer")
+  })
+}
+
+test "an item is posted once, whatever the network does" with test_tabs {
+  play(() => {
+    ann = joined("ann")
+    tab = ann.open_tab("/selling/new")
+    tab.type("What is it?", "Kite")
+    tab.type("Price in USD", "3")
+    tab.set_network(each(:lost_request(1), :lost_reply(1), :repeat(5s)))
+    tab.click("Post it")
+    wait(45s)
+    expect ann.send(Server.items.mine()).size == 1 and tab.texts(css(".asking")) == ["$3"]
+  })
+}
+
+test "an organizer takes an item down from its page" with test_tabs {
+  play(() => {
+    ann = joined("ann")
+    address = "/items/{post_item(ann, "Kite")}"
+    expect not joined("bo").open_tab(address).is_visible("Take down as organizer")
+    tab = signed_in("admin").open_tab(address)
+    tab.click("Take down as organizer")
+    tab.click("Take it down")
+    expect tab.address() == "/" and ann.open_tab(address).is_visible("Taken down")
   })
 }

@@ -4,8 +4,10 @@ import site
 import ./layout { Layout }
 import ./account_screen
 import ./board_screen
+import ./item_screen
 import ./people_screen
 import ./reset_screens
+import ./selling_screens
 import ./settings_screen
 import ./spots_screen
 import ./week_screen

@@ -40,6 +40,7 @@ pub view MemberLayout(children: view()) in Layout {
       <nav aria-label="Main">
         <NavLink href="/" section=""><Icon name={icons.layout_grid}/>"Board"</NavLink>
         <NavLink href="/week" section="week"><Icon name={icons.calendar_days}/>"My week"</NavLink>
+        <NavLink href="/selling" section="selling"><Icon name={icons.tag}/>"My items"</NavLink>
       </nav>
       <div class="row">
         if @me.is_organizer {

@@ -1,6 +1,12 @@
-// How times are written.
+// How prices and times are written.
 import locale
+import ../../share/item_details { Price }
 import ../../share/schedule { Minute, time_at }
+
+pub fn price_text(price: Price, currency: Str) -> Text {
+  if price == 0 { return "Free" }
+  locale.money(price, currency, decimals: if price.units % 100 == 0 { 0 } else { 2 })
+}
 
 pub fn clock_time(minute: Minute) -> Text { locale.time(time_at(minute)) }
 

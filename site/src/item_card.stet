@@ -1,0 +1,43 @@
+// How an item looks wherever it's shown.
+import icons { Icon }
+import ../../share/item_details { Category }
+import ../../src/items { Availability, Item }
+import ./wording { price_text }
+
+// `children` go at the foot of the card.
+pub view ItemCard(item: Item, children: view()) {
+  <li>
+    <a class="item-card" href="/items/{item.id}">
+      <ItemPicture item={item}/>
+      <span class="price">{price_text(item.details.price, item.currency)}</span>
+      <h3>{item.details.title}</h3>
+      <div class="foot">children()</div>
+    </a>
+  </li>
+}
+
+pub view ItemPicture(item: Item) {
+  (icon, hue) = look_of(item.details.category)
+
+  <div class="picture tone-{hue}"><Icon name={icon}/></div>
+}
+
+table look_of(category: Category) -> (icons.Drawing, Int) {
+  :kids    => (icons.baby, 1)
+  :clothes => (icons.shirt, 2)
+  :books   => (icons.book_open, 3)
+  :games   => (icons.puzzle, 4)
+  :home    => (icons.lamp, 5)
+  :garden  => (icons.sprout, 6)
+  :sport   => (icons.bike, 1)
+  :gadgets => (icons.headphones, 2)
+  :other   => (icons.package, 3)
+}
+
+pub view AvailabilityBadge(availability: Availability) {
+  match availability {
+    :on_offer => <span class="badge success">"On offer"</span>
+    :withdrawn => <span class="badge">"Withdrawn"</span>
+    :taken_down => <span class="badge danger">"Taken down"</span>
+  }
+}

@@ -1,0 +1,83 @@
+// One item, with what its seller or a buyer can do about it.
+import calls
+import icons { Icon }
+import router
+import widgets/dialog
+import widgets/relative_time { RelativeTime }
+import ../../src/account
+import ../../src/items { Item }
+import ./item_card { AvailabilityBadge, ItemPicture }
+import ./layout { MemberLayout }
+import ./wording { price_text }
+
+view ItemScreen(id: Text) at "/items/{id}" in MemberLayout {
+  live item = await Server.items.one(id)
+  live me = await Server.account.me()
+
+  <title>{@item.details.title}</title>
+  <div class="item">
+    <div class="frame"><ItemPicture item={@item}/></div>
+    <div class="stack">
+      <Summary item={@item}/>
+      if @item.is_mine { <SellerButtons item={@item}/> }
+      if @me.is_organizer and not @item.is_mine { <TakeDownButton item={@item}/> }
+    </div>
+  </div>
+}
+
+view Summary(item: Item) {
+  <hgroup>
+    <h1>{item.details.title}</h1>
+    <p>
+      "{item.details.category.label} · posted by {if item.is_mine { "you" } else { item.seller }} "
+      <RelativeTime at={item.posted_at} is_past={true}/>
+    </p>
+  </hgroup>
+  <div class="row">
+    <strong class="asking">{price_text(item.details.price, item.currency)}</strong>
+    <AvailabilityBadge availability={item.availability}/>
+  </div>
+  if not item.details.description.is_blank() {
+    <p class="description">{item.details.description}</p>
+  }
+}
+
+view SellerButtons(item: Item) {
+  if item.availability is :taken_down {
+    <p class="alert danger">"An organizer has taken this item down, so only you can see it."</p>
+  } else if item.availability is :on_offer | :withdrawn {
+    <div class="row">
+      <a class="button" href="/selling/{item.id}/edit"><Icon name={icons.pencil}/>"Edit"</a>
+      if item.availability is :on_offer {
+        <button on.click={await Server.items.withdraw(item.id)}>"Withdraw"</button>
+      } else {
+        <button on.click={await Server.items.put_back(item.id)}>"Put back on the board"</button>
+      }
+    </div>
+  }
+}
+
+view TakeDownButton(item: Item) {
+  live decision = calls.deciding_on(item.details)
+
+  action take_down() {
+    skip if running
+
+    detail = "It will leave the board, and {item.seller} can't put it back."
+    if await dialog.confirm(
+      "Take this item down?",
+      detail: detail,
+      accept: "Take it down",
+      is_destructive: true,
+    ) {
+      await Server.items.take_down(item.id, @decision.seen)
+      router.push("/")
+    }
+  }
+
+  <div>
+    <button class="ghost small" on.click={take_down()}>
+      <Icon name={icons.shield_x}/>"Take down as organizer"
+    </button>
+  </div>
+}
