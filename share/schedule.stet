@@ -9,6 +9,8 @@ pub const days_ahead = 14
 pub type Weekday = Int where 1 <= it <= 7      // Monday is 1.
 pub type Minute = Int where 0 <= it < 24 * 60  // since midnight
 
+pub data WallTime { date: Date, minute: Minute }
+
 // A time when someone is usually at a spot.
 pub data Visit { spot_id: Text, weekday: Weekday, from: Minute, to: Minute }
   where to - from >= handover_minutes

@@ -16,6 +16,7 @@ test "each route keeps users apart" with scenarios {
   access_test.run(play_with_a_spot, set_up_users, [
     :shared("/_calls/account/join"),
     :shared("/_calls/reset/*"),
+    :shared("/_calls/board/list"),
     :shared("/_calls/items/one"),
     :shared("/_calls/spots/list"),
     :shared("/_calls/town/welcome"),

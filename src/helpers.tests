@@ -4,6 +4,7 @@ import server/scenarios { TestClient }
 import ../share/item_details { ItemDetails }
 import ../share/schedule { Weekday }
 import ../share/spot_details { SpotDetails }
+import ./account { joined, signed_in }
 import ./items
 import ./spots
 import ./week { Habit }
@@ -24,4 +25,31 @@ pub fn add_habit(member: TestClient, spot_id: Str, weekdays: [Weekday], from: St
 
 pub fn post_item(seller: TestClient, title: Str) -> Text {
   seller.send(Server.items.post(ItemDetails { title, price: 3 }))
+}
+
+pub data Village {
+  admin: TestClient,
+  ann: TestClient,
+  bo: TestClient,
+  cy: TestClient,
+  gate: Text,
+  library: Text,
+  kite: Text,
+}
+
+// Ann is selling a kite, and these are everyone's overlaps:
+// - Ann and Bo: the gate, on Tuesdays and Thursdays from 8:30 to 8:50.
+// - Ann and Cy: the library, on Saturdays from 11:00 to 12:00.
+// - Bo and Cy: the library, on Mondays from 16:30 to 17:00.
+pub fn set_up_village() -> Village {
+  (admin, ann, bo, cy) = (signed_in("admin"), joined("Ann"), joined("Bo"), joined("Cy"))
+  (gate, library) = (add_spot(admin, "Gate"), add_spot(admin, "Library"))
+  add_habit(ann, gate, [2, 4], "08:15", "08:50")
+  add_habit(ann, library, [6], "10:00", "12:00")
+  add_habit(bo, gate, [2, 3, 4], "08:30", "09:00")
+  add_habit(bo, library, [1], "16:00", "17:00")
+  add_habit(cy, library, [1], "16:30", "18:00")
+  add_habit(cy, library, [6], "11:00", "13:00")
+  kite = post_item(ann, "Kite")
+  Village { admin, ann, bo, cy, gate, library, kite }
 }

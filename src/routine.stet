@@ -1,6 +1,6 @@
 // One person's usual week, and where it overlaps another's.
 import time { Date }
-import ../share/schedule { Absence, Meeting, Visit, handover_minutes }
+import ../share/schedule { Absence, Meeting, Visit, WallTime, handover_minutes }
 
 pub data Routine { visits: List<Visit> = [], absences: List<Absence> = [] }
 
@@ -20,9 +20,18 @@ fn Routine.is_away(self, date: Date) -> Bool {
   @absences.any(absence => absence.first <= date <= absence.last)
 }
 
+// Returns the overlaps on each of `dates`, leaving out whatever has gone by today.
+pub fn overlaps(mine: Routine, theirs: Routine, dates: [Date], now: WallTime) -> List<Meeting> {
+  claim every overlap in result { mine.covers(overlap) and theirs.covers(overlap) }
+
+  dates.flat_map(date => {
+    overlaps_on(mine, theirs, date, if date == now.date { now.minute + 1 } else { 0 })
+  })
+}
+
 // Returns the times on `date`, from the minute `earliest` on, when both are at one spot for long
 // enough. The soonest is first.
-pub fn overlaps_on(mine: Routine, theirs: Routine, date: Date, earliest: Int) -> List<Meeting> {
+fn overlaps_on(mine: Routine, theirs: Routine, date: Date, earliest: Int) -> List<Meeting> {
   // Nobody is sent to a spot when they or the other person wouldn't be there, or for too short a
   // time.
   claim every overlap in result { mine.covers(overlap) and theirs.covers(overlap) }

@@ -10,6 +10,7 @@ import ../share/spot_details { SpotDetails }
 import ../share/town_settings { Currency, TownName }
 import ./roles { Role }
 import ./routine { Routine }
+import ./town_clock { TownClock }
 
 // A form shows the message that follows each `where`.
 pub type UserName = Text
@@ -56,6 +57,9 @@ pub type State {
 
   // By user id. Show these to others, and not email addresses.
   pub names: store.Table<Text, UserName> = store.Table(),
+
+  // When each disabled member was disabled. It's kept here because a query can't read accounts.
+  pub departures: store.Table<Text, Moment> = store.Table(),
   pub spots: store.Table<Text, Spot, store.InMemory, SpotIndexes> = store.Table(),
   pub routines: store.Table<Text, Private<Routine>> = store.Table(),  // by user id
   pub listings: store.Table<Text, Listing, store.InMemory, ListingIndexes> = store.Table(),
@@ -63,10 +67,15 @@ pub type State {
 
 pub State is store.Tables
 
+pub fn State.clock(self, now: Moment) -> TownClock { TownClock(@town.zone, now) }
+
+pub fn State.is_open(self, spot_id: Str) -> Bool { @spots.get(spot_id)?.is_open == true }
+
 pub type Availability = on_offer | withdrawn | taken_down
 
 pub fn State.availability(self, _id: Str, listing: Listing) -> Availability {
   match listing.status {
+    :listed if @departures.has(listing.seller_id) => :withdrawn
     :listed => :on_offer
     :withdrawn => :withdrawn
     :taken_down => :taken_down
@@ -94,13 +103,15 @@ pub State is saved_state.Stored {
   // This runs after every change, whichever mutation, job or sign-up made it. If a rule is broken,
   // nothing is saved. Each `proved require` has `stet prove` show that no mutation breaks its rule.
   fn rules(before: State, after: State, edit tx: saved_state.Tx) {
-    State { town, names, spots, routines, listings } = after
+    State { town, names, departures, spots, routines, listings } = after
     is_organizer = tx.role >= Role.organizer.rank()
 
     only_own_name = names.all_changes(before.names, (id, _, _) => id == tx.user_id)
     tx.guard_rule("only an organizer can set someone else's name", only_own_name or is_organizer)
 
-    is_same_board = town == before.town and spots.all_changes(before.spots, (_, _, _) => false)
+    is_same_board = town == before.town
+      and departures.all_changes(before.departures, (_, _, _) => false)
+      and spots.all_changes(before.spots, (_, _, _) => false)
     kept_board =
       tx.keeps_rule("only an organizer can set up the board", is_organizer or is_same_board)
     proved require kept_board

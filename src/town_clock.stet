@@ -1,0 +1,50 @@
+// Relates the town's clocks to real time. The two differ on the nights when the clocks change.
+import time { Date }
+import tzdata
+import zone { LocalTime, Zone }
+import ../share/schedule {
+  Meeting, Minute, WallTime, days_ahead, handover_minutes, minute_of, time_at,
+}
+
+pub type TownClock { local: Zone, now: Moment }
+
+pub fn TownClock.new(zone_name: Str, now: Moment) -> TownClock {
+  local = tzdata.load(zone_name) else panic("a zone is checked before it's saved")
+  TownClock { local, now }
+}
+
+pub fn TownClock.wall_time(self) -> WallTime {
+  shown = @local.to_local(@now)
+  WallTime { date: shown.date, minute: minute_of(shown.time) }
+}
+
+// The dates on which a handover can be arranged.
+pub fn TownClock.coming_days(self) -> List<Date> {
+  today = @wall_time().date
+  today.through(today.plus_days(days_ahead - 1) else today)
+}
+
+// Whether the meeting has yet to begin, and will have ten real minutes.
+pub fn TownClock.is_ahead(self, meeting: Meeting) -> Bool {
+  not @has_begun(meeting) and @end_of(meeting) - @start_of(meeting) >= 1m * handover_minutes
+}
+
+pub fn TownClock.has_begun(self, meeting: Meeting) -> Bool { @start_of(meeting) <= @now }
+
+// A time that the clocks repeat is taken the first time. One that they skip is moved so as to
+// shorten the meeting, here and in `end_of`.
+pub fn TownClock.start_of(self, meeting: Meeting) -> Moment {
+  match @moments_at(meeting.date, meeting.from) {
+    :unique(moment) | :ambiguous(moment, _) | :skipped(_, moment) => moment
+  }
+}
+
+pub fn TownClock.end_of(self, meeting: Meeting) -> Moment {
+  match @moments_at(meeting.date, meeting.to) {
+    :unique(moment) | :ambiguous(moment, _) | :skipped(moment, _) => moment
+  }
+}
+
+fn TownClock.moments_at(self, date: Date, minute: Minute) -> zone.LocalResult {
+  @local.to_moment(LocalTime { date, time: time_at(minute) })
+}

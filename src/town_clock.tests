@@ -1,0 +1,26 @@
+fn clock_at(zone_name: Str, now: Str) -> TownClock {
+  TownClock(zone_name, time.parse(now) else never)
+}
+
+fn in_march(day: Int, from: Int, to: Int) -> Meeting {
+  Meeting { spot_id: "gate", date: Date { year: 2027, month: 3, day }, from, to }
+}
+
+test "the coming days are the town's, and not UTC's" {
+  days = clock_at("Pacific/Auckland", "2027-03-01T12:00:00Z").coming_days()
+  expect days.size == 14 and "{days[0]} {days[13]}" == "2027-03-02 2027-03-15"
+}
+
+test "a meeting is ahead until it begins" {
+  nine_o_clock = in_march(1, 540, 550)
+  expect clock_at("America/New_York", "2027-03-01T13:59:59Z").is_ahead(nine_o_clock)
+  expect not clock_at("America/New_York", "2027-03-01T14:00:00Z").is_ahead(nine_o_clock)
+}
+
+// New York's clocks go from 2:00 to 3:00 on March 14.
+test "the hour that the clocks skip doesn't count toward ten minutes" {
+  clock = clock_at("America/New_York", "2027-03-01T12:00:00Z")
+  expect not clock.is_ahead(in_march(14, 115, 184))
+  expect clock.is_ahead(in_march(14, 115, 185))
+  expect not clock.is_ahead(in_march(14, 130, 170))
+}
