@@ -1,5 +1,7 @@
+import test_tabs { BrowserTab, css }
 import server/scenarios { TestClient, wait }
-import ./helpers { add_habit, post_item, set_up_village }
+import ./account { joined, signed_in }
+import ./helpers { add_habit, add_spot, post_item, set_up_village }
 import ./main { play }
 import ./people { invited }
 import ./spots
@@ -73,5 +75,77 @@ test "an item leaves the board while it's withdrawn or its seller is disabled" {
     expect board_of(village.bo).is_empty()
     village.admin.send(Server.people.set_disabled(di_id, false))
     expect board_of(village.bo) == ["Lamp never"]
+  })
+}
+
+// ## Through the page
+
+fn titles(tab: BrowserTab) -> List<Text> { tab.texts(css(".item-card h3")) }
+
+test "the board shows each item's day, time and spot, and keeps up with the clock" with test_tabs {
+  play(() => {
+    village = set_up_village()
+    for member in [copy village.bo, copy village.cy] {
+      add_habit(member, village.gate, [1], "08:00", "09:15")
+    }
+
+    _ = post_item(village.cy, "Atlas")
+    _ = post_item(village.admin, "Lamp")
+    tab = village.bo.open_tab("/")
+    expect tab.is_visible("Our neighborhood · 3 items, soonest first")
+    expect tab.texts(css(".day h2, .day h3"))
+      == ["Today", "Atlas", "Tomorrow", "Kite", "Off your path", "Lamp"]
+    expect tab.texts(css(".next p")) == ["Now until 9:15 AM at Gate", "8:30–8:50 AM at Gate"]
+
+    wait(6m)
+    expect tab.texts(css(".next p")) == ["4:30–5:00 PM at Library", "8:30–8:50 AM at Gate"]
+    tab.type("Spot", "Gate")
+    expect tab.texts(css(".day h2, .day hgroup p")) == ["Tomorrow", "Mar 2", "Next Monday", "Mar 8"]
+  })
+}
+
+test "the board can be searched, and narrowed to a category or to what's free" with test_tabs {
+  play(() => {
+    village = set_up_village()
+    atlas = ItemDetails {
+      title: "Atlas",
+      price: 0,
+      category: :books,
+      description: "Maps of Europe",
+    }
+
+    _ = village.cy.send(Server.items.post(atlas))
+    tab = village.bo.open_tab("/")
+    tab.type("Search", "europe atl")
+    wait(1s)
+    expect titles(tab) == ["Atlas"]
+    tab.type("Category", "Other")
+    expect tab.is_visible("Nothing matches")
+    tab.click("Show everything")
+    expect titles(tab) == ["Atlas", "Kite"]
+    tab.click("Only free items")
+    expect titles(tab) == ["Atlas"]
+  })
+}
+
+test "a long board shows 48 items, and then the rest" with test_tabs {
+  play(() => {
+    ann = joined("ann")
+    for number in 1..=49 { _ = post_item(ann, "Mug {number}") }
+    tab = joined("bo").open_tab("/")
+    expect titles(tab).size == 48 and tab.is_visible("Our neighborhood · 49 items, soonest first")
+    tab.click("Show more")
+    expect titles(tab)[48] == "Mug 1" and not tab.is_visible("Show more")
+  })
+}
+
+test "a new board tells each person what to do first" with test_tabs {
+  play(() => {
+    (admin, tab) = (signed_in("admin"), joined("ann").open_tab("/"))
+    expect admin.open_tab("/").is_visible("List spots")
+    expect tab.is_visible("Nothing on offer yet") and not tab.is_visible("List spots")
+    _ = add_spot(admin, "Gate")
+    wait(5s)
+    expect tab.is_visible("Fill in my week")
   })
 }

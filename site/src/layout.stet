@@ -34,6 +34,14 @@ pub view MemberLayout(children: view()) in Layout {
 
   task live { await Server.follow_changes() }
 
+  // What's soonest changes as time passes, even when nobody has saved anything.
+  task follow_the_clock {
+    loop {
+      await sleep(1m)
+      Server.refresh()
+    }
+  }
+
   <div class="shell">
     <header>
       <a class="brand" href="/"><Icon name={icons.footprints}/>"Already Passing By"</a>

@@ -1,7 +1,8 @@
 // How prices and times are written.
 import locale
+import time { Date }
 import ../../share/item_details { Price }
-import ../../share/schedule { Minute, time_at }
+import ../../share/schedule { Meeting, Minute, WallTime, time_at, weekday_name }
 
 pub fn price_text(price: Price, currency: Str) -> Text {
   if price == 0 { return "Free" }
@@ -16,3 +17,22 @@ pub fn time_span(from: Minute, to: Minute) -> Text {
   (digits, half_of_day) = start.cut(' ')
   if half_of_day == end.cut(' ').1 { "{digits}–{end}" } else { "{start}–{end}" }
 }
+
+// An overlap that's under way starts at the next minute.
+pub fn overlap_span(overlap: Meeting, now: WallTime) -> Text {
+  is_under_way = overlap.date == now.date and overlap.from <= now.minute + 1
+  if is_under_way { "Now until {clock_time(overlap.to)}" } else { time_span(overlap.from, overlap.to) }
+}
+
+// This is always shown beside its `calendar_date`, since "next Friday" means different days to
+// different people.
+pub fn day_name(date: Date, today: Date) -> Text {
+  match time.days_between(today, date) {
+    0 => "Today"
+    1 => "Tomorrow"
+    7..=13 => "Next {weekday_name(date.weekday())}"
+    else => weekday_name(date.weekday())
+  }
+}
+
+pub fn calendar_date(date: Date) -> Text { locale.date(date, :month_and_day) }

@@ -1,0 +1,56 @@
+// The board's items, as stops along a path through the coming days.
+import time { Date }
+import ../../share/schedule { WallTime }
+import ../../src/board { Entry }
+import ../../src/spots { Spot }
+import ./item_card { ItemCard }
+import ./spot_mark { SpotMark }
+import ./wording { calendar_date, day_name, overlap_span }
+
+// `date` is none for the items that have no overlap.
+data Day { date: Date?, entries: List<Entry> }
+
+pub view BoardDays(entries: [Entry], now: WallTime, all_spots: [Spot]) {
+  <div>
+    for day in by_day(entries) key day.date?.day_number() else 0 {
+      <div class="day" class.unmatched={day.date is none}>
+        <hgroup>
+          if day.date is some(date) {
+            <h2>{day_name(date, now.date)}</h2>
+            <p>{calendar_date(date)}</p>
+          } else {
+            <h2>"Off your path"</h2>
+            <p>"No overlap in the next two weeks"</p>
+          }
+        </hgroup>
+        <ul class="cards">
+          for entry in day.entries key entry.item.id { <EntryCard entry={entry} now={now} all_spots={all_spots}/> }
+        </ul>
+      </div>
+    }
+  </div>
+}
+
+// The entries are already in order.
+fn by_day(entries: [Entry]) -> List<Day> {
+  var days = List<Day>()
+  for entry in entries {
+    date = entry.next?.date
+    if days.is_empty() or days[days.size - 1].date != date { days.push(Day { date, entries: [] }) }
+    days[days.size - 1].entries.push(entry)
+  }
+
+  days
+}
+
+view EntryCard(entry: Entry, now: WallTime, all_spots: [Spot]) {
+  <ItemCard item={entry.item}>
+    <small class="muted">"from {entry.item.seller}"</small>
+    if entry.next is some(next) and all_spots.first_where(it => it.id == next.spot_id) is some(spot) {
+      <div class="next">
+        <SpotMark spot={spot}/>
+        <p><b>{overlap_span(next, now)}</b> " at {spot.details.name}"</p>
+      </div>
+    }
+  </ItemCard>
+}
