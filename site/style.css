@@ -11,7 +11,7 @@
 }
 
 h1 { font-size: 2.1rem; line-height: 1.15 }
-h2 { font-size: 1.35rem }
+h2 { font-family: var(--font-heading); font-size: 1.4rem }
 main { overflow-wrap: anywhere }
 .brand { font-family: var(--font-heading); font-size: 1.2rem }
 .own-name { max-width: 10rem; overflow: hidden; text-overflow: ellipsis }
@@ -39,6 +39,7 @@ main { overflow-wrap: anywhere }
 
 .spot-mark { display: grid; flex: none; place-items: center; width: 2.25rem; height: 2.25rem; border-radius: 50%; background: var(--tint); color: var(--ink) }
 
+.sign-in button { width: 100% }
 .sign-in { width: 100%; max-width: 24rem; margin-inline: auto }
 .signed-out { visibility: hidden }
 .sign-in-again { width: 26rem; border: 0; background: none; box-shadow: none }

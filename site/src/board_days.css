@@ -10,6 +10,10 @@ hgroup::before { content: ""; position: absolute; top: 0.35rem; left: 0; box-siz
   .next :global(.spot-mark) { display: none }
 }
 
+@media (width < 48rem) {
+  hgroup { display: flex; flex-flow: row wrap; gap: 0 0.6rem; align-items: baseline }
+}
+
 @media (width >= 48rem) {
   .day { grid-template-columns: 12.5rem minmax(0, 1fr) }
   .day:not(:last-child)::before { content: ""; position: absolute; inset-block: 1.6rem -0.1rem; left: calc(0.5rem - 1px); border-left: 2px dotted var(--input) }

@@ -1,4 +1,4 @@
-.filters { display: grid; grid-template-columns: minmax(0, 1fr) 12rem 12rem auto; gap: 0.6rem; align-items: center }
+.filters { display: grid; grid-template-columns: minmax(0, 1fr) 12rem 12rem auto; gap: 0.6rem; align-items: center; margin-bottom: 0.75rem }
 
 @media (width < 48rem) {
   .filters { grid-template-columns: minmax(0, 1fr) minmax(0, 1fr) auto }

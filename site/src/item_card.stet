@@ -27,8 +27,8 @@ table look_of(category: Category) -> (icons.Drawing, Int) {
   :clothes => (icons.shirt, 2)
   :books   => (icons.book_open, 3)
   :games   => (icons.puzzle, 4)
-  :home    => (icons.lamp, 5)
-  :garden  => (icons.sprout, 6)
+  :home    => (icons.lamp, 6)
+  :garden  => (icons.sprout, 5)
   :sport   => (icons.bike, 1)
   :gadgets => (icons.headphones, 2)
   :other   => (icons.package, 3)

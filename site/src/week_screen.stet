@@ -19,6 +19,7 @@ view WeekScreen() at "/week" in MemberLayout {
         "Only you see all of this. When you're selling, others see just the times they share with you."
       </p>
     </hgroup>
+    <a class="button narrow-only" href="#add">"Add a time"</a>
   </header>
   <div class="with-aside">
     <WeekChart visits={@my_week.visits} all_spots={@all_spots}/>
