@@ -49,6 +49,8 @@ pub fn listing_to_change(db: State, user: User, id: Str) -> Listing {
   if not is_seller(user, saved) { fail calls.forbidden("That isn't your item.") }
   match db.availability(id, saved) {
     :on_offer | :withdrawn => saved
+    :promised => fail calls.forbidden("This item is promised to someone. Call that off first.")
+    :sold => fail calls.forbidden("This item has been handed over.")
     :taken_down => fail calls.forbidden("An organizer has taken this item down.")
   }
 }

@@ -1,5 +1,7 @@
-// What the server saves, and the rules that it follows. Rows are held in memory, and each change is
-// synced to a log on disk before the reply is sent.
+// What the server saves. Rows are held in memory, and each change is synced to a log on disk before
+// the reply is sent.
+part rules
+
 import unicode
 import server/members
 import server/private_rows { Private }
@@ -8,6 +10,7 @@ import server/store
 import ../share/item_details { ItemDetails }
 import ../share/spot_details { SpotDetails }
 import ../share/town_settings { Currency, TownName }
+import ./handover { Handover, HandoverIndexes }
 import ./roles { Role }
 import ./routine { Routine }
 import ./town_clock { TownClock }
@@ -63,6 +66,8 @@ pub type State {
   pub spots: store.Table<Text, Spot, store.InMemory, SpotIndexes> = store.Table(),
   pub routines: store.Table<Text, Private<Routine>> = store.Table(),  // by user id
   pub listings: store.Table<Text, Listing, store.InMemory, ListingIndexes> = store.Table(),
+  pub handovers: store.Table<Text, Private<Handover>, store.InMemory, HandoverIndexes> =
+    store.Table(),
 }
 
 pub State is store.Tables
@@ -71,15 +76,21 @@ pub fn State.clock(self, now: Moment) -> TownClock { TownClock(@town.zone, now) 
 
 pub fn State.is_open(self, spot_id: Str) -> Bool { @spots.get(spot_id)?.is_open == true }
 
-pub type Availability = on_offer | withdrawn | taken_down
+pub type Availability = on_offer | promised | sold | withdrawn | taken_down
 
-pub fn State.availability(self, _id: Str, listing: Listing) -> Availability {
-  match listing.status {
-    :listed if @departures.has(listing.seller_id) => :withdrawn
-    :listed => :on_offer
-    :withdrawn => :withdrawn
-    :taken_down => :taken_down
+// This is worked out from the handovers, so the two can't disagree.
+pub fn State.availability(self, id: Str, listing: Listing) -> Availability {
+  if listing.status is :taken_down { return :taken_down }
+  if @is_promised(id) {
+    return if @handovers.count_by(it => it.sold_item, id) > 0 { :sold } else { :promised }
   }
+
+  is_withdrawn = listing.status is :withdrawn or @departures.has(listing.seller_id)
+  if is_withdrawn { :withdrawn } else { :on_offer }
+}
+
+fn State.is_promised(self, item_id: Str) -> Bool {
+  @handovers.count_by(it => it.promised_item, item_id) > 0
 }
 
 pub const database = saved_state.Database<State>.new()
@@ -93,49 +104,4 @@ pub const store_options: saved_state.Options = saved_state.Options {
     // the rest, so say that in your README.
     top_role: Role.admin.rank(),
   },
-}
-
-pub State is saved_state.Stored {
-  keeps_members = true
-  keeps_jobs = true
-  staff_role = Role.organizer.rank()  // The lowest rank for an export that takes `Staff`.
-
-  // This runs after every change, whichever mutation, job or sign-up made it. If a rule is broken,
-  // nothing is saved. Each `proved require` has `stet prove` show that no mutation breaks its rule.
-  fn rules(before: State, after: State, edit tx: saved_state.Tx) {
-    State { town, names, departures, spots, routines, listings } = after
-    is_organizer = tx.role >= Role.organizer.rank()
-
-    only_own_name = names.all_changes(before.names, (id, _, _) => id == tx.user_id)
-    tx.guard_rule("only an organizer can set someone else's name", only_own_name or is_organizer)
-
-    is_same_board = town == before.town
-      and departures.all_changes(before.departures, (_, _, _) => false)
-      and spots.all_changes(before.spots, (_, _, _) => false)
-    kept_board =
-      tx.keeps_rule("only an organizer can set up the board", is_organizer or is_same_board)
-    proved require kept_board
-
-    only_own_week = routines.all_changes(before.routines, (id, _, stored) => {
-      id == tx.user_id and stored?.owner == id
-    })
-
-    kept_weeks = tx.keeps_rule("only its owner can change a week", only_own_week)
-    proved require kept_weeks
-
-    only_own_items = listings.all_changes(before.listings, (_, was, now) => {
-      may_change_listing(tx.user_id, is_organizer, was, now)
-    })
-
-    kept_items = tx.keeps_rule("only its seller can post or edit an item", only_own_items)
-    proved require kept_items
-  }
-}
-
-// A listing is never removed, since handovers refer to it.
-fn may_change_listing(user_id: Str, is_organizer: Bool, was: Listing?, now: Listing?) -> Bool {
-  current = now else return false
-  earlier = was else return current.seller_id == user_id
-  if is_organizer and current == (Listing { ..earlier, status: :taken_down }) { return true }
-  earlier.seller_id == user_id and current.seller_id == user_id and earlier.status != :taken_down
 }

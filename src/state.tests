@@ -1,5 +1,8 @@
 // These tests break each rule in `State.rules` on purpose. The mutations never do, so nothing else
 // would notice if a rule were weakened or removed.
+import time { Date }
+import ../share/schedule { Meeting, Visit }
+import ./handover { Stage, Terms }
 
 const kite = Listing {
   seller_id: "ann",
@@ -7,10 +10,13 @@ const kite = Listing {
   posted_at: Moment.epoch(),
 }
 
+// Ann, Bo and Cy are at the library on Fridays from ten to eleven.
 fn sample_state() -> State {
   var sample = State {}
   sample.spots.insert("library", Spot { details: SpotDetails { name: "Library" } })
   sample.listings.insert("kite", kite)
+  week = Routine { visits: [Visit { spot_id: "library", weekday: 5, from: 600, to: 660 }] }
+  for id in ["ann", "bo", "cy"] { sample.routines.insert(id, Private(id, week)) }
   sample
 }
 
@@ -49,4 +55,75 @@ test "only its seller can post or edit an item, and an organizer can only take i
   taken_down = Listing { ..kite, status: :taken_down }
   expect broken_rule("olga", db => db.listings.put("kite", taken_down)) is none
   expect broken_rule("bo", db => db.listings.put("kite", taken_down)) is not none
+}
+
+// ## Handovers
+
+// The rules are run on Thursday, January 1, 1970.
+const friday = Meeting {
+  spot_id: "library",
+  date: Date { year: 1970, month: 1, day: 2 },
+  from: 600,
+  to: 610,
+}
+
+fn put_handover(edit db: State, buyer_id: Str, stage: Stage, meeting: Meeting = friday) {
+  terms = Terms { details: kite.details, meeting }
+  saved = Handover { item_id: "kite", buyer_id, seller_id: "ann", terms, stage }
+  db.handovers.put(buyer_id, Private(buyer_id, saved))
+}
+
+fn with_bos_handover(stage: Stage) -> State {
+  var sample = sample_state()
+  put_handover(edit sample, "bo", stage)
+  sample
+}
+
+fn may_move(user_id: Str, from: Stage, to: Stage, meeting: Meeting = friday) -> Bool {
+  broken_rule(user_id, with_bos_handover(from), db => put_handover(edit db, "bo", to, meeting))
+    is none
+}
+
+test "only the buyer proposes, and only the seller confirms" {
+  expect broken_rule("bo", db => put_handover(edit db, "bo", :proposed)) is none
+  expect broken_rule(each("ann", "cy"), db => put_handover(edit db, "bo", :proposed)) is not none
+  expect broken_rule(each("ann", "bo"), db => put_handover(edit db, "bo", :confirmed)) is not none
+  expect may_move("ann", :proposed, :confirmed)
+  expect not may_move(each("bo", "cy", "olga"), :proposed, :confirmed)
+  expect not may_move("ann", :called_off(:buyer), each(Stage.proposed, Stage.confirmed))
+  expect not may_move("cy", :confirmed, :called_off(:buyer))
+  expect not may_move(each("ann", "bo"), :completed, each(Stage.proposed, Stage.called_off(:buyer)))
+}
+
+test "what the seller confirms is what the buyer proposed" {
+  later = Meeting { ..friday, from: 630, to: 640 }
+  expect may_move("bo", :proposed, :proposed, later)
+  expect not may_move("ann", :proposed, each(Stage.proposed, Stage.confirmed), later)
+  expect not may_move("bo", :confirmed, :confirmed, later)
+}
+
+test "a handover is ahead, at an open spot, and in both weeks" {
+  last_week = Meeting { ..friday, date: Date { year: 1969, month: 12, day: 26 } }
+  expect not may_move("bo", :proposed, :proposed, each(last_week, Meeting { ..friday, to: 661 }))
+
+  var before = with_bos_handover(:proposed)
+  missing = each("ann", "bo", "library")
+  before.routines.remove(missing)
+  _ = before.spots.update(missing, spot => { spot.is_open = false })
+  expect broken_rule("ann", before, db => put_handover(edit db, "bo", :confirmed))
+    == "a handover is ahead, at an open spot, and in both weeks"
+}
+
+test "an item has only one confirmed handover" {
+  var before = with_bos_handover(each(Stage.confirmed, Stage.completed))
+  put_handover(edit before, "cy", :proposed)
+  expect broken_rule("ann", before, db => put_handover(edit db, "cy", :confirmed))
+    == "an item has only one confirmed handover"
+}
+
+test "a promised item can't be edited or withdrawn" {
+  withdrawn = Listing { ..kite, status: :withdrawn }
+  stage = each(Stage.proposed, Stage.confirmed)
+  broken = broken_rule("ann", with_bos_handover(stage), db => db.listings.put("kite", withdrawn))
+  expect (broken is none) == (stage is :proposed)
 }

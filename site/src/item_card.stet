@@ -37,6 +37,8 @@ table look_of(category: Category) -> (icons.Drawing, Int) {
 pub view AvailabilityBadge(availability: Availability) {
   match availability {
     :on_offer => <span class="badge success">"On offer"</span>
+    :promised => <span class="badge warning">"Promised"</span>
+    :sold => <span class="badge">"Handed over"</span>
     :withdrawn => <span class="badge">"Withdrawn"</span>
     :taken_down => <span class="badge danger">"Taken down"</span>
   }

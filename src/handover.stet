@@ -1,0 +1,45 @@
+// What's saved about one buyer's wish for one item. A buyer who proposes another time reuses it.
+import server/private_rows { Private }
+import server/store
+import ../share/item_details { ItemDetails }
+import ../share/schedule { Meeting }
+
+pub type Side = buyer | seller
+pub type Stage = proposed | confirmed | completed | declined | called_off(by: Side)
+
+// `details` is the item as the buyer saw it, so a later edit can't change what they'll pay.
+pub data Terms { details: ItemDetails, meeting: Meeting }
+
+pub data Handover {
+  item_id: Text,
+  buyer_id: Text,
+  seller_id: Text,
+  terms: Terms,
+  stage: Stage = :proposed,
+  proposal_count: Int = 1,
+}
+  where buyer_id != seller_id
+
+pub fn Handover.involves(self, user_id: Str) -> Bool { user_id == @buyer_id or user_id == @seller_id }
+
+pub fn Handover.other_than(self, user_id: Str) -> Text {
+  if user_id == @buyer_id { @seller_id } else { @buyer_id }
+}
+
+pub data HandoverIndexes {
+  person: store.Index<Text>,
+  item_and_buyer: store.Index<(Text, Text)>,
+  promised_item: store.Index<Text>,  // This includes the items that have been sold.
+  sold_item: store.Index<Text>,
+}
+
+pub HandoverIndexes is store.Indexes<Text, Private<Handover>> {
+  fn add_keys(edit self, _id: Text, stored: Private<Handover>) {
+    Handover { item_id, buyer_id, seller_id, stage, .. } = stored.read_for_index(@person)
+    @person.add(buyer_id)
+    @person.add(seller_id)
+    @item_and_buyer.add_unique((item_id, buyer_id))
+    if stage is :confirmed | :completed { @promised_item.add(item_id) }
+    if stage is :completed { @sold_item.add(item_id) }
+  }
+}

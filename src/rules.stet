@@ -1,0 +1,138 @@
+// The rules that every change to the saved data has to follow. NOTES.md has them in words.
+part of state
+
+pub State is saved_state.Stored {
+  keeps_members = true
+  keeps_jobs = true
+  staff_role = Role.organizer.rank()  // The lowest rank for an export that takes `Staff`.
+
+  // This runs after every change, whichever mutation, job or sign-up made it. If a rule is broken,
+  // nothing is saved. Each `proved require` has `stet prove` show that no mutation breaks its rule.
+  fn rules(before: State, after: State, edit tx: saved_state.Tx) {
+    State { town, names, departures, spots, routines, listings, handovers } = after
+    is_organizer = tx.role >= Role.organizer.rank()
+
+    only_own_name = names.all_changes(before.names, (id, _, _) => id == tx.user_id)
+    tx.guard_rule("only an organizer can set someone else's name", only_own_name or is_organizer)
+
+    is_same_board = town == before.town
+      and departures.all_changes(before.departures, (_, _, _) => false)
+      and spots.all_changes(before.spots, (_, _, _) => false)
+    kept_board =
+      tx.keeps_rule("only an organizer can set up the board", is_organizer or is_same_board)
+    proved require kept_board
+
+    only_own_week = routines.all_changes(before.routines, (id, _, stored) => {
+      id == tx.user_id and stored?.owner == id
+    })
+
+    kept_weeks = tx.keeps_rule("only its owner can change a week", only_own_week)
+    proved require kept_weeks
+
+    only_own_items = listings.all_changes(before.listings, (_, was, now) => {
+      may_change_listing(tx.user_id, is_organizer, was, now)
+    })
+
+    kept_items = tx.keeps_rule("only its seller can post or edit an item", only_own_items)
+    proved require kept_items
+
+    promises_stand = listings.all_changes(before.listings, (id, _, now) => {
+      not before.is_promised(id) or now?.status == :taken_down
+    })
+
+    kept_promises = tx.keeps_rule("a promised item can't be edited or withdrawn", promises_stand)
+    proved require kept_promises
+
+    in_turn = handovers.all_changes(before.handovers, (_, was, now) => {
+      current = opened(now) else return false
+      earlier = opened(was) else return after.may_begin(tx.user_id, current)
+      is_same_deal(earlier, current) and may_step(tx.user_id, earlier, current)
+    })
+
+    kept_turns = tx.keeps_rule("only the buyer proposes, and only the seller confirms", in_turn)
+    proved require kept_turns
+
+    suits_both = handovers.all_changes(before.handovers, (_, was, now) => {
+      current = opened(now) else return true
+      not is_newly_agreed(opened(was), current) or after.suits_both(current, tx.now)
+    })
+
+    kept_times =
+      tx.keeps_rule("a handover is ahead, at an open spot, and in both weeks", suits_both)
+    proved require kept_times
+  }
+
+  // This is also tested on all of the rows when a new release starts.
+  fn invariants(before: State, after: State, edit checks: saved_state.Checks) {
+    only_one = after.handovers.all_changes(before.handovers, (_, was, now) => {
+      current = opened(now) else return true
+      not is_newly_promised(opened(was), current)
+        or after.handovers.count_by(it => it.promised_item, current.item_id) == 1
+    })
+
+    kept_one = checks.keeps_rule("an item has only one confirmed handover", only_one)
+    proved require kept_one
+  }
+}
+
+// A listing is never removed, since handovers refer to it.
+fn may_change_listing(user_id: Str, is_organizer: Bool, was: Listing?, now: Listing?) -> Bool {
+  current = now else return false
+  earlier = was else return current.seller_id == user_id
+  if current.status is :taken_down {
+    return is_organizer and current == (Listing { ..earlier, status: :taken_down })
+  }
+
+  earlier.seller_id == user_id and current.seller_id == user_id and earlier.status != :taken_down
+}
+
+fn opened<T: Copy + Owned>(stored: Private<T>?) -> T? {
+  row = try stored
+  row.read(private_rows.read_as(row.owner))
+}
+
+fn State.may_begin(self, user_id: Str, first: Handover) -> Bool {
+  first.stage is :proposed
+    and first.buyer_id == user_id
+    and @listings.get(first.item_id)?.seller_id == first.seller_id
+}
+
+fn is_same_deal(was: Handover, now: Handover) -> Bool {
+  was.item_id == now.item_id and was.buyer_id == now.buyer_id and was.seller_id == now.seller_id
+}
+
+// The terms change only when the buyer proposes afresh.
+fn may_step(user_id: Str, was: Handover, now: Handover) -> Bool {
+  if not was.involves(user_id) { return false }
+  if was.stage == now.stage and was.terms == now.terms { return true }
+  if now.stage is :proposed {
+    return user_id == was.buyer_id and was.stage is not :confirmed | :completed
+  }
+
+  was.terms == now.terms and match (was.stage, now.stage) {
+    (:proposed, :confirmed | :declined) => user_id == was.seller_id
+    (:proposed | :confirmed, :called_off(_)) | (:confirmed, :completed) => true
+    else => false
+  }
+}
+
+// Whether the buyer has just proposed this time, or the seller has just confirmed it.
+fn is_newly_agreed(was: Handover?, now: Handover) -> Bool {
+  now.stage is :proposed | :confirmed and (was?.stage != now.stage or was?.terms != now.terms)
+}
+
+fn is_newly_promised(was: Handover?, now: Handover) -> Bool {
+  if now.stage is not :confirmed | :completed { return false }
+  earlier = was else return true
+  earlier.item_id != now.item_id or earlier.stage is not :confirmed | :completed
+}
+
+fn State.suits_both(self, agreed: Handover, now: Moment) -> Bool {
+  meeting = agreed.terms.meeting
+  buyers_week = opened(@routines.get(agreed.buyer_id)) else return false
+  sellers_week = opened(@routines.get(agreed.seller_id)) else return false
+  buyers_week.covers(meeting)
+    and sellers_week.covers(meeting)
+    and @is_open(meeting.spot_id)
+    and @clock(now).is_ahead(meeting)
+}
