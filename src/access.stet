@@ -2,8 +2,9 @@
 // test the user themselves.
 import calls
 import server/backend { User }
-import server/private_rows
+import server/private_rows { Private }
 import ../share/schedule { Meeting }
+import ./handover { Handover, Side, Stage }
 import ./routine { Routine }
 import ./state { Listing, Spot, State }
 import ./town_clock { TownClock }
@@ -36,12 +37,18 @@ pub fn listings_on_offer(db: State, user: User) -> List<(Text, Listing)> {
   db.listings.all().to_list().filter(((id, saved)) => may_buy(db, user, id, saved))
 }
 
-fn may_buy(db: State, user: User, id: Str, saved: Listing) -> Bool {
+pub fn may_buy(db: State, user: User, id: Str, saved: Listing) -> Bool {
   not is_seller(user, saved) and db.availability(id, saved) is :on_offer
 }
 
 pub fn own_listings(db: State, user: User) -> List<(Text, Listing)> {
   db.listings.all_with_key(it => it.seller, user.id).to_list()
+}
+
+pub fn listing_to_buy(db: State, user: User, id: Str) -> Listing {
+  saved = listing(db, user, id)
+  if is_seller(user, saved) { fail calls.forbidden("You can't buy your own item.") }
+  saved
 }
 
 pub fn listing_to_change(db: State, user: User, id: Str) -> Listing {
@@ -80,4 +87,60 @@ pub fn overlaps(db: State, user: User, item_id: Str, clock: TownClock) -> List<M
   (mine, theirs) = (own_routine(db, user), routine_of(db, saved.seller_id))
   shared = routine.overlaps(mine, theirs, clock.coming_days(), clock.wall_time())
   shared.filter(overlap => db.is_open(overlap.spot_id) and clock.is_ahead(overlap))
+}
+
+// This tells the user nothing about a time when they aren't at the spot themselves.
+pub fn is_in_both_weeks(db: State, user: User, proposal: Handover) -> Bool {
+  claim if result { own_routine(db, user).covers(proposal.terms.meeting) }
+
+  proposal.involves(user.id)
+    and routine_of(db, proposal.buyer_id).covers(proposal.terms.meeting)
+    and routine_of(db, proposal.seller_id).covers(proposal.terms.meeting)
+}
+
+// ## Handovers
+
+pub fn open_handover(user: User, stored: Private<Handover>) -> Handover? {
+  claim if result is some(shown) { shown.buyer_id == user.id or shown.seller_id == user.id }
+
+  saved = try stored.read(private_rows.read_as(stored.owner))
+  if saved.involves(user.id) { saved } else { none }
+}
+
+pub fn own_handover(db: State, user: User, id: Str) -> Handover {
+  if db.handovers.get(id) is some(stored) and open_handover(user, stored) is some(saved) { return saved }
+  fail calls.not_found("There's no such handover.")
+}
+
+pub fn own_handovers(db: State, user: User) -> List<(Text, Handover)> {
+  rows = db.handovers.all_with_key(it => it.person, user.id).to_list()
+  rows.filter_map(((id, stored)) => open_handover(user, stored).map(saved => (copy id, copy saved)))
+}
+
+pub fn own_proposal(db: State, user: User, item_id: Str) -> (Text, Handover)? {
+  (id, _) = try db.handovers.find(it => it.item_and_buyer, (item_id, user.id))
+  saved = own_handover(db, user, id)
+  if saved.buyer_id != user.id { panic("the index's key has the buyer") }
+  (id, saved)
+}
+
+pub fn side(user: User, saved: Handover) -> Side { if saved.seller_id == user.id { :seller } else { :buyer } }
+
+pub type Step = answer | call_off | complete
+
+// Returns why the user may not take this step with a handover of theirs, or none if they may.
+pub fn step_refusal(user: User, saved: Handover, step: Step, clock: TownClock) -> Str? {
+  step_rules(step, saved.stage, side(user, saved), clock.has_begun(saved.terms.meeting))
+}
+
+// The first row that matches wins. A seller may complete early, in case the two run into each other.
+table step_rules(step: Step, stage: Stage, by: Side, has_begun: Bool) -> Str? {
+  :answer | :proposed | :seller | _ => none
+  :answer | _ | :buyer | _ => "Only the seller can answer."
+  :answer | _ | _ | _ => "This no longer needs an answer."
+  :call_off | :proposed or :confirmed | _ | _ => none
+  :call_off | _ | _ | _ => "This handover is already over."
+  :complete | :confirmed | :buyer | false => "It isn't time for this handover yet."
+  :complete | :confirmed | _ | _ => none
+  :complete | _ | _ | _ => "This handover isn't coming up."
 }

@@ -1,10 +1,13 @@
 // What the scenes share. Each scene starts on Monday 2027-03-01, just after 09:00 UTC.
-import time { TimeOfDay }
+import calls { Seen }
+import time { Date, TimeOfDay }
 import server/scenarios { TestClient }
 import ../share/item_details { ItemDetails }
-import ../share/schedule { Weekday }
+import ../share/schedule { Meeting, Weekday, minute_of }
 import ../share/spot_details { SpotDetails }
 import ./account { joined, signed_in }
+import ./agenda { Standing }
+import ./arranging { Plan }
 import ./items
 import ./spots
 import ./week { Habit }
@@ -52,4 +55,30 @@ pub fn set_up_village() -> Village {
   add_habit(cy, library, [6], "11:00", "13:00")
   kite = post_item(ann, "Kite")
   Village { admin, ann, bo, cy, gate, library, kite }
+}
+
+// The village, once Bo has proposed to collect the kite at the gate tomorrow at 8:30.
+pub fn with_a_proposal() -> Village {
+  village = set_up_village()
+  propose_for(village.bo, village.kite, in_march(village.gate, 2, "08:30"))
+  village
+}
+
+// Ten minutes on a day in March.
+pub fn in_march(spot_id: Str, day: Int, start: Str) -> Meeting {
+  from = minute_of(time_of(start))
+  Meeting { spot_id, date: Date { year: 2027, month: 3, day }, from, to: from + 10 }
+}
+
+pub fn propose_for(buyer: TestClient, item_id: Str, meeting: Meeting) {
+  seen = Seen.of(buyer.send(Server.items.one(item_id)).details)
+  buyer.send(Server.arranging.propose(item_id, seen, meeting))
+}
+
+pub fn first_plan(member: TestClient) -> Seen<Plan> { Seen.of(member.send(Server.agenda.mine()).entries[0].plan) }
+
+pub fn confirm_first(seller: TestClient) { seller.send(Server.arranging.confirm(first_plan(seller))) }
+
+pub fn standings(member: TestClient) -> List<Standing> {
+  member.send(Server.agenda.mine()).entries.map(entry => entry.standing)
 }

@@ -3,6 +3,8 @@ import server/backend
 import server/http
 import ./account
 import ./account_mail
+import ./agenda
+import ./arranging
 import ./board
 import ./items
 import ./people
@@ -22,6 +24,8 @@ pub fn config() -> http.Config {
 // A file's add_routes serves its queries and mutations.
 pub fn add(edit router: backend.Router) {
   account.add_routes(edit router)
+  agenda.add_routes(edit router)
+  arranging.add_routes(edit router)
   board.add_routes(edit router)
   items.add_routes(edit router)
   people.add_routes(edit router)

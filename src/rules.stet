@@ -36,8 +36,8 @@ pub State is saved_state.Stored {
     kept_items = tx.keeps_rule("only its seller can post or edit an item", only_own_items)
     proved require kept_items
 
-    promises_stand = listings.all_changes(before.listings, (id, _, now) => {
-      not before.is_promised(id) or now?.status == :taken_down
+    promises_stand = listings.all_changes(before.listings, (id, was, now) => {
+      was is none or not before.is_promised(id) or now?.status == :taken_down
     })
 
     kept_promises = tx.keeps_rule("a promised item can't be edited or withdrawn", promises_stand)

@@ -89,7 +89,7 @@ pub fn State.availability(self, id: Str, listing: Listing) -> Availability {
   if is_withdrawn { :withdrawn } else { :on_offer }
 }
 
-fn State.is_promised(self, item_id: Str) -> Bool {
+pub fn State.is_promised(self, item_id: Str) -> Bool {
   @handovers.count_by(it => it.promised_item, item_id) > 0
 }
 

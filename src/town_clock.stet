@@ -31,6 +31,8 @@ pub fn TownClock.is_ahead(self, meeting: Meeting) -> Bool {
 
 pub fn TownClock.has_begun(self, meeting: Meeting) -> Bool { @start_of(meeting) <= @now }
 
+pub fn TownClock.has_ended(self, meeting: Meeting) -> Bool { @end_of(meeting) <= @now }
+
 // A time that the clocks repeat is taken the first time. One that they skip is moved so as to
 // shorten the meeting, here and in `end_of`.
 pub fn TownClock.start_of(self, meeting: Meeting) -> Moment {

@@ -1,0 +1,87 @@
+// A member's handovers, as buyer and as seller.
+import server/backend { Now, User }
+import ../share/schedule { WallTime }
+import ./access
+import ./account
+import ./arranging { Plan }
+import ./handover { Handover }
+import ./obstacles
+import ./state { State }
+import ./town_clock { TownClock }
+
+// Where a handover stands for the person who is looking at it.
+pub type Standing =
+  | to_answer
+  | overdue  // It's confirmed and its time is over, but nobody has said how it went.
+  | upcoming
+  | awaiting_seller
+  | on_hold  // The item is promised to someone else, which may yet fall through.
+  | lapsed
+  | closed
+
+pub data Entry {
+  plan: Plan,
+  item_id: Text,
+  currency: Text,
+  is_selling: Bool,
+  other_person: Text,
+  standing: Standing,
+  notice: Text?,
+  may_complete: Bool,
+  may_propose_again: Bool,
+}
+
+// The entries are in order of time.
+pub data Agenda { entries: List<Entry>, now: WallTime }
+
+export query mine(user: User, db: State, now: Now) -> Agenda {
+  clock = db.clock(now)
+  var entries = access.own_handovers(db, user).map(((id, saved)) => describe(db, user, id, saved, clock))
+  entries.sort_by(entry => (entry.plan.meeting.date, entry.plan.meeting.from))
+  Agenda { entries, now: clock.wall_time() }
+}
+
+fn describe(db: State, user: User, id: Str, saved: Handover, clock: TownClock) -> Entry {
+  (standing, notice) = assess(db, user, saved, clock)
+  Entry {
+    plan: arranging.plan_of(id, saved),
+    item_id: saved.item_id,
+    currency: db.town.currency,
+    is_selling: access.side(user, saved) is :seller,
+    other_person: account.name_of(db, saved.other_than(user.id)),
+    standing,
+    notice,
+    may_complete: access.step_refusal(user, saved, :complete, clock) is none,
+    may_propose_again: db.listings.get(saved.item_id) is some(listing) and access.may_buy(db, user, saved.item_id, listing),
+  }
+}
+
+fn assess(db: State, user: User, saved: Handover, clock: TownClock) -> (Standing, Text?) {
+  if saved.stage is :confirmed {
+    if clock.has_ended(saved.terms.meeting) { return (:overdue, none) }
+    return (:upcoming, warning(db, user, saved))
+  }
+
+  if saved.stage is not :proposed { return (:closed, none) }
+  if obstacles.find(db, user, saved, clock) is some(obstacle) {
+    if obstacle is not :item_promised { return (:lapsed, Text(obstacle.message)) }
+    return (:on_hold, "It's promised to someone else. This proposal comes back if that falls through.")
+  }
+
+  is_edited = db.listings.get(saved.item_id)?.details != saved.terms.details
+  notice: Text? = if is_edited { "The item has been edited since. This is how it was when proposed." } else { none }
+  (if access.side(user, saved) is :seller { :to_answer } else { :awaiting_seller }, notice)
+}
+
+// A confirmed handover stands until one of the two calls it off, but these are reasons to.
+fn warning(db: State, user: User, saved: Handover) -> Text? {
+  meeting = saved.terms.meeting
+  if db.departures.has(saved.other_than(user.id)) { return "They're no longer a member of this board." }
+  if db.listings.get(saved.item_id)?.status == :taken_down { return "An organizer has taken this item down." }
+  if not db.is_open(meeting.spot_id) { return "An organizer has closed this spot." }
+  if not access.own_routine(db, user).covers(meeting) {
+    return "This is no longer in your week. If you won't be there, call it off."
+  }
+
+  none
+}

@@ -1,0 +1,106 @@
+// Proposing a handover, confirming it, calling it off and completing it.
+import calls { Seen }
+import server/backend { Tx, User }
+import server/private_rows { Private }
+import ../share/item_details { ItemDetails }
+import ../share/schedule { Meeting }
+import ./access
+import ./handover { Handover, Terms }
+import ./obstacles
+import ./state { State }
+
+pub type Stage = handover.Stage
+
+// A handover as someone saw it when they decided. A mutation refuses if any of it has changed
+// since.
+pub data Plan {
+  id: Text,
+  stage: Stage,
+  details: ItemDetails,
+  meeting: Meeting,
+  proposal_count: Int,
+}
+
+pub fn plan_of(id: Str, saved: Handover) -> Plan {
+  Terms { details, meeting } = saved.terms
+  Plan { id, stage: saved.stage, details, meeting, proposal_count: saved.proposal_count }
+}
+
+// This keeps a buyer who has been declined from asking without end.
+const max_proposals = 10
+
+// This replaces the buyer's earlier proposal for the item, if they have one.
+export mutation propose(
+  user: User,
+  edit db: State,
+  edit tx: Tx,
+  item_id: Text,
+  seen: Seen<ItemDetails>,
+  meeting: Meeting,
+) {
+  listing = access.listing_to_buy(db, user, item_id)
+  seen.check_unchanged(listing.details)
+  terms = Terms { details: listing.details, meeting }
+  (id, proposal) = match access.own_proposal(db, user, item_id) {
+    some((earlier_id, earlier)) => (earlier_id, proposed_again(earlier, terms))
+    none =>
+      (tx.new_id(), Handover { item_id, buyer_id: user.id, seller_id: listing.seller_id, terms })
+  }
+
+  check_can_go_ahead(db, user, proposal, tx.now)
+  save(edit db, id, proposal)
+}
+
+fn proposed_again(earlier: Handover, terms: Terms) -> Handover {
+  if earlier.stage is :confirmed | :completed {
+    fail calls.invalid("The seller has already confirmed your handover.")
+  }
+
+  if earlier.proposal_count >= max_proposals {
+    fail calls.invalid("You've made {max_proposals} proposals for this item, which is the limit.")
+  }
+
+  Handover { ..earlier, terms, stage: :proposed, proposal_count: earlier.proposal_count + 1 }
+}
+
+export mutation confirm(user: User, edit db: State, edit tx: Tx, seen: Seen<Plan>) {
+  saved = as_seen(db, user, seen, :answer, tx.now)
+  check_can_go_ahead(db, user, saved, tx.now)
+  save(edit db, seen.value.id, Handover { ..saved, stage: :confirmed })
+}
+
+export mutation decline(user: User, edit db: State, edit tx: Tx, seen: Seen<Plan>) {
+  saved = as_seen(db, user, seen, :answer, tx.now)
+  save(edit db, seen.value.id, Handover { ..saved, stage: :declined })
+}
+
+export mutation call_off(user: User, edit db: State, edit tx: Tx, seen: Seen<Plan>) {
+  saved = as_seen(db, user, seen, :call_off, tx.now)
+  save(edit db, seen.value.id, Handover { ..saved, stage: :called_off(access.side(user, saved)) })
+}
+
+export mutation complete(user: User, edit db: State, edit tx: Tx, seen: Seen<Plan>) {
+  saved = as_seen(db, user, seen, :complete, tx.now)
+  save(edit db, seen.value.id, Handover { ..saved, stage: :completed })
+}
+
+// Returns the saved handover, if it's still as the user saw it and they may take this step.
+fn as_seen(db: State, user: User, seen: Seen<Plan>, step: access.Step, now: Moment) -> Handover {
+  saved = access.own_handover(db, user, seen.value.id)
+  seen.check_unchanged(plan_of(seen.value.id, saved))
+  if access.step_refusal(user, saved, step, db.clock(now)) is some(reason) {
+    fail calls.forbidden(reason)
+  }
+
+  saved
+}
+
+fn check_can_go_ahead(db: State, user: User, proposal: Handover, now: Moment) {
+  if obstacles.find(db, user, proposal, db.clock(now)) is some(obstacle) {
+    fail calls.invalid(obstacle.message)
+  }
+}
+
+fn save(edit db: State, id: Str, changed: Handover) {
+  db.handovers.put(id, Private(changed.buyer_id, changed))
+}

@@ -1,0 +1,187 @@
+import calls { Edit }
+import tasks
+import server/scenarios { wait }
+import ./account { joined }
+import ./helpers {
+  add_habit, confirm_first, first_plan, in_march, propose_for, set_up_village, standings,
+  with_a_proposal,
+}
+import ./items
+import ./main { play }
+import ./spots
+import ./week
+import ./agenda
+
+with scenarios
+
+test "a proposal has to fit inside an overlap in the next two weeks" {
+  play(() => {
+    village = set_up_village()
+    (bo, kite, gate) = (village.bo, village.kite, village.gate)
+    outside = [
+      in_march(gate, 2, "08:29"),
+      in_march(gate, 2, "08:41"),
+      in_march(gate, 3, "08:30"),
+      in_march(village.library, 2, "08:30"),
+      in_march(village.library, 6, "10:00"),
+    ]
+    for meeting in outside {
+      expect propose_for(bo, kite, meeting) fails e
+        and e.message == "That time isn't in both of your weeks."
+    }
+
+    expect propose_for(bo, kite, in_march(gate, 16, "08:30")) fails e
+      and e.message.contains("two weeks")
+    expect propose_for(village.ann, kite, in_march(gate, 2, "08:30")) fails e
+      and e.message == "You can't buy your own item."
+    propose_for(bo, kite, in_march(gate, 11, "08:40"))
+  })
+}
+
+test "a call that's made by hand can't propose nine minutes" {
+  play(() => {
+    village = set_up_village()
+    seen = Seen.of(village.bo.send(Server.items.one(village.kite)).details)
+    var call = village.bo.new_call(
+      Server.arranging.propose(village.kite, seen, in_march(village.gate, 2, "08:30"))
+    )
+    call.body = call.body.replace(`"to":520`, `"to":519`)
+    expect call.send().contains("A handover needs at least ten minutes.")
+  })
+}
+
+test "only the seller answers, and nobody else can touch a handover" {
+  play(() => {
+    village = with_a_proposal()
+    seen = first_plan(village.bo)
+    answers = [
+      Server.arranging.confirm(seen),
+      Server.arranging.decline(seen),
+      Server.arranging.complete(seen),
+    ]
+    for call in answers {
+      expect village.bo.send(call) fails e and e.kind is :forbidden
+    }
+
+    for call in answers[..] + [Server.arranging.call_off(seen)] {
+      expect village.cy.send(call) fails e and e.kind is :not_found
+      expect village.admin.send(call) fails e and e.kind is :not_found
+    }
+  })
+}
+
+test "a seller who confirms four buyers at once gets exactly one handover" {
+  play(() => {
+    simulate(only: [], () => {
+      village = with_a_proposal()
+      for buyer in [joined("Di"), joined("Ed"), copy village.cy] {
+        add_habit(buyer, village.gate, [2], "08:00", "09:00")
+        propose_for(buyer, village.kite, in_march(village.gate, 2, "08:30"))
+      }
+
+      entries = village.ann.send(Server.agenda.mine()).entries
+      replies = tasks.map_index(
+        4,
+        i => village.ann.post_call(Server.arranging.confirm(Seen.of(entries[i].plan))),
+      )
+      expect replies.count(reply => reply.status() == 200) == 1
+      expect replies.count(reply => reply.contains("already has a confirmed handover")) == 3
+    })
+  })
+}
+
+test "a crash or a failing disk can't lead to a second confirmation" {
+  play(() => {
+    village = with_a_proposal()
+    propose_for(village.cy, village.kite, in_march(village.library, 6, "11:00"))
+    (for_bo, for_cy) = (first_plan(village.bo), first_plan(village.cy))
+    same_call = village.ann.with_header("idempotency-key", "confirm-bo")
+    _ = simulate(() => same_call.post_call(Server.arranging.confirm(for_bo)))
+    same_call.send(Server.arranging.confirm(for_bo))
+    expect village.ann.send(Server.arranging.confirm(for_cy)) fails e and e.kind is :invalid
+    expect standings(village.ann) == [:upcoming, :on_hold]
+  })
+}
+
+test "a seller can't confirm a time that the buyer has since changed" {
+  play(() => {
+    village = with_a_proposal()
+    as_it_was = first_plan(village.ann)
+    propose_for(village.bo, village.kite, in_march(village.gate, 4, "08:30"))
+    expect village.ann.send(Server.arranging.confirm(as_it_was)) fails e
+      and e.code == "changed_elsewhere"
+    confirm_first(village.ann)
+    expect propose_for(village.bo, village.kite, in_march(village.gate, 2, "08:30")) fails e
+      and e.kind is :invalid
+    expect standings(village.bo) == [:upcoming]
+  })
+}
+
+test "a proposal can't be confirmed once its spot closes, a week changes or its time comes" {
+  play(() => {
+    village = with_a_proposal()
+    member = if each(true, false) { village.ann } else { village.bo }
+    member.send(
+      Server.week.remove(
+        Seen.of(
+          member.send(Server.week.mine()).visits.first_where(visit => visit.weekday == 2) else never
+        )
+      )
+    )
+    expect confirm_first(village.ann) fails e
+      and e.message == "That time isn't in both of your weeks."
+    village.admin.send(Server.spots.set_open(village.gate, false))
+    expect confirm_first(village.ann) fails e and e.message == "That spot has been closed."
+    wait(23h + 30m)
+    expect confirm_first(village.ann) fails e and e.message == "That time has passed."
+    expect standings(village.bo) == [:lapsed]
+  })
+}
+
+test "a buyer is never held to a price that they didn't see" {
+  play(() => {
+    village = with_a_proposal()
+    cheap = copy first_plan(village.bo).value.details
+    dear = ItemDetails { ..cheap, price: 30 }
+    _ = village.ann.send(Server.items.update(village.kite, Edit.of(cheap, dear)))
+    proposing =
+      Server.arranging.propose(village.kite, Seen.of(cheap), in_march(village.library, 6, "11:00"))
+    expect village.cy.send(proposing) fails e and e.code == "changed_elsewhere"
+
+    confirm_first(village.ann)
+    expect first_plan(village.bo).value.details.price == 3
+    expect village.ann.send(Server.items.update(village.kite, Edit.of(dear, cheap))) fails e
+      and e.kind is :forbidden
+    expect village.ann.send(Server.items.withdraw(village.kite)) fails e
+      and e.message.contains("Call that off first")
+  })
+}
+
+test "a buyer can't complete a handover early, and a completed one is final" {
+  play(() => {
+    village = with_a_proposal()
+    confirm_first(village.ann)
+    completing = Server.arranging.complete(first_plan(village.bo))
+    expect village.bo.send(completing) fails e and e.kind is :forbidden
+    wait(24h)
+    village.bo.send(completing)
+    expect village.ann.send(Server.arranging.call_off(first_plan(village.ann))) fails e
+      and e.kind is :forbidden
+    expect propose_for(village.cy, village.kite, in_march(village.library, 6, "11:00")) fails e
+      and e.message == "This item is no longer on offer."
+  })
+}
+
+test "a buyer can make ten proposals for one item" {
+  play(() => {
+    village = with_a_proposal()
+    thursday = in_march(village.gate, 4, "08:30")
+    for _ in 2..=10 {
+      village.ann.send(Server.arranging.decline(first_plan(village.ann)))
+      propose_for(village.bo, village.kite, thursday)
+    }
+
+    expect propose_for(village.bo, village.kite, thursday) fails e
+      and e.message.contains("the limit")
+  })
+}
