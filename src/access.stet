@@ -108,7 +108,10 @@ pub fn open_handover(user: User, stored: Private<Handover>) -> Handover? {
 }
 
 pub fn own_handover(db: State, user: User, id: Str) -> Handover {
-  if db.handovers.get(id) is some(stored) and open_handover(user, stored) is some(saved) { return saved }
+  if db.handovers.get(id) is some(stored) and open_handover(user, stored) is some(saved) {
+    return saved
+  }
+
   fail calls.not_found("There's no such handover.")
 }
 
@@ -124,7 +127,9 @@ pub fn own_proposal(db: State, user: User, item_id: Str) -> (Text, Handover)? {
   (id, saved)
 }
 
-pub fn side(user: User, saved: Handover) -> Side { if saved.seller_id == user.id { :seller } else { :buyer } }
+pub fn side(user: User, saved: Handover) -> Side {
+  if saved.seller_id == user.id { :seller } else { :buyer }
+}
 
 pub type Step = answer | call_off | complete
 
@@ -133,14 +138,15 @@ pub fn step_refusal(user: User, saved: Handover, step: Step, clock: TownClock) -
   step_rules(step, saved.stage, side(user, saved), clock.has_begun(saved.terms.meeting))
 }
 
-// The first row that matches wins. A seller may complete early, in case the two run into each other.
+// The first row that matches wins. A seller may complete early, in case the two run into each
+// other.
 table step_rules(step: Step, stage: Stage, by: Side, has_begun: Bool) -> Str? {
-  :answer | :proposed | :seller | _ => none
-  :answer | _ | :buyer | _ => "Only the seller can answer."
-  :answer | _ | _ | _ => "This no longer needs an answer."
-  :call_off | :proposed or :confirmed | _ | _ => none
-  :call_off | _ | _ | _ => "This handover is already over."
-  :complete | :confirmed | :buyer | false => "It isn't time for this handover yet."
-  :complete | :confirmed | _ | _ => none
-  :complete | _ | _ | _ => "This handover isn't coming up."
+  :answer   | :proposed               | :seller | _     => none
+  :answer   | _                       | :buyer  | _     => "Only the seller can answer."
+  :answer   | _                       | _       | _     => "This no longer needs an answer."
+  :call_off | :proposed or :confirmed | _       | _     => none
+  :call_off | _                       | _       | _     => "This handover is already over."
+  :complete | :confirmed              | :buyer  | false => "It isn't time for this handover yet."
+  :complete | :confirmed              | _       | _     => none
+  :complete | _                       | _       | _     => "This handover isn't coming up."
 }

@@ -2,12 +2,17 @@ import calls { Seen }
 import server/access_test { Customer }
 import server/scenarios { TestClient, anonymous }
 import server/two_worlds
+import ../share/schedule { Visit, Weekday }
 import ./account { joined, signed_in }
-import ./helpers { add_habit, add_spot, habit }
+import ./helpers {
+  add_habit, add_spot, first_plan, habit, in_march, post_item, propose_for, set_up_village,
+}
 import ./main { play }
 import ./people { invited }
 import ./week
 import ./spots
+import ./items
+import ./arranging
 
 // This fails if a member can see or change what's another's, or use what's only for organizers. It
 // finds each export by itself, so what the app is meant to share is listed here.
@@ -16,6 +21,7 @@ test "each route keeps users apart" with scenarios {
   access_test.run(play_with_a_spot, set_up_users, [
     :shared("/_calls/account/join"),
     :shared("/_calls/reset/*"),
+    :shared("/_calls/arranging/propose"),
     :shared("/_calls/board/list"),
     :shared("/_calls/items/one"),
     :shared("/_calls/spots/list"),
@@ -28,7 +34,7 @@ test "each route keeps users apart" with scenarios {
 // a secret, and fails if any route then sends an outsider something different.
 test "only organizers can tell what a member's email address is" with scenarios {
   set_time_limit(5m)
-  two_worlds.run(play, worlds => {
+  two_worlds.run(play_with_a_spot, worlds => {
     (admin, (bo, _)) = (signed_in("admin"), invited("bo"))
     _ = worlds.secretly_either(
       owner: admin,
@@ -36,6 +42,45 @@ test "only organizers can tell what a member's email address is" with scenarios 
       () => admin.post_call(Server.people.invite("Ann", "ann@example.com", :member)),
       () => admin.post_call(Server.people.invite("Ann", "amy@example.com", :member)),
     )
+
+    set_up_week(bo, bo.send(Server.spots.list())[0].id, 1)
+  })
+}
+
+// In one world Ann arrives at the gate earlier, and goes to the library on Wednesdays. Neither
+// changes an overlap, so nobody may notice, even by proposing those very times. Someone who adds to
+// their own week is meant to see the overlaps that this makes, so those two calls are left out.
+test "nobody can tell anything about a seller's week beyond their overlaps" with scenarios {
+  set_time_limit(5m)
+  two_worlds.run(
+    play,
+    worlds => {
+      village = set_up_village()
+      _ = worlds.secretly(owner: village.ann, outsiders: [village.bo, village.admin], () => {
+        add_habit(village.ann, village.library, [3], "08:00", "12:00")
+        village.ann.post_call(Server.week.add(habit(village.gate, [2], "07:00", "08:15")))
+      })
+
+      for probe in [in_march(village.gate, 2, "07:30"), in_march(village.library, 3, "08:30")] {
+        expect propose_for(village.bo, village.kite, probe) fails _
+      }
+    },
+    except: ["POST /_calls/week/add", "POST /_calls/week/replace"],
+  )
+}
+
+test "nobody else can tell that a buyer has proposed a handover" with scenarios {
+  set_time_limit(5m)
+  two_worlds.run(play, worlds => {
+    village = set_up_village()
+    seen = Seen.of(village.bo.send(Server.items.one(village.kite)).details)
+    proposing = Server.arranging.propose(village.kite, seen, in_march(village.gate, 2, "08:30"))
+    _ = worlds.secretly(
+      owner: village.bo,
+      outsiders: [village.cy, village.admin],
+      () => village.bo.post_call(proposing),
+    )
+    propose_for(village.cy, village.kite, in_march(village.library, 6, "11:00"))
   })
 }
 
@@ -60,9 +105,15 @@ fn set_up_users(name: Str) -> Customer {
   expect signed_out.post("/_calls/sign_out", "").status() == 204
   ((clerk, _), (leaver, leaver_id)) =
     (invited("clerk-{name}", :organizer), invited("left-{name}", :organizer))
-  set_up_week(user, user.send(Server.spots.list())[0].id)
+  spot_id = copy user.send(Server.spots.list())[0].id
+
+  // A visit has no id, so on the same day one user's would be mistaken for the other's.
+  day = if name == access_test.names[0] { 2 } else { 3 }
+  set_up_week(user, spot_id, day)
+  buyer = joined("buyer-{name}")
+  set_up_handovers(user, buyer, spot_id, day, name)
   Customer {
-    people: [user],
+    people: [user, buyer],
     staff: [copy admin, copy clerk],  // They may see every user's data.
     staff_only: [
       "/_calls/people/*", "/_calls/spots/add", "/_calls/spots/update", "/_calls/spots/set_open",
@@ -73,9 +124,21 @@ fn set_up_users(name: Str) -> Customer {
   }
 }
 
-fn set_up_week(user: TestClient, spot_id: Str) {
-  add_habit(user, spot_id, [2, 3, 4], "08:00", "09:00")
-  visits = user.send(Server.week.mine()).visits
-  user.send(Server.week.replace(Seen.of(visits[1]), habit(spot_id, [3], "08:00", "10:00")))
-  user.send(Server.week.remove(Seen.of(visits[2])))
+// Uses each of the calls that change a week.
+fn set_up_week(user: TestClient, spot_id: Str, day: Weekday) {
+  add_habit(user, spot_id, [day], "20:00", "21:00")
+  evening = Visit { spot_id, weekday: day, from: 20 * 60, to: 21 * 60 }
+  user.send(Server.week.replace(Seen.of(evening), habit(spot_id, [day], "20:00", "22:00")))
+  user.send(Server.week.remove(Seen.of(Visit { ..evening, to: 22 * 60 })))
+}
+
+// Leaves one handover confirmed, and another waiting for an answer.
+fn set_up_handovers(seller: TestClient, buyer: TestClient, spot_id: Str, day: Weekday, name: Str) {
+  add_habit(seller, spot_id, [day], "08:00", "09:00")
+  add_habit(buyer, spot_id, [day], "08:00", "09:00")
+  for start in ["08:00", "08:30"] {
+    propose_for(buyer, post_item(seller, "{name}'s kite"), in_march(spot_id, day, start))
+  }
+
+  seller.send(Server.arranging.confirm(first_plan(seller)))
 }

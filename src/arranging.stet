@@ -41,14 +41,15 @@ export mutation propose(
   listing = access.listing_to_buy(db, user, item_id)
   seen.check_unchanged(listing.details)
   terms = Terms { details: listing.details, meeting }
-  (id, proposal) = match access.own_proposal(db, user, item_id) {
-    some((earlier_id, earlier)) => (earlier_id, proposed_again(earlier, terms))
-    none =>
-      (tx.new_id(), Handover { item_id, buyer_id: user.id, seller_id: listing.seller_id, terms })
+  if access.own_proposal(db, user, item_id) is some((id, earlier)) {
+    proposal = proposed_again(earlier, terms)
+    check_can_go_ahead(db, user, proposal, tx.now)
+    save(edit db, id, proposal)
+  } else {
+    proposal = Handover { item_id, buyer_id: user.id, seller_id: listing.seller_id, terms }
+    check_can_go_ahead(db, user, proposal, tx.now)
+    db.handovers.insert(tx.new_id(), Private(user.id, proposal))
   }
-
-  check_can_go_ahead(db, user, proposal, tx.now)
-  save(edit db, id, proposal)
 }
 
 fn proposed_again(earlier: Handover, terms: Terms) -> Handover {
@@ -66,7 +67,10 @@ fn proposed_again(earlier: Handover, terms: Terms) -> Handover {
 export mutation confirm(user: User, edit db: State, edit tx: Tx, seen: Seen<Plan>) {
   saved = as_seen(db, user, seen, :answer, tx.now)
   check_can_go_ahead(db, user, saved, tx.now)
+  spec item_id = saved.item_id
+  prove db.promise_count(item_id) <= 0
   save(edit db, seen.value.id, Handover { ..saved, stage: :confirmed })
+  prove db.promise_count(item_id) <= 1
 }
 
 export mutation decline(user: User, edit db: State, edit tx: Tx, seen: Seen<Plan>) {
@@ -96,6 +100,8 @@ fn as_seen(db: State, user: User, seen: Seen<Plan>, step: access.Step, now: Mome
 }
 
 fn check_can_go_ahead(db: State, user: User, proposal: Handover, now: Moment) {
+  claim if succeeds { db.suits_both(proposal, now) and not db.is_promised(proposal.item_id) }
+
   if obstacles.find(db, user, proposal, db.clock(now)) is some(obstacle) {
     fail calls.invalid(obstacle.message)
   }

@@ -67,7 +67,7 @@ pub State is saved_state.Stored {
     only_one = after.handovers.all_changes(before.handovers, (_, was, now) => {
       current = opened(now) else return true
       not is_newly_promised(opened(was), current)
-        or after.handovers.count_by(it => it.promised_item, current.item_id) == 1
+        or after.promise_count(current.item_id) <= 1
     })
 
     kept_one = checks.keeps_rule("an item has only one confirmed handover", only_one)
@@ -127,7 +127,7 @@ fn is_newly_promised(was: Handover?, now: Handover) -> Bool {
   earlier.item_id != now.item_id or earlier.stage is not :confirmed | :completed
 }
 
-fn State.suits_both(self, agreed: Handover, now: Moment) -> Bool {
+pub fn State.suits_both(self, agreed: Handover, now: Moment) -> Bool {
   meeting = agreed.terms.meeting
   buyers_week = opened(@routines.get(agreed.buyer_id)) else return false
   sellers_week = opened(@routines.get(agreed.seller_id)) else return false

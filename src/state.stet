@@ -89,9 +89,9 @@ pub fn State.availability(self, id: Str, listing: Listing) -> Availability {
   if is_withdrawn { :withdrawn } else { :on_offer }
 }
 
-pub fn State.is_promised(self, item_id: Str) -> Bool {
-  @handovers.count_by(it => it.promised_item, item_id) > 0
-}
+pub fn State.is_promised(self, item_id: Str) -> Bool { @promise_count(item_id) > 0 }
+
+pub fn State.promise_count(self, item_id: Str) -> Int { @handovers.count_by(it => it.promised_item, item_id) }
 
 pub const database = saved_state.Database<State>.new()
 
