@@ -25,6 +25,10 @@ main { overflow-wrap: anywhere }
 
 .cards { display: grid; grid-template-columns: repeat(auto-fill, minmax(min(14rem, 45%), 1fr)); gap: clamp(0.6rem, 2vw, 1rem); margin: 0; padding: 0; list-style: none }
 
+nav a:has(.count) { position: relative }
+.count { min-width: 1.2rem; padding-inline: 0.3rem; border-radius: 1rem; background: #ffd966; color: #3b2b00; font-size: 0.75rem; font-weight: 700; line-height: 1.2rem; text-align: center }
+@media (width < 48rem) { .count { position: absolute; top: 0.2rem; left: calc(50% + 0.5rem) } }
+
 .subnav { display: flex; gap: 1.5rem; border-bottom: 1px solid var(--border) }
 .subnav a { padding-block: 0.5rem; color: var(--muted-foreground); font-weight: 500; text-decoration: none }
 .subnav a[aria-current] { color: var(--foreground); box-shadow: 0 2px var(--primary) }

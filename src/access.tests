@@ -13,6 +13,7 @@ import ./week
 import ./spots
 import ./items
 import ./arranging
+import ./agenda
 
 // This fails if a member can see or change what's another's, or use what's only for organizers. It
 // finds each export by itself, so what the app is meant to share is listed here.
@@ -64,6 +65,8 @@ test "nobody can tell anything about a seller's week beyond their overlaps" with
       for probe in [in_march(village.gate, 2, "07:30"), in_march(village.library, 3, "08:30")] {
         expect propose_for(village.bo, village.kite, probe) fails _
       }
+
+      propose_for(village.bo, village.kite, in_march(village.gate, 2, "08:30"))
     },
     except: ["POST /_calls/week/add", "POST /_calls/week/replace"],
   )
@@ -128,17 +131,22 @@ fn set_up_users(name: Str) -> Customer {
 fn set_up_week(user: TestClient, spot_id: Str, day: Weekday) {
   add_habit(user, spot_id, [day], "20:00", "21:00")
   evening = Visit { spot_id, weekday: day, from: 20 * 60, to: 21 * 60 }
-  user.send(Server.week.replace(Seen.of(evening), habit(spot_id, [day], "20:00", "22:00")))
+  user.send(Server.week.replace(Seen.of(evening), habit(spot_id, [day, day + 3], "20:00", "22:00")))
   user.send(Server.week.remove(Seen.of(Visit { ..evening, to: 22 * 60 })))
 }
 
-// Leaves one handover confirmed, and another waiting for an answer.
+// Leaves a handover at each stage.
 fn set_up_handovers(seller: TestClient, buyer: TestClient, spot_id: Str, day: Weekday, name: Str) {
   add_habit(seller, spot_id, [day], "08:00", "09:00")
   add_habit(buyer, spot_id, [day], "08:00", "09:00")
-  for start in ["08:00", "08:30"] {
+  for start in ["08:50", "08:40", "08:30", "08:20", "08:10"] {
     propose_for(buyer, post_item(seller, "{name}'s kite"), in_march(spot_id, day, start))
   }
 
-  seller.send(Server.arranging.confirm(first_plan(seller)))
+  plans = seller.send(Server.agenda.mine()).entries.map(entry => Seen.of(entry.plan))
+  seller.send(Server.arranging.confirm(plans[0]))
+  seller.send(Server.arranging.complete(first_plan(seller)))
+  seller.send(Server.arranging.confirm(plans[1]))
+  seller.send(Server.arranging.decline(plans[2]))
+  seller.send(Server.arranging.call_off(plans[3]))
 }

@@ -36,7 +36,8 @@ pub data Agenda { entries: List<Entry>, now: WallTime }
 
 export query mine(user: User, db: State, now: Now) -> Agenda {
   clock = db.clock(now)
-  var entries = access.own_handovers(db, user).map(((id, saved)) => describe(db, user, id, saved, clock))
+  var entries =
+    access.own_handovers(db, user).map(((id, saved)) => describe(db, user, id, saved, clock))
   entries.sort_by(entry => (entry.plan.meeting.date, entry.plan.meeting.from))
   Agenda { entries, now: clock.wall_time() }
 }
@@ -52,7 +53,8 @@ fn describe(db: State, user: User, id: Str, saved: Handover, clock: TownClock) -
     standing,
     notice,
     may_complete: access.step_refusal(user, saved, :complete, clock) is none,
-    may_propose_again: db.listings.get(saved.item_id) is some(listing) and access.may_buy(db, user, saved.item_id, listing),
+    may_propose_again: db.listings.get(saved.item_id) is some(listing)
+      and access.may_buy(db, user, saved.item_id, listing),
   }
 }
 
@@ -65,19 +67,33 @@ fn assess(db: State, user: User, saved: Handover, clock: TownClock) -> (Standing
   if saved.stage is not :proposed { return (:closed, none) }
   if obstacles.find(db, user, saved, clock) is some(obstacle) {
     if obstacle is not :item_promised { return (:lapsed, Text(obstacle.message)) }
-    return (:on_hold, "It's promised to someone else. This proposal comes back if that falls through.")
+    return (
+      :on_hold,
+      "It's promised to someone else. This proposal comes back if that falls through.",
+    )
   }
 
   is_edited = db.listings.get(saved.item_id)?.details != saved.terms.details
-  notice: Text? = if is_edited { "The item has been edited since. This is how it was when proposed." } else { none }
+  notice: Text? = if is_edited {
+    "The item has been edited since. This is how it was when proposed."
+  } else {
+    none
+  }
+
   (if access.side(user, saved) is :seller { :to_answer } else { :awaiting_seller }, notice)
 }
 
 // A confirmed handover stands until one of the two calls it off, but these are reasons to.
 fn warning(db: State, user: User, saved: Handover) -> Text? {
   meeting = saved.terms.meeting
-  if db.departures.has(saved.other_than(user.id)) { return "They're no longer a member of this board." }
-  if db.listings.get(saved.item_id)?.status == :taken_down { return "An organizer has taken this item down." }
+  if db.departures.has(saved.other_than(user.id)) {
+    return "They're no longer a member of this board."
+  }
+
+  if db.listings.get(saved.item_id)?.status == :taken_down {
+    return "An organizer has taken this item down."
+  }
+
   if not db.is_open(meeting.spot_id) { return "An organizer has closed this spot." }
   if not access.own_routine(db, user).covers(meeting) {
     return "This is no longer in your week. If you won't be there, call it off."

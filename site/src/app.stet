@@ -4,6 +4,7 @@ import site
 import ./layout { Layout }
 import ./account_screen
 import ./board_screen
+import ./handovers_screen
 import ./item_screen
 import ./people_screen
 import ./reset_screens

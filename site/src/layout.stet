@@ -6,6 +6,7 @@ import widgets/dialog
 import widgets/menus
 import widgets/toasts
 import ../../src/account
+import ../../src/agenda
 import ./sign_in { SignInAgain }
 
 // Goes around every screen.
@@ -31,6 +32,8 @@ pub view VisitorLayout(children: view()) in Layout {
 
 pub view MemberLayout(children: view()) in Layout {
   live me = await Server.account.me()
+  live mine = await Server.agenda.mine()
+  live to_do = @mine.entries.count(entry => entry.standing is :to_answer | :overdue)
 
   task live { await Server.follow_changes() }
 
@@ -47,6 +50,11 @@ pub view MemberLayout(children: view()) in Layout {
       <a class="brand" href="/"><Icon name={icons.footprints}/>"Already Passing By"</a>
       <nav aria-label="Main">
         <NavLink href="/" section=""><Icon name={icons.layout_grid}/>"Board"</NavLink>
+        <NavLink href="/handovers" section="handovers">
+          <Icon name={icons.handshake}/>
+          "Handovers"
+          if @to_do > 0 { <span class="count" title="Waiting for your answer">"{@to_do}"</span> }
+        </NavLink>
         <NavLink href="/week" section="week"><Icon name={icons.calendar_days}/>"My week"</NavLink>
         <NavLink href="/selling" section="selling"><Icon name={icons.tag}/>"My items"</NavLink>
       </nav>

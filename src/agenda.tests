@@ -1,0 +1,135 @@
+import calls { Seen }
+import test_tabs { BrowserTab, css }
+import server/scenarios { kill, start, wait }
+import ./helpers {
+  add_habit, confirm_first, first_plan, in_march, post_item, propose_for, set_up_village, standings,
+  with_a_proposal,
+}
+import ./items
+import ./main { play }
+import ./people { invited }
+import ./spots
+import ./week
+
+with scenarios
+
+// What's written on the tickets under one heading.
+pub fn tickets(tab: BrowserTab, heading: Str) -> Text {
+  tab.texts(css("[aria-label='{heading}'] :is(.stub > *, h3, .deal, .badge, .place b)")).join(", ")
+}
+
+test "once the seller confirms, both see the handover as upcoming, even after a restart"
+    with test_tabs {
+  play(() => {
+    village = with_a_proposal()
+    (ann, bo) = (village.ann.open_tab("/handovers"), village.bo.open_tab("/handovers"))
+    expect tickets(bo, "Waiting")
+      == "Tomorrow, Mar 2, 8:30–8:40 AM, Kite, From Ann · $3, Not confirmed yet, Gate"
+    expect ann.texts(css("nav .count")) == ["1"] and bo.count(css("nav .count")) == 0
+
+    ann.set_network(each(:ok, :lost_reply(1)))
+    ann.click("Confirm")
+    wait(45s)
+    expect tickets(bo, "Upcoming")
+      == "Tomorrow, Mar 2, 8:30–8:40 AM, Kite, From Ann · $3, Confirmed, Gate"
+    kill()
+    start([])
+    ann.reload()
+    expect tickets(ann, "Upcoming")
+      == "Tomorrow, Mar 2, 8:30–8:40 AM, Kite, To Bo · $3, Confirmed, Gate"
+    expect ann.count(css("nav .count")) == 0
+  })
+}
+
+test "upcoming handovers are in order of time" with test_tabs {
+  play(() => {
+    village = with_a_proposal()
+    propose_for(village.bo, post_item(village.cy, "Atlas"), in_march(village.library, 1, "16:45"))
+    confirm_first(village.ann)
+    confirm_first(village.cy)
+    expect village.bo.open_tab("/handovers").texts(css("[aria-label=Upcoming] h3"))
+      == ["Atlas", "Kite"]
+    expect village.admin.open_tab("/handovers").is_visible("Nothing coming up")
+  })
+}
+
+test "a second buyer's proposal waits, and comes back when the first calls off" with test_tabs {
+  play(() => {
+    village = with_a_proposal()
+    propose_for(village.cy, village.kite, in_march(village.library, 6, "11:00"))
+    confirm_first(village.ann)
+    expect standings(village.cy) == [:on_hold]
+
+    bo = village.bo.open_tab("/handovers")
+    bo.click("Call off")
+    bo.click("Call it off")
+    expect tickets(bo, "Ended").contains("You called it off")
+    ann = village.ann.open_tab("/handovers")
+    expect tickets(ann, "Ended").contains("To Bo · $3, They called it off")
+    ann.click("Confirm")
+    expect standings(village.cy) == [:upcoming]
+  })
+}
+
+test "a buyer takes a proposal back just as the seller confirms, and the seller is told"
+    with test_tabs {
+  play(() => {
+    village = with_a_proposal()
+    (ann, bo) = (village.ann.open_tab("/handovers"), village.bo.open_tab("/handovers"))
+    ann.set_network(:late_request(2s))
+    ann.click("Confirm")
+    bo.click("Take back")
+    wait(10s)
+    expect ann.has_text(css("body"), "changed since you saw it")
+    expect standings(village.bo) == [:closed]
+  })
+}
+
+test "after its time, both are asked whether a handover happened" with test_tabs {
+  play(() => {
+    village = with_a_proposal()
+    confirm_first(village.ann)
+    expect not village.bo.send(Server.agenda.mine()).entries[0].may_complete
+    wait(23h + 39m)
+    expect standings(village.ann) == [:upcoming]
+    wait(1m)
+    expect standings(village.ann) == [:overdue]
+
+    bo = village.bo.open_tab("/handovers")
+    expect tickets(bo, "Needs your answer").contains("Did it happen?")
+    bo.click("Mark as handed over")
+    bo.click("Yes, it's handed over")
+    expect tickets(bo, "Ended").contains("Handed over")
+    expect village.ann.send(Server.items.one(village.kite)).availability is :sold
+  })
+}
+
+test "a confirmed handover stands when things change around it, with a warning" {
+  play(() => {
+    (village, (di, di_id)) = (set_up_village(), invited("di"))
+    (ann, admin) = (village.ann, village.admin)
+    add_habit(di, village.gate, [2], "08:00", "09:00")
+    propose_for(di, village.kite, in_march(village.gate, 2, "08:30"))
+    confirm_first(ann)
+    changes = [
+      (
+        copy ann,
+        Server.week.remove(Seen.of(ann.send(Server.week.mine()).visits[0])),
+        "no longer in your week",
+      ),
+      (copy admin, Server.spots.set_open(village.gate, false), "closed this spot"),
+      (
+        copy admin,
+        Server.items.take_down(village.kite, Seen.of(first_plan(ann).value.details)),
+        "taken this item down",
+      ),
+      (copy admin, Server.people.set_disabled(di_id, true), "no longer a member"),
+    ]
+
+    for (person, change, words) in changes {
+      person.send(change)
+      entry = copy ann.send(Server.agenda.mine()).entries[0]
+      expect entry.standing is :upcoming and (entry.notice else "").contains(words)
+    }
+  })
+}
