@@ -23,7 +23,7 @@ test "each route keeps users apart" with scenarios {
     :shared("/_calls/account/join"),
     :shared("/_calls/reset/*"),
     :shared("/_calls/arranging/propose"),
-    :shared("/_calls/board/list"),
+    :shared("/_calls/board/*"),
     :shared("/_calls/items/one"),
     :shared("/_calls/spots/list"),
     :shared("/_calls/town/welcome"),

@@ -100,7 +100,9 @@ fn as_seen(db: State, user: User, seen: Seen<Plan>, step: access.Step, now: Mome
 }
 
 fn check_can_go_ahead(db: State, user: User, proposal: Handover, now: Moment) {
-  claim if succeeds { db.suits_both(proposal, now) and not db.is_promised(proposal.item_id) }
+  claim if succeeds {
+    db.suits_both(proposal, now) and not db.is_promised(proposal.item_id)
+  }
 
   if obstacles.find(db, user, proposal, db.clock(now)) is some(obstacle) {
     fail calls.invalid(obstacle.message)

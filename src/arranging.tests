@@ -1,5 +1,6 @@
 import calls { Edit }
 import tasks
+import test_tabs { css }
 import server/scenarios { wait }
 import ./account { joined }
 import ./helpers {
@@ -10,7 +11,7 @@ import ./items
 import ./main { play }
 import ./spots
 import ./week
-import ./agenda
+import ./agenda { tickets }
 
 with scenarios
 
@@ -183,5 +184,54 @@ test "a buyer can make ten proposals for one item" {
 
     expect propose_for(village.bo, village.kite, thursday) fails e
       and e.message.contains("the limit")
+  })
+}
+
+// ## Through the page
+
+test "a buyer sees only their overlaps, and proposes ten minutes in one" with test_tabs {
+  play(() => {
+    village = set_up_village()
+    add_habit(village.bo, village.library, [6], "11:38", "14:00")
+    tab = village.bo.open_tab("/")
+    tab.click(css(".item-card"))
+    expect tab.texts(css(".overlap")) == [
+      "Tomorrow, Mar 2 8:30–8:50 AM at Gate",
+      "Thursday, Mar 4 8:30–8:50 AM at Gate",
+      "Saturday, Mar 6 11:38 AM–12:00 PM at Library",
+      "Next Tuesday, Mar 9 8:30–8:50 AM at Gate",
+    ]
+
+    tab.click("Show 2 more")
+    tab.click("Next Saturday, Mar 13 11:38 AM–12:00 PM at Library")
+    expect tab.texts(css(".proposal option")) == ["11:38 AM", "11:40 AM", "11:45 AM", "11:50 AM"]
+    tab.type("Meet at", "11:45 AM")
+    tab.set_network(each(:ok, :lost_reply(1), :repeat(5s)))
+    tab.click("Propose Mar 13, 11:45–11:55 AM")
+    wait(45s)
+    expect first_plan(village.bo).value.proposal_count == 1
+
+    ann = village.ann.open_tab("/items/{village.kite}")
+    expect tickets(ann, "Proposals")
+      == "Next Saturday, Mar 13, 11:45–11:55 AM, Kite, To Bo · $3, Proposed, Library"
+    ann.click("Confirm")
+    expect ann.is_visible("Promised") and not ann.is_visible("Withdraw")
+    expect village.cy.open_tab("/").is_visible("Nothing on offer yet")
+  })
+}
+
+test "in an overlap that's under way, the first suggestion leaves time to answer" with test_tabs {
+  play(() => {
+    village = set_up_village()
+    for member in [copy village.ann, copy village.bo] {
+      add_habit(member, village.gate, [1], "08:00", "10:00")
+    }
+
+    tab = village.bo.open_tab("/items/{village.kite}")
+    expect tab.is_visible("Propose Mar 1, 9:30–9:40 AM")
+    wait(40m)
+    expect tab.is_visible("Propose Mar 1, 9:50–10:00 AM")
+    expect village.admin.open_tab("/items/{village.kite}")
+      .is_visible("Your paths don't cross in the next two weeks")
   })
 }

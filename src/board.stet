@@ -42,6 +42,10 @@ export query list(user: User, db: State, now: Now, filter: Filter, limit: Size) 
   Board { entries, total, now: clock.wall_time(), has_week }
 }
 
+export query overlaps(user: User, db: State, now: Now, item_id: Text) -> List<Meeting> {
+  access.overlaps(db, user, item_id, db.clock(now))
+}
+
 fn Filter.matches(self, details: ItemDetails) -> Bool {
   text = "{details.title} {details.description}"
   (@category is none or @category == details.category)

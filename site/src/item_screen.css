@@ -1,5 +1,6 @@
 .item { display: grid; grid-template-columns: minmax(0, 1fr); gap: 1.25rem 2.5rem; align-items: start }
 .frame { --picture-ratio: 5 / 2; overflow: hidden; border-radius: var(--radius) }
+.about { display: grid; grid-template-columns: minmax(0, 1fr); gap: 2rem }
 .asking { font-size: 1.6rem }
 .description { white-space: pre-line }
 

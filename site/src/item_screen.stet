@@ -5,21 +5,40 @@ import router
 import widgets/dialog
 import widgets/relative_time { RelativeTime }
 import ../../src/account
+import ../../src/agenda
+import ../../src/board
 import ../../src/items { Item }
+import ../../src/spots
+import ./handovers_screen { HandoverList }
 import ./item_card { AvailabilityBadge, ItemPicture }
 import ./layout { MemberLayout }
+import ./moment_picker { MomentPicker }
 import ./wording { price_text }
 
 view ItemScreen(id: Text) at "/items/{id}" in MemberLayout {
   live item = await Server.items.one(id)
   live me = await Server.account.me()
+  live overlaps = await Server.board.overlaps(id)
+  live mine = await Server.agenda.mine()
+  live all_spots = await Server.spots.list()
 
   <title>{@item.details.title}</title>
   <div class="item">
     <div class="frame"><ItemPicture item={@item}/></div>
-    <div class="stack">
-      <Summary item={@item}/>
-      if @item.is_mine { <SellerButtons item={@item}/> }
+    <div class="about">
+      <div class="stack">
+        <Summary item={@item}/>
+        if @item.is_mine { <SellerButtons item={@item}/> }
+      </div>
+      <HandoverList
+        title={if @item.is_mine { "Proposals" } else { "Your handover" }}
+        entries={@mine.entries.filter(entry => entry.item_id == id)}
+        now={@mine.now}
+        all_spots={@all_spots}
+      />
+      if not @item.is_mine and @item.availability is :on_offer {
+        <MomentPicker item={@item} overlaps={@overlaps} now={@mine.now} all_spots={@all_spots}/>
+      }
       if @me.is_organizer and not @item.is_mine { <TakeDownButton item={@item}/> }
     </div>
   </div>

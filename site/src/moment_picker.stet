@@ -1,0 +1,77 @@
+// Where a buyer chooses one of their overlaps with the seller, and ten minutes in it.
+import calls
+import icons
+import widgets/toasts
+import ../../share/schedule { Meeting, Minute, WallTime, handover_minutes }
+import ../../src/arranging
+import ../../src/items { Item }
+import ../../src/spots { Spot }
+import ./parts { Empty }
+import ./spot_mark { SpotMark }
+import ./start_times { start_times, usual_start }
+import ./wording { calendar_date, clock_time, day_name, overlap_span, time_span }
+
+const first_few = 4
+
+pub view MomentPicker(item: Item, overlaps: [Meeting], now: WallTime, all_spots: [Spot]) {
+  var picked: Meeting? = none
+  var shows_all = false
+  live chosen = overlaps.first_where(overlap => @picked is some(picked) and is_same(overlap, picked))
+  live shown_count = if @shows_all { overlaps.size } else { min(overlaps.size, first_few) }
+
+  <section id="moments" class="stack">
+    <h2>"When you'll both be there"</h2>
+    if overlaps.first() is some(soonest) {
+      current = @chosen else soonest
+      <div class="overlaps">
+        for overlap in overlaps[..@shown_count] key key_of(overlap) {
+          spot = all_spots.first_where(it => it.id == overlap.spot_id) else continue
+          <button class="plain overlap" aria-pressed={overlap == current} on.click={@picked = overlap}>
+            <SpotMark spot={spot}/>
+            <span>
+              <b>"{day_name(overlap.date, now.date)}, {calendar_date(overlap.date)}"</b>
+              " {overlap_span(overlap, now)} at {spot.details.name}"
+            </span>
+          </button>
+        }
+      </div>
+      if @shown_count < overlaps.size {
+        <button class="link" on.click={@shows_all = true}>"Show {overlaps.size - @shown_count} more"</button>
+      }
+      <ProposalForm key={key_of(current)} item={item} overlap={current} now={now}/>
+    } else {
+      <Empty icon={icons.route_off} title="Your paths don't cross in the next two weeks">
+        <a href="/week">"Add more of your week"</a>
+      </Empty>
+    }
+  </section>
+}
+
+// This leaves out the start, which moves while an overlap is under way.
+fn key_of(overlap: Meeting) -> Text { "{overlap.spot_id} {overlap.date} {overlap.to}" }
+
+fn is_same(a: Meeting, b: Meeting) -> Bool { key_of(a) == key_of(b) }
+
+view ProposalForm(item: Item, overlap: Meeting, now: WallTime) {
+  var picked: Minute? = none
+  live decision = calls.deciding_on(item.details)
+  live starts = start_times(overlap)
+  live start = @starts.first_where(start => start == @picked) else usual_start(overlap, now)
+  live meeting = Meeting { ..overlap, from: @start, to: @start + handover_minutes }
+
+  <form
+    class="proposal"
+    on.submit={
+      await Server.arranging.propose(item.id, @decision.seen, @meeting)
+      toasts.show("Sent. Now it's up to {item.seller} to confirm.", kind: :success)
+    }
+  >
+    <label>
+      "Meet at"
+      <select value={@start} on.change={@picked = value}>
+        for choice in @starts { <option value={choice}>{clock_time(choice)}</option> }
+      </select>
+    </label>
+    <button class="primary">"Propose {calendar_date(overlap.date)}, {time_span(@meeting.from, @meeting.to)}"</button>
+  </form>
+}
