@@ -209,7 +209,9 @@ test "a buyer sees only their overlaps, and proposes ten minutes in one" with te
     tab.set_network(each(:ok, :lost_reply(1), :repeat(5s)))
     tab.click("Propose Mar 13, 11:45–11:55 AM")
     wait(45s)
-    expect first_plan(village.bo).value.proposal_count == 1
+    expect first_plan(village.bo).value.proposal_count == 1 and tab.is_disabled("Proposed")
+    tab.type("Meet at", "11:50 AM")
+    expect tab.is_enabled("Change to Mar 13, 11:50 AM–12:00 PM")
 
     ann = village.ann.open_tab("/items/{village.kite}")
     expect tickets(ann, "Proposals")

@@ -1,4 +1,5 @@
 .ticket { display: grid; overflow: hidden; border: 1px solid var(--border); border-radius: var(--radius); background: var(--card) }
+.ticket > * { margin: 0 }
 
 .stub { display: flex; flex-wrap: wrap; gap: 0.1rem 0.6rem; align-items: baseline; padding: 0.7rem 1rem; background: var(--warning-soft) }
 .stub strong { font-family: var(--font-heading); font-size: 1.25rem; line-height: 1.2 }

@@ -96,14 +96,14 @@ view Steps(entry: Entry) {
     match entry.standing {
       :to_answer => {
         <button class="primary" on.click={confirm()}>"Confirm"</button>
-        <button class="ghost" on.click={await Server.arranging.decline(@decision.seen)}>"Decline"</button>
+        <button on.click={await Server.arranging.decline(@decision.seen)}>"Decline"</button>
       }
-      :upcoming => <button class="ghost" on.click={call_off()}>"Call off"</button>
-      :overdue => <button class="ghost" on.click={call_off()}>"It didn't happen"</button>
+      :upcoming => <button on.click={call_off()}>"Call off"</button>
+      :overdue => <button on.click={call_off()}>"It didn't happen"</button>
       :on_hold if entry.is_selling => <button on.click={await Server.arranging.decline(@decision.seen)}>"Decline"</button>
       :awaiting_seller | :on_hold => <button on.click={await Server.arranging.call_off(@decision.seen)}>"Take back"</button>
       :lapsed | :closed => {}
     }
-    if entry.may_propose_again { <a class="button ghost" href="/items/{entry.item_id}#moments">"Pick another time"</a> }
+    if entry.may_propose_again { <a class="button" href="/items/{entry.item_id}#moments">"Pick another time"</a> }
   </div>
 }

@@ -21,6 +21,8 @@ view ItemScreen(id: Text) at "/items/{id}" in MemberLayout {
   live overlaps = await Server.board.overlaps(id)
   live mine = await Server.agenda.mine()
   live all_spots = await Server.spots.list()
+  live handovers = @mine.entries.filter(entry => entry.item_id == id)
+  live proposed = @handovers.first_where(entry => entry.standing is :awaiting_seller)?.plan
 
   <title>{@item.details.title}</title>
   <div class="item">
@@ -32,12 +34,12 @@ view ItemScreen(id: Text) at "/items/{id}" in MemberLayout {
       </div>
       <HandoverList
         title={if @item.is_mine { "Proposals" } else { "Your handover" }}
-        entries={@mine.entries.filter(entry => entry.item_id == id)}
+        entries={@handovers}
         now={@mine.now}
         all_spots={@all_spots}
       />
       if not @item.is_mine and @item.availability is :on_offer {
-        <MomentPicker item={@item} overlaps={@overlaps} now={@mine.now} all_spots={@all_spots}/>
+        <MomentPicker item={@item} overlaps={@overlaps} proposed={@proposed} now={@mine.now} all_spots={@all_spots}/>
       }
       if @me.is_organizer and not @item.is_mine { <TakeDownButton item={@item}/> }
     </div>
@@ -48,7 +50,7 @@ view Summary(item: Item) {
   <hgroup>
     <h1>{item.details.title}</h1>
     <p>
-      "{item.details.category.label} · posted by {if item.is_mine { "you" } else { item.seller }} "
+      "From {if item.is_mine { "you" } else { item.seller }} · {item.details.category.label} · posted "
       <RelativeTime at={item.posted_at} is_past={true}/>
     </p>
   </hgroup>

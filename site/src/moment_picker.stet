@@ -3,7 +3,7 @@ import calls
 import icons
 import widgets/toasts
 import ../../share/schedule { Meeting, Minute, WallTime, handover_minutes }
-import ../../src/arranging
+import ../../src/arranging { Plan }
 import ../../src/items { Item }
 import ../../src/spots { Spot }
 import ./parts { Empty }
@@ -13,7 +13,8 @@ import ./wording { calendar_date, clock_time, day_name, overlap_span, time_span 
 
 const first_few = 4
 
-pub view MomentPicker(item: Item, overlaps: [Meeting], now: WallTime, all_spots: [Spot]) {
+// `proposed` is the buyer's proposal that's waiting for an answer, which a new one would replace.
+pub view MomentPicker(item: Item, overlaps: [Meeting], proposed: Plan?, now: WallTime, all_spots: [Spot]) {
   var picked: Meeting? = none
   var shows_all = false
   live chosen = overlaps.first_where(overlap => @picked is some(picked) and is_same(overlap, picked))
@@ -38,7 +39,7 @@ pub view MomentPicker(item: Item, overlaps: [Meeting], now: WallTime, all_spots:
       if @shown_count < overlaps.size {
         <button class="link" on.click={@shows_all = true}>"Show {overlaps.size - @shown_count} more"</button>
       }
-      <ProposalForm key={key_of(current)} item={item} overlap={current} now={now}/>
+      <ProposalForm key={key_of(current)} item={item} overlap={current} proposed={proposed} now={now}/>
     } else {
       <Empty icon={icons.route_off} title="Your paths don't cross in the next two weeks">
         <a href="/week">"Add more of your week"</a>
@@ -52,12 +53,14 @@ fn key_of(overlap: Meeting) -> Text { "{overlap.spot_id} {overlap.date} {overlap
 
 fn is_same(a: Meeting, b: Meeting) -> Bool { key_of(a) == key_of(b) }
 
-view ProposalForm(item: Item, overlap: Meeting, now: WallTime) {
+view ProposalForm(item: Item, overlap: Meeting, proposed: Plan?, now: WallTime) {
   var picked: Minute? = none
   live decision = calls.deciding_on(item.details)
   live starts = start_times(overlap)
   live start = @starts.first_where(start => start == @picked) else usual_start(overlap, now)
   live meeting = Meeting { ..overlap, from: @start, to: @start + handover_minutes }
+  live label = "{calendar_date(overlap.date)}, {time_span(@meeting.from, @meeting.to)}"
+  live is_sent = proposed?.meeting == @meeting and proposed?.details == item.details
 
   <form
     class="proposal"
@@ -72,6 +75,8 @@ view ProposalForm(item: Item, overlap: Meeting, now: WallTime) {
         for choice in @starts { <option value={choice}>{clock_time(choice)}</option> }
       </select>
     </label>
-    <button class="primary">"Propose {calendar_date(overlap.date)}, {time_span(@meeting.from, @meeting.to)}"</button>
+    <button class="primary" disabled={@is_sent}>
+      if @is_sent { "Proposed" } else if proposed is none { "Propose {@label}" } else { "Change to {@label}" }
+    </button>
   </form>
 }
