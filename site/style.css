@@ -20,7 +20,7 @@ main { overflow-wrap: anywhere }
 .grow { flex: 1; min-width: 0 }
 
 /* A main column, with a narrow one that goes under it on a small screen. */
-.with-aside { display: grid; grid-template-columns: minmax(0, 1fr) 21rem; gap: 2rem; align-items: start }
+.with-aside { display: grid; grid-template-columns: minmax(0, 1fr) 23rem; gap: 2rem; align-items: start }
 @media (width < 62rem) { .with-aside { grid-template-columns: minmax(0, 1fr) } }
 
 .cards { display: grid; grid-template-columns: repeat(auto-fill, minmax(min(14rem, 45%), 1fr)); gap: clamp(0.6rem, 2vw, 1rem); margin: 0; padding: 0; list-style: none }

@@ -1,8 +1,9 @@
 import calls { Seen }
+import time { Date }
 import server/access_test { Customer }
 import server/scenarios { TestClient, anonymous }
 import server/two_worlds
-import ../share/schedule { Visit, Weekday }
+import ../share/schedule { Absence, Visit, Weekday }
 import ./account { joined, signed_in }
 import ./helpers {
   add_habit, add_spot, first_plan, habit, in_march, post_item, propose_for, set_up_village,
@@ -133,6 +134,10 @@ fn set_up_week(user: TestClient, spot_id: Str, day: Weekday) {
   evening = Visit { spot_id, weekday: day, from: 20 * 60, to: 21 * 60 }
   user.send(Server.week.replace(Seen.of(evening), habit(spot_id, [day, day + 3], "20:00", "22:00")))
   user.send(Server.week.remove(Seen.of(Visit { ..evening, to: 22 * 60 })))
+
+  date = Date { year: 2027, month: 8, day }
+  user.send(Server.week.add_absence(date, date))
+  user.send(Server.week.remove_absence(Absence { first: date, last: date }))
 }
 
 // Leaves a handover at each stage.

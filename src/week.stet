@@ -1,23 +1,26 @@
 // A member's own week.
 import calls { Seen }
-import time { TimeOfDay }
-import server/backend { User }
+import time { Date, TimeOfDay }
+import server/backend { Now, User }
 import server/private_rows { Private }
-import ../share/schedule { Visit, Weekday, handover_minutes, minute_of, weekday_name }
+import ../share/schedule { Absence, Visit, Weekday, handover_minutes, minute_of, weekday_name }
 import ./access
 import ./routine { Routine }
 import ./state { State }
 
-pub data Week { visits: List<Visit> }
+pub data Week { visits: List<Visit>, absences: List<Absence> }
 
 // What the form holds: one time at one spot, on any number of days.
 pub data Habit { spot_id: Text, weekdays: List<Weekday>, from: TimeOfDay, to: TimeOfDay }
 
-// The board compares every visit with every seller's, so this bounds its work.
+// The board compares every visit with every seller's, so these bound its work.
 const max_visits = 70
+const max_absences = 20
 
-export query mine(user: User, db: State) -> Week {
-  Week { visits: access.own_routine(db, user).visits }
+export query mine(user: User, db: State, now: Now) -> Week {
+  Routine { visits, absences } = access.own_routine(db, user)
+  today = db.clock(now).wall_time().date
+  Week { visits, absences: absences.filter(absence => absence.last >= today) }
 }
 
 export mutation add(user: User, edit db: State, habit: Habit) {
@@ -31,6 +34,32 @@ export mutation replace(user: User, edit db: State, seen: Seen<Visit>, habit: Ha
 
 export mutation remove(user: User, edit db: State, seen: Seen<Visit>) {
   save(edit db, user, without_visit(access.own_routine(db, user), seen))
+}
+
+export mutation add_absence(user: User, edit db: State, now: Now, first: Date, last: Date) {
+  today = db.clock(now).wall_time().date
+  if last < first {
+    fail calls.invalid("The last day can't be before the first.")
+  }
+
+  if last < today { fail calls.invalid("Those days have already passed.") }
+
+  added = Absence { first, last }
+  var week = access.own_routine(db, user)
+  week.absences.retain(absence => absence.last >= today and absence != added)
+  if week.absences.size >= max_absences {
+    fail calls.invalid("You can list up to {max_absences} times away. Remove one first.")
+  }
+
+  week.absences.push(added)
+  week.absences.sort_by(absence => absence.first)
+  save(edit db, user, week)
+}
+
+export mutation remove_absence(user: User, edit db: State, removed: Absence) {
+  var week = access.own_routine(db, user)
+  week.absences.retain(absence => absence != removed)
+  save(edit db, user, week)
 }
 
 fn save(edit db: State, user: User, take changed: Routine) {

@@ -1,9 +1,10 @@
 import test_tabs { BrowserTab, css }
 import server/scenarios
 import ./account { joined, signed_in }
-import ./helpers { add_habit, add_spot }
+import ./helpers { add_habit, add_spot, standings, with_a_proposal }
 import ./main { play }
 import ./spots
+import ./board
 
 with scenarios
 
@@ -82,5 +83,30 @@ test "a week can't have an unknown or closed spot, or more than 70 times" {
     expect add_habit(ann, "moon", [1], "08:00", "09:00") fails e and e.kind is :not_found
     admin.send(Server.spots.set_open(gate, false))
     expect add_habit(ann, gate, [1], "10:00", "10:40") fails e and e.message.contains("closed")
+  })
+}
+
+fn go_away(tab: BrowserTab, first: Str, last: Str) {
+  tab.type("First day", first)
+  tab.type("Last day", last)
+  tab.click("I'll be away")
+}
+
+test "nothing is suggested or confirmed for a day when either person is away" with test_tabs {
+  play(() => {
+    village = with_a_proposal()
+    tab = (if each(true, false) { village.ann } else { village.bo }).open_tab("/week")
+    go_away(tab, "2027-03-04", "2027-03-02")
+    expect tab.is_visible("The last day can't be before the first.")
+    go_away(tab, "2027-02-01", "2027-02-28")
+    expect tab.is_visible("Those days have already passed.")
+
+    go_away(tab, "2027-03-02", "2027-03-04")
+    expect village.bo.send(Server.board.overlaps(village.kite))
+        .map(overlap => Int(overlap.date.day))
+      == [9, 11]
+    expect standings(village.ann) == [:lapsed]
+    tab.click("Remove Mar 2, 2027 to Mar 4, 2027")
+    expect standings(village.ann) == [:to_answer]
   })
 }

@@ -2,6 +2,7 @@
 import icons
 import ../../src/spots
 import ../../src/week
+import ./days_away { DaysAway }
 import ./habit_forms { NewHabitForm }
 import ./layout { MemberLayout }
 import ./parts { Empty }
@@ -31,6 +32,7 @@ view WeekScreen() at "/week" in MemberLayout {
           <p>"You can fill in your week once an organizer has listed some meeting spots."</p>
         </Empty>
       }
+      <DaysAway absences={@my_week.absences}/>
     </div>
   </div>
 }
