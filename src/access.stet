@@ -131,7 +131,7 @@ pub fn side(user: User, saved: Handover) -> Side {
   if saved.seller_id == user.id { :seller } else { :buyer }
 }
 
-pub type Step = answer | call_off | complete
+pub type Step = answer | call_off | complete | write
 
 // Returns why the user may not take this step with a handover of theirs, or none if they may.
 pub fn step_refusal(user: User, saved: Handover, step: Step, clock: TownClock) -> Str? {
@@ -144,8 +144,8 @@ table step_rules(step: Step, stage: Stage, by: Side, has_begun: Bool) -> Str? {
   :answer   | :proposed               | :seller | _     => none
   :answer   | _                       | :buyer  | _     => "Only the seller can answer."
   :answer   | _                       | _       | _     => "This no longer needs an answer."
-  :call_off | :proposed or :confirmed | _       | _     => none
-  :call_off | _                       | _       | _     => "This handover is already over."
+  :call_off or :write | :proposed or :confirmed | _       | _     => none
+  :call_off or :write | _                       | _       | _     => "This handover is already over."
   :complete | :confirmed              | :buyer  | false => "It isn't time for this handover yet."
   :complete | :confirmed              | _       | _     => none
   :complete | _                       | _       | _     => "This handover isn't coming up."

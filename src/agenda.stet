@@ -4,6 +4,7 @@ import ../share/schedule { WallTime }
 import ./access
 import ./account
 import ./arranging { Plan }
+import ./chat { Message }
 import ./handover { Handover }
 import ./obstacles
 import ./state { State }
@@ -27,6 +28,8 @@ pub data Entry {
   other_person: Text,
   standing: Standing,
   notice: Text?,
+  messages: List<Message>,
+  may_write: Bool,
   may_complete: Bool,
   may_propose_again: Bool,
 }
@@ -52,6 +55,8 @@ fn describe(db: State, user: User, id: Str, saved: Handover, clock: TownClock) -
     other_person: account.name_of(db, saved.other_than(user.id)),
     standing,
     notice,
+    messages: chat.shown(user, saved),
+    may_write: access.step_refusal(user, saved, :write, clock) is none,
     may_complete: access.step_refusal(user, saved, :complete, clock) is none,
     may_propose_again: db.listings.get(saved.item_id) is some(listing)
       and access.may_buy(db, user, saved.item_id, listing),

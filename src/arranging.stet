@@ -109,6 +109,6 @@ fn check_can_go_ahead(db: State, user: User, proposal: Handover, now: Moment) {
   }
 }
 
-fn save(edit db: State, id: Str, changed: Handover) {
+pub fn save(edit db: State, id: Str, changed: Handover) {
   db.handovers.put(id, Private(changed.buyer_id, changed))
 }

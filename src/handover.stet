@@ -10,6 +10,11 @@ pub type Stage = proposed | confirmed | completed | declined | called_off(by: Si
 // `details` is the item as the buyer saw it, so a later edit can't change what they'll pay.
 pub data Terms { details: ItemDetails, meeting: Meeting }
 
+pub type MessageText = Text
+  where not it.is_blank() and it.char_count() <= 300, "Write a message of up to 300 characters."
+
+pub data Message { by: Side, text: MessageText, sent_at: Moment }
+
 pub data Handover {
   item_id: Text,
   buyer_id: Text,
@@ -17,6 +22,7 @@ pub data Handover {
   terms: Terms,
   stage: Stage = :proposed,
   proposal_count: Int = 1,
+  messages: List<Message> = [],
 }
   where buyer_id != seller_id
 

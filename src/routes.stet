@@ -6,6 +6,7 @@ import ./account_mail
 import ./agenda
 import ./arranging
 import ./board
+import ./chat
 import ./items
 import ./people
 import ./reset
@@ -27,6 +28,7 @@ pub fn add(edit router: backend.Router) {
   agenda.add_routes(edit router)
   arranging.add_routes(edit router)
   board.add_routes(edit router)
+  chat.add_routes(edit router)
   items.add_routes(edit router)
   people.add_routes(edit router)
   reset.add_routes(edit router)

@@ -6,6 +6,7 @@ import ../../share/schedule { WallTime }
 import ../../src/agenda { Entry }
 import ../../src/arranging
 import ../../src/spots { Spot }
+import ./conversation { Conversation }
 import ./spot_mark { SpotMark }
 import ./wording { calendar_date, day_name, price_text, time_span }
 
@@ -37,6 +38,7 @@ pub view HandoverCard(entry: Entry, spot: Spot, now: WallTime) {
       </div>
       if entry.notice is some(notice) { <p class="alert warning">{notice}</p> }
       <Steps entry={entry}/>
+      <Conversation entry={entry}/>
     </div>
   </article>
 }
