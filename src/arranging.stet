@@ -6,6 +6,7 @@ import ../share/item_details { ItemDetails }
 import ../share/schedule { Meeting }
 import ./access
 import ./handover { Handover, Terms }
+import ./handover_mail { tell_other }
 import ./obstacles
 import ./state { State }
 
@@ -44,10 +45,12 @@ export mutation propose(
   if access.own_proposal(db, user, item_id) is some((id, earlier)) {
     proposal = proposed_again(earlier, terms)
     check_can_go_ahead(db, user, proposal, tx.now)
+    tell_other(edit tx, proposal, :proposed)
     save(edit db, id, proposal)
   } else {
     proposal = Handover { item_id, buyer_id: user.id, seller_id: listing.seller_id, terms }
     check_can_go_ahead(db, user, proposal, tx.now)
+    tell_other(edit tx, proposal, :proposed)
     db.handovers.insert(tx.new_id(), Private(user.id, proposal))
   }
 }
@@ -69,22 +72,26 @@ export mutation confirm(user: User, edit db: State, edit tx: Tx, seen: Seen<Plan
   check_can_go_ahead(db, user, saved, tx.now)
   spec item_id = saved.item_id
   prove db.promise_count(item_id) <= 0
+  tell_other(edit tx, saved, :confirmed)
   save(edit db, seen.value.id, Handover { ..saved, stage: :confirmed })
   prove db.promise_count(item_id) <= 1
 }
 
 export mutation decline(user: User, edit db: State, edit tx: Tx, seen: Seen<Plan>) {
   saved = as_seen(db, user, seen, :answer, tx.now)
+  tell_other(edit tx, saved, :declined)
   save(edit db, seen.value.id, Handover { ..saved, stage: :declined })
 }
 
 export mutation call_off(user: User, edit db: State, edit tx: Tx, seen: Seen<Plan>) {
   saved = as_seen(db, user, seen, :call_off, tx.now)
+  tell_other(edit tx, saved, :called_off)
   save(edit db, seen.value.id, Handover { ..saved, stage: :called_off(access.side(user, saved)) })
 }
 
 export mutation complete(user: User, edit db: State, edit tx: Tx, seen: Seen<Plan>) {
   saved = as_seen(db, user, seen, :complete, tx.now)
+  tell_other(edit tx, saved, :completed)
   save(edit db, seen.value.id, Handover { ..saved, stage: :completed })
 }
 

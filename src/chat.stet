@@ -1,9 +1,10 @@
 // The notes that a buyer and a seller leave each other, such as "I'll have a red umbrella".
 import calls
-import server/backend { Now, User }
+import server/backend { Tx, User }
 import ./access
 import ./arranging
 import ./handover { Handover }
+import ./handover_mail { tell_other }
 import ./state { State }
 
 pub type MessageText = handover.MessageText
@@ -21,9 +22,9 @@ pub fn shown(user: User, saved: Handover) -> List<Message> {
   })
 }
 
-export mutation send(user: User, edit db: State, now: Now, id: Text, text: MessageText) {
+export mutation send(user: User, edit db: State, edit tx: Tx, id: Text, text: MessageText) {
   var saved = access.own_handover(db, user, id)
-  if access.step_refusal(user, saved, :write, db.clock(now)) is some(reason) {
+  if access.step_refusal(user, saved, :write, db.clock(tx.now)) is some(reason) {
     fail calls.forbidden(reason)
   }
 
@@ -32,6 +33,7 @@ export mutation send(user: User, edit db: State, now: Now, id: Text, text: Messa
     fail calls.invalid("You can send up to {max_messages} messages about one handover.")
   }
 
-  saved.messages.push(handover.Message { by, text, sent_at: now })
+  saved.messages.push(handover.Message { by, text, sent_at: tx.now })
+  tell_other(edit tx, saved, :wrote)
   arranging.save(edit db, id, saved)
 }

@@ -7,6 +7,7 @@ import ./agenda
 import ./arranging
 import ./board
 import ./chat
+import ./handover_mail
 import ./items
 import ./people
 import ./reset
@@ -38,6 +39,7 @@ pub fn add(edit router: backend.Router) {
   backend.add_sign_out(edit router, database)
   router.background(() => account_mail.send_codes(database))
   router.background(() => account_mail.send_links(database))
+  router.background(() => handover_mail.send_queued())
 }
 
 // Says who sent each request.

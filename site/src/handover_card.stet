@@ -77,7 +77,7 @@ view Steps(entry: Entry) {
   action call_off() {
     skip if running
 
-    detail = "{entry.other_person} will see that it's off, and the item will no longer be promised."
+    detail = "{entry.other_person} will be told, and the item will no longer be promised."
     if await dialog.confirm("Call off this handover?", detail: detail, accept: "Call it off", decline: "Keep it", is_destructive: true) {
       await Server.arranging.call_off(@decision.seen)
     }

@@ -1,0 +1,42 @@
+import server/scenarios { Checkpoint, checkpoint, kill, start, wait }
+import ./arranging
+import ./chat
+import ./helpers {
+  confirm_first, first_plan, in_march, propose_for, set_up_village, with_a_proposal,
+}
+import ./main { play }
+
+with scenarios
+
+fn mail_to(name: Str, since: Checkpoint) -> List<Text> {
+  wait(1m)
+  since.outgoing_calls("MAIL {name}@example.com").map(call => copy call.body)
+}
+
+test "each step is mailed to the other person, and to nobody else" {
+  play(() => {
+    (village, since) = (set_up_village(), checkpoint())
+    propose_for(village.bo, village.kite, in_march(village.gate, 2, "08:35"))
+    expect mail_to("Ann", since).map(body => body.lines()[..6].join("|")) == [
+      "Bo has proposed a handover:||Kite|Gate, Tuesday, March 2 at 08:35||https://app.example/handovers",
+    ]
+
+    confirm_first(village.ann)
+    expect mail_to("Bo", since)[0].starts_with("Ann has confirmed your handover")
+    village.ann.send(Server.chat.send(first_plan(village.ann).value.id, "See you there"))
+    expect mail_to("Bo", since)[1].starts_with("Ann has left you a message")
+    village.bo.send(Server.arranging.call_off(first_plan(village.bo)))
+    expect mail_to("Ann", since)[1].starts_with("Bo has called off")
+    expect since.outgoing_calls("MAIL").size == 4
+  })
+}
+
+test "a mail is sent even if the server is killed just after the change" {
+  play(() => {
+    (village, since) = (with_a_proposal(), checkpoint())
+    village.ann.send(Server.arranging.decline(first_plan(village.ann)))
+    kill()
+    start([])
+    expect mail_to("Bo", since)[0].starts_with("Ann has declined")
+  })
+}
