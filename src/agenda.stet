@@ -23,6 +23,8 @@ pub type Standing =
 pub data Entry {
   plan: Plan,
   item_id: Text,
+  starts_at: Moment,
+  ends_at: Moment,
   currency: Text,
   is_selling: Bool,
   other_person: Text,
@@ -50,6 +52,8 @@ fn describe(db: State, user: User, id: Str, saved: Handover, clock: TownClock) -
   Entry {
     plan: arranging.plan_of(id, saved),
     item_id: saved.item_id,
+    starts_at: clock.start_of(saved.terms.meeting),
+    ends_at: clock.end_of(saved.terms.meeting),
     currency: db.town.currency,
     is_selling: access.side(user, saved) is :seller,
     other_person: account.name_of(db, saved.other_than(user.id)),
