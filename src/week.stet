@@ -58,7 +58,8 @@ export mutation add_absence(user: User, edit db: State, now: Now, first: Date, l
 
 export mutation remove_absence(user: User, edit db: State, removed: Absence) {
   var week = access.own_routine(db, user)
-  week.absences.retain(absence => absence != removed)
+  position = week.absences.find(removed) else fail calls.invalid("Those days aren't on your list.")
+  _ = week.absences.remove(position)
   save(edit db, user, week)
 }
 
