@@ -141,12 +141,12 @@ pub fn step_refusal(user: User, saved: Handover, step: Step, clock: TownClock) -
 // The first row that matches wins. A seller may complete early, in case the two run into each
 // other.
 table step_rules(step: Step, stage: Stage, by: Side, has_begun: Bool) -> Str? {
-  :answer   | :proposed               | :seller | _     => none
-  :answer   | _                       | :buyer  | _     => "Only the seller can answer."
-  :answer   | _                       | _       | _     => "This no longer needs an answer."
+  :answer             | :proposed               | :seller | _     => none
+  :answer             | _                       | :buyer  | _     => "Only the seller can answer."
+  :answer             | _                       | _       | _     => "This no longer needs an answer."
   :call_off or :write | :proposed or :confirmed | _       | _     => none
   :call_off or :write | _                       | _       | _     => "This handover is already over."
-  :complete | :confirmed              | :buyer  | false => "It isn't time for this handover yet."
-  :complete | :confirmed              | _       | _     => none
-  :complete | _                       | _       | _     => "This handover isn't coming up."
+  :complete           | :confirmed              | :buyer  | false => "It isn't time for this handover yet."
+  :complete           | :confirmed              | _       | _     => none
+  :complete           | _                       | _       | _     => "This handover isn't coming up."
 }

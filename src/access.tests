@@ -10,6 +10,7 @@ import ./helpers {
 }
 import ./main { play }
 import ./people { invited }
+import ./photos { set_photo }
 import ./week
 import ./spots
 import ./items
@@ -26,6 +27,7 @@ test "each route keeps users apart" with scenarios {
     :shared("/_calls/arranging/propose"),
     :shared("/_calls/board/*"),
     :shared("/_calls/items/one"),
+    :shared("/photos/*"),
     :shared("/_calls/spots/list"),
     :shared("/_calls/town/welcome"),
     :shared("/_calls/town/settings"),
@@ -45,6 +47,7 @@ test "only organizers can tell what a member's email address is" with scenarios 
       () => admin.post_call(Server.people.invite("Ann", "amy@example.com", :member)),
     )
 
+    set_photo(bo, post_item(bo, "Lamp"))
     set_up_week(bo, bo.send(Server.spots.list())[0].id, 1)
   })
 }
@@ -67,6 +70,7 @@ test "nobody can tell anything about a seller's week beyond their overlaps" with
         expect propose_for(village.bo, village.kite, probe) fails _
       }
 
+      set_photo(village.bo, post_item(village.bo, "Lamp"))
       propose_for(village.bo, village.kite, in_march(village.gate, 2, "08:30"))
     },
     except: ["POST /_calls/week/add", "POST /_calls/week/replace"],
@@ -84,6 +88,7 @@ test "nobody else can tell that a buyer has proposed a handover" with scenarios 
       outsiders: [village.cy, village.admin],
       () => village.bo.post_call(proposing),
     )
+    set_photo(village.cy, post_item(village.cy, "Lamp"))
     propose_for(village.cy, village.kite, in_march(village.library, 6, "11:00"))
   })
 }
@@ -114,6 +119,7 @@ fn set_up_users(name: Str) -> Customer {
   // A visit has no id, so on the same day one user's would be mistaken for the other's.
   day = if name == access_test.names[0] { 2 } else { 3 }
   set_up_week(user, spot_id, day)
+  set_photo(user, post_item(user, "{name}'s lamp"))
   buyer = joined("buyer-{name}")
   set_up_handovers(user, buyer, spot_id, day, name)
   Customer {

@@ -23,10 +23,11 @@ pub data Handover {
   stage: Stage = :proposed,
   proposal_count: Int = 1,
   messages: List<Message> = [],
-}
-  where buyer_id != seller_id
+} where buyer_id != seller_id
 
-pub fn Handover.involves(self, user_id: Str) -> Bool { user_id == @buyer_id or user_id == @seller_id }
+pub fn Handover.involves(self, user_id: Str) -> Bool {
+  user_id == @buyer_id or user_id == @seller_id
+}
 
 pub fn Handover.other_than(self, user_id: Str) -> Text {
   if user_id == @buyer_id { @seller_id } else { @buyer_id }

@@ -75,9 +75,13 @@ pub fn propose_for(buyer: TestClient, item_id: Str, meeting: Meeting) {
   buyer.send(Server.arranging.propose(item_id, seen, meeting))
 }
 
-pub fn first_plan(member: TestClient) -> Seen<Plan> { Seen.of(member.send(Server.agenda.mine()).entries[0].plan) }
+pub fn first_plan(member: TestClient) -> Seen<Plan> {
+  Seen.of(member.send(Server.agenda.mine()).entries[0].plan)
+}
 
-pub fn confirm_first(seller: TestClient) { seller.send(Server.arranging.confirm(first_plan(seller))) }
+pub fn confirm_first(seller: TestClient) {
+  seller.send(Server.arranging.confirm(first_plan(seller)))
+}
 
 pub fn standings(member: TestClient) -> List<Standing> {
   member.send(Server.agenda.mine()).entries.map(entry => entry.standing)

@@ -11,6 +11,7 @@ pub type Availability = state.Availability
 pub data Item {
   key id: Text,
   details: ItemDetails,
+  photo_id: Text?,
   currency: Text,
   seller: Text,
   posted_at: Moment,
@@ -25,6 +26,7 @@ pub fn shown(db: State, user: User, id: Str, listing: Listing) -> Item {
   Item {
     id,
     details: listing.details,
+    photo_id: listing.photo?.id,
     currency: db.town.currency,
     seller: account.name_of(db, listing.seller_id),
     posted_at: listing.posted_at,

@@ -18,7 +18,14 @@ import ./routes
 import ./state { database }
 
 // These are the only ways to look inside a private row.
-claim never uses private_rows.read_as except [access.own_routine, access.overlaps, access.is_in_both_weeks, access.open_handover, state.State.rules, state.State.invariants]
+claim never uses private_rows.read_as except [
+  access.own_routine,
+  access.overlaps,
+  access.is_in_both_weeks,
+  access.open_handover,
+  state.State.rules,
+  state.State.invariants,
+]
 
 fn main() {
   system.private_file_modes()  // so that this machine's other users can't read what it saves

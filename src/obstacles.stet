@@ -7,14 +7,14 @@ import ./state { State }
 import ./town_clock { TownClock }
 
 pub table Obstacle | message: Str {
-  item_gone | "This item is no longer on offer."
-  buyer_left | "The buyer is no longer a member."
-  time_passed | "That time has passed."
-  too_far_off | "A handover has to be within the next two weeks."
-  clocks_change | "The clocks go forward then, which leaves less than ten minutes."
-  spot_closed | "That spot has been closed."
-  no_overlap | "That time isn't in both of your weeks."
-  item_promised | "This item already has a confirmed handover."
+  item_gone        | "This item is no longer on offer."
+  buyer_left       | "The buyer is no longer a member."
+  time_passed      | "That time has passed."
+  too_far_off      | "A handover has to be within the next two weeks."
+  clocks_change    | "The clocks go forward then, which leaves less than ten minutes."
+  spot_closed      | "That spot has been closed."
+  no_overlap       | "That time isn't in both of your weeks."
+  item_promised    | "This item already has a confirmed handover."
 }
 
 // `:item_promised` is looked for last, so it means that nothing else is in the way.

@@ -1,6 +1,7 @@
 // The server's routes.
 import server/backend
 import server/http
+import server/verbs { Verbs }
 import ./account
 import ./account_mail
 import ./agenda
@@ -10,6 +11,7 @@ import ./chat
 import ./handover_mail
 import ./items
 import ./people
+import ./photos
 import ./reset
 import ./spots
 import ./state { database }
@@ -32,10 +34,12 @@ pub fn add(edit router: backend.Router) {
   chat.add_routes(edit router)
   items.add_routes(edit router)
   people.add_routes(edit router)
+  photos.add_routes(edit router)
   reset.add_routes(edit router)
   spots.add_routes(edit router)
   town.add_routes(edit router)
   week.add_routes(edit router)
+  router.stream("GET /photos/:id", photos.send)
   backend.add_sign_out(edit router, database)
   router.background(() => account_mail.send_codes(database))
   router.background(() => account_mail.send_links(database))

@@ -4,6 +4,7 @@ part of state
 pub State is saved_state.Stored {
   keeps_members = true
   keeps_jobs = true
+  keeps_files = true
   staff_role = Role.organizer.rank()  // The lowest rank for an export that takes `Staff`.
 
   // This runs after every change, whichever mutation, job or sign-up made it. If a rule is broken,
@@ -66,8 +67,7 @@ pub State is saved_state.Stored {
   fn invariants(before: State, after: State, edit checks: saved_state.Checks) {
     only_one = after.handovers.all_changes(before.handovers, (_, was, now) => {
       current = opened(now) else return true
-      not is_newly_promised(opened(was), current)
-        or after.promise_count(current.item_id) <= 1
+      not is_newly_promised(opened(was), current) or after.promise_count(current.item_id) <= 1
     })
 
     kept_one = checks.keeps_rule("an item has only one confirmed handover", only_one)

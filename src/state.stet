@@ -3,6 +3,8 @@
 part rules
 
 import unicode
+import server/attachments
+import server/backend_uploads { SavedFile }
 import server/members
 import server/private_rows { Private }
 import server/saved_state
@@ -41,11 +43,15 @@ pub SpotIndexes is store.Indexes<Text, Spot> {
 // A seller can put back what they've withdrawn, but not what an organizer has taken down.
 pub type ListingStatus = listed | withdrawn | taken_down
 
+// A new photo gets a new `id`, so that browsers don't go on showing the old one.
+pub data Photo { id: Text, file: SavedFile }
+
 pub data Listing {
   seller_id: Text,
   details: ItemDetails,
   posted_at: Moment,
   status: ListingStatus = :listed,
+  photo: Photo? = none,
 }
 
 pub data ListingIndexes { seller: store.Index<Text> }
@@ -91,17 +97,19 @@ pub fn State.availability(self, id: Str, listing: Listing) -> Availability {
 
 pub fn State.is_promised(self, item_id: Str) -> Bool { @promise_count(item_id) > 0 }
 
-pub fn State.promise_count(self, item_id: Str) -> Int { @handovers.count_by(it => it.promised_item, item_id) }
+pub fn State.promise_count(self, item_id: Str) -> Int {
+  @handovers.count_by(it => it.promised_item, item_id)
+}
 
 pub const database = saved_state.Database<State>.new()
 
 // Users sign in with an email address that they've shown is theirs. Their session is in a cookie.
 pub const store_options: saved_state.Options = saved_state.Options {
+  files: attachments.Options { max_bytes_per_owner: 200_000_000, max_files_per_owner: 2_000 },
   members: members.Options {
     token_transport: :cookie,
     names: :confirmed_emails,
-    // So that an admin who leaves can be removed by another. Any admin can then demote or disable
-    // the rest, so say that in your README.
+    // This lets admins demote or disable each other, so that one who leaves can be removed.
     top_role: Role.admin.rank(),
   },
 }

@@ -24,7 +24,9 @@ pub view BoardDays(entries: [Entry], now: WallTime, all_spots: [Spot]) {
           }
         </hgroup>
         <ul class="cards">
-          for entry in day.entries key entry.item.id { <EntryCard entry={entry} now={now} all_spots={all_spots}/> }
+          for entry in day.entries key entry.item.id {
+            <EntryCard entry={entry} now={now} all_spots={all_spots}/>
+          }
         </ul>
       </div>
     }
@@ -46,7 +48,8 @@ fn by_day(entries: [Entry]) -> List<Day> {
 view EntryCard(entry: Entry, now: WallTime, all_spots: [Spot]) {
   <ItemCard item={entry.item}>
     <small class="muted">"from {entry.item.seller}"</small>
-    if entry.next is some(next) and all_spots.first_where(it => it.id == next.spot_id) is some(spot) {
+    if entry.next is some(next)
+        and all_spots.first_where(it => it.id == next.spot_id) is some(spot) {
       <div class="next">
         <SpotMark spot={spot}/>
         <p><b>{overlap_span(next, now)}</b> " at {spot.details.name}"</p>

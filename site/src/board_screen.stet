@@ -18,7 +18,10 @@ view BoardScreen(
   edit free: Bool = false,
   edit limit: Size = page_size,
 ) at "/" in MemberLayout {
-  live found = await Server.board.list(Filter { search: @search, category: @category, spot_id: @spot, only_free: @free }, @limit)
+  live found = await Server.board.list(
+    Filter { search: @search, category: @category, spot_id: @spot, only_free: @free },
+    @limit,
+  )
   live all_spots = await Server.spots.list()
   live settings = await Server.town.settings()
   live me = await Server.account.me()
@@ -31,7 +34,9 @@ view BoardScreen(
     </hgroup>
     <a class="button primary" href="/selling/new"><Icon name={icons.plus}/>"Sell something"</a>
   </header>
-  if not @found.has_week { <FirstStep all_spots={@all_spots} is_organizer={@me.is_organizer}/> }
+  if not @found.has_week {
+    <FirstStep all_spots={@all_spots} is_organizer={@me.is_organizer}/>
+  }
   <div class="filters" role="search">
     <input type="search" aria-label="Search" placeholder="Search the board" value={edit @search}/>
     <select aria-label="Category" value={edit @category}>
@@ -40,7 +45,9 @@ view BoardScreen(
     </select>
     <select aria-label="Spot" value={edit @spot}>
       <option value="">"Any spot"</option>
-      for choice in @all_spots if choice.is_open { <option value={choice.id}>{choice.details.name}</option> }
+      for choice in @all_spots if choice.is_open {
+        <option value={choice.id}>{choice.details.name}</option>
+      }
     </select>
     <label><input type="checkbox" aria-label="Only free items" checked={edit @free}/> "Free"</label>
   </div>

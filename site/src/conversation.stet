@@ -24,7 +24,15 @@ pub view Conversation(entry: Entry) {
         form.reset()
       }
     >
-      <div><input name="text" aria-label="Message {entry.other_person}" placeholder="Message {entry.other_person}" autocomplete="off" required/></div>
+      <div>
+        <input
+          name="text"
+          aria-label="Message {entry.other_person}"
+          placeholder="Message {entry.other_person}"
+          autocomplete="off"
+          required
+        />
+      </div>
       <button class="ghost">"Send"</button>
     </form>
   }

@@ -15,7 +15,13 @@ pub view DaysAway(absences: [Absence]) {
         for absence in absences key dates(absence) {
           <li>
             <span class="grow">{dates(absence)}</span>
-            <button class="ghost small" aria-label="Remove {dates(absence)}" on.click={await Server.week.remove_absence(absence)}>"Remove"</button>
+            <button
+              class="ghost small"
+              aria-label="Remove {dates(absence)}"
+              on.click={await Server.week.remove_absence(absence)}
+            >
+              "Remove"
+            </button>
           </li>
         }
       </ul>

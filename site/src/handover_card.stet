@@ -11,7 +11,11 @@ pub view HandoverCard(entry: Entry, spot: Spot, now: WallTime) {
   live details = entry.plan.details
   live meeting = entry.plan.meeting
 
-  <article class="ticket" class.confirmed={entry.standing is :upcoming} class.ended={entry.standing is :lapsed | :closed}>
+  <article
+    class="ticket"
+    class.confirmed={entry.standing is :upcoming}
+    class.ended={entry.standing is :lapsed | :closed}
+  >
     <div class="stub">
       <strong>{day_name(@meeting.date, now.date)}</strong>
       <span>{calendar_date(@meeting.date)}</span>

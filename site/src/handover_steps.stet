@@ -22,7 +22,13 @@ pub view Steps(entry: Entry, spot: Spot) {
     skip if running
 
     detail = "{entry.other_person} will be told, and the item will no longer be promised."
-    if await dialog.confirm("Call off this handover?", detail: detail, accept: "Call it off", decline: "Keep it", is_destructive: true) {
+    if await dialog.confirm(
+      "Call off this handover?",
+      detail: detail,
+      accept: "Call it off",
+      decline: "Keep it",
+      is_destructive: true,
+    ) {
       await Server.arranging.call_off(@decision.seen)
     }
   }
@@ -30,17 +36,25 @@ pub view Steps(entry: Entry, spot: Spot) {
   action complete() {
     skip if running
 
-    if await dialog.confirm("Has it changed hands?", detail: "This can't be undone.", accept: "Yes, it's handed over") {
+    if await dialog.confirm(
+      "Has it changed hands?",
+      detail: "This can't be undone.",
+      accept: "Yes, it's handed over",
+    ) {
       await Server.arranging.complete(@decision.seen)
     }
   }
 
   <div class="row steps">
     if entry.standing is :upcoming {
-      <button on.click={download_event(entry, spot)}><Icon name={icons.calendar_plus}/>"Add to calendar"</button>
+      <button on.click={download_event(entry, spot)}>
+        <Icon name={icons.calendar_plus}/>"Add to calendar"
+      </button>
     }
     if entry.may_complete {
-      <button class.primary={entry.standing is :overdue} on.click={complete()}>"Mark as handed over"</button>
+      <button class.primary={entry.standing is :overdue} on.click={complete()}>
+        "Mark as handed over"
+      </button>
     }
     match entry.standing {
       :to_answer => {
@@ -49,11 +63,21 @@ pub view Steps(entry: Entry, spot: Spot) {
       }
       :upcoming => <button on.click={call_off()}>"Call off"</button>
       :overdue => <button on.click={call_off()}>"It didn't happen"</button>
-      :on_hold if entry.is_selling => <button on.click={await Server.arranging.decline(@decision.seen)}>"Decline"</button>
-      :awaiting_seller | :on_hold => <button on.click={await Server.arranging.call_off(@decision.seen)}>"Take back"</button>
+      :on_hold if entry.is_selling => <button
+        on.click={await Server.arranging.decline(@decision.seen)}
+      >
+        "Decline"
+      </button>
+      :awaiting_seller | :on_hold => <button
+        on.click={await Server.arranging.call_off(@decision.seen)}
+      >
+        "Take back"
+      </button>
       :lapsed | :closed => {}
     }
-    if entry.may_propose_again { <a class="button" href="/items/{entry.item_id}#moments">"Pick another time"</a> }
+    if entry.may_propose_again {
+      <a class="button" href="/items/{entry.item_id}#moments">"Pick another time"</a>
+    }
   </div>
 }
 
@@ -61,7 +85,11 @@ fn download_event(entry: Entry, spot: Spot) {
   (item, person) = (entry.plan.details.title, entry.other_person)
   handover = CalendarEvent {
     id: entry.plan.id,
-    title: if entry.is_selling { "Bring {item} for {person}" } else { "Collect {item} from {person}" },
+    title: if entry.is_selling {
+      "Bring {item} for {person}"
+    } else {
+      "Collect {item} from {person}"
+    },
     place: spot.details.name,
     starts_at: entry.starts_at,
     ends_at: entry.ends_at,

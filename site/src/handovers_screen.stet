@@ -22,14 +22,28 @@ view HandoversScreen() at "/handovers" in MemberLayout {
   <title>"Handovers"</title>
   <div class="agenda">
     <hgroup><h1>"Handovers"</h1><p>"Money changes hands when you meet."</p></hgroup>
-    <HandoverList title="Needs your answer" entries={@to_do} now={@mine.now} all_spots={@all_spots}/>
+    <HandoverList
+      title="Needs your answer"
+      entries={@to_do}
+      now={@mine.now}
+      all_spots={@all_spots}
+    />
     <HandoverList title="Upcoming" entries={@upcoming} now={@mine.now} all_spots={@all_spots}/>
     <HandoverList title="Waiting" entries={@waiting} now={@mine.now} all_spots={@all_spots}/>
     if @ended.size == @mine.entries.size {
-      <Empty icon={icons.handshake} title="Nothing coming up"><a href="/">"See what's on your way"</a></Empty>
+      <Empty icon={icons.handshake} title="Nothing coming up">
+        <a href="/">"See what's on your way"</a>
+      </Empty>
     }
-    <HandoverList title="Ended" entries={@ended[..@ended_count]} now={@mine.now} all_spots={@all_spots}/>
-    if @ended_count < @ended.size { <button on.click={@shows_all = true}>"Show older ones"</button> }
+    <HandoverList
+      title="Ended"
+      entries={@ended[..@ended_count]}
+      now={@mine.now}
+      all_spots={@all_spots}
+    />
+    if @ended_count < @ended.size {
+      <button on.click={@shows_all = true}>"Show older ones"</button>
+    }
   </div>
 }
 

@@ -19,7 +19,18 @@ pub view ItemCard(item: Item, children: view()) {
 pub view ItemPicture(item: Item) {
   (icon, hue) = look_of(item.details.category)
 
-  <div class="picture tone-{hue}"><Icon name={icon}/></div>
+  <div class="picture tone-{hue}">
+    if photo_address(item) is some(address) {
+      <img src={address} alt="" loading="lazy"/>
+    } else {
+      <Icon name={icon}/>
+    }
+  </div>
+}
+
+pub fn photo_address(item: Item) -> Url? {
+  version = try item.photo_id
+  "/photos/{item.id}?version={version}"
 }
 
 table look_of(category: Category) -> (icons.Drawing, Int) {

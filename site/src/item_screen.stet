@@ -10,7 +10,8 @@ import ../../src/board
 import ../../src/items { Item }
 import ../../src/spots
 import ./handovers_screen { HandoverList }
-import ./item_card { AvailabilityBadge, ItemPicture }
+import ./item_card { AvailabilityBadge }
+import ./item_photo { ItemPhoto }
 import ./layout { MemberLayout }
 import ./moment_picker { MomentPicker }
 import ./wording { price_text }
@@ -26,7 +27,7 @@ view ItemScreen(id: Text) at "/items/{id}" in MemberLayout {
 
   <title>{@item.details.title}</title>
   <div class="item">
-    <div class="frame"><ItemPicture item={@item}/></div>
+    <ItemPhoto item={@item}/>
     <div class="about">
       <div class="stack">
         <Summary item={@item}/>
@@ -39,7 +40,13 @@ view ItemScreen(id: Text) at "/items/{id}" in MemberLayout {
         all_spots={@all_spots}
       />
       if not @item.is_mine and @item.availability is :on_offer {
-        <MomentPicker item={@item} overlaps={@overlaps} proposed={@proposed} now={@mine.now} all_spots={@all_spots}/>
+        <MomentPicker
+          item={@item}
+          overlaps={@overlaps}
+          proposed={@proposed}
+          now={@mine.now}
+          all_spots={@all_spots}
+        />
       }
       if @me.is_organizer and not @item.is_mine { <TakeDownButton item={@item}/> }
     </div>

@@ -53,7 +53,9 @@ pub view MemberLayout(children: view()) in Layout {
         <NavLink href="/handovers" section="handovers">
           <Icon name={icons.handshake}/>
           "Handovers"
-          if @to_do > 0 { <span class="count" title="Waiting for your answer">"{@to_do}"</span> }
+          if @to_do > 0 {
+            <span class="count" title="Waiting for your answer">"{@to_do}"</span>
+          }
         </NavLink>
         <NavLink href="/week" section="week"><Icon name={icons.calendar_days}/>"My week"</NavLink>
         <NavLink href="/selling" section="selling"><Icon name={icons.tag}/>"My items"</NavLink>

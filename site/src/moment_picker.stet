@@ -14,10 +14,17 @@ import ./wording { calendar_date, clock_time, day_name, overlap_span, time_span 
 const first_few = 4
 
 // `proposed` is the buyer's proposal that's waiting for an answer, which a new one would replace.
-pub view MomentPicker(item: Item, overlaps: [Meeting], proposed: Plan?, now: WallTime, all_spots: [Spot]) {
+pub view MomentPicker(
+  item: Item,
+  overlaps: [Meeting],
+  proposed: Plan?,
+  now: WallTime,
+  all_spots: [Spot],
+) {
   var picked: Meeting? = none
   var shows_all = false
-  live chosen = overlaps.first_where(overlap => @picked is some(picked) and is_same(overlap, picked))
+  live chosen =
+    overlaps.first_where(overlap => @picked is some(picked) and is_same(overlap, picked))
   live shown_count = if @shows_all { overlaps.size } else { min(overlaps.size, first_few) }
 
   <section id="moments" class="stack">
@@ -27,7 +34,11 @@ pub view MomentPicker(item: Item, overlaps: [Meeting], proposed: Plan?, now: Wal
       <div class="overlaps">
         for overlap in overlaps[..@shown_count] key key_of(overlap) {
           spot = all_spots.first_where(it => it.id == overlap.spot_id) else continue
-          <button class="plain overlap" aria-pressed={overlap == current} on.click={@picked = overlap}>
+          <button
+            class="plain overlap"
+            aria-pressed={overlap == current}
+            on.click={@picked = overlap}
+          >
             <SpotMark spot={spot}/>
             <span>
               <b>"{day_name(overlap.date, now.date)}, {calendar_date(overlap.date)}"</b>
@@ -37,9 +48,17 @@ pub view MomentPicker(item: Item, overlaps: [Meeting], proposed: Plan?, now: Wal
         }
       </div>
       if @shown_count < overlaps.size {
-        <button class="link" on.click={@shows_all = true}>"Show {overlaps.size - @shown_count} more"</button>
+        <button class="link" on.click={@shows_all = true}>
+          "Show {overlaps.size - @shown_count} more"
+        </button>
       }
-      <ProposalForm key={key_of(current)} item={item} overlap={current} proposed={proposed} now={now}/>
+      <ProposalForm
+        key={key_of(current)}
+        item={item}
+        overlap={current}
+        proposed={proposed}
+        now={now}
+      />
     } else {
       <Empty icon={icons.route_off} title="Your paths don't cross in the next two weeks">
         <a href="/week">"Add more of your week"</a>
@@ -76,7 +95,13 @@ view ProposalForm(item: Item, overlap: Meeting, proposed: Plan?, now: WallTime) 
       </select>
     </label>
     <button class="primary" disabled={@is_sent}>
-      if @is_sent { "Proposed" } else if proposed is none { "Propose {@label}" } else { "Change to {@label}" }
+      if @is_sent {
+        "Proposed"
+      } else if proposed is none {
+        "Propose {@label}"
+      } else {
+        "Change to {@label}"
+      }
     </button>
   </form>
 }

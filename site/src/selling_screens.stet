@@ -45,6 +45,7 @@ view NewItemScreen() at "/selling/new" in MemberLayout {
     }
   >
     <ItemFields item={edit @draft} currency={@settings.currency}/>
+    <p class="muted">"You can add a photo as soon as it's posted."</p>
     <footer>
       <button type="button" on.click={router.push("/selling")}>"Cancel"</button>
       <button class="primary">"Post it"</button>

@@ -21,7 +21,11 @@ pub fn time_span(from: Minute, to: Minute) -> Text {
 // An overlap that's under way starts at the next minute.
 pub fn overlap_span(overlap: Meeting, now: WallTime) -> Text {
   is_under_way = overlap.date == now.date and overlap.from <= now.minute + 1
-  if is_under_way { "Now until {clock_time(overlap.to)}" } else { time_span(overlap.from, overlap.to) }
+  if is_under_way {
+    "Now until {clock_time(overlap.to)}"
+  } else {
+    time_span(overlap.from, overlap.to)
+  }
 }
 
 // This is always shown beside its `calendar_date`, since "next Friday" means different days to
