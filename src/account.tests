@@ -71,3 +71,13 @@ test "nobody joins without the code that was mailed to their address" with scena
     expect anonymous().send(Server.account.sign_in("bo@example.com", "a-password")) fails _
   })
 }
+
+test "a member can change their name" with scenarios, test_tabs {
+  play(() => {
+    admin = signed_in("admin")
+    tab = admin.open_tab("/account")
+    tab.type("The name that neighbors see", "Olga")
+    tab.click("Save name")
+    expect admin.send(Server.account.me()).name == "Olga"
+  })
+}
