@@ -1,6 +1,7 @@
 // Joining, signing in, and a user's own account.
 import calls { Edit }
 import server/backend { Password, Session, User }
+import ./access
 import ./account_mail
 import ./roles { Role }
 import ./state { database, State }
@@ -9,13 +10,14 @@ pub type UserName = state.UserName
 
 pub fn name_of(db: State, user_id: Str) -> Text { db.names.get(user_id) else "" }
 
-pub data Me { name: UserName, is_organizer: Bool, is_admin: Bool }
+pub data Me { name: UserName, is_organizer: Bool, is_admin: Bool, has_week: Bool }
 
 export query me(user: User, db: State) -> Me {
   Me {
     name: own_name(db, user),
     is_organizer: user.role >= Role.organizer.rank(),
     is_admin: user.role >= Role.admin.rank(),
+    has_week: access.own_routine(db, user).visits.any(visit => db.is_open(visit.spot_id)),
   }
 }
 

@@ -18,7 +18,7 @@ pub data Filter {
 pub data Entry { item: Item, next: Meeting? }
 
 // `total` also counts the entries that are past the limit.
-pub data Board { entries: List<Entry>, total: Int, now: WallTime, has_week: Bool }
+pub data Board { entries: List<Entry>, total: Int, now: WallTime }
 
 export query list(user: User, db: State, now: Now, filter: Filter, limit: Size) -> Board {
   clock = db.clock(now)
@@ -38,8 +38,7 @@ export query list(user: User, db: State, now: Now, filter: Filter, limit: Size) 
   total = entries.size
   sort_soonest_first(edit entries)
   entries.truncate(limit)
-  has_week = not access.own_routine(db, user).visits.is_empty()
-  Board { entries, total, now: clock.wall_time(), has_week }
+  Board { entries, total, now: clock.wall_time() }
 }
 
 export query overlaps(user: User, db: State, now: Now, item_id: Text) -> List<Meeting> {

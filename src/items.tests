@@ -73,7 +73,7 @@ test "a member posts an item, edits it, withdraws it and puts it back" with test
     expect tab.is_visible("Enter a price from 0 to 100,000.")
     tab.type("Price in USD", "2.5")
     tab.click("Post it")
-    expect tab.texts(css(".asking")) == ["$2.50"]
+    expect tab.texts(css(".asking")) == ["$2.50"] and tab.is_visible("fill in your week")
 
     tab.click("Edit")
     tab.type("Price in USD", "0")

@@ -8,7 +8,7 @@ with scenarios
 test "an organizer lists spots, but not two with one name" with test_tabs {
   play(() => {
     tab = signed_in("admin").open_tab("/spots")
-    expect tab.is_visible("No spots yet")
+    expect tab.is_visible("No spots yet") and tab.is_visible("Choose your time zone")
     for name in ["Library", "School gate", " LIBRARY"] {
       tab.type("Name", name)
       tab.click("Add spot")

@@ -34,7 +34,7 @@ view BoardScreen(
     </hgroup>
     <a class="button primary" href="/selling/new"><Icon name={icons.plus}/>"Sell something"</a>
   </header>
-  if not @found.has_week {
+  if not @me.has_week {
     <FirstStep all_spots={@all_spots} is_organizer={@me.is_organizer}/>
   }
   <div class="filters" role="search">

@@ -32,6 +32,9 @@ view ItemScreen(id: Text) at "/items/{id}" in MemberLayout {
       <div class="stack">
         <Summary item={@item}/>
         if @item.is_mine { <SellerButtons item={@item}/> }
+        if @item.is_mine and not @me.has_week {
+          <p class="alert warning"><span>"Nobody can propose a handover until you " <a href="/week">"fill in your week"</a> "."</span></p>
+        }
       </div>
       <HandoverList
         title={if @item.is_mine { "Proposals" } else { "Your handover" }}

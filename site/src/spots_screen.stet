@@ -4,12 +4,14 @@ import icons
 import widgets/dialog
 import ../../share/spot_details { SpotDetails, SpotKind }
 import ../../src/spots { Spot }
+import ../../src/town
 import ./layout { OrganizerLayout }
 import ./parts { Empty, Field }
 import ./spot_mark { SpotMark }
 
 view SpotsScreen() at "/spots" in OrganizerLayout {
   live all_spots = await Server.spots.list()
+  live settings = await Server.town.settings()
 
   <title>"Meeting spots"</title>
   <header>
@@ -18,6 +20,9 @@ view SpotsScreen() at "/spots" in OrganizerLayout {
       <p>"A few busy, public places work best. The fewer there are, the more paths cross."</p>
     </hgroup>
   </header>
+  if @settings.zone == "UTC" {
+    <p class="alert warning"><span>"The board's clock is still on UTC. " <a href="/settings">"Choose your time zone"</a> ", so that it knows which times have passed."</span></p>
+  }
   <div class="with-aside">
     if @all_spots.is_empty() {
       <Empty icon={icons.map_pin} title="No spots yet">
