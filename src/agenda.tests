@@ -149,3 +149,19 @@ test "a confirmed handover goes in a calendar at its real time" with test_tabs {
       )
   })
 }
+
+test "an item's card shows the proposals that are waiting" with test_tabs {
+  play(() => {
+    village = with_a_proposal()
+    _ = post_item(village.ann, "Boots")
+    cards = css(".item-card :is(h3, .badge)")
+    expect village.bo.open_tab("/").texts(cards) == ["Boots", "Kite", "You've proposed"]
+    expect village.cy.open_tab("/").texts(cards) == ["Boots", "Kite"]
+
+    propose_for(village.cy, village.kite, in_march(village.library, 6, "11:00"))
+    expect village.ann.open_tab("/selling").texts(cards)
+      == ["Boots", "On offer", "Kite", "2 proposals"]
+    village.ann.send(Server.arranging.decline(first_plan(village.ann)))
+    expect village.ann.open_tab("/selling").texts(cards)[3] == "1 proposal"
+  })
+}

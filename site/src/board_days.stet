@@ -10,7 +10,8 @@ import ./wording { calendar_date, day_name, overlap_span }
 // `date` is none for the items that have no overlap.
 data Day { date: Date?, entries: List<Entry> }
 
-pub view BoardDays(entries: [Entry], now: WallTime, all_spots: [Spot]) {
+// `asked_for` has the ids of the items for which the viewer is waiting for an answer.
+pub view BoardDays(entries: [Entry], asked_for: [Text], now: WallTime, all_spots: [Spot]) {
   <div>
     for day in by_day(entries) key day.date?.day_number() else 0 {
       <div class="day" class.unmatched={day.date is none}>
@@ -25,7 +26,7 @@ pub view BoardDays(entries: [Entry], now: WallTime, all_spots: [Spot]) {
         </hgroup>
         <ul class="cards">
           for entry in day.entries key entry.item.id {
-            <EntryCard entry={entry} now={now} all_spots={all_spots}/>
+            <EntryCard entry={entry} is_asked_for={asked_for.has(entry.item.id)} now={now} all_spots={all_spots}/>
           }
         </ul>
       </div>
@@ -45,8 +46,9 @@ fn by_day(entries: [Entry]) -> List<Day> {
   days
 }
 
-view EntryCard(entry: Entry, now: WallTime, all_spots: [Spot]) {
+view EntryCard(entry: Entry, is_asked_for: Bool, now: WallTime, all_spots: [Spot]) {
   <ItemCard item={entry.item}>
+    if is_asked_for { <span class="badge warning">"You've proposed"</span> }
     <small class="muted">"from {entry.item.seller}"</small>
     if entry.next is some(next)
         and all_spots.first_where(it => it.id == next.spot_id) is some(spot) {

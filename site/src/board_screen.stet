@@ -2,6 +2,7 @@
 import icons { Icon }
 import ../../share/item_details { Category }
 import ../../src/account
+import ../../src/agenda
 import ../../src/board { Filter }
 import ../../src/spots { Spot }
 import ../../src/town
@@ -25,6 +26,8 @@ view BoardScreen(
   live all_spots = await Server.spots.list()
   live settings = await Server.town.settings()
   live me = await Server.account.me()
+  live mine = await Server.agenda.mine()
+  live asked_for = @mine.entries.filter(entry => entry.standing is :awaiting_seller).map(entry => entry.item_id)
   live is_filtered = @search != "" or @category is not none or @spot is not none or @free
 
   <header>
@@ -52,7 +55,7 @@ view BoardScreen(
     <label><input type="checkbox" aria-label="Only free items" checked={edit @free}/> "Free"</label>
   </div>
   if @found.total > 0 {
-    <BoardDays entries={@found.entries} now={@found.now} all_spots={@all_spots}/>
+    <BoardDays entries={@found.entries} asked_for={@asked_for} now={@found.now} all_spots={@all_spots}/>
   } else if @is_filtered {
     <Empty icon={icons.search} title="Nothing matches"><a href="/">"Show everything"</a></Empty>
   } else {

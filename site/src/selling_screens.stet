@@ -3,6 +3,7 @@ import editing { Draft }
 import icons { Icon }
 import router
 import ../../share/item_details { Category, ItemDetails }
+import ../../src/agenda
 import ../../src/items
 import ../../src/town
 import ./item_card { AvailabilityBadge, ItemCard }
@@ -11,6 +12,8 @@ import ./parts { Empty, Field }
 
 view SellingScreen() at "/selling" in MemberLayout {
   live my_items = await Server.items.mine()
+  live handovers = await Server.agenda.mine()
+  live to_answer = @handovers.entries.filter(entry => entry.standing is :to_answer)
 
   <title>"My items"</title>
   <header>
@@ -24,7 +27,14 @@ view SellingScreen() at "/selling" in MemberLayout {
   }
   <ul class="cards">
     for item in @my_items {
-      <ItemCard item={item}><AvailabilityBadge availability={item.availability}/></ItemCard>
+      proposals = @to_answer.count(entry => entry.item_id == item.id)
+      <ItemCard item={item}>
+        if proposals > 0 {
+          <span class="badge warning">{proposals.with_noun("proposal", "proposals")}</span>
+        } else {
+          <AvailabilityBadge availability={item.availability}/>
+        }
+      </ItemCard>
     }
   </ul>
 }
