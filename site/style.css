@@ -13,8 +13,10 @@
 h1 { font-size: 2.1rem; line-height: 1.15 }
 h2 { font-family: var(--font-heading); font-size: 1.4rem }
 main { overflow-wrap: anywhere }
-.brand { font-family: var(--font-heading); font-size: 1.2rem }
+.brand { font-family: var(--font-heading); font-size: 1.2rem; white-space: nowrap }
 .own-name { max-width: 10rem; overflow: hidden; text-overflow: ellipsis }
+@media (width < 68rem) { .roomy-only { display: none } }
+@media (48rem <= width < 54rem) { .brand { font-size: 0.95rem } }
 .short-form { max-width: 34rem }
 .pair { display: grid; grid-template-columns: repeat(2, minmax(0, 1fr)); gap: 0.75rem; align-items: start }
 .grow { flex: 1; min-width: 0 }
@@ -29,7 +31,7 @@ nav a:has(.count) { position: relative }
 .count { min-width: 1.2rem; padding-inline: 0.3rem; border-radius: 1rem; background: #ffd966; color: #3b2b00; font-size: 0.75rem; font-weight: 700; line-height: 1.2rem; text-align: center }
 @media (width < 48rem) { .count { position: absolute; top: 0.2rem; left: calc(50% + 0.5rem) } }
 
-.subnav { display: flex; gap: 1.5rem; border-bottom: 1px solid var(--border) }
+.subnav { display: flex; gap: 1.5rem; margin-bottom: 0.75rem; border-bottom: 1px solid var(--border) }
 .subnav a { padding-block: 0.5rem; color: var(--muted-foreground); font-weight: 500; text-decoration: none }
 .subnav a[aria-current] { color: var(--foreground); box-shadow: 0 2px var(--primary) }
 

@@ -28,7 +28,7 @@ fn send_code(mailer: Mailer, address: smtp.Address, code: Str) {
   message = smtp.Mail {
     sender: smtp.Mailbox { name: "", address: mailer.sender },
     to: [smtp.Mailbox { name: "", address }],
-    subject: "Your code to join",
+    subject: "Your code to join Already Passing By",
     text: "{code}\n\nEnter that code within an hour. {closing}",
   }
 
@@ -49,7 +49,7 @@ pub fn send_links<D: members.Database>(database: D) {
       code => link_text(site_url, code, "an hour"),
       subject: "Reset your password",
       invitation_text: code => link_text(site_url, code, "a week of being invited"),
-      invitation_subject: "You're invited",
+      invitation_subject: "You're invited to Already Passing By",
     )
   }
 }

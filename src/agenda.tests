@@ -165,3 +165,12 @@ test "an item's card shows the proposals that are waiting" with test_tabs {
     expect village.ann.open_tab("/selling").texts(cards)[3] == "1 proposal"
   })
 }
+
+test "clicking about at random doesn't break a page" with test_tabs {
+  set_time_limit(2m)
+  play(() => {
+    village = with_a_proposal()
+    member = if each(true, false) { village.ann } else { village.bo }
+    member.open_tab(each("/week", "/items/{village.kite}")).run_random_steps(40)
+  })
+}

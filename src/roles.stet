@@ -1,10 +1,10 @@
 // Each account has one role, which is saved as its rank (`user.role`). An export that takes `Staff`
-// in place of `User` refuses anyone whose rank is below the staff's.
+// in place of `User` refuses anyone whose rank is below an organizer's.
 import calls
 
 pub type Role = member | organizer | admin
 
-// The gap is for roles that you add later, since a saved rank can't change its meaning.
+// The gap is for roles that are added later, since a saved rank can't change its meaning.
 pub table Role.rank(self) -> Int {
   :member    => 0
   :organizer => 1

@@ -62,7 +62,7 @@ pub view MemberLayout(children: view()) in Layout {
       </nav>
       <div class="row">
         if @me.is_organizer {
-          <a class="button ghost wide-only" href="/spots">"Organize"</a>
+          <a class="button ghost roomy-only" href="/spots">"Organize"</a>
         }
         <AccountMenu me={@me}/>
       </div>
@@ -93,7 +93,7 @@ view AccountMenu(me: account.Me) {
   <menus.Menu class="ghost" aria-label="Account menu">
     view label() {
       <Avatar name={me.name}/>
-      <span class="wide-only own-name">{me.name}</span>
+      <span class="roomy-only own-name">{me.name}</span>
     }
     if me.is_organizer {
       <menus.MenuLink href="/spots">"Organize the board"</menus.MenuLink>

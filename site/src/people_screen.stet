@@ -23,7 +23,7 @@ view PeopleScreen() at "/people" in OrganizerLayout {
   live me = await Server.account.me()
 
   <title>"People"</title>
-  <h1>"People"</h1>
+  <header><hgroup><h1>"People"</h1><p>"Organizers see email addresses, but nobody's week or handovers."</p></hgroup></header>
   <div class="with-aside">
     <PeopleTable everyone={@everyone} is_admin={@me.is_admin}/>
     <InviteForm is_admin={@me.is_admin}/>
