@@ -25,7 +25,7 @@ main { overflow-wrap: anywhere }
 .with-aside { display: grid; grid-template-columns: minmax(0, 1fr) 23rem; gap: 2rem; align-items: start }
 @media (width < 62rem) { .with-aside { grid-template-columns: minmax(0, 1fr) } }
 
-.cards { display: grid; grid-template-columns: repeat(auto-fill, minmax(min(14rem, 45%), 1fr)); gap: clamp(0.6rem, 2vw, 1rem); margin: 0; padding: 0; list-style: none }
+.cards { display: grid; grid-template-columns: repeat(auto-fill, minmax(min(13.5rem, 45%), 1fr)); gap: clamp(0.6rem, 2vw, 1rem); margin: 0; padding: 0; list-style: none }
 
 nav a:has(.count) { position: relative }
 .count { min-width: 1.2rem; padding-inline: 0.3rem; border-radius: 1rem; background: #ffd966; color: #3b2b00; font-size: 0.75rem; font-weight: 700; line-height: 1.2rem; text-align: center }

@@ -6,4 +6,5 @@
 }
 
 .first-step { display: flex; flex-wrap: wrap; gap: 0.75rem; align-items: center; padding: 1rem 1.25rem; border-radius: var(--radius); background: var(--selected) }
-.first-step p { flex: 1 1 15rem }
+.first-step p { flex: 1 1 15rem; max-width: none; margin: 0 }
+.first-step .button { background: var(--card) }

@@ -35,7 +35,7 @@ pub view ItemPhoto(item: Item) {
 view Framed(item: Item) {
   <div class="frame">
     if photo_address(item) is some(address) {
-      <Zoomable label="Photo"><img src={address} alt={item.details.title}/></Zoomable>
+      <Zoomable label="Photo" fills={true}><img src={address} alt={item.details.title}/></Zoomable>
     } else {
       <ItemPicture item={item}/>
     }
