@@ -72,7 +72,7 @@ fn routine_of(db: State, user_id: Str) -> Routine {
 }
 
 // When the user will be at a spot with an item's seller in the coming days, with the soonest first.
-// A member who has nothing on offer shows nobody any of their week.
+// There are none for an item that the user couldn't buy.
 pub fn overlaps(db: State, user: User, item_id: Str, clock: TownClock) -> List<Meeting> {
   claim every overlap in result {
     db.listings.get(item_id) is some(offered)

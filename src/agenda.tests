@@ -1,6 +1,7 @@
-import calls { Seen }
+import calls { Edit, Seen }
 import test_tabs { BrowserTab, css }
 import server/scenarios { kill, start, wait }
+import ../share/item_details { ItemDetails }
 import ./helpers {
   add_habit, confirm_first, first_plan, in_march, post_item, propose_for, set_up_village, standings,
   with_a_proposal,
@@ -172,5 +173,49 @@ test "clicking about at random doesn't break a page" with test_tabs {
     village = with_a_proposal()
     member = if each(true, false) { village.ann } else { village.bo }
     member.open_tab(each("/week", "/items/{village.kite}")).run_random_steps(40)
+  })
+}
+
+test "a proposal says when its item is edited, its buyer leaves or its item is withdrawn"
+    with test_tabs {
+  play(() => {
+    (village, (di, di_id)) = (set_up_village(), invited("di"))
+    add_habit(di, village.gate, [2], "08:00", "09:00")
+    propose_for(di, village.kite, in_march(village.gate, 2, "08:30"))
+    kite = copy first_plan(di).value.details
+    _ = village.ann.send(Server.items.update(village.kite, Edit.of(kite, ItemDetails {
+      ..kite,
+      price: 9,
+    })))
+
+    tab = village.ann.open_tab("/handovers")
+    expect tab.has_text(css(".ticket"), "edited since")
+      and tab.texts(css(".deal")) == ["To di · $3"]
+
+    village.admin.send(Server.people.set_disabled(di_id, true))
+    tab.reload()
+    expect tab.is_visible("The buyer is no longer a member.") and not tab.is_visible("Confirm")
+    expect confirm_first(village.ann) fails e and e.message == "The buyer is no longer a member."
+    village.ann.send(Server.items.withdraw(village.kite))
+    expect confirm_first(village.ann) fails e and e.message == "This item is no longer on offer."
+  })
+}
+
+test "the five latest handovers that have ended are shown, and then the rest" with test_tabs {
+  play(() => {
+    village = set_up_village()
+    for number in 1..=6 {
+      propose_for(
+        village.bo,
+        post_item(village.ann, "{number}"),
+        in_march(village.gate, 2, "08:3{number}"),
+      )
+    }
+
+    wait(24h)
+    tab = village.bo.open_tab("/handovers")
+    expect tab.texts(css("[aria-label=Ended] h3")) == ["6", "5", "4", "3", "2"]
+    tab.click("Show older ones")
+    expect tab.texts(css(".badge")) == List.filled(6, Text("Lapsed"))
   })
 }

@@ -34,7 +34,9 @@ test "only an organizer can set someone else's name" {
   expect broken_rule("bo", db => db.names.put("ann", "Ann")) is not none
 }
 
-test "only an organizer can change the spots" {
+test "only an organizer can set up the board" {
+  expect broken_rule("ann", db => db.town.is_invitation_only = true) is not none
+  expect broken_rule("ann", db => db.departures.put("bo", Moment.epoch())) is not none
   expect broken_rule("olga", db => db.spots.remove("library")) is none
   expect broken_rule("ann", db => db.spots.remove("library")) is not none
 }
