@@ -99,6 +99,7 @@ test "after its time, both are asked whether a handover happened" with test_tabs
 
     bo = village.bo.open_tab("/handovers")
     expect tickets(bo, "Needs your answer").contains("Did it happen?")
+    expect bo.texts(css("nav .count")) == ["1"]
     bo.click("Mark as handed over")
     bo.click("Yes, it's handed over")
     expect tickets(bo, "Ended").contains("Handed over")

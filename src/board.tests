@@ -32,6 +32,15 @@ test "each member's board starts with what they could pick up soonest" {
   })
 }
 
+test "on one day, the overlap that starts first wins, even if it ends later or its item is older" {
+  play(() => {
+    village = set_up_village()
+    add_habit(village.admin, village.gate, [2], "08:31", "08:45")
+    _ = post_item(village.admin, "Lamp")
+    expect board_of(village.bo) == ["Kite 2 8:30-8:50", "Lamp 2 8:31-8:45"]
+  })
+}
+
 test "an overlap shrinks once it has begun, and gives way to the next when it's too short" {
   play(() => {
     bo = set_up_village().bo

@@ -32,6 +32,12 @@ test "a member's times are drawn on their days, in order and to scale" with test
     // The line spans 900 minutes from six o'clock, and this is 45 of them from the 135th.
     style = tab.attribute(css("[aria-label=Sunday] .stop"), "style") else ""
     expect style.contains("left: 15%") and style.contains("width: 5%")
+
+    // An early time and a late one stretch the line to the whole day.
+    add_by_form(tab, "Gate", ["Fridays"], "01:30", "03:00")
+    add_by_form(tab, "Gate", ["Saturdays"], "23:00", "23:59")
+    early = tab.attribute(css("[aria-label=Friday] .stop"), "style") else ""
+    expect early.contains("left: 6.25%") and early.contains("width: 6.25%")
   })
 }
 
