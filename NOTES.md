@@ -34,3 +34,18 @@ Ownership:
 11. Only I can change my week.
 12. Only I can post or edit my items. An organizer can only take one down.
 13. Only an organizer can change the spots or the board's settings.
+
+## Other rules
+- All times are on the board's own clock, in the zone that an organizer chooses. An hour that the clocks skip doesn't count toward the ten minutes.
+- Overlaps are looked for over 14 days, counting today. One that's under way is offered while ten minutes of it are left.
+- Items that tie are listed newest first, those with no overlap come last, and my own aren't on my board.
+- A visit can't run past midnight, or overlap a visit to another spot. Visits to one spot that touch are joined.
+- The page proposes exactly ten minutes. The server accepts any longer part of an overlap too.
+- A buyer has one proposal for each item, and a new one replaces it. It keeps the title and price that they saw, even if the item is edited later.
+- A proposal lapses when its time comes. While the item is promised to someone else or withdrawn, the spot is closed, or a week no longer fits, it can't be confirmed, and it comes back if that changes in time. No mail is sent for any of these.
+- Someone may have several handovers at the same time.
+- Either person can call a handover off until it's marked as handed over, which is final. The seller can mark it at any time once it's confirmed, and the buyer once it has begun. Until then the item stays promised.
+- Any member with an item's link can see that it's promised or handed over, but not to whom.
+- An item that's withdrawn or taken down is hidden from all but its seller, and only a withdrawn one can be put back. A disabled member's items leave the board.
+- A spot can be closed but not deleted, and no two have the same name.
+- Each member can have 70 visits, 20 times away, 50 items on offer and 200 MB of photos. For one item, a buyer can make 10 proposals, and each person can send 30 messages.

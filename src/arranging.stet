@@ -70,6 +70,8 @@ fn proposed_again(earlier: Handover, terms: Terms) -> Handover {
 export mutation confirm(user: User, edit db: State, edit tx: Tx, seen: Seen<Plan>) {
   saved = as_seen(db, user, seen, :answer, tx.now)
   check_can_go_ahead(db, user, saved, tx.now)
+
+  // The `prove` lines show why this can't be the item's second confirmed handover.
   spec item_id = saved.item_id
   prove db.promise_count(item_id) <= 0
   tell_other(edit tx, saved, :confirmed)

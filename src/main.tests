@@ -1,4 +1,5 @@
-// Scenes run the real main on a simulated network, disk and clock. helpers.tests has what they share.
+// Scenes run the real main on a simulated network, disk and clock. helpers.tests has what they
+// share.
 import server/scenarios
 import ./account { joined }  // so that stet eval has it
 

@@ -26,7 +26,12 @@ pub view BoardDays(entries: [Entry], asked_for: [Text], now: WallTime, all_spots
         </hgroup>
         <ul class="cards">
           for entry in day.entries key entry.item.id {
-            <EntryCard entry={entry} is_asked_for={asked_for.has(entry.item.id)} now={now} all_spots={all_spots}/>
+            <EntryCard
+              entry={entry}
+              is_asked_for={asked_for.has(entry.item.id)}
+              now={now}
+              all_spots={all_spots}
+            />
           }
         </ul>
       </div>

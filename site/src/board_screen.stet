@@ -27,7 +27,8 @@ view BoardScreen(
   live settings = await Server.town.settings()
   live me = await Server.account.me()
   live mine = await Server.agenda.mine()
-  live asked_for = @mine.entries.filter(entry => entry.standing is :awaiting_seller).map(entry => entry.item_id)
+  live asked_for =
+    @mine.entries.filter(entry => entry.standing is :awaiting_seller).map(entry => entry.item_id)
   live is_filtered = @search != "" or @category is not none or @spot is not none or @free
 
   <header>
@@ -55,7 +56,12 @@ view BoardScreen(
     <label><input type="checkbox" aria-label="Only free items" checked={edit @free}/> "Free"</label>
   </div>
   if @found.total > 0 {
-    <BoardDays entries={@found.entries} asked_for={@asked_for} now={@found.now} all_spots={@all_spots}/>
+    <BoardDays
+      entries={@found.entries}
+      asked_for={@asked_for}
+      now={@found.now}
+      all_spots={@all_spots}
+    />
   } else if @is_filtered {
     <Empty icon={icons.search} title="Nothing matches"><a href="/">"Show everything"</a></Empty>
   } else {

@@ -33,7 +33,11 @@ view ItemScreen(id: Text) at "/items/{id}" in MemberLayout {
         <Summary item={@item}/>
         if @item.is_mine { <SellerButtons item={@item}/> }
         if @item.is_mine and not @me.has_week {
-          <p class="alert warning"><span>"Nobody can propose a handover until you " <a href="/week">"fill in your week"</a> "."</span></p>
+          <p class="alert warning">
+            <span>
+              "Nobody can propose a handover until you " <a href="/week">"fill in your week"</a> "."
+            </span>
+          </p>
         }
       </div>
       <HandoverList

@@ -1,8 +1,9 @@
-// The organizers' list of accounts. For anyone else the query is refused, and they get the error page.
+// The organizers' list of accounts. For anyone else the query is refused, and they get the error
+// page.
 import fields
 import icons { Icon }
-import widgets/menus
 import extra/data_table
+import widgets/menus
 import ../../src/account
 import ../../src/people { Person }
 import ../../src/roles { Role }
@@ -14,7 +15,14 @@ data Row { id: Text, name: Text, email: Text, role: Text, status: Text }
 Row is fields.Fields
 
 fn Row.new(person: Person) -> Row {
-  status = if person.is_disabled { "disabled" } else if person.is_invited { "invited" } else { "active" }
+  status = if person.is_disabled {
+    "disabled"
+  } else if person.is_invited {
+    "invited"
+  } else {
+    "active"
+  }
+
   Row { id: person.id, name: person.name, email: person.email, role: person.role.name, status }
 }
 
@@ -23,7 +31,11 @@ view PeopleScreen() at "/people" in OrganizerLayout {
   live me = await Server.account.me()
 
   <title>"People"</title>
-  <header><hgroup><h1>"People"</h1><p>"Organizers see email addresses, but nobody's week or handovers."</p></hgroup></header>
+  <header>
+    <hgroup>
+      <h1>"People"</h1><p>"Organizers see email addresses, but nobody's week or handovers."</p>
+    </hgroup>
+  </header>
   <div class="with-aside">
     <PeopleTable everyone={@everyone} is_admin={@me.is_admin}/>
     <InviteForm is_admin={@me.is_admin}/>
@@ -53,15 +65,19 @@ view PeopleTable(everyone: [Person], is_admin: Bool) {
 
 view PersonMenu(person: Person, is_admin: Bool) {
   <menus.Menu class="ghost icon" aria-label="Manage {person.email}">
-    view label() {<Icon name={icons.ellipsis}/>}
+    view label() { <Icon name={icons.ellipsis}/> }
     for role in Role.all if is_admin and role != person.role {
-      <menus.MenuItem on.click={Server.people.set_role(person.id, role)}>"Make {role.name}"</menus.MenuItem>
+      <menus.MenuItem on.click={Server.people.set_role(person.id, role)}>
+        "Make {role.name}"
+      </menus.MenuItem>
     }
     <menus.MenuItem on.click={Server.people.set_disabled(person.id, not person.is_disabled)}>
       if person.is_disabled { "Enable" } else { "Disable" }
     </menus.MenuItem>
     if person.is_invited {
-      <menus.MenuItem on.click={Server.people.withdraw(person.id)}>"Withdraw invitation"</menus.MenuItem>
+      <menus.MenuItem on.click={Server.people.withdraw(person.id)}>
+        "Withdraw invitation"
+      </menus.MenuItem>
     }
   </menus.Menu>
 }
@@ -80,10 +96,14 @@ view InviteForm(is_admin: Bool) {
     <label>
       "Their role"
       <select name="role">
-        for role in Role.all if is_admin or role is :member { <option value={role}>{role.name}</option> }
+        for role in Role.all if is_admin or role is :member {
+          <option value={role}>{role.name}</option>
+        }
       </select>
     </label>
-    if is_admin { <p class="muted">"An admin can demote or disable any other admin, including you."</p> }
+    if is_admin {
+      <p class="muted">"An admin can demote or disable any other admin, including you."</p>
+    }
     <button class="primary">"Invite"</button>
   </form>
 }

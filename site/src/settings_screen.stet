@@ -14,7 +14,12 @@ view SettingsScreen() at "/settings" in OrganizerLayout {
   var draft = Draft.of(@settings)
 
   <title>"Settings"</title>
-  <header><hgroup><h1>"Settings"</h1><p>"Times and prices keep their numbers if you change the zone or the currency."</p></hgroup></header>
+  <header>
+    <hgroup>
+      <h1>"Settings"</h1>
+      <p>"Times and prices keep their numbers if you change the zone or the currency."</p>
+    </hgroup>
+  </header>
   <form
     class="card short-form"
     edits={edit @draft}

@@ -21,7 +21,13 @@ view SpotsScreen() at "/spots" in OrganizerLayout {
     </hgroup>
   </header>
   if @settings.zone == "UTC" {
-    <p class="alert warning"><span>"The board's clock is still on UTC. " <a href="/settings">"Choose your time zone"</a> ", so that it knows which times have passed."</span></p>
+    <p class="alert warning">
+      <span>
+        "The board's clock is still on UTC. "
+        <a href="/settings">"Choose your time zone"</a>
+        ", so that it knows which times have passed."
+      </span>
+    </p>
   }
   <div class="with-aside">
     if @all_spots.is_empty() {
