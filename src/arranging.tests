@@ -73,18 +73,15 @@ test "only the seller answers, and nobody else can touch a handover" {
 
 test "a seller who confirms four buyers at once gets exactly one handover" {
   play(() => {
-    simulate(only: [], () => {
-      village = with_a_proposal()
-      for buyer in [joined("Di"), joined("Ed"), copy village.cy] {
-        add_habit(buyer, village.gate, [2], "08:00", "09:00")
-        propose_for(buyer, village.kite, in_march(village.gate, 2, "08:30"))
-      }
+    village = with_a_proposal()
+    for buyer in [joined("Di"), joined("Ed"), copy village.cy] {
+      add_habit(buyer, village.gate, [2], "08:00", "09:00")
+      propose_for(buyer, village.kite, in_march(village.gate, 2, "08:30"))
+    }
 
-      entries = village.ann.send(Server.agenda.mine()).entries
-      replies = tasks.map_index(
-        4,
-        i => village.ann.post_call(Server.arranging.confirm(Seen.of(entries[i].plan))),
-      )
+    plans = village.ann.send(Server.agenda.mine()).entries.map(entry => Seen.of(entry.plan))
+    simulate(only: [], () => {
+      replies = tasks.map_index(4, i => village.ann.post_call(Server.arranging.confirm(plans[i])))
       expect replies.count(reply => reply.status() == 200) == 1
       expect replies.count(reply => reply.contains("already has a confirmed handover")) == 3
     })
