@@ -123,7 +123,7 @@ pub fn own_handovers(db: State, user: User) -> List<(Text, Handover)> {
 pub fn own_proposal(db: State, user: User, item_id: Str) -> (Text, Handover)? {
   (id, _) = try db.handovers.find(it => it.item_and_buyer, (item_id, user.id))
   saved = own_handover(db, user, id)
-  if saved.buyer_id != user.id { panic("the index's key has the buyer") }
+  if (saved.item_id, saved.buyer_id) != (item_id, user.id) { panic("that's the index's key") }
   (id, saved)
 }
 

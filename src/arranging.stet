@@ -77,6 +77,7 @@ export mutation confirm(user: User, edit db: State, edit tx: Tx, seen: Seen<Plan
   tell_other(edit tx, saved, :confirmed)
   save(edit db, seen.value.id, Handover { ..saved, stage: :confirmed })
   prove db.promise_count(item_id) <= 1
+  prove db.is_listed(item_id)
 }
 
 export mutation decline(user: User, edit db: State, edit tx: Tx, seen: Seen<Plan>) {
@@ -99,6 +100,14 @@ export mutation complete(user: User, edit db: State, edit tx: Tx, seen: Seen<Pla
 
 // Returns the saved handover, if it's still as the user saw it and they may take this step.
 fn as_seen(db: State, user: User, seen: Seen<Plan>, step: access.Step, now: Moment) -> Handover {
+  claim if succeeds {
+    db.saved_handover(seen.value.id) == result and result.involves(user.id)
+  }
+
+  claim if succeeds and step is :answer {
+    result.stage is :proposed and result.seller_id == user.id
+  }
+
   saved = access.own_handover(db, user, seen.value.id)
   seen.check_unchanged(plan_of(seen.value.id, saved))
   if access.step_refusal(user, saved, step, db.clock(now)) is some(reason) {
@@ -110,7 +119,9 @@ fn as_seen(db: State, user: User, seen: Seen<Plan>, step: access.Step, now: Mome
 
 fn check_can_go_ahead(db: State, user: User, proposal: Handover, now: Moment) {
   claim if succeeds {
-    db.suits_both(proposal, now) and not db.is_promised(proposal.item_id)
+    db.suits_both(proposal, now)
+      and db.is_listed(proposal.item_id)
+      and not db.is_promised(proposal.item_id)
   }
 
   if obstacles.find(db, user, proposal, db.clock(now)) is some(obstacle) {
@@ -119,5 +130,8 @@ fn check_can_go_ahead(db: State, user: User, proposal: Handover, now: Moment) {
 }
 
 pub fn save(edit db: State, id: Str, changed: Handover) {
+  claim db.saved_handover(id) == changed
+  claim db.handovers.differs_only_at(old db.handovers, id)
+
   db.handovers.put(id, Private(changed.buyer_id, changed))
 }

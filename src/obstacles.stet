@@ -23,6 +23,7 @@ pub fn find(db: State, user: User, proposal: Handover, clock: TownClock) -> Obst
     access.is_in_both_weeks(db, user, proposal)
       and clock.is_ahead(proposal.terms.meeting)
       and db.is_open(proposal.terms.meeting.spot_id)
+      and db.is_listed(proposal.item_id)
       and not db.is_promised(proposal.item_id)
   }
 

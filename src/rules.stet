@@ -61,6 +61,26 @@ pub State is saved_state.Stored {
     kept_times =
       tx.keeps_rule("a handover is ahead, at an open spot, and in both weeks", suits_both)
     proved require kept_times
+
+    as_listed = handovers.all_changes(before.handovers, (_, was, now) => {
+      current = opened(now) else return true
+      if current.stage is not :proposed or not is_newly_agreed(opened(was), current) { return true }
+      listings.get(current.item_id)?.details == current.terms.details
+    })
+
+    kept_details = tx.keeps_rule("a proposal has its item's title and price", as_listed)
+    proved require kept_details
+
+    // It's `invariants` that refuses to confirm an item that's already promised.
+    on_offer = handovers.all_changes(before.handovers, (_, was, now) => {
+      current = opened(now) else return true
+      if not is_newly_agreed(opened(was), current) { return true }
+      after.is_listed(current.item_id)
+        and (current.stage is :confirmed or not before.is_promised(current.item_id))
+    })
+
+    kept_offers = tx.keeps_rule("only an item that's on offer is proposed or confirmed", on_offer)
+    proved require kept_offers
   }
 
   // This is also tested on all of the rows when a new release starts.
@@ -91,10 +111,18 @@ fn opened<T: Copy + Owned>(stored: Private<T>?) -> T? {
   row.read(private_rows.read_as(row.owner))
 }
 
+pub spec fn State.saved_handover(self, id: Str) -> Handover? { opened(@handovers.row(id)) }
+
 fn State.may_begin(self, user_id: Str, first: Handover) -> Bool {
   first.stage is :proposed
     and first.buyer_id == user_id
     and @listings.get(first.item_id)?.seller_id == first.seller_id
+}
+
+// This doesn't call `availability`, as the mutations do, or one slip there would fool both.
+pub fn State.is_listed(self, item_id: Str) -> Bool {
+  listing = @listings.get(item_id) else return false
+  listing.status is :listed and not @departures.has(listing.seller_id)
 }
 
 fn is_same_deal(was: Handover, now: Handover) -> Bool {

@@ -104,6 +104,62 @@ test "what the seller confirms is what the buyer proposed" {
   expect not may_move("bo", :confirmed, :confirmed, later)
 }
 
+fn edit_bos_handover(edit db: State, make_edit: fn(edit Handover)) {
+  var saved = opened(db.handovers.get("bo")) else panic("Bo has no handover")
+  make_edit(edit saved)
+  db.handovers.put("bo", Private("bo", saved))
+}
+
+const not_the_kite: List<ItemDetails> = [
+  ItemDetails { title: "Bike", price: 3 },
+  ItemDetails { title: "Kite", price: 0 },
+]
+
+test "a proposal has its item's title and price" {
+  details = not_the_kite[each(0, 1)]
+  earlier = each(none, some(Stage.proposed), some(Stage.declined))
+  before = if earlier is some(stage) { with_bos_handover(stage) } else { sample_state() }
+  broken = broken_rule("bo", before, db => {
+    put_handover(edit db, "bo", :proposed)
+    edit_bos_handover(edit db, saved => saved.terms.details = details)
+  })
+
+  expect broken == "a proposal has its item's title and price"
+}
+
+test "once an item is edited, it's the title and price in the proposal that are confirmed" {
+  details = not_the_kite[each(0, 1)]
+  var before = with_bos_handover(:proposed)
+  before.listings.put("kite", Listing { ..kite, details })
+  expect broken_rule("ann", before, db => put_handover(edit db, "bo", :confirmed)) is none
+
+  broken = broken_rule("ann", before, db => {
+    put_handover(edit db, "bo", :confirmed)
+    edit_bos_handover(edit db, saved => saved.terms.details = details)
+  })
+
+  expect broken == "only the buyer proposes, and only the seller confirms"
+}
+
+test "an item isn't proposed or confirmed once it's withdrawn, taken down or its seller has left" {
+  (user_id, from, to) =
+    each(("bo", Stage.declined, Stage.proposed), ("ann", Stage.proposed, Stage.confirmed))
+  var before = with_bos_handover(from)
+  expect broken_rule(user_id, before, db => put_handover(edit db, "bo", to)) is none
+
+  status = each(ListingStatus.listed, ListingStatus.withdrawn, ListingStatus.taken_down)
+  before.listings.put("kite", Listing { ..kite, status })
+  if status is :listed { before.departures.put("ann", Moment.epoch()) }
+  expect broken_rule(user_id, before, db => put_handover(edit db, "bo", to))
+    == "only an item that's on offer is proposed or confirmed"
+}
+
+test "an item isn't proposed once it's promised or sold" {
+  before = with_bos_handover(each(Stage.confirmed, Stage.completed))
+  expect broken_rule("cy", before, db => put_handover(edit db, "cy", :proposed))
+    == "only an item that's on offer is proposed or confirmed"
+}
+
 test "a handover is ahead, at an open spot, and in both weeks" {
   last_week = Meeting { ..friday, date: Date { year: 1969, month: 12, day: 26 } }
   expect not may_move("bo", :proposed, :proposed, each(last_week, Meeting { ..friday, to: 661 }))
