@@ -81,6 +81,15 @@ pub State is saved_state.Stored {
 
     kept_offers = tx.keeps_rule("only an item that's on offer is proposed or confirmed", on_offer)
     proved require kept_offers
+
+    only_own_words = handovers.all_changes(before.handovers, (_, was, now) => {
+      current = opened(now) else return true
+      earlier = opened(was) else return are_all_by(:buyer, current.messages)
+      only_adds_own(side_of(tx.user_id, earlier), earlier.messages, current.messages)
+    })
+
+    kept_words = tx.keeps_rule("each person can only add messages of their own", only_own_words)
+    proved require kept_words
   }
 
   // This is also tested on all of the rows when a new release starts.
@@ -139,9 +148,22 @@ fn may_step(user_id: Str, was: Handover, now: Handover) -> Bool {
 
   was.terms == now.terms and match (was.stage, now.stage) {
     (:proposed, :confirmed | :declined) => user_id == was.seller_id
-    (:proposed | :confirmed, :called_off(_)) | (:confirmed, :completed) => true
+    (:proposed | :confirmed, :called_off(by)) => by == side_of(user_id, was)
+    (:confirmed, :completed) => true
     else => false
   }
+}
+
+fn side_of(user_id: Str, deal: Handover) -> Side {
+  if user_id == deal.buyer_id { :buyer } else { :seller }
+}
+
+fn only_adds_own(writer: Side, was: [Message], now: [Message]) -> Bool {
+  was.size <= now.size and now[..was.size] == was and are_all_by(writer, now[was.size..])
+}
+
+fn are_all_by(writer: Side, messages: [Message]) -> Bool {
+  messages.all(message => message.by == writer)
 }
 
 // Whether the buyer has just proposed this time, or the seller has just confirmed it.

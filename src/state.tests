@@ -97,6 +97,43 @@ test "only the buyer proposes, and only the seller confirms" {
   expect not may_move(each("ann", "bo"), :completed, each(Stage.proposed, Stage.called_off(:buyer)))
 }
 
+const stages: List<Stage> = [
+  :proposed, :confirmed, :completed, :declined, :called_off(:buyer), :called_off(:seller),
+]
+
+// Each change of stage that the rules let this person make to Bo's handover.
+fn moves_of(user_id: Str) -> List<(Stage, Stage)> {
+  var moves = List<(Stage, Stage)>()
+  for from in stages {
+    for to in stages {
+      if from != to and may_move(user_id, from, to) { moves.push((from, to)) }
+    }
+  }
+
+  moves
+}
+
+test "each person takes only their own steps, and can't call off in the other's name" {
+  expect moves_of("bo") == [
+    (:proposed, :called_off(:buyer)),
+    (:confirmed, :completed),
+    (:confirmed, :called_off(:buyer)),
+    (:declined, :proposed),
+    (:called_off(:buyer), :proposed),
+    (:called_off(:seller), :proposed),
+  ]
+
+  expect moves_of("ann") == [
+    (:proposed, :confirmed),
+    (:proposed, :declined),
+    (:proposed, :called_off(:seller)),
+    (:confirmed, :completed),
+    (:confirmed, :called_off(:seller)),
+  ]
+
+  expect moves_of(each("cy", "olga")).is_empty()
+}
+
 test "what the seller confirms is what the buyer proposed" {
   later = Meeting { ..friday, from: 630, to: 640 }
   expect may_move("bo", :proposed, :proposed, later)
@@ -184,4 +221,44 @@ test "a promised item can't be edited or withdrawn" {
   stage = each(Stage.proposed, Stage.confirmed)
   broken = broken_rule("ann", with_bos_handover(stage), db => db.listings.put("kite", withdrawn))
   expect (broken is none) == (stage is :proposed)
+}
+
+// ## Messages
+
+const question = Message { by: :buyer, text: "Does it fly?", sent_at: Moment.epoch() }
+const answer = Message { by: :seller, text: "It does.", sent_at: Moment.epoch() }
+
+// Whether this person may save `messages` in place of that question and its answer.
+fn may_leave(user_id: Str, messages: [Message]) -> Bool {
+  var before = with_bos_handover(:confirmed)
+  edit_bos_handover(edit before, saved => saved.messages = [question, answer])
+  broken = broken_rule(user_id, before, db => {
+    edit_bos_handover(edit db, saved => saved.messages = messages)
+  })
+
+  broken is none
+}
+
+test "each person can add a message, but not in the other's name" {
+  user_id = each("ann", "bo", "cy", "olga")
+  expect may_leave(user_id, [question, answer, question]) == (user_id == "bo")
+  expect may_leave(user_id, [question, answer, answer]) == (user_id == "ann")
+  expect not may_leave(user_id, [question, answer, question, answer])
+}
+
+test "nobody can rewrite, remove or reorder a message" {
+  user_id = each("ann", "bo")
+  expect not may_leave(user_id, [Message { ..question, text: "I'll pay 30." }, answer])
+  expect not may_leave(user_id, [question, Message { ..answer, text: "It's free." }])
+  expect not may_leave(user_id, [question])
+  expect not may_leave(user_id, [answer, question])
+}
+
+test "a first proposal can't come with a message from the seller" {
+  broken = broken_rule("bo", db => {
+    put_handover(edit db, "bo", :proposed)
+    edit_bos_handover(edit db, saved => saved.messages = [answer])
+  })
+
+  expect broken == "each person can only add messages of their own"
 }
