@@ -1,4 +1,6 @@
 // Proposing a handover, confirming it, calling it off and completing it.
+part arranging_claims
+
 import calls { Seen }
 import server/backend { Tx, User }
 import server/private_rows { Private }

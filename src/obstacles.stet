@@ -27,6 +27,17 @@ pub fn find(db: State, user: User, proposal: Handover, clock: TownClock) -> Obst
       and not db.is_promised(proposal.item_id)
   }
 
+  // Nothing else stands in a proposal's way.
+  claim if db.is_listed(proposal.item_id)
+      and not db.is_promised(proposal.item_id)
+      and not db.departures.has(proposal.buyer_id)
+      and clock.coming_days().has(proposal.terms.meeting.date)
+      and clock.is_ahead(proposal.terms.meeting)
+      and db.is_open(proposal.terms.meeting.spot_id)
+      and access.is_in_both_weeks(db, user, proposal) {
+    result is none
+  }
+
   listing = db.listings.get(proposal.item_id) else return :item_gone
   availability = db.availability(proposal.item_id, listing)
   meeting = proposal.terms.meeting

@@ -1,0 +1,62 @@
+// What's proved about a request to propose or to confirm. The saved rules can't say this, since
+// they see neither the request nor a refusal.
+//
+// Nothing calls these functions. If their claims were on the mutations themselves, the rules'
+// proofs would go by those claims, and no longer look inside.
+part of arranging
+
+pub fn proposing(
+  user: User,
+  edit db: State,
+  edit tx: Tx,
+  item_id: Text,
+  seen: Seen<ItemDetails>,
+  meeting: Meeting,
+) {
+  // What's saved is the time that the buyer chose, and the item as it was on their screen.
+  claim every id: Text {
+    if db.saved_handover(id) != (old db).saved_handover(id) {
+      db.saved_handover(id) is some(made)
+        and made.stage is :proposed
+        and made.item_id == item_id
+        and made.buyer_id == user.id
+        and made.terms == (Terms { details: seen.value, meeting })
+    }
+  }
+
+  propose(user, edit db, edit tx, item_id, seen, meeting)
+}
+
+pub fn confirming(user: User, edit db: State, edit tx: Tx, seen: Seen<Plan>) {
+  // A seller is held only to what was on their screen, even if the buyer has proposed again since.
+  claim if succeeds {
+    db.saved_handover(seen.value.id) is some(agreed)
+      and agreed.stage is :confirmed
+      and agreed.terms == (Terms { details: seen.value.details, meeting: seen.value.meeting })
+  }
+
+  // Nobody turns up for an item that's promised or sold to someone else. This reads the handovers
+  // themselves, and not the index by which the code and the saved rule count them.
+  claim every other_id: Text {
+    if succeeds and other_id != seen.value.id and db.saved_handover(other_id) is some(other) {
+      other.stage is not :confirmed | :completed
+        or db.saved_handover(seen.value.id)?.item_id != other.item_id
+    }
+  }
+
+  prove every id: Text {
+    if db.saved_handover(id) is some(saved) and saved.stage is :confirmed | :completed {
+      if db.is_promised(saved.item_id) returns is_counted { is_counted }
+    }
+  } by {
+    promise_is_counted(db, id)
+  }
+
+  confirm(user, edit db, edit tx, seen)
+}
+
+pub proof fn promise_is_counted(db: State, id: Text) {
+  claim if db.saved_handover(id) is some(saved) and saved.stage is :confirmed | :completed {
+    db.is_promised(saved.item_id)
+  }
+}
