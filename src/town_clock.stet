@@ -33,20 +33,16 @@ pub fn TownClock.has_begun(self, meeting: Meeting) -> Bool { @start_of(meeting) 
 
 pub fn TownClock.has_ended(self, meeting: Meeting) -> Bool { @end_of(meeting) <= @now }
 
-// A time that the clocks repeat is taken the first time. One that they skip is moved so as to
-// shorten the meeting, here and in `end_of`.
 pub fn TownClock.start_of(self, meeting: Meeting) -> Moment {
-  match @moments_at(meeting.date, meeting.from) {
-    :unique(moment) | :ambiguous(moment, _) | :skipped(_, moment) => moment
-  }
+  @moment_at(meeting.date, meeting.from)
 }
 
-pub fn TownClock.end_of(self, meeting: Meeting) -> Moment {
-  match @moments_at(meeting.date, meeting.to) {
-    :unique(moment) | :ambiguous(moment, _) | :skipped(moment, _) => moment
-  }
-}
+pub fn TownClock.end_of(self, meeting: Meeting) -> Moment { @moment_at(meeting.date, meeting.to) }
 
-fn TownClock.moments_at(self, date: Date, minute: Minute) -> zone.LocalResult {
-  @local.to_moment(LocalTime { date, time: time_at(minute) })
+// A time that the clocks repeat is taken the first time, and one that they skip is when they jump.
+fn TownClock.moment_at(self, date: Date, minute: Minute) -> Moment {
+  match @local.to_moment(LocalTime { date, time: time_at(minute) }) {
+    :unique(moment) | :ambiguous(moment, _) => moment
+    :skipped(earlier, _) => @local.next_change(earlier) else panic("only a change skips a time")
+  }
 }

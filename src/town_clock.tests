@@ -24,3 +24,11 @@ test "the hour that the clocks skip doesn't count toward ten minutes" {
   expect clock.is_ahead(in_march(14, 115, 185))
   expect not clock.is_ahead(in_march(14, 130, 170))
 }
+
+test "a meeting that begins or ends in the skipped hour keeps the minutes outside it" {
+  clock = clock_at("America/New_York", "2027-03-01T12:00:00Z")
+  expect clock.is_ahead(in_march(14, 110, each(120, 148)))
+  expect not clock.is_ahead(in_march(14, 111, 148))
+  expect clock.is_ahead(in_march(14, 163, each(190, 200)))
+  expect not clock.is_ahead(in_march(14, 163, 189))
+}
