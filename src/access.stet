@@ -85,7 +85,7 @@ pub fn overlaps(db: State, user: User, item_id: Str, clock: TownClock) -> List<M
   saved = db.listings.get(item_id) else return []
   if not may_buy(db, user, item_id, saved) { return [] }
   (mine, theirs) = (own_routine(db, user), routine_of(db, saved.seller_id))
-  shared = routine.overlaps(mine, theirs, clock.coming_days(), clock.wall_time())
+  shared = routine.overlaps(mine, theirs, clock.coming_days(), clock.latest_time_shown())
   shared.filter(overlap => db.is_open(overlap.spot_id) and clock.is_ahead(overlap))
 }
 

@@ -1,5 +1,6 @@
 import test_tabs { BrowserTab, css }
-import server/scenarios { TestClient, wait }
+import time
+import server/scenarios { TestClient, move_clock, wait }
 import ./account { joined, signed_in }
 import ./helpers { add_habit, add_spot, post_item, set_up_village }
 import ./main { play }
@@ -61,6 +62,18 @@ test "times are on the town's clock" {
     // It's six in the evening there, so today's visit to the library is over.
     change_settings(village.admin, town => town.zone = "Asia/Tokyo")
     expect board_of(village.bo) == ["Kite 2 8:30-8:50", "Atlas 8 16:30-17:00"]
+  })
+}
+
+test "while the clocks repeat an hour, the rest of an overlap is still offered" {
+  play(() => {
+    // It's 1:20 in New York, for the second time.
+    move_clock((time.parse("2027-11-07T06:20:00Z") else never) - Clock.now())
+    village = set_up_village()
+    change_settings(village.admin, town => town.zone = "America/New_York")
+    add_habit(village.ann, village.gate, [7], "01:00", "05:00")
+    add_habit(village.bo, village.gate, [7], "01:00", "05:00")
+    expect board_of(village.bo) == ["Kite 7 2:00-5:00"]
   })
 }
 

@@ -13,8 +13,18 @@ pub fn TownClock.new(zone_name: Str, now: Moment) -> TownClock {
   TownClock { local, now }
 }
 
-pub fn TownClock.wall_time(self) -> WallTime {
-  shown = @local.to_local(@now)
+pub fn TownClock.wall_time(self) -> WallTime { @wall_time_at(@now) }
+
+// Every time up to this one has gone by. It's `wall_time`, except while the clocks repeat an hour.
+pub fn TownClock.latest_time_shown(self) -> WallTime {
+  current = @wall_time()
+  change = @local.previous_change(@now + 1ms) else return current
+  last = @wall_time_at(change - 1ms)
+  if (last.date, last.minute) > (current.date, current.minute) { last } else { current }
+}
+
+fn TownClock.wall_time_at(self, moment: Moment) -> WallTime {
+  shown = @local.to_local(moment)
   WallTime { date: shown.date, minute: minute_of(shown.time) }
 }
 

@@ -32,3 +32,12 @@ test "a meeting that begins or ends in the skipped hour keeps the minutes outsid
   expect clock.is_ahead(in_march(14, 163, each(190, 200)))
   expect not clock.is_ahead(in_march(14, 163, 189))
 }
+
+// They go from 2:00 back to 1:00 on November 7, at 6:00 UTC.
+test "while the clocks repeat an hour, all of it has gone by" {
+  minutes = ["05:20:00", "05:59:59", "06:00:00", "06:59:59", "07:00:00"].map(utc => {
+    Int(clock_at("America/New_York", "2027-11-07T{utc}Z").latest_time_shown().minute)
+  })
+
+  expect minutes == [80, 119, 119, 119, 120]
+}
