@@ -5,6 +5,7 @@ import server/backend { User }
 import server/private_rows { Private }
 import ../share/schedule { Meeting }
 import ./handover { Handover, Side, Stage }
+import ./meeting_specs { contains, is_soonest_first }
 import ./routine { Routine }
 import ./state { Listing, Spot, State }
 import ./town_clock { TownClock }
@@ -81,12 +82,38 @@ pub fn overlaps(db: State, user: User, item_id: Str, clock: TownClock) -> List<M
   }
 
   claim every overlap in result { db.is_open(overlap.spot_id) and clock.is_ahead(overlap) }
+  claim every overlap in result { clock.coming_days().has(overlap.date) }
+  claim is_soonest_first(result)
+
+  // No chance to collect the item is missed.
+  claim if db.listings.get(item_id) is some(offered) and may_buy(db, user, item_id, offered) {
+    every chance: Meeting {
+      if could_meet(db, user.id, offered.seller_id, chance, clock)
+          and clock.is_plainly_ahead(chance) {
+        any overlap in result { contains(overlap, chance) }
+      }
+    }
+  }
 
   saved = db.listings.get(item_id) else return []
   if not may_buy(db, user, item_id, saved) { return [] }
   (mine, theirs) = (own_routine(db, user), routine_of(db, saved.seller_id))
   shared = routine.overlaps(mine, theirs, clock.coming_days(), clock.latest_time_shown())
   shared.filter(overlap => db.is_open(overlap.spot_id) and clock.is_ahead(overlap))
+}
+
+// Whether both will be there, on one of the coming days, and the spot is open.
+pub spec fn could_meet(
+  db: State,
+  buyer_id: Str,
+  seller_id: Str,
+  meeting: Meeting,
+  clock: TownClock,
+) -> Bool {
+  routine_of(db, buyer_id).covers(meeting)
+    and routine_of(db, seller_id).covers(meeting)
+    and clock.coming_days().has(meeting.date)
+    and db.is_open(meeting.spot_id)
 }
 
 // This tells the user nothing about a time when they aren't at the spot themselves.

@@ -5,6 +5,7 @@ import ../share/item_details { Category, ItemDetails }
 import ../share/schedule { Meeting, WallTime }
 import ./access
 import ./items { Item }
+import ./meeting_specs { begins_by }
 import ./state { Listing, State }
 
 pub data Filter {
@@ -69,9 +70,4 @@ fn sort_soonest_first(edit entries: List<Entry>) {
 fn minutes_since_1970(next: Meeting?) -> Int {
   meeting = next else return Int.max_value()
   meeting.date.day_number() * 24 * 60 + meeting.from
-}
-
-spec fn begins_by(a: Meeting, b: Meeting) -> Bool {
-  a.date.day_number() < b.date.day_number()
-    or (a.date.day_number() == b.date.day_number() and a.from <= b.from)
 }

@@ -1,6 +1,7 @@
 // One person's usual week, and where it overlaps another's.
 import time { Date }
 import ../share/schedule { Absence, Meeting, Visit, WallTime, handover_minutes }
+import ./meeting_specs { began_today, contains, is_soonest_first }
 
 pub data Routine { visits: List<Visit> = [], absences: List<Absence> = [] }
 
@@ -23,6 +24,13 @@ fn Routine.is_away(self, date: Date) -> Bool {
 // Returns the overlaps on each of `dates`, leaving out whatever has gone by today.
 pub fn overlaps(mine: Routine, theirs: Routine, dates: [Date], now: WallTime) -> List<Meeting> {
   claim every overlap in result { mine.covers(overlap) and theirs.covers(overlap) }
+  claim every overlap in result { is_searched(overlap, dates, now) }
+  claim if are_in_order(dates) { is_soonest_first(result) }
+  claim every chance: Meeting {
+    if is_searched(chance, dates, now) and mine.covers(chance) and theirs.covers(chance) {
+      any overlap in result { contains(overlap, chance) }
+    }
+  }
 
   dates.flat_map(date => {
     overlaps_on(mine, theirs, date, if date == now.date { now.minute + 1 } else { 0 })
@@ -38,6 +46,8 @@ fn overlaps_on(mine: Routine, theirs: Routine, date: Date, earliest: Int) -> Lis
   claim every overlap in result {
     is_from(overlap, date, earliest) and overlap.to - overlap.from >= 10
   }
+
+  claim is_soonest_first(result)
 
   // No chance to meet is missed.
   claim every chance: Meeting {
@@ -101,8 +111,16 @@ spec fn is_from(meeting: Meeting, date: Date, earliest: Int) -> Bool {
   meeting.date == date and meeting.from >= earliest
 }
 
-spec fn contains(whole: Meeting, part: Meeting) -> Bool {
-  whole.spot_id == part.spot_id and whole.from <= part.from and part.to <= whole.to
+spec fn is_searched(meeting: Meeting, dates: [Date], now: WallTime) -> Bool {
+  dates.has(meeting.date) and not began_today(meeting, now)
+}
+
+spec fn are_in_order(dates: [Date]) -> Bool {
+  every i, sooner in dates {
+    every j, later in dates {
+      if i < j { sooner.day_number() < later.day_number() }
+    }
+  }
 }
 
 // The visit to another spot that a new one would run into.

@@ -5,6 +5,7 @@ import zone { LocalTime, Zone }
 import ../share/schedule {
   Meeting, Minute, WallTime, days_ahead, handover_minutes, minute_of, time_at,
 }
+import ./meeting_specs { began_today, contains }
 
 pub type TownClock { local: Zone, now: Moment }
 
@@ -30,6 +31,13 @@ fn TownClock.wall_time_at(self, moment: Moment) -> WallTime {
 
 // The dates on which a handover can be arranged.
 pub fn TownClock.coming_days(self) -> List<Date> {
+  spec first = @wall_time().date
+  claim every date: Date {
+    if first.year < 9999 {
+      result.has(date) == (0 <= date.day_number() - first.day_number() < 14)
+    }
+  }
+
   today = @wall_time().date
   today.through(today.plus_days(days_ahead - 1) else today)
 }
@@ -37,6 +45,16 @@ pub fn TownClock.coming_days(self) -> List<Date> {
 // Whether the meeting has yet to begin, and will have ten real minutes.
 pub fn TownClock.is_ahead(self, meeting: Meeting) -> Bool {
   not @has_begun(meeting) and @end_of(meeting) - @start_of(meeting) >= 1m * handover_minutes
+}
+
+// Whether the meeting is ahead, along with every longer one around it that's still to come. In a
+// real zone that's the same as `is_ahead`, but a proof knows too little about zones to tell.
+pub spec fn TownClock.is_plainly_ahead(self, meeting: Meeting) -> Bool {
+  not began_today(meeting, @latest_time_shown()) and every whole: Meeting {
+    if contains(whole, meeting) and not began_today(whole, @latest_time_shown()) {
+      @is_ahead(whole)
+    }
+  }
 }
 
 pub fn TownClock.has_begun(self, meeting: Meeting) -> Bool { @start_of(meeting) <= @now }

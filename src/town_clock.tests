@@ -41,3 +41,24 @@ test "while the clocks repeat an hour, all of it has gone by" {
 
   expect minutes == [80, 119, 119, 119, 120]
 }
+
+// This is why a meeting that `is_ahead` also `is_plainly_ahead`, which the proofs can't show.
+test "in every zone, times stay in order as the clocks change, and have gone by once shown" {
+  new_year = time.parse("2027-01-01T00:00:00Z") else never
+  var change_count = 0
+  for name in tzdata.names() {
+    var clock = TownClock(name, new_year)
+    while clock.local.next_change(clock.now) is some(change) and change < new_year + 24h * 365 {
+      change_count += 1
+      for offset in [-61m, -1ms, 0s, 29m, 59m, 60m, 121m] {
+        clock.now = change + offset
+        latest = clock.latest_time_shown()
+        moments = List.filled_by(24 * 60, minute => clock.moment_at(latest.date, minute))
+        expect moments == moments.sorted()
+        expect moments.count(moment => moment <= clock.now) == latest.minute + 1
+      }
+    }
+  }
+
+  expect change_count > 100
+}
