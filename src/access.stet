@@ -35,11 +35,28 @@ pub fn listing(db: State, user: User, id: Str) -> Listing {
 
 // What the user could buy, with the oldest first.
 pub fn listings_on_offer(db: State, user: User) -> List<(Text, Listing)> {
+  claim every offer in result {
+    db.listings.row(offer.0) == offer.1 and is_offered(db, user, offer.0)
+  }
+
+  claim every id: Text {
+    if is_offered(db, user, id) {
+      any offer in result { offer.0 == id }
+    }
+  }
+
   db.listings.all().to_list().filter(((id, saved)) => may_buy(db, user, id, saved))
 }
 
 pub fn may_buy(db: State, user: User, id: Str, saved: Listing) -> Bool {
   not is_seller(user, saved) and db.availability(id, saved) is :on_offer
+}
+
+// This is `may_buy` in the words of the saved rules.
+pub spec fn is_offered(db: State, user: User, item_id: Str) -> Bool {
+  db.is_listed(item_id)
+    and not db.is_promised(item_id)
+    and db.listings.row(item_id)?.seller_id != user.id
 }
 
 pub fn own_listings(db: State, user: User) -> List<(Text, Listing)> {
@@ -86,7 +103,7 @@ pub fn overlaps(db: State, user: User, item_id: Str, clock: TownClock) -> List<M
   claim is_soonest_first(result)
 
   // No chance to collect the item is missed.
-  claim if db.listings.get(item_id) is some(offered) and may_buy(db, user, item_id, offered) {
+  claim if db.listings.row(item_id) is some(offered) and is_offered(db, user, item_id) {
     every chance: Meeting {
       if could_meet(db, user.id, offered.seller_id, chance, clock)
           and clock.is_plainly_ahead(chance) {
