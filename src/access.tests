@@ -6,7 +6,8 @@ import server/two_worlds
 import ../share/schedule { Absence, Visit, Weekday }
 import ./account { joined, signed_in }
 import ./helpers {
-  add_habit, add_spot, first_plan, habit, in_march, post_item, propose_for, set_up_village,
+  Village, add_habit, add_spot, agree_on, first_plan, habit, in_march, march, post_item,
+  propose_for, set_up_village, with_a_proposal,
 }
 import ./main { play }
 import ./people { invited }
@@ -53,29 +54,76 @@ test "only organizers can tell what a member's email address is" with scenarios 
 }
 
 // In one world Ann arrives at the gate earlier, and goes to the library on Wednesdays. Neither
-// changes an overlap, so nobody may notice, even by proposing those very times. Someone who adds to
-// their own week is meant to see the overlaps that this makes, so those two calls are left out.
+// changes an overlap, so nobody may notice, even by proposing those very times.
 test "nobody can tell anything about a seller's week beyond their overlaps" with scenarios {
   set_time_limit(5m)
-  two_worlds.run(
-    play,
-    worlds => {
-      village = set_up_village()
-      _ = worlds.secretly(owner: village.ann, outsiders: [village.bo, village.admin], () => {
-        add_habit(village.ann, village.library, [3], "08:00", "12:00")
-        village.ann.post_call(Server.week.add(habit(village.gate, [2], "07:00", "08:15")))
-      })
+  two_worlds.run(play, worlds => {
+    village = set_up_village()
+    _ = worlds.secretly(owner: village.ann, outsiders: [village.bo, village.admin], () => {
+      add_habit(village.ann, village.library, [3], "08:00", "12:00")
+      village.ann.post_call(Server.week.add(habit(village.gate, [2], "07:00", "08:15")))
+    })
 
-      for probe in [in_march(village.gate, 2, "07:30"), in_march(village.library, 3, "08:30")] {
-        expect propose_for(village.bo, village.kite, probe) fails _
-      }
+    for probe in [in_march(village.gate, 2, "07:30"), in_march(village.library, 3, "08:30")] {
+      expect propose_for(village.bo, village.kite, probe) fails _
+    }
 
-      set_photo(village.bo, post_item(village.bo, "Lamp"))
-      propose_for(village.bo, village.kite, in_march(village.gate, 2, "08:30"))
-    },
-    except: ["POST /_calls/week/add", "POST /_calls/week/replace"],
-  )
+    propose_for(village.bo, village.kite, in_march(village.gate, 2, "08:30"))
+    use_the_other_writes(village.bo, village.gate)
+    agree_on(
+      village.ann,
+      village.bo,
+      post_item(village.ann, "Boots"),
+      in_march(village.gate, 2, "08:40"),
+    )
+  }, except: adding_to_a_week)
 }
+
+// Bo loses both Thursdays, on which he has a confirmed handover and a proposal. In one world that's
+// because Ann has two trips planned, and in the other she has stopped coming on Thursdays.
+test "nobody can tell that a seller is away, or for how long" with scenarios {
+  set_time_limit(5m)
+  two_worlds.run(play, worlds => {
+    Village { admin, ann, bo, gate, library, kite, .. } = set_up_village()
+    agree_on(ann, bo, post_item(ann, "Boots"), in_march(gate, 4, "08:30"))
+    propose_for(bo, post_item(ann, "Atlas"), in_march(gate, 11, "08:30"))
+    thursdays = Visit { spot_id: gate, weekday: 4, from: 8 * 60 + 15, to: 8 * 60 + 50 }
+    _ = worlds.secretly_either(
+      owner: ann,
+      outsiders: [bo, admin],
+      () => {
+        ann.send(Server.week.add_absence(march(3), march(8)))
+        ann.post_call(Server.week.add_absence(march(10), march(31)))
+      },
+      () => ann.post_call(Server.week.remove(Seen.of(thursdays))),
+    )
+
+    for day in [3, 4, 16] {
+      expect propose_for(bo, kite, in_march(gate, day, "08:30")) fails _
+    }
+
+    expect propose_for(bo, kite, in_march(library, 6, "10:00")) fails _
+    use_the_other_writes(bo, gate)
+    propose_for(bo, kite, in_march(gate, 9, "08:30"))
+  }, except: adding_to_a_week)
+}
+
+test "a seller can't tell any more about a buyer's week" with scenarios {
+  set_time_limit(5m)
+  two_worlds.run(play, worlds => {
+    Village { admin, ann, bo, gate, .. } = with_a_proposal()
+    _ = worlds.secretly(owner: bo, outsiders: [ann, admin], () => {
+      add_habit(bo, gate, [2], "09:00", "10:00")
+      bo.post_call(Server.week.add_absence(march(5), march(8)))
+    })
+
+    use_the_other_writes(ann, gate)
+    agree_on(ann, bo, post_item(ann, "Boots"), in_march(gate, 2, "08:40"))
+  }, except: adding_to_a_week)
+}
+
+// Someone who adds to their own week is meant to see the overlaps that this makes.
+const adding_to_a_week: [Str; 2] = ["POST /_calls/week/add", "POST /_calls/week/replace"]
 
 test "nobody else can tell that a buyer has proposed a handover" with scenarios {
   set_time_limit(5m)
@@ -88,9 +136,25 @@ test "nobody else can tell that a buyer has proposed a handover" with scenarios 
       outsiders: [village.cy, village.admin],
       () => village.bo.post_call(proposing),
     )
-    set_photo(village.cy, post_item(village.cy, "Lamp"))
     propose_for(village.cy, village.kite, in_march(village.library, 6, "11:00"))
+    use_the_other_writes(village.cy, village.gate)
   })
+}
+
+// two_worlds only tries some writes once it has seen them work. So the outsider sells a lamp to a
+// newcomer, at a time when nobody else is about.
+fn use_the_other_writes(outsider: TestClient, spot_id: Str) {
+  (newcomer, _) = invited("ed")
+  lamp = post_item(outsider, "Lamp")
+  set_photo(outsider, lamp)
+  set_up_week(outsider, spot_id, 4)
+  add_habit(newcomer, spot_id, [7], "20:00", "21:00")
+
+  sunday_evening = in_march(spot_id, 14, "20:00")
+  propose_for(newcomer, lamp, sunday_evening)
+  outsider.send(Server.arranging.decline(first_plan(newcomer)))
+  agree_on(outsider, newcomer, lamp, sunday_evening)
+  outsider.send(Server.arranging.complete(first_plan(newcomer)))
 }
 
 // List what a lower role may use after `except`, so that a route that's added later is refused too.

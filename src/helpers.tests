@@ -64,10 +64,12 @@ pub fn with_a_proposal() -> Village {
   village
 }
 
+pub fn march(day: Int) -> Date { Date { year: 2027, month: 3, day } }
+
 // Ten minutes on a day in March.
 pub fn in_march(spot_id: Str, day: Int, start: Str) -> Meeting {
   from = minute_of(time_of(start))
-  Meeting { spot_id, date: Date { year: 2027, month: 3, day }, from, to: from + 10 }
+  Meeting { spot_id, date: march(day), from, to: from + 10 }
 }
 
 pub fn propose_for(buyer: TestClient, item_id: Str, meeting: Meeting) {
@@ -81,6 +83,14 @@ pub fn first_plan(member: TestClient) -> Seen<Plan> {
 
 pub fn confirm_first(seller: TestClient) {
   seller.send(Server.arranging.confirm(first_plan(seller)))
+}
+
+// The buyer proposes this meeting, and the seller confirms it.
+pub fn agree_on(seller: TestClient, buyer: TestClient, item_id: Str, meeting: Meeting) {
+  propose_for(buyer, item_id, meeting)
+  entries = buyer.send(Server.agenda.mine()).entries
+  proposal = entries.first_where(entry => entry.item_id == item_id) else panic("it wasn't saved")
+  seller.send(Server.arranging.confirm(Seen.of(proposal.plan)))
 }
 
 pub fn standings(member: TestClient) -> List<Standing> {
