@@ -6,8 +6,8 @@ import server/two_worlds
 import ../share/schedule { Absence, Visit, Weekday }
 import ./account { joined, signed_in }
 import ./helpers {
-  Village, add_habit, add_spot, agree_on, first_plan, habit, in_march, march, post_item,
-  propose_for, set_up_village, with_a_proposal,
+  Village, add_habit, add_spot, agree_on, confirm_first, first_plan, habit, in_march, march,
+  post_item, propose_for, set_up_village, with_a_proposal,
 }
 import ./main { play }
 import ./people { invited }
@@ -15,7 +15,8 @@ import ./photos { set_photo }
 import ./week
 import ./spots
 import ./items
-import ./arranging
+import ./arranging { Plan }
+import ./chat
 import ./agenda
 
 // This fails if a member can see or change what's another's, or use what's only for organizers. It
@@ -139,6 +140,72 @@ test "nobody else can tell that a buyer has proposed a handover" with scenarios 
     propose_for(village.cy, village.kite, in_march(village.library, 6, "11:00"))
     use_the_other_writes(village.cy, village.gate)
   })
+}
+
+test "nobody else can tell that the two have left each other messages" with scenarios {
+  set_time_limit(5m)
+  two_worlds.run(play, worlds => {
+    Village { admin, ann, bo, cy, gate, library, kite } = with_a_proposal()
+    propose_for(cy, kite, in_march(library, 6, "11:00"))
+    confirm_first(ann)
+    plan = first_plan(bo)
+    _ = worlds.secretly(owner: bo, outsiders: [cy, admin], () => {
+      bo.send(Server.chat.send(plan.value.id, "I'll have a red umbrella"))
+      ann.post_call(Server.chat.send(plan.value.id, "I'll be with the twins"))
+    })
+
+    pry_into(plan, [cy, admin])
+    cy.send(Server.chat.send(first_plan(cy).value.id, "Is there any hope?"))
+    use_the_other_writes(cy, gate)
+  })
+}
+
+// Anyone may see that the kite is promised, and that the boots are sold. Cy wanted the kite too.
+test "nobody else can tell who an item goes to, or where or when" with scenarios {
+  set_time_limit(5m)
+  two_worlds.run(play, worlds => {
+    Village { admin, ann, bo, cy, gate, library, kite } = set_up_village()
+    (di, boots) = (joined("Di"), post_item(ann, "Boots"))
+    add_habit(di, library, [6], "10:00", "12:00")
+    saturday = in_march(library, 6, "11:00")
+    propose_for(cy, kite, saturday)
+    propose_for(di, kite, saturday)
+    guess = Seen.of(Plan { ..first_plan(di).value, stage: :confirmed })
+
+    _ = worlds.secretly_either(
+      owner: ann,
+      outsiders: [cy, admin],
+      () => {
+        ann.send(Server.arranging.confirm(first_plan(di)))
+        agree_on(ann, di, boots, in_march(library, 6, "10:00"))
+        ann.post_call(Server.arranging.complete(first_plan(di)))
+      },
+      () => {
+        agree_on(ann, bo, kite, in_march(gate, 11, "08:40"))
+        agree_on(ann, bo, boots, in_march(gate, 2, "08:30"))
+        ann.post_call(Server.arranging.complete(first_plan(bo)))
+      },
+    )
+
+    pry_into(guess, [cy, admin])
+    propose_for(cy, post_item(ann, "Atlas"), saturday)  // In one world, Ann is busy then.
+    use_the_other_writes(cy, gate)
+  })
+}
+
+// Each outsider tries every step with a handover that they've somehow got the id of.
+fn pry_into(plan: Seen<Plan>, outsiders: [TestClient]) {
+  steps = [
+    Server.arranging.confirm(plan),
+    Server.arranging.decline(plan),
+    Server.arranging.call_off(plan),
+    Server.arranging.complete(plan),
+    Server.chat.send(plan.value.id, "Hello?"),
+  ]
+
+  for outsider in outsiders {
+    for step in steps { expect outsider.send(step) fails e and e.kind is :not_found }
+  }
 }
 
 // two_worlds only tries some writes once it has seen them work. So the outsider sells a lamp to a
