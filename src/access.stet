@@ -160,7 +160,30 @@ pub fn own_handover(db: State, user: User, id: Str) -> Handover {
 }
 
 pub fn own_handovers(db: State, user: User) -> List<(Text, Handover)> {
+  claim every row in result {
+    db.saved_handover(row.0) == row.1 and row.1.involves(user.id)
+  }
+
+  claim every id: Text {
+    if db.saved_handover(id) is some(saved) and saved.involves(user.id) {
+      any row in result { row.0 == id }
+    }
+  }
+
   rows = db.handovers.all_with_key(it => it.person, user.id).to_list()
+  prove every id: Text {
+    if db.saved_handover(id) is some(saved) and saved.involves(user.id) {
+      db.handovers.rows_with(it => it.person, user.id).has(id)
+    }
+  }
+
+  prove every id: Text {
+    if db.saved_handover(id) is some(saved) and saved.involves(user.id) {
+      any row in rows { row.0 == id and db.handovers.row(id) == row.1 }
+    }
+  }
+
+  prove every row in rows { open_handover(user, row.1) is not none }
   rows.filter_map(((id, stored)) => open_handover(user, stored).map(saved => (copy id, copy saved)))
 }
 

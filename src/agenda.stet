@@ -40,6 +40,24 @@ pub data Entry {
 pub data Agenda { entries: List<Entry>, now: WallTime }
 
 export query mine(user: User, db: State, now: Now) -> Agenda {
+  // Each entry is a handover of the user's own, with the terms that were saved.
+  claim succeeds and every entry in result.entries {
+    db.saved_handover(entry.plan.id) is some(saved)
+      and (saved.buyer_id == user.id or saved.seller_id == user.id)
+      and entry.plan.details == saved.terms.details
+      and entry.plan.meeting == saved.terms.meeting
+  }
+
+  // Both people see a confirmed handover as upcoming, until its time is over.
+  claim succeeds and every id: Text {
+    if db.saved_handover(id) is some(saved)
+        and (saved.buyer_id == user.id or saved.seller_id == user.id)
+        and saved.stage is :confirmed
+        and not db.clock(now).has_ended(saved.terms.meeting) {
+      any entry in result.entries { entry.plan.id == id and entry.standing is :upcoming }
+    }
+  }
+
   clock = db.clock(now)
   var entries =
     access.own_handovers(db, user).map(((id, saved)) => describe(db, user, id, saved, clock))
@@ -48,6 +66,10 @@ export query mine(user: User, db: State, now: Now) -> Agenda {
 }
 
 fn describe(db: State, user: User, id: Str, saved: Handover, clock: TownClock) -> Entry {
+  claim result.plan == arranging.plan_of(id, saved)
+  claim (result.standing is :upcoming)
+    == (saved.stage is :confirmed and not clock.has_ended(saved.terms.meeting))
+
   (standing, notice) = assess(db, user, saved, clock)
   Entry {
     plan: arranging.plan_of(id, saved),
