@@ -59,6 +59,18 @@ test "only its seller can post or edit an item, and an organizer can only take i
   expect broken_rule("bo", db => db.listings.put("kite", taken_down)) is not none
 }
 
+test "an item is never removed, edited as it's taken down, or put back after that" {
+  expect broken_rule(each("ann", "olga"), db => db.listings.remove("kite")) is not none
+
+  taken_down = Listing { ..kite, status: :taken_down }
+  reworded = Listing { ..taken_down, details: not_the_kite[0] }
+  expect broken_rule("olga", db => db.listings.put("kite", reworded)) is not none
+
+  var before = sample_state()
+  before.listings.put("kite", taken_down)
+  expect broken_rule("ann", before, db => db.listings.put("kite", kite)) is not none
+}
+
 // ## Handovers
 
 // The rules are run on Thursday, January 1, 1970.
@@ -145,6 +157,32 @@ fn edit_bos_handover(edit db: State, make_edit: fn(edit Handover)) {
   var saved = opened(db.handovers.get("bo")) else panic("Bo has no handover")
   make_edit(edit saved)
   db.handovers.put("bo", Private("bo", saved))
+}
+
+test "a handover is never removed, and keeps its item, its buyer and its seller" {
+  (user_id, before) = (each("ann", "bo"), with_bos_handover(each(Stage.proposed, Stage.completed)))
+  saved = opened(before.handovers.get("bo")) else never
+  swaps = [
+    Handover { ..saved, item_id: "bike" },
+    Handover { ..saved, buyer_id: "cy" },
+    Handover { ..saved, seller_id: "cy" },
+  ]
+
+  for swapped in swaps {
+    expect broken_rule(user_id, before, db => db.handovers.put("bo", Private("bo", swapped)))
+      is not none
+  }
+
+  expect broken_rule(user_id, before, db => db.handovers.remove("bo")) is not none
+}
+
+test "a proposal is made to the item's own seller" {
+  broken = broken_rule("bo", db => {
+    put_handover(edit db, "bo", :proposed)
+    edit_bos_handover(edit db, saved => saved.seller_id = "cy")
+  })
+
+  expect broken == "only the buyer proposes, and only the seller confirms"
 }
 
 const not_the_kite: List<ItemDetails> = [
