@@ -23,6 +23,10 @@ pub State is saved_state.Stored {
       tx.keeps_rule("only an organizer can set up the board", is_organizer or is_same_board)
     proved require kept_board
 
+    spots_stay = spots.all_changes(before.spots, (_, _, now) => now is not none)
+    kept_spots = tx.keeps_rule("a spot is never removed", spots_stay)
+    proved require kept_spots
+
     only_own_week = routines.all_changes(before.routines, (id, _, stored) => {
       id == tx.user_id and stored?.owner == id
     })
@@ -81,6 +85,15 @@ pub State is saved_state.Stored {
 
     kept_offers = tx.keeps_rule("only an item that's on offer is proposed or confirmed", on_offer)
     proved require kept_offers
+
+    not_early = handovers.all_changes(before.handovers, (_, was, now) => {
+      current = opened(now) else return true
+      if current.stage is not :completed or opened(was)?.stage == :completed { return true }
+      tx.user_id == current.seller_id or after.clock(tx.now).has_begun(current.terms.meeting)
+    })
+
+    kept_waiting = tx.keeps_rule("only the seller can complete a handover early", not_early)
+    proved require kept_waiting
 
     only_own_words = handovers.all_changes(before.handovers, (_, was, now) => {
       current = opened(now) else return true

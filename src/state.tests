@@ -37,8 +37,13 @@ test "only an organizer can set someone else's name" {
 test "only an organizer can set up the board" {
   expect broken_rule("ann", db => db.town.is_invitation_only = true) is not none
   expect broken_rule("ann", db => db.departures.put("bo", Moment.epoch())) is not none
-  expect broken_rule("olga", db => db.spots.remove("library")) is none
-  expect broken_rule("ann", db => db.spots.remove("library")) is not none
+  closed = Spot { details: SpotDetails { name: "Library" }, is_open: false }
+  expect broken_rule("olga", db => db.spots.put("library", closed)) is none
+  expect broken_rule("ann", db => db.spots.put("library", closed)) is not none
+}
+
+test "a spot is never removed" {
+  expect broken_rule(each("ann", "olga"), db => db.spots.remove("library")) is not none
 }
 
 test "only its owner can change a week" {
@@ -128,7 +133,6 @@ fn moves_of(user_id: Str) -> List<(Stage, Stage)> {
 test "each person takes only their own steps, and can't call off in the other's name" {
   expect moves_of("bo") == [
     (:proposed, :called_off(:buyer)),
-    (:confirmed, :completed),
     (:confirmed, :called_off(:buyer)),
     (:declined, :proposed),
     (:called_off(:buyer), :proposed),
@@ -144,6 +148,15 @@ test "each person takes only their own steps, and can't call off in the other's 
   ]
 
   expect moves_of(each("cy", "olga")).is_empty()
+}
+
+test "a buyer can complete a handover only once it has begun" {
+  minute = each(0, 1)
+  meeting = Meeting { ..friday, date: friday.date.with_day(1), from: minute }
+  var before = sample_state()
+  put_handover(edit before, "bo", :confirmed, meeting)
+  broken = broken_rule("bo", before, db => put_handover(edit db, "bo", :completed, meeting))
+  expect (broken is none) == (minute == 0)
 }
 
 test "what the seller confirms is what the buyer proposed" {
