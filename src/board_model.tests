@@ -1,14 +1,17 @@
-// Compares the whole board with a plain model, in which each member has a diary that says where
-// they are in every minute of the week. The model calls none of the app's code for times or
-// overlaps, and knows New York's clocks by heart.
-import calls { Seen }
+// Compares the whole board, and what can be proposed from it, with a plain model, in which each
+// member has a diary that says where they are in every minute of the week. The model calls none of
+// the app's code for times or overlaps, and knows New York's clocks by heart.
+import calls { CallError, Seen }
 import random { Rng }
 import time { Date, TimeOfDay }
-import server/backend { fake_user }
+import server/backend { User, fake_user }
 import server/private_rows { Private }
+import server/saved_state
 import ../share/item_details { ItemDetails }
 import ../share/schedule { Meeting, Visit, WallTime }
 import ../share/spot_details { SpotDetails }
+import ./agenda
+import ./arranging
 import ./board { Filter }
 import ./handover { Handover, Stage, Terms }
 import ./state { Listing, ListingStatus, Spot, State }
@@ -154,7 +157,7 @@ fn Town.add_habit(edit self, edit rng: Rng, member: Int) {
     midnight = (weekday - 1) * day_minutes
     edit minutes = diarist.diary[midnight + from..midnight + to]
     if minutes.any(other => other is not none and other != place) {
-      expect week.add(fake_user(diarist.id), edit @db, habit) fails calls.CallError(e)
+      expect week.add(fake_user(diarist.id), edit @db, habit) fails CallError(e)
         and e.message.contains("you're already at")
     } else {
       week.add(fake_user(diarist.id), edit @db, habit)
@@ -267,6 +270,47 @@ fn Town.expect_agreement(self, now: Moment, filter: Filter, limit: Size) {
   }
 }
 
+// Proposes a time at the edge of an overlap, or just past it. If the diaries allow that time, both
+// the proposal and its confirmation have to go through, and otherwise the proposal mustn't.
+fn Town.try_proposing(self, edit rng: Rng, now: Moment) {
+  offer = one_of(edit rng, @model.offers)
+  (buyer, seller) = (@model.members[0], @model.members[offer.seller])
+  overlaps = @model.overlaps(seller, now.ms() / 60_000)
+  near = rng.choice(overlaps) else return
+  day = near.date.day_number() + one_of(edit rng, [0, 0, 0, -7, 7])
+  from = one_of(edit rng, [near.from - 1, near.from, near.to - 10, near.to - 9])
+    .clamp(0, day_minutes - 11)
+  to = one_of(edit rng, [from + 10, max(from + 10, near.to)])
+  meeting = Meeting { ..near, date: Date.from_day_number(day), from, to }
+
+  is_allowed = offer.is_for_sale
+    and offer.seller != 0
+    and List.filled_by(to - from, i => from + i).count(minute => not is_skipped(day, minute)) >= 10
+    and overlaps.any(
+      it => (it.spot_id, it.date) == (meeting.spot_id, meeting.date)
+        and it.from <= from
+        and to <= it.to
+    )
+
+  var db = copy @db, tx = saved_state.fake_tx(buyer.id, now, 0)
+  (user, seen) = (fake_user(buyer.id), Seen.of(offer.details))
+  if not is_allowed {
+    expect arranging.propose(user, edit db, edit tx, offer.id, seen, meeting) fails CallError(_)
+    return
+  }
+
+  arranging.propose(user, edit db, edit tx, offer.id, seen, meeting)
+  plan = copy purchase(db, user, now).plan
+  tx = saved_state.fake_tx(seller.id, now, 0)
+  arranging.confirm(fake_user(seller.id), edit db, edit tx, Seen.of(plan))
+  expect plan.meeting == meeting and purchase(db, user, now).standing is :upcoming
+}
+
+fn purchase(db: State, buyer: User, now: Moment) -> agenda.Entry {
+  entries = agenda.mine(buyer, db, now).entries
+  entries.first_where(entry => not entry.is_selling) else panic("the proposal wasn't saved")
+}
+
 // Looks at a made-up town's board several times on one day.
 fn compare_on(day: Int, seed: u64) {
   var rng = random.new(seed)
@@ -282,6 +326,7 @@ fn compare_on(day: Int, seed: u64) {
     }
 
     town.expect_agreement(now, filter, rng.below(6))
+    for _ in 0..5 { town.try_proposing(edit rng, now) }
   }
 }
 
