@@ -7,6 +7,18 @@ pub data Routine { visits: List<Visit> = [], absences: List<Absence> = [] }
 
 // Whether they're at the meeting's spot for the whole of it.
 pub fn Routine.covers(self, meeting: Meeting) -> Bool {
+  // The code and its claims both rest on this function, so this says it again without the helpers.
+  spec is_home = every absence in @absences {
+    meeting.date < absence.first or absence.last < meeting.date
+  }
+
+  spec is_there = any visit in @visits {
+    (visit.spot_id, visit.weekday) == (meeting.spot_id, meeting.date.weekday())
+      and visit.from <= meeting.from < meeting.to <= visit.to
+  }
+
+  claim result == (is_home and is_there)
+
   not @is_away(meeting.date) and @visits.any(visit => is_during(meeting, visit))
 }
 
