@@ -73,7 +73,7 @@ export mutation confirm(user: User, edit db: State, edit tx: Tx, seen: Seen<Plan
   saved = as_seen(db, user, seen, :answer, tx.now)
   check_can_go_ahead(db, user, saved, tx.now)
 
-  // The `prove` lines show why this can't be the item's second confirmed handover.
+  // The `prove` lines show the rules that this is the only confirmed handover of a listed item.
   spec item_id = saved.item_id
   prove db.promise_count(item_id) <= 0
   tell_other(edit tx, saved, :confirmed)

@@ -141,16 +141,15 @@ spec fn is_soonest(
   filter: Filter,
   clock: TownClock,
 ) -> Bool {
-  (if next is some(shown) {
-    access.could_meet(db, user.id, seller_id, shown, clock)
-      and filter.allows(shown)
-      and clock.is_ahead(shown)
-  } else {
-    true
-  })
-    and every chance: Meeting {
-      if is_chance(db, user, seller_id, chance, filter, clock) { is_by(next, chance) }
-    }
+  is_none_sooner = every chance: Meeting {
+    if is_chance(db, user, seller_id, chance, filter, clock) { is_by(next, chance) }
+  }
+
+  shown = next else return is_none_sooner
+  is_none_sooner
+    and access.could_meet(db, user.id, seller_id, shown, clock)
+    and filter.allows(shown)
+    and clock.is_ahead(shown)
 }
 
 spec fn is_chance(
