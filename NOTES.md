@@ -3,6 +3,7 @@
 ## Open questions
 - **How far are members trusted?** An overlap is a piece of the seller's week, so a member who pretends to be at one spot all day learns when each seller is there. The brief can't be met without showing that much. Nobody can claim two spots at once, and an organizer can make the board invitation-only. It starts out open to anyone. Should it start closed?
 - **Does a confirmed handover outlast a change of routine?** We say yes, since it's a promise. The person whose week has changed is warned, and either of them can call it off.
+- **Should a handover keep its currency and time zone?** If an organizer changes either, prices and times keep their numbers, even in a confirmed handover, so $3 becomes £3. The settings screen says so, but the buyer and the seller aren't told. We allow it, so that a board that was set up wrongly can be put right.
 
 ## Rules that must always hold
 Who may see and do what:
@@ -26,7 +27,7 @@ Agreements:
 
 7. An item has at most one confirmed handover, and is sold at most once.
 8. Only the buyer proposes, only the seller confirms, and nobody buys their own item.
-9. What the seller confirms is what the buyer proposed: the same item, price, spot and time.
+9. What the seller confirms is what the buyer proposed: the same item, price, spot and time. A proposal has the title and price that its item had then, and only an item that's on offer can be proposed or confirmed.
 10. An item that's promised or sold can't be edited or withdrawn by its seller.
 
 Ownership:
@@ -34,9 +35,10 @@ Ownership:
 11. Only I can change my week.
 12. Only I can post or edit my items. An organizer can only take one down.
 13. Only an organizer can change the spots or the board's settings.
+14. Only I can write a message or call off in my name, and nobody can change or remove a message.
 
 ## Other rules
-- All times are on the board's own clock, in the zone that an organizer chooses. An hour that the clocks skip doesn't count toward the ten minutes.
+- All times are on the board's own clock, in the zone that an organizer chooses. An hour that the clocks skip doesn't count toward the ten minutes. An overlap that has ten minutes outside that hour is shown whole, but a proposal that hasn't is refused. An hour that they repeat is offered only the first time.
 - Overlaps are looked for over 14 days, counting today. One that's under way is offered while ten minutes of it are left.
 - Items that tie are listed newest first, those with no overlap come last, and my own aren't on my board.
 - A visit can't run past midnight, or overlap a visit to another spot. Visits to one spot that touch are joined.
