@@ -116,6 +116,7 @@ pub fn overlaps(db: State, user: User, item_id: Str, clock: TownClock) -> List<M
   if not may_buy(db, user, item_id, saved) { return [] }
   (mine, theirs) = (own_routine(db, user), routine_of(db, saved.seller_id))
   shared = routine.overlaps(mine, theirs, clock.coming_days(), clock.latest_time_shown())
+  prove is_soonest_first(shared)
   shared.filter(overlap => db.is_open(overlap.spot_id) and clock.is_ahead(overlap))
 }
 

@@ -32,6 +32,7 @@ fn TownClock.wall_time_at(self, moment: Moment) -> WallTime {
 // The dates on which a handover can be arranged.
 pub fn TownClock.coming_days(self) -> List<Date> {
   spec first = @wall_time().date
+  claim every i, date in result { date.day_number() == first.day_number() + i }
   claim every date: Date {
     if first.year < 9999 {
       result.has(date) == (0 <= date.day_number() - first.day_number() < 14)
