@@ -10,6 +10,7 @@ import ./helpers {
 import ./items
 import ./main { play }
 import ./spots
+import ./town { change_settings }
 import ./week
 import ./agenda { tickets }
 
@@ -232,5 +233,22 @@ test "in an overlap that's under way, the first suggestion leaves time to answer
     expect tab.is_visible("Propose Mar 1, 9:50–10:00 AM")
     expect village.admin.open_tab("/items/{village.kite}")
       .is_visible("Your paths don't cross in the next two weeks")
+  })
+}
+
+// New York's clocks go from 2:00 to 3:00 on March 14.
+test "when the clocks go forward, each time that's offered has ten real minutes" with test_tabs {
+  play(() => {
+    village = set_up_village()
+    change_settings(village.admin, town => town.zone = "America/New_York")
+    for member in [copy village.ann, copy village.admin] {
+      add_habit(member, village.gate, [7], "01:55", "03:15")
+    }
+
+    tab = village.admin.open_tab("/items/{village.kite}")
+    tab.click("Next Sunday, Mar 14 1:55–3:15 AM at Gate")
+    expect tab.texts(css(".proposal option")) == ["1:55 AM", "3:00 AM", "3:05 AM"]
+    tab.click("Propose Mar 14, 1:55–3:05 AM")
+    expect standings(village.ann) == [:to_answer]
   })
 }
