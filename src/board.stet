@@ -6,6 +6,7 @@ import ../share/schedule { Meeting, WallTime }
 import ./access
 import ./items { Item }
 import ./meeting_specs { begins_by }
+import ./slots
 import ./state { Listing, State }
 import ./town_clock { TownClock }
 
@@ -95,8 +96,25 @@ fn next_overlap(db: State, user: User, item_id: Str, filter: Filter, clock: Town
   access.overlaps(db, user, item_id, clock).first_where(overlap => filter.allows(overlap))
 }
 
-export query overlaps(user: User, db: State, now: Now, item_id: Text) -> List<Meeting> {
-  access.overlaps(db, user, item_id, db.clock(now))
+// The page can't work out the slots, since it doesn't know when the town's clocks change.
+pub data Overlap { whole: Meeting, slots: List<Meeting> }
+
+export query overlaps(user: User, db: State, now: Now, item_id: Text) -> List<Overlap> {
+  claim succeeds
+    and result.map(it => copy it.whole) == access.overlaps(db, user, item_id, db.clock(now))
+
+  // Every handover that's suggested is in both people's times, and will have ten real minutes.
+  claim succeeds and every overlap in result {
+    every slot in overlap.slots {
+      db.listings.row(item_id) is some(offered)
+        and access.could_meet(db, user.id, offered.seller_id, slot, db.clock(now))
+        and db.clock(now).is_ahead(slot)
+    }
+  }
+
+  clock = db.clock(now)
+  access.overlaps(db, user, item_id, clock)
+    .map(whole => Overlap { whole, slots: slots.within(whole, clock) })
 }
 
 fn Filter.matches(self, details: ItemDetails) -> Bool {

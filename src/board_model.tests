@@ -34,6 +34,12 @@ fn time_shown(utc: Int) -> Int {
 
 fn is_skipped(day: Int, minute: Int) -> Bool { day == spring_day and 120 <= minute < 180 }
 
+fn minutes_in(meeting: Meeting) -> Int {
+  List
+    .filled_by(meeting.to - meeting.from, i => meeting.from + i)
+    .count(minute => not is_skipped(meeting.date.day_number(), minute))
+}
+
 type Place = gate | park | pool
 
 data Member {
@@ -257,7 +263,14 @@ fn Town.expect_agreement(self, now: Moment, filter: Filter, limit: Size) {
       []
     }
 
-    expect board.overlaps(viewer, @db, now, offer.id) == expected
+    shown = board.overlaps(viewer, @db, now, offer.id)
+    expect shown.map(overlap => copy overlap.whole) == expected
+    for overlap in shown {
+      expect not overlap.slots.is_empty()
+      for slot in overlap.slots {
+        expect minutes_in(slot) == 10 and not is_skipped(slot.date.day_number(), slot.from)
+      }
+    }
   }
 
   for (tried_filter, tried_limit) in [(Filter {}, Size(50)), (filter, limit)] {
@@ -285,7 +298,7 @@ fn Town.try_proposing(self, edit rng: Rng, now: Moment) {
 
   is_allowed = offer.is_for_sale
     and offer.seller != 0
-    and List.filled_by(to - from, i => from + i).count(minute => not is_skipped(day, minute)) >= 10
+    and minutes_in(meeting) >= 10
     and overlaps.any(
       it => (it.spot_id, it.date) == (meeting.spot_id, meeting.date)
         and it.from <= from

@@ -109,7 +109,7 @@ test "nothing is suggested or confirmed for a day when either person is away" wi
 
     go_away(tab, "2027-03-02", "2027-03-04")
     expect village.bo.send(Server.board.overlaps(village.kite))
-        .map(overlap => Int(overlap.date.day))
+        .map(overlap => Int(overlap.whole.date.day))
       == [9, 11]
     expect standings(village.ann) == [:lapsed]
     tab.click("Remove Mar 2, 2027 to Mar 4, 2027")

@@ -2,21 +2,24 @@
 import calls
 import icons
 import widgets/toasts
-import ../../share/schedule { Meeting, Minute, WallTime, handover_minutes }
+import ../../share/schedule { Meeting, Minute, WallTime }
 import ../../src/arranging { Plan }
+import ../../src/board { Overlap }
 import ../../src/items { Item }
 import ../../src/spots { Spot }
 import ./parts { Empty }
 import ./spot_mark { SpotMark }
-import ./start_times { start_times, usual_start }
 import ./wording { calendar_date, clock_time, day_name, overlap_span, time_span }
 
 const first_few = 4
 
+// How long a seller is given to answer, where the overlap allows it.
+const notice_minutes = 30
+
 // `proposed` is the buyer's proposal that's waiting for an answer, which a new one would replace.
 pub view MomentPicker(
   item: Item,
-  overlaps: [Meeting],
+  overlaps: [Overlap],
   proposed: Plan?,
   now: WallTime,
   all_spots: [Spot],
@@ -24,7 +27,7 @@ pub view MomentPicker(
   var picked: Meeting? = none
   var shows_all = false
   live chosen =
-    overlaps.first_where(overlap => @picked is some(picked) and is_same(overlap, picked))
+    overlaps.first_where(overlap => @picked is some(picked) and is_same(overlap.whole, picked))
   live shown_count = if @shows_all { overlaps.size } else { min(overlaps.size, first_few) }
 
   <section id="moments" class="stack">
@@ -32,11 +35,11 @@ pub view MomentPicker(
     if overlaps.first() is some(soonest) {
       current = @chosen else soonest
       <div class="overlaps">
-        for overlap in overlaps[..@shown_count] key key_of(overlap) {
+        for overlap in overlaps[..@shown_count].map(it => it.whole) key key_of(overlap) {
           spot = all_spots.first_where(it => it.id == overlap.spot_id) else continue
           <button
             class="plain overlap"
-            aria-pressed={overlap == current}
+            aria-pressed={overlap == current.whole}
             on.click={@picked = overlap}
           >
             <SpotMark spot={spot}/>
@@ -53,7 +56,7 @@ pub view MomentPicker(
         </button>
       }
       <ProposalForm
-        key={key_of(current)}
+        key={key_of(current.whole)}
         item={item}
         overlap={current}
         proposed={proposed}
@@ -72,13 +75,18 @@ fn key_of(overlap: Meeting) -> Text { "{overlap.spot_id} {overlap.date} {overlap
 
 fn is_same(a: Meeting, b: Meeting) -> Bool { key_of(a) == key_of(b) }
 
-view ProposalForm(item: Item, overlap: Meeting, proposed: Plan?, now: WallTime) {
+fn usual_slot(slots: [Meeting], now: WallTime) -> Meeting {
+  slots.first_where(slot => slot.date != now.date or slot.from >= now.minute + notice_minutes)
+    else slots.last()
+    else panic("an overlap has room for a handover")
+}
+
+view ProposalForm(item: Item, overlap: Overlap, proposed: Plan?, now: WallTime) {
   var picked: Minute? = none
   live decision = calls.deciding_on(item.details)
-  live starts = start_times(overlap)
-  live start = @starts.first_where(start => start == @picked) else usual_start(overlap, now)
-  live meeting = Meeting { ..overlap, from: @start, to: @start + handover_minutes }
-  live label = "{calendar_date(overlap.date)}, {time_span(@meeting.from, @meeting.to)}"
+  live meeting =
+    overlap.slots.first_where(slot => slot.from == @picked) else usual_slot(overlap.slots, now)
+  live label = "{calendar_date(@meeting.date)}, {time_span(@meeting.from, @meeting.to)}"
   live is_sent = proposed?.meeting == @meeting and proposed?.details == item.details
 
   <form
@@ -90,8 +98,8 @@ view ProposalForm(item: Item, overlap: Meeting, proposed: Plan?, now: WallTime) 
   >
     <label>
       "Meet at"
-      <select value={@start} on.change={@picked = value}>
-        for choice in @starts { <option value={choice}>{clock_time(choice)}</option> }
+      <select value={@meeting.from} on.change={@picked = value}>
+        for slot in overlap.slots key slot.from { <option value={slot.from}>{clock_time(slot.from)}</option> }
       </select>
     </label>
     <button class="primary" disabled={@is_sent}>
