@@ -38,11 +38,11 @@ Ownership:
 14. Only I can write a message or call off in my name, and nobody can change or remove a message.
 
 ## Other rules
-- All times are on the board's own clock, in the zone that an organizer chooses. An hour that the clocks skip doesn't count toward the ten minutes. An overlap that has ten minutes outside that hour is shown whole, but a proposal that hasn't is refused. An hour that they repeat is offered only the first time.
+- All times are on the board's own clock, in the zone that an organizer chooses. An hour that the clocks skip doesn't count toward the ten minutes. An overlap that has ten minutes outside that hour is shown whole, but no handover is suggested that starts in that hour, and a proposal without ten real minutes is refused. An hour that they repeat is offered only the first time.
 - Overlaps are looked for over 14 days, counting today. One that's under way is offered while ten minutes of it are left.
 - Items that tie are listed newest first, those with no overlap come last, and my own aren't on my board.
 - A visit can't run past midnight, or overlap a visit to another spot. Visits to one spot that touch are joined.
-- The page proposes exactly ten minutes. The server accepts any longer part of an overlap too.
+- The page proposes ten minutes. The server accepts any longer part of an overlap too.
 - A buyer has one proposal for each item, and a new one replaces it. It keeps the title and price that they saw, even if the item is edited later.
 - A proposal lapses when its time comes. While the item is promised to someone else or withdrawn, the spot is closed, or a week no longer fits, it can't be confirmed, and it comes back if that changes in time. No mail is sent for any of these.
 - Someone may have several handovers at the same time.

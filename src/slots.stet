@@ -11,10 +11,20 @@ pub fn within(overlap: Meeting, clock: TownClock) -> List<Meeting> {
   last = overlap.to - handover_minutes
   var found = List<Meeting>()
   for from in overlap.from..=last {
-    if from == overlap.from or from == last or from % 5 == 0 {
-      found.push(Meeting { ..overlap, from, to: from + handover_minutes })
-    }
+    if from != overlap.from and from != last and from % 5 != 0 { continue }
+    if clock.skips(overlap.date, from) { continue }
+    if first_ten_minutes(Meeting { ..overlap, from }, clock) is some(slot) { found.push(slot) }
   }
 
   found
+}
+
+// These span more than ten on the clock's face if it jumps forward during them.
+fn first_ten_minutes(rest: Meeting, clock: TownClock) -> Meeting? {
+  for to in rest.from + handover_minutes..=rest.to {
+    slot = Meeting { ..rest, to }
+    if clock.is_ahead(slot) { return slot }
+  }
+
+  none
 }

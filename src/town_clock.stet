@@ -68,6 +68,10 @@ pub fn TownClock.start_of(self, meeting: Meeting) -> Moment {
 
 pub fn TownClock.end_of(self, meeting: Meeting) -> Moment { @moment_at(meeting.date, meeting.to) }
 
+pub fn TownClock.skips(self, date: Date, minute: Minute) -> Bool {
+  @local.to_moment(LocalTime { date, time: time_at(minute) }) is :skipped(_, _)
+}
+
 // A time that the clocks repeat is taken the first time, and one that they skip is when they jump.
 fn TownClock.moment_at(self, date: Date, minute: Minute) -> Moment {
   match @local.to_moment(LocalTime { date, time: time_at(minute) }) {
