@@ -1,4 +1,4 @@
-import server/scenarios { Checkpoint, checkpoint, kill, start, wait }
+import server/scenarios { Checkpoint, checkpoint, kill, set_peer, start, wait }
 import ./arranging
 import ./chat
 import ./helpers {
@@ -38,5 +38,18 @@ test "a mail is sent even if the server is killed just after the change" {
     kill()
     start([])
     expect mail_to("Bo", since)[0].starts_with("Ann has declined")
+  })
+}
+
+test "a confirmation that's held up doesn't arrive after the handover is called off" {
+  play(() => {
+    (village, since) = (with_a_proposal(), checkpoint())
+    set_peer("smtp", :down)
+    confirm_first(village.ann)
+    wait(30m)
+    set_peer("smtp", :ok)
+    village.ann.send(Server.arranging.call_off(first_plan(village.ann)))
+    wait(30m)
+    expect mail_to("Bo", since).last()?.lines().first() == "Ann has called off this handover:"
   })
 }
