@@ -2,7 +2,7 @@ import server/scenarios { Checkpoint, checkpoint, kill, set_peer, start, wait }
 import ./arranging
 import ./chat
 import ./helpers {
-  confirm_first, first_plan, in_march, propose_for, set_up_village, with_a_proposal,
+  confirm_first, first_plan, in_march, propose_for, set_up_village, standings, with_a_proposal,
 }
 import ./main { play }
 
@@ -41,6 +41,12 @@ test "a mail is sent even if the server is killed just after the change" {
   })
 }
 
+// The first line of the last mail to them that doesn't say that it's out of date.
+fn latest_news(name: Str, since: Checkpoint) -> Text? {
+  body = try mail_to(name, since).last_where(it => not it.contains("has changed again"))
+  Text(body.lines()[0])
+}
+
 test "a confirmation that's held up doesn't arrive after the handover is called off" {
   play(() => {
     (village, since) = (with_a_proposal(), checkpoint())
@@ -50,6 +56,46 @@ test "a confirmation that's held up doesn't arrive after the handover is called 
     set_peer("smtp", :ok)
     village.ann.send(Server.arranging.call_off(first_plan(village.ann)))
     wait(30m)
-    expect mail_to("Bo", since).last()?.lines().first() == "Ann has called off this handover:"
+    expect latest_news("Bo", since) == "Ann has called off this handover:"
+  })
+}
+
+data Turn { goes_ahead: Bool, is_relay_down: Bool }
+
+test "whenever the relay is down, each step is mailed, and the latest news is the last step" (
+  turns: [Turn; 6],
+) {
+  play(() => {
+    (village, since) = (set_up_village(), checkpoint())
+    (ann, bo) = (village.ann, village.bo)
+    var last = ("", "")
+    for turn in turns {
+      set_peer("smtp", if turn.is_relay_down { :down } else { :ok }, optional: true)
+      match standings(ann).first() {
+        some(:to_answer) if turn.goes_ahead => {
+          confirm_first(ann)
+          last = ("Bo", "Ann has confirmed your handover:")
+        }
+        some(:to_answer) => {
+          ann.send(Server.arranging.decline(first_plan(ann)))
+          last = ("Bo", "Ann has declined your proposal:")
+        }
+        some(:upcoming) => {
+          ann.send(Server.arranging.call_off(first_plan(ann)))
+          last = ("Bo", "Ann has called off this handover:")
+        }
+        else => {
+          propose_for(bo, village.kite, in_march(village.gate, 4, "08:30"))
+          last = ("Ann", "Bo has proposed a handover:")
+        }
+      }
+
+      wait(if turn.is_relay_down { 10m } else { 1s })
+    }
+
+    set_peer("smtp", :ok, optional: true)
+    wait(30m)
+    expect latest_news(last.0, since) == last.1
+    expect since.outgoing_calls("MAIL").size == turns.size
   })
 }
