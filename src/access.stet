@@ -191,6 +191,19 @@ pub fn own_proposal(db: State, user: User, item_id: Str) -> (Text, Handover)? {
   (id, saved)
 }
 
+// A handover's stage and its count of proposals, for a mail to this member, who isn't signed in.
+pub fn progress(db: State, member_id: Str, item_id: Str, buyer_id: Str) -> (Stage, Int)? {
+  claim if result is not none {
+    db.handovers.find(it => it.item_and_buyer, (item_id, buyer_id)) is some((id, _))
+      and db.saved_handover(id) is some(shown)
+      and (shown.buyer_id == member_id or shown.seller_id == member_id)
+  }
+
+  (_, stored) = try db.handovers.find(it => it.item_and_buyer, (item_id, buyer_id))
+  saved = try stored.read(private_rows.read_as(stored.owner))
+  if saved.involves(member_id) { (saved.stage, saved.proposal_count) } else { none }
+}
+
 pub fn side(user: User, saved: Handover) -> Side {
   if saved.seller_id == user.id { :seller } else { :buyer }
 }

@@ -8,9 +8,10 @@ import server/backend { Tx }
 import server/jobs
 import server/mail
 import ../share/schedule { Minute, time_at }
+import ./access
 import ./account
 import ./account_mail
-import ./handover { Handover }
+import ./handover { Handover, Stage }
 import ./state { database, State }
 
 pub type Event = proposed | confirmed | declined | called_off | completed | wrote
@@ -27,6 +28,11 @@ table wording(event: Event) -> (Str, Str) {
   :wrote      => ("A message about your handover", "has left you a message about this handover")
 }
 
+// A buyer's first proposal for an item is number 1.
+data Proposal { item_id: Text, buyer_id: Text, number: Int }
+
+Proposal is Json
+
 // This is saved with the change that caused it, so it's sent even after a crash.
 data Letter {
   event: Event,
@@ -36,6 +42,7 @@ data Letter {
   spot_id: Text,
   date: Date,
   start: Minute,
+  proposal: Proposal? = none,  // Letters that an earlier release queued have none.
 }
 
 Letter is Json { is_saved = true }
@@ -59,6 +66,11 @@ pub fn tell_other(edit tx: Tx, about: Handover, event: Event) {
     spot_id: meeting.spot_id,
     date: meeting.date,
     start: meeting.from,
+    proposal: Proposal {
+      item_id: about.item_id,
+      buyer_id: about.buyer_id,
+      number: about.proposal_count,
+    },
   }
 
   Letters {}.add(edit tx, to_id, letter)
@@ -66,7 +78,9 @@ pub fn tell_other(edit tx: Tx, about: Handover, event: Event) {
 
 // Sends what's queued until the server stops.
 pub fn send_queued() {
-  Letters {}.run_calls(database, :one_peer, job => send(job.value))
+  // Otherwise a letter could be overtaken after it had been found to be up to date.
+  options = jobs.Options { max_concurrent_per_owner: 1 }
+  Letters {}.run_calls(database, :one_peer, job => send(job.value), options)
 }
 
 fn send(letter: Letter) {
@@ -78,14 +92,39 @@ fn send(letter: Letter) {
   address =
     smtp.Address.parse_international(member.name) else fail jobs.give_up(error.other("bad address"))
   link: Href = "{site_url}/handovers"
-  message = smtp.Mail {
+  var message = smtp.Mail {
     sender: smtp.Mailbox { name: "Already Passing By", address: mailer.sender },
     to: [smtp.Mailbox { name: "", address }],
     subject: wording(letter.event).0,
     text: "{summary(database.state(), letter)}\n\n{link}\n",
   }
 
+  if is_overtaken(database.state(), letter) {
+    message.subject = "An earlier step in your handover"
+    message.text = "{overtaken_warning}\n\n{message.text}"
+  }
+
   jobs.require_sent(mail.try_send_smtp(mailer.relay, "", message))
+}
+
+const overtaken_warning = "This handover has changed again. The link shows how it stands now."
+
+// A letter that has to be tried again can arrive after a later one.
+fn is_overtaken(db: State, letter: Letter) -> Bool {
+  Proposal { item_id, buyer_id, number } = letter.proposal else return false
+  (stage, latest_number) = access.progress(db, letter.to_id, item_id, buyer_id)
+    else panic("a letter goes to the buyer or the seller, and a handover is never removed")
+  number != latest_number or not is_news(letter.event, stage)
+}
+
+table is_news(event: Event, stage: Stage) -> Bool {
+  :proposed   | :proposed      => true
+  :confirmed  | :confirmed     => true
+  :declined   | :declined      => true
+  :called_off | :called_off(_) => true
+  :completed  | :completed     => true
+  :wrote      | _              => true
+  _           | _              => false
 }
 
 fn summary(db: State, letter: Letter) -> Text {

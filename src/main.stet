@@ -24,6 +24,7 @@ claim never uses private_rows.read_as except [
   access.overlaps,
   access.is_in_both_weeks,
   access.open_handover,
+  access.progress,
   state.State.rules,
   state.State.invariants,
 ]
