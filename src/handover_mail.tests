@@ -2,7 +2,8 @@ import server/scenarios { Checkpoint, checkpoint, kill, set_peer, start, wait }
 import ./arranging
 import ./chat
 import ./helpers {
-  confirm_first, first_plan, in_march, propose_for, set_up_village, standings, with_a_proposal,
+  confirm_first, first_plan, in_march, post_item, propose_for, set_up_village, standings,
+  with_a_proposal,
 }
 import ./main { play }
 
@@ -97,5 +98,19 @@ test "whenever the relay is down, each step is mailed, and the latest news is th
     wait(30m)
     expect latest_news(last.0, since) == last.1
     expect since.outgoing_calls("MAIL").size == turns.size
+  })
+}
+
+test "a stranger can't flood a seller's inbox" {
+  play(() => {
+    (village, since) = (set_up_village(), checkpoint())
+    for _ in 0..6 {
+      item_id = post_item(village.ann, "Mug")
+      for _ in 0..10 {
+        propose_for(village.bo, item_id, in_march(village.gate, 4, "08:30"))
+      }
+    }
+
+    expect mail_to("Ann", since).size == 50
   })
 }
