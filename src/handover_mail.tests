@@ -1,8 +1,10 @@
-import server/scenarios { Checkpoint, checkpoint, kill, set_peer, start, wait }
+import calls { Seen }
+import server/scenarios { Checkpoint, checkpoint, kill, move_clock, set_peer, start, wait }
+import ./agenda
 import ./arranging
 import ./chat
 import ./helpers {
-  confirm_first, first_plan, in_march, post_item, propose_for, set_up_village, standings,
+  agree_on, confirm_first, first_plan, in_march, post_item, propose_for, set_up_village, standings,
   with_a_proposal,
 }
 import ./main { play }
@@ -112,5 +114,40 @@ test "a stranger can't flood a seller's inbox" {
     }
 
     expect mail_to("Ann", since).size == 50
+  })
+}
+
+type Nudge = propose | write | take_back
+
+test "whatever a buyer does unasked is mailed 50 times a day, and silences no other mail" (
+  nudges: [Nudge; 8],
+) {
+  play(() => {
+    (village, since) = (set_up_village(), checkpoint())
+    (ann, bo, thursday) = (village.ann, village.bo, in_march(village.gate, 4, "08:30"))
+    for _ in 0..6 {
+      item_id = post_item(ann, "Mug")
+      propose_for(bo, item_id, thursday)
+      for nudge in nudges {
+        entries = bo.send(Server.agenda.mine()).entries
+        plan = entries.first_where(it => it.item_id == item_id)?.plan else never
+        match (nudge, plan.stage) {
+          (:write, :proposed) => bo.send(Server.chat.send(plan.id, "Hello?"))
+          (:take_back, :proposed) => bo.send(Server.arranging.call_off(Seen.of(plan)))
+          else => propose_for(bo, item_id, thursday)
+        }
+      }
+    }
+
+    expect mail_to("Ann", since).size == 50
+    propose_for(village.cy, village.kite, in_march(village.library, 6, "11:00"))
+    expect latest_news("Ann", since) == "Cy has proposed a handover:"
+    agree_on(ann, bo, village.kite, in_march(village.gate, 2, "08:30"))
+    bo.send(Server.arranging.call_off(first_plan(bo)))
+    expect latest_news("Ann", since) == "Bo has called off this handover:"
+
+    move_clock(24h)
+    propose_for(bo, village.kite, thursday)
+    expect latest_news("Ann", since) == "Bo has proposed a handover:"
   })
 }
