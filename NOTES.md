@@ -46,6 +46,7 @@ Ownership:
 - A buyer has one proposal for each item, and a new one replaces it. It keeps the title and price that they saw, even if the item is edited later.
 - A proposal lapses when its time comes. While the item is promised to someone else or withdrawn, the spot is closed, or a week no longer fits, it can't be confirmed, and it comes back if that changes in time. No mail is sent for any of these.
 - A mail that's held up until its handover has changed again is still sent, but says so first, and its subject is "An earlier step in your handover".
+- A seller gets at most 50 mails a day from one buyer about proposals that they haven't confirmed. The rest only show on the page, and a restart begins the count again.
 - Someone may have several handovers at the same time.
 - Either person can call a handover off until it's marked as handed over, which is final. The seller can mark it at any time once it's confirmed, and the buyer once it has begun. Until then the item stays promised.
 - Any member with an item's link can see that it's promised or handed over, but not to whom.

@@ -7,6 +7,7 @@ import zone
 import server/backend { Tx }
 import server/jobs
 import server/mail
+import server/rate
 import ../share/schedule { Minute, time_at }
 import ./access
 import ./account
@@ -43,6 +44,7 @@ data Letter {
   date: Date,
   start: Minute,
   proposal: Proposal? = none,  // Letters that an earlier release queued have none.
+  is_unasked: Bool = false,  // It's from a buyer, about something that the seller hasn't agreed to.
 }
 
 Letter is Json { is_saved = true }
@@ -71,6 +73,7 @@ pub fn tell_other(edit tx: Tx, about: Handover, event: Event) {
       buyer_id: about.buyer_id,
       number: about.proposal_count,
     },
+    is_unasked: to_id == about.seller_id and about.stage is :proposed,
   }
 
   Letters {}.add(edit tx, to_id, letter)
@@ -80,7 +83,17 @@ pub fn tell_other(edit tx: Tx, about: Handover, event: Event) {
 pub fn send_queued() {
   // Otherwise a letter could be overtaken after it had been found to be up to date.
   options = jobs.Options { max_concurrent_per_owner: 1 }
-  Letters {}.run_calls(database, :one_peer, job => send(job.value), options)
+  Letters {}.run_calls(database, :one_peer, job => {
+    if not is_one_too_many(job) { send(job.value) }
+  }, options)
+}
+
+// This is for each buyer and seller. It's enough for all the proposals and messages for one item.
+const unasked_mail = rate.Rate { name: "unasked_mail", n: 50, per: 24h }
+
+fn is_one_too_many(job: jobs.Job<Letter>) -> Bool {
+  Letter { from_id, to_id, is_unasked, .. } = job.value
+  is_unasked and job.earlier_tries == 0 and not rate.spend(unasked_mail, "{from_id} {to_id}", 1)
 }
 
 fn send(letter: Letter) {

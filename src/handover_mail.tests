@@ -1,5 +1,5 @@
 import calls { Seen }
-import server/scenarios { Checkpoint, checkpoint, kill, move_clock, set_peer, start, wait }
+import server/scenarios { Checkpoint, checkpoint, kill, set_peer, start, wait }
 import ./agenda
 import ./arranging
 import ./chat
@@ -106,6 +106,7 @@ test "whenever the relay is down, each step is mailed, and the latest news is th
 test "a stranger can't flood a seller's inbox" {
   play(() => {
     (village, since) = (set_up_village(), checkpoint())
+    set_peer("smtp", each(:ok, :down))
     for _ in 0..6 {
       item_id = post_item(village.ann, "Mug")
       for _ in 0..10 {
@@ -113,6 +114,9 @@ test "a stranger can't flood a seller's inbox" {
       }
     }
 
+    wait(5m)
+    set_peer("smtp", :ok, optional: true)
+    wait(30m)
     expect mail_to("Ann", since).size == 50
   })
 }
@@ -146,7 +150,7 @@ test "whatever a buyer does unasked is mailed 50 times a day, and silences no ot
     bo.send(Server.arranging.call_off(first_plan(bo)))
     expect latest_news("Ann", since) == "Bo has called off this handover:"
 
-    move_clock(24h)
+    wait(24h)
     propose_for(bo, village.kite, thursday)
     expect latest_news("Ann", since) == "Bo has proposed a handover:"
   })
