@@ -1,6 +1,8 @@
 import test_tabs { css }
 import server/scenarios { wait }
-import ./helpers { first_plan, in_march, propose_for, standings, with_a_proposal }
+import ./items
+import ./spots
+import ./helpers { Village, first_plan, in_march, propose_for, standings, with_a_proposal }
 import ./main { play }
 
 with scenarios
@@ -30,5 +32,26 @@ test "only the two can write, up to 30 times each, until the handover is over" {
     village.ann.send(writing)
     village.ann.send(Server.arranging.decline(first_plan(village.ann)))
     expect village.ann.send(writing) fails e and e.message == "This handover is already over."
+  })
+}
+
+test "nothing that happens to a handover loses a half-written message" with test_tabs {
+  play(() => {
+    Village { admin, ann, bo, cy, gate, library, kite } = with_a_proposal()
+    propose_for(cy, kite, in_march(library, 6, "11:00"))
+    tab = bo.open_tab(each("/handovers", "/items/{kite}"))
+    tab.type("Message Ann", "Does it fly?")
+    changes = [
+      (copy ann, Server.arranging.confirm(first_plan(bo))),
+      (copy ann, Server.arranging.confirm(first_plan(cy))),
+      (copy ann, Server.arranging.decline(first_plan(bo))),
+      (copy ann, Server.items.withdraw(kite)),
+      (copy admin, Server.spots.set_open(gate, false)),
+    ]
+
+    (person, change) = changes[each(0..5)]
+    person.send(change)
+    wait(5s)
+    expect tab.screen().contains("Does it fly?")
   })
 }
