@@ -220,3 +220,13 @@ test "the five latest handovers that have ended are shown, and then the rest" wi
     expect tab.texts(css(".badge")) == List.filled(6, Text("Lapsed"))
   })
 }
+
+test "a buyer takes back a lapsed proposal, so that it doesn't come back" with test_tabs {
+  play(() => {
+    village = with_a_proposal()
+    village.ann.send(Server.items.withdraw(village.kite))
+    village.bo.open_tab("/handovers").click("Take back")
+    village.ann.send(Server.items.put_back(village.kite))
+    expect confirm_first(village.ann) fails e and e.message == "This no longer needs an answer."
+  })
+}
