@@ -3,8 +3,8 @@ import test_tabs { BrowserTab, css }
 import server/scenarios { kill, start, wait }
 import ../share/item_details { ItemDetails }
 import ./helpers {
-  add_habit, confirm_first, first_plan, in_march, post_item, propose_for, set_up_village, standings,
-  with_a_proposal,
+  Village, add_habit, agree_on, confirm_first, first_plan, in_march, march, post_item, propose_for,
+  set_up_village, standings, with_a_proposal,
 }
 import ./items
 import ./main { play }
@@ -228,5 +228,23 @@ test "a buyer takes back a lapsed proposal, so that it doesn't come back" with t
     village.bo.open_tab("/handovers").click("Take back")
     village.ann.send(Server.items.put_back(village.kite))
     expect confirm_first(village.ann) fails e and e.message == "This no longer needs an answer."
+  })
+}
+
+test "either person can end a proposal from its ticket, whatever is in its way" with test_tabs {
+  play(() => {
+    Village { admin, ann, bo, cy, gate, library, kite } = with_a_proposal()
+    match each("nothing", "withdrawn", "closed", "away", "promised", "passed") {
+      "withdrawn" => ann.send(Server.items.withdraw(kite))
+      "closed" => admin.send(Server.spots.set_open(gate, false))
+      "away" => ann.send(Server.week.add_absence(march(2), march(2)))
+      "promised" => agree_on(ann, cy, kite, in_march(library, 6, "11:00"))
+      "passed" => wait(24h)
+      else => {}
+    }
+
+    (member, button) = if each(true, false) { (ann, "Decline") } else { (copy bo, "Take back") }
+    member.open_tab("/handovers").click(button)
+    expect standings(bo) == [:closed]
   })
 }
