@@ -44,7 +44,7 @@ Ownership:
 - A visit can't run past midnight, or overlap a visit to another spot. Visits to one spot that touch are joined.
 - The page proposes ten minutes. The server accepts any longer part of an overlap too.
 - A buyer has one proposal for each item, and a new one replaces it. It keeps the title and price that they saw, even if the item is edited later.
-- A proposal lapses when its time comes. While the item is promised to someone else or withdrawn, the spot is closed, or a week no longer fits, it can't be confirmed, and it comes back if that changes in time. No mail is sent for any of these.
+- A proposal lapses when its time comes. While the item is promised to someone else or withdrawn, the spot is closed, or a week no longer fits, it can't be confirmed, and it comes back if that changes in time. No mail is sent for any of these, and it can still be taken back or declined.
 - A mail that's held up until its handover has changed again is still sent, but says so first, and its subject is "An earlier step in your handover".
 - A seller gets at most 50 mails a day from one buyer about proposals that they haven't confirmed. The rest only show on the page, and a restart begins the count again.
 - Someone may have several handovers at the same time.

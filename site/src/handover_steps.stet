@@ -63,17 +63,17 @@ pub view Steps(entry: Entry, spot: Spot) {
       }
       :upcoming => <button on.click={call_off()}>"Call off"</button>
       :overdue => <button on.click={call_off()}>"It didn't happen"</button>
-      :on_hold if entry.is_selling => <button
+      :on_hold | :lapsed if entry.is_selling => <button
         on.click={await Server.arranging.decline(@decision.seen)}
       >
         "Decline"
       </button>
-      :awaiting_seller | :on_hold => <button
+      :awaiting_seller | :on_hold | :lapsed => <button
         on.click={await Server.arranging.call_off(@decision.seen)}
       >
         "Take back"
       </button>
-      :lapsed | :closed => {}
+      :closed => {}
     }
     if entry.may_propose_again {
       <a class="button" href="/items/{entry.item_id}#moments">"Pick another time"</a>
