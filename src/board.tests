@@ -100,6 +100,14 @@ test "an item leaves the board while it's withdrawn or its seller is disabled" {
   })
 }
 
+test "a search that's made by hand can't have thousands of words" {
+  play(() => {
+    var call = set_up_village().bo.new_call(Server.board.list(Filter { search: "kite" }, 50))
+    call.body = call.body.replace("kite", "k ".repeat(5000))
+    expect call.send().contains("Keep the search to 100 characters.")
+  })
+}
+
 // ## Through the page
 
 fn titles(tab: BrowserTab) -> List<Text> { tab.texts(css(".item-card h3")) }
