@@ -3,6 +3,7 @@ import text_search
 import server/backend { Now, User }
 import ../share/item_details { Category, ItemDetails }
 import ../share/schedule { Meeting, WallTime }
+import ../share/searching { Search }
 import ./access
 import ./items { Item }
 import ./meeting_specs { begins_by }
@@ -11,7 +12,7 @@ import ./state { Listing, State }
 import ./town_clock { TownClock }
 
 pub data Filter {
-  search: Text = "",
+  search: Search = "",
   category: Category? = none,
   spot_id: Text? = none,
   only_free: Bool = false,
