@@ -41,6 +41,7 @@ Ownership:
 - All times are on the board's own clock, in the zone that an organizer chooses. An hour that the clocks skip doesn't count toward the ten minutes. An overlap that has ten minutes outside that hour is shown whole, but no handover is suggested that starts in that hour, and a proposal without ten real minutes is refused. An hour that they repeat is offered only the first time.
 - Overlaps are looked for over 14 days, counting today. One that's under way is offered while ten minutes of it are left.
 - Items that tie are listed newest first, those with no overlap come last, and my own aren't on my board.
+- A search has up to 100 characters, and finds the items that have all of its words, whatever their case and accents.
 - A visit can't run past midnight, or overlap a visit to another spot. Visits to one spot that touch are joined.
 - The page proposes ten minutes. The server accepts any longer part of an overlap too.
 - A buyer has one proposal for each item, and a new one replaces it. It keeps the title and price that they saw, even if the item is edited later.

@@ -119,11 +119,18 @@ export query overlaps(user: User, db: State, now: Now, item_id: Text) -> List<Ov
 }
 
 fn Filter.matches(self, details: ItemDetails) -> Bool {
-  text = "{details.title} {details.description}"
   (@category is none or @category == details.category)
     and (not @only_free or details.price == 0)
-    and @search.split(' ').list().all(word => text_search.contains(text, word))
+    and (@search.is_empty() or has_words("{details.title} {details.description}", @search))
 }
+
+// `text_search.contains` would fold the text again for each word.
+fn has_words(text: Str, search: Str) -> Bool {
+  folded = text_search.fold(text)
+  text_search.fold(search).split(' ').list().all(word => folded.contains(word))
+}
+
+expect has_words("Café table, PINE", " pine  cafe ") and not has_words("Café table", "cafe chair")
 
 fn Filter.allows(self, overlap: Meeting) -> Bool { @spot_id is none or @spot_id == overlap.spot_id }
 

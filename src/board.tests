@@ -155,6 +155,9 @@ test "the board can be searched, and narrowed to a category or to what's free" w
     expect titles(tab) == ["Atlas", "Kite"]
     tab.click("Only free items")
     expect titles(tab) == ["Atlas"]
+    tab.type("Search", "maps ".repeat(30))
+    wait(1s)
+    expect titles(tab) == ["Atlas"]
   })
 }
 

@@ -1,6 +1,7 @@
 // The first screen: what's on offer, grouped by the day on which it could be picked up.
 import icons { Icon }
 import ../../share/item_details { Category }
+import ../../share/searching { Search, max_search_chars }
 import ../../src/account
 import ../../src/agenda
 import ../../src/board { Filter }
@@ -13,7 +14,7 @@ import ./parts { Empty }
 const page_size = 48
 
 view BoardScreen(
-  edit search: Text = "",
+  edit search: Search = "",
   edit category: Category? = none,
   edit spot: Text? = none,
   edit free: Bool = false,
@@ -42,7 +43,7 @@ view BoardScreen(
     <FirstStep all_spots={@all_spots} is_organizer={@me.is_organizer}/>
   }
   <div class="filters" role="search">
-    <input type="search" aria-label="Search" placeholder="Search the board" value={edit @search}/>
+    <input type="search" aria-label="Search" placeholder="Search the board" maxlength={max_search_chars} value={edit @search}/>
     <select aria-label="Category" value={edit @category}>
       <option value="">"Any kind"</option>
       for choice in Category.all { <option value={choice.name}>{choice.label}</option> }
