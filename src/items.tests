@@ -48,6 +48,14 @@ test "a member can offer 50 items at once" {
   })
 }
 
+test "withdrawing each item doesn't let a member post without end" {
+  play(() => {
+    ann = joined("ann")
+    for _ in 0..100 { ann.send(Server.items.withdraw(post_item(ann, "Mug"))) }
+    expect post_item(ann, "Hat") fails e and e.message.contains("100 items a day")
+  })
+}
+
 test "an item is posted once, even if it's sent again after the server is killed" {
   play(() => {
     ann = joined("ann")
