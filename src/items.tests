@@ -1,7 +1,7 @@
 import test_tabs { css }
 import server/scenarios { kill, start, wait }
 import ./account { joined, signed_in }
-import ./helpers { post_item }
+import ./helpers { Village, agree_on, in_march, post_item, set_up_village }
 import ./main { play }
 
 with scenarios
@@ -53,6 +53,27 @@ test "withdrawing each item doesn't let a member post without end" {
     ann = joined("ann")
     for _ in 0..100 { ann.send(Server.items.withdraw(post_item(ann, "Mug"))) }
     expect post_item(ann, "Hat") fails e and e.message.contains("100 items a day")
+  })
+}
+
+test "each member can post 100 items in 24 hours, however those leave the board" {
+  play(() => {
+    Village { admin, ann, bo, gate, .. } = set_up_village()
+    fate = each(Availability.withdrawn, Availability.taken_down, Availability.promised)
+    for _ in 0..100 {
+      id = post_item(bo, "Kite")
+      match fate {
+        :withdrawn => bo.send(Server.items.withdraw(id))
+        :taken_down => admin.send(Server.items.take_down(id, Seen.of(kite)))
+        else => agree_on(bo, ann, id, in_march(gate, 4, "08:30"))
+      }
+    }
+
+    wait(23h + 59m)
+    expect post_item(bo, "Hat") fails e and e.kind is :invalid
+    _ = post_item(ann, "Hat")
+    wait(1m)
+    _ = post_item(bo, "Hat")
   })
 }
 
