@@ -53,4 +53,4 @@ Ownership:
 - Any member with an item's link can see that it's promised or handed over, but not to whom.
 - An item that's withdrawn or taken down is hidden from all but its seller, and only a withdrawn one can be put back. A disabled member's items leave the board.
 - A spot can be closed but not deleted, and no two have the same name.
-- Each member can have 70 visits, 20 times away, 50 items on offer and 200 MB of photos. For one item, a buyer can make 10 proposals, and each person can send 30 messages.
+- Each member can have 70 visits, 20 times away, 50 items on offer and 200 MB of photos, and can post 100 items in any 24 hours. An item whose handover is called off goes back on offer even past the 50. For one item, a buyer can make 10 proposals, and each person can send 30 messages.

@@ -22,6 +22,9 @@ pub data Item {
 // This keeps one member from burying everyone else's items.
 const max_on_offer = 50
 
+// An item is never removed, so this keeps one member from filling the server's memory.
+const max_daily_posts = 100
+
 pub fn shown(db: State, user: User, id: Str, listing: Listing) -> Item {
   Item {
     id,
@@ -46,6 +49,11 @@ export query mine(user: User, db: State) -> List<Item> {
 
 export mutation post(user: User, edit db: State, edit tx: Tx, details: ItemDetails) -> Text {
   check_has_room(db, user)
+  recent = access.own_listings(db, user).count(((_, listing)) => tx.now - listing.posted_at < 24h)
+  if recent >= max_daily_posts {
+    fail calls.invalid("You can post up to {max_daily_posts} items a day. Try again tomorrow.")
+  }
+
   id = tx.new_id()
   db.listings.insert(id, Listing { seller_id: user.id, details, posted_at: tx.now })
   id
