@@ -49,8 +49,10 @@ test "only organizers can tell what a member's email address is" with scenarios 
       () => admin.post_call(Server.people.invite("Ann", "amy@example.com", :member)),
     )
 
-    set_photo(bo, post_item(bo, "Lamp"))
-    set_up_week(bo, bo.send(Server.spots.list())[0].id, 1)
+    gate = copy bo.send(Server.spots.list())[0].id
+    use_the_other_writes(bo, gate)
+    add_habit(admin, gate, [7], "20:00", "21:00")
+    propose_for(bo, post_item(admin, "Kite"), in_march(gate, 7, "20:00"))
   })
 }
 

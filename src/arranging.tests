@@ -4,7 +4,7 @@ import test_tabs { css }
 import server/scenarios { wait }
 import ./account { joined }
 import ./helpers {
-  add_habit, confirm_first, first_plan, in_march, propose_for, set_up_village, standings,
+  Village, add_habit, confirm_first, first_plan, in_march, propose_for, set_up_village, standings,
   with_a_proposal,
 }
 import ./items
@@ -85,6 +85,25 @@ test "a seller who confirms four buyers at once gets exactly one handover" {
       replies = tasks.map_index(4, i => village.ann.post_call(Server.arranging.confirm(plans[i])))
       expect replies.count(reply => reply.status() == 200) == 1
       expect replies.count(reply => reply.contains("already has a confirmed handover")) == 3
+    })
+  })
+}
+
+test "of a confirmation and a change that race, exactly one goes through" {
+  play(() => {
+    Village { ann, bo, gate, kite, .. } = with_a_proposal()
+    plan = first_plan(bo)
+    thursday = in_march(gate, 4, "08:30")
+    rivals = [
+      (copy ann, Server.items.withdraw(kite)),
+      (copy bo, Server.arranging.call_off(plan)),
+      (copy bo, Server.arranging.propose(kite, Seen.of(plan.value.details), thursday)),
+    ]
+
+    racers = [(copy ann, Server.arranging.confirm(plan)), copy rivals[each(0..3)]]
+    simulate(only: [], () => {
+      replies = tasks.map_index(2, i => racers[i].0.post_call(racers[i].1))
+      expect replies.count(reply => reply.status() == 200) == 1
     })
   })
 }
