@@ -24,6 +24,15 @@ pub fn proposing(
     }
   }
 
+  // A buyer who is told that it's sent has a proposal waiting.
+  claim if succeeds {
+    any id: Text {
+      db.saved_handover(id) is some(made)
+        and (made.item_id, made.buyer_id, made.stage) == (item_id, user.id, :proposed)
+        and made.terms.meeting == meeting
+    }
+  }
+
   propose(user, edit db, edit tx, item_id, seen, meeting)
 }
 

@@ -25,6 +25,8 @@ pub fn find(db: State, user: User, proposal: Handover, clock: TownClock) -> Obst
       and db.is_open(proposal.terms.meeting.spot_id)
       and db.is_listed(proposal.item_id)
       and not db.is_promised(proposal.item_id)
+      and not db.departures.has(proposal.buyer_id)
+      and clock.coming_days().has(proposal.terms.meeting.date)
   }
 
   // Nothing else stands in a proposal's way.
