@@ -1,9 +1,11 @@
 # Notes
 
 ## Open questions
-- **How far are members trusted?** An overlap is a piece of the seller's week, so a member who pretends to be at one spot all day learns when each seller is there. The brief can't be met without showing that much. Nobody can claim two spots at once, and an organizer can make the board invitation-only. It starts out open to anyone. Should it start closed?
+- **How far are members trusted?** An overlap is a piece of the seller's week, and nothing limits how long a visit is or how often a week changes. So a member who pretends to be at each spot all day, one after another, learns every seller's whole week in under a second. Any buyer who is offered next Tuesday but not this one can also tell that the seller is away. The week's screen warns of both. An organizer can make the board invitation-only, but it starts out open to anyone. Should it start closed, or should a week's hours and changes be limited?
 - **Does a confirmed handover outlast a change of routine?** We say yes, since it's a promise. The person whose week has changed is warned, and either of them can call it off.
-- **Should a handover keep its currency and time zone?** If an organizer changes either, prices and times keep their numbers, even in a confirmed handover, so $3 becomes £3. The settings screen says so, but the buyer and the seller aren't told. We allow it, so that a board that was set up wrongly can be put right.
+- **Should a handover keep its currency and time zone?** If an organizer changes either, prices and times keep their numbers, even in a confirmed handover, so $3 becomes £3. That's so even for a confirmation that's sent from a screen that still shows $3. The settings screen says so, but the buyer and the seller aren't told. We allow it, so that a board that was set up wrongly can be put right.
+- **Is the photo part of the deal?** A proposal keeps its item's words and price, but a seller can change the photo before confirming, and the buyer isn't told. Should they be?
+- **May two members have the same name?** They may, so anyone can pass for a neighbor or for "Admin", and only organizers can tell them apart. Should names be unique?
 
 ## Rules that must always hold
 Who may see and do what:

@@ -84,7 +84,7 @@ test "nobody can tell anything about a seller's week beyond their overlaps" with
 
 // Bo loses both Thursdays, on which he has a confirmed handover and a proposal. In one world that's
 // because Ann has two trips planned, and in the other she has stopped coming on Thursdays.
-test "nobody can tell that a seller is away, or for how long" with scenarios {
+test "a seller's days away show only as overlaps that are missing" with scenarios {
   set_time_limit(5m)
   two_worlds.run(play, worlds => {
     Village { admin, ann, bo, gate, library, kite, .. } = set_up_village()

@@ -17,7 +17,7 @@ view WeekScreen() at "/week" in MemberLayout {
     <hgroup>
       <h1>"My week"</h1>
       <p>
-        "Only you see all of this. When you're selling, others see just the times they share with you."
+        "Only you see this page. When you're selling, any member can see which of your times match the ones they enter."
       </p>
     </hgroup>
     <a class="button narrow-only" href="#add">"Add a time"</a>
