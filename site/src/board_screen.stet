@@ -43,7 +43,13 @@ view BoardScreen(
     <FirstStep all_spots={@all_spots} is_organizer={@me.is_organizer}/>
   }
   <div class="filters" role="search">
-    <input type="search" aria-label="Search" placeholder="Search the board" maxlength={max_search_chars} value={edit @search}/>
+    <input
+      type="search"
+      aria-label="Search"
+      placeholder="Search the board"
+      maxlength={max_search_chars}
+      value={edit @search}
+    />
     <select aria-label="Category" value={edit @category}>
       <option value="">"Any kind"</option>
       for choice in Category.all { <option value={choice.name}>{choice.label}</option> }

@@ -8,7 +8,9 @@ pub view DaysAway(absences: [Absence]) {
   <div class="card stack">
     <hgroup>
       <h2>"Days away"</h2>
-      <p>"On holiday, or off sick? Nothing is suggested for those days, so buyers may notice that you're away."</p>
+      <p>
+        "On holiday, or off sick? Nothing is suggested for those days, so buyers may notice that you're away."
+      </p>
     </hgroup>
     if not absences.is_empty() {
       <ul class="list absences">

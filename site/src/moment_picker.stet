@@ -99,7 +99,9 @@ view ProposalForm(item: Item, overlap: Overlap, proposed: Plan?, now: WallTime) 
     <label>
       "Meet at"
       <select value={@meeting.from} on.change={@picked = value}>
-        for slot in overlap.slots key slot.from { <option value={slot.from}>{clock_time(slot.from)}</option> }
+        for slot in overlap.slots key slot.from {
+          <option value={slot.from}>{clock_time(slot.from)}</option>
+        }
       </select>
     </label>
     <button class="primary" disabled={@is_sent}>
