@@ -1,15 +1,11 @@
 # Notes
 
 ## Open questions
-- **How far are members trusted?** An overlap is a piece of the seller's week, and nothing limits how long a visit is or how often a week changes. So a member who pretends to be at each spot all day, one after another, learns every seller's whole week in under a second. Any buyer who is offered next Tuesday but not this one can also tell that the seller is away. The week's screen warns of both. An organizer can make the board invitation-only, but it starts out open to anyone. Should it start closed, or should a week's hours and changes be limited?
-- **Does a confirmed handover outlast a change of routine?** We say yes, since it's a promise. The person whose week has changed is warned, and either of them can call it off.
-- **Should a handover keep its currency and time zone?** If an organizer changes either, prices and times keep their numbers, even in a confirmed handover, so $3 becomes £3. That's so even for a confirmation that's sent from a screen that still shows $3. The settings screen says so, but the buyer and the seller aren't told. We allow it, so that a board that was set up wrongly can be put right.
-- **Is the photo part of the deal?** A proposal keeps its item's words and price, but a seller can change the photo before confirming, and the buyer isn't told. Should they be?
-- **May two members have the same name?** They may, so anyone can pass for a neighbor or for "Admin", and only organizers can tell them apart. Should names be unique?
+There are none.
 
 ## Rules that must always hold
 Who may see and do what:
-- A **visitor** sees the board's name, and can sign in or join. They see nothing else.
+- A **visitor** sees the board's name, and can sign in, or join if the board is open. They see nothing else.
 - A **member** sees the spots and the items on offer, keeps their own week, sells their own items and proposes handovers for other people's.
 - An **organizer** is a member who also lists the spots, chooses the board's settings, takes down unsuitable items, and invites or disables members.
 - An **admin** is an organizer who also gives out roles.
@@ -22,7 +18,7 @@ Suggestions:
 
 Privacy:
 
-5. I'm shown only my overlaps with a seller, and never the rest of their week. That goes for organizers and admins too.
+5. I'm shown only my overlaps with a seller, and never the rest of their week. That goes for organizers and admins too. A warning tells me only that our own handover no longer fits their week, and never why.
 6. Only its buyer and its seller see a handover and its messages.
 
 Agreements:
@@ -38,21 +34,30 @@ Ownership:
 12. Only I can post or edit my items. An organizer can only take one down.
 13. Only an organizer can change the spots or the board's settings.
 14. Only I can write a message or call off in my name, and nobody can change or remove a message.
+15. Nobody can take a name that another account has, even an invited or disabled one.
 
 ## Other rules
 - All times are on the board's own clock, in the zone that an organizer chooses. An hour that the clocks skip doesn't count toward the ten minutes. An overlap that has ten minutes outside that hour is shown whole, but no handover is suggested that starts in that hour, and a proposal without ten real minutes is refused. An hour that they repeat is offered only the first time.
+- After a change of zone, times keep their numbers, since 8:30 at the gate is still 8:30.
 - Overlaps are looked for over 14 days, counting today. One that's under way is offered while ten minutes of it are left.
 - Items that tie are listed newest first, those with no overlap come last, and my own aren't on my board.
 - A search has up to 100 characters, and finds the items that have all of its words, whatever their case and accents.
 - A visit can't run past midnight, or overlap a visit to another spot. Visits to one spot that touch are joined.
 - The page proposes ten minutes. The server accepts any longer part of an overlap too.
 - A buyer has one proposal for each item, and a new one replaces it. It keeps the title and price that they saw, even if the item is edited later.
+- The photo isn't part of the deal, since the buyer sees the item before paying.
 - A proposal lapses when its time comes. While the item is promised to someone else or withdrawn, the spot is closed, or a week no longer fits, it can't be confirmed, and it comes back if that changes in time. No mail is sent for any of these, and it can still be taken back or declined.
 - A mail that's held up until its handover has changed again is still sent, but says so first, and its subject is "An earlier step in your handover".
 - A seller gets at most 50 mails a day from one buyer about proposals that they haven't confirmed. The rest only show on the page, and a restart begins the count again.
 - Someone may have several handovers at the same time.
 - Either person can call a handover off until it's marked as handed over, which is final. The seller can mark it at any time once it's confirmed, and the buyer once it has begun. Until then the item stays promised.
+- A confirmed handover stands when a week changes, and no mail is sent. While it's upcoming, it shows the first of these that's true: the other person has left, the item is taken down, the spot is closed, it's no longer in my week, it's no longer in theirs. My week says when one no longer fits my own week, whichever of those it shows.
 - Any member with an item's link can see that it's promised or handed over, but not to whom.
 - An item that's withdrawn or taken down is hidden from all but its seller, and only a withdrawn one can be put back. A disabled member's items leave the board.
 - A spot can be closed but not deleted, and no two have the same name.
+- A board is invitation-only from before it has any account until an organizer opens it. One that had members under an earlier release keeps its setting. An organizer is pointed to inviting people while every other account, if there is any, is disabled.
+- Nothing limits a week's hours or how often it changes.
+- Names are the same if they differ only in case, accents, spaces or invisible characters. I can respell my own, even if I already share it with someone. A withdrawn invitation frees its name.
+- Someone who is joining learns that a name is taken only after giving a valid code, which they can use again with another name.
+- An admin who is added by ADMIN_EMAIL gets the first free name of "Admin", "Admin 2" and so on.
 - Each member can have 70 visits, 20 times away, 50 items on offer and 200 MB of photos, and can post 100 items in any 24 hours. An item whose handover is called off goes back on offer even past the 50. For one item, a buyer can make 10 proposals, and each person can send 30 messages.
