@@ -1,0 +1,2 @@
+
+1632410942 26769 47 2 6036
