@@ -5,10 +5,11 @@
 // - Olga became an admin, and disabled the first, who is named Admin.
 // Nobody touched the settings.
 import test_tabs { css }
-import server/scenarios
+import server/scenarios { kill, start }
 import ./account { signed_in }
 import ./helpers { standings }
 import ./main { play_from }
+import ./town { change_settings }
 
 with scenarios
 
@@ -28,5 +29,17 @@ test "an earlier release's board opens, with its members and their handovers" wi
     ann = signed_in("ann")
     expect standings(ann) == [:to_answer, :upcoming]
     expect ann.open_tab("/handovers").texts(css(".deal")) == ["To Bo · $3", "To Cy · $3"]
+  })
+}
+
+test "an earlier release's handovers keep the currency that they showed" with test_tabs {
+  play_upgraded(() => {
+    (ann, olga) = (signed_in("ann"), signed_in("olga"))
+    for currency in ["GBP", "JPY"] {
+      change_settings(olga, town => town.currency = currency)
+      kill()
+      start([])
+      expect ann.open_tab("/handovers").texts(css(".deal")) == ["To Bo · $3", "To Cy · $3"]
+    }
   })
 }
