@@ -45,6 +45,7 @@ export query mine(user: User, db: State, now: Now) -> Agenda {
     db.saved_handover(entry.plan.id) is some(saved)
       and (saved.buyer_id == user.id or saved.seller_id == user.id)
       and entry.plan.details == saved.terms.details
+      and entry.currency == db.currency_of(saved.terms)
       and entry.plan.meeting == saved.terms.meeting
   }
 
@@ -67,6 +68,7 @@ export query mine(user: User, db: State, now: Now) -> Agenda {
 
 fn describe(db: State, user: User, id: Str, saved: Handover, clock: TownClock) -> Entry {
   claim result.plan == arranging.plan_of(id, saved)
+  claim result.currency == db.currency_of(saved.terms)
   claim (result.standing is :upcoming)
     == (saved.stage is :confirmed and not clock.has_ended(saved.terms.meeting))
 
@@ -76,7 +78,7 @@ fn describe(db: State, user: User, id: Str, saved: Handover, clock: TownClock) -
     item_id: saved.item_id,
     starts_at: clock.start_of(saved.terms.meeting),
     ends_at: clock.end_of(saved.terms.meeting),
-    currency: db.town.currency,
+    currency: db.currency_of(saved.terms),
     is_selling: access.side(user, saved) is :seller,
     other_person: account.name_of(db, saved.other_than(user.id)),
     standing,

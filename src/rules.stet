@@ -75,6 +75,11 @@ pub State is saved_state.Stored {
     kept_details = tx.keeps_rule("a proposal has its item's title and price", as_listed)
     proved require kept_details
 
+    // No change, to the settings or to anything else, puts the same terms in another currency.
+    if not tx.skips_proof {
+      proved require every terms: Terms { after.currency_of(terms) == before.currency_of(terms) }
+    }
+
     // It's `invariants` that refuses to confirm an item that's already promised.
     on_offer = handovers.all_changes(before.handovers, (_, was, now) => {
       current = opened(now) else return true

@@ -12,7 +12,7 @@ import server/store
 import ../share/item_details { ItemDetails }
 import ../share/spot_details { SpotDetails }
 import ../share/town_settings { Currency, TownName }
-import ./handover { Handover, HandoverIndexes, Message, Side }
+import ./handover { Handover, HandoverIndexes, Message, Side, Terms }
 import ./roles { Role }
 import ./routine { Routine }
 import ./town_clock { TownClock }
@@ -81,6 +81,8 @@ pub State is store.Tables
 pub fn State.clock(self, now: Moment) -> TownClock { TownClock(@town.zone, now) }
 
 pub fn State.is_open(self, spot_id: Str) -> Bool { @spots.get(spot_id)?.is_open == true }
+
+pub fn State.currency_of(self, _terms: Terms) -> Currency { @town.currency }
 
 pub type Availability = on_offer | promised | sold | withdrawn | taken_down
 
