@@ -25,7 +25,7 @@ Agreements:
 
 7. An item has at most one confirmed handover, and is sold at most once.
 8. Only the buyer proposes, only the seller confirms, and nobody buys their own item.
-9. What the seller confirms is what the buyer proposed: the same item, price, spot and time. A proposal has the title and price that its item had then, and only an item that's on offer can be proposed or confirmed.
+9. What the seller confirms, and what both see afterward, is what the buyer proposed: the same item, price, currency, spot and time. A proposal has the title, price and currency that its item had then, and only an item that's on offer can be proposed or confirmed.
 10. An item that's promised or sold can't be edited or withdrawn by its seller.
 
 Ownership:
@@ -44,7 +44,8 @@ Ownership:
 - A search has up to 100 characters, and finds the items that have all of its words, whatever their case and accents.
 - A visit can't run past midnight, or overlap a visit to another spot. Visits to one spot that touch are joined.
 - The page proposes ten minutes. The server accepts any longer part of an overlap too.
-- A buyer has one proposal for each item, and a new one replaces it. It keeps the title and price that they saw, even if the item is edited later.
+- A buyer has one proposal for each item, and a new one replaces it. It keeps the title, price and currency that they saw, whatever changes later, and is refused if their screen showed earlier ones. A handover that was saved before handovers had currencies keeps the one that its board had at the upgrade.
+- An item's asking price keeps its number and follows the board's currency. Once it's promised or handed over, its page and its card show the buyer and the seller the agreed price instead.
 - The photo isn't part of the deal, since the buyer sees the item before paying.
 - A proposal lapses when its time comes. While the item is promised to someone else or withdrawn, the spot is closed, or a week no longer fits, it can't be confirmed, and it comes back if that changes in time. No mail is sent for any of these, and it can still be taken back or declined.
 - A mail that's held up until its handover has changed again is still sent, but says so first, and its subject is "An earlier step in your handover".

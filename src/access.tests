@@ -7,14 +7,13 @@ import ../share/schedule { Absence, Visit, Weekday }
 import ./account { joined, signed_in }
 import ./helpers {
   Village, add_habit, add_spot, agree_on, confirm_first, first_plan, habit, in_march, march,
-  post_item, propose_for, set_up_village, with_a_proposal,
+  post_item, propose_for, seen_offer, set_up_village, with_a_proposal,
 }
 import ./main { play }
 import ./people { invited }
 import ./photos { set_photo }
 import ./week
 import ./spots
-import ./items
 import ./arranging { Plan }
 import ./chat
 import ./agenda
@@ -132,7 +131,7 @@ test "nobody else can tell that a buyer has proposed a handover" with scenarios 
   set_time_limit(5m)
   two_worlds.run(play, worlds => {
     village = set_up_village()
-    seen = Seen.of(village.bo.send(Server.items.one(village.kite)).details)
+    seen = seen_offer(village.bo, village.kite)
     proposing = Server.arranging.propose(village.kite, seen, in_march(village.gate, 2, "08:30"))
     _ = worlds.secretly(
       owner: village.bo,

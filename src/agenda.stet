@@ -25,7 +25,6 @@ pub data Entry {
   item_id: Text,
   starts_at: Moment,
   ends_at: Moment,
-  currency: Text,
   is_selling: Bool,
   other_person: Text,
   standing: Standing,
@@ -45,7 +44,7 @@ export query mine(user: User, db: State, now: Now) -> Agenda {
     db.saved_handover(entry.plan.id) is some(saved)
       and (saved.buyer_id == user.id or saved.seller_id == user.id)
       and entry.plan.details == saved.terms.details
-      and entry.currency == db.currency_of(saved.terms)
+      and entry.plan.currency == db.currency_of(saved.terms)
       and entry.plan.meeting == saved.terms.meeting
   }
 
@@ -67,18 +66,16 @@ export query mine(user: User, db: State, now: Now) -> Agenda {
 }
 
 fn describe(db: State, user: User, id: Str, saved: Handover, clock: TownClock) -> Entry {
-  claim result.plan == arranging.plan_of(id, saved)
-  claim result.currency == db.currency_of(saved.terms)
+  claim result.plan == arranging.plan_of(db, id, saved)
   claim (result.standing is :upcoming)
     == (saved.stage is :confirmed and not clock.has_ended(saved.terms.meeting))
 
   (standing, notice) = assess(db, user, saved, clock)
   Entry {
-    plan: arranging.plan_of(id, saved),
+    plan: arranging.plan_of(db, id, saved),
     item_id: saved.item_id,
     starts_at: clock.start_of(saved.terms.meeting),
     ends_at: clock.end_of(saved.terms.meeting),
-    currency: db.currency_of(saved.terms),
     is_selling: access.side(user, saved) is :seller,
     other_person: account.name_of(db, saved.other_than(user.id)),
     standing,

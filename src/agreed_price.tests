@@ -57,6 +57,20 @@ test "a proposal from a screen that shows an earlier currency is refused" with t
   })
 }
 
+test "a buyer can propose the same time again, in the new currency" with test_tabs {
+  play(() => {
+    village = with_a_proposal()
+    in_dollars = first_plan(village.ann)
+    change_settings(village.admin, town => town.currency = "GBP")
+    tab = village.bo.open_tab("/items/{village.kite}")
+    tab.click("Change to Mar 2, 8:30–8:40 AM")
+    expect tab.is_disabled("Proposed")
+    expect_both_see(village, "£3")
+    expect village.ann.send(Server.arranging.confirm(in_dollars)) fails e
+      and e.code == "changed_elsewhere"
+  })
+}
+
 // An organizer chooses the currency, Ann may raise her price, and the handover takes a step.
 data Turn { currency: Money, is_repriced: Bool, goes_ahead: Bool }
 
@@ -96,7 +110,7 @@ test "whatever changes, both see the price and the currency that the buyer last 
 
       for member in [copy ann, copy bo] {
         entry = copy member.send(Server.agenda.mine()).entries[0]
-        expect (entry.plan.details.price, entry.currency)
+        expect (entry.plan.details.price, entry.plan.currency)
           == (proposed.details.price, proposed.currency)
       }
     }

@@ -20,14 +20,19 @@ pub data Plan {
   id: Text,
   stage: Stage,
   details: ItemDetails,
+  currency: Text,
   meeting: Meeting,
   proposal_count: Int,
 }
 
-pub fn plan_of(id: Str, saved: Handover) -> Plan {
-  Terms { details, meeting } = saved.terms
-  Plan { id, stage: saved.stage, details, meeting, proposal_count: saved.proposal_count }
+pub fn plan_of(db: State, id: Str, saved: Handover) -> Plan {
+  Terms { details, meeting, .. } = saved.terms
+  currency = db.currency_of(saved.terms)
+  Plan { id, stage: saved.stage, details, currency, meeting, proposal_count: saved.proposal_count }
 }
+
+// An item as a buyer saw it when they proposed.
+pub data Offer { details: ItemDetails, currency: Text }
 
 // This keeps a buyer who has been declined from asking without end.
 const max_proposals = 10
@@ -38,12 +43,12 @@ export mutation propose(
   edit db: State,
   edit tx: Tx,
   item_id: Text,
-  seen: Seen<ItemDetails>,
+  seen: Seen<Offer>,
   meeting: Meeting,
 ) {
   listing = access.listing_to_buy(db, user, item_id)
-  seen.check_unchanged(listing.details)
-  terms = Terms { details: listing.details, meeting }
+  seen.check_unchanged(Offer { details: listing.details, currency: db.town.currency })
+  terms = Terms { details: listing.details, meeting, currency: db.town.currency }
   if access.own_proposal(db, user, item_id) is some((id, earlier)) {
     proposal = proposed_again(earlier, terms)
     check_can_go_ahead(db, user, proposal, tx.now)
@@ -111,7 +116,7 @@ fn as_seen(db: State, user: User, seen: Seen<Plan>, step: access.Step, now: Mome
   }
 
   saved = access.own_handover(db, user, seen.value.id)
-  seen.check_unchanged(plan_of(seen.value.id, saved))
+  seen.check_unchanged(plan_of(db, seen.value.id, saved))
   if access.step_refusal(user, saved, step, db.clock(now)) is some(reason) {
     fail calls.forbidden(reason)
   }

@@ -4,8 +4,8 @@ import test_tabs { css }
 import server/scenarios { wait }
 import ./account { joined }
 import ./helpers {
-  Village, add_habit, confirm_first, first_plan, in_march, propose_for, set_up_village, standings,
-  with_a_proposal,
+  Village, add_habit, confirm_first, first_plan, in_march, propose_for, seen_offer, set_up_village,
+  standings, with_a_proposal,
 }
 import ./items
 import ./main { play }
@@ -43,7 +43,7 @@ test "a proposal has to fit inside an overlap in the next two weeks" {
 test "a call that's made by hand can't propose nine minutes" {
   play(() => {
     village = set_up_village()
-    seen = Seen.of(village.bo.send(Server.items.one(village.kite)).details)
+    seen = seen_offer(village.bo, village.kite)
     var call = village.bo.new_call(
       Server.arranging.propose(village.kite, seen, in_march(village.gate, 2, "08:30"))
     )
@@ -97,7 +97,7 @@ test "of a confirmation and a change that race, exactly one goes through" {
     rivals = [
       (copy ann, Server.items.withdraw(kite)),
       (copy bo, Server.arranging.call_off(plan)),
-      (copy bo, Server.arranging.propose(kite, Seen.of(plan.value.details), thursday)),
+      (copy bo, Server.arranging.propose(kite, seen_offer(bo, kite), thursday)),
     ]
 
     racers = [(copy ann, Server.arranging.confirm(plan)), copy rivals[each(0..3)]]
@@ -159,11 +159,12 @@ test "a proposal can't be confirmed once its spot closes, a week changes or its 
 test "a buyer is never held to a price that they didn't see" {
   play(() => {
     village = with_a_proposal()
-    cheap = copy first_plan(village.bo).value.details
+    as_it_was = seen_offer(village.cy, village.kite)
+    cheap = as_it_was.value.details
     dear = ItemDetails { ..cheap, price: 30 }
     _ = village.ann.send(Server.items.update(village.kite, Edit.of(cheap, dear)))
     proposing =
-      Server.arranging.propose(village.kite, Seen.of(cheap), in_march(village.library, 6, "11:00"))
+      Server.arranging.propose(village.kite, as_it_was, in_march(village.library, 6, "11:00"))
     expect village.cy.send(proposing) fails e and e.code == "changed_elsewhere"
 
     confirm_first(village.ann)

@@ -10,17 +10,18 @@ pub fn proposing(
   edit db: State,
   edit tx: Tx,
   item_id: Text,
-  seen: Seen<ItemDetails>,
+  seen: Seen<Offer>,
   meeting: Meeting,
 ) {
-  // What's saved is the time that the buyer chose, and the item as it was on their screen.
+  // What's saved is the time that the buyer chose, and the item and currency on their screen.
   claim every id: Text {
     if db.saved_handover(id) != (old db).saved_handover(id) {
       db.saved_handover(id) is some(made)
         and made.stage is :proposed
         and made.item_id == item_id
         and made.buyer_id == user.id
-        and made.terms == (Terms { details: seen.value, meeting })
+        and (made.terms.details, made.terms.meeting) == (seen.value.details, meeting)
+        and made.terms.currency == seen.value.currency
     }
   }
 
@@ -41,7 +42,8 @@ pub fn confirming(user: User, edit db: State, edit tx: Tx, seen: Seen<Plan>) {
   claim if succeeds {
     db.saved_handover(seen.value.id) is some(agreed)
       and agreed.stage is :confirmed
-      and agreed.terms == (Terms { details: seen.value.details, meeting: seen.value.meeting })
+      and (agreed.terms.details, agreed.terms.meeting) == (seen.value.details, seen.value.meeting)
+      and db.currency_of(agreed.terms) == seen.value.currency
   }
 
   // Nobody turns up for an item that's promised or sold to someone else. This reads the handovers

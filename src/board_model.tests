@@ -306,7 +306,8 @@ fn Town.try_proposing(self, edit rng: Rng, now: Moment) {
     )
 
   var db = copy @db, tx = saved_state.fake_tx(buyer.id, now, 0)
-  (user, seen) = (fake_user(buyer.id), Seen.of(offer.details))
+  (user, seen) =
+    (fake_user(buyer.id), Seen.of(arranging.Offer { details: offer.details, currency: "USD" }))
   if not is_allowed {
     expect arranging.propose(user, edit db, edit tx, offer.id, seen, meeting) fails CallError(_)
     return

@@ -3,12 +3,14 @@ import server/private_rows { Private }
 import server/store
 import ../share/item_details { ItemDetails }
 import ../share/schedule { Meeting }
+import ../share/town_settings { Currency }
 
 pub type Side = buyer | seller
 pub type Stage = proposed | confirmed | completed | declined | called_off(by: Side)
 
-// `details` is the item as the buyer saw it, so a later edit can't change what they'll pay.
-pub data Terms { details: ItemDetails, meeting: Meeting }
+// These are as the buyer saw them, so no later change can alter what they'll pay. Terms that an
+// earlier release saved have no `currency`, so read it with `State.currency_of`.
+pub data Terms { details: ItemDetails, meeting: Meeting, currency: Currency? = none }
 
 pub type MessageText = Text
   where not it.is_blank() and it.char_count() <= 300, "Write a message of up to 300 characters."

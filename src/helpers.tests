@@ -7,7 +7,7 @@ import ../share/schedule { Meeting, Weekday, minute_of }
 import ../share/spot_details { SpotDetails }
 import ./account { joined, signed_in }
 import ./agenda { Standing }
-import ./arranging { Plan }
+import ./arranging { Offer, Plan }
 import ./items
 import ./spots
 import ./week { Habit }
@@ -72,9 +72,13 @@ pub fn in_march(spot_id: Str, day: Int, start: Str) -> Meeting {
   Meeting { spot_id, date: march(day), from, to: from + 10 }
 }
 
+pub fn seen_offer(buyer: TestClient, item_id: Str) -> Seen<Offer> {
+  item = buyer.send(Server.items.one(item_id))
+  Seen.of(Offer { details: item.details, currency: item.currency })
+}
+
 pub fn propose_for(buyer: TestClient, item_id: Str, meeting: Meeting) {
-  seen = Seen.of(buyer.send(Server.items.one(item_id)).details)
-  buyer.send(Server.arranging.propose(item_id, seen, meeting))
+  buyer.send(Server.arranging.propose(item_id, seen_offer(buyer, item_id), meeting))
 }
 
 pub fn first_plan(member: TestClient) -> Seen<Plan> {

@@ -10,13 +10,15 @@ pub State is saved_state.Stored {
   // This runs after every change, whichever mutation, job or sign-up made it. If a rule is broken,
   // nothing is saved. Each `proved require` has `stet prove` show that no mutation breaks its rule.
   fn rules(before: State, after: State, edit tx: saved_state.Tx) {
-    State { town, names, departures, spots, routines, listings, handovers } = after
+    State { town, names, departures, spots, routines, listings, handovers, currency_of_old_terms } =
+      after
     is_organizer = tx.role >= Role.organizer.rank()
 
     only_own_name = names.all_changes(before.names, (id, _, _) => id == tx.user_id)
     tx.guard_rule("only an organizer can set someone else's name", only_own_name or is_organizer)
 
     is_same_board = town == before.town
+      and currency_of_old_terms == before.currency_of_old_terms
       and departures.all_changes(before.departures, (_, _, _) => false)
       and spots.all_changes(before.spots, (_, _, _) => false)
     kept_board =
@@ -70,6 +72,7 @@ pub State is saved_state.Stored {
       current = opened(now) else return true
       if current.stage is not :proposed or not is_newly_agreed(opened(was), current) { return true }
       listings.get(current.item_id)?.details == current.terms.details
+        and current.terms.currency == town.currency
     })
 
     kept_details = tx.keeps_rule("a proposal has its item's title and price", as_listed)

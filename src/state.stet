@@ -74,6 +74,9 @@ pub type State {
   pub listings: store.Table<Text, Listing, store.InMemory, ListingIndexes> = store.Table(),
   pub handovers: store.Table<Text, Private<Handover>, store.InMemory, HandoverIndexes> =
     store.Table(),
+
+  // For terms that have no currency of their own. It's none until the settings are next saved.
+  pub currency_of_old_terms: Currency? = none,
 }
 
 pub State is store.Tables
@@ -82,7 +85,9 @@ pub fn State.clock(self, now: Moment) -> TownClock { TownClock(@town.zone, now) 
 
 pub fn State.is_open(self, spot_id: Str) -> Bool { @spots.get(spot_id)?.is_open == true }
 
-pub fn State.currency_of(self, _terms: Terms) -> Currency { @town.currency }
+pub fn State.currency_of(self, terms: Terms) -> Currency {
+  terms.currency else @currency_of_old_terms else @town.currency
+}
 
 pub type Availability = on_offer | promised | sold | withdrawn | taken_down
 

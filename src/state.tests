@@ -2,7 +2,7 @@
 // would notice if a rule were weakened or removed.
 import time { Date }
 import ../share/schedule { Meeting, Visit }
-import ./handover { Stage, Terms }
+import ./handover { Stage }
 
 const kite = Listing {
   seller_id: "ann",
@@ -87,7 +87,7 @@ const friday = Meeting {
 }
 
 fn put_handover(edit db: State, buyer_id: Str, stage: Stage, meeting: Meeting = friday) {
-  terms = Terms { details: kite.details, meeting }
+  terms = Terms { details: kite.details, meeting, currency: "USD" }
   saved = Handover { item_id: "kite", buyer_id, seller_id: "ann", terms, stage }
   db.handovers.put(buyer_id, Private(buyer_id, saved))
 }
@@ -213,6 +213,26 @@ test "a proposal has its item's title and price" {
   })
 
   expect broken == "a proposal has its item's title and price"
+}
+
+test "a proposal has the board's currency, and is confirmed in its own" {
+  other: Currency? = each(none, some("JPY"))
+  proposing = broken_rule("bo", db => {
+    put_handover(edit db, "bo", :proposed)
+    edit_bos_handover(edit db, saved => saved.terms.currency = other)
+  })
+
+  expect proposing == "a proposal has its item's title and price"
+
+  var before = with_bos_handover(:proposed)
+  before.town.currency = "JPY"
+  expect broken_rule("ann", before, db => put_handover(edit db, "bo", :confirmed)) is none
+  confirming = broken_rule("ann", before, db => {
+    put_handover(edit db, "bo", :confirmed)
+    edit_bos_handover(edit db, saved => saved.terms.currency = other)
+  })
+
+  expect confirming == "only the buyer proposes, and only the seller confirms"
 }
 
 test "once an item is edited, it's the title and price in the proposal that are confirmed" {

@@ -27,6 +27,11 @@ export query zones(_staff: Staff) -> List<Text> {
 export mutation update(_staff: Staff, edit db: State, change: Edit<TownSettings>) -> TownSettings {
   TownSettings { name, zone, currency, is_invitation_only } = change.over(shown(db.town))
   if tzdata.load(zone) is none { fail calls.invalid("Choose a time zone from the list.") }
-  db.town = Town { name, zone, currency, is_invitation_only }
+  save(edit db, Town { name, zone, currency, is_invitation_only })
   shown(db.town)
+}
+
+fn save(edit db: State, changed: Town) {
+  if db.currency_of_old_terms is none { db.currency_of_old_terms = db.town.currency }
+  db.town = changed
 }

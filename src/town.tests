@@ -1,6 +1,9 @@
 import test_tabs { open_blank_tab, open_tab }
 import server/scenarios { TestClient, anonymous, checkpoint }
 import ./account { join_by_form, joined, mailed_code, sign_in_by_form, signed_in }
+import ../share/item_details { ItemDetails }
+import ./handover { Terms }
+import ./helpers { in_march }
 import ./main { play }
 import ./people { invited }
 
@@ -58,4 +61,17 @@ test "on an invitation-only board, even a code that was mailed earlier lets nobo
     expect not open_tab("/").is_visible("Create an account")
     expect invited("bo").0.send(Server.account.me()).name == "bo"
   })
+}
+
+test "terms from an earlier release keep the currency that their board had, whichever it was" {
+  terms = Terms {
+    details: ItemDetails { title: "Kite", price: 3 },
+    meeting: in_march("gate", 2, "08:30"),
+  }
+
+  var db = State { town: Town { currency: "EUR" } }
+  for currency in ["GBP", "JPY"] {
+    save(edit db, Town { currency })
+    expect db.town.currency == currency and db.currency_of(terms) == "EUR"
+  }
 }

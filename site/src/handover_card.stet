@@ -28,7 +28,7 @@ pub view HandoverCard(entry: Entry, spot: Spot, now: WallTime) {
           <p class="deal">
             if entry.is_selling { "To " } else { "From " }
             "{entry.other_person} · "
-            <b>{price_text(@details.price, entry.currency)}</b>
+            <b>{price_text(@details.price, entry.plan.currency)}</b>
           </p>
         </div>
         <StandingBadge entry={entry}/>

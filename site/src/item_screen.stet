@@ -10,11 +10,10 @@ import ../../src/board
 import ../../src/items { Item }
 import ../../src/spots
 import ./handovers_screen { HandoverList }
-import ./item_card { AvailabilityBadge }
+import ./item_card { AvailabilityBadge, shown_price }
 import ./item_photo { ItemPhoto }
 import ./layout { MemberLayout }
 import ./moment_picker { MomentPicker }
-import ./wording { price_text }
 
 view ItemScreen(id: Text) at "/items/{id}" in MemberLayout {
   live item = await Server.items.one(id)
@@ -30,7 +29,7 @@ view ItemScreen(id: Text) at "/items/{id}" in MemberLayout {
     <ItemPhoto item={@item}/>
     <div class="about">
       <div class="stack">
-        <Summary item={@item}/>
+        <Summary item={@item} price={shown_price(@item, @handovers)}/>
         if @item.is_mine { <SellerButtons item={@item}/> }
         if @item.is_mine and not @me.has_week {
           <p class="alert warning">
@@ -60,7 +59,7 @@ view ItemScreen(id: Text) at "/items/{id}" in MemberLayout {
   </div>
 }
 
-view Summary(item: Item) {
+view Summary(item: Item, price: Str) {
   <hgroup>
     <h1>{item.details.title}</h1>
     <p>
@@ -69,7 +68,7 @@ view Summary(item: Item) {
     </p>
   </hgroup>
   <div class="row">
-    <strong class="asking">{price_text(item.details.price, item.currency)}</strong>
+    <strong class="asking">{price}</strong>
     <AvailabilityBadge availability={item.availability}/>
   </div>
   if not item.details.description.is_blank() {

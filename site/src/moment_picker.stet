@@ -3,7 +3,7 @@ import calls
 import icons
 import widgets/toasts
 import ../../share/schedule { Meeting, Minute, WallTime }
-import ../../src/arranging { Plan }
+import ../../src/arranging { Offer, Plan }
 import ../../src/board { Overlap }
 import ../../src/items { Item }
 import ../../src/spots { Spot }
@@ -83,11 +83,13 @@ fn usual_slot(slots: [Meeting], now: WallTime) -> Meeting {
 
 view ProposalForm(item: Item, overlap: Overlap, proposed: Plan?, now: WallTime) {
   var picked: Minute? = none
-  live decision = calls.deciding_on(item.details)
+  live decision = calls.deciding_on(Offer { details: item.details, currency: item.currency })
   live meeting =
     overlap.slots.first_where(slot => slot.from == @picked) else usual_slot(overlap.slots, now)
   live label = "{calendar_date(@meeting.date)}, {time_span(@meeting.from, @meeting.to)}"
-  live is_sent = proposed?.meeting == @meeting and proposed?.details == item.details
+  live is_sent = proposed?.meeting == @meeting
+    and proposed?.details == item.details
+    and proposed?.currency == item.currency
 
   <form
     class="proposal"

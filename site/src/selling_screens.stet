@@ -28,7 +28,7 @@ view SellingScreen() at "/selling" in MemberLayout {
   <ul class="cards">
     for item in @my_items {
       proposals = @to_answer.count(entry => entry.item_id == item.id)
-      <ItemCard item={item}>
+      <ItemCard item={item} handovers={@handovers.entries}>
         if proposals > 0 {
           <span class="badge warning">{proposals.with_noun("proposal", "proposals")}</span>
         } else {

@@ -17,7 +17,7 @@ view SettingsScreen() at "/settings" in OrganizerLayout {
   <header>
     <hgroup>
       <h1>"Settings"</h1>
-      <p>"Times and prices keep their numbers if you change the zone or the currency."</p>
+      <p>"Times keep their numbers if you change the zone."</p>
     </hgroup>
   </header>
   <form
@@ -32,6 +32,9 @@ view SettingsScreen() at "/settings" in OrganizerLayout {
     <Field label="Neighborhood" value={edit @draft.name} required/>
     <ZonePicker zones={@zones} typed={@draft.zone.text()} on.change={@draft.zone.set(value)}/>
     <Field label="Currency" value={edit @draft.currency} required/>
+    <p class="muted">
+      "If you change the currency, items on offer keep their numbers, so $3 becomes £3. Handovers that have already been proposed keep their own currency."
+    </p>
     <label>
       <input type="checkbox" role="switch" checked={edit @draft.is_invitation_only}/>
       "Invitation only"
