@@ -29,6 +29,7 @@ pub data Entry {
   other_person: Text,
   standing: Standing,
   notice: Text?,
+  is_in_my_week: Bool,
   messages: List<Message>,
   may_write: Bool,
   may_complete: Bool,
@@ -58,6 +59,13 @@ export query mine(user: User, db: State, now: Now) -> Agenda {
     }
   }
 
+  // Nobody is left to wait unwarned, whichever of the two has changed their week.
+  claim succeeds and every entry in result.entries {
+    if entry.standing is :upcoming and entry.notice is none {
+      db.saved_handover(entry.plan.id) is some(saved) and access.is_in_both_weeks(db, user, saved)
+    }
+  }
+
   clock = db.clock(now)
   var entries =
     access.own_handovers(db, user).map(((id, saved)) => describe(db, user, id, saved, clock))
@@ -69,6 +77,9 @@ fn describe(db: State, user: User, id: Str, saved: Handover, clock: TownClock) -
   claim result.plan == arranging.plan_of(db, id, saved)
   claim (result.standing is :upcoming)
     == (saved.stage is :confirmed and not clock.has_ended(saved.terms.meeting))
+  claim if result.standing is :upcoming and result.notice is none {
+    access.is_in_both_weeks(db, user, saved)
+  }
 
   (standing, notice) = assess(db, user, saved, clock)
   Entry {
@@ -80,6 +91,7 @@ fn describe(db: State, user: User, id: Str, saved: Handover, clock: TownClock) -
     other_person: account.name_of(db, saved.other_than(user.id)),
     standing,
     notice,
+    is_in_my_week: access.own_routine(db, user).covers(saved.terms.meeting),
     messages: chat.shown(user, saved),
     may_write: access.step_refusal(user, saved, :write, clock) is none,
     may_complete: access.step_refusal(user, saved, :complete, clock) is none,
@@ -114,7 +126,7 @@ fn assess(db: State, user: User, saved: Handover, clock: TownClock) -> (Standing
 }
 
 // A confirmed handover stands until one of the two calls it off, but these are reasons to.
-fn warning(db: State, user: User, saved: Handover) -> Text? {
+pub fn warning(db: State, user: User, saved: Handover) -> Text? {
   meeting = saved.terms.meeting
   if db.departures.has(saved.other_than(user.id)) {
     return "They're no longer a member of this board."
@@ -127,6 +139,10 @@ fn warning(db: State, user: User, saved: Handover) -> Text? {
   if not db.is_open(meeting.spot_id) { return "An organizer has closed this spot." }
   if not access.own_routine(db, user).covers(meeting) {
     return "This is no longer in your week. If you won't be there, call it off."
+  }
+
+  if not access.is_in_both_weeks(db, user, saved) {
+    return "This is no longer in their week. Ask whether they'll still be there."
   }
 
   none

@@ -1,9 +1,13 @@
-// Proves that nobody can learn about a stranger's handover by trying to take a step with it.
-// Nothing calls this code.
+// Proves that nobody can learn about a stranger's handover by trying to take a step with it, or
+// about someone's week from the words of a warning. Nothing calls this code.
 import calls { Seen }
 import server/backend { Tx, User }
+import server/private_rows { Private }
+import ./agenda
 import ./arranging { Plan }
 import ./chat { MessageText }
+import ./handover { Handover }
+import ./routine { Routine }
 import ./state { State }
 
 // Every mutation that names a handover. Add a case for each new one.
@@ -39,4 +43,21 @@ fn make(user: User, edit db: State, edit tx: Tx, guess: Seen<Plan>, attempt: Att
 fn refusal<E>(call: fn() fails E) -> E? {
   call() catch failure { return failure }
   none
+}
+
+// Any two weeks of the other person's give the same warning, if the handover fits both or neither.
+pub fn warning_never_says_why(
+  user: User,
+  edit db: State,
+  saved: Handover,
+  week: Routine,
+  other_week: Routine,
+) -> ProofOnly<Bool> {
+  claim if week.covers(saved.terms.meeting) == other_week.covers(saved.terms.meeting) { result }
+
+  them = saved.other_than(user.id)
+  db.routines.put(them, Private(them, week))
+  first = agenda.warning(db, user, saved)
+  db.routines.put(them, Private(them, other_week))
+  proof_only(agenda.warning(db, user, saved) == first)
 }

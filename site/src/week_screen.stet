@@ -1,5 +1,6 @@
 // Where a member records when they're usually at each spot.
 import icons
+import ../../src/agenda
 import ../../src/spots
 import ../../src/week
 import ./days_away { DaysAway }
@@ -11,6 +12,7 @@ import ./week_chart { WeekChart }
 view WeekScreen() at "/week" in MemberLayout {
   live my_week = await Server.week.mine()
   live all_spots = await Server.spots.list()
+  live handovers = await Server.agenda.mine()
 
   <title>"My week"</title>
   <header>
@@ -22,6 +24,15 @@ view WeekScreen() at "/week" in MemberLayout {
     </hgroup>
     <a class="button narrow-only" href="#add">"Add a time"</a>
   </header>
+  if @handovers.entries.any(entry => entry.standing is :upcoming and not entry.is_in_my_week) {
+    <p class="alert warning" role="status">
+      <span>
+        "An upcoming handover no longer fits your week. If you won't be there, call it off under "
+        <a href="/handovers">"Handovers"</a>
+        "."
+      </span>
+    </p>
+  }
   <div class="with-aside">
     <WeekChart visits={@my_week.visits} all_spots={@all_spots}/>
     <div class="stack">

@@ -1,0 +1,92 @@
+// What each person is told when a week changes under a confirmed handover.
+import calls { Seen }
+import test_tabs { css }
+import server/scenarios { TestClient, checkpoint, wait }
+import ../share/schedule { Absence, Visit }
+import ./arranging
+import ./helpers { Village, confirm_first, first_plan, habit, march, standings, with_a_proposal }
+import ./main { play }
+import ./spots
+import ./week
+
+with scenarios, test_tabs
+
+const my_week = "This is no longer in your week. If you won't be there, call it off."
+const their_week = "This is no longer in their week. Ask whether they'll still be there."
+
+// Ann and Bo are to meet tomorrow, from 8:30 to 8:40.
+fn with_a_handover() -> Village {
+  village = with_a_proposal()
+  confirm_first(village.ann)
+  village
+}
+
+fn warnings(member: TestClient) -> List<Text> {
+  expect standings(member) == [:upcoming]
+  member.open_tab("/handovers").texts(css("[aria-label=Upcoming] .alert"))
+}
+
+fn is_warned_on_week(member: TestClient) -> Bool {
+  member.open_tab("/week").has_text(css("main"), "An upcoming handover no longer fits your week.")
+}
+
+fn tuesday(member: TestClient) -> Seen<Visit> {
+  Seen.of(member.send(Server.week.mine()).visits.first_where(it => it.weekday == 2) else never)
+}
+
+fn go_away(member: TestClient) { member.send(Server.week.add_absence(march(2), march(2))) }
+
+test "both are warned while one is away, and nobody is mailed" {
+  play(() => {
+    Village { ann, bo, .. } = with_a_handover()
+    (leaver, other) = if each(true, false) { (ann, bo) } else { (bo, ann) }
+    wait(1m)
+    since = checkpoint()
+    go_away(leaver)
+    expect warnings(leaver) == [my_week] and warnings(other) == [their_week]
+    expect is_warned_on_week(leaver) and not is_warned_on_week(other)
+    tab = leaver.open_tab("/week")
+    tab.click(css(".alert a"))
+    expect tab.address() == "/handovers"
+
+    leaver.send(Server.week.remove_absence(Absence { first: march(2), last: march(2) }))
+    expect warnings(leaver).is_empty() and warnings(other).is_empty()
+    expect not is_warned_on_week(leaver)
+    wait(1m)
+    expect since.outgoing_calls("MAIL").is_empty()
+  })
+}
+
+test "a visit that ends a minute too soon gives the same warning" {
+  play(() => {
+    Village { ann, bo, gate, .. } = with_a_handover()
+    ann.send(Server.week.replace(tuesday(ann), habit(gate, [2], "08:15", "08:39")))
+    expect warnings(bo) == [their_week] and is_warned_on_week(ann)
+    ann.send(Server.week.replace(tuesday(ann), habit(gate, [2], "08:15", "08:40")))
+    expect warnings(bo).is_empty() and not is_warned_on_week(ann)
+  })
+}
+
+test "the warning about their week comes last, and no other hides the one on My week" {
+  play(() => {
+    Village { admin, ann, bo, gate, .. } = with_a_handover()
+    bo.send(Server.week.remove(tuesday(bo)))
+    expect warnings(ann) == [their_week]
+
+    admin.send(Server.spots.set_open(gate, false))
+    expect warnings(ann) == ["An organizer has closed this spot."] and is_warned_on_week(bo)
+    admin.send(Server.spots.set_open(gate, true))
+
+    go_away(ann)
+    expect warnings(ann) == [my_week] and warnings(bo) == [my_week]
+  })
+}
+
+test "My week says nothing of a handover that's no longer upcoming" {
+  play(() => {
+    Village { ann, .. } = with_a_handover()
+    go_away(ann)
+    if each(true, false) { wait(24h) } else { ann.send(Server.arranging.call_off(first_plan(ann))) }
+    expect not is_warned_on_week(ann)
+  })
+}
