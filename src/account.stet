@@ -10,7 +10,7 @@ pub type UserName = state.UserName
 
 pub fn name_of(db: State, user_id: Str) -> Text { db.names.get(user_id) else "" }
 
-pub data Me { name: UserName, is_organizer: Bool, is_admin: Bool, has_week: Bool }
+pub data Me { name: UserName, is_organizer: Bool, is_admin: Bool, has_week: Bool, is_alone: Bool }
 
 export query me(user: User, db: State) -> Me {
   Me {
@@ -18,7 +18,16 @@ export query me(user: User, db: State) -> Me {
     is_organizer: user.role >= Role.organizer.rank(),
     is_admin: user.role >= Role.admin.rank(),
     has_week: access.own_routine(db, user).visits.any(visit => db.is_open(visit.spot_id)),
+    is_alone: is_alone(db, user),
   }
+}
+
+fn is_alone(db: State, user: User) -> Bool {
+  for row in db.names.all() {
+    if row.key() != user.id and not db.departures.has(row.key()) { return false }
+  }
+
+  true
 }
 
 export mutation rename(user: User, edit db: State, change: Edit<UserName>) -> UserName {
@@ -43,7 +52,7 @@ export mutation join(
 ) by anyone {
   safe to repeat
 
-  if database.state().town.is_invitation_only {
+  if database.state().is_invitation_only() {
     fail calls.forbidden("You need an invitation to join.")
   }
 

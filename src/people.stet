@@ -22,8 +22,17 @@ pub fn add_first_admin() {
     "ADMIN_PASSWORD",
     database,
     Role.admin.rank(),
-    (draft, admin) => { draft.state.names.insert(admin.id, "Admin") },
+    (draft, admin) => welcome_admin(edit draft.state, admin.id),
   )
+}
+
+fn welcome_admin(edit db: State, id: Str) {
+  // A new board starts invitation-only, and one that has members keeps its setting.
+  claim db.town.is_invitation_only
+    == ((old db).names.size() == 0 or (old db).town.is_invitation_only)
+
+  db.town.is_invitation_only = db.is_invitation_only()
+  db.names.insert(id, "Admin")
 }
 
 pub data Person {

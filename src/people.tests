@@ -1,7 +1,7 @@
 import test_tabs { open_tab }
 import server/scenarios { TestClient, anonymous, checkpoint }
 import ./account { mailed_code, signed_in }
-import ./main { play }
+import ./main { play, play_from }
 import ./people
 import ./reset
 import ./roles { Role }
@@ -59,5 +59,19 @@ test "an admin can disable another, even the first, but not themselves" with sce
     ann.send(Server.people.set_disabled(id_of(ann, "admin"), true))
     expect first.send(Server.people.list()) fails e and e.kind is :signed_out
     expect ann.send(Server.people.set_disabled(ann_id, true)) fails e and e.kind is :forbidden
+  })
+}
+
+test "an organizer who is alone is pointed to inviting people" with scenarios, test_tabs {
+  play_from([], () => {
+    admin = signed_in("admin")
+    tab = admin.open_tab("/")
+    tab.click("Invite people")
+    expect tab.is_visible("Invite someone")
+
+    (_, cy_id) = invited("cy")
+    expect not admin.open_tab("/").is_visible("Invite people")
+    admin.send(Server.people.set_disabled(cy_id, true))
+    expect admin.open_tab("/").is_visible("Invite people")
   })
 }

@@ -83,6 +83,9 @@ pub State is store.Tables
 
 pub fn State.clock(self, now: Moment) -> TownClock { TownClock(@town.zone, now) }
 
+// Nobody can join a board that has no accounts, and adding its first admin turns the setting on.
+pub fn State.is_invitation_only(self) -> Bool { @town.is_invitation_only or @names.size() == 0 }
+
 pub fn State.is_open(self, spot_id: Str) -> Bool { @spots.get(spot_id)?.is_open == true }
 
 pub fn State.currency_of(self, terms: Terms) -> Currency {

@@ -9,7 +9,7 @@ import ./state { State, Town }
 pub data Welcome { name: Text, is_invitation_only: Bool }
 
 export query welcome(_user: User?, db: State) -> Welcome by anyone {
-  Welcome { name: db.town.name, is_invitation_only: db.town.is_invitation_only }
+  Welcome { name: db.town.name, is_invitation_only: db.is_invitation_only() }
 }
 
 export query settings(_user: User, db: State) -> TownSettings { shown(db.town) }

@@ -1,10 +1,10 @@
-import test_tabs { open_blank_tab, open_tab }
-import server/scenarios { TestClient, anonymous, checkpoint }
+import test_tabs { css, open_blank_tab, open_tab }
+import server/scenarios { TestClient, anonymous, checkpoint, kill, start, wait }
 import ./account { join_by_form, joined, mailed_code, sign_in_by_form, signed_in }
 import ../share/item_details { ItemDetails }
 import ./handover { Terms }
 import ./helpers { in_march }
-import ./main { play }
+import ./main { play, play_from }
 import ./people { invited }
 
 with scenarios
@@ -60,6 +60,43 @@ test "on an invitation-only board, even a code that was mailed earlier lets nobo
     expect anonymous().send(joining) fails e and e.message == "You need an invitation to join."
     expect not open_tab("/").is_visible("Create an account")
     expect invited("bo").0.send(Server.account.me()).name == "bo"
+  })
+}
+
+fn expect_invitation_only() {
+  (tab, since) = (open_tab("/"), checkpoint())
+  expect tab.is_visible("New here? Ask an organizer to invite you.")
+  expect not tab.is_visible("Create an account")
+  expect anonymous().send(Server.account.join("Mal", "mal@example.com", "a-password", none)) fails e
+    and e.message == "You need an invitation to join."
+  wait(1m)
+  expect since.outgoing_calls("MAIL").is_empty()
+}
+
+test "a new board is invitation-only until an organizer opens it" with test_tabs {
+  play_from([], () => {
+    expect_invitation_only()
+    expect invited("cy").0.send(Server.account.me()).name == "cy"
+    expect_invitation_only()
+
+    tab = signed_in("admin").open_tab("/settings")
+    expect tab.has_text(css("form"), "anyone could join and work out sellers' weeks and days away")
+    tab.click("Invitation only")
+    tab.click("Save")
+    kill()
+    start(["ADMIN_EMAIL=second@example.com"])
+    expect joined("Di").send(Server.account.me()).name == "Di"
+  })
+}
+
+test "a board that starts with no admin is invitation-only, and stays so when it gets one"
+    with test_tabs {
+  scenarios.run(main.main, () => {
+    expect_invitation_only()
+    kill()
+    start(["ADMIN_EMAIL=admin@example.com", "ADMIN_PASSWORD=a-password"])
+    expect signed_in("admin").send(Server.town.settings()).is_invitation_only
+    expect_invitation_only()
   })
 }
 

@@ -6,7 +6,7 @@
 // Nobody touched the settings.
 import test_tabs { css }
 import server/scenarios { kill, start }
-import ./account { signed_in }
+import ./account { joined, signed_in }
 import ./helpers { standings }
 import ./main { play_from }
 import ./town { change_settings }
@@ -41,5 +41,11 @@ test "an earlier release's handovers keep the currency that they showed" with te
       start([])
       expect ann.open_tab("/handovers").texts(css(".deal")) == ["To Bo · $3", "To Cy · $3"]
     }
+  })
+}
+
+test "an earlier release's board is still open, though nobody touched its settings" {
+  play_upgraded(() => {
+    expect not joined("Di").send(Server.town.settings()).is_invitation_only
   })
 }

@@ -42,6 +42,13 @@ view BoardScreen(
   if not @me.has_week {
     <FirstStep all_spots={@all_spots} is_organizer={@me.is_organizer}/>
   }
+  if @me.is_organizer and @me.is_alone {
+    <div class="first-step">
+      <Icon name={icons.user_plus}/>
+      <p>"You're the only one on this board."</p>
+      <a class="button" href="/people">"Invite people"</a>
+    </div>
+  }
   <div class="filters" role="search">
     <input
       type="search"
@@ -89,7 +96,9 @@ view FirstStep(all_spots: [Spot], is_organizer: Bool) {
       <p>"Say where you usually are, and the board will show what you can pick up on the way."</p>
       <a class="button" href="/week">"Fill in my week"</a>
     } else if is_organizer {
-      <p>"To open the board, choose its time zone and list a few places where people can meet."</p>
+      <p>
+        "To set up the board, choose its time zone and list a few places where people can meet."
+      </p>
       <a class="button" href="/settings">"Choose settings"</a>
       <a class="button" href="/spots">"List spots"</a>
     } else {

@@ -40,7 +40,7 @@ view SettingsScreen() at "/settings" in OrganizerLayout {
       "Invitation only"
     </label>
     <p class="muted">
-      "Every member learns something about when sellers are at a spot. To keep that among people you know, turn this on and invite them under People."
+      "If you turn this off, anyone could join and work out sellers' weeks and days away. While it's on, you invite your neighbors under People."
     </p>
     <button class="primary">"Save"</button>
   </form>
