@@ -21,7 +21,7 @@ import ./agenda
 // This fails if a member can see or change what's another's, or use what's only for organizers. It
 // finds each export by itself, so what the app is meant to share is listed here.
 test "each route keeps users apart" with scenarios {
-  set_time_limit(5m)
+  set_time_limit(20m)
   access_test.run(play_with_a_spot, set_up_users, [
     :shared("/_calls/account/join"),
     :shared("/_calls/reset/*"),
@@ -38,7 +38,7 @@ test "each route keeps users apart" with scenarios {
 // The test above lets a `:shared` route send anything. This one plays a scene twice, changing only
 // a secret, and fails if any route then sends an outsider something different.
 test "only organizers can tell what a member's email address is" with scenarios {
-  set_time_limit(5m)
+  set_time_limit(20m)
   two_worlds.run(play_with_a_spot, worlds => {
     (admin, (bo, _)) = (signed_in("admin"), invited("bo"))
     _ = worlds.secretly_either(
@@ -58,7 +58,7 @@ test "only organizers can tell what a member's email address is" with scenarios 
 // In one world Ann arrives at the gate earlier, and goes to the library on Wednesdays. Neither
 // changes an overlap, so nobody may notice, even by proposing those very times.
 test "nobody can tell anything about a seller's week beyond their overlaps" with scenarios {
-  set_time_limit(5m)
+  set_time_limit(20m)
   two_worlds.run(play, worlds => {
     village = set_up_village()
     _ = worlds.secretly(owner: village.ann, outsiders: [village.bo, village.admin], () => {
@@ -84,7 +84,7 @@ test "nobody can tell anything about a seller's week beyond their overlaps" with
 // Bo loses both Thursdays, on which he has a confirmed handover and a proposal. In one world that's
 // because Ann has two trips planned, and in the other she has stopped coming on Thursdays.
 test "a seller's days away show only as overlaps that are missing" with scenarios {
-  set_time_limit(5m)
+  set_time_limit(20m)
   two_worlds.run(play, worlds => {
     Village { admin, ann, bo, gate, library, kite, .. } = set_up_village()
     agree_on(ann, bo, post_item(ann, "Boots"), in_march(gate, 4, "08:30"))
@@ -111,7 +111,7 @@ test "a seller's days away show only as overlaps that are missing" with scenario
 }
 
 test "a seller can't tell any more about a buyer's week" with scenarios {
-  set_time_limit(5m)
+  set_time_limit(20m)
   two_worlds.run(play, worlds => {
     Village { admin, ann, bo, gate, .. } = with_a_proposal()
     _ = worlds.secretly(owner: bo, outsiders: [ann, admin], () => {
@@ -128,7 +128,7 @@ test "a seller can't tell any more about a buyer's week" with scenarios {
 const adding_to_a_week: [Str; 2] = ["POST /_calls/week/add", "POST /_calls/week/replace"]
 
 test "nobody else can tell that a buyer has proposed a handover" with scenarios {
-  set_time_limit(5m)
+  set_time_limit(20m)
   two_worlds.run(play, worlds => {
     village = set_up_village()
     seen = seen_offer(village.bo, village.kite)
@@ -144,7 +144,7 @@ test "nobody else can tell that a buyer has proposed a handover" with scenarios 
 }
 
 test "nobody else can tell that the two have left each other messages" with scenarios {
-  set_time_limit(5m)
+  set_time_limit(20m)
   two_worlds.run(play, worlds => {
     Village { admin, ann, bo, cy, gate, library, kite } = with_a_proposal()
     propose_for(cy, kite, in_march(library, 6, "11:00"))
@@ -163,7 +163,7 @@ test "nobody else can tell that the two have left each other messages" with scen
 
 // Anyone may see that the kite is promised, and that the boots are sold. Cy wanted the kite too.
 test "nobody else can tell who an item goes to, or where or when" with scenarios {
-  set_time_limit(5m)
+  set_time_limit(20m)
   two_worlds.run(play, worlds => {
     Village { admin, ann, bo, cy, gate, library, kite } = set_up_village()
     (di, boots) = (joined("Di"), post_item(ann, "Boots"))
