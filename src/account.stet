@@ -3,6 +3,7 @@ import calls { Edit }
 import server/backend { Password, Session, User }
 import ./access
 import ./account_mail
+import ./naming
 import ./roles { Role }
 import ./state { database, State }
 
@@ -32,7 +33,7 @@ fn is_alone(db: State, user: User) -> Bool {
 
 export mutation rename(user: User, edit db: State, change: Edit<UserName>) -> UserName {
   name = change.over(own_name(db, user))
-  db.names.put(user.id, name)
+  naming.give(edit db, user.id, name)
   name
 }
 
@@ -58,7 +59,7 @@ export mutation join(
 
   account_mail.check_can_send()
   backend.sign_up_with_code(edit session, email, password, code, database, (draft, user) => {
-    draft.state.names.insert(user.id, name)
+    naming.give(edit draft.state, user.id, name)
   })
 }
 

@@ -10,6 +10,7 @@ import server/password_reset
 import ./account
 import ./account { UserName }
 import ./account_mail
+import ./naming
 import ./roles
 import ./roles { Role }
 import ./state { database, State }
@@ -32,7 +33,7 @@ fn welcome_admin(edit db: State, id: Str) {
     == ((old db).names.size() == 0 or (old db).town.is_invitation_only)
 
   db.town.is_invitation_only = db.is_invitation_only()
-  db.names.insert(id, "Admin")
+  db.names.insert(id, naming.free_admin_name(db))
 }
 
 pub data Person {
@@ -73,7 +74,7 @@ Invitation is backend.Change {
     if @role is not :member { roles.check_at_least(staff.role, :admin) }
     member = password_reset.invite(edit tx, @email, members.as_staff(staff), database)
     members.set_role(edit tx, member.id, @role.rank(), members.as_staff(staff), database)
-    db.names.put(member.id, @name)
+    naming.give(edit db, member.id, @name)
   }
 }
 

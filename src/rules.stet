@@ -17,6 +17,15 @@ pub State is saved_state.Stored {
     only_own_name = names.all_changes(before.names, (id, _, _) => id == tx.user_id)
     tx.guard_rule("only an organizer can set someone else's name", only_own_name or is_organizer)
 
+    only_free_names = names.all_changes(before.names, (_, was, now) => {
+      name = now else return true
+      is_respelled = was is some(earlier) and naming.key_of(earlier) == naming.key_of(name)
+      is_respelled or after.count_named(name) <= 1
+    })
+
+    kept_names = tx.keeps_rule("nobody takes a name that another account has", only_free_names)
+    proved require kept_names
+
     is_same_board = town == before.town
       and currency_of_old_terms == before.currency_of_old_terms
       and departures.all_changes(before.departures, (_, _, _) => false)

@@ -13,6 +13,7 @@ import ../share/item_details { ItemDetails }
 import ../share/spot_details { SpotDetails }
 import ../share/town_settings { Currency, TownName }
 import ./handover { Handover, HandoverIndexes, Message, Side, Terms }
+import ./naming
 import ./roles { Role }
 import ./routine { Routine }
 import ./town_clock { TownClock }
@@ -20,6 +21,13 @@ import ./town_clock { TownClock }
 // A form shows the message that follows each `where`.
 pub type UserName = Text
   where not it.is_blank() and it.char_count() <= 100, "Enter a name of up to 100 characters."
+
+// This isn't a unique index, since an earlier release let members share a name.
+pub data NameIndexes { name: store.Index<Text> }
+
+pub NameIndexes is store.Indexes<Text, UserName> {
+  fn add_keys(edit self, _id: Text, name: UserName) { @name.add(naming.key_of(name)) }
+}
 
 // Everyone meets in person, so all times are on the clocks of one `zone`, such as Europe/London.
 pub data Town {
@@ -65,7 +73,7 @@ pub type State {
   pub town: Town = Town {},
 
   // By user id. Show these to others, and not email addresses.
-  pub names: store.Table<Text, UserName> = store.Table(),
+  pub names: store.Table<Text, UserName, store.InMemory, NameIndexes> = store.Table(),
 
   // When each disabled member was disabled. It's kept here because a query can't read accounts.
   pub departures: store.Table<Text, Moment> = store.Table(),
@@ -85,6 +93,10 @@ pub fn State.clock(self, now: Moment) -> TownClock { TownClock(@town.zone, now) 
 
 // Nobody can join a board that has no accounts, and adding its first admin turns the setting on.
 pub fn State.is_invitation_only(self) -> Bool { @town.is_invitation_only or @names.size() == 0 }
+
+pub fn State.count_named(self, name: Str) -> Int {
+  @names.count_by(it => it.name, naming.key_of(name))
+}
 
 pub fn State.is_open(self, spot_id: Str) -> Bool { @spots.get(spot_id)?.is_open == true }
 

@@ -34,6 +34,15 @@ test "only an organizer can set someone else's name" {
   expect broken_rule("bo", db => db.names.put("ann", "Ann")) is not none
 }
 
+test "nobody takes a name that another account has, but those who share one keep it" {
+  var before = sample_state()
+  for (id, name) in [("ann", "Ann"), ("annie", "Ann"), ("bo", "Bo")] { before.names.put(id, name) }
+  expect broken_rule("olga", before, db => db.names.put("annie", "ANN")) is none
+  (id, name) = each(("bo", "Ánn"), ("cy", "B O"), ("annie", "Bo"))
+  expect broken_rule("olga", before, db => db.names.put(id, name))
+    == "nobody takes a name that another account has"
+}
+
 test "only an organizer can set up the board" {
   expect broken_rule("ann", db => db.town.is_invitation_only = true) is not none
   expect broken_rule("ann", db => db.departures.put("bo", Moment.epoch())) is not none

@@ -7,8 +7,10 @@
 import test_tabs { css }
 import server/scenarios { kill, start }
 import ./account { joined, signed_in }
-import ./helpers { standings }
+import ./helpers { add_habit, in_march, post_item, propose_for, standings }
 import ./main { play_from }
+import ./naming { own_name, rename }
+import ./spots
 import ./town { change_settings }
 
 with scenarios
@@ -47,5 +49,30 @@ test "an earlier release's handovers keep the currency that they showed" with te
 test "an earlier release's board is still open, though nobody touched its settings" {
   play_upgraded(() => {
     expect not joined("Di").send(Server.town.settings()).is_invitation_only
+  })
+}
+
+test "two members who already share a name carry on, until one gives it up" {
+  play_upgraded(() => {
+    (ann, annie) = (signed_in("ann"), signed_in("annie"))
+    expect own_name(ann) == "Ann" and own_name(annie) == "Ann"
+    gate = copy ann.send(Server.spots.list())[0].id
+    add_habit(annie, gate, [4], "08:00", "09:00")
+    propose_for(ann, post_item(annie, "Lamp"), in_march(gate, 4, "08:20"))
+    propose_for(annie, post_item(ann, "Atlas"), in_march(gate, 4, "08:30"))
+    expect standings(annie) == [:to_answer, :awaiting_seller]
+
+    rename(annie, "ANN")
+    rename(annie, "Ann K")
+    expect rename(annie, "Ann") fails e and e.message.contains("already has that name")
+  })
+}
+
+test "an admin who is added after the upgrade is Admin 2, and the board stays open" {
+  play_upgraded(() => {
+    kill()
+    start(["ADMIN_EMAIL=pat@example.com"])
+    pat = signed_in("pat")
+    expect own_name(pat) == "Admin 2" and not pat.send(Server.town.settings()).is_invitation_only
   })
 }

@@ -1,0 +1,43 @@
+// Keeps one account from passing for another.
+import error
+import text_search
+import unicode
+import ./state { State, UserName }
+
+// Two names are the same if they have the same key. `fold` knows which marks are accents in each
+// alphabet, and which are part of the spelling.
+pub fn key_of(name: Str) -> Text {
+  var key = ""
+  for word in unicode.words(text_search.fold(unicode.nfc(unicode.fold_full(name)))) {
+    for character in word.chars {
+      if not is_ignored(character) { key.push_char(character) }
+    }
+  }
+
+  key
+}
+
+// It's invisible, or it's an accent that belongs to no one alphabet.
+fn is_ignored(character: Char) -> Bool {
+  unicode.is_default_ignorable(character) or unicode.script(character) is :inherited
+}
+
+// An account can always respell its name, even one that an earlier release let it share.
+pub fn give(edit db: State, id: Str, name: UserName) {
+  is_own = db.names.get(id) is some(current) and key_of(current) == key_of(name)
+  if not is_own and db.count_named(name) > 0 {
+    fail error.bad_request("Someone already has that name. Try adding a surname or an initial.")
+  }
+
+  db.names.put(id, name)
+}
+
+pub fn free_admin_name(db: State) -> UserName {
+  var name: UserName = "Admin", number = 1
+  while db.count_named(name) > 0 {
+    number += 1
+    name = "Admin {number}"
+  }
+
+  name
+}
