@@ -29,7 +29,7 @@ pub view WeekChart(visits: [Visit], all_spots: [Spot]) {
   <div class="card week">
     <div class="ticks" aria-hidden="true">
       for minute in @scale.first..@scale.last by minutes_per_tick {
-        <span>{clock_time(minute)}</span>
+        <div><span>{clock_time(minute)}</span></div>
       }
     </div>
     for weekday in 1..=7 {
