@@ -2,6 +2,7 @@
 import test_tabs { BrowserTab, css }
 import server/scenarios { wait }
 import ./account { signed_in }
+import ./helpers { add_habit, add_spot }
 import ./main { play }
 
 with scenarios, test_tabs
@@ -35,5 +36,37 @@ test "the hours on My week have room between them" {
     tab = signed_in("admin").open_tab("/week")
     tab.resize(390, 800)
     expect_hours_apart(tab)
+  })
+}
+
+// These include both sides of where the navigation moves, and of where a second column begins.
+const widths = [320, 360, 430, 600, 660, 768, 769, 991, 992, 1280]
+
+test "a toast is clear of the navigation at every width" {
+  play(() => {
+    tab = tab_with_a_toast()
+    for width in widths {
+      tab.resize(width, 800)
+      expect_toast_clear_of_navigation(tab)
+    }
+  })
+}
+
+test "the hours are apart and within the chart at every width, however long the day" {
+  set_time_limit(2m)
+  play(() => {
+    admin = signed_in("admin")
+    (gate, tab) = (add_spot(admin, "Gate"), admin.open_tab("/week"))
+    for (from, to) in [
+      ("06:00", "21:00"), ("03:00", "21:00"), ("03:00", "23:59"), ("00:00", "23:59"),
+    ] {
+      add_habit(admin, gate, [1], from, to)
+      tab.reload()
+      for width in widths {
+        tab.resize(width, 800)
+        expect_hours_apart(tab)
+        expect not tab.overflows_horizontally(css(".ticks"))
+      }
+    }
   })
 }
