@@ -31,6 +31,9 @@ nav a:has(.count) { position: relative }
 .count { min-width: 1.2rem; padding-inline: 0.3rem; border-radius: 1rem; background: #ffd966; color: #3b2b00; font-size: 0.75rem; font-weight: 700; line-height: 1.2rem; text-align: center }
 @media (width < 48rem) { .count { position: absolute; top: 0.2rem; left: calc(50% + 0.5rem) } }
 
+/* At these widths the navigation is along the bottom. */
+@media (width <= 48rem) { .toasts { --toasts-inset: auto 1rem calc(4.5rem + env(safe-area-inset-bottom)) auto } }
+
 .subnav { display: flex; gap: 1.5rem; margin-bottom: 0.75rem; border-bottom: 1px solid var(--border) }
 .subnav a { padding-block: 0.5rem; color: var(--muted-foreground); font-weight: 500; text-decoration: none }
 .subnav a[aria-current] { color: var(--foreground); box-shadow: 0 2px var(--primary) }

@@ -29,6 +29,8 @@ test "a member's times are drawn on their days, in order and to scale" with test
       == ["Gate 8:15–9:00 AM", "Library 11:15 AM–12:45 PM"]
     expect tab.count(css(".visit")) == 3
 
+    expect tab.texts(css(".ticks span")) == ["6 AM", "9 AM", "12 PM", "3 PM", "6 PM"]
+
     // The line spans 900 minutes from six o'clock, and this is 45 of them from the 135th.
     style = tab.attribute(css("[aria-label=Sunday] .stop"), "style") else ""
     expect style.contains("left: 15%") and style.contains("width: 5%")

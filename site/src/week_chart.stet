@@ -3,7 +3,7 @@ import ../../share/schedule { Visit, weekday_name }
 import ../../src/spots { Spot }
 import ./habit_forms { VisitEditor }
 import ./spot_mark { SpotMark }
-import ./wording { clock_time, time_span }
+import ./wording { hour_text, time_span }
 
 // The minutes of the day that the lines span.
 data Scale { first: Int, last: Int }
@@ -29,7 +29,7 @@ pub view WeekChart(visits: [Visit], all_spots: [Spot]) {
   <div class="card week">
     <div class="ticks" aria-hidden="true">
       for minute in @scale.first..@scale.last by minutes_per_tick {
-        <div><span>{clock_time(minute)}</span></div>
+        <div><span>{hour_text(minute)}</span></div>
       }
     </div>
     for weekday in 1..=7 {

@@ -11,6 +11,9 @@ pub fn price_text(price: Price, currency: Str) -> Text {
 
 pub fn clock_time(minute: Minute) -> Text { locale.time(time_at(minute)) }
 
+// Gives "6 PM" in place of "6:00 PM", but leaves "18:00" as it is.
+pub fn hour_text(minute: Minute) -> Text { clock_time(minute).replace(":00 ", " ") }
+
 // Gives "8:20–8:50 AM" in place of "8:20 AM–8:50 AM".
 pub fn time_span(from: Minute, to: Minute) -> Text {
   (start, end) = (clock_time(from), clock_time(to))
