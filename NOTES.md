@@ -56,7 +56,8 @@ Ownership:
 - Any member with an item's link can see that it's promised or handed over, but not to whom.
 - An item that's withdrawn or taken down is hidden from all but its seller, and only a withdrawn one can be put back. A disabled member's items leave the board.
 - A spot can be closed but not deleted, and no two have the same name.
-- A board is invitation-only from before it has any account until an organizer opens it. One that had members under an earlier release keeps its setting. An organizer is pointed to inviting people while every other account, if there is any, is disabled.
+- A board that has no accounts is invitation-only, and stays so until an organizer opens it. One that had members under an earlier release keeps its setting.
+- An organizer who is alone on the board is pointed to inviting people. Someone who is invited counts as company, and someone who is disabled doesn't.
 - Nothing limits a week's hours or how often it changes.
 - Names are the same if they differ only in case, accents, spaces or invisible characters. I can respell my own, even if I already share it with someone. A withdrawn invitation frees its name.
 - Someone who is joining learns that a name is taken only after giving a valid code, which they can use again with another name.
