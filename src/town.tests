@@ -25,6 +25,7 @@ test "an organizer sets up the board, and a visitor sees its name and joins" wit
     sign_in_by_form(tab, "admin", "a-password")
     tab.type("Neighborhood", "Elm Park")
     tab.click("Use this device's zone, Europe/London")
+    expect tab.has_text(css("form"), "already been proposed keep their own currency")
     tab.type("Currency", "pounds")
     tab.click("Save")
     expect tab.is_visible("Enter three capital letters, such as USD or EUR.")

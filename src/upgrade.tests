@@ -43,6 +43,10 @@ test "an earlier release's handovers keep the currency that they showed" with te
       start([])
       expect ann.open_tab("/handovers").texts(css(".deal")) == ["To Bo · $3", "To Cy · $3"]
     }
+
+    tab = ann.open_tab("/handovers")
+    tab.click("Confirm")
+    expect tab.texts(css("[aria-label=Upcoming] .deal")) == ["To Bo · $3", "To Cy · $3"]
   })
 }
 
