@@ -6,26 +6,26 @@ There are none.
 ## Rules that must always hold
 Who may see and do what:
 - A **visitor** sees the board's name, and can sign in, or join if the board is open. They see nothing else.
-- A **member** sees the spots and the items on offer, keeps their own week, sells their own items and proposes handovers for other people's.
+- A **member** sees the spots and the items on offer, keeps their own week, sells their own items, proposes handovers for other people's, and suggests other times for their own handovers.
 - An **organizer** is a member who also lists the spots, chooses the board's settings, takes down unsuitable items, and invites or disables members.
 - An **admin** is an organizer who also gives out roles.
 
-Suggestions:
+Times and spots:
 1. A suggested handover falls within both people's times at the same spot.
 2. A handover lasts at least ten minutes.
-3. Nobody can propose or confirm a time that has passed, that's at a closed spot, or that isn't in both people's weeks.
+3. Nobody can propose, confirm, suggest or accept a time that has passed, that's at a closed spot, or that isn't in both people's weeks.
 4. The board lists first whatever I can pick up soonest.
 
 Privacy:
 
-5. I'm shown only my overlaps with a seller, and never the rest of their week. That goes for organizers and admins too. A warning tells me only that our own handover no longer fits their week, and never why.
-6. Only its buyer and its seller see a handover and its messages.
+5. I'm shown only my overlaps with someone, and never the rest of their week. A seller is shown those with a buyer only through a handover for which they could suggest a time. That goes for organizers and admins too. A warning tells me only that our own handover no longer fits their week, and never why.
+6. Only its buyer and its seller see a handover, its messages and its suggestions.
 
 Agreements:
 
-7. An item has at most one confirmed handover, and is sold at most once.
-8. Only the buyer proposes, only the seller confirms, and nobody buys their own item.
-9. What the seller confirms, and what both see afterward, is what the buyer proposed: the same item, price, currency, spot and time. A proposal has the title, price and currency that its item had then, and only an item that's on offer can be proposed or confirmed.
+7. An item has at most one confirmed handover, and is sold at most once. Moving a handover never frees its item.
+8. A handover is confirmed only for a time and spot that one of us chose and the other agreed to. Only the buyer proposes, only the seller confirms, and only the person who didn't make a suggestion accepts it. Nobody buys their own item.
+9. What the seller confirms, and what both see afterward, is what the buyer proposed: the same item, price, currency, spot and time. Accepting a suggestion changes only the spot and time. A proposal has the title, price and currency that its item had then, and only an item that's on offer can be proposed or confirmed.
 10. An item that's promised or sold can't be edited or withdrawn by its seller.
 
 Ownership:
@@ -33,7 +33,7 @@ Ownership:
 11. Only I can change my week.
 12. Only I can post or edit my items. An organizer can only take one down.
 13. Only an organizer can change the spots or the board's settings.
-14. Only I can write a message or call off in my name, and nobody can change or remove a message.
+14. Only I can write a message, suggest a time or call off in my name, and nobody can change or remove a message.
 15. Nobody can take a name that another account has, even an invited or disabled one.
 
 ## Other rules
@@ -48,8 +48,15 @@ Ownership:
 - An item's asking price keeps its number and follows the board's currency. Once it's promised or handed over, its page and its card show the buyer and the seller the agreed price instead.
 - The photo isn't part of the deal, since the buyer sees the item before paying.
 - A proposal lapses when its time comes. While the item is promised to someone else or withdrawn, the spot is closed, or a week no longer fits, it can't be confirmed, and it comes back if that changes in time. No mail is sent for any of these, and it can still be taken back or declined.
-- A mail that's held up until its handover has changed again is still sent, but says so first, and its subject is "An earlier step in your handover".
-- A seller gets at most 50 mails a day from one buyer about proposals that they haven't confirmed. The rest only show on the page, and a restart begins the count again.
+- Either person can suggest another time or spot for a confirmed handover, even an overdue one. The seller can for a proposal whose item is on offer, even a lapsed one. Nobody can suggest or accept once either person is disabled or the item is taken down.
+- A handover stands as it was while its one suggestion waits. A new suggestion from either person replaces that one, and it ends when the handover is confirmed, declined, called off, handed over or proposed afresh.
+- Accepting a suggestion confirms a proposal, at the proposal's title and price even if the item has been edited since. One that can't be accepted says why and comes back as a proposal does, and it can always be turned down or taken back.
+- An answer to a suggestion is refused if the screen showed an earlier suggestion or handover, even one for the same time. Any other step is refused only if the handover itself has changed, so a new suggestion never stops me from calling off.
+- The number beside Handovers counts each handover once: if it's overdue, if it has a suggestion that I can accept, or if it's a proposal that I can confirm. A proposal doesn't count while a suggestion of mine for it can be accepted, and is then listed under Waiting.
+- A calendar file keeps its event's identity, and its version goes up with each move.
+- The other person is mailed both times and spots when a time is suggested, accepted, turned down or taken back.
+- A mail that's held up until its handover has changed again is still sent, but says so first, and its subject is "An earlier step in your handover". Any step with a suggestion counts as a change, but a mail about a message is only overtaken by a new proposal or a move.
+- A seller gets at most 50 mails a day from one buyer about proposals that they haven't confirmed. The rest only show on the page, and a restart begins the count again. An answer to the seller's own suggestion isn't counted, and is always mailed.
 - Someone may have several handovers at the same time.
 - Either person can call a handover off until it's marked as handed over, which is final. The seller can mark it at any time once it's confirmed, and the buyer once it has begun. Until then the item stays promised.
 - A confirmed handover stands when a week changes, and no mail is sent. While it's upcoming, it shows the first of these that's true: the other person has left, the item is taken down, the spot is closed, it's no longer in my week, it's no longer in theirs. My week says when one no longer fits my own week, whichever of those it shows.
@@ -62,4 +69,4 @@ Ownership:
 - Names are the same if they differ only in case, accents, spaces or invisible characters. I can respell my own, even if I already share it with someone. A withdrawn invitation frees its name.
 - Someone who is joining learns that a name is taken only after giving a valid code, which they can use again with another name.
 - An admin who is added by ADMIN_EMAIL gets the first free name of "Admin", "Admin 2" and so on.
-- Each member can have 70 visits, 20 times away, 50 items on offer and 200 MB of photos, and can post 100 items in any 24 hours. An item whose handover is called off goes back on offer even past the 50. For one item, a buyer can make 10 proposals, and each person can send 30 messages.
+- Each member can have 70 visits, 20 times away, 50 items on offer and 200 MB of photos, and can post 100 items in any 24 hours. An item whose handover is called off goes back on offer even past the 50. For one item, a buyer can make 10 proposals, and each person can make 10 suggestions and send 30 messages. A new proposal doesn't begin those counts again, and someone who has no suggestions left is shown no overlaps through that handover.
