@@ -5,7 +5,7 @@
 // - Olga became an admin, and disabled the first, who is named Admin.
 // Nobody touched the settings.
 import test_tabs { css }
-import server/scenarios { kill, start }
+import server/scenarios { checkpoint, kill, start, wait }
 import ./account { joined, signed_in }
 import ./helpers { add_habit, in_march, post_item, propose_for, standings }
 import ./main { play_from }
@@ -78,5 +78,34 @@ test "an admin who is added after the upgrade is Admin 2, and the board stays op
     start(["ADMIN_EMAIL=pat@example.com"])
     pat = signed_in("pat")
     expect own_name(pat) == "Admin 2" and not pat.send(Server.town.settings()).is_invitation_only
+  })
+}
+
+// ## The release before suggestions
+// That one, which saved/0004 describes, played `with_a_proposal`. Cy then proposed March 6 at
+// 11:00, Bo asked "Does it fly?", and Ann confirmed Bo's handover while the mail relay was down.
+
+const confirmed_0: [u8] = embed "../test/confirmed_board/state.0"
+const confirmed_1: [u8] = embed "../test/confirmed_board/state.1"
+const confirmed_end: [u8] = embed "../test/confirmed_board/state.end"
+
+fn play_confirmed(scene: fn()) {
+  play_from(
+    [
+      ("data/state.0", confirmed_0),
+      ("data/state.1", confirmed_1),
+      ("data/state.end", confirmed_end),
+    ],
+    scene,
+  )
+}
+
+test "a handover that was confirmed before the upgrade stands, and its mail is still sent" {
+  play_confirmed(() => {
+    since = checkpoint()
+    expect standings(signed_in("ann")) == [:upcoming, :on_hold]
+    wait(30m)
+    expect since.outgoing_calls("MAIL").map(call => call.header("subject"))
+      == ["Your handover is confirmed"]
   })
 }
