@@ -6,6 +6,7 @@ import server/private_rows { Private }
 import ../share/schedule { Meeting }
 import ./handover { Handover, Side, Stage }
 import ./meeting_specs { contains, is_soonest_first }
+import ./obstacles
 import ./routine { Routine }
 import ./state { Listing, Spot, State }
 import ./town_clock { TownClock }
@@ -114,7 +115,17 @@ pub fn overlaps(db: State, user: User, item_id: Str, clock: TownClock) -> List<M
 
   saved = db.listings.get(item_id) else return []
   if not may_buy(db, user, item_id, saved) { return [] }
-  (mine, theirs) = (own_routine(db, user), routine_of(db, saved.seller_id))
+  overlaps_with(db, user, saved.seller_id, clock)
+}
+
+// The same for the other person in a handover. There are none unless the user could suggest a time.
+pub fn handover_overlaps(db: State, user: User, saved: Handover, clock: TownClock) -> List<Meeting> {
+  if not saved.involves(user.id) or not may_suggest(db, user, saved, clock) { return [] }
+  overlaps_with(db, user, saved.other_than(user.id), clock)
+}
+
+fn overlaps_with(db: State, user: User, other_id: Str, clock: TownClock) -> List<Meeting> {
+  (mine, theirs) = (own_routine(db, user), routine_of(db, other_id))
   shared = routine.overlaps(mine, theirs, clock.coming_days(), clock.latest_time_shown())
   prove is_soonest_first(shared)
   shared.filter(overlap => db.is_open(overlap.spot_id) and clock.is_ahead(overlap))
@@ -208,7 +219,7 @@ pub fn side(user: User, saved: Handover) -> Side {
   if saved.seller_id == user.id { :seller } else { :buyer }
 }
 
-pub type Step = answer | call_off | complete | write
+pub type Step = answer | call_off | complete | write | suggest
 
 // Returns why the user may not take this step with a handover of theirs, or none if they may.
 pub fn step_refusal(user: User, saved: Handover, step: Step, clock: TownClock) -> Str? {
@@ -226,4 +237,18 @@ table step_rules(step: Step, stage: Stage, by: Side, has_begun: Bool) -> Str? {
   :complete           | :confirmed              | :buyer  | false => "It isn't time for this handover yet."
   :complete           | :confirmed              | _       | _     => none
   :complete           | _                       | _       | _     => "This handover isn't coming up."
+  :suggest | :proposed | :buyer | _ => "To change your proposal, pick another time on the item's page."
+  :suggest | :proposed or :confirmed | _ | _ => none
+  :suggest | _ | _ | _ => "This handover is already over."
+}
+
+// Returns why the user can't suggest any other time for a handover of theirs, or none if they can.
+pub fn suggestion_refusal(db: State, user: User, saved: Handover, clock: TownClock) -> Text? {
+  if step_refusal(user, saved, :suggest, clock) is some(reason) { return Text(reason) }
+  if obstacles.at_any_time(db, saved) is some(obstacle) { return Text(obstacle.message) }
+  none
+}
+
+pub fn may_suggest(db: State, user: User, saved: Handover, clock: TownClock) -> Bool {
+  suggestion_refusal(db, user, saved, clock) is none
 }

@@ -128,7 +128,7 @@ fn check_can_go_ahead(db: State, user: User, proposal: Handover, now: Moment) {
   claim if succeeds {
     db.suits_both(proposal, now)
       and db.is_listed(proposal.item_id)
-      and not db.is_promised(proposal.item_id)
+      and (proposal.stage is :confirmed or not db.is_promised(proposal.item_id))
   }
 
   if obstacles.find(db, user, proposal, db.clock(now)) is some(obstacle) {

@@ -64,6 +64,20 @@ pub fn with_a_proposal() -> Village {
   village
 }
 
+// The same, and Cy has proposed the library on Saturday at 11:00.
+pub fn with_two_proposals() -> Village {
+  village = with_a_proposal()
+  propose_for(village.cy, village.kite, in_march(village.library, 6, "11:00"))
+  village
+}
+
+// The same again, once Ann has confirmed Bo's.
+pub fn with_a_confirmed_handover() -> Village {
+  village = with_two_proposals()
+  confirm_first(village.ann)
+  village
+}
+
 pub fn march(day: Int) -> Date { Date { year: 2027, month: 3, day } }
 
 // Ten minutes on a day in March.

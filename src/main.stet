@@ -22,6 +22,7 @@ import ./state { database }
 claim never uses private_rows.read_as except [
   access.own_routine,
   access.overlaps,
+  access.handover_overlaps,
   access.is_in_both_weeks,
   access.open_handover,
   access.progress,

@@ -10,6 +10,7 @@ import ./board
 import ./chat
 import ./handover_mail
 import ./items
+import ./moving
 import ./people
 import ./photos
 import ./reset
@@ -32,6 +33,7 @@ pub fn add(edit router: backend.Router) {
   board.add_routes(edit router)
   chat.add_routes(edit router)
   items.add_routes(edit router)
+  moving.add_routes(edit router)
   people.add_routes(edit router)
   photos.add_routes(edit router)
   reset.add_routes(edit router)
