@@ -4,7 +4,7 @@ import calls
 import server/backend { User }
 import server/private_rows { Private }
 import ../share/schedule { Meeting }
-import ./handover { Handover, Side, Stage }
+import ./handover { Handover, Side, Stage, Suggestion }
 import ./meeting_specs { contains, is_soonest_first }
 import ./obstacles
 import ./routine { Routine }
@@ -242,13 +242,35 @@ table step_rules(step: Step, stage: Stage, by: Side, has_begun: Bool) -> Str? {
   :suggest | _ | _ | _ => "This handover is already over."
 }
 
+// This is for each person, so that neither can use up the other's share.
+const max_suggestions = 10
+
 // Returns why the user can't suggest any other time for a handover of theirs, or none if they can.
 pub fn suggestion_refusal(db: State, user: User, saved: Handover, clock: TownClock) -> Text? {
   if step_refusal(user, saved, :suggest, clock) is some(reason) { return Text(reason) }
   if obstacles.at_any_time(db, saved) is some(obstacle) { return Text(obstacle.message) }
-  none
+  made = match side(user, saved) {
+    :buyer => saved.suggestions_by_buyer
+    :seller => saved.suggestions_by_seller
+  }
+
+  if made < max_suggestions { return none }
+  "You've made {max_suggestions} suggestions for this handover, which is the limit."
 }
 
 pub fn may_suggest(db: State, user: User, saved: Handover, clock: TownClock) -> Bool {
   suggestion_refusal(db, user, saved, clock) is none
+}
+
+pub type Reply = answer | take_back
+
+// Returns why the user may not do this with the suggestion that's waiting, or none if they may.
+pub fn reply_refusal(user: User, saved: Handover, waiting: Suggestion, reply: Reply) -> Str? {
+  reply_rules(reply, waiting.by == side(user, saved))
+}
+
+table reply_rules(reply: Reply, is_own: Bool) -> Str? {
+  :answer    | true  => "Only the other person can answer your suggestion."
+  :take_back | false => "You can only take back a suggestion of your own."
+  _          | _     => none
 }

@@ -6,6 +6,7 @@ import ./account
 import ./arranging { Plan }
 import ./chat { Message }
 import ./handover { Handover }
+import ./moving { Move }
 import ./obstacles
 import ./state { State }
 import ./town_clock { TownClock }
@@ -20,6 +21,9 @@ pub type Standing =
   | lapsed
   | closed
 
+// `obstacle` says why it can't be accepted just now.
+pub data Suggestion { move: Move, is_mine: Bool, obstacle: Text? }
+
 pub data Entry {
   plan: Plan,
   item_id: Text,
@@ -30,6 +34,7 @@ pub data Entry {
   standing: Standing,
   notice: Text?,
   is_in_my_week: Bool,
+  suggestion: Suggestion?,
   messages: List<Message>,
   may_write: Bool,
   may_complete: Bool,
@@ -92,11 +97,22 @@ fn describe(db: State, user: User, id: Str, saved: Handover, clock: TownClock) -
     standing,
     notice,
     is_in_my_week: access.own_routine(db, user).covers(saved.terms.meeting),
+    suggestion: shown_suggestion(db, user, id, saved, clock),
     messages: chat.shown(user, saved),
     may_write: access.step_refusal(user, saved, :write, clock) is none,
     may_complete: access.step_refusal(user, saved, :complete, clock) is none,
     may_propose_again: db.listings.get(saved.item_id) is some(listing)
       and access.may_buy(db, user, saved.item_id, listing),
+  }
+}
+
+fn shown_suggestion(db: State, user: User, id: Str, saved: Handover, clock: TownClock) -> Suggestion? {
+  waiting = try saved.suggestion
+  obstacle = obstacles.find(db, user, saved.at_meeting(waiting.meeting), clock)
+  Suggestion {
+    move: moving.move_of(db, id, saved, waiting),
+    is_mine: waiting.by == access.side(user, saved),
+    obstacle: obstacle.map(it => Text(it.message)),
   }
 }
 

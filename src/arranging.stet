@@ -71,7 +71,7 @@ fn proposed_again(earlier: Handover, terms: Terms) -> Handover {
     fail calls.invalid("You've made {max_proposals} proposals for this item, which is the limit.")
   }
 
-  Handover { ..earlier, terms, stage: :proposed, proposal_count: earlier.proposal_count + 1 }
+  Handover { ..earlier.at_stage(:proposed), terms, proposal_count: earlier.proposal_count + 1 }
 }
 
 export mutation confirm(user: User, edit db: State, edit tx: Tx, seen: Seen<Plan>) {
@@ -82,7 +82,7 @@ export mutation confirm(user: User, edit db: State, edit tx: Tx, seen: Seen<Plan
   spec item_id = saved.item_id
   prove db.promise_count(item_id) <= 0
   tell_other(edit tx, saved, :confirmed)
-  save(edit db, seen.value.id, Handover { ..saved, stage: :confirmed })
+  save(edit db, seen.value.id, saved.at_stage(:confirmed))
   prove db.promise_count(item_id) <= 1
   prove db.is_listed(item_id)
 }
@@ -90,23 +90,23 @@ export mutation confirm(user: User, edit db: State, edit tx: Tx, seen: Seen<Plan
 export mutation decline(user: User, edit db: State, edit tx: Tx, seen: Seen<Plan>) {
   saved = as_seen(db, user, seen, :answer, tx.now)
   tell_other(edit tx, saved, :declined)
-  save(edit db, seen.value.id, Handover { ..saved, stage: :declined })
+  save(edit db, seen.value.id, saved.at_stage(:declined))
 }
 
 export mutation call_off(user: User, edit db: State, edit tx: Tx, seen: Seen<Plan>) {
   saved = as_seen(db, user, seen, :call_off, tx.now)
   tell_other(edit tx, saved, :called_off)
-  save(edit db, seen.value.id, Handover { ..saved, stage: :called_off(access.side(user, saved)) })
+  save(edit db, seen.value.id, saved.at_stage(:called_off(access.side(user, saved))))
 }
 
 export mutation complete(user: User, edit db: State, edit tx: Tx, seen: Seen<Plan>) {
   saved = as_seen(db, user, seen, :complete, tx.now)
   tell_other(edit tx, saved, :completed)
-  save(edit db, seen.value.id, Handover { ..saved, stage: :completed })
+  save(edit db, seen.value.id, saved.at_stage(:completed))
 }
 
 // Returns the saved handover, if it's still as the user saw it and they may take this step.
-fn as_seen(db: State, user: User, seen: Seen<Plan>, step: access.Step, now: Moment) -> Handover {
+pub fn as_seen(db: State, user: User, seen: Seen<Plan>, step: access.Step, now: Moment) -> Handover {
   claim if succeeds {
     db.saved_handover(seen.value.id) == result and result.involves(user.id)
   }
@@ -124,7 +124,7 @@ fn as_seen(db: State, user: User, seen: Seen<Plan>, step: access.Step, now: Mome
   saved
 }
 
-fn check_can_go_ahead(db: State, user: User, proposal: Handover, now: Moment) {
+pub fn check_can_go_ahead(db: State, user: User, proposal: Handover, now: Moment) {
   claim if succeeds {
     db.suits_both(proposal, now)
       and db.is_listed(proposal.item_id)

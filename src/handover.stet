@@ -17,6 +17,9 @@ pub type MessageText = Text
 
 pub data Message { by: Side, text: MessageText, sent_at: Moment }
 
+// Another time or spot, which one of the two has chosen and the other has yet to answer.
+pub data Suggestion { by: Side, meeting: Meeting }
+
 pub data Handover {
   item_id: Text,
   buyer_id: Text,
@@ -25,7 +28,21 @@ pub data Handover {
   stage: Stage = :proposed,
   proposal_count: Int = 1,
   messages: List<Message> = [],
-} where buyer_id != seller_id
+  suggestion: Suggestion? = none,
+  suggestions_by_buyer: Int = 0,
+  suggestions_by_seller: Int = 0,
+} where buyer_id != seller_id and (suggestion is none or stage is :proposed | :confirmed)
+
+// Each change of stage ends the suggestion that was waiting.
+pub fn Handover.at_stage(self, stage: Stage) -> Handover {
+  Handover { ..self, stage, suggestion: none }
+}
+
+pub fn Handover.at_meeting(self, meeting: Meeting) -> Handover {
+  Handover { ..self, terms: Terms { ..@terms, meeting } }
+}
+
+pub fn Handover.suggestion_count(self) -> Int { @suggestions_by_buyer + @suggestions_by_seller }
 
 pub fn Handover.involves(self, user_id: Str) -> Bool {
   user_id == @buyer_id or user_id == @seller_id

@@ -6,9 +6,10 @@ import ../share/item_details { ItemDetails }
 import ../share/schedule { Meeting, Weekday, minute_of }
 import ../share/spot_details { SpotDetails }
 import ./account { joined, signed_in }
-import ./agenda { Standing }
+import ./agenda { Entry, Standing }
 import ./arranging { Offer, Plan }
 import ./items
+import ./moving { Move }
 import ./spots
 import ./week { Habit }
 
@@ -113,4 +114,15 @@ pub fn agree_on(seller: TestClient, buyer: TestClient, item_id: Str, meeting: Me
 
 pub fn standings(member: TestClient) -> List<Standing> {
   member.send(Server.agenda.mine()).entries.map(entry => entry.standing)
+}
+
+pub fn first_entry(member: TestClient) -> Entry { member.send(Server.agenda.mine()).entries[0] }
+
+// These two go by the member's soonest handover.
+pub fn suggest_time(member: TestClient, meeting: Meeting) {
+  member.send(Server.moving.suggest(first_plan(member), meeting))
+}
+
+pub fn first_move(member: TestClient) -> Seen<Move> {
+  Seen.of(first_entry(member).suggestion?.move else panic("no suggestion is waiting"))
 }

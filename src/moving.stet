@@ -1,9 +1,22 @@
 // Agreeing on another time or spot for a handover, which stands as it was in the meantime.
-import server/backend { Now, User }
+import calls { Seen }
+import server/backend { Now, Tx, User }
+import ../share/schedule { Meeting }
 import ./access
+import ./arranging { Plan }
 import ./board { Overlap }
+import ./handover { Handover, Suggestion }
 import ./slots
 import ./state { State }
+
+// A suggestion and its handover, as someone saw them when they replied. The `number` tells it from
+// an earlier one for the same time.
+pub data Move { plan: Plan, meeting: Meeting, number: Int }
+
+pub fn move_of(db: State, id: Str, saved: Handover, waiting: Suggestion) -> Move {
+  plan = arranging.plan_of(db, id, saved)
+  Move { plan, meeting: waiting.meeting, number: saved.suggestion_count() }
+}
 
 // What the user can suggest. The handover's own time isn't among the slots.
 export query overlaps(user: User, db: State, now: Now, id: Text) -> List<Overlap> {
@@ -14,4 +27,57 @@ export query overlaps(user: User, db: State, now: Now, id: Text) -> List<Overlap
       slots: slots.within(whole, clock).filter(slot => slot != saved.terms.meeting),
     })
     .filter(overlap => not overlap.slots.is_empty())
+}
+
+// This replaces the handover's suggestion, whichever of the two made that.
+export mutation suggest(
+  user: User,
+  edit db: State,
+  edit tx: Tx,
+  seen: Seen<Plan>,
+  meeting: Meeting,
+) {
+  var saved = arranging.as_seen(db, user, seen, :suggest, tx.now)
+
+  // This comes first, or someone who is shown no overlaps could find them by trying times.
+  if access.suggestion_refusal(db, user, saved, db.clock(tx.now)) is some(reason) {
+    fail calls.forbidden(reason)
+  }
+
+  if meeting == saved.terms.meeting {
+    fail calls.invalid("That's the time and spot that this handover already has.")
+  }
+
+  arranging.check_can_go_ahead(db, user, saved.at_meeting(meeting), tx.now)
+  by = access.side(user, saved)
+  saved.suggestion = Suggestion { by, meeting }
+  match by {
+    :buyer => saved.suggestions_by_buyer += 1
+    :seller => saved.suggestions_by_seller += 1
+  }
+
+  arranging.save(edit db, seen.value.id, saved)
+}
+
+export mutation turn_down(user: User, edit db: State, seen: Seen<Move>) {
+  saved = as_seen(db, user, seen, :answer)
+  arranging.save(edit db, seen.value.plan.id, Handover { ..saved, suggestion: none })
+}
+
+export mutation take_back(user: User, edit db: State, seen: Seen<Move>) {
+  saved = as_seen(db, user, seen, :take_back)
+  arranging.save(edit db, seen.value.plan.id, Handover { ..saved, suggestion: none })
+}
+
+// Returns the saved handover, if it and its suggestion are still as the user saw them, and they may
+// give this reply.
+fn as_seen(db: State, user: User, seen: Seen<Move>, reply: access.Reply) -> Handover {
+  saved = access.own_handover(db, user, seen.value.plan.id)
+  waiting = saved.suggestion else fail calls.forbidden("That suggestion is no longer waiting.")
+  seen.check_unchanged(move_of(db, seen.value.plan.id, saved, waiting))
+  if access.reply_refusal(user, saved, waiting, reply) is some(reason) {
+    fail calls.forbidden(reason)
+  }
+
+  saved
 }

@@ -1,16 +1,17 @@
 import calls { Seen }
-import server/scenarios { TestClient, wait }
+import server/scenarios { TestClient, checkpoint, stored_rows, wait }
 import ../share/schedule { Meeting }
-import ./arranging
+import ./chat
 import ./helpers {
-  Village, add_habit, agree_on, first_plan, in_march, march, with_a_confirmed_handover,
-  with_two_proposals,
+  Village, add_habit, agree_on, confirm_first, first_entry, first_move, first_plan, in_march, march,
+  propose_for, standings, suggest_time, with_a_confirmed_handover, with_two_proposals,
 }
 import ./items
 import ./main { play }
 import ./people { id_of }
 import ./spots
 import ./week
+import ./agenda
 
 with scenarios
 
@@ -21,6 +22,19 @@ fn offered(member: TestClient, id: Str) -> List<Meeting> {
 // The whole overlap of Ann and Bo on each of these days.
 fn at_the_gate(gate: Str, days: [Int]) -> List<Meeting> {
   days.map(day => Meeting { ..in_march(gate, day, "08:30"), to: 8 * 60 + 50 })
+}
+
+// They get the same refusal for a time that suits both as for one that doesn't.
+fn expect_cannot_suggest(member: TestClient, id: Str, gate: Str) {
+  expect offered(member, id).is_empty()
+  entries = member.send(Server.agenda.mine()).entries
+  plan = Seen.of(entries.first_where(it => it.plan.id == id)?.plan else never)
+  refusals = [4, 5].map(day => {
+    member.send(Server.moving.suggest(plan, in_march(gate, day, "08:30"))) catch e { return e }
+    panic("it wasn't refused")
+  })
+
+  expect refusals[0].kind is :forbidden and refusals[0].message == refusals[1].message
 }
 
 // ## Who can suggest a time
@@ -61,7 +75,8 @@ test "only the seller is offered overlaps for a proposal, even one whose time or
   play(() => {
     Village { admin, ann, bo, gate, library, .. } = with_two_proposals()
     id = copy first_plan(bo).value.id
-    expect offered(ann, id) == at_the_gate(gate, [2, 4, 9, 11]) and offered(bo, id).is_empty()
+    expect offered(ann, id) == at_the_gate(gate, [2, 4, 9, 11])
+    expect_cannot_suggest(bo, id, gate)
     wait(48h)
     expect offered(ann, id) == at_the_gate(gate, [4, 9, 11, 16])
 
@@ -71,9 +86,9 @@ test "only the seller is offered overlaps for a proposal, even one whose time or
   })
 }
 
-test "a seller is shown no overlaps for a proposal that more than its time is in the way of" {
+test "a seller can't see overlaps or suggest, if more than its time is in a proposal's way" {
   play(() => {
-    Village { admin, ann, bo, cy, library, kite, .. } = with_two_proposals()
+    Village { admin, ann, bo, cy, gate, library, kite } = with_two_proposals()
     plan = first_plan(bo)
     if each(true, false) { wait(48h) }
     match each("taken back", "declined", "withdrawn", "taken down", "promised", "left") {
@@ -85,13 +100,13 @@ test "a seller is shown no overlaps for a proposal that more than its time is in
       else => admin.send(Server.people.set_disabled(id_of(admin, "Bo"), true))
     }
 
-    expect offered(ann, plan.value.id).is_empty()
+    expect_cannot_suggest(ann, plan.value.id, gate)
   })
 }
 
-test "a confirmed handover has no overlaps once it's over, taken down, or the other has left" {
+test "nobody can see overlaps or suggest, once a handover is over, taken down, or one has left" {
   play(() => {
-    Village { admin, ann, bo, kite, .. } = with_a_confirmed_handover()
+    Village { admin, ann, bo, gate, kite, .. } = with_a_confirmed_handover()
     (member, other) = if each(true, false) { (copy ann, "Bo") } else { (copy bo, "Ann") }
     plan = first_plan(bo)
     match each("called off", "handed over", "taken down", "left") {
@@ -101,6 +116,131 @@ test "a confirmed handover has no overlaps once it's over, taken down, or the ot
       else => admin.send(Server.people.set_disabled(id_of(admin, other), true))
     }
 
-    expect offered(member, plan.value.id).is_empty()
+    expect_cannot_suggest(member, plan.value.id, gate)
+  })
+}
+
+// ## Suggesting
+
+test "a suggestion has to be another time that could be proposed, or nothing is saved or mailed" {
+  play(() => {
+    Village { bo, gate, .. } = with_a_confirmed_handover()
+    wait(1m)
+    (since, rows) = (checkpoint(), stored_rows("handovers"))
+    for (day, start, why) in [
+      (2, "08:30", "That's the time and spot that this handover already has."),
+      (3, "08:30", "That time isn't in both of your weeks."),
+      (4, "08:45", "That time isn't in both of your weeks."),
+      (16, "08:30", "A handover has to be within the next two weeks."),
+      (1, "08:30", "That time has passed."),
+    ] {
+      expect suggest_time(bo, in_march(gate, day, start)) fails e and e.message == why
+    }
+
+    wait(1m)
+    expect rows.size == 2 and stored_rows("handovers") == rows
+    expect since.outgoing_calls("MAIL").is_empty()
+    suggest_time(bo, in_march(gate, 2, "08:40"))
+  })
+}
+
+test "anyone else is refused as if there were no such handover" {
+  play(() => {
+    Village { admin, bo, cy, gate, .. } = with_a_confirmed_handover()
+    suggest_time(bo, in_march(gate, 2, "08:40"))
+    (stranger, move) = (if each(true, false) { cy } else { admin }, copy first_move(bo).value)
+    for id in [copy move.plan.id, "no such id"] {
+      plan = Plan { ..move.plan, id }
+      expect offered(stranger, id) fails e and e.message == "There's no such handover."
+      for step in [
+        Server.moving.suggest(Seen.of(plan), in_march(gate, 4, "08:30")),
+        Server.moving.turn_down(Seen.of(Move { ..move, plan })),
+        Server.moving.take_back(Seen.of(Move { ..move, plan })),
+      ] {
+        expect stranger.send(step) fails e
+          and e.kind is :not_found
+          and e.message == "There's no such handover."
+      }
+    }
+  })
+}
+
+test "only the other person turns a suggestion down, or its author takes it back, and that's all" {
+  play(() => {
+    Village { ann, bo, gate, .. } = with_two_proposals()
+    is_confirmed = each(true, false)
+    if is_confirmed { confirm_first(ann) }
+    (author, other) = if is_confirmed and each(true, false) { (bo, ann) } else { (ann, bo) }
+    before = (first_entry(author), first_entry(other))
+
+    suggest_time(author, in_march(gate, 4, "08:30"))
+    move = first_move(other)
+    expect move.value.meeting == in_march(gate, 4, "08:30") and move.value.plan == before.0.plan
+    expect author.send(Server.moving.turn_down(move)) fails e and e.kind is :forbidden
+    expect other.send(Server.moving.take_back(move)) fails e and e.kind is :forbidden
+    if each(true, false) {
+      other.send(Server.moving.turn_down(move))
+    } else {
+      author.send(Server.moving.take_back(move))
+    }
+
+    expect (first_entry(author), first_entry(other)) == before
+  })
+}
+
+test "a reply to an earlier suggestion is refused, even if the new one is for the same time" {
+  play(() => {
+    Village { ann, bo, gate, .. } = with_a_confirmed_handover()
+    suggest_time(bo, in_march(gate, 4, "08:30"))
+    earlier = first_move(ann)
+    suggest_time(bo, in_march(gate, each(4, 9), "08:30"))
+    expect ann.send(Server.moving.turn_down(earlier)) fails e and e.code == "changed_elsewhere"
+    expect bo.send(Server.moving.take_back(earlier)) fails e and e.code == "changed_elsewhere"
+  })
+}
+
+test "a seller can't suggest a time for a proposal that the buyer has since changed" {
+  play(() => {
+    Village { ann, bo, gate, kite, .. } = with_two_proposals()
+    earlier = first_plan(ann)
+    propose_for(bo, kite, in_march(gate, 2, "08:30"))
+    expect ann.send(Server.moving.suggest(earlier, in_march(gate, 4, "08:30"))) fails e
+      and e.code == "changed_elsewhere"
+  })
+}
+
+test "a suggestion ends when its proposal is confirmed, declined, taken back or made afresh" {
+  play(() => {
+    Village { ann, bo, gate, kite, .. } = with_two_proposals()
+    plan = first_plan(ann)  // No suggestion stops a step from a screen that doesn't show it yet.
+    suggest_time(ann, in_march(gate, 4, "08:30"))
+    bo.send(Server.chat.send(plan.value.id, "Let me look"))
+    expect first_entry(bo).suggestion is not none
+    match each("confirmed", "declined", "taken back", "afresh") {
+      "confirmed" => ann.send(Server.arranging.confirm(plan))
+      "declined" => ann.send(Server.arranging.decline(plan))
+      "taken back" => bo.send(Server.arranging.call_off(plan))
+      else => propose_for(bo, kite, plan.value.meeting)
+    }
+
+    expect first_entry(bo).suggestion is none and first_plan(bo).value.meeting == plan.value.meeting
+  })
+}
+
+test "each person has ten suggestions, apart from the proposals, and a new one brings no more" {
+  play(() => {
+    Village { ann, bo, gate, kite, .. } = with_two_proposals()
+    for _ in 2..=10 {
+      suggest_time(ann, in_march(gate, 4, "08:30"))
+      propose_for(bo, kite, in_march(gate, 2, "08:30"))
+    }
+
+    confirm_first(ann)
+    suggest_time(ann, in_march(gate, 4, "08:30"))
+    expect_cannot_suggest(ann, first_plan(ann).value.id, gate)
+    ann.send(Server.moving.take_back(first_move(ann)))
+    for _ in 1..=10 { suggest_time(bo, in_march(gate, 9, "08:30")) }
+    expect suggest_time(bo, in_march(gate, 9, "08:30")) fails e and e.message.contains("the limit")
+    ann.send(Server.moving.turn_down(first_move(ann)))
   })
 }

@@ -77,6 +77,20 @@ pub State is saved_state.Stored {
       tx.keeps_rule("a handover is ahead, at an open spot, and in both weeks", suits_both)
     proved require kept_times
 
+    own_suggestions = handovers.all_changes(before.handovers, (_, was, now) => {
+      current = opened(now) else return true
+      made = current.suggestion else return true
+      earlier = opened(was) else return false
+      (earlier.stage, earlier.terms) == (current.stage, current.terms)
+        and (earlier.suggestion == made or after.may_suggest(tx.user_id, current, made, tx.now))
+    })
+
+    kept_suggestions = tx.keeps_rule(
+      "a suggestion is its author's, suits both, and waits on an unchanged handover",
+      own_suggestions,
+    )
+    proved require kept_suggestions
+
     as_listed = handovers.all_changes(before.handovers, (_, was, now) => {
       current = opened(now) else return true
       if current.stage is not :proposed or not is_newly_agreed(opened(was), current) { return true }
@@ -182,6 +196,16 @@ fn may_step(user_id: Str, was: Handover, now: Handover) -> Bool {
     (:confirmed, :completed) => true
     else => false
   }
+}
+
+fn State.may_suggest(self, user_id: Str, deal: Handover, made: Suggestion, now: Moment) -> Bool {
+  is_confirmed = deal.stage is :confirmed
+  made.by == side_of(user_id, deal)
+    and (is_confirmed or (made.by is :seller and not @is_promised(deal.item_id)))
+    and @is_listed(deal.item_id)
+    and not @departures.has(deal.buyer_id)
+    and made.meeting != deal.terms.meeting
+    and @suits_both(Handover { ..deal, terms: Terms { ..deal.terms, meeting: made.meeting } }, now)
 }
 
 fn side_of(user_id: Str, deal: Handover) -> Side {

@@ -169,7 +169,6 @@ test "a buyer can complete a handover only once it has begun" {
 }
 
 test "what the seller confirms is what the buyer proposed" {
-  later = Meeting { ..friday, from: 630, to: 640 }
   expect may_move("bo", :proposed, :proposed, later)
   expect not may_move("ann", :proposed, each(Stage.proposed, Stage.confirmed), later)
   expect not may_move("bo", :confirmed, :confirmed, later)
@@ -301,6 +300,69 @@ test "a promised item can't be edited or withdrawn" {
   stage = each(Stage.proposed, Stage.confirmed)
   broken = broken_rule("ann", with_bos_handover(stage), db => db.listings.put("kite", withdrawn))
   expect (broken is none) == (stage is :proposed)
+}
+
+// ## Suggestions
+
+const later = Meeting { ..friday, from: 630, to: 640 }
+
+const bad_suggestion =
+  "a suggestion is its author's, suits both, and waits on an unchanged handover"
+
+fn suggesting(user_id: Str, before: State, by: Side, meeting: Meeting = later) -> Text? {
+  broken_rule(user_id, before, db => {
+    edit_bos_handover(edit db, saved => saved.suggestion = Suggestion { by, meeting })
+  })
+}
+
+fn with_a_suggestion(stage: Stage, by: Side) -> State {
+  var sample = with_bos_handover(stage)
+  edit_bos_handover(edit sample, saved => saved.suggestion = Suggestion { by, meeting: later })
+  sample
+}
+
+test "each person suggests only in their own name, and a buyer only once it's confirmed" {
+  (user_id, by) = (each("ann", "bo", "cy", "olga"), each(Side.buyer, Side.seller))
+  stage = each(Stage.proposed, Stage.confirmed)
+  is_allowed = (user_id == "ann" and by is :seller)
+    or (user_id == "bo" and by is :buyer and stage is :confirmed)
+  expect (suggesting(user_id, with_bos_handover(stage), by) is none) == is_allowed
+}
+
+test "a suggestion is for another time, which is ahead and in both weeks" {
+  last_week = Meeting { ..friday, date: Date { year: 1969, month: 12, day: 26 } }
+  meeting = each(friday, last_week, Meeting { ..friday, to: 661 })
+  expect suggesting("bo", with_bos_handover(:confirmed), :buyer, meeting) == bad_suggestion
+}
+
+test "nothing is suggested once either person has left, or the item is gone or someone else's" {
+  var before = with_bos_handover(:proposed)
+  match each("ann", "bo", "taken down", "promised") {
+    "taken down" => before.listings.put("kite", Listing { ..kite, status: :taken_down })
+    "promised" => put_handover(edit before, "cy", :confirmed)
+    leaver => before.departures.put(leaver, Moment.epoch())
+  }
+
+  expect suggesting("ann", before, :seller) == bad_suggestion
+}
+
+test "a suggestion doesn't come with a first proposal, or outlast a confirmation or a new one" {
+  proposing = broken_rule("bo", db => {
+    put_handover(edit db, "bo", :proposed)
+    edit_bos_handover(edit db, saved => saved.suggestion = Suggestion {
+      by: :seller,
+      meeting: later,
+    })
+  })
+
+  before = with_a_suggestion(:proposed, :seller)
+  confirming =
+    broken_rule("ann", before, db => edit_bos_handover(edit db, saved => saved.stage = :confirmed))
+  proposing_again = broken_rule("bo", before, db => {
+    edit_bos_handover(edit db, saved => saved.terms.meeting = Meeting { ..friday, to: 620 })
+  })
+
+  expect [proposing, confirming, proposing_again].all(broken => broken == bad_suggestion)
 }
 
 // ## Messages
