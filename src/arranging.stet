@@ -23,12 +23,14 @@ pub data Plan {
   currency: Text,
   meeting: Meeting,
   proposal_count: Int,
+  move_count: Int,
 }
 
 pub fn plan_of(db: State, id: Str, saved: Handover) -> Plan {
   Terms { details, meeting, .. } = saved.terms
   currency = db.currency_of(saved.terms)
-  Plan { id, stage: saved.stage, details, currency, meeting, proposal_count: saved.proposal_count }
+  Handover { stage, proposal_count, move_count, .. } = saved
+  Plan { id, stage, details, currency, meeting, proposal_count, move_count }
 }
 
 // An item as a buyer saw it when they proposed.

@@ -31,6 +31,7 @@ pub data Handover {
   suggestion: Suggestion? = none,
   suggestions_by_buyer: Int = 0,
   suggestions_by_seller: Int = 0,
+  move_count: Int = 0,  // how many suggestions have been accepted
 } where buyer_id != seller_id and (suggestion is none or stage is :proposed | :confirmed)
 
 // Each change of stage ends the suggestion that was waiting.

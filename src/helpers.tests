@@ -126,3 +126,5 @@ pub fn suggest_time(member: TestClient, meeting: Meeting) {
 pub fn first_move(member: TestClient) -> Seen<Move> {
   Seen.of(first_entry(member).suggestion?.move else panic("no suggestion is waiting"))
 }
+
+pub fn accept_first(member: TestClient) { member.send(Server.moving.accept(first_move(member))) }

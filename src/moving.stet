@@ -59,6 +59,15 @@ export mutation suggest(
   arranging.save(edit db, seen.value.id, saved)
 }
 
+// This also confirms a proposal, since the seller has chosen the time and the buyer agrees to it.
+export mutation accept(user: User, edit db: State, edit tx: Tx, seen: Seen<Move>) {
+  saved = as_seen(db, user, seen, :answer)
+  var moved = saved.at_meeting(seen.value.meeting)
+  arranging.check_can_go_ahead(db, user, moved, tx.now)
+  moved.move_count += 1
+  arranging.save(edit db, seen.value.plan.id, moved.at_stage(:confirmed))
+}
+
 export mutation turn_down(user: User, edit db: State, seen: Seen<Move>) {
   saved = as_seen(db, user, seen, :answer)
   arranging.save(edit db, seen.value.plan.id, Handover { ..saved, suggestion: none })

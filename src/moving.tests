@@ -1,10 +1,13 @@
-import calls { Seen }
+import calls { Edit, Seen }
+import tasks
 import server/scenarios { TestClient, checkpoint, stored_rows, wait }
+import ../share/item_details { ItemDetails }
 import ../share/schedule { Meeting }
 import ./chat
 import ./helpers {
-  Village, add_habit, agree_on, confirm_first, first_entry, first_move, first_plan, in_march, march,
-  propose_for, standings, suggest_time, with_a_confirmed_handover, with_two_proposals,
+  Village, accept_first, add_habit, agree_on, confirm_first, first_entry, first_move, first_plan,
+  in_march, march, propose_for, standings, suggest_time, with_a_confirmed_handover,
+  with_two_proposals,
 }
 import ./items
 import ./main { play }
@@ -154,6 +157,7 @@ test "anyone else is refused as if there were no such handover" {
       expect offered(stranger, id) fails e and e.message == "There's no such handover."
       for step in [
         Server.moving.suggest(Seen.of(plan), in_march(gate, 4, "08:30")),
+        Server.moving.accept(Seen.of(Move { ..move, plan })),
         Server.moving.turn_down(Seen.of(Move { ..move, plan })),
         Server.moving.take_back(Seen.of(Move { ..move, plan })),
       ] {
@@ -194,6 +198,7 @@ test "a reply to an earlier suggestion is refused, even if the new one is for th
     suggest_time(bo, in_march(gate, 4, "08:30"))
     earlier = first_move(ann)
     suggest_time(bo, in_march(gate, each(4, 9), "08:30"))
+    expect ann.send(Server.moving.accept(earlier)) fails e and e.code == "changed_elsewhere"
     expect ann.send(Server.moving.turn_down(earlier)) fails e and e.code == "changed_elsewhere"
     expect bo.send(Server.moving.take_back(earlier)) fails e and e.code == "changed_elsewhere"
   })
@@ -242,5 +247,159 @@ test "each person has ten suggestions, apart from the proposals, and a new one b
     for _ in 1..=10 { suggest_time(bo, in_march(gate, 9, "08:30")) }
     expect suggest_time(bo, in_march(gate, 9, "08:30")) fails e and e.message.contains("the limit")
     ann.send(Server.moving.turn_down(first_move(ann)))
+  })
+}
+
+// ## Accepting
+
+fn expect_upcoming(members: [TestClient], meeting: Meeting) {
+  for member in members {
+    entry = member.send(Server.agenda.mine()).entries.first_where(it => it.standing is :upcoming)
+    expect entry?.plan.meeting == meeting and entry?.suggestion is none
+  }
+}
+
+test "an overdue handover is upcoming again once it's moved, and the buyer waits for the new time" {
+  play(() => {
+    Village { ann, bo, gate, .. } = with_a_confirmed_handover()
+    wait(24h)
+    suggest_time(bo, in_march(gate, 4, "08:30"))
+    expect standings(bo) == [:overdue] and first_entry(bo).may_complete
+    expect accept_first(bo) fails e and e.kind is :forbidden
+    accept_first(ann)
+    expect_upcoming([ann, copy bo], in_march(gate, 4, "08:30"))
+
+    wait(47h + 29m)
+    expect bo.send(Server.arranging.complete(first_plan(bo))) fails e and e.kind is :forbidden
+    wait(1m)
+    bo.send(Server.arranging.complete(first_plan(bo)))
+  })
+}
+
+test "a suggestion is gone once its handover is handed over or called off" {
+  play(() => {
+    Village { ann, bo, gate, .. } = with_a_confirmed_handover()
+    wait(24h)
+    suggest_time(bo, in_march(gate, 4, "08:30"))
+    (plan, move) = (first_plan(ann), first_move(ann))
+    ann.send(each(Server.arranging.complete(plan), Server.arranging.call_off(plan)))
+    expect first_entry(ann).suggestion is none and first_entry(bo).suggestion is none
+    expect ann.send(Server.moving.accept(move)) fails e
+      and e.message == "That suggestion is no longer waiting."
+  })
+}
+
+test "a suggestion that can't be accepted says why, can be ended, and otherwise comes back" {
+  play(() => {
+    Village { admin, ann, bo, gate, kite, .. } = with_a_confirmed_handover()
+    (author, other, name, why) = if each(true, false) {
+      (ann, bo, "Ann", "The seller is no longer a member.")
+    } else {
+      (bo, ann, "Bo", "The buyer is no longer a member.")
+    }
+
+    suggest_time(author, in_march(gate, 4, "08:30"))
+    for (change, undo, reason) in [
+      (
+        Server.spots.set_open(gate, false),
+        Server.spots.set_open(gate, true),
+        "That spot has been closed.",
+      ),
+      (
+        Server.people.set_disabled(id_of(admin, name), true),
+        Server.people.set_disabled(id_of(admin, name), false),
+        why,
+      ),
+    ] {
+      admin.send(change)
+      expect first_entry(other).suggestion?.obstacle == reason
+      expect accept_first(other) fails e and e.message == reason
+      admin.send(undo)
+      expect first_entry(other).suggestion?.obstacle is none
+    }
+
+    if each(true, false) {
+      wait(71h + 30m)
+      expect accept_first(other) fails e and e.message == "That time has passed."
+    }
+
+    admin.send(Server.items.take_down(kite, Seen.of(first_plan(other).value.details)))
+    expect accept_first(other) fails e and e.message == "This item is no longer on offer."
+    other.send(Server.moving.turn_down(first_move(other)))
+  })
+}
+
+test "accepting confirms a proposal at its own price, but only while its item is on offer" {
+  play(() => {
+    Village { ann, bo, gate, kite, .. } = with_two_proposals()
+    suggest_time(ann, in_march(gate, 4, "08:30"))
+    proposed = copy first_plan(bo).value.details
+    _ = ann.send(Server.items.update(kite, Edit.of(proposed, ItemDetails {
+      title: "Bike",
+      price: 30,
+    })))
+
+    ann.send(Server.items.withdraw(kite))
+    expect accept_first(bo) fails e and e.message == "This item is no longer on offer."
+    ann.send(Server.items.put_back(kite))
+    accept_first(bo)
+    expect first_plan(bo).value.details == proposed and standings(ann) == [:upcoming, :on_hold]
+  })
+}
+
+test "a step from a screen that was drawn before a move is refused, even after a move back" {
+  play(() => {
+    Village { ann, bo, gate, .. } = with_a_confirmed_handover()
+    earlier = first_plan(bo)
+    for day in [4, 2] {
+      suggest_time(bo, in_march(gate, day, "08:30"))
+      accept_first(ann)
+      expect bo.send(Server.arranging.call_off(earlier)) fails e and e.code == "changed_elsewhere"
+    }
+  })
+}
+
+test "of two buyers who accept at once, one is confirmed, and the other can if that's called off" {
+  play(() => {
+    Village { ann, bo, cy, gate, library, .. } = with_two_proposals()
+    buyers = [(bo, in_march(gate, 4, "08:30")), (cy, in_march(library, 13, "11:00"))]
+    for (buyer, meeting) in buyers { ann.send(Server.moving.suggest(first_plan(buyer), meeting)) }
+    moves = buyers.map(((buyer, _)) => first_move(buyer))
+    simulate(only: [], () => {
+      replies = tasks.map_index(2, i => buyers[i].0.post_call(Server.moving.accept(moves[i])))
+      expect replies.count(reply => reply.status() == 200) == 1
+      first = if replies[0].status() == 200 { 0 } else { 1 }
+      ((winner, won), (loser, lost)) = (buyers[first], buyers[1 - first])
+      expect_upcoming([copy ann, copy winner], won)
+      expect standings(loser) == [:on_hold]
+      expect first_entry(loser).suggestion?.obstacle
+        == "This item already has a confirmed handover."
+
+      winner.send(Server.arranging.call_off(first_plan(winner)))
+      loser.send(Server.moving.accept(moves[1 - first]))
+      expect_upcoming([copy ann, copy loser], lost)
+    })
+  })
+}
+
+test "of an acceptance and a step that race, the handover ends up as the first one left it" {
+  play(() => {
+    Village { ann, bo, cy, gate, .. } = with_two_proposals()
+    thursday = in_march(gate, 4, "08:30")
+    suggest_time(ann, thursday)
+    (plan, move) = (first_plan(bo), first_move(bo))
+    rival = each(
+      Server.moving.take_back(move),
+      Server.moving.suggest(plan, in_march(gate, 9, "08:30")),
+      Server.arranging.confirm(plan),
+      Server.arranging.confirm(first_plan(cy)),
+    )
+
+    racers = [(copy bo, Server.moving.accept(move)), (copy ann, rival)]
+    simulate(only: [], () => {
+      replies = tasks.map_index(2, i => racers[i].0.post_call(racers[i].1))
+      expect replies.count(reply => reply.status() == 200) == 1
+      expect (first_plan(bo).value.meeting == thursday) == (replies[0].status() == 200)
+    })
   })
 }

@@ -182,7 +182,7 @@ fn is_same_deal(was: Handover, now: Handover) -> Bool {
   was.item_id == now.item_id and was.buyer_id == now.buyer_id and was.seller_id == now.seller_id
 }
 
-// The terms change only when the buyer proposes afresh.
+// The terms change only when the buyer proposes afresh, or a suggestion is accepted.
 fn may_step(user_id: Str, was: Handover, now: Handover) -> Bool {
   if not was.involves(user_id) { return false }
   if was.stage == now.stage and was.terms == now.terms { return true }
@@ -190,12 +190,21 @@ fn may_step(user_id: Str, was: Handover, now: Handover) -> Bool {
     return user_id == was.buyer_id and was.stage is not :confirmed | :completed
   }
 
+  if is_accepted_by(side_of(user_id, was), was, now) { return true }
   was.terms == now.terms and match (was.stage, now.stage) {
     (:proposed, :confirmed | :declined) => user_id == was.seller_id
     (:proposed | :confirmed, :called_off(by)) => by == side_of(user_id, was)
     (:confirmed, :completed) => true
     else => false
   }
+}
+
+// Whether it's now confirmed for the time that the other person suggested, on the same terms.
+fn is_accepted_by(side: Side, was: Handover, now: Handover) -> Bool {
+  waiting = was.suggestion else return false
+  waiting.by != side
+    and now.stage is :confirmed
+    and now.terms == (Terms { ..was.terms, meeting: waiting.meeting })
 }
 
 fn State.may_suggest(self, user_id: Str, deal: Handover, made: Suggestion, now: Moment) -> Bool {
@@ -220,7 +229,7 @@ fn are_all_by(writer: Side, messages: [Message]) -> Bool {
   messages.all(message => message.by == writer)
 }
 
-// Whether the buyer has just proposed this time, or the seller has just confirmed it.
+// Whether this time has just been proposed, confirmed or accepted.
 fn is_newly_agreed(was: Handover?, now: Handover) -> Bool {
   now.stage is :proposed | :confirmed and (was?.stage != now.stage or was?.terms != now.terms)
 }

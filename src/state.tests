@@ -365,6 +365,49 @@ test "a suggestion doesn't come with a first proposal, or outlast a confirmation
   expect [proposing, confirming, proposing_again].all(broken => broken == bad_suggestion)
 }
 
+fn accepting(user_id: Str, before: State, meeting: Meeting = later) -> Text? {
+  broken_rule(user_id, before, db => put_handover(edit db, "bo", :confirmed, meeting))
+}
+
+test "only the other person accepts a suggestion, and only for its time" {
+  (stage, by, other) = each(
+    (Stage.proposed, Side.seller, "bo"),
+    (Stage.confirmed, Side.seller, "bo"),
+    (Stage.confirmed, Side.buyer, "ann"),
+  )
+
+  (user_id, before) = (each("ann", "bo", "cy", "olga"), with_a_suggestion(stage, by))
+  expect (accepting(user_id, before) is none) == (user_id == other)
+  expect accepting(user_id, before, Meeting { ..later, to: 650 }) is not none
+  expect accepting(user_id, with_bos_handover(stage)) is not none
+}
+
+test "accepting changes neither the item's title and price nor the currency, and frees nothing" {
+  change = each("title", "price", "currency", "stage")
+  broken = broken_rule("bo", with_a_suggestion(:confirmed, :seller), db => {
+    put_handover(edit db, "bo", :confirmed, later)
+    edit_bos_handover(edit db, saved => match change {
+      "title" => saved.terms.details = not_the_kite[0]
+      "price" => saved.terms.details = not_the_kite[1]
+      "currency" => saved.terms.currency = "JPY"
+      else => saved.stage = :proposed
+    })
+  })
+
+  expect broken == "only the buyer proposes, and only the seller confirms"
+}
+
+test "a suggestion isn't accepted once it doesn't suit both, or its item is gone or promised" {
+  var before = with_a_suggestion(:proposed, :seller)
+  match each("week", "taken down", "promised") {
+    "week" => before.routines.remove("ann")
+    "taken down" => before.listings.put("kite", Listing { ..kite, status: :taken_down })
+    else => put_handover(edit before, "cy", :confirmed)
+  }
+
+  expect accepting("bo", before) is not none
+}
+
 // ## Messages
 
 const question = Message { by: :buyer, text: "Does it fly?", sent_at: Moment.epoch() }

@@ -7,7 +7,10 @@
 import test_tabs { css }
 import server/scenarios { checkpoint, kill, start, wait }
 import ./account { joined, signed_in }
-import ./helpers { add_habit, in_march, post_item, propose_for, standings }
+import ./helpers {
+  accept_first, add_habit, first_entry, first_plan, in_march, post_item, propose_for, standings,
+  suggest_time,
+}
 import ./main { play_from }
 import ./naming { own_name, rename }
 import ./spots
@@ -47,6 +50,16 @@ test "an earlier release's handovers keep the currency that they showed" with te
     tab = ann.open_tab("/handovers")
     tab.click("Confirm")
     expect tab.texts(css("[aria-label=Upcoming] .deal")) == ["To Bo · $3", "To Cy · $3"]
+  })
+}
+
+test "a handover that has no currency of its own keeps the one that it showed when it's moved" {
+  play_upgraded(() => {
+    (ann, bo) = (signed_in("ann"), signed_in("bo"))
+    change_settings(signed_in("olga"), town => town.currency = "JPY")
+    suggest_time(ann, in_march(first_plan(ann).value.meeting.spot_id, 4, "08:30"))
+    accept_first(bo)
+    expect standings(bo) == [:upcoming] and first_plan(bo).value.currency == "USD"
   })
 }
 
@@ -107,5 +120,20 @@ test "a handover that was confirmed before the upgrade stands, and its mail is s
     wait(30m)
     expect since.outgoing_calls("MAIL").map(call => call.header("subject"))
       == ["Your handover is confirmed"]
+  })
+}
+
+test "a handover that was confirmed before the upgrade can be moved, ten suggestions each" {
+  play_confirmed(() => {
+    (ann, bo) = (signed_in("ann"), signed_in("bo"))
+    gate = copy first_plan(bo).value.meeting.spot_id
+    for _ in 1..=10 { suggest_time(bo, in_march(gate, 9, "08:30")) }
+    expect suggest_time(bo, in_march(gate, 11, "08:30")) fails e
+      and e.message == "You've made 10 suggestions for this handover, which is the limit."
+    suggest_time(ann, in_march(gate, 4, "08:30"))
+    accept_first(bo)
+    entry = first_entry(ann)
+    expect entry.standing is :upcoming and entry.plan.meeting == in_march(gate, 4, "08:30")
+    expect entry.messages.map(message => copy message.text) == ["Does it fly?"]
   })
 }
