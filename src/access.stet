@@ -202,8 +202,16 @@ pub fn own_proposal(db: State, user: User, item_id: Str) -> (Text, Handover)? {
   (id, saved)
 }
 
-// A handover's stage and its count of proposals, for a mail to this member, who isn't signed in.
-pub fn progress(db: State, member_id: Str, item_id: Str, buyer_id: Str) -> (Stage, Int)? {
+pub data Progress {
+  stage: Stage,
+  proposal_count: Int,
+  suggestion_count: Int,
+  move_count: Int,
+  has_suggestion: Bool,
+}
+
+// How far a handover has got, for a mail to this member, who isn't signed in.
+pub fn progress(db: State, member_id: Str, item_id: Str, buyer_id: Str) -> Progress? {
   claim if result is not none {
     db.handovers.find(it => it.item_and_buyer, (item_id, buyer_id)) is some((id, _))
       and db.saved_handover(id) is some(shown)
@@ -212,7 +220,14 @@ pub fn progress(db: State, member_id: Str, item_id: Str, buyer_id: Str) -> (Stag
 
   (_, stored) = try db.handovers.find(it => it.item_and_buyer, (item_id, buyer_id))
   saved = try stored.read(private_rows.read_as(stored.owner))
-  if saved.involves(member_id) { (saved.stage, saved.proposal_count) } else { none }
+  if not saved.involves(member_id) { return none }
+  Progress {
+    stage: saved.stage,
+    proposal_count: saved.proposal_count,
+    suggestion_count: saved.suggestion_count(),
+    move_count: saved.move_count,
+    has_suggestion: saved.suggestion is not none,
+  }
 }
 
 pub fn side(user: User, saved: Handover) -> Side {

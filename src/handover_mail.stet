@@ -8,31 +8,56 @@ import server/backend { Tx }
 import server/jobs
 import server/mail
 import server/rate
-import ../share/schedule { Minute, time_at }
+import ../share/schedule { Meeting, Minute, time_at }
 import ./access
 import ./account
 import ./account_mail
 import ./handover { Handover, Stage }
 import ./state { database, State }
 
-pub type Event = proposed | confirmed | declined | called_off | completed | wrote
+pub type Event =
+  | proposed
+  | confirmed
+  | declined
+  | called_off
+  | completed
+  | wrote
+  | suggested
+  | accepted
+  | turned_down
+  | taken_back
 
 Event is Json
 
 // The subject, and what the other person has done.
 table wording(event: Event) -> (Str, Str) {
-  :proposed   => ("Can you make this handover?", "has proposed a handover")
-  :confirmed  => ("Your handover is confirmed", "has confirmed your handover")
-  :declined   => ("Your proposal was declined", "has declined your proposal")
-  :called_off => ("A handover is off", "has called off this handover")
-  :completed  => ("Handed over", "says that this has been handed over")
-  :wrote      => ("A message about your handover", "has left you a message about this handover")
+  :proposed    => ("Can you make this handover?", "has proposed a handover")
+  :confirmed   => ("Your handover is confirmed", "has confirmed your handover")
+  :declined    => ("Your proposal was declined", "has declined your proposal")
+  :called_off  => ("A handover is off", "has called off this handover")
+  :completed   => ("Handed over", "says that this has been handed over")
+  :wrote       => ("A message about your handover", "has left you a message about this handover")
+  :suggested   => ("Can you make another time?", "has suggested another time")
+  :accepted    => ("Your suggestion was accepted", "has accepted the time that you suggested")
+  :turned_down => ("Your suggestion was turned down", "has turned down the time that you suggested")
+  :taken_back  => ("A suggestion was taken back", "has taken back the time that they suggested")
 }
 
-// A buyer's first proposal for an item is number 1.
-data Proposal { item_id: Text, buyer_id: Text, number: Int }
+// How far the handover had got. A buyer's first proposal for an item is number 1.
+data Proposal {
+  item_id: Text,
+  buyer_id: Text,
+  number: Int,
+  suggestion_count: Int = 0,
+  move_count: Int = 0,
+  was_confirmed: Bool = false,
+}
 
 Proposal is Json
+
+data Appointment { spot_id: Text, date: Date, start: Minute }
+
+Appointment is Json
 
 // This is saved with the change that caused it, so it's sent even after a crash.
 data Letter {
@@ -45,6 +70,7 @@ data Letter {
   start: Minute,
   proposal: Proposal? = none,  // Letters that an earlier release queued have none.
   is_unasked: Bool = false,  // It's from a buyer, about something that the seller hasn't agreed to.
+  suggested: Appointment? = none,
 }
 
 Letter is Json { is_saved = true }
@@ -57,7 +83,7 @@ Letters is jobs.Queue {
 }
 
 // Queues a mail to whichever of the two didn't make this change.
-pub fn tell_other(edit tx: Tx, about: Handover, event: Event) {
+pub fn tell_other(edit tx: Tx, about: Handover, event: Event, suggested: Meeting? = none) {
   meeting = about.terms.meeting
   to_id = about.other_than(tx.user_id)
   letter = Letter {
@@ -72,8 +98,18 @@ pub fn tell_other(edit tx: Tx, about: Handover, event: Event) {
       item_id: about.item_id,
       buyer_id: about.buyer_id,
       number: about.proposal_count,
+      suggestion_count: about.suggestion_count(),
+      move_count: about.move_count,
+      was_confirmed: about.stage is :confirmed,
     },
-    is_unasked: to_id == about.seller_id and about.stage is :proposed,
+    is_unasked: to_id == about.seller_id
+      and about.stage is :proposed
+      and event is not :accepted | :turned_down,
+    suggested: suggested.map(it => Appointment {
+      spot_id: it.spot_id,
+      date: it.date,
+      start: it.from,
+    }),
   }
 
   Letters {}.add(edit tx, to_id, letter)
@@ -124,29 +160,51 @@ const overtaken_warning = "This handover has changed again. The link shows how i
 
 // A letter that has to be tried again can arrive after a later one.
 fn is_overtaken(db: State, letter: Letter) -> Bool {
-  Proposal { item_id, buyer_id, number } = letter.proposal else return false
-  (stage, latest_number) = access.progress(db, letter.to_id, item_id, buyer_id)
+  sent = letter.proposal else return false
+  latest = access.progress(db, letter.to_id, sent.item_id, sent.buyer_id)
     else panic("a letter goes to the buyer or the seller, and a handover is never removed")
-  number != latest_number or not is_news(letter.event, stage)
+  if sent.number != latest.proposal_count { return true }
+  if letter.event is :wrote { return sent.move_count != latest.move_count }
+
+  // Even a confirmation that still stands could be taken for the answer to a later suggestion.
+  sent.suggestion_count != latest.suggestion_count
+    or not is_news(letter.event, latest.stage, latest.has_suggestion, sent.was_confirmed)
 }
 
-table is_news(event: Event, stage: Stage) -> Bool {
-  :proposed   | :proposed      => true
-  :confirmed  | :confirmed     => true
-  :declined   | :declined      => true
-  :called_off | :called_off(_) => true
-  :completed  | :completed     => true
-  :wrote      | _              => true
-  _           | _              => false
+table is_news(event: Event, stage: Stage, has_suggestion: Bool, was_confirmed: Bool) -> Bool {
+  :proposed                   | :proposed      | _    | _    => true
+  :confirmed or :accepted     | :confirmed     | _    | _    => true
+  :declined                   | :declined      | _    | _    => true
+  :called_off                 | :called_off(_) | _    | _    => true
+  :completed                  | :completed     | _    | _    => true
+  :suggested                  | _              | true | _    => true
+  :turned_down or :taken_back | :proposed      | _    | _    => true
+  :turned_down or :taken_back | :confirmed     | _    | true => true
+  _                           | _              | _    | _    => false
 }
 
 fn summary(db: State, letter: Letter) -> Text {
-  spot = db.spots.get(letter.spot_id) else panic("a spot is never removed")
-  start = zone.format("%A, %B %-d at %H:%M", letter.date.at(time_at(letter.start)))
   """
     {account.name_of(db, letter.from_id)} {wording(letter.event).1}:
 
     {letter.title}
-    {spot.details.name}, {start}
+    {times(db, letter)}
     """
+}
+
+fn times(db: State, letter: Letter) -> Text {
+  Letter { spot_id, date, start, .. } = letter
+  own = appointment_text(db, Appointment { spot_id, date, start })
+  suggested = appointment_text(db, letter.suggested else return own)
+  if letter.event is :accepted {
+    "Now confirmed for: {suggested}\nInstead of: {own}"
+  } else {
+    "Present time: {own}\nSuggested time: {suggested}"
+  }
+}
+
+fn appointment_text(db: State, at: Appointment) -> Text {
+  spot = db.spots.get(at.spot_id) else panic("a spot is never removed")
+  start = zone.format("%A, %B %-d at %H:%M", at.date.at(time_at(at.start)))
+  "{spot.details.name}, {start}"
 }

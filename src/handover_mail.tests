@@ -4,10 +4,12 @@ import ./agenda
 import ./arranging
 import ./chat
 import ./helpers {
-  agree_on, confirm_first, first_plan, in_march, post_item, propose_for, set_up_village, standings,
-  with_a_proposal,
+  Village, accept_first, add_habit, agree_on, confirm_first, first_entry, first_move, first_plan,
+  in_march, post_item, propose_for, set_up_village, standings, seen_offer, suggest_time,
+  with_a_confirmed_handover, with_a_proposal,
 }
 import ./main { play }
+import ./moving
 
 with scenarios
 
@@ -153,5 +155,126 @@ test "whatever a buyer does unasked is mailed 50 times a day, and silences no ot
     wait(24h)
     propose_for(bo, village.kite, thursday)
     expect latest_news("Ann", since) == "Bo has proposed a handover:"
+  })
+}
+
+// ## Suggestions
+
+test "each step with a suggestion is mailed to the other person, with both times and spots" {
+  play(() => {
+    Village { ann, bo, library, .. } = with_a_confirmed_handover()
+    add_habit(bo, library, [6], "10:00", "11:00")
+    wait(1m)
+    since = checkpoint()
+    for reply in ["turn down", "take back", "accept"] {
+      suggest_time(ann, in_march(library, 6, "10:15"))
+      wait(1m)
+      match reply {
+        "turn down" => bo.send(Server.moving.turn_down(first_move(bo)))
+        "take back" => ann.send(Server.moving.take_back(first_move(ann)))
+        else => accept_first(bo)
+      }
+
+      wait(1m)
+    }
+
+    (tuesday, saturday) = ("Gate, Tuesday, March 2 at 08:30", "Library, Saturday, March 6 at 10:15")
+    both = "Kite|Present time: {tuesday}|Suggested time: {saturday}"
+    suggested = "Ann has suggested another time:||{both}"
+    expect mail_to("Bo", since).map(body => body.lines()[..5].join("|")) == [
+      suggested,
+      suggested,
+      "Ann has taken back the time that they suggested:||{both}",
+      suggested,
+    ]
+
+    expect mail_to("Ann", since).map(body => body.lines()[..5].join("|")) == [
+      "Bo has turned down the time that you suggested:||{both}",
+      "Bo has accepted the time that you suggested:||Kite|Now confirmed for: {saturday}|Instead of: {tuesday}",
+    ]
+
+    expect since.outgoing_calls("MAIL").size == 6
+  })
+}
+
+type Step = suggest | accept | turn_down | take_back | confirm | call_off | propose
+
+// Ann makes each suggestion. Returns false if the step can't be taken just now.
+fn take_step(village: Village, step: Step) -> Bool {
+  Village { ann, bo, gate, kite, .. } = village
+  entry = first_entry(ann)
+  (plan, move) = (Seen.of(entry.plan), entry.suggestion.map(it => Seen.of(it.move)))
+  other_time = in_march(gate, if entry.plan.meeting.date.day == 4 { 9 } else { 4 }, "08:30")
+  reply = match step {
+    :suggest => ann.post_call(Server.moving.suggest(plan, other_time))
+    :accept => bo.post_call(Server.moving.accept(move else return false))
+    :turn_down => bo.post_call(Server.moving.turn_down(move else return false))
+    :take_back => ann.post_call(Server.moving.take_back(move else return false))
+    :confirm => ann.post_call(Server.arranging.confirm(plan))
+    :call_off => ann.post_call(Server.arranging.call_off(plan))
+    :propose => bo.post_call(Server.arranging.propose(kite, seen_offer(bo, kite), other_time))
+  }
+
+  reply.status() == 200
+}
+
+test "of all the mail that's held up, only the last step's doesn't say that it's an earlier one" {
+  set_time_limit(5m)
+  play(() => {
+    village = with_a_proposal()
+    is_confirmed = each(true, false)
+    if is_confirmed { confirm_first(village.ann) }
+    wait(5s)
+    since = checkpoint()
+    set_peer("smtp", :down)
+    expect take_step(village, :suggest)
+    var taken = 1
+    for step in [
+      each(Step.accept, :turn_down, :take_back, :confirm, :propose),
+      each(Step.suggest, :accept, :confirm, :call_off),
+    ] {
+      if take_step(village, step) { taken += 1 }
+    }
+
+    set_peer("smtp", :ok, optional: true)
+    wait(30m)
+    subjects = since.outgoing_calls("MAIL").map(call => call.header("subject"))
+    expect subjects.size == taken
+    expect subjects.count(subject => subject == "An earlier step in your handover") == taken - 1
+  })
+}
+
+test "a held-up mail about a message is overtaken by a move, and not by a suggestion" {
+  play(() => {
+    Village { ann, bo, gate, .. } = with_a_confirmed_handover()
+    wait(5s)
+    since = checkpoint()
+    set_peer("smtp", :down)
+    bo.send(Server.chat.send(first_plan(bo).value.id, "I may be late"))
+    suggest_time(ann, in_march(gate, 4, "08:30"))
+    is_moved = each(true, false)
+    if is_moved { accept_first(bo) }
+    wait(1m)
+    set_peer("smtp", :ok)
+    wait(30m)
+    body = mail_to("Ann", since).first_where(it => it.contains("left you a message")) else never
+    expect body.starts_with("This handover has changed again.") == is_moved
+  })
+}
+
+test "a buyer's answer to a suggestion is mailed, even when they've used up the day's mail" {
+  play(() => {
+    (village, since) = (set_up_village(), checkpoint())
+    Village { ann, bo, gate, .. } = village
+    for _ in 0..5 {
+      item_id = post_item(ann, "Mug")
+      for _ in 0..10 { propose_for(bo, item_id, in_march(gate, 4, "08:30")) }
+    }
+
+    expect mail_to("Ann", since).size == 50
+    suggest_time(ann, in_march(gate, 9, "08:30"))
+    move = first_move(bo)
+    bo.send(each(Server.moving.accept(move), Server.moving.turn_down(move)))
+    expect mail_to("Ann", since).size == 51
   })
 }

@@ -6,6 +6,7 @@ import ./access
 import ./arranging { Plan }
 import ./board { Overlap }
 import ./handover { Handover, Suggestion }
+import ./handover_mail { tell_other }
 import ./slots
 import ./state { State }
 
@@ -56,6 +57,7 @@ export mutation suggest(
     :seller => saved.suggestions_by_seller += 1
   }
 
+  tell_other(edit tx, saved, :suggested, suggested: meeting)
   arranging.save(edit db, seen.value.id, saved)
 }
 
@@ -65,16 +67,19 @@ export mutation accept(user: User, edit db: State, edit tx: Tx, seen: Seen<Move>
   var moved = saved.at_meeting(seen.value.meeting)
   arranging.check_can_go_ahead(db, user, moved, tx.now)
   moved.move_count += 1
+  tell_other(edit tx, saved, :accepted, suggested: seen.value.meeting)
   arranging.save(edit db, seen.value.plan.id, moved.at_stage(:confirmed))
 }
 
-export mutation turn_down(user: User, edit db: State, seen: Seen<Move>) {
+export mutation turn_down(user: User, edit db: State, edit tx: Tx, seen: Seen<Move>) {
   saved = as_seen(db, user, seen, :answer)
+  tell_other(edit tx, saved, :turned_down, suggested: seen.value.meeting)
   arranging.save(edit db, seen.value.plan.id, Handover { ..saved, suggestion: none })
 }
 
-export mutation take_back(user: User, edit db: State, seen: Seen<Move>) {
+export mutation take_back(user: User, edit db: State, edit tx: Tx, seen: Seen<Move>) {
   saved = as_seen(db, user, seen, :take_back)
+  tell_other(edit tx, saved, :taken_back, suggested: seen.value.meeting)
   arranging.save(edit db, seen.value.plan.id, Handover { ..saved, suggestion: none })
 }
 

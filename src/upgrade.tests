@@ -5,7 +5,7 @@
 // - Olga became an admin, and disabled the first, who is named Admin.
 // Nobody touched the settings.
 import test_tabs { css }
-import server/scenarios { checkpoint, kill, start, wait }
+import server/scenarios { checkpoint, kill, set_peer, start, wait }
 import ./account { joined, signed_in }
 import ./helpers {
   accept_first, add_habit, first_entry, first_plan, in_march, post_item, propose_for, standings,
@@ -135,5 +135,19 @@ test "a handover that was confirmed before the upgrade can be moved, ten suggest
     entry = first_entry(ann)
     expect entry.standing is :upcoming and entry.plan.meeting == in_march(gate, 4, "08:30")
     expect entry.messages.map(message => copy message.text) == ["Does it fly?"]
+  })
+}
+
+test "a confirmation that was queued before the upgrade is an earlier step once it's been moved" {
+  play_confirmed(() => {
+    since = checkpoint()
+    set_peer("smtp", :down)
+    (ann, bo) = (signed_in("ann"), signed_in("bo"))
+    suggest_time(bo, in_march(first_plan(bo).value.meeting.spot_id, 4, "08:30"))
+    accept_first(ann)
+    set_peer("smtp", :ok, optional: true)
+    wait(30m)
+    expect since.outgoing_calls("MAIL Bo@example.com").map(call => call.header("subject")).sorted()
+      == ["An earlier step in your handover", "Your suggestion was accepted"]
   })
 }
