@@ -119,7 +119,12 @@ pub fn overlaps(db: State, user: User, item_id: Str, clock: TownClock) -> List<M
 }
 
 // The same for the other person in a handover. There are none unless the user could suggest a time.
-pub fn handover_overlaps(db: State, user: User, saved: Handover, clock: TownClock) -> List<Meeting> {
+pub fn handover_overlaps(
+  db: State,
+  user: User,
+  saved: Handover,
+  clock: TownClock,
+) -> List<Meeting> {
   if not saved.involves(user.id) or not may_suggest(db, user, saved, clock) { return [] }
   overlaps_with(db, user, saved.other_than(user.id), clock)
 }
@@ -252,9 +257,9 @@ table step_rules(step: Step, stage: Stage, by: Side, has_begun: Bool) -> Str? {
   :complete           | :confirmed              | :buyer  | false => "It isn't time for this handover yet."
   :complete           | :confirmed              | _       | _     => none
   :complete           | _                       | _       | _     => "This handover isn't coming up."
-  :suggest | :proposed | :buyer | _ => "To change your proposal, pick another time on the item's page."
-  :suggest | :proposed or :confirmed | _ | _ => none
-  :suggest | _ | _ | _ => "This handover is already over."
+  :suggest            | :proposed               | :buyer  | _     => "To change your proposal, pick another time on the item's page."
+  :suggest            | :proposed or :confirmed | _       | _     => none
+  :suggest            | _                       | _       | _     => "This handover is already over."
 }
 
 // This is for each person, so that neither can use up the other's share.

@@ -32,6 +32,7 @@ pub data Entry {
   is_selling: Bool,
   other_person: Text,
   standing: Standing,
+  needs_answer: Bool,
   notice: Text?,
   is_in_my_week: Bool,
   suggestion: Suggestion?,
@@ -87,6 +88,7 @@ fn describe(db: State, user: User, id: Str, saved: Handover, clock: TownClock) -
   }
 
   (standing, notice) = assess(db, user, saved, clock)
+  suggestion = shown_suggestion(db, user, id, saved, clock)
   Entry {
     plan: arranging.plan_of(db, id, saved),
     item_id: saved.item_id,
@@ -95,9 +97,10 @@ fn describe(db: State, user: User, id: Str, saved: Handover, clock: TownClock) -
     is_selling: access.side(user, saved) is :seller,
     other_person: account.name_of(db, saved.other_than(user.id)),
     standing,
+    needs_answer: needs_answer(standing, suggestion),
     notice,
     is_in_my_week: access.own_routine(db, user).covers(saved.terms.meeting),
-    suggestion: shown_suggestion(db, user, id, saved, clock),
+    suggestion,
     messages: chat.shown(user, saved),
     may_write: access.step_refusal(user, saved, :write, clock) is none,
     may_complete: access.step_refusal(user, saved, :complete, clock) is none,
@@ -106,7 +109,13 @@ fn describe(db: State, user: User, id: Str, saved: Handover, clock: TownClock) -
   }
 }
 
-fn shown_suggestion(db: State, user: User, id: Str, saved: Handover, clock: TownClock) -> Suggestion? {
+fn shown_suggestion(
+  db: State,
+  user: User,
+  id: Str,
+  saved: Handover,
+  clock: TownClock,
+) -> Suggestion? {
   waiting = try saved.suggestion
   obstacle = obstacles.find(db, user, saved.at_meeting(waiting.meeting), clock)
   Suggestion {
@@ -114,6 +123,13 @@ fn shown_suggestion(db: State, user: User, id: Str, saved: Handover, clock: Town
     is_mine: waiting.by == access.side(user, saved),
     obstacle: obstacle.map(it => Text(it.message)),
   }
+}
+
+// A suggestion that can be accepted makes it the turn of whoever didn't make it.
+fn needs_answer(standing: Standing, suggestion: Suggestion?) -> Bool {
+  if standing is :overdue { return true }
+  if suggestion is some(waiting) and waiting.obstacle is none { return not waiting.is_mine }
+  standing is :to_answer
 }
 
 fn assess(db: State, user: User, saved: Handover, clock: TownClock) -> (Standing, Text?) {

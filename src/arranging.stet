@@ -108,7 +108,13 @@ export mutation complete(user: User, edit db: State, edit tx: Tx, seen: Seen<Pla
 }
 
 // Returns the saved handover, if it's still as the user saw it and they may take this step.
-pub fn as_seen(db: State, user: User, seen: Seen<Plan>, step: access.Step, now: Moment) -> Handover {
+pub fn as_seen(
+  db: State,
+  user: User,
+  seen: Seen<Plan>,
+  step: access.Step,
+  now: Moment,
+) -> Handover {
   claim if succeeds {
     db.saved_handover(seen.value.id) == result and result.involves(user.id)
   }

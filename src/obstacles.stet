@@ -9,7 +9,7 @@ import ./town_clock { TownClock }
 pub table Obstacle | message: Str {
   item_gone        | "This item is no longer on offer."
   buyer_left       | "The buyer is no longer a member."
-  seller_left | "The seller is no longer a member."
+  seller_left      | "The seller is no longer a member."
   time_passed      | "That time has passed."
   too_far_off      | "A handover has to be within the next two weeks."
   clocks_change    | "The clocks go forward then, which leaves less than ten minutes."

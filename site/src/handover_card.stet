@@ -5,11 +5,13 @@ import ../../src/spots { Spot }
 import ./conversation { Conversation }
 import ./handover_steps { Steps }
 import ./spot_mark { SpotMark }
+import ./suggestion { SuggestionPanel }
 import ./wording { calendar_date, day_name, price_text, time_span }
 
-pub view HandoverCard(entry: Entry, spot: Spot, now: WallTime) {
-  live details = entry.plan.details
+// If `is_asked_above`, the suggestion has a SuggestionCard of its own.
+pub view HandoverCard(entry: Entry, now: WallTime, all_spots: [Spot], is_asked_above: Bool) {
   live meeting = entry.plan.meeting
+  spot = all_spots.first_where(it => it.id == @meeting.spot_id) else return
 
   <article
     class="ticket"
@@ -23,14 +25,7 @@ pub view HandoverCard(entry: Entry, spot: Spot, now: WallTime) {
     </div>
     <div class="body">
       <div class="top">
-        <div>
-          <h3><a href="/items/{entry.item_id}">{@details.title}</a></h3>
-          <p class="deal">
-            if entry.is_selling { "To " } else { "From " }
-            "{entry.other_person} · "
-            <b>{price_text(@details.price, entry.plan.currency)}</b>
-          </p>
-        </div>
+        <Deal entry={entry}/>
         <StandingBadge entry={entry}/>
       </div>
       <div class="place">
@@ -38,10 +33,37 @@ pub view HandoverCard(entry: Entry, spot: Spot, now: WallTime) {
         <p><b>{spot.details.name}</b><small class="muted">{spot.details.directions}</small></p>
       </div>
       if entry.notice is some(notice) { <p class="alert warning">{notice}</p> }
+      if is_asked_above {
+        <p class="muted">
+          "{entry.other_person} has suggested another time. This one stands unless you accept that."
+        </p>
+      } else if entry.suggestion is some(suggestion) {
+        <SuggestionPanel entry={entry} suggestion={suggestion} now={now} all_spots={all_spots}/>
+      }
       <Steps entry={entry} spot={spot}/>
       <Conversation entry={entry}/>
     </div>
   </article>
+}
+
+pub view SuggestionCard(entry: Entry, now: WallTime, all_spots: [Spot]) {
+  suggestion = entry.suggestion else return
+
+  <article class="card body">
+    <div class="top"><Deal entry={entry}/><span class="badge warning">"Another time?"</span></div>
+    <SuggestionPanel entry={entry} suggestion={suggestion} now={now} all_spots={all_spots}/>
+  </article>
+}
+
+view Deal(entry: Entry) {
+  <div>
+    <h3><a href="/items/{entry.item_id}">{entry.plan.details.title}</a></h3>
+    <p class="deal">
+      if entry.is_selling { "To " } else { "From " }
+      "{entry.other_person} · "
+      <b>{price_text(entry.plan.details.price, entry.plan.currency)}</b>
+    </p>
+  </div>
 }
 
 view StandingBadge(entry: Entry) {

@@ -3,19 +3,22 @@ import icons
 import ../../share/schedule { WallTime }
 import ../../src/agenda { Entry }
 import ../../src/spots { Spot }
-import ./handover_card { HandoverCard }
+import ./handover_card { HandoverCard, SuggestionCard }
 import ./layout { MemberLayout }
 import ./parts { Empty }
+import ./suggestion { has_live_suggestion }
 
 const recent_count = 5
 
 view HandoversScreen() at "/handovers" in MemberLayout {
   live mine = await Server.agenda.mine()
   live all_spots = await Server.spots.list()
-  live to_do = @mine.entries.filter(entry => entry.standing is :to_answer | :overdue)
+  live to_do = @mine.entries.filter(entry => entry.needs_answer)
   live upcoming = @mine.entries.filter(entry => entry.standing is :upcoming)
-  live waiting = @mine.entries.filter(entry => entry.standing is :awaiting_seller | :on_hold)
-  live ended = @mine.entries.filter(entry => entry.standing is :lapsed | :closed).reversed()
+  live waiting = @mine.entries.filter(
+    entry => not entry.needs_answer and entry.standing is not :upcoming and not has_ended(entry)
+  )
+  live ended = @mine.entries.filter(entry => has_ended(entry)).reversed()
   var shows_all = false
   live ended_count = if @shows_all { @ended.size } else { min(@ended.size, recent_count) }
 
@@ -25,10 +28,17 @@ view HandoversScreen() at "/handovers" in MemberLayout {
     <HandoverList
       title="Needs your answer"
       entries={@to_do}
+      part={:suggestion}
       now={@mine.now}
       all_spots={@all_spots}
     />
-    <HandoverList title="Upcoming" entries={@upcoming} now={@mine.now} all_spots={@all_spots}/>
+    <HandoverList
+      title="Upcoming"
+      entries={@upcoming}
+      part={:ticket}
+      now={@mine.now}
+      all_spots={@all_spots}
+    />
     <HandoverList title="Waiting" entries={@waiting} now={@mine.now} all_spots={@all_spots}/>
     if @ended.size == @mine.entries.size {
       <Empty icon={icons.handshake} title="Nothing coming up">
@@ -47,13 +57,30 @@ view HandoversScreen() at "/handovers" in MemberLayout {
   </div>
 }
 
-pub view HandoverList(title: Str, entries: [Entry], now: WallTime, all_spots: [Spot]) {
+fn has_ended(entry: Entry) -> Bool {
+  entry.standing is :lapsed | :closed and not has_live_suggestion(entry)
+}
+
+// An upcoming handover whose suggestion needs an answer is in two lists, and each draws one part.
+pub type Part = whole | suggestion | ticket
+
+pub view HandoverList(
+  title: Str,
+  entries: [Entry],
+  now: WallTime,
+  all_spots: [Spot],
+  part: Part = :whole,
+) {
   if not entries.is_empty() {
     <section class="stack" aria-label={title}>
       <h2>{title}</h2>
       for entry in entries key entry.plan.id {
-        spot = all_spots.first_where(it => it.id == entry.plan.meeting.spot_id) else continue
-        <HandoverCard entry={entry} spot={spot} now={now}/>
+        is_split = part is not :whole and entry.standing is :upcoming and entry.needs_answer
+        if is_split and part is :suggestion {
+          <SuggestionCard entry={entry} now={now} all_spots={all_spots}/>
+        } else {
+          <HandoverCard entry={entry} now={now} all_spots={all_spots} is_asked_above={is_split}/>
+        }
       }
     </section>
   }

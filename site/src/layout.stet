@@ -33,7 +33,7 @@ pub view VisitorLayout(children: view()) in Layout {
 pub view MemberLayout(children: view()) in Layout {
   live me = await Server.account.me()
   live mine = await Server.agenda.mine()
-  live to_do = @mine.entries.count(entry => entry.standing is :to_answer | :overdue)
+  live to_do = @mine.entries.count(entry => entry.needs_answer)
 
   task live { await Server.follow_changes() }
 
