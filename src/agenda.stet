@@ -39,6 +39,7 @@ pub data Entry {
   messages: List<Message>,
   may_write: Bool,
   may_complete: Bool,
+  may_suggest: Bool,
   may_propose_again: Bool,
 }
 
@@ -104,6 +105,7 @@ fn describe(db: State, user: User, id: Str, saved: Handover, clock: TownClock) -
     messages: chat.shown(user, saved),
     may_write: access.step_refusal(user, saved, :write, clock) is none,
     may_complete: access.step_refusal(user, saved, :complete, clock) is none,
+    may_suggest: access.may_suggest(db, user, saved, clock),
     may_propose_again: db.listings.get(saved.item_id) is some(listing)
       and access.may_buy(db, user, saved.item_id, listing),
   }

@@ -5,9 +5,10 @@ import ../share/schedule { Absence }
 import ./agenda { tickets }
 import ./chat
 import ./helpers {
-  Village, first_entry, first_plan, in_march, march, standings, suggest_time,
-  with_a_confirmed_handover, with_two_proposals,
+  Village, first_entry, first_move, first_plan, in_march, march, standings, suggest_time,
+  with_a_confirmed_handover, with_a_proposal, with_two_proposals,
 }
+import ./items
 import ./main { play }
 import ./moving
 import ./town { change_settings }
@@ -164,5 +165,64 @@ test "a lapsed proposal hasn't ended while its suggestion can be accepted" {
     for tab in [ann, bo] {
       expect tickets(tab, "Upcoming").starts_with("Tomorrow, Mar 4, 8:30–8:40 AM")
     }
+  })
+}
+
+// ## Picking a time
+
+test "either person picks another time from their overlaps, as a buyer does" {
+  play(() => {
+    Village { ann, bo, gate, kite, .. } = with_a_confirmed_handover()
+    (member, other) = if each(true, false) { (ann, bo) } else { (bo, ann) }
+    tab = member.open_tab(each("/handovers", "/items/{kite}"))
+    tab.click("Suggest another time")
+    expect tab.texts(css(".overlap")) == [
+      "Tomorrow, Mar 2 8:30–8:50 AM at Gate",
+      "Thursday, Mar 4 8:30–8:50 AM at Gate",
+      "Next Tuesday, Mar 9 8:30–8:50 AM at Gate",
+      "Next Thursday, Mar 11 8:30–8:50 AM at Gate",
+    ]
+
+    expect tab.texts(css(".proposal option")) == ["8:35 AM", "8:40 AM"]
+    tab.click("Thursday, Mar 4 8:30–8:50 AM at Gate")
+    tab.type("Meet at", "8:40 AM")
+    tab.set_network(each(:ok, :lost_reply(1)))
+    tab.click("Suggest Mar 4, 8:40–8:50 AM")
+    wait(45s)
+    move = copy first_move(other).value
+    expect move.meeting == in_march(gate, 4, "08:40") and move.number == 1
+    expect tab.count(css("dialog")) == 0
+  })
+}
+
+test "a seller is offered the button on a proposal, and a buyer picks another time as before" {
+  play(() => {
+    Village { ann, bo, kite, .. } = with_a_proposal()
+    if each(true, false) { wait(48h) }
+    buying = bo.open_tab("/handovers")
+    expect buying.is_visible("Pick another time") and not buying.is_visible("Suggest another time")
+
+    tab = ann.open_tab("/handovers")
+    tab.click("Suggest another time")
+    tab.click(css(".overlap", text: "Next Thursday, Mar 11 8:30–8:50 AM at Gate"))
+    tab.click("Suggest Mar 11, 8:30–8:40 AM")
+    expect tab.has_text(css(".toast"), "Now it's up to Bo to answer.")
+    expect tickets(tab, "Waiting").contains("To Bo") and tab.count(css("dialog")) == 0
+
+    ann.send(Server.items.withdraw(kite))
+    wait(10s)
+    expect not tab.is_visible("Suggest another time")
+  })
+}
+
+test "the dialog says when there's no other overlap, and can be left" {
+  play(() => {
+    Village { ann, bo, .. } = with_a_confirmed_handover()
+    bo.send(Server.week.add_absence(march(1), march(14)))
+    tab = ann.open_tab("/handovers")
+    tab.click("Suggest another time")
+    expect tab.is_visible("You have no other overlap in the next two weeks")
+    tab.click("Cancel")
+    expect tab.count(css("dialog")) == 0
   })
 }

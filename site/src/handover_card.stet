@@ -6,10 +6,12 @@ import ./conversation { Conversation }
 import ./handover_steps { Steps }
 import ./spot_mark { SpotMark }
 import ./suggestion { SuggestionPanel }
+import ./suggestion_dialog { SuggestionDialog }
 import ./wording { calendar_date, day_name, price_text, time_span }
 
 // If `is_asked_above`, the suggestion has a SuggestionCard of its own.
 pub view HandoverCard(entry: Entry, now: WallTime, all_spots: [Spot], is_asked_above: Bool) {
+  var is_suggesting = false
   live meeting = entry.plan.meeting
   spot = all_spots.first_where(it => it.id == @meeting.spot_id) else return
 
@@ -40,10 +42,18 @@ pub view HandoverCard(entry: Entry, now: WallTime, all_spots: [Spot], is_asked_a
       } else if entry.suggestion is some(suggestion) {
         <SuggestionPanel entry={entry} suggestion={suggestion} now={now} all_spots={all_spots}/>
       }
-      <Steps entry={entry} spot={spot}/>
+      <Steps entry={entry} spot={spot} on.suggest={@is_suggesting = true}/>
       <Conversation entry={entry}/>
     </div>
   </article>
+  if @is_suggesting and entry.may_suggest {
+    <SuggestionDialog
+      entry={entry}
+      now={now}
+      all_spots={all_spots}
+      on.close={@is_suggesting = false}
+    />
+  }
 }
 
 pub view SuggestionCard(entry: Entry, now: WallTime, all_spots: [Spot]) {

@@ -8,7 +8,7 @@ import ../../src/arranging
 import ../../src/spots { Spot }
 import ./calendar_file { CalendarEvent }
 
-pub view Steps(entry: Entry, spot: Spot) {
+pub view Steps(entry: Entry, spot: Spot, on.suggest) {
   live decision = calls.deciding_on(entry.plan)
 
   action confirm() {
@@ -74,6 +74,9 @@ pub view Steps(entry: Entry, spot: Spot) {
         "Take back"
       </button>
       :closed => {}
+    }
+    if entry.may_suggest {
+      <button on.click={on.suggest()}>"Suggest another time"</button>
     }
     if entry.may_propose_again {
       <a class="button" href="/items/{entry.item_id}#moments">"Pick another time"</a>
