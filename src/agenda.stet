@@ -159,7 +159,7 @@ fn assess(db: State, user: User, saved: Handover, clock: TownClock) -> (Standing
   (if access.side(user, saved) is :seller { :to_answer } else { :awaiting_seller }, notice)
 }
 
-// A confirmed handover stands until one of the two calls it off, but these are reasons to.
+// A confirmed handover stands until it's moved or called off, but these are reasons to.
 pub fn warning(db: State, user: User, saved: Handover) -> Text? {
   meeting = saved.terms.meeting
   if db.departures.has(saved.other_than(user.id)) {
@@ -172,7 +172,7 @@ pub fn warning(db: State, user: User, saved: Handover) -> Text? {
 
   if not db.is_open(meeting.spot_id) { return "An organizer has closed this spot." }
   if not access.own_routine(db, user).covers(meeting) {
-    return "This is no longer in your week. If you won't be there, call it off."
+    return "This is no longer in your week. If you won't be there, move it or call it off."
   }
 
   if not access.is_in_both_weeks(db, user, saved) {

@@ -5,8 +5,8 @@ import ../share/schedule { Absence }
 import ./agenda { tickets }
 import ./chat
 import ./helpers {
-  Village, first_entry, first_move, first_plan, in_march, march, standings, suggest_time,
-  with_a_confirmed_handover, with_a_proposal, with_two_proposals,
+  Village, accept_first, first_entry, first_move, first_plan, in_march, march, standings,
+  suggest_time, with_a_confirmed_handover, with_a_proposal, with_two_proposals,
 }
 import ./items
 import ./main { play }
@@ -224,5 +224,50 @@ test "the dialog says when there's no other overlap, and can be left" {
     expect tab.is_visible("You have no other overlap in the next two weeks")
     tab.click("Cancel")
     expect tab.count(css("dialog")) == 0
+  })
+}
+
+// ## Elsewhere
+
+fn calendar_lines(tab: BrowserTab) -> List<Text> {
+  tab.reload()
+  tab.click("Add to calendar")
+  file = tab.downloads().last() else never
+  file.text()
+    .lines()
+    .filter(line => line.cut(':').0 is "UID" | "SEQUENCE" | "DTSTART")
+    .map(line => Text(line.trim()))
+}
+
+test "after each move, the calendar file is a later version of the same event" {
+  play(() => {
+    Village { ann, bo, gate, .. } = with_a_confirmed_handover()
+    (tab, identity) = (bo.open_tab("/handovers"), "UID:{first_plan(bo).value.id}")
+    suggest_time(ann, in_march(gate, 4, "08:30"))
+    expect calendar_lines(tab) == [identity, "SEQUENCE:0", "DTSTART:20270302T083000Z"]
+    accept_first(bo)
+    expect calendar_lines(tab) == [identity, "SEQUENCE:1", "DTSTART:20270304T083000Z"]
+    suggest_time(bo, in_march(gate, 2, "08:30"))
+    accept_first(ann)
+    expect calendar_lines(tab) == [identity, "SEQUENCE:2", "DTSTART:20270302T083000Z"]
+  })
+}
+
+test "My week says that a seller can see which of a buyer's times match theirs" {
+  play(() => {
+    tab = with_a_proposal().bo.open_tab("/week")
+    expect tab.has_text(css("hgroup"), "When you're buying, so can the seller")
+  })
+}
+
+test "a warning goes by the present time until a move is accepted" {
+  play(() => {
+    Village { ann, bo, gate, .. } = with_a_confirmed_handover()
+    ann.send(Server.week.add_absence(march(2), march(2)))
+    suggest_time(ann, in_march(gate, 4, "08:30"))
+    expect bo.open_tab("/handovers").texts(css(".alert"))
+      == ["This is no longer in their week. Ask whether they'll still be there."]
+    accept_first(bo)
+    expect first_entry(ann).notice is none and first_entry(bo).notice is none
   })
 }

@@ -11,7 +11,7 @@ import ./week
 
 with scenarios, test_tabs
 
-const my_week = "This is no longer in your week. If you won't be there, call it off."
+const my_week = "This is no longer in your week. If you won't be there, move it or call it off."
 const their_week = "This is no longer in their week. Ask whether they'll still be there."
 
 // Ann and Bo are to meet tomorrow, from 8:30 to 8:40.
@@ -27,7 +27,9 @@ fn warnings(member: TestClient) -> List<Text> {
 }
 
 fn is_warned_on_week(member: TestClient) -> Bool {
-  member.open_tab("/week").has_text(css("main"), "An upcoming handover no longer fits your week.")
+  notice =
+    "An upcoming handover no longer fits your week. If you won't be there, move it or call it off"
+  member.open_tab("/week").has_text(css("main"), notice)
 }
 
 fn tuesday(member: TestClient) -> Seen<Visit> {

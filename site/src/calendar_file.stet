@@ -1,6 +1,14 @@
 // Writes an event as an iCalendar file (RFC 5545), which calendar apps can import.
 
-pub data CalendarEvent { id: Text, title: Text, place: Text, starts_at: Moment, ends_at: Moment }
+// A calendar replaces an event with one that has the same `id` and a higher `version`.
+pub data CalendarEvent {
+  id: Text,
+  version: Int,
+  title: Text,
+  place: Text,
+  starts_at: Moment,
+  ends_at: Moment,
+}
 
 const max_line_bytes = 75
 
@@ -11,6 +19,7 @@ pub fn CalendarEvent.file_text(self, now: Moment) -> Text {
     "PRODID:-//Already Passing By//EN",
     "BEGIN:VEVENT",
     "UID:{@id}",
+    "SEQUENCE:{@version}",
     "DTSTAMP:{timestamp(now)}",
     "DTSTART:{timestamp(@starts_at)}",
     "DTEND:{timestamp(@ends_at)}",

@@ -20,6 +20,7 @@ view WeekScreen() at "/week" in MemberLayout {
       <h1>"My week"</h1>
       <p>
         "Only you see this page. When you're selling, any member can see which of your times match the ones they enter."
+        " When you're buying, so can the seller, for as long as they could suggest another time for your proposal or handover, even after its time has passed."
       </p>
     </hgroup>
     <a class="button narrow-only" href="#add">"Add a time"</a>
@@ -27,7 +28,7 @@ view WeekScreen() at "/week" in MemberLayout {
   if @handovers.entries.any(entry => entry.standing is :upcoming and not entry.is_in_my_week) {
     <p class="alert warning" role="status">
       <span>
-        "An upcoming handover no longer fits your week. If you won't be there, call it off under "
+        "An upcoming handover no longer fits your week. If you won't be there, move it or call it off under "
         <a href="/handovers">"Handovers"</a>
         "."
       </span>
