@@ -2,8 +2,9 @@
 import test_tabs { BrowserTab, css }
 import server/scenarios { wait }
 import ./account { signed_in }
-import ./helpers { add_habit, add_spot }
+import ./helpers { Village, add_habit, add_spot, in_march, suggest_time, with_a_confirmed_handover }
 import ./main { play }
+import ./naming { rename }
 
 with scenarios, test_tabs
 
@@ -67,6 +68,24 @@ test "the hours are apart and within the chart at every width, however long the 
         expect_hours_apart(tab)
         expect not tab.overflows_horizontally(css(".ticks"))
       }
+    }
+  })
+}
+
+test "the present time and the suggested one are apart and on the screen, however long the names" {
+  set_time_limit(2m)
+  play(() => {
+    Village { admin, ann, bo, .. } = with_a_confirmed_handover()
+    spot_id = add_spot(admin, "W".repeat(40))
+    for member in [copy ann, copy bo] { add_habit(member, spot_id, [3], "11:55", "13:00") }
+    rename(ann, "W".repeat(100))
+    suggest_time(ann, in_march(spot_id, 10, "11:55"))
+    tab = (if each(true, false) { ann } else { bo }).open_tab("/handovers")
+    for width in widths {
+      tab.resize(width, 800)
+      [present, suggested] = tab.bounding_boxes(css(".suggestion dl > div")) else never
+      expect not present.overlaps(suggested) and suggested.x + suggested.width <= F64(width)
+      expect not tab.overflows_horizontally(css(".suggestion"))
     }
   })
 }

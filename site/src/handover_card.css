@@ -8,6 +8,7 @@
 .ended .stub { background: var(--secondary); color: var(--muted-foreground) }
 
 .body { display: grid; grid-template-columns: minmax(0, 1fr); gap: 0.75rem; padding: 1rem }
+.card > *, .aside { margin: 0 }
 .top { display: flex; gap: 0.75rem; align-items: start; justify-content: space-between }
 .badge { flex: none }
 h3 { font-size: 1.08rem }

@@ -36,7 +36,7 @@ pub view HandoverCard(entry: Entry, now: WallTime, all_spots: [Spot], is_asked_a
       </div>
       if entry.notice is some(notice) { <p class="alert warning">{notice}</p> }
       if is_asked_above {
-        <p class="muted">
+        <p class="muted aside">
           "{entry.other_person} has suggested another time. This one stands unless you accept that."
         </p>
       } else if entry.suggestion is some(suggestion) {

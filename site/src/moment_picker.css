@@ -5,4 +5,3 @@
 .overlap[aria-pressed=true] { border-color: var(--primary); background: var(--selected); box-shadow: 0 0 0 1px var(--primary) }
 
 .proposal { display: flex; flex-flow: row wrap; gap: 0.6rem; align-items: end }
-.proposal button { align-self: end }

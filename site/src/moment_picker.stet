@@ -136,6 +136,6 @@ view SlotForm(overlap: Overlap, now: WallTime, submit: view(Meeting), on.pick: M
         }
       </select>
     </label>
-    submit(@meeting)
+    <div>submit(@meeting)</div>
   </form>
 }

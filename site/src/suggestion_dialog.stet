@@ -16,13 +16,13 @@ pub view SuggestionDialog(entry: Entry, now: WallTime, all_spots: [Spot], on.clo
   live decision = calls.deciding_on(entry.plan)
   live present = entry.plan.meeting
 
-  <dialog.Dialog class="suggesting" aria-label="Suggest another time" on.close={on.close()}>
+  <dialog.Dialog aria-label="Suggest another time" on.close={on.close()}>
     <div class="stack">
       <hgroup>
         <h2>"Suggest another time"</h2>
         <p>
-          "If {entry.other_person} accepts, {entry.plan.details.title} is confirmed for the new time"
-          " ({price_text(entry.plan.details.price, entry.plan.currency)})."
+          "If {entry.other_person} accepts, {entry.plan.details.title} ({price_text(entry.plan.details.price, entry.plan.currency)})"
+          " is confirmed for the new time."
           " Until then, it stays at {calendar_date(@present.date)}, {time_span(@present.from, @present.to)}."
           if entry.suggestion is not none { " This replaces the suggestion that's waiting." }
         </p>
