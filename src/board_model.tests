@@ -1,6 +1,6 @@
-// Compares the whole board, and what can be proposed from it, with a plain model, in which each
-// member has a diary that says where they are in every minute of the week. The model calls none of
-// the app's code for times or overlaps, and knows New York's clocks by heart.
+// Compares the whole board, and what can be proposed or suggested, with a plain model, in which
+// each member has a diary that says where they are in every minute of the week. The model calls
+// none of the app's code for times or overlaps, and knows New York's clocks by heart.
 import calls { CallError, Seen }
 import random { Rng }
 import time { Date, TimeOfDay }
@@ -14,6 +14,7 @@ import ./agenda
 import ./arranging
 import ./board { Filter }
 import ./handover { Handover, Stage, Terms }
+import ./moving
 import ./state { Listing, ListingStatus, Spot, State }
 import ./week { Habit }
 
@@ -289,21 +290,8 @@ fn Town.try_proposing(self, edit rng: Rng, now: Moment) {
   offer = one_of(edit rng, @model.offers)
   (buyer, seller) = (@model.members[0], @model.members[offer.seller])
   overlaps = @model.overlaps(seller, now.ms() / 60_000)
-  near = rng.choice(overlaps) else return
-  day = near.date.day_number() + one_of(edit rng, [0, 0, 0, -7, 7])
-  from = one_of(edit rng, [near.from - 1, near.from, near.to - 10, near.to - 9])
-    .clamp(0, day_minutes - 11)
-  to = one_of(edit rng, [from + 10, max(from + 10, near.to)])
-  meeting = Meeting { ..near, date: Date.from_day_number(day), from, to }
-
-  is_allowed = offer.is_for_sale
-    and offer.seller != 0
-    and minutes_in(meeting) >= 10
-    and overlaps.any(
-      it => (it.spot_id, it.date) == (meeting.spot_id, meeting.date)
-        and it.from <= from
-        and to <= it.to
-    )
+  meeting = near_an_edge(edit rng, overlaps) else return
+  is_allowed = offer.is_for_sale and offer.seller != 0 and fits(meeting, overlaps)
 
   var db = copy @db, tx = saved_state.fake_tx(buyer.id, now, 0)
   (user, seen) =
@@ -316,8 +304,59 @@ fn Town.try_proposing(self, edit rng: Rng, now: Moment) {
   arranging.propose(user, edit db, edit tx, offer.id, seen, meeting)
   plan = copy purchase(db, user, now).plan
   tx = saved_state.fake_tx(seller.id, now, 0)
+  try_moving(edit rng, db, now, overlaps, author: seller.id, other: buyer.id)
   arranging.confirm(fake_user(seller.id), edit db, edit tx, Seen.of(plan))
   expect plan.meeting == meeting and purchase(db, user, now).standing is :upcoming
+  (author, other) = if rng.below(2) == 0 { (buyer, seller) } else { (seller, buyer) }
+  try_moving(edit rng, db, now, overlaps, author: author.id, other: other.id)
+}
+
+// The same for a suggestion and its acceptance, for the first member's one purchase.
+fn try_moving(
+  edit rng: Rng,
+  before: State,
+  now: Moment,
+  overlaps: [Meeting],
+  author: Str,
+  other: Str,
+) {
+  (buyer, user) = (fake_user("member 0"), fake_user(author))
+  plan = copy purchase(before, buyer, now).plan
+  shown = moving.overlaps(user, before, now, plan.id).map(overlap => copy overlap.whole)
+  expect shown.all(it => overlaps.has(it))
+  expect overlaps.all(it => shown.has(it) or (fits(plan.meeting, [it]) and minutes_in(it) == 10))
+
+  meeting = near_an_edge(edit rng, overlaps) else never
+  var db = copy before, tx = saved_state.fake_tx(author, now, 0)
+  if meeting == plan.meeting or not fits(meeting, overlaps) {
+    expect moving.suggest(user, edit db, edit tx, Seen.of(plan), meeting) fails CallError(_)
+    return
+  }
+
+  moving.suggest(user, edit db, edit tx, Seen.of(plan), meeting)
+  move = purchase(db, buyer, now).suggestion?.move else panic("the suggestion wasn't saved")
+  tx = saved_state.fake_tx(other, now, 0)
+  moving.accept(fake_user(other), edit db, edit tx, Seen.of(move))
+  moved = purchase(db, buyer, now)
+  expect moved.plan.meeting == meeting and moved.standing is :upcoming
+}
+
+fn near_an_edge(edit rng: Rng, overlaps: [Meeting]) -> Meeting? {
+  near = try rng.choice(overlaps)
+  day = near.date.day_number() + one_of(edit rng, [0, 0, 0, -7, 7])
+  from = one_of(edit rng, [near.from - 1, near.from, near.to - 10, near.to - 9])
+    .clamp(0, day_minutes - 11)
+  to = one_of(edit rng, [from + 10, max(from + 10, near.to)])
+  Meeting { ..near, date: Date.from_day_number(day), from, to }
+}
+
+fn fits(meeting: Meeting, overlaps: [Meeting]) -> Bool {
+  minutes_in(meeting) >= 10
+    and overlaps.any(
+      it => (it.spot_id, it.date) == (meeting.spot_id, meeting.date)
+        and it.from <= meeting.from
+        and meeting.to <= it.to
+    )
 }
 
 fn purchase(db: State, buyer: User, now: Moment) -> agenda.Entry {
