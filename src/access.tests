@@ -3,11 +3,12 @@ import time { Date }
 import server/access_test { Customer }
 import server/scenarios { TestClient, anonymous }
 import server/two_worlds
-import ../share/schedule { Absence, Visit, Weekday }
+import ../share/schedule { Absence, Meeting, Visit, Weekday }
 import ./account { joined, signed_in }
 import ./helpers {
-  Village, add_habit, add_spot, agree_on, confirm_first, first_plan, habit, in_march, march,
-  post_item, propose_for, seen_offer, set_up_village, with_a_proposal,
+  Village, accept_first, add_habit, add_spot, agree_on, confirm_first, first_move, first_plan,
+  habit, in_march, march, post_item, propose_for, seen_offer, set_up_village, suggest_time,
+  with_a_confirmed_handover, with_a_proposal, with_two_proposals,
 }
 import ./main { play }
 import ./people { invited }
@@ -17,6 +18,7 @@ import ./spots
 import ./arranging { Plan }
 import ./chat
 import ./agenda
+import ./moving { Move }
 
 // This fails if a member can see or change what's another's, or use what's only for organizers. It
 // finds each export by itself, so what the app is meant to share is listed here.
@@ -119,9 +121,35 @@ test "a seller can't tell any more about a buyer's week" with scenarios {
       bo.post_call(Server.week.add_absence(march(5), march(8)))
     })
 
+    expect ann.send(Server.moving.overlaps(first_plan(bo).value.id)).size == 4
+    for probe in [in_march(gate, 2, "09:10"), in_march(gate, 3, "08:30")] {
+      expect suggest_time(ann, probe) fails e and e.kind is :invalid
+    }
+
+    suggest_time(ann, in_march(gate, 4, "08:30"))
     use_the_other_writes(ann, gate)
     agree_on(ann, bo, post_item(ann, "Boots"), in_march(gate, 2, "08:40"))
   }, except: adding_to_a_week)
+}
+
+// In one world Bo stops coming on Thursdays, which were overlaps. But Ann has promised the kite to
+// Cy, so she could suggest nothing to Bo.
+test "a seller who couldn't suggest a time can't tell even their overlaps with a buyer"
+    with scenarios {
+  set_time_limit(20m)
+  two_worlds.run(play, worlds => {
+    Village { ann, bo, cy, gate, .. } = with_two_proposals()
+    ann.send(Server.arranging.confirm(first_plan(cy)))
+    thursdays = Visit { spot_id: gate, weekday: 4, from: 8 * 60 + 30, to: 9 * 60 }
+    _ = worlds.secretly(
+      owner: bo,
+      outsiders: [ann],
+      () => bo.post_call(Server.week.remove(Seen.of(thursdays))),
+    )
+    expect ann.send(Server.moving.overlaps(first_plan(bo).value.id)).is_empty()
+    expect suggest_time(ann, in_march(gate, 4, "08:30")) fails e and e.kind is :forbidden
+    use_the_other_writes(ann, gate)
+  })
 }
 
 // Someone who adds to their own week is meant to see the overlaps that this makes.
@@ -161,6 +189,22 @@ test "nobody else can tell that the two have left each other messages" with scen
   })
 }
 
+test "nobody else can tell that a handover has been moved, or has a suggestion" with scenarios {
+  set_time_limit(20m)
+  two_worlds.run(play, worlds => {
+    Village { admin, ann, bo, cy, gate, .. } = with_a_confirmed_handover()
+    plan = first_plan(bo)
+    _ = worlds.secretly(owner: bo, outsiders: [cy, admin], () => {
+      suggest_time(ann, in_march(gate, 4, "08:30"))
+      accept_first(bo)
+      bo.post_call(Server.moving.suggest(first_plan(bo), in_march(gate, 9, "08:30")))
+    })
+
+    pry_into(plan, [cy, admin])
+    use_the_other_writes(cy, gate)
+  })
+}
+
 // Anyone may see that the kite is promised, and that the boots are sold. Cy wanted the kite too.
 test "nobody else can tell who an item goes to, or where or when" with scenarios {
   set_time_limit(20m)
@@ -196,16 +240,22 @@ test "nobody else can tell who an item goes to, or where or when" with scenarios
 
 // Each outsider tries every step with a handover that they've somehow got the id of.
 fn pry_into(plan: Seen<Plan>, outsiders: [TestClient]) {
+  move = Seen.of(Move { plan: plan.value, meeting: plan.value.meeting, number: 1 })
   steps = [
     Server.arranging.confirm(plan),
     Server.arranging.decline(plan),
     Server.arranging.call_off(plan),
     Server.arranging.complete(plan),
     Server.chat.send(plan.value.id, "Hello?"),
+    Server.moving.suggest(plan, plan.value.meeting),
+    Server.moving.accept(move),
+    Server.moving.turn_down(move),
+    Server.moving.take_back(move),
   ]
 
   for outsider in outsiders {
     for step in steps { expect outsider.send(step) fails e and e.kind is :not_found }
+    expect outsider.send(Server.moving.overlaps(plan.value.id)) fails e and e.kind is :not_found
   }
 }
 
@@ -222,7 +272,19 @@ fn use_the_other_writes(outsider: TestClient, spot_id: Str) {
   propose_for(newcomer, lamp, sunday_evening)
   outsider.send(Server.arranging.decline(first_plan(newcomer)))
   agree_on(outsider, newcomer, lamp, sunday_evening)
+  use_each_reply(outsider, newcomer, first_plan(newcomer), in_march(spot_id, 14, "20:30"))
   outsider.send(Server.arranging.complete(first_plan(newcomer)))
+}
+
+// The first member suggests a time and takes that back, and then turns one down and accepts one.
+fn use_each_reply(member: TestClient, other: TestClient, plan: Seen<Plan>, meeting: Meeting) {
+  move = Move { plan: plan.value, meeting, number: 1 }
+  member.send(Server.moving.suggest(plan, meeting))
+  member.send(Server.moving.take_back(Seen.of(move)))
+  other.send(Server.moving.suggest(plan, meeting))
+  member.send(Server.moving.turn_down(Seen.of(Move { ..move, number: 2 })))
+  other.send(Server.moving.suggest(plan, meeting))
+  member.send(Server.moving.accept(Seen.of(Move { ..move, number: 3 })))
 }
 
 // List what a lower role may use after `except`, so that a route that's added later is refused too.
@@ -278,7 +340,7 @@ fn set_up_week(user: TestClient, spot_id: Str, day: Weekday) {
   user.send(Server.week.remove_absence(Absence { first: date, last: date }))
 }
 
-// Leaves a handover at each stage.
+// Leaves a handover at each stage, and a suggestion that waits.
 fn set_up_handovers(seller: TestClient, buyer: TestClient, spot_id: Str, day: Weekday, name: Str) {
   add_habit(seller, spot_id, [day], "08:00", "09:00")
   add_habit(buyer, spot_id, [day], "08:00", "09:00")
@@ -292,4 +354,7 @@ fn set_up_handovers(seller: TestClient, buyer: TestClient, spot_id: Str, day: We
   seller.send(Server.arranging.confirm(plans[1]))
   seller.send(Server.arranging.decline(plans[2]))
   seller.send(Server.arranging.call_off(plans[3]))
+  confirmed = Seen.of(Plan { ..plans[1].value, stage: :confirmed })
+  use_each_reply(seller, buyer, confirmed, in_march(spot_id, day + 7, "08:00"))
+  seller.send(Server.moving.suggest(plans[4], in_march(spot_id, day + 7, "08:10")))
 }
