@@ -125,8 +125,23 @@ pub fn handover_overlaps(
   saved: Handover,
   clock: TownClock,
 ) -> List<Meeting> {
+  claim every overlap in result {
+    could_meet(db, saved.buyer_id, saved.seller_id, overlap, clock)
+  }
+
+  claim if not result.is_empty() { is_movable_by(db, user, saved) }
+
   if not saved.involves(user.id) or not may_suggest(db, user, saved, clock) { return [] }
   overlaps_with(db, user, saved.other_than(user.id), clock)
+}
+
+// A proposal is only its seller's to move, and only while its item is on offer.
+pub spec fn is_movable_by(db: State, user: User, deal: Handover) -> Bool {
+  db.is_listed(deal.item_id) and not db.departures.has(deal.buyer_id) and match deal.stage {
+    :confirmed => user.id == deal.buyer_id or user.id == deal.seller_id
+    :proposed => user.id == deal.seller_id and not db.is_promised(deal.item_id)
+    else => false
+  }
 }
 
 fn overlaps_with(db: State, user: User, other_id: Str, clock: TownClock) -> List<Meeting> {

@@ -56,6 +56,11 @@ export query mine(user: User, db: State, now: Now) -> Agenda {
       and entry.plan.meeting == saved.terms.meeting
   }
 
+  // Both people see the suggestion that was saved, and whose it is.
+  claim succeeds and every entry in result.entries {
+    db.saved_handover(entry.plan.id) is some(saved) and shows_suggestion(entry, user, saved)
+  }
+
   // Both people see a confirmed handover as upcoming, until its time is over.
   claim succeeds and every id: Text {
     if db.saved_handover(id) is some(saved)
@@ -80,8 +85,16 @@ export query mine(user: User, db: State, now: Now) -> Agenda {
   Agenda { entries, now: clock.wall_time() }
 }
 
+spec fn shows_suggestion(entry: Entry, user: User, saved: Handover) -> Bool {
+  waiting = saved.suggestion else return entry.suggestion is none
+  entry.suggestion is some(shown)
+    and (shown.move.plan, shown.move.meeting) == (entry.plan, waiting.meeting)
+    and shown.is_mine == ((waiting.by is :seller) == (saved.seller_id == user.id))
+}
+
 fn describe(db: State, user: User, id: Str, saved: Handover, clock: TownClock) -> Entry {
   claim result.plan == arranging.plan_of(db, id, saved)
+  claim shows_suggestion(result, user, saved)
   claim (result.standing is :upcoming)
     == (saved.stage is :confirmed and not clock.has_ended(saved.terms.meeting))
   claim if result.standing is :upcoming and result.notice is none {

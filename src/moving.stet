@@ -1,4 +1,6 @@
 // Agreeing on another time or spot for a handover, which stands as it was in the meantime.
+part moving_claims
+
 import calls { Seen }
 import server/backend { Now, Tx, User }
 import ../share/schedule { Meeting }
@@ -7,6 +9,7 @@ import ./arranging { Plan }
 import ./board { Overlap }
 import ./handover { Handover, Suggestion }
 import ./handover_mail { tell_other }
+import ./meeting_specs { contains }
 import ./slots
 import ./state { State }
 
@@ -21,6 +24,21 @@ pub fn move_of(db: State, id: Str, saved: Handover, waiting: Suggestion) -> Move
 
 // What the user can suggest. The handover's own time isn't among the slots.
 export query overlaps(user: User, db: State, now: Now, id: Text) -> List<Overlap> {
+  // All that's shown is in both people's times, and each slot will have ten real minutes.
+  claim if succeeds {
+    every overlap in result {
+      db.saved_handover(id) is some(deal)
+        and access.could_meet(db, deal.buyer_id, deal.seller_id, overlap.whole, db.clock(now))
+        and every slot in overlap.slots {
+          contains(overlap.whole, slot) and db.clock(now).is_ahead(slot)
+        }
+    }
+  }
+
+  claim if succeeds and not result.is_empty() {
+    db.saved_handover(id) is some(deal) and access.is_movable_by(db, user, deal)
+  }
+
   (saved, clock) = (access.own_handover(db, user, id), db.clock(now))
   access.handover_overlaps(db, user, saved, clock)
     .map(whole => Overlap {

@@ -3,15 +3,27 @@
 import calls { Seen }
 import server/backend { Tx, User }
 import server/private_rows { Private }
+import ../share/schedule { Meeting }
 import ./agenda
 import ./arranging { Plan }
 import ./chat { MessageText }
 import ./handover { Handover }
+import ./moving { Move }
 import ./routine { Routine }
 import ./state { State }
 
-// Every mutation that names a handover. Add a case for each new one.
-pub type Attempt = confirm | decline | call_off | complete | write(MessageText)
+// Every export that names a handover. Add a case for each new one.
+pub type Attempt =
+  | confirm
+  | decline
+  | call_off
+  | complete
+  | write(MessageText)
+  | see_overlaps
+  | suggest(Meeting)
+  | accept(Meeting, Int)
+  | turn_down(Meeting, Int)
+  | take_back(Meeting, Int)
 
 // They get the refusal that they'd get if there were no such handover, whatever is in it.
 pub fn stranger_learns_nothing(
@@ -37,7 +49,18 @@ fn make(user: User, edit db: State, edit tx: Tx, guess: Seen<Plan>, attempt: Att
     :call_off => arranging.call_off(user, edit db, edit tx, guess)
     :complete => arranging.complete(user, edit db, edit tx, guess)
     :write(text) => chat.send(user, edit db, edit tx, guess.value.id, text)
+    :see_overlaps => _ = moving.overlaps(user, db, tx.now, guess.value.id)
+    :suggest(meeting) => moving.suggest(user, edit db, edit tx, guess, meeting)
+    :accept(meeting, number) => moving.accept(user, edit db, edit tx, move(guess, meeting, number))
+    :turn_down(meeting, number) =>
+      moving.turn_down(user, edit db, edit tx, move(guess, meeting, number))
+    :take_back(meeting, number) =>
+      moving.take_back(user, edit db, edit tx, move(guess, meeting, number))
   }
+}
+
+fn move(guess: Seen<Plan>, meeting: Meeting, number: Int) -> Seen<Move> {
+  Seen.of(Move { plan: guess.value, meeting, number })
 }
 
 fn refusal<E>(call: fn() fails E) -> E? {

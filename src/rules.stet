@@ -82,7 +82,7 @@ pub State is saved_state.Stored {
       made = current.suggestion else return true
       earlier = opened(was) else return false
       (earlier.stage, earlier.terms) == (current.stage, current.terms)
-        and (earlier.suggestion == made or after.may_suggest(tx.user_id, current, made, tx.now))
+        and (earlier.suggestion == made or before.may_suggest(tx.user_id, current, made, tx.now))
     })
 
     kept_suggestions = tx.keeps_rule(
