@@ -25,7 +25,7 @@ Agreements:
 
 7. An item has at most one confirmed handover, and is sold at most once. Moving a handover never frees its item.
 8. A handover is confirmed only for a time and spot that one of us chose and the other agreed to. Only the buyer proposes, only the seller confirms, and only the person who didn't make a suggestion accepts it. Nobody buys their own item.
-9. What the seller confirms, and what both see afterward, is what the buyer proposed: the same item, price, currency, spot and time. Accepting a suggestion changes only the spot and time. A proposal has the title, price and currency that its item had then, and only an item that's on offer can be proposed or confirmed.
+9. What the seller confirms, and what both see afterward, is what the buyer proposed: the same item, price, currency, spot and time. Accepting a suggestion changes only the spot and time. A proposal has the title, price and currency that its item had then, and only an item that's on offer can be proposed or first confirmed.
 10. An item that's promised or sold can't be edited or withdrawn by its seller.
 
 Ownership:
@@ -51,6 +51,7 @@ Ownership:
 - Either person can suggest another time or spot for a confirmed handover, even an overdue one. The seller can for a proposal whose item is on offer, even a lapsed one. Nobody can suggest or accept once either person is disabled or the item is taken down.
 - A handover stands as it was while its one suggestion waits. A new suggestion from either person replaces that one, and it ends when the handover is confirmed, declined, called off, handed over or proposed afresh.
 - Accepting a suggestion confirms a proposal, at the proposal's title and price even if the item has been edited since. One that can't be accepted says why and comes back as a proposal does, and it can always be turned down or taken back.
+- The handover's own ten minutes aren't offered again. An upcoming handover stays under Upcoming while its suggestion is under Needs your answer.
 - An answer to a suggestion is refused if the screen showed an earlier suggestion or handover, even one for the same time. Any other step is refused only if the handover itself has changed, so a new suggestion never stops me from calling off.
 - The number beside Handovers counts each handover once: if it's overdue, if it has a suggestion that I can accept, or if it's a proposal that I can confirm. A proposal doesn't count while a suggestion of mine for it can be accepted, and is then listed under Waiting.
 - A calendar file keeps its event's identity, and its version goes up with each move.

@@ -35,6 +35,7 @@ export query overlaps(user: User, db: State, now: Now, id: Text) -> List<Overlap
     }
   }
 
+  // Nobody is shown any through a handover that they couldn't move.
   claim if succeeds and not result.is_empty() {
     db.saved_handover(id) is some(deal) and access.is_movable_by(db, user, deal)
   }
