@@ -1,7 +1,7 @@
 # Notes
 
 ## Open questions
-There are none.
+- Should Undo bring back a handover that couldn't be proposed or confirmed just now? Its ticket names no such exception, but rules 3, 7 and 9 outrank it, so that Undo is refused. This also means that there's no undoing "It didn't happen", or the end of a proposal that's lapsed or on hold. Allowing those would take an exception to rules 3 and 9.
 
 ## Rules that must always hold
 Who may see and do what:
@@ -13,7 +13,7 @@ Who may see and do what:
 Times and spots:
 1. A suggested handover falls within both people's times at the same spot.
 2. A handover lasts at least ten minutes.
-3. Nobody can propose, confirm, suggest or accept a time that has passed, that's at a closed spot, or that isn't in both people's weeks.
+3. Nobody can propose, confirm, suggest, accept or bring back a time that has passed, that's at a closed spot, or that isn't in both people's weeks.
 4. The board lists first whatever I can pick up soonest.
 
 Privacy:
@@ -24,8 +24,8 @@ Privacy:
 Agreements:
 
 7. An item has at most one confirmed handover, and is sold at most once. Moving a handover never frees its item.
-8. A handover is confirmed only for a time and spot that one of us chose and the other agreed to. Only the buyer proposes, only the seller confirms, and only the person who didn't make a suggestion accepts it. Nobody buys their own item.
-9. What the seller confirms, and what both see afterward, is what the buyer proposed: the same item, price, currency, spot and time. Accepting a suggestion changes only the spot and time. A proposal has the title, price and currency that its item had then, and only an item that's on offer can be proposed or first confirmed.
+8. A handover is confirmed only for a time and spot that one of us chose and the other agreed to. Only the buyer proposes, only the seller confirms, and only the person who didn't make a suggestion accepts it. An undo only brings back what they had. Nobody buys their own item.
+9. What the seller confirms, and what both see afterward, is what the buyer proposed: the same item, price, currency, spot and time. Accepting a suggestion changes only the spot and time. A proposal has the title, price and currency that its item had then, and only an item that's on offer can be proposed, first confirmed or have a handover brought back.
 10. An item that's promised or sold can't be edited or withdrawn by its seller.
 
 Ownership:
@@ -35,6 +35,11 @@ Ownership:
 13. Only an organizer can change the spots or the board's settings.
 14. Only I can write a message, suggest a time or call off in my name, and nobody can change or remove a message.
 15. Nobody can take a name that another account has, even an invited or disabled one.
+
+Undo:
+
+16. Only the person who ended a handover can undo that, and only within ten minutes.
+17. An undo never changes the price, spot or time, and never turns a proposal into a confirmed handover.
 
 ## Other rules
 - All times are on the board's own clock, in the zone that an organizer chooses. An hour that the clocks skip doesn't count toward the ten minutes. An overlap that has ten minutes outside that hour is shown whole, but no handover is suggested that starts in that hour, and a proposal without ten real minutes is refused. An hour that they repeat is offered only the first time.
@@ -54,9 +59,14 @@ Ownership:
 - The handover's own ten minutes aren't offered again. An upcoming handover stays under Upcoming while its suggestion is under Needs your answer.
 - An answer to a suggestion is refused if the screen showed an earlier suggestion or handover, even one for the same time. Any other step is refused only if the handover itself has changed, so a new suggestion never stops me from calling off.
 - The number beside Handovers counts each handover once: if it's overdue, if it has a suggestion that I can accept, or if it's a proposal that I can confirm. A proposal doesn't count while a suggestion of mine for it can be accepted, and is then listed under Waiting.
+- Whoever declined a proposal, took theirs back or called off a handover can undo that, until the buyer proposes afresh. There's no Undo for marking as handed over, for a step with a suggestion, or for a handover that ended under a release without Undo.
+- An undo brings back the same title, price, currency, spot, time and messages, even if the item has been edited since, but no suggestion. It uses up no proposal or suggestion. The other person is mailed its time and spot, and whether it's a proposal or confirmed.
+- An item isn't held during those ten minutes. An undo is refused while the item is promised to someone else or no longer on offer, the buyer is disabled, the time has begun, the spot is closed, or a week no longer fits. The card then says why in place of Undo, which returns if that changes in time.
+- For those ten minutes, the card is at the top of Handovers, under Just ended, with the latest first. It's only there for the person who ended it, and only if they have an undo left.
+- An undo counts as a change to the handover, so a step from a screen that showed it before that undo is refused.
 - A calendar file keeps its event's identity, and its version goes up with each move.
 - The other person is mailed both times and spots when a time is suggested, accepted, turned down or taken back.
-- A mail that's held up until its handover has changed again is still sent, but says so first, and its subject is "An earlier step in your handover". Any step with a suggestion counts as a change, but a mail about a message is only overtaken by a new proposal or a move.
+- A mail that's held up until its handover has changed again is still sent, but says so first, and its subject is "An earlier step in your handover". An undo or any step with a suggestion counts as a change, but a mail about a message is only overtaken by a new proposal or a move.
 - A seller gets at most 50 mails a day from one buyer about proposals that they haven't confirmed. The rest only show on the page, and a restart begins the count again. An answer to the seller's own suggestion isn't counted, and is always mailed.
 - Someone may have several handovers at the same time.
 - Either person can call a handover off until it's marked as handed over, which is final. The seller can mark it at any time once it's confirmed, and the buyer once it has begun. Until then the item stays promised.
@@ -70,4 +80,4 @@ Ownership:
 - Names are the same if they differ only in case, accents, spaces or invisible characters. I can respell my own, even if I already share it with someone. A withdrawn invitation frees its name.
 - Someone who is joining learns that a name is taken only after giving a valid code, which they can use again with another name.
 - An admin who is added by ADMIN_EMAIL gets the first free name of "Admin", "Admin 2" and so on.
-- Each member can have 70 visits, 20 times away, 50 items on offer and 200 MB of photos, and can post 100 items in any 24 hours. An item whose handover is called off goes back on offer even past the 50. For one item, a buyer can make 10 proposals, and each person can make 10 suggestions and send 30 messages. A new proposal doesn't begin those counts again, and someone who has no suggestions left is shown no overlaps through that handover.
+- Each member can have 70 visits, 20 times away, 50 items on offer and 200 MB of photos, and can post 100 items in any 24 hours. An item whose handover is called off goes back on offer even past the 50. For one item, a buyer can make 10 proposals, and each person can make 10 suggestions, undo 3 times and send 30 messages. A new proposal doesn't begin those counts again, and someone who has no suggestions left is shown no overlaps through that handover.
