@@ -15,6 +15,7 @@ import ./main { play_from }
 import ./naming { own_name, rename }
 import ./spots
 import ./town { change_settings }
+import ./agenda
 
 with scenarios
 
@@ -149,5 +150,31 @@ test "a confirmation that was queued before the upgrade is an earlier step once 
     wait(30m)
     expect since.outgoing_calls("MAIL Bo@example.com").map(call => call.header("subject")).sorted()
       == ["An earlier step in your handover", "Your suggestion was accepted"]
+  })
+}
+
+// ## The release before Undo
+// That one, which saved/0005 describes, played `with_two_proposals`. Ann confirmed Cy's, and Cy
+// called it off. Ann then declined Bo's while the mail relay was down. All that was at 9:00.
+
+const ended_0: [u8] = embed "../test/ended_board/state.0"
+const ended_1: [u8] = embed "../test/ended_board/state.1"
+const ended_end: [u8] = embed "../test/ended_board/state.end"
+
+fn play_ended(scene: fn()) {
+  play_from(
+    [("data/state.0", ended_0), ("data/state.1", ended_1), ("data/state.end", ended_end)],
+    scene,
+  )
+}
+
+test "handovers that ended before the upgrade stay ended, and their mail is still sent" {
+  play_ended(() => {
+    since = checkpoint()
+    expect signed_in("ann").send(Server.agenda.mine()).entries.map(entry => entry.plan.stage)
+      == [:declined, :called_off(:buyer)]
+    wait(30m)
+    expect since.outgoing_calls("MAIL").map(call => call.header("subject"))
+      == ["Your proposal was declined"]
   })
 }
