@@ -92,13 +92,14 @@ export mutation confirm(user: User, edit db: State, edit tx: Tx, seen: Seen<Plan
 export mutation decline(user: User, edit db: State, edit tx: Tx, seen: Seen<Plan>) {
   saved = as_seen(db, user, seen, :answer, tx.now)
   tell_other(edit tx, saved, :declined)
-  save(edit db, seen.value.id, saved.at_stage(:declined))
+  save(edit db, seen.value.id, saved.ended(:declined, :seller, tx.now))
 }
 
 export mutation call_off(user: User, edit db: State, edit tx: Tx, seen: Seen<Plan>) {
   saved = as_seen(db, user, seen, :call_off, tx.now)
+  by = access.side(user, saved)
   tell_other(edit tx, saved, :called_off)
-  save(edit db, seen.value.id, saved.at_stage(:called_off(access.side(user, saved))))
+  save(edit db, seen.value.id, saved.ended(:called_off(by), by, tx.now))
 }
 
 export mutation complete(user: User, edit db: State, edit tx: Tx, seen: Seen<Plan>) {

@@ -20,6 +20,9 @@ pub data Message { by: Side, text: MessageText, sent_at: Moment }
 // Another time or spot, which one of the two has chosen and the other has yet to answer.
 pub data Suggestion { by: Side, meeting: Meeting }
 
+// Who declined a handover or called it off, and when. One that an earlier release ended has none.
+pub data Ending { by: Side, at: Moment, was_confirmed: Bool }
+
 pub data Handover {
   item_id: Text,
   buyer_id: Text,
@@ -32,11 +35,18 @@ pub data Handover {
   suggestions_by_buyer: Int = 0,
   suggestions_by_seller: Int = 0,
   move_count: Int = 0,  // how many suggestions have been accepted
-} where buyer_id != seller_id and (suggestion is none or stage is :proposed | :confirmed)
+  ending: Ending? = none,
+} where buyer_id != seller_id
+  and (suggestion is none or stage is :proposed | :confirmed)
+  and (ending is none or stage is :declined | :called_off(_))
 
-// Each change of stage ends the suggestion that was waiting.
+// Each change of stage ends the suggestion that was waiting, and the chance to undo an earlier one.
 pub fn Handover.at_stage(self, stage: Stage) -> Handover {
-  Handover { ..self, stage, suggestion: none }
+  Handover { ..self, stage, suggestion: none, ending: none }
+}
+
+pub fn Handover.ended(self, stage: Stage, by: Side, at: Moment) -> Handover {
+  Handover { ..@at_stage(stage), ending: Ending { by, at, was_confirmed: @stage is :confirmed } }
 }
 
 pub fn Handover.at_meeting(self, meeting: Meeting) -> Handover {

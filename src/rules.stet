@@ -68,6 +68,19 @@ pub State is saved_state.Stored {
     kept_turns = tx.keeps_rule("only the buyer proposes, and only the seller confirms", in_turn)
     proved require kept_turns
 
+    true_endings = handovers.all_changes(before.handovers, (_, was, now) => {
+      current = opened(now) else return true
+      ending = current.ending else return true
+      earlier = opened(was) else return false
+      if earlier.stage == current.stage { return earlier.ending == ending }
+      was_confirmed = earlier.stage is :confirmed
+      ending == (Ending { by: side_of(tx.user_id, earlier), at: tx.now, was_confirmed })
+    })
+
+    kept_endings =
+      tx.keeps_rule("an ending says who ended a handover, when, and what it was", true_endings)
+    proved require kept_endings
+
     suits_both = handovers.all_changes(before.handovers, (_, was, now) => {
       current = opened(now) else return true
       not is_newly_agreed(opened(was), current) or after.suits_both(current, tx.now)

@@ -408,6 +408,46 @@ test "a suggestion isn't accepted once it doesn't suit both, or its item is gone
   expect accepting("bo", before) is not none
 }
 
+// ## Undo
+
+const false_ending = "an ending says who ended a handover, when, and what it was"
+
+test "an ending has its own author and time, and says whether the handover was confirmed" {
+  (user_id, side) = each(("ann", Side.seller), ("bo", Side.buyer))
+  (stage, delay) = (each(Stage.proposed, Stage.confirmed), each(0s, 1ms))
+  ending = Ending {
+    by: each(Side.buyer, Side.seller),
+    at: Moment.epoch() + delay,
+    was_confirmed: each(true, false),
+  }
+
+  broken = broken_rule(user_id, with_bos_handover(stage), db => {
+    put_handover(edit db, "bo", :called_off(side))
+    edit_bos_handover(edit db, saved => saved.ending = ending)
+  })
+
+  is_true = ending.by == side and delay == 0s and ending.was_confirmed == (stage is :confirmed)
+  expect if is_true { broken is none } else { broken == false_ending }
+}
+
+// Ann declined Bo's proposal, or called off his confirmed handover, this long ago.
+fn ended_by_ann(was_confirmed: Bool, ago: Duration = 1m) -> State {
+  var sample = with_bos_handover(if was_confirmed { :called_off(:seller) } else { :declined })
+  ending = Ending { by: :seller, at: Moment.epoch() - ago, was_confirmed }
+  edit_bos_handover(edit sample, saved => saved.ending = ending)
+  sample
+}
+
+test "an ending can't be renewed, or added to a handover that had already ended" {
+  before = if each(true, false) { ended_by_ann(false) } else { with_bos_handover(:declined) }
+  ending = Ending { by: :seller, at: Moment.epoch(), was_confirmed: false }
+  expect broken_rule(
+    "ann",
+    before,
+    db => edit_bos_handover(edit db, saved => saved.ending = ending),
+  ) == false_ending
+}
+
 // ## Messages
 
 const question = Message { by: :buyer, text: "Does it fly?", sent_at: Moment.epoch() }
