@@ -4,7 +4,7 @@ import calls
 import server/backend { User }
 import server/private_rows { Private }
 import ../share/schedule { Meeting }
-import ./handover { Handover, Side, Stage, Suggestion }
+import ./handover { Ending, Handover, Side, Stage, Suggestion }
 import ./meeting_specs { contains, is_soonest_first }
 import ./obstacles
 import ./routine { Routine }
@@ -308,4 +308,22 @@ table reply_rules(reply: Reply, is_own: Bool) -> Str? {
   :answer    | true  => "Only the other person can answer your suggestion."
   :take_back | false => "You can only take back a suggestion of your own."
   _          | _     => none
+}
+
+const time_to_undo = 10m
+
+// This is for each person, so that neither can use up the other's share.
+const max_undos = 3
+
+// Returns why the user may not undo the ending of a handover of theirs, or none if they may.
+pub fn undo_refusal(user: User, saved: Handover, ending: Ending, now: Moment) -> Text? {
+  if ending.by != side(user, saved) { return "Only the person who ended a handover can undo that." }
+  if now - ending.at >= time_to_undo { return "The ten minutes for undoing this are over." }
+  made = match ending.by {
+    :buyer => saved.undos_by_buyer
+    :seller => saved.undos_by_seller
+  }
+
+  if made < max_undos { return none }
+  "You've used Undo {max_undos} times for this handover, which is the limit."
 }

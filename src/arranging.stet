@@ -1,4 +1,4 @@
-// Proposing a handover, confirming it, calling it off and completing it.
+// Proposing a handover, confirming it, calling it off, undoing that and completing it.
 part arranging_claims
 
 import calls { Seen }
@@ -24,13 +24,14 @@ pub data Plan {
   meeting: Meeting,
   proposal_count: Int,
   move_count: Int,
+  undo_count: Int,
 }
 
 pub fn plan_of(db: State, id: Str, saved: Handover) -> Plan {
   Terms { details, meeting, .. } = saved.terms
   currency = db.currency_of(saved.terms)
   Handover { stage, proposal_count, move_count, .. } = saved
-  Plan { id, stage, details, currency, meeting, proposal_count, move_count }
+  Plan { id, stage, details, currency, meeting, proposal_count, move_count, undo_count: saved.undo_count() }
 }
 
 // An item as a buyer saw it when they proposed.
@@ -100,6 +101,35 @@ export mutation call_off(user: User, edit db: State, edit tx: Tx, seen: Seen<Pla
   by = access.side(user, saved)
   tell_other(edit tx, saved, :called_off)
   save(edit db, seen.value.id, saved.ended(:called_off(by), by, tx.now))
+}
+
+// Brings back a handover that the user has just declined or called off.
+export mutation undo(user: User, edit db: State, edit tx: Tx, seen: Seen<Plan>) {
+  saved = access.own_handover(db, user, seen.value.id)
+  ending = saved.ending else fail calls.forbidden(why_no_undo(saved.stage))
+  if access.undo_refusal(user, saved, ending, tx.now) is some(reason) {
+    fail calls.forbidden(reason)
+  }
+
+  seen.check_unchanged(plan_of(db, seen.value.id, saved))
+
+  // The item hasn't been held meanwhile. This is given the handover as it ended, since a confirmed
+  // one would take someone else's promise for its own.
+  check_can_go_ahead(db, user, saved, tx.now)
+  var restored = saved.at_stage(if ending.was_confirmed { :confirmed } else { :proposed })
+  match ending.by {
+    :buyer => restored.undos_by_buyer += 1
+    :seller => restored.undos_by_seller += 1
+  }
+
+  save(edit db, seen.value.id, restored)
+}
+
+table why_no_undo(stage: Stage) -> Str {
+  :proposed                   => "There's a proposal for this handover now, so there's nothing to undo."
+  :confirmed                  => "This handover is confirmed, so there's nothing to undo."
+  :completed                  => "Marking an item as handed over can't be undone."
+  :declined or :called_off(_) => "This handover ended before the board had Undo."
 }
 
 export mutation complete(user: User, edit db: State, edit tx: Tx, seen: Seen<Plan>) {

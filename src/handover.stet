@@ -36,6 +36,8 @@ pub data Handover {
   suggestions_by_seller: Int = 0,
   move_count: Int = 0,  // how many suggestions have been accepted
   ending: Ending? = none,
+  undos_by_buyer: Int = 0,
+  undos_by_seller: Int = 0,
 } where buyer_id != seller_id
   and (suggestion is none or stage is :proposed | :confirmed)
   and (ending is none or stage is :declined | :called_off(_))
@@ -54,6 +56,8 @@ pub fn Handover.at_meeting(self, meeting: Meeting) -> Handover {
 }
 
 pub fn Handover.suggestion_count(self) -> Int { @suggestions_by_buyer + @suggestions_by_seller }
+
+pub fn Handover.undo_count(self) -> Int { @undos_by_buyer + @undos_by_seller }
 
 pub fn Handover.involves(self, user_id: Str) -> Bool {
   user_id == @buyer_id or user_id == @seller_id

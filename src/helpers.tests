@@ -8,6 +8,7 @@ import ../share/spot_details { SpotDetails }
 import ./account { joined, signed_in }
 import ./agenda { Entry, Standing }
 import ./arranging { Offer, Plan }
+import ./chat
 import ./items
 import ./moving { Move }
 import ./spots
@@ -128,3 +129,16 @@ pub fn first_move(member: TestClient) -> Seen<Move> {
 }
 
 pub fn accept_first(member: TestClient) { member.send(Server.moving.accept(first_move(member))) }
+
+// The village, once Bo has proposed and has asked a question.
+pub fn with_a_question() -> Village {
+  village = with_a_proposal()
+  village.bo.send(Server.chat.send(first_plan(village.bo).value.id, "Does it fly?"))
+  village
+}
+
+pub fn decline_first(seller: TestClient) { seller.send(Server.arranging.decline(first_plan(seller))) }
+
+pub fn call_off_first(member: TestClient) { member.send(Server.arranging.call_off(first_plan(member))) }
+
+pub fn undo_first(member: TestClient) { member.send(Server.arranging.undo(first_plan(member))) }

@@ -62,7 +62,8 @@ pub State is saved_state.Stored {
     in_turn = handovers.all_changes(before.handovers, (_, was, now) => {
       current = opened(now) else return false
       earlier = opened(was) else return after.may_begin(tx.user_id, current)
-      is_same_deal(earlier, current) and may_step(tx.user_id, earlier, current)
+      is_same_deal(earlier, current)
+        and (is_undo(earlier, current) or may_step(tx.user_id, earlier, current))
     })
 
     kept_turns = tx.keeps_rule("only the buyer proposes, and only the seller confirms", in_turn)
@@ -80,6 +81,16 @@ pub State is saved_state.Stored {
     kept_endings =
       tx.keeps_rule("an ending says who ended a handover, when, and what it was", true_endings)
     proved require kept_endings
+
+    own_undos = handovers.all_changes(before.handovers, (_, was, now) => {
+      current = opened(now) else return true
+      earlier = opened(was) else return true
+      not is_undo(earlier, current) or may_undo(tx.user_id, earlier, current, tx.now)
+    })
+
+    kept_undos =
+      tx.keeps_rule("only whoever ended a handover puts it back as it was, in time", own_undos)
+    proved require kept_undos
 
     suits_both = handovers.all_changes(before.handovers, (_, was, now) => {
       current = opened(now) else return true
@@ -107,6 +118,7 @@ pub State is saved_state.Stored {
     as_listed = handovers.all_changes(before.handovers, (_, was, now) => {
       current = opened(now) else return true
       if current.stage is not :proposed or not is_newly_agreed(opened(was), current) { return true }
+      if opened(was) is some(earlier) and is_undo(earlier, current) { return true }
       listings.get(current.item_id)?.details == current.terms.details
         and current.terms.currency == town.currency
     })
@@ -220,6 +232,21 @@ fn is_accepted_by(side: Side, was: Handover, now: Handover) -> Bool {
     and now.terms == (Terms { ..was.terms, meeting: waiting.meeting })
 }
 
+fn is_undo(was: Handover, now: Handover) -> Bool {
+  was.undos_by_buyer != now.undos_by_buyer or was.undos_by_seller != now.undos_by_seller
+}
+
+// Nothing changes but the stage, which is what it was before, and the count of undos.
+fn may_undo(user_id: Str, was: Handover, now: Handover, at: Moment) -> Bool {
+  ending = was.ending else return false
+  stage: Stage = if ending.was_confirmed { :confirmed } else { :proposed }
+  Handover { undos_by_buyer, undos_by_seller, .. } = now
+  was.involves(user_id)
+    and ending.by == side_of(user_id, was)
+    and at - ending.at < 10m
+    and now == (Handover { ..was, stage, ending: none, undos_by_buyer, undos_by_seller })
+}
+
 fn State.may_suggest(self, user_id: Str, deal: Handover, made: Suggestion, now: Moment) -> Bool {
   is_confirmed = deal.stage is :confirmed
   made.by == side_of(user_id, deal)
@@ -242,7 +269,7 @@ fn are_all_by(writer: Side, messages: [Message]) -> Bool {
   messages.all(message => message.by == writer)
 }
 
-// Whether this time has just been proposed, confirmed or accepted.
+// Whether this time has just been proposed, confirmed, accepted or brought back.
 fn is_newly_agreed(was: Handover?, now: Handover) -> Bool {
   now.stage is :proposed | :confirmed and (was?.stage != now.stage or was?.terms != now.terms)
 }

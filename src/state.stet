@@ -12,7 +12,7 @@ import server/store
 import ../share/item_details { ItemDetails }
 import ../share/spot_details { SpotDetails }
 import ../share/town_settings { Currency, TownName }
-import ./handover { Ending, Handover, HandoverIndexes, Message, Side, Suggestion, Terms }
+import ./handover { Ending, Handover, HandoverIndexes, Message, Side, Stage, Suggestion, Terms }
 import ./naming
 import ./roles { Role }
 import ./routine { Routine }

@@ -2,7 +2,6 @@
 // would notice if a rule were weakened or removed.
 import time { Date }
 import ../share/schedule { Meeting, Visit }
-import ./handover { Stage }
 
 const kite = Listing {
   seller_id: "ann",
@@ -446,6 +445,67 @@ test "an ending can't be renewed, or added to a handover that had already ended"
     before,
     db => edit_bos_handover(edit db, saved => saved.ending = ending),
   ) == false_ending
+}
+
+const bad_undo = "only whoever ended a handover puts it back as it was, in time"
+
+fn put_back(edit db: State, stage: Stage) {
+  edit_bos_handover(edit db, saved => saved = Handover {
+    ..saved,
+    stage,
+    ending: none,
+    undos_by_seller: 1,
+  })
+}
+
+test "only whoever ended a handover undoes that, within ten minutes, and to the stage that it had" {
+  (user_id, ago) = (each("ann", "bo", "cy", "olga"), each(0s, 10m - 1ms, 10m))
+  (was_confirmed, stage) = (each(true, false), each(Stage.proposed, Stage.confirmed))
+  broken = broken_rule(user_id, ended_by_ann(was_confirmed, ago), db => put_back(edit db, stage))
+  is_allowed = user_id == "ann" and ago < 10m and was_confirmed == (stage is :confirmed)
+  expect if is_allowed { broken is none } else { broken == bad_undo }
+}
+
+test "a handover with no ending isn't undone, and an undo can't go uncounted" {
+  expect broken_rule(
+    "ann",
+    with_bos_handover(stages[each(0..6)]),
+    db => put_back(edit db, :confirmed),
+  ) is not none
+  expect broken_rule("ann", ended_by_ann(true), db => put_handover(edit db, "bo", :confirmed))
+    == "only the buyer proposes, and only the seller confirms"
+}
+
+test "an undo keeps the terms even if the item is edited, and uses up nothing" {
+  var before = ended_by_ann(false)
+  before.listings.put("kite", Listing { ..kite, details: not_the_kite[1] })
+  expect broken_rule("ann", before, db => put_back(edit db, :proposed)) is none
+
+  change = each("price", "currency", "time", "proposals", "suggestions")
+  broken = broken_rule("ann", before, db => {
+    put_back(edit db, :proposed)
+    edit_bos_handover(edit db, saved => match change {
+      "price" => saved.terms.details = not_the_kite[1]
+      "currency" => saved.terms.currency = "JPY"
+      "time" => saved.terms.meeting = later
+      "proposals" => saved.proposal_count += 1
+      else => saved.suggestions_by_seller += 1
+    })
+  })
+
+  expect broken == bad_undo
+}
+
+test "nothing is brought back once it doesn't suit both, or its item is gone or promised" {
+  stage = each(Stage.proposed, Stage.confirmed)
+  var before = ended_by_ann(stage is :confirmed)
+  match each("week", "withdrawn", "promised") {
+    "week" => before.routines.remove("bo")
+    "withdrawn" => before.listings.put("kite", Listing { ..kite, status: :withdrawn })
+    else => put_handover(edit before, "cy", :confirmed)
+  }
+
+  expect broken_rule("ann", before, db => put_back(edit db, stage)) is not none
 }
 
 // ## Messages

@@ -9,7 +9,7 @@ import server/scenarios { checkpoint, kill, set_peer, start, wait }
 import ./account { joined, signed_in }
 import ./helpers {
   accept_first, add_habit, first_entry, first_plan, in_march, post_item, propose_for, standings,
-  suggest_time,
+  suggest_time, decline_first, undo_first,
 }
 import ./main { play_from }
 import ./naming { own_name, rename }
@@ -176,5 +176,21 @@ test "handovers that ended before the upgrade stay ended, and their mail is stil
     wait(30m)
     expect since.outgoing_calls("MAIL").map(call => call.header("subject"))
       == ["Your proposal was declined"]
+  })
+}
+
+test "a handover that ended before the upgrade can't be undone, but its next ending can" {
+  play_ended(() => {
+    (ann, bo, cy) = (signed_in("ann"), signed_in("bo"), signed_in("cy"))
+    for member in [copy ann, cy] {
+      expect undo_first(member) fails e
+        and e.message == "This handover ended before the board had Undo."
+    }
+
+    entry = first_entry(bo)
+    propose_for(bo, entry.item_id, entry.plan.meeting)
+    decline_first(ann)
+    undo_first(ann)
+    expect standings(ann) == [:to_answer, :closed]
   })
 }
