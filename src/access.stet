@@ -227,6 +227,7 @@ pub data Progress {
   proposal_count: Int,
   suggestion_count: Int,
   move_count: Int,
+  undo_count: Int,
   has_suggestion: Bool,
 }
 
@@ -246,6 +247,7 @@ pub fn progress(db: State, member_id: Str, item_id: Str, buyer_id: Str) -> Progr
     proposal_count: saved.proposal_count,
     suggestion_count: saved.suggestion_count(),
     move_count: saved.move_count,
+    undo_count: saved.undo_count(),
     has_suggestion: saved.suggestion is not none,
   }
 }

@@ -31,7 +31,16 @@ pub fn plan_of(db: State, id: Str, saved: Handover) -> Plan {
   Terms { details, meeting, .. } = saved.terms
   currency = db.currency_of(saved.terms)
   Handover { stage, proposal_count, move_count, .. } = saved
-  Plan { id, stage, details, currency, meeting, proposal_count, move_count, undo_count: saved.undo_count() }
+  Plan {
+    id,
+    stage,
+    details,
+    currency,
+    meeting,
+    proposal_count,
+    move_count,
+    undo_count: saved.undo_count(),
+  }
 }
 
 // An item as a buyer saw it when they proposed.
@@ -122,6 +131,7 @@ export mutation undo(user: User, edit db: State, edit tx: Tx, seen: Seen<Plan>) 
     :seller => restored.undos_by_seller += 1
   }
 
+  tell_other(edit tx, restored, if ending.was_confirmed { :handover_back } else { :proposal_back })
   save(edit db, seen.value.id, restored)
 }
 

@@ -38,9 +38,10 @@ pub data Handover {
   ending: Ending? = none,
   undos_by_buyer: Int = 0,
   undos_by_seller: Int = 0,
-} where buyer_id != seller_id
-  and (suggestion is none or stage is :proposed | :confirmed)
-  and (ending is none or stage is :declined | :called_off(_))
+}
+  where buyer_id != seller_id
+    and (suggestion is none or stage is :proposed | :confirmed)
+    and (ending is none or stage is :declined | :called_off(_))
 
 // Each change of stage ends the suggestion that was waiting, and the chance to undo an earlier one.
 pub fn Handover.at_stage(self, stage: Stage) -> Handover {

@@ -26,21 +26,25 @@ pub type Event =
   | accepted
   | turned_down
   | taken_back
+  | proposal_back
+  | handover_back
 
 Event is Json
 
 // The subject, and what the other person has done.
 table wording(event: Event) -> (Str, Str) {
-  :proposed    => ("Can you make this handover?", "has proposed a handover")
-  :confirmed   => ("Your handover is confirmed", "has confirmed your handover")
-  :declined    => ("Your proposal was declined", "has declined your proposal")
-  :called_off  => ("A handover is off", "has called off this handover")
-  :completed   => ("Handed over", "says that this has been handed over")
-  :wrote       => ("A message about your handover", "has left you a message about this handover")
-  :suggested   => ("Can you make another time?", "has suggested another time")
-  :accepted    => ("Your suggestion was accepted", "has accepted the time that you suggested")
-  :turned_down => ("Your suggestion was turned down", "has turned down the time that you suggested")
-  :taken_back  => ("A suggestion was taken back", "has taken back the time that they suggested")
+  :proposed      => ("Can you make this handover?", "has proposed a handover")
+  :confirmed     => ("Your handover is confirmed", "has confirmed your handover")
+  :declined      => ("Your proposal was declined", "has declined your proposal")
+  :called_off    => ("A handover is off", "has called off this handover")
+  :completed     => ("Handed over", "says that this has been handed over")
+  :wrote         => ("A message about your handover", "has left you a message about this handover")
+  :suggested     => ("Can you make another time?", "has suggested another time")
+  :accepted      => ("Your suggestion was accepted", "has accepted the time that you suggested")
+  :turned_down   => ("Your suggestion was turned down", "has turned down the time that you suggested")
+  :taken_back    => ("A suggestion was taken back", "has taken back the time that they suggested")
+  :proposal_back => ("A proposal is back", "has brought back this proposal, which isn't confirmed yet")
+  :handover_back => ("Your handover is back on", "has brought back this handover, which is confirmed again")
 }
 
 // How far the handover had got. A buyer's first proposal for an item is number 1.
@@ -51,6 +55,7 @@ data Proposal {
   suggestion_count: Int = 0,
   move_count: Int = 0,
   was_confirmed: Bool = false,
+  undo_count: Int = 0,
 }
 
 Proposal is Json
@@ -101,6 +106,7 @@ pub fn tell_other(edit tx: Tx, about: Handover, event: Event, suggested: Meeting
       suggestion_count: about.suggestion_count(),
       move_count: about.move_count,
       was_confirmed: about.stage is :confirmed,
+      undo_count: about.undo_count(),
     },
     is_unasked: to_id == about.seller_id
       and about.stage is :proposed
@@ -124,7 +130,7 @@ pub fn send_queued() {
   }, options)
 }
 
-// This is for each buyer and seller. It's enough for all the proposals and messages for one item.
+// This is for each buyer and seller. It's enough for one item's proposals, messages and undos.
 const unasked_mail = rate.Rate { name: "unasked_mail", n: 50, per: 24h }
 
 fn is_one_too_many(job: jobs.Job<Letter>) -> Bool {
@@ -168,12 +174,14 @@ fn is_overtaken(db: State, letter: Letter) -> Bool {
 
   // Even a confirmation that still stands could be taken for the answer to a later suggestion.
   sent.suggestion_count != latest.suggestion_count
+    or sent.undo_count != latest.undo_count
     or not is_news(letter.event, latest.stage, latest.has_suggestion, sent.was_confirmed)
 }
 
 table is_news(event: Event, stage: Stage, has_suggestion: Bool, was_confirmed: Bool) -> Bool {
-  :proposed                   | :proposed      | _    | _    => true
+  :proposed or :proposal_back | :proposed      | _    | _    => true
   :confirmed or :accepted     | :confirmed     | _    | _    => true
+  :handover_back              | :confirmed     | _    | _    => true
   :declined                   | :declined      | _    | _    => true
   :called_off                 | :called_off(_) | _    | _    => true
   :completed                  | :completed     | _    | _    => true

@@ -1,12 +1,12 @@
 import calls { Seen }
-import server/scenarios { Checkpoint, checkpoint, kill, set_peer, start, wait }
+import server/scenarios { Checkpoint, TestClient, checkpoint, kill, set_peer, start, wait }
 import ./agenda
 import ./arranging
 import ./chat
 import ./helpers {
   Village, accept_first, add_habit, agree_on, confirm_first, first_entry, first_move, first_plan,
   in_march, post_item, propose_for, set_up_village, standings, seen_offer, suggest_time,
-  with_a_confirmed_handover, with_a_proposal,
+  with_a_confirmed_handover, with_a_proposal, call_off_first, decline_first, undo_first,
 }
 import ./main { play }
 import ./moving
@@ -276,5 +276,103 @@ test "a buyer's answer to a suggestion is mailed, even when they've used up the 
     move = first_move(bo)
     bo.send(each(Server.moving.accept(move), Server.moving.turn_down(move)))
     expect mail_to("Ann", since).size == 51
+  })
+}
+
+// ## Undo
+
+test "an undo is mailed to the other person, with its time, its spot and whether it's confirmed" {
+  play(() => {
+    Village { ann, bo, .. } = with_a_proposal()
+    (subject, news) = if each(true, false) {
+      confirm_first(ann)
+      ("Your handover is back on", "this handover, which is confirmed again")
+    } else {
+      ("A proposal is back", "this proposal, which isn't confirmed yet")
+    }
+
+    (member, name, other) = if each(true, false) { (ann, "Ann", "Bo") } else { (bo, "Bo", "Ann") }
+    call_off_first(member)
+    wait(1m)
+    since = checkpoint()
+    undo_first(member)
+    expect mail_to(other, since).map(body => body.lines()[..4].join("|"))
+      == ["{name} has brought back {news}:||Kite|Gate, Tuesday, March 2 at 08:30"]
+    expect since.outgoing_calls("MAIL").map(call => call.header("subject")) == [subject]
+  })
+}
+
+fn end_it(seller: TestClient) {
+  if standings(seller) == [:upcoming] { call_off_first(seller) } else { decline_first(seller) }
+}
+
+test "of the mail that's held up around an undo, only the last step's isn't an earlier one" {
+  set_time_limit(5m)
+  play(() => {
+    village = set_up_village()
+    (ann, bo, since) = (village.ann, village.bo, checkpoint())
+    set_peer("smtp", :down)
+    propose_for(bo, village.kite, in_march(village.gate, 2, "08:30"))
+    is_confirmed = each(true, false)
+    if is_confirmed { confirm_first(ann) }
+    end_it(ann)
+    undo_first(ann)
+    back = if is_confirmed { "Your handover is back on" } else { "A proposal is back" }
+    (next, latest) = each(
+      ("nothing", back),
+      ("end", if is_confirmed { "A handover is off" } else { "Your proposal was declined" }),
+      ("undo again", back),
+      ("suggest", "Can you make another time?"),
+      ("go on", if is_confirmed { "Handed over" } else { "Your handover is confirmed" }),
+    )
+
+    match next {
+      "end" => end_it(ann)
+      "undo again" => {
+        end_it(ann)
+        undo_first(ann)
+      }
+      "suggest" => expect take_step(village, :suggest)
+      "go on" if is_confirmed => ann.send(Server.arranging.complete(first_plan(ann)))
+      "go on" => confirm_first(ann)
+      else => {}
+    }
+
+    wait(1m)
+    set_peer("smtp", :ok)
+    wait(30m)
+    subjects = since.outgoing_calls("MAIL").map(call => call.header("subject"))
+    expect subjects.filter(subject => subject != "An earlier step in your handover") == [latest]
+  })
+}
+
+test "a held-up mail about a message isn't overtaken by an undo" {
+  play(() => {
+    Village { ann, bo, .. } = with_a_proposal()
+    wait(5s)
+    since = checkpoint()
+    set_peer("smtp", :down)
+    bo.send(Server.chat.send(first_plan(bo).value.id, "Does it fly?"))
+    decline_first(ann)
+    undo_first(ann)
+    wait(1m)
+    set_peer("smtp", :ok)
+    wait(30m)
+    expect latest_news("Ann", since) == "Bo has left you a message about this handover:"
+  })
+}
+
+test "a buyer who takes proposals back and undoes that can't flood a seller's inbox" {
+  play(() => {
+    (Village { ann, bo, gate, .. }, since) = (set_up_village(), checkpoint())
+    for minute in reverse 0..8 {
+      propose_for(bo, post_item(ann, "Mug"), in_march(gate, 4, "08:3{minute}"))
+      for _ in 1..=3 {
+        call_off_first(bo)
+        undo_first(bo)
+      }
+    }
+
+    expect mail_to("Ann", since).size == 50
   })
 }

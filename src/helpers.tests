@@ -137,8 +137,12 @@ pub fn with_a_question() -> Village {
   village
 }
 
-pub fn decline_first(seller: TestClient) { seller.send(Server.arranging.decline(first_plan(seller))) }
+pub fn decline_first(seller: TestClient) {
+  seller.send(Server.arranging.decline(first_plan(seller)))
+}
 
-pub fn call_off_first(member: TestClient) { member.send(Server.arranging.call_off(first_plan(member))) }
+pub fn call_off_first(member: TestClient) {
+  member.send(Server.arranging.call_off(first_plan(member)))
+}
 
 pub fn undo_first(member: TestClient) { member.send(Server.arranging.undo(first_plan(member))) }
