@@ -24,6 +24,9 @@ pub type Standing =
 // `obstacle` says why it can't be accepted just now.
 pub data Suggestion { move: Move, is_mine: Bool, obstacle: Text? }
 
+// An ending that the user is still in time to undo. `obstacle` says why they can't just now.
+pub data Undo { ended_at: Moment, obstacle: Text? }
+
 pub data Entry {
   plan: Plan,
   item_id: Text,
@@ -36,6 +39,7 @@ pub data Entry {
   notice: Text?,
   is_in_my_week: Bool,
   suggestion: Suggestion?,
+  undo: Undo?,
   messages: List<Message>,
   may_write: Bool,
   may_complete: Bool,
@@ -115,6 +119,7 @@ fn describe(db: State, user: User, id: Str, saved: Handover, clock: TownClock) -
     notice,
     is_in_my_week: access.own_routine(db, user).covers(saved.terms.meeting),
     suggestion,
+    undo: shown_undo(db, user, saved, clock),
     messages: chat.shown(user, saved),
     may_write: access.step_refusal(user, saved, :write, clock) is none,
     may_complete: access.step_refusal(user, saved, :complete, clock) is none,
@@ -138,6 +143,13 @@ fn shown_suggestion(
     is_mine: waiting.by == access.side(user, saved),
     obstacle: obstacle.map(it => Text(it.message)),
   }
+}
+
+fn shown_undo(db: State, user: User, saved: Handover, clock: TownClock) -> Undo? {
+  ending = try saved.ending
+  if access.undo_refusal(user, saved, ending, clock.now) is not none { return none }
+  obstacle = obstacles.find(db, user, saved, clock)
+  Undo { ended_at: ending.at, obstacle: obstacle.map(it => Text(it.message)) }
 }
 
 // A suggestion that can be accepted makes it the turn of whoever didn't make it.

@@ -7,7 +7,7 @@ import ../share/schedule {
 }
 import ./meeting_specs { began_today, contains }
 
-pub type TownClock { local: Zone, now: Moment }
+pub type TownClock { local: Zone, pub readonly now: Moment }
 
 pub fn TownClock.new(zone_name: Str, now: Moment) -> TownClock {
   local = tzdata.load(zone_name) else panic("a zone is checked before it's saved")

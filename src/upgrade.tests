@@ -183,6 +183,7 @@ test "a handover that ended before the upgrade can't be undone, but its next end
   play_ended(() => {
     (ann, bo, cy) = (signed_in("ann"), signed_in("bo"), signed_in("cy"))
     for member in [copy ann, cy] {
+      expect first_entry(member).undo is none
       expect undo_first(member) fails e
         and e.message == "This handover ended before the board had Undo."
     }

@@ -7,6 +7,7 @@ import ./handover_steps { Steps }
 import ./spot_mark { SpotMark }
 import ./suggestion { SuggestionPanel }
 import ./suggestion_dialog { SuggestionDialog }
+import ./undo_panel { UndoPanel }
 import ./wording { calendar_date, day_name, price_text, time_span }
 
 // If `is_asked_above`, the suggestion has a SuggestionCard of its own.
@@ -42,6 +43,7 @@ pub view HandoverCard(entry: Entry, now: WallTime, all_spots: [Spot], is_asked_a
       } else if entry.suggestion is some(suggestion) {
         <SuggestionPanel entry={entry} suggestion={suggestion} now={now} all_spots={all_spots}/>
       }
+      if entry.undo is some(undo) { <UndoPanel entry={entry} undo={undo}/> }
       <Steps entry={entry} spot={spot} on.suggest={@is_suggesting = true}/>
       <Conversation entry={entry}/>
     </div>
