@@ -65,7 +65,7 @@ test "a second buyer's proposal waits, and comes back when the first calls off" 
     bo = village.bo.open_tab("/handovers")
     bo.click("Call off")
     bo.click("Call it off")
-    expect tickets(bo, "Ended").contains("You called it off")
+    expect tickets(bo, "Just ended").contains("You called it off")
     ann = village.ann.open_tab("/handovers")
     expect tickets(ann, "Ended").contains("To Bo · $3, They called it off")
     ann.click("Confirm")

@@ -1,8 +1,14 @@
 // How the screens are laid out on a phone. These tests run in Chromium.
-import test_tabs { BrowserTab, css }
+import calls { Seen }
+import test_tabs { BrowserTab, css, in_row }
 import server/scenarios { wait }
 import ./account { signed_in }
-import ./helpers { Village, add_habit, add_spot, in_march, suggest_time, with_a_confirmed_handover }
+import ./agenda
+import ./arranging
+import ./helpers {
+  Village, add_habit, add_spot, agree_on, first_plan, in_march, post_item, propose_for, standings,
+  suggest_time, with_a_confirmed_handover, with_a_question,
+}
 import ./main { play }
 import ./naming { rename }
 
@@ -86,6 +92,70 @@ test "the present time and the suggested one are apart and on the screen, howeve
       [present, suggested] = tab.bounding_boxes(css(".suggestion dl > div")) else never
       expect not present.overlaps(suggested) and suggested.x + suggested.width <= F64(width)
       expect not tab.overflows_horizontally(css(".suggestion"))
+    }
+  })
+}
+
+fn expect_undo_in_sight(tab: BrowserTab) {
+  (undo, header) = (tab.bounding_box("Undo"), tab.bounding_box(css(".brand")))
+  expect undo.y >= max(0.0, header.y + header.height)
+  expect undo.y + undo.height <= tab.bounding_box(css("[aria-label=Main]")).y
+}
+
+test "Undo is in sight straight after a decline, though six later handovers have ended" {
+  set_time_limit(2m)
+  play(() => {
+    Village { ann, bo, gate, .. } = with_a_question()
+    for number in 1..=6 {
+      propose_for(bo, post_item(ann, "Mug"), in_march(gate, 4, "08:3{number}"))
+    }
+
+    for entry in ann.send(Server.agenda.mine()).entries[1..] {
+      ann.send(Server.arranging.decline(Seen.of(entry.plan)))
+    }
+
+    wait(10m)
+    tab = ann.open_tab("/handovers")
+    tab.resize(390, 800)
+    tab.click("Decline")
+    expect_undo_in_sight(tab)
+    expect tab.is_visible("Show older ones")
+    tab.click("Undo")
+    expect standings(ann)[0] is :to_answer
+  })
+}
+
+test "Undo is in sight straight after calling off from far down the page" {
+  set_time_limit(2m)
+  play(() => {
+    Village { ann, bo, gate, .. } = with_a_question()
+    for number in 1..=4 {
+      propose_for(bo, post_item(ann, "Mug"), in_march(gate, 4, "08:3{number}"))
+    }
+
+    agree_on(ann, bo, post_item(ann, "Boots"), in_march(gate, 9, "08:30"))
+    tab = ann.open_tab("/handovers")
+    (width, height) = each((320, 568), (390, 800))
+    tab.resize(width, height)
+    tab.click("Call off")
+    tab.click("Call it off")
+    wait(1s)
+    expect_undo_in_sight(tab)
+    expect not tab.overflows_horizontally(css(".undo"))
+  })
+}
+
+test "a second tap on Undo doesn't land on Confirm or Decline" {
+  set_time_limit(2m)
+  play(() => {
+    Village { ann, kite, .. } = with_a_question()
+    tab = ann.open_tab(each("/handovers", "/items/{kite}"))
+    for width in [320, 390, 768] {
+      tab.resize(width, 1400)
+      buttons = [tab.bounding_box("Confirm"), tab.bounding_box("Decline")]
+      tab.click("Decline")
+      expect not buttons.any(button => button.overlaps(tab.bounding_box("Undo")))
+      tab.click("Undo")
     }
   })
 }

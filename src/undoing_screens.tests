@@ -1,11 +1,12 @@
 // Who is shown Undo, and what both people see after it's pressed.
+import calls { Seen }
 import test_tabs { BrowserTab, css }
 import server/scenarios { checkpoint, kill, start, wait }
 import ./agenda { tickets }
 import ./arranging
 import ./helpers {
   Village, confirm_first, decline_first, first_plan, in_march, propose_for, standings, suggest_time,
-  undo_first, with_a_confirmed_handover, with_a_question,
+  undo_first, post_item, set_up_village, with_a_confirmed_handover, with_a_question,
 }
 import ./main { play }
 
@@ -163,12 +164,34 @@ test "the card says why there's no Undo while the item is promised to someone el
     tab = bo.open_tab("/handovers")
     ann.send(Server.arranging.confirm(first_plan(cy)))
     wait(1s)
-    expect tab.is_visible("This can't be undone. This item already has a confirmed handover.")
+    expect tab.is_visible("This can't be undone now. This item already has a confirmed handover.")
     expect not tab.is_visible("Undo")
 
     cy.send(Server.arranging.call_off(first_plan(cy)))
     wait(1s)
     tab.click("Undo")
     expect standings(bo) == [:upcoming]
+  })
+}
+
+test "all that can be undone are at the top, the latest first, and then go under Ended" {
+  play(() => {
+    Village { ann, bo, gate, .. } = set_up_village()
+    for number in 1..=7 {
+      propose_for(bo, post_item(ann, "{number}"), in_march(gate, 2, "08:3{number}"))
+    }
+
+    entries = ann.send(Server.agenda.mine()).entries
+    for number in [3, 7, 1, 5, 2, 6, 4] {
+      ann.send(Server.arranging.decline(Seen.of(entries[number - 1].plan)))
+      wait(1m)
+    }
+
+    tab = ann.open_tab("/handovers")
+    expect tab.texts(css("[aria-label='Just ended'] h3")) == ["4", "6", "2", "5", "1", "7", "3"]
+    expect tab.count(css(".ticket")) == 7 and tab.is_visible("Nothing coming up")
+    wait(5m + 30s)
+    expect tab.texts(css("[aria-label='Just ended'] h3")) == ["4", "6", "2", "5"]
+    expect tab.texts(css("[aria-label=Ended] h3")) == ["7", "3", "1"]
   })
 }

@@ -1,4 +1,5 @@
-// A member's handovers, with those that need something from them first.
+// A member's handovers, with any that they've just ended first, and then those that need something
+// from them.
 import icons
 import ../../share/schedule { WallTime }
 import ../../src/agenda { Entry }
@@ -7,6 +8,7 @@ import ./handover_card { HandoverCard, SuggestionCard }
 import ./layout { MemberLayout }
 import ./parts { Empty }
 import ./suggestion { has_live_suggestion }
+import ./undo_panel { panel_id }
 
 const recent_count = 5
 
@@ -18,13 +20,24 @@ view HandoversScreen() at "/handovers" in MemberLayout {
   live waiting = @mine.entries.filter(
     entry => not entry.needs_answer and entry.standing is not :upcoming and not has_ended(entry)
   )
-  live ended = @mine.entries.filter(entry => has_ended(entry)).reversed()
+  live just_ended = undoable(@mine.entries)
+  live ended = @mine.entries.filter(entry => has_ended(entry) and entry.undo is none).reversed()
   var shows_all = false
   live ended_count = if @shows_all { @ended.size } else { min(@ended.size, recent_count) }
+
+  live latest_slip = @just_ended.first_where(entry => entry.undo?.obstacle is none)?.plan.id
+
+  // A card that's ended from far down the page has just jumped out of sight.
+  task show_undo {
+    restart on @latest_slip
+
+    if @latest_slip is some(id) { Window.scroll_into_view(panel_id(id)) }
+  }
 
   <title>"Handovers"</title>
   <div class="agenda">
     <hgroup><h1>"Handovers"</h1><p>"Money changes hands when you meet."</p></hgroup>
+    <HandoverList title="Just ended" entries={@just_ended} now={@mine.now} all_spots={@all_spots}/>
     <HandoverList
       title="Needs your answer"
       entries={@to_do}
@@ -40,7 +53,7 @@ view HandoversScreen() at "/handovers" in MemberLayout {
       all_spots={@all_spots}
     />
     <HandoverList title="Waiting" entries={@waiting} now={@mine.now} all_spots={@all_spots}/>
-    if @ended.size == @mine.entries.size {
+    if @just_ended.size + @ended.size == @mine.entries.size {
       <Empty icon={icons.handshake} title="Nothing coming up">
         <a href="/">"See what's on your way"</a>
       </Empty>
@@ -55,6 +68,13 @@ view HandoversScreen() at "/handovers" in MemberLayout {
       <button on.click={@shows_all = true}>"Show older ones"</button>
     }
   </div>
+}
+
+// The one that was ended last is first.
+fn undoable(entries: [Entry]) -> List<Entry> {
+  var found = entries.filter_map(entry => entry.undo.map(undo => (undo.ended_at, copy entry)))
+  found.sort_by(pair => pair.0)
+  found.reversed().map(pair => copy pair.1)
 }
 
 fn has_ended(entry: Entry) -> Bool {

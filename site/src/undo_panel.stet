@@ -15,12 +15,14 @@ pub view UndoPanel(entry: Entry, undo: Undo) {
   }
 
   if undo.obstacle is some(obstacle) {
-    <p class="alert warning">"This can't be undone. {obstacle}"</p>
+    <p class="alert warning">"This can't be undone now. {obstacle}"</p>
   } else {
     // Undo is at the far end, so that a second tap doesn't land on the Confirm that comes back.
-    <div class="undo">
+    <div class="undo" id={panel_id(entry.plan.id)}>
       <span>"A slip can be undone within ten minutes."</span>
       <button class="primary" on.click={bring_back()}>"Undo"</button>
     </div>
   }
 }
+
+pub fn panel_id(handover_id: Str) -> HtmlName { "undo-{handover_id}" }
