@@ -16,7 +16,7 @@ import ./routine { Routine }
 import ./state { Listing, ListingStatus, Spot, State }
 
 // ## The model
-// A time is 8:30 on a day in March, and it's always noon.
+// A time is 8:30 on a day in March, and it's always the afternoon.
 
 type Phase = proposed | confirmed | sold | over
 
@@ -27,11 +27,17 @@ data Deal {
   waiting: (Text, Int)? = none,  // who has suggested which day
   proposals: Int = 0,
   authors: List<Text> = [],  // of every suggestion so far
+  slip: Slip? = none,
+  undoers: List<Text> = [],  // of every undo so far
 }
+
+// Who ended a deal, on which day and at which minute, and what it was until then.
+data Slip { person: Text, day: Int, minute: Int, phase: Phase }
 
 data Model {
   deals: List<Deal> = [Deal { buyer: "bo" }, Deal { buyer: "cy" }],
   today: Int = 1,
+  minute: Int = 0,  // past noon
   status: ListingStatus = :listed,
   disabled: Text = "",
   away: (Text, Int) = ("", 0),
@@ -64,6 +70,16 @@ fn Model.can_be_confirmed(self, deal: Deal) -> Bool {
   deal.phase is :proposed and @is_open(deal) and @suits(deal, deal.day)
 }
 
+fn Model.may_undo(self, deal: Deal, person: Str) -> Bool {
+  deal.slip is some(slip)
+    and slip.person == person
+    and slip.day == @today
+    and @minute < slip.minute + 10
+    and deal.undoers.count(undoer => undoer == person) < 3
+}
+
+fn Model.can_come_back(self, deal: Deal) -> Bool { @is_open(deal) and @suits(deal, deal.day) }
+
 fn Model.counts_for(self, deal: Deal, person: Str) -> Bool {
   is_overdue = deal.phase is :confirmed and deal.day <= @today
   is_asked = @can_be_accepted(deal) and deal.waiting?.0 != person
@@ -82,11 +98,13 @@ type Step =
   | accept
   | turn_down
   | take_back
+  | undo
 
 // Returns the deal after this step, or none if the step is refused.
 fn Model.after(self, deal: Deal, person: Str, step: Step, day: Int) -> Deal? {
   (is_seller, is_live) = (person == "ann", deal.phase is :proposed | :confirmed)
-  settled = Deal { ..deal, waiting: none }
+  settled = Deal { ..deal, waiting: none, slip: none }
+  slip = Slip { person, day: @today, minute: @minute, phase: deal.phase }
   is_own = deal.waiting?.0 == person
   match step {
     :propose
@@ -101,8 +119,8 @@ fn Model.after(self, deal: Deal, person: Str, step: Step, day: Int) -> Deal? {
           proposals: deal.proposals + 1,
         }
     :confirm if is_seller and @can_be_confirmed(deal) => Deal { ..settled, phase: :confirmed }
-    :decline if is_seller and deal.phase is :proposed => Deal { ..settled, phase: :over }
-    :call_off if is_live => Deal { ..settled, phase: :over }
+    :decline if is_seller and deal.phase is :proposed => Deal { ..settled, phase: :over, slip }
+    :call_off if is_live => Deal { ..settled, phase: :over, slip }
     :complete if deal.phase is :confirmed and (is_seller or deal.day <= @today) => Deal {
       ..settled,
       phase: :sold,
@@ -119,6 +137,11 @@ fn Model.after(self, deal: Deal, person: Str, step: Step, day: Int) -> Deal? {
     }
     :turn_down if deal.waiting is not none and not is_own => settled
     :take_back if is_own => settled
+    :undo if @may_undo(deal, person) and @can_come_back(deal) => Deal {
+      ..settled,
+      phase: try deal.slip?.phase,
+      undoers: deal.undoers + [Text(person)],
+    }
     else => none
   }
 }
@@ -129,7 +152,9 @@ const kite = ItemDetails { title: "Kite", price: 3 }
 
 fn morning(day: Int) -> Meeting { in_march("gate", day, "08:30") }
 
-fn Model.now(self) -> Moment { Moment.epoch() + 24h * march(@today).day_number() + 12h }
+fn Model.now(self) -> Moment {
+  Moment.epoch() + 24h * march(@today).day_number() + 12h + 1m * @minute
+}
 
 // Saves all that the model knows, apart from the handovers.
 fn Model.set_scene(self, edit db: State) {
@@ -175,6 +200,7 @@ fn take_step(edit db: State, edit tx: saved_state.Tx, entry: Entry?, step: Step,
       :accept => moving.accept(user, edit db, edit tx, move else return false)
       :turn_down => moving.turn_down(user, edit db, edit tx, move else return false)
       :take_back => moving.take_back(user, edit db, edit tx, move else return false)
+      :undo => arranging.undo(user, edit db, edit tx, plan else return false)
     }
   } catch _ {
     return false
@@ -193,6 +219,8 @@ fn Model.expect_shown(self, db: State, deal: Deal, person: Str) {
     == deal.waiting.map(((author, day)) => (author == person, day, @can_be_accepted(deal)))
   expect entry.needs_answer == @counts_for(deal, person)
   expect entry.may_suggest == @may_suggest(deal, person)
+  expect entry.undo.map(it => it.obstacle is none)
+    == (if @may_undo(deal, person) { some(@can_come_back(deal)) } else { none })
 
   overlaps = moving.overlaps(fake_user(person), db, @now(), entry.plan.id)
   days = List.filled_by(31, i => i + 1).filter(day => entry.may_suggest and @suits(deal, day))
@@ -211,6 +239,7 @@ fn Model.change_scene(edit self, edit rng: Rng) {
     3 => @disabled = person
     4 => @status = :taken_down
     5 if not @is_promised() => @status = :withdrawn
+    6 | 7 => @minute += 5
     else => {}
   }
 }
@@ -226,7 +255,7 @@ test "each step is allowed just when the rules say, and both people see where it
     deal = copy model.deals[which]
     person = if rng.below(2) == 0 { "ann" } else { deal.buyer[..] }
     step = if rng.below(3) == 0 {
-      one_of(edit rng, [Step.suggest, :suggest, :accept])
+      one_of(edit rng, [Step.suggest, :suggest, :accept, :undo])
     } else {
       one_of(edit rng, Step.all)
     }
@@ -235,7 +264,10 @@ test "each step is allowed just when the rules say, and both people see where it
 
     day = model.today + one_of(edit rng, [0, 1, 1, 2, 2, 3, 13, 14])
     expected = model.after(deal, person, step, day)
-    var tx = saved_state.fake_tx(person, model.now() + 1ms * turn, 0)
+
+    // A new id comes from the time. Other steps are on the minute, to hit Undo's deadline exactly.
+    var tx =
+      saved_state.fake_tx(person, model.now() + (if step is :propose { 1ms * turn } else { 0s }), 0)
     entry = entry_of(db, model.now(), deal, person)
     expect take_step(edit db, edit tx, entry, step, day) == (expected is not none)
     if expected is some(changed) { model.deals[which] = changed }
