@@ -205,6 +205,21 @@ test "nobody else can tell that a handover has been moved, or has a suggestion" 
   })
 }
 
+test "nobody else can tell that a handover was called off and brought back" with scenarios {
+  set_time_limit(20m)
+  two_worlds.run(play, worlds => {
+    Village { admin, bo, cy, gate, .. } = with_a_confirmed_handover()
+    plan = first_plan(bo)
+    _ = worlds.secretly(owner: bo, outsiders: [cy, admin], () => {
+      bo.send(Server.arranging.call_off(plan))
+      bo.post_call(Server.arranging.undo(first_plan(bo)))
+    })
+
+    pry_into(plan, [cy, admin])
+    use_the_other_writes(cy, gate)
+  })
+}
+
 // Anyone may see that the kite is promised, and that the boots are sold. Cy wanted the kite too.
 test "nobody else can tell who an item goes to, or where or when" with scenarios {
   set_time_limit(20m)
@@ -245,6 +260,7 @@ fn pry_into(plan: Seen<Plan>, outsiders: [TestClient]) {
     Server.arranging.confirm(plan),
     Server.arranging.decline(plan),
     Server.arranging.call_off(plan),
+    Server.arranging.undo(plan),
     Server.arranging.complete(plan),
     Server.chat.send(plan.value.id, "Hello?"),
     Server.moving.suggest(plan, plan.value.meeting),
@@ -270,6 +286,8 @@ fn use_the_other_writes(outsider: TestClient, spot_id: Str) {
 
   sunday_evening = in_march(spot_id, 14, "20:00")
   propose_for(newcomer, lamp, sunday_evening)
+  outsider.send(Server.arranging.decline(first_plan(newcomer)))
+  outsider.send(Server.arranging.undo(first_plan(newcomer)))
   outsider.send(Server.arranging.decline(first_plan(newcomer)))
   agree_on(outsider, newcomer, lamp, sunday_evening)
   use_each_reply(outsider, newcomer, first_plan(newcomer), in_march(spot_id, 14, "20:30"))
@@ -353,6 +371,8 @@ fn set_up_handovers(seller: TestClient, buyer: TestClient, spot_id: Str, day: We
   seller.send(Server.arranging.complete(first_plan(seller)))
   seller.send(Server.arranging.confirm(plans[1]))
   seller.send(Server.arranging.decline(plans[2]))
+  seller.send(Server.arranging.undo(Seen.of(Plan { ..plans[2].value, stage: :declined })))
+  seller.send(Server.arranging.decline(Seen.of(Plan { ..plans[2].value, undo_count: 1 })))
   seller.send(Server.arranging.call_off(plans[3]))
   confirmed = Seen.of(Plan { ..plans[1].value, stage: :confirmed })
   use_each_reply(seller, buyer, confirmed, in_march(spot_id, day + 7, "08:00"))
