@@ -1,4 +1,4 @@
-// What's proved about a request to propose or to confirm. The saved rules can't say this, since
+// What's proved about a request to propose, confirm or undo. The saved rules can't say this, since
 // they see neither the request nor a refusal.
 //
 // Nothing calls these functions. If their claims were on the mutations themselves, the rules'
@@ -64,6 +64,81 @@ pub fn confirming(user: User, edit db: State, edit tx: Tx, seen: Seen<Plan>) {
   }
 
   confirm(user, edit db, edit tx, seen)
+}
+
+pub fn undoing(user: User, edit db: State, edit tx: Tx, seen: Seen<Plan>) {
+  spec plan = seen.value
+
+  // The user ended it under ten minutes ago, and this is at most their third undo.
+  claim if succeeds {
+    (old db).saved_handover(plan.id) is some(earlier)
+      and earlier.ending is some(ending)
+      and user.id == (if ending.by is :buyer { earlier.buyer_id } else { earlier.seller_id })
+      and old tx.now - ending.at < 10m
+      and db.saved_handover(plan.id) is some(back)
+      and if ending.by is :buyer {
+        back.undos_by_buyer == earlier.undos_by_buyer + 1 and back.undos_by_buyer <= 3
+      } else {
+        back.undos_by_seller == earlier.undos_by_seller + 1 and back.undos_by_seller <= 3
+      }
+  }
+
+  // Nobody else's handover changes, and nobody turns up for an item that's someone else's. Like
+  // `confirming`, this reads the handovers themselves, and not their index.
+  claim every other_id: Text {
+    if other_id != plan.id {
+      db.saved_handover(other_id) == (old db).saved_handover(other_id)
+    }
+  }
+
+  claim every other_id: Text {
+    if succeeds and other_id != plan.id and db.saved_handover(other_id) is some(other) {
+      other.stage is not :confirmed | :completed
+        or db.saved_handover(plan.id)?.item_id != other.item_id
+    }
+  }
+
+  prove every id: Text {
+    if db.saved_handover(id) is some(saved) and saved.stage is :confirmed | :completed {
+      if db.is_promised(saved.item_id) returns is_counted { is_counted }
+    }
+  } by {
+    promise_is_counted(db, id)
+  }
+
+  undo(user, edit db, edit tx, seen)
+}
+
+// One person ends a handover, and then anyone tries to undo that. This doesn't go by the `Ending`
+// that's saved in between.
+pub fn slipping_and_undoing(
+  slipper: User,
+  undoer: User,
+  edit db: State,
+  edit slip: Tx,
+  edit later: Tx,
+  standing: Seen<Plan>,
+  ended: Seen<Plan>,
+  is_declined: Bool,
+) {
+  claim if succeeds and ended.value.id == standing.value.id {
+    undoer.id == slipper.id
+      and old later.now - old slip.now < 10m
+      and (old db).saved_handover(standing.value.id) is some(was)
+      and db.saved_handover(standing.value.id) is some(back)
+      and (back.stage, back.terms, back.messages) == (was.stage, was.terms, was.messages)
+      and (back.proposal_count, back.suggestions_by_buyer, back.suggestions_by_seller)
+        == (was.proposal_count, was.suggestions_by_buyer, was.suggestions_by_seller)
+      and back.suggestion is none
+  }
+
+  if is_declined {
+    decline(slipper, edit db, edit slip, standing)
+  } else {
+    call_off(slipper, edit db, edit slip, standing)
+  }
+
+  undo(undoer, edit db, edit later, ended)
 }
 
 pub proof fn promise_is_counted(db: State, id: Text) {

@@ -17,6 +17,7 @@ pub type Attempt =
   | confirm
   | decline
   | call_off
+  | undo
   | complete
   | write(MessageText)
   | see_overlaps
@@ -47,6 +48,7 @@ fn make(user: User, edit db: State, edit tx: Tx, guess: Seen<Plan>, attempt: Att
     :confirm => arranging.confirm(user, edit db, edit tx, guess)
     :decline => arranging.decline(user, edit db, edit tx, guess)
     :call_off => arranging.call_off(user, edit db, edit tx, guess)
+    :undo => arranging.undo(user, edit db, edit tx, guess)
     :complete => arranging.complete(user, edit db, edit tx, guess)
     :write(text) => chat.send(user, edit db, edit tx, guess.value.id, text)
     :see_overlaps => _ = moving.overlaps(user, db, tx.now, guess.value.id)
