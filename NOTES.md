@@ -1,8 +1,5 @@
 # Notes
 
-## Open questions
-- Should Undo bring back a handover that couldn't be proposed or confirmed just now? Its ticket names no such exception, but rules 3, 7 and 9 outrank it, so that Undo is refused. This also means that there's no undoing "It didn't happen", or the end of a proposal that's lapsed or on hold. Allowing those would take an exception to rules 3 and 9.
-
 ## Rules that must always hold
 Who may see and do what:
 - A **visitor** sees the board's name, and can sign in, or join if the board is open. They see nothing else.
@@ -39,7 +36,7 @@ Ownership:
 Undo:
 
 16. Only the person who ended a handover can undo that, and only within ten minutes.
-17. An undo never changes the price, spot or time, and never turns a proposal into a confirmed handover.
+17. An undo never changes the price, spot or time, and never turns a proposal into a confirmed handover. Rules 3, 7 and 9 have no exception for it.
 
 ## Other rules
 - All times are on the board's own clock, in the zone that an organizer chooses. An hour that the clocks skip doesn't count toward the ten minutes. An overlap that has ten minutes outside that hour is shown whole, but no handover is suggested that starts in that hour, and a proposal without ten real minutes is refused. An hour that they repeat is offered only the first time.
