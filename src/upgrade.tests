@@ -195,3 +195,28 @@ test "a handover that ended before the upgrade can't be undone, but its next end
     expect standings(ann) == [:to_answer, :closed]
   })
 }
+
+// ## The release that took any name
+// That one, which saved/0006 describes, played `set_up_village`, and then:
+// - Ann took the name "Ann" with U+202E after it, and Cy took "Bo" with U+FFFC.
+// - Bo's handover of her $91 "Bike", also with U+202E, was confirmed and then moved to March 2.
+// - Bo added it to his calendar, and then the board's zone went from UTC to New York.
+
+const misnamed_0: [u8] = embed "../test/misnamed_board/state.0"
+const misnamed_1: [u8] = embed "../test/misnamed_board/state.1"
+const misnamed_end: [u8] = embed "../test/misnamed_board/state.end"
+
+pub fn play_misnamed(scene: fn()) {
+  play_from(
+    [("data/state.0", misnamed_0), ("data/state.1", misnamed_1), ("data/state.end", misnamed_end)],
+    scene,
+  )
+}
+
+test "names and titles that were saved with invisible characters are kept" {
+  play_misnamed(() => {
+    expect own_name(signed_in("ann")) == "Ann\u{202e}" and own_name(signed_in("cy")) == "Bo\u{fffc}"
+    entry = first_entry(signed_in("bo"))
+    expect entry.standing is :upcoming and entry.plan.details.title == "Bike\u{202e}"
+  })
+}
