@@ -1,10 +1,14 @@
 // What becomes of a time that someone has picked, when things change before they send it.
+import calls { Seen }
+import random { Rng }
 import test_tabs { BrowserTab, css }
-import server/scenarios { wait }
+import server/scenarios { TestClient, wait }
+import ../share/schedule { Absence }
 import ./helpers {
-  Village, add_habit, first_move, first_plan, in_march, march, set_up_village, standings,
-  with_a_confirmed_handover,
+  Village, add_habit, first_entry, first_move, first_plan, in_march, march, set_up_village,
+  standings, with_a_confirmed_handover, with_a_proposal, habit, agree_on, call_off_first,
 }
+import ./spots
 import ./main { play }
 import ./week
 
@@ -83,5 +87,113 @@ test "when the time that Bo picked goes by, he's told, and can pick a later one"
     tab.type("Meet at", "8:40 AM")
     tab.click("Propose Mar 2, 8:40–8:50 AM")
     expect first_plan(ann).value.meeting == in_march(gate, 2, "08:40")
+  })
+}
+
+// ## Any pick, and any changes after it
+
+// What bears on Thursday, March 4. Times are in minutes past eight, and Bo is there from 30 to 60.
+data Morning {
+  arrives: Int = 15,  // These two are Ann's.
+  leaves: Int = 50,
+  is_away: Bool = false,
+  is_closed: Bool = false,
+  is_promised: Bool = false,  // to Cy
+  has_lapsed: Bool = false,   // Bo is away on Tuesday, which moves his proposal to another list.
+}
+
+// How many of these minutes the two could meet in.
+fn Morning.shared(self, from: Int, to: Int) -> Int {
+  if @is_away or @is_closed or @is_promised { return 0 }
+  List
+    .filled_by(to - from, i => from + i)
+    .count(minute => 30 <= minute < 60 and @arrives <= minute < @leaves)
+}
+
+fn clock_face(minute: Int) -> Text {
+  "{(8 + minute / 60).zero_pad(2)}:{(minute % 60).zero_pad(2)}"
+}
+
+fn Morning.set_visit(edit self, village: Village, arrives: Int, leaves: Int) {
+  (@arrives, @leaves) = (arrives, leaves)
+  visits = village.ann.send(Server.week.mine()).visits
+  was = Seen.of(visits.first_where(visit => visit.weekday == 4) else never)
+  village.ann.send(
+    Server.week.replace(was, habit(village.gate, [4], clock_face(arrives), clock_face(leaves)))
+  )
+}
+
+fn set_away(member: TestClient, day: Int, is_away: Bool) {
+  if is_away {
+    member.send(Server.week.add_absence(march(day), march(day)))
+  } else {
+    member.send(Server.week.remove_absence(Absence { first: march(day), last: march(day) }))
+  }
+}
+
+fn Morning.change(edit self, village: Village, edit rng: Rng) {
+  Village { admin, ann, bo, cy, gate, library, kite } = village
+  match rng.below(12) {
+    0 => {
+      @is_away = not @is_away
+      set_away(ann, 4, @is_away)
+    }
+    1 => {
+      @is_closed = not @is_closed
+      admin.send(Server.spots.set_open(gate, not @is_closed))
+    }
+    2 => {
+      @is_promised = not @is_promised
+      saturday = in_march(library, 6, "11:00")
+      if @is_promised { agree_on(ann, cy, kite, saturday) } else { call_off_first(cy) }
+    }
+    3 | 4 => {
+      @has_lapsed = not @has_lapsed
+      set_away(bo, 2, @has_lapsed)
+    }
+    else => @set_visit(village, 24 + rng.below(18), 51 + rng.below(12))
+  }
+}
+
+test "a pick stays for just as long as it's possible, and nothing is sent in its place" (
+  seed: u64,
+) {
+  set_time_limit(5m)
+  play(() => {
+    var rng = random.new(seed), morning = Morning {}
+    village = with_a_proposal()
+    morning.set_visit(village, 28 + rng.below(12), 50 + rng.below(12))
+    (is_suggesting, picks_a_time) = (rng.below(2) == 0, rng.below(3) != 0)
+    tab = (if is_suggesting { village.ann } else { village.bo }).open_tab(
+      if is_suggesting { "/handovers" } else { "/items/{village.kite}" }
+    )
+    if is_suggesting { tab.click("Suggest another time") }
+    tab.click(tab.texts(css(".overlap"))[1])
+    var from = max(morning.arrives, 30), to = min(morning.leaves, 60)
+    if picks_a_time {
+      from = [from, to - 10, min(from.ceil_div(5) * 5, to - 10)][rng.below(3)]
+      to = from + 10
+      tab.type("Meet at", "8:{from} AM")
+    }
+
+    var is_lost = false
+    for _ in 0..4 {
+      morning.change(village, edit rng)
+      wait(10s)
+      is_lost = is_lost or morning.shared(from, to) < 10
+      expect tab.is_visible(lost) == is_lost and send_buttons(tab).is_empty() == is_lost
+    }
+
+    if is_lost { return }
+    tab.click(css(".proposal button"))
+    entry = first_entry(village.bo)
+    sent = if is_suggesting {
+      entry.suggestion?.move.meeting else never
+    } else {
+      entry.plan.meeting
+    }
+
+    expect (sent.date, sent.spot_id) == (march(4), village.gate)
+    if picks_a_time { expect sent == in_march(village.gate, 4, clock_face(from)) }
   })
 }
