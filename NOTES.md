@@ -38,6 +38,10 @@ Undo:
 16. Only the person who ended a handover can undo that, and only within ten minutes.
 17. An undo never changes the price, spot or time, and never turns a proposal into a confirmed handover. Rules 3, 7 and 9 have no exception for it.
 
+What I see:
+
+18. Once I've picked a time, the page never sends another in its place.
+
 ## Other rules
 - All times are on the board's own clock, in the zone that an organizer chooses. An hour that the clocks skip doesn't count toward the ten minutes. An overlap that has ten minutes outside that hour is shown whole, but no handover is suggested that starts in that hour, and a proposal without ten real minutes is refused. An hour that they repeat is offered only the first time.
 - After a change of zone, times keep their numbers, since 8:30 at the gate is still 8:30.
@@ -46,6 +50,8 @@ Undo:
 - A search has up to 100 characters, and finds the items that have all of its words, whatever their case and accents.
 - A visit can't run past midnight, or overlap a visit to another spot. Visits to one spot that touch are joined.
 - The page proposes ten minutes. The server accepts any longer part of an overlap too.
+- A picked time stays picked while it can be proposed or suggested, even if the menu wouldn't otherwise offer it. Going to the menu or pressing the button picks the time that it shows. Someone who picked only an overlap keeps that day and spot while ten minutes of it remain. A pick lasts until they leave or reload the screen, or close the dialog.
+- Once a pick isn't possible, the page says so without saying why, and sends nothing until they pick again, even if it becomes possible again.
 - A buyer has one proposal for each item, and a new one replaces it. It keeps the title, price and currency that they saw, whatever changes later, and is refused if their screen showed earlier ones. A handover that was saved before handovers had currencies keeps the one that its board had at the upgrade.
 - An item's asking price keeps its number and follows the board's currency. Once it's promised or handed over, its page and its card show the buyer and the seller the agreed price instead.
 - The photo isn't part of the deal, since the buyer sees the item before paying.

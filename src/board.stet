@@ -2,7 +2,7 @@
 import text_search
 import server/backend { Now, User }
 import ../share/item_details { Category, ItemDetails }
-import ../share/schedule { Meeting, WallTime }
+import ../share/schedule { Meeting, Minute, WallTime }
 import ../share/searching { Search }
 import ./access
 import ./items { Item }
@@ -97,8 +97,9 @@ fn next_overlap(db: State, user: User, item_id: Str, filter: Filter, clock: Town
   access.overlaps(db, user, item_id, clock).first_where(overlap => filter.allows(overlap))
 }
 
-// The page can't work out the slots, since it doesn't know when the town's clocks change.
-pub data Overlap { whole: Meeting, slots: List<Meeting> }
+// The page can't work out the slots, or which minutes are `skipped`, since it doesn't know when the
+// town's clocks change.
+pub data Overlap { whole: Meeting, slots: List<Meeting>, skipped: List<Minute> }
 
 export query overlaps(user: User, db: State, now: Now, item_id: Text) -> List<Overlap> {
   claim succeeds
@@ -114,8 +115,11 @@ export query overlaps(user: User, db: State, now: Now, item_id: Text) -> List<Ov
   }
 
   clock = db.clock(now)
-  access.overlaps(db, user, item_id, clock)
-    .map(whole => Overlap { whole, slots: slots.within(whole, clock) })
+  access.overlaps(db, user, item_id, clock).map(whole => Overlap {
+    whole,
+    slots: slots.within(whole, clock),
+    skipped: slots.skipped(whole, clock),
+  })
 }
 
 fn Filter.matches(self, details: ItemDetails) -> Bool {

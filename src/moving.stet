@@ -45,6 +45,7 @@ export query overlaps(user: User, db: State, now: Now, id: Text) -> List<Overlap
     .map(whole => Overlap {
       whole,
       slots: slots.within(whole, clock).filter(slot => slot != saved.terms.meeting),
+      skipped: slots.skipped(whole, clock),
     })
     .filter(overlap => not overlap.slots.is_empty())
 }

@@ -3,18 +3,19 @@ import calls { Seen }
 import random { Rng }
 import test_tabs { BrowserTab, css }
 import server/scenarios { TestClient, wait }
-import ../share/schedule { Absence }
+import ../share/schedule { Absence, Visit }
 import ./helpers {
   Village, add_habit, first_entry, first_move, first_plan, in_march, march, set_up_village,
   standings, with_a_confirmed_handover, with_a_proposal, habit, agree_on, call_off_first,
+  accept_first, confirm_first, suggest_time, undo_first,
 }
 import ./spots
 import ./main { play }
 import ./week
+import ./town { change_settings }
 
 with scenarios, test_tabs
 
-const lost = "The time that you picked is no longer available. Pick another."
 const thursday = "Thursday, Mar 4 8:30–8:50 AM at Gate"
 
 fn pick_thursday_at_8_40(tab: BrowserTab) {
@@ -26,8 +27,12 @@ fn highlighted(tab: BrowserTab) -> List<Text> { tab.texts(css(".overlap[aria-pre
 
 fn send_buttons(tab: BrowserTab) -> List<Text> { tab.texts(css(".proposal button")) }
 
+fn is_told(tab: BrowserTab) -> Bool {
+  tab.has_text(css("body"), "The time that you picked is no longer available.")
+}
+
 fn is_told_and_cannot_send(tab: BrowserTab) -> Bool {
-  tab.is_visible(lost) and send_buttons(tab).is_empty()
+  is_told(tab) and send_buttons(tab).is_empty()
 }
 
 test "Bo's Thursday at 8:40 is still what he proposes after Ann stays longer" {
@@ -67,7 +72,7 @@ test "when Ann is away on the day that Bo picked, he's told, and sends nothing u
     expect standings(ann).is_empty()
 
     tab.click("Next Tuesday, Mar 9 8:30–8:50 AM at Gate")
-    expect not tab.is_visible(lost)
+    expect not is_told(tab)
     tab.click("Propose Mar 9, 8:30–8:40 AM")
     expect first_plan(ann).value.meeting == in_march(gate, 9, "08:30")
   })
@@ -76,17 +81,118 @@ test "when Ann is away on the day that Bo picked, he's told, and sends nothing u
 test "when the time that Bo picked goes by, he's told, and can pick a later one" {
   play(() => {
     Village { ann, bo, gate, kite, .. } = set_up_village()
-    wait(23h + 25m)
+
+    // At 7:55 the menu already shows 8:30, and at 8:25 it shows 8:40.
+    early = each(22h + 55m, 23h + 25m)
+    wait(early)
     tab = bo.open_tab("/items/{kite}")
     tab.type("Meet at", "8:30 AM")
-    wait(7m)
+    wait(23h + 32m - early)
     expect is_told_and_cannot_send(tab)
-    tab.press_in("Meet at", "enter")
+    tab.fire_event(css(".proposal"), "submit")
     expect standings(ann).is_empty()
 
     tab.type("Meet at", "8:40 AM")
     tab.click("Propose Mar 2, 8:40–8:50 AM")
     expect first_plan(ann).value.meeting == in_march(gate, 2, "08:40")
+  })
+}
+
+test "an overlap that Bo picked isn't swapped for another on that day, or for an earlier part" {
+  play(() => {
+    Village { ann, bo, gate, kite, .. } = set_up_village()
+    for member in [copy ann, copy bo] { add_habit(member, gate, [4], "15:00", "15:30") }
+    tab = bo.open_tab("/items/{kite}")
+    tab.click("Thursday, Mar 4 3:00–3:30 PM at Gate")
+    for member in [copy ann, copy bo] { add_habit(member, gate, [1, 3, 4], "14:00", "15:00") }
+    wait(10s)
+
+    // It's now the fifth, and is still shown.
+    expect highlighted(tab) == ["Thursday, Mar 4 2:00–3:30 PM at Gate"]
+    expect send_buttons(tab) == ["Propose Mar 4, 3:00–3:10 PM"]
+
+    bo.send(Server.week.remove(Seen.of(Visit { spot_id: gate, weekday: 4, from: 840, to: 930 })))
+    wait(10s)
+    expect is_told_and_cannot_send(tab) and tab.is_visible(thursday)
+  })
+}
+
+test "a press picks the time on the button, so the next press doesn't send another" {
+  play(() => {
+    Village { ann, bo, kite, .. } = set_up_village()
+    tab = bo.open_tab("/items/{kite}")
+    tab.set_network(:late_request(2s))
+    tab.click("Propose Mar 2, 8:30–8:40 AM")
+    ann.send(Server.week.add_absence(march(2), march(2)))
+    wait(1m)
+    expect is_told_and_cannot_send(tab) and standings(ann).is_empty()
+  })
+}
+
+test "a pick outlasts a handover that's confirmed and then called off" {
+  play(() => {
+    Village { ann, bo, kite, .. } = with_a_proposal()
+    tab = bo.open_tab("/items/{kite}")
+    pick_thursday_at_8_40(tab)
+    confirm_first(ann)
+    wait(10s)
+    expect not is_told(tab) and send_buttons(tab).is_empty()
+    call_off_first(ann)
+    wait(10s)
+    expect send_buttons(tab) == ["Propose Mar 4, 8:40–8:50 AM"]
+  })
+}
+
+test "a picked time can't be suggested once the handover has moved to it, or has ended" {
+  play(() => {
+    Village { ann, bo, gate, .. } = with_a_confirmed_handover()
+    suggest_time(bo, in_march(gate, 4, "08:40"))
+    tab = bo.open_tab("/handovers")
+    tab.click("Suggest another time")
+    pick_thursday_at_8_40(tab)
+    if each(true, false) { accept_first(ann) } else { call_off_first(ann) }
+    wait(10s)
+    expect is_told_and_cannot_send(tab)
+  })
+}
+
+test "the dialog goes if nothing was picked and nothing can be suggested, and doesn't come back" {
+  play(() => {
+    Village { ann, bo, .. } = with_a_confirmed_handover()
+    tab = bo.open_tab("/handovers")
+    tab.click("Suggest another time")
+    for is_undone in [false, true] {
+      if is_undone { undo_first(ann) } else { call_off_first(ann) }
+      wait(10s)
+      expect tab.count(css("dialog")) == 0
+    }
+  })
+}
+
+// New York's clocks go from 2:00 to 3:00 on March 14.
+test "a change of zone loses a picked time only if it no longer has ten real minutes" {
+  play(() => {
+    Village { admin, ann, gate, kite, .. } = set_up_village()
+    for member in [copy ann, copy admin] { add_habit(member, gate, [7], "01:00", "04:00") }
+    tab = admin.open_tab("/items/{kite}")
+    tab.click("Next Sunday, Mar 14 1:00–4:00 AM at Gate")
+    (start, is_kept) = each(("1:50", true), ("1:55", false), ("2:30", false), ("3:00", true))
+    tab.type("Meet at", "{start} AM")
+    before = send_buttons(tab)
+    change_settings(admin, town => town.zone = "America/New_York")
+    wait(10s)
+    expect if is_kept { send_buttons(tab) == before } else { is_told_and_cannot_send(tab) }
+  })
+}
+
+test "a reload doesn't put a picked time on another day" {
+  play(() => {
+    Village { bo, kite, .. } = set_up_village()
+    tab = bo.open_tab("/items/{kite}")
+    pick_thursday_at_8_40(tab)
+    wait(10s)
+    tab.reload()
+    expect send_buttons(tab) == ["Propose Mar 2, 8:30–8:40 AM"]
   })
 }
 
@@ -151,6 +257,7 @@ fn Morning.change(edit self, village: Village, edit rng: Rng) {
       @has_lapsed = not @has_lapsed
       set_away(bo, 2, @has_lapsed)
     }
+    _ if @is_closed => {}  // A visit to a closed spot can't be changed.
     else => @set_visit(village, 24 + rng.below(18), 51 + rng.below(12))
   }
 }
@@ -181,7 +288,7 @@ test "a pick stays for just as long as it's possible, and nothing is sent in its
       morning.change(village, edit rng)
       wait(10s)
       is_lost = is_lost or morning.shared(from, to) < 10
-      expect tab.is_visible(lost) == is_lost and send_buttons(tab).is_empty() == is_lost
+      expect is_told(tab) == is_lost and send_buttons(tab).is_empty() == is_lost
     }
 
     if is_lost { return }

@@ -1,5 +1,5 @@
 // The handovers that a buyer can choose from, within one overlap.
-import ../share/schedule { Meeting, handover_minutes }
+import ../share/schedule { Meeting, Minute, handover_minutes }
 import ./meeting_specs { contains }
 import ./town_clock { TownClock }
 
@@ -27,4 +27,16 @@ fn first_ten_minutes(rest: Meeting, clock: TownClock) -> Meeting? {
   }
 
   none
+}
+
+// The minutes of the overlap that the clocks jump over.
+pub fn skipped(overlap: Meeting, clock: TownClock) -> List<Minute> {
+  var found = List<Minute>()
+  real_length = clock.end_of(overlap) - clock.start_of(overlap)
+  if real_length >= 1m * (overlap.to - overlap.from) { return found }
+  for minute in overlap.from..overlap.to {
+    if clock.skips(overlap.date, minute) { found.push(minute) }
+  }
+
+  found
 }

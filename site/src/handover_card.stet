@@ -6,13 +6,17 @@ import ./conversation { Conversation }
 import ./handover_steps { Steps }
 import ./spot_mark { SpotMark }
 import ./suggestion { SuggestionPanel }
-import ./suggestion_dialog { SuggestionDialog }
 import ./undo_panel { UndoPanel }
 import ./wording { calendar_date, day_name, price_text, time_span }
 
 // If `is_asked_above`, the suggestion has a SuggestionCard of its own.
-pub view HandoverCard(entry: Entry, now: WallTime, all_spots: [Spot], is_asked_above: Bool) {
-  var is_suggesting = false
+pub view HandoverCard(
+  entry: Entry,
+  now: WallTime,
+  all_spots: [Spot],
+  is_asked_above: Bool,
+  on.suggest,
+) {
   live meeting = entry.plan.meeting
   spot = all_spots.first_where(it => it.id == @meeting.spot_id) else return
 
@@ -44,18 +48,10 @@ pub view HandoverCard(entry: Entry, now: WallTime, all_spots: [Spot], is_asked_a
         <SuggestionPanel entry={entry} suggestion={suggestion} now={now} all_spots={all_spots}/>
       }
       if entry.undo is some(undo) { <UndoPanel entry={entry} undo={undo}/> }
-      <Steps entry={entry} spot={spot} on.suggest={@is_suggesting = true}/>
+      <Steps entry={entry} spot={spot} on.suggest={on.suggest()}/>
       <Conversation entry={entry}/>
     </div>
   </article>
-  if @is_suggesting and entry.may_suggest {
-    <SuggestionDialog
-      entry={entry}
-      now={now}
-      all_spots={all_spots}
-      on.close={@is_suggesting = false}
-    />
-  }
 }
 
 pub view SuggestionCard(entry: Entry, now: WallTime, all_spots: [Spot]) {

@@ -8,6 +8,7 @@ import ./handover_card { HandoverCard, SuggestionCard }
 import ./layout { MemberLayout }
 import ./parts { Empty }
 import ./suggestion { has_live_suggestion }
+import ./suggestion_dialog { SuggestionDialog }
 import ./undo_panel { panel_id }
 
 const recent_count = 5
@@ -22,6 +23,7 @@ view HandoversScreen() at "/handovers" in MemberLayout {
   )
   live just_ended = undoable(@mine.entries)
   live ended = @mine.entries.filter(entry => has_ended(entry) and entry.undo is none).reversed()
+  var suggesting: Text? = none
   var shows_all = false
   live ended_count = if @shows_all { @ended.size } else { min(@ended.size, recent_count) }
 
@@ -44,6 +46,7 @@ view HandoversScreen() at "/handovers" in MemberLayout {
       part={:suggestion}
       now={@mine.now}
       all_spots={@all_spots}
+      on.suggest={@suggesting = value}
     />
     <HandoverList
       title="Upcoming"
@@ -51,8 +54,15 @@ view HandoversScreen() at "/handovers" in MemberLayout {
       part={:ticket}
       now={@mine.now}
       all_spots={@all_spots}
+      on.suggest={@suggesting = value}
     />
-    <HandoverList title="Waiting" entries={@waiting} now={@mine.now} all_spots={@all_spots}/>
+    <HandoverList
+      title="Waiting"
+      entries={@waiting}
+      now={@mine.now}
+      all_spots={@all_spots}
+      on.suggest={@suggesting = value}
+    />
     if @just_ended.size + @ended.size == @mine.entries.size {
       <Empty icon={icons.handshake} title="Nothing coming up">
         <a href="/">"See what's on your way"</a>
@@ -63,11 +73,13 @@ view HandoversScreen() at "/handovers" in MemberLayout {
       entries={@ended[..@ended_count]}
       now={@mine.now}
       all_spots={@all_spots}
+      on.suggest={@suggesting = value}
     />
     if @ended_count < @ended.size {
       <button on.click={@shows_all = true}>"Show older ones"</button>
     }
   </div>
+  <SuggestionDialog handover_id={edit @suggesting} mine={@mine} all_spots={@all_spots}/>
 }
 
 // The one that was ended last is first.
@@ -90,6 +102,7 @@ pub view HandoverList(
   now: WallTime,
   all_spots: [Spot],
   part: Part = :whole,
+  on.suggest: Text,
 ) {
   if not entries.is_empty() {
     <section class="stack" aria-label={title}>
@@ -99,7 +112,13 @@ pub view HandoverList(
         if is_split and part is :suggestion {
           <SuggestionCard entry={entry} now={now} all_spots={all_spots}/>
         } else {
-          <HandoverCard entry={entry} now={now} all_spots={all_spots} is_asked_above={is_split}/>
+          <HandoverCard
+            entry={entry}
+            now={now}
+            all_spots={all_spots}
+            is_asked_above={is_split}
+            on.suggest={on.suggest(entry.plan.id)}
+          />
         }
       }
     </section>

@@ -14,6 +14,7 @@ import ./item_card { AvailabilityBadge, shown_price }
 import ./item_photo { ItemPhoto }
 import ./layout { MemberLayout }
 import ./moment_picker { MomentPicker }
+import ./suggestion_dialog { SuggestionDialog }
 
 view ItemScreen(id: Text) at "/items/{id}" in MemberLayout {
   live item = await Server.items.one(id)
@@ -23,6 +24,7 @@ view ItemScreen(id: Text) at "/items/{id}" in MemberLayout {
   live all_spots = await Server.spots.list()
   live handovers = @mine.entries.filter(entry => entry.item_id == id)
   live proposed = @handovers.first_where(entry => entry.standing is :awaiting_seller)?.plan
+  var suggesting: Text? = none
 
   <title>{@item.details.title}</title>
   <div class="item">
@@ -44,12 +46,14 @@ view ItemScreen(id: Text) at "/items/{id}" in MemberLayout {
         entries={@handovers}
         now={@mine.now}
         all_spots={@all_spots}
+        on.suggest={@suggesting = value}
       />
-      if not @item.is_mine and @item.availability is :on_offer {
+      if not @item.is_mine {
         <MomentPicker
           item={@item}
           overlaps={@overlaps}
           proposed={@proposed}
+          is_agreed={@handovers.any(entry => entry.plan.stage is :confirmed | :completed)}
           now={@mine.now}
           all_spots={@all_spots}
         />
@@ -57,6 +61,7 @@ view ItemScreen(id: Text) at "/items/{id}" in MemberLayout {
       if @me.is_organizer and not @item.is_mine { <TakeDownButton item={@item}/> }
     </div>
   </div>
+  <SuggestionDialog handover_id={edit @suggesting} mine={@mine} all_spots={@all_spots}/>
 }
 
 view Summary(item: Item, price: Str) {

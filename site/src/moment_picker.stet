@@ -2,42 +2,47 @@
 import calls
 import icons
 import widgets/toasts
-import ../../share/schedule { Meeting, Minute, WallTime }
+import ../../share/schedule { Meeting, WallTime }
 import ../../src/arranging { Offer, Plan }
 import ../../src/board { Overlap }
 import ../../src/items { Item }
 import ../../src/spots { Spot }
 import ./parts { Empty }
+import ./pick { Pick, choice_for, slots_with }
 import ./spot_mark { SpotMark }
 import ./wording { calendar_date, clock_time, day_name, overlap_span, time_span }
 
 const first_few = 4
-
-// How long the other person is given to answer, where the overlap allows it.
-const notice_minutes = 30
 
 // `proposed` is the buyer's proposal that's waiting for an answer, which a new one would replace.
 pub view MomentPicker(
   item: Item,
   overlaps: [Overlap],
   proposed: Plan?,
+  is_agreed: Bool,
   now: WallTime,
   all_spots: [Spot],
 ) {
   live decision = calls.deciding_on(Offer { details: item.details, currency: item.currency })
+  live is_on_offer = item.availability is :on_offer
+  var pick: Pick? = none
+
+  // Someone who has picked a time is still told that it's gone if the item goes to another buyer.
+  if is_agreed or (not @is_on_offer and @pick is none) { return }
 
   <section id="moments" class="stack">
     <h2>"When you'll both be there"</h2>
-    if overlaps.is_empty() {
+    if overlaps.is_empty() and @is_on_offer {
       <Empty icon={icons.route_off} title="Your paths don't cross in the next two weeks">
         <a href="/week">"Add more of your week"</a>
       </Empty>
     }
     <OverlapPicker
       overlaps={overlaps}
+      pick={edit @pick}
       now={now}
       all_spots={all_spots}
-      on.pick={
+      on.send={
         await Server.arranging.propose(item.id, @decision.seen, value)
         toasts.show("Sent. Now it's up to {item.seller} to confirm.", kind: :success)
       }
@@ -66,28 +71,46 @@ view ProposeButton(item: Item, meeting: Meeting, proposed: Plan?) {
   </button>
 }
 
-// `submit` draws the button that sends the ten minutes that are chosen.
+// `submit` draws the button that sends the ten minutes that are chosen. `present` is the time of
+// the handover that's being moved.
 pub view OverlapPicker(
   overlaps: [Overlap],
+  edit pick: Pick?,
   now: WallTime,
   all_spots: [Spot],
   submit: view(Meeting),
-  on.pick: Meeting,
+  present: Meeting? = none,
+  on.send: Meeting,
 ) {
-  var picked: Meeting? = none
   var shows_all = false
-  live chosen =
-    overlaps.first_where(overlap => @picked is some(picked) and is_same(overlap.whole, picked))
-  live shown_count = if @shows_all { overlaps.size } else { min(overlaps.size, first_few) }
-  current = @chosen else overlaps.first() else return
+  live choice = choice_for(@pick, overlaps, present, now)
+  live current = @choice.overlap?.whole
+  live is_lost = @pick is not none and @choice.time is none
+  live position = overlaps.find_where(it => it.whole == @current) else 0
+  live shown_count = if @shows_all {
+    overlaps.size
+  } else {
+    min(overlaps.size, max(first_few, @position + 1))
+  }
+
+  task remember_loss {
+    run while @is_lost
+
+    @pick = @pick.map(it => Pick { ..it, is_lost: true })
+  }
+
+  fn pick_overlap(overlap: Meeting) {
+    time = if overlap == @current and not @is_lost { @pick?.time } else { none }
+    @pick = Pick { overlap, time }
+  }
 
   <div class="overlaps">
     for overlap in overlaps[..@shown_count].map(it => it.whole) key key_of(overlap) {
       spot = all_spots.first_where(it => it.id == overlap.spot_id) else continue
       <button
         class="plain overlap"
-        aria-pressed={overlap == current.whole}
-        on.click={@picked = overlap}
+        aria-pressed={overlap == @current}
+        on.click={pick_overlap(overlap)}
       >
         <SpotMark spot={spot}/>
         <span>
@@ -102,40 +125,58 @@ pub view OverlapPicker(
       "Show {overlaps.size - @shown_count} more"
     </button>
   }
-  <SlotForm
-    key={key_of(current.whole)}
-    overlap={current}
-    now={now}
-    submit={submit}
-    on.pick={await on.pick(value)}
-  />
+  if @is_lost {
+    <p class="alert warning" role="alert">
+      "The time that you picked is no longer available."
+      if not overlaps.is_empty() { " Pick another." }
+    </p>
+  }
+  if @choice.overlap is some(overlap) {
+    <SlotForm
+      key={"{overlap.whole.spot_id} {overlap.whole.date}"}
+      slots={slots_with(overlap.slots, @choice.time)}
+      chosen={@choice.time}
+      submit={submit}
+      on.pick={@pick = Pick { overlap: overlap.whole, time: value }}
+      on.send={await on.send(value)}
+    />
+  }
 }
 
 // This leaves out the start, which moves while an overlap is under way.
 fn key_of(overlap: Meeting) -> Text { "{overlap.spot_id} {overlap.date} {overlap.to}" }
 
-fn is_same(a: Meeting, b: Meeting) -> Bool { key_of(a) == key_of(b) }
+view SlotForm(
+  slots: [Meeting],
+  chosen: Meeting?,
+  submit: view(Meeting),
+  on.pick: Meeting,
+  on.send: Meeting,
+) {
+  <form
+    class="proposal"
+    on.submit={
+      meeting = chosen else return
 
-fn usual_slot(slots: [Meeting], now: WallTime) -> Meeting {
-  slots.first_where(slot => slot.date != now.date or slot.from >= now.minute + notice_minutes)
-    else slots.last()
-    else panic("an overlap has room for a handover")
-}
-
-view SlotForm(overlap: Overlap, now: WallTime, submit: view(Meeting), on.pick: Meeting) {
-  var picked: Minute? = none
-  live meeting =
-    overlap.slots.first_where(slot => slot.from == @picked) else usual_slot(overlap.slots, now)
-
-  <form class="proposal" on.submit={await on.pick(@meeting)}>
+      // A press picks the time on the button, so that a second one after a refusal sends no other.
+      on.pick(meeting)
+      await on.send(meeting)
+    }
+  >
     <label>
       "Meet at"
-      <select value={@meeting.from} on.change={@picked = value}>
-        for slot in overlap.slots key slot.from {
+      // Choosing the time that the menu already shows is no change, so opening it picks that one.
+      <select
+        value={chosen?.from}
+        on.focus={if chosen is some(slot) { on.pick(slot) }}
+        on.change={if slots.first_where(it => it.from == value) is some(slot) { on.pick(slot) }}
+      >
+        if chosen is none { <option value="">"Choose a time"</option> }
+        for slot in slots key slot.from {
           <option value={slot.from}>{clock_time(slot.from)}</option>
         }
       </select>
     </label>
-    <div>submit(@meeting)</div>
+    if chosen is some(meeting) { <div>submit(meeting)</div> }
   </form>
 }
