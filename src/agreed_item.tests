@@ -1,11 +1,14 @@
 // What each person sees of an item that's edited after it has been proposed for.
 import calls { Edit }
+import random { Rng }
 import test_tabs { BrowserTab, css }
 import server/scenarios { wait }
-import ../share/item_details { ItemDetails }
+import ../share/item_details { Category, ItemDetails }
 import ./helpers {
   Village, call_off_first, confirm_first, in_march, march, suggest_time, with_a_proposal,
+  accept_first, first_entry, first_plan, propose_for, undo_first,
 }
+import ./arranging
 import ./items
 import ./main { play }
 import ./week
@@ -74,5 +77,94 @@ test "Bo is told that the kite was edited before and after he accepts a time, be
     wait(10s)
     expect notices(tab)
       == ["This is no longer in their week. Ask whether they'll still be there.", edited]
+  })
+}
+
+// ## Any edits, at any stage
+
+fn edited_at_random(was: ItemDetails, edit rng: Rng) -> ItemDetails {
+  var details = copy was
+  match rng.below(4) {
+    0 => details.title = if was.title == "Kite" { "Bike" } else { "Kite" }
+    1 => details.price = if was.price == 3 { 90 } else { 3 }
+    2 => details.category = if was.category is :other { Category.sport } else { :other }
+    else => details.description = if was.description == "" { "Now torn" } else { "" }
+  }
+
+  details
+}
+
+fn dollars(details: ItemDetails) -> Text { "${details.price.units / 100}" }
+
+fn expect_headed(tab: BrowserTab, details: ItemDetails) {
+  expect heading(tab)[..2] == [Text(details.title), dollars(details)]
+    and tab.title() == details.title
+  expect tab.has_text(css(".about hgroup p"), "· {details.category.label} ·")
+  expect tab.texts(css(".about > .stack > .description")).join("") == details.description
+}
+
+// Takes one of the steps that Bo's handover can take next, and returns whether he proposed afresh.
+fn take_a_step(village: Village, edit rng: Rng) -> Bool {
+  Village { ann, bo, gate, kite, .. } = village
+  entry = first_entry(bo)
+  other_day = in_march(gate, if entry.plan.meeting.date.day == 2 { 4 } else { 2 }, "08:30")
+  match (entry.plan.stage, rng.below(4)) {
+    (:completed, _) => {}
+    (:called_off(_), 0 | 1) if entry.undo is not none => undo_first(bo)
+    (:called_off(_), _) => {
+      propose_for(bo, kite, other_day)
+      return true
+    }
+    (_, 0) => call_off_first(bo)
+    (_, 1 | 2) if entry.suggestion is none => suggest_time(ann, other_day)
+    (_, 1 | 2) => accept_first(bo)
+    (:proposed, _) => confirm_first(ann)
+    else => ann.send(Server.arranging.complete(first_plan(ann)))
+  }
+
+  false
+}
+
+test "the two see all of what was agreed and all of the edit, and others see only the listing" (
+  seed: u64,
+) {
+  set_time_limit(5m)
+  play(() => {
+    village = with_a_proposal()
+    Village { ann, bo, cy, kite, .. } = village
+    var rng = random.new(seed), proposed = copy first_plan(bo).value.details
+    var listed = copy proposed, is_agreed = false
+    for _ in 0..6 {
+      if not is_agreed and rng.below(3) != 0 {
+        listed = edited_at_random(listed, edit rng)
+        edit_kite(village, listed)
+      }
+
+      if take_a_step(village, edit rng) { proposed = listed }
+      stage = first_plan(bo).value.stage
+      is_agreed = stage is :confirmed | :completed
+      shown = if is_agreed { proposed } else { listed }
+      edit_lines: List<Text> = [
+        "Edited since: not what you agreed",
+        "{listed.title} · {dollars(listed)} · {listed.category.label}",
+        listed.description,
+      ]
+
+      for member in [copy ann, copy bo] {
+        tab = member.open_tab("/items/{kite}")
+        expect_headed(tab, shown)
+        expect set_apart(tab) == edit_lines.filter(line => shown != listed and line != "")
+        tab.visit("/handovers")
+        is_told = listed != proposed and stage is :proposed | :confirmed
+        expect tab.texts(css("article")).all(card => card.contains(edited) == is_told)
+        tab.close()
+      }
+
+      (selling, outside) = (ann.open_tab("/selling"), cy.open_tab("/items/{kite}"))
+      expect selling.texts(css(".item-card :is(.price, h3)")) == [dollars(shown), shown.title]
+      expect_headed(outside, listed)
+      expect set_apart(outside).is_empty()
+      for tab in [selling, outside] { tab.close() }
+    }
   })
 }
