@@ -41,6 +41,7 @@ Undo:
 What I see:
 
 18. Once I've picked a time, the page never sends another in its place.
+19. We both see the item and price that we agreed, whatever was edited and whatever anyone is called.
 
 ## Other rules
 - All times are on the board's own clock, in the zone that an organizer chooses. An hour that the clocks skip doesn't count toward the ten minutes. An overlap that has ten minutes outside that hour is shown whole, but no handover is suggested that starts in that hour, and a proposal without ten real minutes is refused. An hour that they repeat is offered only the first time.
@@ -53,7 +54,8 @@ What I see:
 - A picked time stays picked while it can be proposed or suggested, even if the menu wouldn't otherwise offer it. Going to the menu or pressing the button picks the time that it shows. Someone who picked only an overlap keeps that day and spot while ten minutes of it remain. A pick lasts until they leave or reload the screen, or close the dialog.
 - Once a pick isn't possible, the page says so without saying why, and sends nothing until they pick again, even if it becomes possible again.
 - A buyer has one proposal for each item, and a new one replaces it. It keeps the title, price and currency that they saw, whatever changes later, and is refused if their screen showed earlier ones. A handover that was saved before handovers had currencies keeps the one that its board had at the upgrade.
-- An item's asking price keeps its number and follows the board's currency. Once it's promised or handed over, its page and its card show the buyer and the seller the agreed price instead.
+- An item's asking price keeps its number and follows the board's currency. Once it's promised or handed over, its page and its card show the buyer and the seller the title, category, description and price that were proposed instead. If it has been edited since, its page also shows those two the edited listing, set apart. Everyone else sees only the listing.
+- A handover's cards say that its item was edited, beside any other notice, until it's declined, taken back, called off or handed over. A change of the board's currency isn't an edit.
 - The photo isn't part of the deal, since the buyer sees the item before paying.
 - A proposal lapses when its time comes. While the item is promised to someone else or withdrawn, the spot is closed, or a week no longer fits, it can't be confirmed, and it comes back if that changes in time. No mail is sent for any of these, and it can still be taken back or declined.
 - Either person can suggest another time or spot for a confirmed handover, even an overdue one. The seller can for a proposal whose item is on offer, even a lapsed one. Nobody can suggest or accept once either person is disabled or the item is taken down.

@@ -37,6 +37,7 @@ pub data Entry {
   standing: Standing,
   needs_answer: Bool,
   notice: Text?,
+  is_edited: Bool,  // The listing isn't what was proposed, and the handover hasn't ended.
   is_in_my_week: Bool,
   suggestion: Suggestion?,
   undo: Undo?,
@@ -63,6 +64,13 @@ export query mine(user: User, db: State, now: Now) -> Agenda {
   // Both people see the suggestion that was saved, and whose it is.
   claim succeeds and every entry in result.entries {
     db.saved_handover(entry.plan.id) is some(saved) and shows_suggestion(entry, user, saved)
+  }
+
+  // Nobody agrees to a handover, or turns up for one, without being told that its item was edited.
+  claim succeeds and every entry in result.entries {
+    if entry.plan.stage is :proposed | :confirmed and not entry.is_edited {
+      db.listings.get(entry.item_id)?.details == entry.plan.details
+    }
   }
 
   // Both people see a confirmed handover as upcoming, until its time is over.
@@ -99,6 +107,10 @@ spec fn shows_suggestion(entry: Entry, user: User, saved: Handover) -> Bool {
 fn describe(db: State, user: User, id: Str, saved: Handover, clock: TownClock) -> Entry {
   claim result.plan == arranging.plan_of(db, id, saved)
   claim shows_suggestion(result, user, saved)
+  claim if saved.stage is :proposed | :confirmed and not result.is_edited {
+    db.listings.get(result.item_id)?.details == saved.terms.details
+  }
+
   claim (result.standing is :upcoming)
     == (saved.stage is :confirmed and not clock.has_ended(saved.terms.meeting))
   claim if result.standing is :upcoming and result.notice is none {
@@ -117,6 +129,8 @@ fn describe(db: State, user: User, id: Str, saved: Handover, clock: TownClock) -
     standing,
     needs_answer: needs_answer(standing, suggestion),
     notice,
+    is_edited: saved.stage is :proposed | :confirmed
+      and db.listings.get(saved.item_id)?.details != saved.terms.details,
     is_in_my_week: access.own_routine(db, user).covers(saved.terms.meeting),
     suggestion,
     undo: shown_undo(db, user, saved, clock),
@@ -174,14 +188,7 @@ fn assess(db: State, user: User, saved: Handover, clock: TownClock) -> (Standing
     )
   }
 
-  is_edited = db.listings.get(saved.item_id)?.details != saved.terms.details
-  notice: Text? = if is_edited {
-    "The item has been edited since. This is how it was when proposed."
-  } else {
-    none
-  }
-
-  (if access.side(user, saved) is :seller { :to_answer } else { :awaiting_seller }, notice)
+  (if access.side(user, saved) is :seller { :to_answer } else { :awaiting_seller }, none)
 }
 
 // A confirmed handover stands until it's moved or called off, but these are reasons to.

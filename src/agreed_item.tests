@@ -80,6 +80,16 @@ test "Bo is told that the kite was edited before and after he accepts a time, be
   })
 }
 
+test "the card that asks about another time says that the item was edited, as its ticket does" {
+  play(() => {
+    village = with_a_proposal()
+    edit_kite(village, bike)
+    confirm_first(village.ann)
+    suggest_time(village.ann, in_march(village.gate, 4, "08:30"))
+    expect notices(village.bo.open_tab("/handovers")) == [edited, edited]
+  })
+}
+
 // ## Any edits, at any stage
 
 fn edited_at_random(was: ItemDetails, edit rng: Rng) -> ItemDetails {
@@ -134,6 +144,9 @@ test "the two see all of what was agreed and all of the edit, and others see onl
     Village { ann, bo, cy, kite, .. } = village
     var rng = random.new(seed), proposed = copy first_plan(bo).value.details
     var listed = copy proposed, is_agreed = false
+    pages = [ann.open_tab("/items/{kite}"), bo.open_tab("/items/{kite}")]
+    lists = [ann.open_tab("/handovers"), bo.open_tab("/handovers")]
+    (selling, outside) = (ann.open_tab("/selling"), cy.open_tab("/items/{kite}"))
     for _ in 0..6 {
       if not is_agreed and rng.below(3) != 0 {
         listed = edited_at_random(listed, edit rng)
@@ -150,21 +163,20 @@ test "the two see all of what was agreed and all of the edit, and others see onl
         listed.description,
       ]
 
-      for member in [copy ann, copy bo] {
-        tab = member.open_tab("/items/{kite}")
+      wait(10s)
+      for tab in pages {
         expect_headed(tab, shown)
         expect set_apart(tab) == edit_lines.filter(line => shown != listed and line != "")
-        tab.visit("/handovers")
-        is_told = listed != proposed and stage is :proposed | :confirmed
-        expect tab.texts(css("article")).all(card => card.contains(edited) == is_told)
-        tab.close()
       }
 
-      (selling, outside) = (ann.open_tab("/selling"), cy.open_tab("/items/{kite}"))
+      is_told = listed != proposed and stage is :proposed | :confirmed
+      for tab in lists {
+        expect tab.texts(css("article")).all(card => card.contains(edited) == is_told)
+      }
+
       expect selling.texts(css(".item-card :is(.price, h3)")) == [dollars(shown), shown.title]
       expect_headed(outside, listed)
       expect set_apart(outside).is_empty()
-      for tab in [selling, outside] { tab.close() }
     }
   })
 }

@@ -40,6 +40,7 @@ pub view HandoverCard(
         <p><b>{spot.details.name}</b><small class="muted">{spot.details.directions}</small></p>
       </div>
       if entry.notice is some(notice) { <p class="alert warning">{notice}</p> }
+      <EditNotice entry={entry}/>
       if is_asked_above {
         <p class="muted aside">
           "{entry.other_person} has suggested another time. This one stands unless you accept that."
@@ -59,6 +60,7 @@ pub view SuggestionCard(entry: Entry, now: WallTime, all_spots: [Spot]) {
 
   <article class="card body">
     <div class="top"><Deal entry={entry}/><span class="badge warning">"Another time?"</span></div>
+    <EditNotice entry={entry}/>
     <SuggestionPanel entry={entry} suggestion={suggestion} now={now} all_spots={all_spots}/>
   </article>
 }
@@ -72,6 +74,12 @@ view Deal(entry: Entry) {
       <b>{price_text(entry.plan.details.price, entry.plan.currency)}</b>
     </p>
   </div>
+}
+
+view EditNotice(entry: Entry) {
+  if entry.is_edited {
+    <p class="alert warning">"The item has been edited since. This is how it was when proposed."</p>
+  }
 }
 
 view StandingBadge(entry: Entry) {

@@ -6,23 +6,23 @@ import ../../src/items { Availability, Item }
 import ./wording { price_text }
 
 // `children` go at the foot of the card.
-pub view ItemCard(item: Item, handovers: [Entry] = [], children: view()) {
+pub view ItemCard(item: Item, children: view()) {
   <li>
     <a class="item-card" href="/items/{item.id}">
       <ItemPicture item={item}/>
-      <span class="price">{shown_price(item, handovers)}</span>
+      <span class="price">{price_text(item.details.price, item.currency)}</span>
       <h3>{item.details.title}</h3>
       <div class="foot">children()</div>
     </a>
   </li>
 }
 
-// This is the asking price, unless one of the viewer's `handovers` has settled it.
-pub fn shown_price(item: Item, handovers: [Entry]) -> Text {
-  agreed = handovers.first_where(
+// The item as it was proposed, if one of the viewer's `handovers` has settled that.
+pub fn as_agreed(item: Item, handovers: [Entry]) -> Item? {
+  agreed = try handovers.first_where(
     it => it.item_id == item.id and it.plan.stage is :confirmed | :completed
-  ) else return price_text(item.details.price, item.currency)
-  price_text(agreed.plan.details.price, agreed.plan.currency)
+  )
+  Item { ..item, details: agreed.plan.details, currency: agreed.plan.currency }
 }
 
 pub view ItemPicture(item: Item) {

@@ -10,11 +10,12 @@ import ../../src/board
 import ../../src/items { Item }
 import ../../src/spots
 import ./handovers_screen { HandoverList }
-import ./item_card { AvailabilityBadge, shown_price }
+import ./item_card { AvailabilityBadge, as_agreed }
 import ./item_photo { ItemPhoto }
 import ./layout { MemberLayout }
 import ./moment_picker { MomentPicker }
 import ./suggestion_dialog { SuggestionDialog }
+import ./wording { price_text }
 
 view ItemScreen(id: Text) at "/items/{id}" in MemberLayout {
   live item = await Server.items.one(id)
@@ -24,14 +25,17 @@ view ItemScreen(id: Text) at "/items/{id}" in MemberLayout {
   live all_spots = await Server.spots.list()
   live handovers = @mine.entries.filter(entry => entry.item_id == id)
   live proposed = @handovers.first_where(entry => entry.standing is :awaiting_seller)?.plan
+  live agreed = as_agreed(@item, @handovers)
+  live shown = @agreed else @item
   var suggesting: Text? = none
 
-  <title>{@item.details.title}</title>
+  <title>{@shown.details.title}</title>
   <div class="item">
-    <ItemPhoto item={@item}/>
+    <ItemPhoto item={@shown}/>
     <div class="about">
       <div class="stack">
-        <Summary item={@item} price={shown_price(@item, @handovers)}/>
+        <Summary item={@shown}/>
+        if @shown.details != @item.details { <EditedListing item={@item}/> }
         if @item.is_mine { <SellerButtons item={@item}/> }
         if @item.is_mine and not @me.has_week {
           <p class="alert warning">
@@ -53,7 +57,7 @@ view ItemScreen(id: Text) at "/items/{id}" in MemberLayout {
           item={@item}
           overlaps={@overlaps}
           proposed={@proposed}
-          is_agreed={@handovers.any(entry => entry.plan.stage is :confirmed | :completed)}
+          is_agreed={@agreed is not none}
           now={@mine.now}
           all_spots={@all_spots}
         />
@@ -64,7 +68,7 @@ view ItemScreen(id: Text) at "/items/{id}" in MemberLayout {
   <SuggestionDialog handover_id={edit @suggesting} mine={@mine} all_spots={@all_spots}/>
 }
 
-view Summary(item: Item, price: Str) {
+view Summary(item: Item) {
   <hgroup>
     <h1>{item.details.title}</h1>
     <p>
@@ -73,12 +77,24 @@ view Summary(item: Item, price: Str) {
     </p>
   </hgroup>
   <div class="row">
-    <strong class="asking">{price}</strong>
+    <strong class="asking">{price_text(item.details.price, item.currency)}</strong>
     <AvailabilityBadge availability={item.availability}/>
   </div>
   if not item.details.description.is_blank() {
     <p class="description">{item.details.description}</p>
   }
+}
+
+view EditedListing(item: Item) {
+  details = item.details
+
+  <aside class="edited" aria-label="Edited listing">
+    <strong>"Edited since: not what you agreed"</strong>
+    <p>
+      "{details.title} · {price_text(details.price, item.currency)} · {details.category.label}"
+    </p>
+    if not details.description.is_blank() { <p class="description">{details.description}</p> }
+  </aside>
 }
 
 view SellerButtons(item: Item) {

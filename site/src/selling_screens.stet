@@ -6,7 +6,7 @@ import ../../share/item_details { Category, ItemDetails }
 import ../../src/agenda
 import ../../src/items
 import ../../src/town
-import ./item_card { AvailabilityBadge, ItemCard }
+import ./item_card { AvailabilityBadge, ItemCard, as_agreed }
 import ./layout { MemberLayout }
 import ./parts { Empty, Field }
 
@@ -28,7 +28,7 @@ view SellingScreen() at "/selling" in MemberLayout {
   <ul class="cards">
     for item in @my_items {
       proposals = @to_answer.count(entry => entry.item_id == item.id)
-      <ItemCard item={item} handovers={@handovers.entries}>
+      <ItemCard item={as_agreed(item, @handovers.entries) else item}>
         if proposals > 0 {
           <span class="badge warning">{proposals.with_noun("proposal", "proposals")}</span>
         } else {
