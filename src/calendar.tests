@@ -1,0 +1,69 @@
+// The calendar files that someone gets for one handover, as it changes.
+import test_tabs { BrowserTab }
+import server/scenarios { kill, start }
+import ./account { signed_in }
+import ./helpers { Village, agree_on, call_off_first, in_march, with_a_confirmed_handover }
+import ./main { play }
+import ./town { change_settings }
+import ./upgrade { play_misnamed }
+
+with scenarios, test_tabs
+
+data Event { id: Text, version: Int, start: Text, end: Text, place: Text }
+
+fn add_to_calendar(tab: BrowserTab) -> Event {
+  tab.reload()
+  tab.click("Add to calendar")
+  file = tab.downloads().last() else never
+  fields = Map.of(file.text().lines(), line => {
+    (name, value) = line.trim().cut(':')
+    (Text(name), Text(value else ""))
+  })
+
+  Event {
+    id: fields.get("UID") else never,
+    version: (fields.get("SEQUENCE") else never).to_int() else never,
+    start: fields.get("DTSTART") else never,
+    end: fields.get("DTEND") else never,
+    place: fields.get("LOCATION") else never,
+  }
+}
+
+test "a handover that's agreed afresh, or whose zone changes, is a later version of its event" {
+  play(() => {
+    Village { admin, ann, bo, gate, kite, .. } = with_a_confirmed_handover()
+    tab = bo.open_tab("/handovers")
+    var files: List<Event> = [add_to_calendar(tab)]
+    call_off_first(bo)
+    agree_on(ann, bo, kite, in_march(gate, 4, "08:30"))
+    files.push(add_to_calendar(tab))
+    change_settings(admin, town => town.zone = "America/New_York")
+    files.push(add_to_calendar(tab))
+    kill()
+    start([])
+    change_settings(admin, town => town.zone = "UTC")
+    files.push(add_to_calendar(tab))
+
+    expect files.map(file => copy file.start)
+      == ["20270302T083000Z", "20270304T083000Z", "20270304T133000Z", "20270304T083000Z"]
+    for i in 1..files.size {
+      expect files[i].id == files[0].id and files[i].version > files[i - 1].version
+    }
+  })
+}
+
+test "a file is a later version than one from an earlier release, which has since changed zone" {
+  play_misnamed(() => {
+    earlier = Event {
+      id: "0668a13e1031c00fbbda0f47790af502",
+      version: 1,
+      start: "20270302T083000Z",
+      end: "20270302T084000Z",
+      place: "Gate",
+    }
+
+    file = add_to_calendar(signed_in("bo").open_tab("/handovers"))
+    expect file.start == "20270302T133000Z"
+    expect file.id == earlier.id and file.version > earlier.version
+  })
+}
