@@ -131,6 +131,11 @@ pub State is saved_state.Stored {
       proved require every terms: Terms { after.currency_of(terms) == before.currency_of(terms) }
     }
 
+    // No calendar is left with an old time or spot, whichever change brought the new one.
+    if not tx.skips_proof {
+      proved require every id: Text { keeps_calendars_right(before, after, id) }
+    }
+
     // It's `invariants` that refuses to confirm an item that's already promised.
     on_offer = handovers.all_changes(before.handovers, (_, was, now) => {
       current = opened(now) else return true
@@ -190,6 +195,19 @@ fn opened<T: Copy + Owned>(stored: Private<T>?) -> T? {
 }
 
 pub spec fn State.saved_handover(self, id: Str) -> Handover? { opened(@handovers.row(id)) }
+
+// A handover's version never goes down, and goes up whenever its event would be different.
+spec fn keeps_calendars_right(before: State, after: State, id: Str) -> Bool {
+  was = before.saved_handover(id) else return true
+  now = after.saved_handover(id) else return false
+  spot_id = was.terms.meeting.spot_id
+  is_same_event = now.terms.meeting == was.terms.meeting
+    and after.town.zone == before.town.zone
+    and (before.spots.row(spot_id) is none
+      or after.spots.row(spot_id)?.details.name == before.spots.row(spot_id)?.details.name)
+  (earlier, later) = (before.calendar_version(was), after.calendar_version(now))
+  later > earlier or (later == earlier and is_same_event)
+}
 
 fn State.may_begin(self, user_id: Str, first: Handover) -> Bool {
   first.stage is :proposed

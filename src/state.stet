@@ -104,6 +104,9 @@ pub fn State.currency_of(self, terms: Terms) -> Currency {
   terms.currency else @currency_of_old_terms else @town.currency
 }
 
+// A calendar replaces a handover's event only with one that has a higher version.
+pub fn State.calendar_version(self, saved: Handover) -> Int { saved.move_count }
+
 pub type Availability = on_offer | promised | sold | withdrawn | taken_down
 
 // This is worked out from the handovers, so the two can't disagree.

@@ -88,7 +88,7 @@ fn download_event(entry: Entry, spot: Spot) {
   (item, person) = (entry.plan.details.title, entry.other_person)
   handover = CalendarEvent {
     id: entry.plan.id,
-    version: entry.plan.move_count,
+    version: entry.calendar_version,
     title: if entry.is_selling {
       "Bring {item} for {person}"
     } else {

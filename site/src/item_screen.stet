@@ -90,9 +90,7 @@ view EditedListing(item: Item) {
 
   <aside class="edited" aria-label="Edited listing">
     <strong>"Edited since: not what you agreed"</strong>
-    <p>
-      "{details.title} · {price_text(details.price, item.currency)} · {details.category.label}"
-    </p>
+    <p>"{details.title} · {price_text(details.price, item.currency)} · {details.category.label}"</p>
     if not details.description.is_blank() { <p class="description">{details.description}</p> }
   </aside>
 }
