@@ -42,6 +42,7 @@ What I see:
 
 18. Once I've picked a time, the page never sends another in its place.
 19. We both see the item and price that we agreed, whatever was edited and whatever anyone is called.
+20. Of two calendar files for one handover at different times, the later file has the higher version.
 
 ## Other rules
 - All times are on the board's own clock, in the zone that an organizer chooses. An hour that the clocks skip doesn't count toward the ten minutes. An overlap that has ten minutes outside that hour is shown whole, but no handover is suggested that starts in that hour, and a proposal without ten real minutes is refused. An hour that they repeat is offered only the first time.
@@ -69,7 +70,7 @@ What I see:
 - An item isn't held during those ten minutes. An undo is refused while the item is promised to someone else or no longer on offer, the buyer is disabled, the time has begun, the spot is closed, or a week no longer fits. The card then says why in place of Undo, which returns if that changes in time.
 - For those ten minutes, the card is at the top of Handovers, under Just ended, with the latest first. It's only there for the person who ended it, and only if they have an undo left.
 - An undo counts as a change to the handover, so a step from a screen that showed it before that undo is refused.
-- A calendar file keeps its event's identity, and its version goes up with each move.
+- A calendar file keeps its event's identity, and its version goes up with each new proposal, move, change of the board's zone and renaming of a spot. It's higher than in any file from an earlier release. A file has the time and the version that its card showed, so one from a screen that's offline can't replace a newer one.
 - The other person is mailed both times and spots when a time is suggested, accepted, turned down or taken back.
 - A mail that's held up until its handover has changed again is still sent, but says so first, and its subject is "An earlier step in your handover". An undo or any step with a suggestion counts as a change, but a mail about a message is only overtaken by a new proposal or a move.
 - A seller gets at most 50 mails a day from one buyer about proposals that they haven't confirmed. The rest only show on the page, and a restart begins the count again. An answer to the seller's own suggestion isn't counted, and is always mailed.

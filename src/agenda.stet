@@ -125,7 +125,7 @@ fn describe(db: State, user: User, id: Str, saved: Handover, clock: TownClock) -
     item_id: saved.item_id,
     starts_at: clock.start_of(saved.terms.meeting),
     ends_at: clock.end_of(saved.terms.meeting),
-    calendar_version: db.calendar_version(saved),
+    calendar_version: Int(db.calendar_version(saved)),
     is_selling: access.side(user, saved) is :seller,
     other_person: account.name_of(db, saved.other_than(user.id)),
     standing,

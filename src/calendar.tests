@@ -1,6 +1,9 @@
 // The calendar files that someone gets for one handover, as it changes.
+import calls { Edit }
 import test_tabs { BrowserTab }
 import server/scenarios { kill, start }
+import ../share/spot_details { SpotDetails }
+import ./spots
 import ./account { signed_in }
 import ./helpers { Village, agree_on, call_off_first, in_march, with_a_confirmed_handover }
 import ./main { play }
@@ -49,6 +52,20 @@ test "a handover that's agreed afresh, or whose zone changes, is a later version
     for i in 1..files.size {
       expect files[i].id == files[0].id and files[i].version > files[i - 1].version
     }
+  })
+}
+
+test "a spot's new name is a later version too, and a change that alters no event isn't" {
+  play(() => {
+    Village { admin, bo, gate, .. } = with_a_confirmed_handover()
+    tab = bo.open_tab("/handovers")
+    first = add_to_calendar(tab)
+    change_settings(admin, town => town.currency = "GBP")
+    expect add_to_calendar(tab) == first
+
+    renaming = Edit.of(SpotDetails { name: "Gate" }, SpotDetails { name: "Station" })
+    _ = admin.send(Server.spots.update(gate, renaming))
+    expect add_to_calendar(tab) == (Event { ..first, version: first.version + 1, place: "Station" })
   })
 }
 

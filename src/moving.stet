@@ -12,6 +12,7 @@ import ./handover_mail { tell_other }
 import ./meeting_specs { contains }
 import ./slots
 import ./state { State }
+import ./town_clock { TownClock }
 
 // A suggestion and its handover, as someone saw them when they replied. The `number` tells it from
 // an earlier one for the same time.
@@ -42,12 +43,16 @@ export query overlaps(user: User, db: State, now: Now, id: Text) -> List<Overlap
 
   (saved, clock) = (access.own_handover(db, user, id), db.clock(now))
   access.handover_overlaps(db, user, saved, clock)
-    .map(whole => Overlap {
-      whole,
-      slots: slots.within(whole, clock).filter(slot => slot != saved.terms.meeting),
-      skipped: slots.skipped(whole, clock),
-    })
+    .map(whole => with_other_slots(whole, saved.terms.meeting, clock))
     .filter(overlap => not overlap.slots.is_empty())
+}
+
+fn with_other_slots(whole: Meeting, present: Meeting, clock: TownClock) -> Overlap {
+  claim result.whole == whole
+  claim every slot in result.slots { contains(whole, slot) and clock.is_ahead(slot) }
+
+  others = slots.within(whole, clock).filter(slot => slot != present)
+  Overlap { whole, slots: others, skipped: slots.skipped(whole, clock) }
 }
 
 // This replaces the handover's suggestion, whichever of the two made that.

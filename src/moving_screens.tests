@@ -244,12 +244,12 @@ test "after each move, the calendar file is a later version of the same event" {
     Village { ann, bo, gate, .. } = with_a_confirmed_handover()
     (tab, identity) = (bo.open_tab("/handovers"), "UID:{first_plan(bo).value.id}")
     suggest_time(ann, in_march(gate, 4, "08:30"))
-    expect calendar_lines(tab) == [identity, "SEQUENCE:0", "DTSTART:20270302T083000Z"]
+    expect calendar_lines(tab) == [identity, "SEQUENCE:1", "DTSTART:20270302T083000Z"]
     accept_first(bo)
-    expect calendar_lines(tab) == [identity, "SEQUENCE:1", "DTSTART:20270304T083000Z"]
+    expect calendar_lines(tab) == [identity, "SEQUENCE:2", "DTSTART:20270304T083000Z"]
     suggest_time(bo, in_march(gate, 2, "08:30"))
     accept_first(ann)
-    expect calendar_lines(tab) == [identity, "SEQUENCE:2", "DTSTART:20270302T083000Z"]
+    expect calendar_lines(tab) == [identity, "SEQUENCE:3", "DTSTART:20270302T083000Z"]
   })
 }
 

@@ -10,8 +10,18 @@ pub State is saved_state.Stored {
   // This runs after every change, whichever mutation, job or sign-up made it. If a rule is broken,
   // nothing is saved. Each `proved require` has `stet prove` show that no mutation breaks its rule.
   fn rules(before: State, after: State, edit tx: saved_state.Tx) {
-    State { town, names, departures, spots, routines, listings, handovers, currency_of_old_terms } =
-      after
+    State {
+      town,
+      names,
+      departures,
+      spots,
+      routines,
+      listings,
+      handovers,
+      currency_of_old_terms,
+      calendar_revision,
+    } = after
+
     is_organizer = tx.role >= Role.organizer.rank()
 
     only_own_name = names.all_changes(before.names, (id, _, _) => id == tx.user_id)
@@ -28,6 +38,7 @@ pub State is saved_state.Stored {
 
     is_same_board = town == before.town
       and currency_of_old_terms == before.currency_of_old_terms
+      and calendar_revision == before.calendar_revision
       and departures.all_changes(before.departures, (_, _, _) => false)
       and spots.all_changes(before.spots, (_, _, _) => false)
     kept_board =
@@ -131,11 +142,6 @@ pub State is saved_state.Stored {
       proved require every terms: Terms { after.currency_of(terms) == before.currency_of(terms) }
     }
 
-    // No calendar is left with an old time or spot, whichever change brought the new one.
-    if not tx.skips_proof {
-      proved require every id: Text { keeps_calendars_right(before, after, id) }
-    }
-
     // It's `invariants` that refuses to confirm an item that's already promised.
     on_offer = handovers.all_changes(before.handovers, (_, was, now) => {
       current = opened(now) else return true
@@ -164,6 +170,20 @@ pub State is saved_state.Stored {
 
     kept_words = tx.keeps_rule("each person can only add messages of their own", only_own_words)
     proved require kept_words
+
+    later_versions = handovers.all_changes(before.handovers, (_, was, now) => {
+      current = opened(now) else return true
+      earlier = opened(was) else return true
+      keeps_calendar_right(before, earlier, after, current)
+    })
+
+    kept_versions = tx.keeps_rule("a new time or spot is a later calendar version", later_versions)
+    proved require kept_versions
+
+    // So it is when the handover's own row stays as it was, as in a change of zone.
+    if not tx.skips_proof {
+      proved require every saved: Handover { keeps_calendar_right(before, saved, after, saved) }
+    }
   }
 
   // This is also tested on all of the rows when a new release starts.
@@ -197,14 +217,12 @@ fn opened<T: Copy + Owned>(stored: Private<T>?) -> T? {
 pub spec fn State.saved_handover(self, id: Str) -> Handover? { opened(@handovers.row(id)) }
 
 // A handover's version never goes down, and goes up whenever its event would be different.
-spec fn keeps_calendars_right(before: State, after: State, id: Str) -> Bool {
-  was = before.saved_handover(id) else return true
-  now = after.saved_handover(id) else return false
+fn keeps_calendar_right(before: State, was: Handover, after: State, now: Handover) -> Bool {
   spot_id = was.terms.meeting.spot_id
   is_same_event = now.terms.meeting == was.terms.meeting
     and after.town.zone == before.town.zone
-    and (before.spots.row(spot_id) is none
-      or after.spots.row(spot_id)?.details.name == before.spots.row(spot_id)?.details.name)
+    and (not before.spots.has(spot_id)
+      or after.spots.get(spot_id)?.details.name == before.spots.get(spot_id)?.details.name)
   (earlier, later) = (before.calendar_version(was), after.calendar_version(now))
   later > earlier or (later == earlier and is_same_event)
 }

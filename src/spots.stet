@@ -39,6 +39,7 @@ export mutation update(
   saved = access.spot(db, id)
   details = change.over(saved.details)
   check_name_is_free(db, id, details.name)
+  if details.name != saved.details.name { db.calendar_revision += 1 }
   db.spots.put(id, state.Spot { ..saved, details })
   details
 }

@@ -85,6 +85,9 @@ pub type State {
 
   // For terms that have no currency of their own. It's none until the settings are next saved.
   pub currency_of_old_terms: Currency? = none,
+
+  // How often the zone or a spot's name has changed. Each alters events, but no handover's row.
+  pub calendar_revision: Int = 0,
 }
 
 pub State is store.Tables
@@ -104,8 +107,11 @@ pub fn State.currency_of(self, terms: Terms) -> Currency {
   terms.currency else @currency_of_old_terms else @town.currency
 }
 
-// A calendar replaces a handover's event only with one that has a higher version.
-pub fn State.calendar_version(self, saved: Handover) -> Int { saved.move_count }
+// A calendar replaces a handover's event only with one that has a higher version. Earlier releases
+// gave `move_count` alone, so this is higher than any of theirs.
+pub fn State.calendar_version(self, saved: Handover) -> i128 {
+  i128(saved.proposal_count) + saved.move_count + @calendar_revision
+}
 
 pub type Availability = on_offer | promised | sold | withdrawn | taken_down
 

@@ -45,6 +45,7 @@ test "nobody takes a name that another account has, but those who share one keep
 test "only an organizer can set up the board" {
   expect broken_rule("ann", db => db.town.is_invitation_only = true) is not none
   expect broken_rule("ann", db => db.departures.put("bo", Moment.epoch())) is not none
+  expect broken_rule("ann", db => db.calendar_revision += 1) is not none
   closed = Spot { details: SpotDetails { name: "Library" }, is_open: false }
   expect broken_rule("olga", db => db.spots.put("library", closed)) is none
   expect broken_rule("ann", db => db.spots.put("library", closed)) is not none
@@ -96,7 +97,8 @@ const friday = Meeting {
 
 fn put_handover(edit db: State, buyer_id: Str, stage: Stage, meeting: Meeting = friday) {
   terms = Terms { details: kite.details, meeting, currency: "USD" }
-  saved = Handover { item_id: "kite", buyer_id, seller_id: "ann", terms, stage }
+  move_count = if meeting == friday { 0 } else { 1 }
+  saved = Handover { item_id: "kite", buyer_id, seller_id: "ann", terms, stage, move_count }
   db.handovers.put(buyer_id, Private(buyer_id, saved))
 }
 
@@ -405,6 +407,20 @@ test "a suggestion isn't accepted once it doesn't suit both, or its item is gone
   }
 
   expect accepting("bo", before) is not none
+}
+
+test "a new time needs a later calendar version, and no version goes down" {
+  before = with_bos_handover(:proposed)
+  moving = broken_rule(
+    "bo",
+    before,
+    db => edit_bos_handover(edit db, saved => saved.terms.meeting = later),
+  )
+  lowering =
+    broken_rule("bo", before, db => edit_bos_handover(edit db, saved => saved.proposal_count = 0))
+  expect [moving, lowering].all(
+    broken => broken == "a new time or spot is a later calendar version"
+  )
 }
 
 // ## Undo

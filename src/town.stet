@@ -33,5 +33,6 @@ export mutation update(_staff: Staff, edit db: State, change: Edit<TownSettings>
 
 fn save(edit db: State, changed: Town) {
   if db.currency_of_old_terms is none { db.currency_of_old_terms = db.town.currency }
+  if changed.zone != db.town.zone { db.calendar_revision += 1 }
   db.town = changed
 }
