@@ -8,7 +8,7 @@ import ./board
 
 with scenarios
 
-fn add_by_form(tab: BrowserTab, spot: Str, days: [Str], from: Str, until: Str) {
+pub fn add_by_form(tab: BrowserTab, spot: Str, days: [Str], from: Str, until: Str) {
   tab.type("Spot", spot)
   for day in days { tab.click(day) }
   tab.type("From", from)
