@@ -6,7 +6,7 @@ import server/scenarios { checkpoint, wait }
 import ../share/item_details { ItemDetails }
 import ../share/spot_details { SpotDetails }
 import ./chat
-import ./helpers { Village, first_plan, set_up_village }
+import ./helpers { Village, first_plan, set_up_village, confirm_first, with_a_proposal }
 import ./items
 import ./spots
 import ./town { change_settings }
@@ -117,6 +117,20 @@ fn expect_all_isolated(tab: BrowserTab) {
   for text in tab.texts(css("option")) + [tab.title()] { expect count_loose(text) == 0 }
 }
 
+test "in Chromium, no title gets out of its isolation and past the price" {
+  set_time_limit(2m)
+  play(() => {
+    Village { ann, bo, kite, .. } = with_a_proposal()
+    was = copy first_plan(bo).value.details
+    title = hebrew(1, tricks[each(0..tricks.size)])
+    _ = ann.send(Server.items.update(kite, Edit.of(was, ItemDetails { title, price: 91 })))
+    confirm_first(ann)
+    tab = bo.open_tab("/items/{kite}")
+    (shown, price) = (tab.bounding_box(css(".edited bdi")), tab.bounding_box(css(".edited b")))
+    expect shown.x + shown.width < price.x
+  })
+}
+
 test "no name, title or spot can reorder the text around it, on a screen, in a mail or in a calendar" {
   set_time_limit(2m)
   play(() => {
@@ -172,5 +186,23 @@ test "no name, title or spot can reorder the text around it, on a screen, in a m
     wait(1m)
     mail = since.outgoing_calls("MAIL").map(call => call.body.replace("\n{lamp.title}\n", "\n"))
     expect mail.size == 4 and mail.all(body => count_loose(body) == 0)
+  })
+}
+
+// Stet writes this notice itself, with the words in site/catalogs/en.json.
+test "a title is isolated where a form says that it changed while it was being edited" {
+  play(() => {
+    Village { ann, kite, .. } = set_up_village()
+    tab = ann.open_tab("/selling/{kite}/edit")
+    tab.type("What is it?", "Red kite")
+    was = ItemDetails { title: "Kite", price: 3 }
+    _ = ann.send(Server.items.update(kite, Edit.of(was, ItemDetails {
+      ..was,
+      title: hebrew(1, ""),
+    })))
+
+    wait(10s)
+    tab.click("Save")
+    expect_all_isolated(tab)
   })
 }

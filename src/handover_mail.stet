@@ -8,6 +8,7 @@ import server/backend { Tx }
 import server/jobs
 import server/mail
 import server/rate
+import ../share/direction { isolated }
 import ../share/schedule { Meeting, Minute, time_at }
 import ./access
 import ./account
@@ -193,7 +194,7 @@ table is_news(event: Event, stage: Stage, has_suggestion: Bool, was_confirmed: B
 
 fn summary(db: State, letter: Letter) -> Text {
   """
-    {account.name_of(db, letter.from_id)} {wording(letter.event).1}:
+    {isolated(account.name_of(db, letter.from_id))} {wording(letter.event).1}:
 
     {letter.title}
     {times(db, letter)}
@@ -214,5 +215,5 @@ fn times(db: State, letter: Letter) -> Text {
 fn appointment_text(db: State, at: Appointment) -> Text {
   spot = db.spots.get(at.spot_id) else panic("a spot is never removed")
   start = zone.format("%A, %B %-d at %H:%M", at.date.at(time_at(at.start)))
-  "{spot.details.name}, {start}"
+  "{isolated(spot.details.name)}, {start}"
 }

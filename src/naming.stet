@@ -2,6 +2,7 @@
 import error
 import text_search
 import unicode
+import ../share/direction { sets_direction }
 import ./state { State, UserName }
 
 // Two names are the same if they have the same key. `fold` knows which marks are accents in each
@@ -22,8 +23,18 @@ fn is_ignored(character: Char) -> Bool {
   unicode.is_default_ignorable(character) or unicode.script(character) is :inherited
 }
 
-// An account can always respell its name, even one that an earlier release let it share.
+// An account keeps whatever name an earlier release let it have, and can respell one that it
+// shares.
 pub fn give(edit db: State, id: Str, name: UserName) {
+  if db.names.get(id) == name { return }
+  for character in name.chars {
+    if sets_direction(character) {
+      fail error.bad_request(
+        "That name has an invisible character that sets the direction of text. Try typing it afresh."
+      )
+    }
+  }
+
   is_own = db.names.get(id) is some(current) and key_of(current) == key_of(name)
   if not is_own and db.count_named(name) > 0 {
     fail error.bad_request("Someone already has that name. Try adding a surname or an initial.")

@@ -3,6 +3,7 @@ import calls { Seen }
 import time { Date, TimeOfDay }
 import server/backend { Now, User }
 import server/private_rows { Private }
+import ../share/direction { isolated }
 import ../share/schedule { Absence, Visit, Weekday, handover_minutes, minute_of, weekday_name }
 import ./access
 import ./routine { Routine }
@@ -87,7 +88,7 @@ fn with_habit(db: State, take week: Routine, habit: Habit) -> Routine {
 
   for weekday in Set.of(habit.weekdays) {
     week.add(Visit { spot_id: habit.spot_id, weekday, from, to }) catch clash {
-      elsewhere = access.spot(db, clash.visit.spot_id).details.name
+      elsewhere = isolated(access.spot(db, clash.visit.spot_id).details.name)
       fail calls.invalid("On {weekday_name(weekday)}s you're already at {elsewhere} then.")
     }
   }

@@ -26,7 +26,13 @@ view NameForm(name: account.UserName) {
       toasts.show("Name saved", kind: :success)
     }
   >
-    <Field label="The name that neighbors see" value={edit @draft} required autocomplete="name"/>
+    <Field
+      label="The name that neighbors see"
+      value={edit @draft}
+      dir="auto"
+      required
+      autocomplete="name"
+    />
     <button class="primary">"Save name"</button>
   </form>
 }

@@ -4,6 +4,7 @@ import ../../share/schedule { WallTime }
 import ../../src/board { Entry }
 import ../../src/spots { Spot }
 import ./item_card { ItemCard }
+import ./parts { Isolated }
 import ./spot_mark { SpotMark }
 import ./wording { calendar_date, day_name, overlap_span }
 
@@ -54,12 +55,12 @@ fn by_day(entries: [Entry]) -> List<Day> {
 view EntryCard(entry: Entry, is_asked_for: Bool, now: WallTime, all_spots: [Spot]) {
   <ItemCard item={entry.item}>
     if is_asked_for { <span class="badge warning">"You've proposed"</span> }
-    <small class="muted">"from {entry.item.seller}"</small>
+    <small class="muted">"from " <Isolated text={entry.item.seller}/></small>
     if entry.next is some(next)
         and all_spots.first_where(it => it.id == next.spot_id) is some(spot) {
       <div class="next">
         <SpotMark spot={spot}/>
-        <p><b>{overlap_span(next, now)}</b> " at {spot.details.name}"</p>
+        <p><b>{overlap_span(next, now)}</b> " at " <Isolated text={spot.details.name}/></p>
       </div>
     }
   </ItemCard>

@@ -1,5 +1,6 @@
 // The first screen: what's on offer, grouped by the day on which it could be picked up.
 import icons { Icon }
+import ../../share/direction { isolated }
 import ../../share/item_details { Category }
 import ../../share/searching { Search, max_search_chars }
 import ../../src/account
@@ -9,7 +10,7 @@ import ../../src/spots { Spot }
 import ../../src/town
 import ./board_days { BoardDays }
 import ./layout { MemberLayout }
-import ./parts { Empty }
+import ./parts { Empty, Isolated }
 
 const page_size = 48
 
@@ -35,7 +36,10 @@ view BoardScreen(
   <header>
     <hgroup>
       <h1>"On your way"</h1>
-      <p>"{@settings.name} · {@found.total.with_noun("item", "items")}, soonest first"</p>
+      <p>
+        <Isolated text={@settings.name}/>
+        " · {@found.total.with_noun("item", "items")}, soonest first"
+      </p>
     </hgroup>
     <a class="button primary" href="/selling/new"><Icon name={icons.plus}/>"Sell something"</a>
   </header>
@@ -64,7 +68,7 @@ view BoardScreen(
     <select aria-label="Spot" value={edit @spot}>
       <option value="">"Any spot"</option>
       for choice in @all_spots if choice.is_open {
-        <option value={choice.id}>{choice.details.name}</option>
+        <option value={choice.id}>{isolated(choice.details.name)}</option>
       }
     </select>
     <label><input type="checkbox" aria-label="Only free items" checked={edit @free}/> "Free"</label>

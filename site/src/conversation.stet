@@ -1,7 +1,9 @@
 // The messages on a handover's ticket.
 import widgets/relative_time { RelativeTime }
+import ../../share/direction { isolated }
 import ../../src/agenda { Entry }
 import ../../src/chat
+import ./parts { Isolated }
 
 pub view Conversation(entry: Entry) {
   if not entry.messages.is_empty() {
@@ -10,7 +12,8 @@ pub view Conversation(entry: Entry) {
         <li class.mine={message.is_mine}>
           <p>{message.text}</p>
           <small class="muted">
-            if message.is_mine { "You, " } else { "{entry.other_person}, " }
+            if message.is_mine { "You" } else { <Isolated text={entry.other_person}/> }
+            ", "
             <RelativeTime at={message.sent_at} is_past={true}/>
           </small>
         </li>
@@ -28,7 +31,7 @@ pub view Conversation(entry: Entry) {
         <input
           name="text"
           aria-label="Message {entry.other_person}"
-          placeholder="Message {entry.other_person}"
+          placeholder="Message {isolated(entry.other_person)}"
           autocomplete="off"
           required
         />

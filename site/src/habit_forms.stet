@@ -2,6 +2,7 @@
 import calls
 import widgets/dialog
 import widgets/toasts
+import ../../share/direction { isolated }
 import ../../share/schedule { Minute, Visit, time_at, weekday_name }
 import ../../src/spots { Spot }
 import ../../src/week
@@ -57,7 +58,9 @@ view HabitFields(all_spots: [Spot], visit: Visit? = none) {
     "Spot"
     <select name="spot_id" value={visit?.spot_id else ""} required>
       <option value="">"Choose a spot"</option>
-      for spot in all_spots if spot.is_open { <option value={spot.id}>{spot.details.name}</option> }
+      for spot in all_spots if spot.is_open {
+        <option value={spot.id}>{isolated(spot.details.name)}</option>
+      }
     </select>
   </label>
   <fieldset name="weekdays" class="weekdays">

@@ -4,6 +4,7 @@ import ../../src/agenda { Entry }
 import ../../src/spots { Spot }
 import ./conversation { Conversation }
 import ./handover_steps { Steps }
+import ./parts { Isolated }
 import ./spot_mark { SpotMark }
 import ./suggestion { SuggestionPanel }
 import ./undo_panel { UndoPanel }
@@ -37,13 +38,17 @@ pub view HandoverCard(
       </div>
       <div class="place">
         <SpotMark spot={spot}/>
-        <p><b>{spot.details.name}</b><small class="muted">{spot.details.directions}</small></p>
+        <p>
+          <b><Isolated text={spot.details.name}/></b>
+          <small class="muted"><Isolated text={spot.details.directions}/></small>
+        </p>
       </div>
       if entry.notice is some(notice) { <p class="alert warning">{notice}</p> }
       <EditNotice entry={entry}/>
       if is_asked_above {
         <p class="muted aside">
-          "{entry.other_person} has suggested another time. This one stands unless you accept that."
+          <Isolated text={entry.other_person}/>
+          " has suggested another time. This one stands unless you accept that."
         </p>
       } else if entry.suggestion is some(suggestion) {
         <SuggestionPanel entry={entry} suggestion={suggestion} now={now} all_spots={all_spots}/>
@@ -67,10 +72,11 @@ pub view SuggestionCard(entry: Entry, now: WallTime, all_spots: [Spot]) {
 
 view Deal(entry: Entry) {
   <div>
-    <h3><a href="/items/{entry.item_id}">{entry.plan.details.title}</a></h3>
+    <h3><a href="/items/{entry.item_id}"><Isolated text={entry.plan.details.title}/></a></h3>
     <p class="deal">
       if entry.is_selling { "To " } else { "From " }
-      "{entry.other_person} · "
+      <Isolated text={entry.other_person}/>
+      " · "
       <b>{price_text(entry.plan.details.price, entry.plan.currency)}</b>
     </p>
   </div>

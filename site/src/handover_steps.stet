@@ -3,6 +3,7 @@ import calls
 import icons { Icon }
 import widgets/dialog
 import widgets/toasts
+import ../../share/direction { isolated }
 import ../../src/agenda { Entry }
 import ../../src/arranging
 import ../../src/spots { Spot }
@@ -21,7 +22,7 @@ pub view Steps(entry: Entry, spot: Spot, on.suggest) {
   action call_off() {
     skip if running
 
-    detail = "{entry.other_person} will be told, and the item will no longer be promised."
+    detail = "{isolated(entry.other_person)} will be told, and the item will no longer be promised."
     if await dialog.confirm(
       "Call off this handover?",
       detail: detail,
@@ -85,7 +86,7 @@ pub view Steps(entry: Entry, spot: Spot, on.suggest) {
 }
 
 fn download_event(entry: Entry, spot: Spot) {
-  (item, person) = (entry.plan.details.title, entry.other_person)
+  (item, person) = (isolated(entry.plan.details.title), isolated(entry.other_person))
   handover = CalendarEvent {
     id: entry.plan.id,
     version: entry.calendar_version,

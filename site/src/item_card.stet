@@ -3,6 +3,7 @@ import icons { Icon }
 import ../../share/item_details { Category }
 import ../../src/agenda { Entry }
 import ../../src/items { Availability, Item }
+import ./parts { Isolated }
 import ./wording { price_text }
 
 // `children` go at the foot of the card.
@@ -11,7 +12,7 @@ pub view ItemCard(item: Item, children: view()) {
     <a class="item-card" href="/items/{item.id}">
       <ItemPicture item={item}/>
       <span class="price">{price_text(item.details.price, item.currency)}</span>
-      <h3>{item.details.title}</h3>
+      <h3><Isolated text={item.details.title}/></h3>
       <div class="foot">children()</div>
     </a>
   </li>

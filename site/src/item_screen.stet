@@ -4,6 +4,7 @@ import icons { Icon }
 import router
 import widgets/dialog
 import widgets/relative_time { RelativeTime }
+import ../../share/direction { isolated }
 import ../../src/account
 import ../../src/agenda
 import ../../src/board
@@ -14,6 +15,7 @@ import ./item_card { AvailabilityBadge, as_agreed }
 import ./item_photo { ItemPhoto }
 import ./layout { MemberLayout }
 import ./moment_picker { MomentPicker }
+import ./parts { Isolated }
 import ./suggestion_dialog { SuggestionDialog }
 import ./wording { price_text }
 
@@ -29,7 +31,7 @@ view ItemScreen(id: Text) at "/items/{id}" in MemberLayout {
   live shown = @agreed else @item
   var suggesting: Text? = none
 
-  <title>{@shown.details.title}</title>
+  <title>{isolated(@shown.details.title)}</title>
   <div class="item">
     <ItemPhoto item={@shown}/>
     <div class="about">
@@ -70,9 +72,11 @@ view ItemScreen(id: Text) at "/items/{id}" in MemberLayout {
 
 view Summary(item: Item) {
   <hgroup>
-    <h1>{item.details.title}</h1>
+    <h1><Isolated text={item.details.title}/></h1>
     <p>
-      "From {if item.is_mine { "you" } else { item.seller }} · {item.details.category.label} · posted "
+      "From "
+      if item.is_mine { "you" } else { <Isolated text={item.seller}/> }
+      " · {item.details.category.label} · posted "
       <RelativeTime at={item.posted_at} is_past={true}/>
     </p>
   </hgroup>
@@ -90,7 +94,12 @@ view EditedListing(item: Item) {
 
   <aside class="edited" aria-label="Edited listing">
     <strong>"Edited since: not what you agreed"</strong>
-    <p>"{details.title} · {price_text(details.price, item.currency)} · {details.category.label}"</p>
+    <p>
+      <Isolated text={details.title}/>
+      " · "
+      <b>{price_text(details.price, item.currency)}</b>
+      " · {details.category.label}"
+    </p>
     if not details.description.is_blank() { <p class="description">{details.description}</p> }
   </aside>
 }
@@ -116,7 +125,7 @@ view TakeDownButton(item: Item) {
   action take_down() {
     skip if running
 
-    detail = "It will leave the board, and {item.seller} can't put it back."
+    detail = "It will leave the board, and {isolated(item.seller)} can't put it back."
     if await dialog.confirm(
       "Take this item down?",
       detail: detail,

@@ -5,8 +5,10 @@ import router
 import widgets/dialog
 import widgets/menus
 import widgets/toasts
+import ../../share/direction { confined }
 import ../../src/account
 import ../../src/agenda
+import ./parts { Isolated }
 import ./sign_in { SignInAgain }
 
 // Goes around every screen.
@@ -92,8 +94,8 @@ view NavLink(section: Str, children: view(), ...a) {
 view AccountMenu(me: account.Me) {
   <menus.Menu class="ghost" aria-label="Account menu">
     view label() {
-      <Avatar name={me.name}/>
-      <span class="roomy-only own-name">{me.name}</span>
+      <Avatar name={confined(me.name)}/>
+      <span class="roomy-only own-name"><Isolated text={me.name}/></span>
     }
     if me.is_organizer {
       <menus.MenuLink href="/spots">"Organize the board"</menus.MenuLink>

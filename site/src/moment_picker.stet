@@ -2,12 +2,13 @@
 import calls
 import icons
 import widgets/toasts
+import ../../share/direction { isolated }
 import ../../share/schedule { Meeting, WallTime }
 import ../../src/arranging { Offer, Plan }
 import ../../src/board { Overlap }
 import ../../src/items { Item }
 import ../../src/spots { Spot }
-import ./parts { Empty }
+import ./parts { Empty, Isolated }
 import ./pick { Pick, choice_for, slots_with }
 import ./spot_mark { SpotMark }
 import ./wording { calendar_date, clock_time, day_name, overlap_span, time_span }
@@ -44,7 +45,7 @@ pub view MomentPicker(
       all_spots={all_spots}
       on.send={
         await Server.arranging.propose(item.id, @decision.seen, value)
-        toasts.show("Sent. Now it's up to {item.seller} to confirm.", kind: :success)
+        toasts.show("Sent. Now it's up to {isolated(item.seller)} to confirm.", kind: :success)
       }
     >
       view submit(meeting) {
@@ -115,7 +116,8 @@ pub view OverlapPicker(
         <SpotMark spot={spot}/>
         <span>
           <b>"{day_name(overlap.date, now.date)}, {calendar_date(overlap.date)}"</b>
-          " {overlap_span(overlap, now)} at {spot.details.name}"
+          " {overlap_span(overlap, now)} at "
+          <Isolated text={spot.details.name}/>
         </span>
       </button>
     }

@@ -8,7 +8,7 @@ import ../../src/account
 import ../../src/people { Person }
 import ../../src/roles { Role }
 import ./layout { OrganizerLayout }
-import ./parts { Field }
+import ./parts { Field, Isolated }
 
 data Row { id: Text, name: Text, email: Text, role: Text, status: Text }
 
@@ -55,7 +55,7 @@ view PeopleTable(everyone: [Person], is_admin: Bool) {
   <data_table.DataTable table={@table} label="People">
     view cell(row, field) {
       if field != "actions" {
-        "{@table.cell_text(row, field)}"
+        <Isolated text={@table.cell_text(row, field)}/>
       } else if everyone.first_where(it => it.id == row.id) is some(person) and person.may_change {
         <PersonMenu person={person} is_admin={is_admin}/>
       }
@@ -91,7 +91,7 @@ view InviteForm(is_admin: Bool) {
     }
   >
     <h2>"Invite someone"</h2>
-    <Field label="Their name" name="name" required autocomplete="off"/>
+    <Field label="Their name" name="name" dir="auto" required autocomplete="off"/>
     <Field label="Their email" name="email" type="email" required autocomplete="off"/>
     <label>
       "Their role"

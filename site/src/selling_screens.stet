@@ -87,7 +87,13 @@ view EditItemScreen(id: Text) at "/selling/{id}/edit" in MemberLayout {
 }
 
 view ItemFields(edit item: Draft<ItemDetails>, currency: Str) {
-  <Field label="What is it?" value={edit @item.title} placeholder="Rain boots, size 28" required/>
+  <Field
+    label="What is it?"
+    value={edit @item.title}
+    dir="auto"
+    placeholder="Rain boots, size 28"
+    required
+  />
   <div class="pair">
     <Field
       label="Price in {currency}"

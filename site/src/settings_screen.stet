@@ -29,7 +29,7 @@ view SettingsScreen() at "/settings" in OrganizerLayout {
       toasts.show("Settings saved", kind: :success)
     }
   >
-    <Field label="Neighborhood" value={edit @draft.name} required/>
+    <Field label="Neighborhood" value={edit @draft.name} dir="auto" required/>
     <ZonePicker zones={@zones} typed={@draft.zone.text()} on.change={@draft.zone.set(value)}/>
     <Field label="Currency" value={edit @draft.currency} required/>
     <p class="muted">

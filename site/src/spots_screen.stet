@@ -2,11 +2,12 @@
 import editing { Draft }
 import icons
 import widgets/dialog
+import ../../share/direction { isolated }
 import ../../share/spot_details { SpotDetails, SpotKind }
 import ../../src/spots { Spot }
 import ../../src/town
 import ./layout { OrganizerLayout }
-import ./parts { Empty, Field }
+import ./parts { Empty, Field, Isolated }
 import ./spot_mark { SpotMark }
 
 view SpotsScreen() at "/spots" in OrganizerLayout {
@@ -51,14 +52,17 @@ view SpotRow(spot: Spot) {
     skip if running
 
     detail = "It won't be suggested until you reopen it. Anyone who has agreed to meet there will see a warning."
-    if await dialog.confirm("Close {@name}?", detail: detail, accept: "Close it") {
+    if await dialog.confirm("Close {isolated(@name)}?", detail: detail, accept: "Close it") {
       await Server.spots.set_open(spot.id, false)
     }
   }
 
   <li>
     <SpotMark spot={spot}/>
-    <div class="grow"><strong>{@name}</strong><small>{spot.details.directions}</small></div>
+    <div class="grow">
+      <strong><Isolated text={@name}/></strong>
+      <small><Isolated text={spot.details.directions}/></small>
+    </div>
     if not spot.is_open { <span class="badge warning">"Closed"</span> }
     <button class="ghost" aria-label="Edit {@name}" on.click={@is_editing = true}>"Edit"</button>
     if spot.is_open {
@@ -114,12 +118,17 @@ view NewSpotForm() {
 }
 
 view SpotFields(edit spot: Draft<SpotDetails>) {
-  <Field label="Name" value={edit @spot.name} placeholder="School gate" required/>
+  <Field label="Name" value={edit @spot.name} dir="auto" placeholder="School gate" required/>
   <label>
     "Kind of place"
     <select value={edit @spot.kind}>
       for kind in SpotKind.all { <option value={kind.name}>{kind.label}</option> }
     </select>
   </label>
-  <Field label="Where to stand" value={edit @spot.directions} placeholder="By the bike racks"/>
+  <Field
+    label="Where to stand"
+    value={edit @spot.directions}
+    dir="auto"
+    placeholder="By the bike racks"
+  />
 }

@@ -5,6 +5,7 @@ import ../../share/schedule { Meeting, WallTime }
 import ../../src/agenda { Entry, Suggestion }
 import ../../src/moving
 import ../../src/spots { Spot }
+import ./parts { Isolated }
 import ./wording { calendar_date, day_name, time_span }
 
 pub view SuggestionPanel(entry: Entry, suggestion: Suggestion, now: WallTime, all_spots: [Spot]) {
@@ -24,7 +25,10 @@ pub view SuggestionPanel(entry: Entry, suggestion: Suggestion, now: WallTime, al
         <TimeAndSpot meeting={entry.plan.meeting} now={now} all_spots={all_spots}/>
       </div>
       <div class="suggested">
-        <dt>"Suggested by {if suggestion.is_mine { "you" } else { entry.other_person }}"</dt>
+        <dt>
+          "Suggested by "
+          if suggestion.is_mine { "you" } else { <Isolated text={entry.other_person}/> }
+        </dt>
         <TimeAndSpot meeting={suggestion.move.meeting} now={now} all_spots={all_spots}/>
       </div>
     </dl>
@@ -51,7 +55,8 @@ view TimeAndSpot(meeting: Meeting, now: WallTime, all_spots: [Spot]) {
 
   <dd>
     <b>"{day_name(meeting.date, now.date)}, {calendar_date(meeting.date)}"</b>
-    " {time_span(meeting.from, meeting.to)} at {spot.details.name}"
+    " {time_span(meeting.from, meeting.to)} at "
+    <Isolated text={spot.details.name}/>
   </dd>
 }
 

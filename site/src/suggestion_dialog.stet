@@ -3,12 +3,13 @@ import calls
 import icons
 import widgets/dialog
 import widgets/toasts
+import ../../share/direction { isolated }
 import ../../share/schedule { WallTime }
 import ../../src/agenda { Agenda, Entry }
 import ../../src/moving
 import ../../src/spots { Spot }
 import ./moment_picker { OverlapPicker }
-import ./parts { Empty }
+import ./parts { Empty, Isolated }
 import ./pick { Pick }
 import ./wording { calendar_date, price_text, time_span }
 
@@ -45,7 +46,9 @@ view OpenDialog(entry: Entry, now: WallTime, all_spots: [Spot], on.close) {
         <h2>"Suggest another time"</h2>
         if entry.may_suggest {
           <p>
-            "If {entry.other_person} accepts, {entry.plan.details.title} ({price_text(entry.plan.details.price, entry.plan.currency)})"
+            "If " <Isolated text={entry.other_person}/> " accepts, "
+            <Isolated text={entry.plan.details.title}/>
+            " ({price_text(entry.plan.details.price, entry.plan.currency)})"
             " is confirmed for the new time."
             " Until then, it stays at {calendar_date(@present.date)}, {time_span(@present.from, @present.to)}."
             if entry.suggestion is not none { " This replaces the suggestion that's waiting." }
@@ -66,7 +69,10 @@ view OpenDialog(entry: Entry, now: WallTime, all_spots: [Spot], on.close) {
           all_spots={all_spots}
           on.send={
             await Server.moving.suggest(@decision.seen, value)
-            toasts.show("Sent. Now it's up to {entry.other_person} to answer.", kind: :success)
+            toasts.show(
+              "Sent. Now it's up to {isolated(entry.other_person)} to answer.",
+              kind: :success,
+            )
             await on.close()
           }
         >

@@ -2,6 +2,7 @@
 import ../../share/schedule { Visit, weekday_name }
 import ../../src/spots { Spot }
 import ./habit_forms { VisitEditor }
+import ./parts { Isolated }
 import ./spot_mark { SpotMark }
 import ./wording { hour_text, time_span }
 
@@ -71,7 +72,7 @@ view VisitButton(visit: Visit, spot: Spot, all_spots: [Spot]) {
   >
     <SpotMark spot={spot}/>
     <span>
-      <b>{spot.details.name}</b>
+      <b><Isolated text={spot.details.name}/></b>
       " {time_span(visit.from, visit.to)}"
       if not spot.is_open { " (closed)" }
     </span>

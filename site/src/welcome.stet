@@ -1,6 +1,7 @@
 // What a visitor sees: the idea, and the form to sign in or join.
 import icons { Icon }
 import ../../src/town
+import ./parts { Isolated }
 import ./sign_in { SignInForm }
 
 pub view Welcome() {
@@ -8,7 +9,7 @@ pub view Welcome() {
 
   <main class="welcome">
     <hgroup>
-      <p class="town"><Icon name={icons.footprints}/>{@welcome?.name else ""}</p>
+      <p class="town"><Icon name={icons.footprints}/><Isolated text={@welcome?.name else ""}/></p>
       <h1>"Already Passing By"</h1>
       <p>"Cheap things from your neighbors, handed over where you'll both be anyway."</p>
     </hgroup>
