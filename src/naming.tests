@@ -63,6 +63,41 @@ test "a member can respell their own name, but can't take another's" with scenar
   })
 }
 
+test "a character that draws nothing doesn't make a new name, to rename, invite or join with"
+    with scenarios {
+  play(() => {
+    (admin, _, cy, since) = (signed_in("admin"), joined("Bo"), joined("Cy"), checkpoint())
+    anonymous().send(Server.account.join("Di", "di@example.com", "a-password", none))
+    code = mailed_code("di", since)
+    (name, reason) = each(
+      ("Bo\u{fffc}", taken),
+      ("Bo\u{fff9}", taken),
+      ("Bo\u{2800}", taken),
+      ("Bo\u{1}", taken),
+      ("\u{3164}", "Enter a name that can be seen."),
+      ("\u{2800}", "Enter a name that can be seen."),
+      ("\u{202e}oB", "sets the direction of text"),
+    )
+
+    expect rename(cy, name) fails e and e.message.contains(reason)
+    expect admin.send(Server.people.invite(name, "ed@example.com", :member)) fails e
+      and e.message.contains(reason)
+    expect anonymous().send(Server.account.join(name, "di@example.com", "a-password", code)) fails e
+      and e.message.contains(reason)
+    expect own_name(cy) == "Cy" and admin.send(Server.people.list()).size == 3
+  })
+}
+
+test "an initial makes a new name, and a Persian name can have U+200C in it" with scenarios {
+  play(() => {
+    (_, cy) = (joined("Bo"), joined("Cy"))
+    for name in ["Bo B.", "علی\u{200c}رضا"] {
+      rename(cy, name)
+      expect own_name(cy) == name
+    }
+  })
+}
+
 test "an invited or a disabled account holds its name, and a withdrawn one doesn't" with scenarios {
   play(() => {
     (admin, bo, (_, di_id)) = (signed_in("admin"), joined("Bo"), invited("di"))
