@@ -42,6 +42,30 @@ test "no change of case, spacing or encoding makes a new name" (first: Text, las
   expect key_of(unicode.nfd("{first} {last}")) == key
 }
 
+// Every character that counts for nothing, from Unicode's own lists.
+fn uncounted_characters() -> List<Char> {
+  var found: List<Char> = ['\u{fffc}', '\u{2800}']
+  for property in ["Cc", "Cf", "Default_Ignorable_Code_Point"] {
+    for range in (unicode.property_ranges(property) else never).chunks(2) {
+      for code in range[0]..=range[1] { found.push(Char.of(code) else never) }
+    }
+  }
+
+  found
+}
+
+// The last two of these are each one letter, in two parts.
+test "no character that counts for nothing makes a new name, or is a name by itself" {
+  set_time_limit(2m)
+  (start, end) =
+    each(("", "Bo"), ("B", "o"), ("Bo", ""), ("け", "\u{3099}"), ("\u{1100}", "\u{1161}"))
+  for character in uncounted_characters() {
+    expect key_of("{start}{character}{end}") == key_of("{start}{end}")
+    var db = State {}
+    expect give(edit db, "cy", "\u{200b}{character}") fails _
+  }
+}
+
 test "a member can respell their own name, but can't take another's" with scenarios, test_tabs {
   play(() => {
     (ann, bo) = (joined("Ann"), joined("Bo"))
