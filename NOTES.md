@@ -83,9 +83,9 @@ What I see:
 - A board that has no accounts is invitation-only, and stays so until an organizer opens it. One that had members under an earlier release keeps its setting.
 - An organizer who is alone on the board is pointed to inviting people. Someone who is invited counts as company, and someone who is disabled doesn't.
 - Nothing limits a week's hours or how often it changes.
-- Names are the same if they differ only in case, accents, spaces or invisible characters. I can respell my own, even if I already share it with someone. A withdrawn invitation frees its name.
+- Names are the same if they differ only in case, accents, spaces or invisible characters. Those are the control, format and default-ignorable characters, U+FFFC and U+2800. I can respell my own, even if I already share it with someone. A withdrawn invitation frees its name.
+- A member's new name is refused if it has an invisible character that sets a direction, or has nothing left once it's compared in that way. Members keep the names that they have, and one that's saved again unchanged isn't new.
 - No name, title or spot changes the order of the text around it, on a screen, in a mail or in a calendar file's title. Each reads in its own direction. Any characters in it that override or isolate a direction are saved but not shown, and a break between paragraphs is shown as a space.
-- A member's new name is refused if it has an invisible character that sets a direction. A name that's saved again unchanged isn't new.
 - Someone who is joining learns that a name is taken only after giving a valid code, which they can use again with another name.
 - An admin who is added by ADMIN_EMAIL gets the first free name of "Admin", "Admin 2" and so on.
 - Each member can have 70 visits, 20 times away, 50 items on offer and 200 MB of photos, and can post 100 items in any 24 hours. An item whose handover is called off goes back on offer even past the 50. For one item, a buyer can make 10 proposals, and each person can make 10 suggestions, undo 3 times and send 30 messages. A new proposal doesn't begin those counts again, and someone who has no suggestions left is shown no overlaps through that handover.

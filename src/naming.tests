@@ -61,8 +61,9 @@ test "no character that counts for nothing makes a new name, or is a name by its
     each(("", "Bo"), ("B", "o"), ("Bo", ""), ("け", "\u{3099}"), ("\u{1100}", "\u{1161}"))
   for character in uncounted_characters() {
     expect key_of("{start}{character}{end}") == key_of("{start}{end}")
+    alone = UserName.of("{character}") else continue  // The type itself refuses some as blank.
     var db = State {}
-    expect give(edit db, "cy", "\u{200b}{character}") fails _
+    expect give(edit db, "cy", alone) fails _
   }
 }
 

@@ -220,3 +220,15 @@ test "names and titles that were saved with invisible characters are kept" {
     expect entry.standing is :upcoming and entry.plan.details.title == "Bike\u{202e}"
   })
 }
+
+test "members keep names that would now be refused, and nobody else can take them" {
+  play_misnamed(() => {
+    (ann, bo, cy) = (signed_in("ann"), signed_in("bo"), signed_in("cy"))
+    for member in [copy ann, copy bo, copy cy] { rename(member, own_name(member)) }
+    expect rename(ann, "ANN\u{202e}") fails e and e.message.contains("sets the direction of text")
+
+    rename(bo, "Bob")
+    expect rename(ann, "Bo") fails e and e.message.contains("already has that name")
+    expect own_name(ann) == "Ann\u{202e}" and own_name(cy) == "Bo\u{fffc}"
+  })
+}
