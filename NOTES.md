@@ -1,5 +1,8 @@
 # Notes
 
+## Open questions
+- Should Add to calendar ask the server first? A file has the time and the version that its card showed. So a screen that's offline or out of date can still give an old time after another has given the new one. That file has the lower version, against the letter of rule 20, so a calendar keeps the right time. Asking first would stop the button from working offline.
+
 ## Rules that must always hold
 Who may see and do what:
 - A **visitor** sees the board's name, and can sign in, or join if the board is open. They see nothing else.
@@ -70,7 +73,7 @@ What I see:
 - An item isn't held during those ten minutes. An undo is refused while the item is promised to someone else or no longer on offer, the buyer is disabled, the time has begun, the spot is closed, or a week no longer fits. The card then says why in place of Undo, which returns if that changes in time.
 - For those ten minutes, the card is at the top of Handovers, under Just ended, with the latest first. It's only there for the person who ended it, and only if they have an undo left.
 - An undo counts as a change to the handover, so a step from a screen that showed it before that undo is refused.
-- A calendar file keeps its event's identity, and its version goes up with each new proposal, move, change of the board's zone and renaming of a spot. It's higher than in any file from an earlier release. A file has the time and the version that its card showed, so one from a screen that's offline can't replace a newer one.
+- A calendar file keeps its event's identity, and its version goes up with each new proposal, move, change of the board's zone and renaming of a spot. It's higher than in any file from an earlier release.
 - The other person is mailed both times and spots when a time is suggested, accepted, turned down or taken back.
 - A mail that's held up until its handover has changed again is still sent, but says so first, and its subject is "An earlier step in your handover". An undo or any step with a suggestion counts as a change, but a mail about a message is only overtaken by a new proposal or a move.
 - A seller gets at most 50 mails a day from one buyer about proposals that they haven't confirmed. The rest only show on the page, and a restart begins the count again. An answer to the seller's own suggestion isn't counted, and is always mailed.

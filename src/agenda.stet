@@ -69,8 +69,8 @@ export query mine(user: User, db: State, now: Now) -> Agenda {
 
   // Nobody agrees to a handover, or turns up for one, without being told that its item was edited.
   claim succeeds and every entry in result.entries {
-    if entry.plan.stage is :proposed | :confirmed and not entry.is_edited {
-      db.listings.get(entry.item_id)?.details == entry.plan.details
+    if db.saved_handover(entry.plan.id) is some(saved) and saved.stage is :proposed | :confirmed {
+      entry.is_edited or db.listings.get(saved.item_id)?.details == saved.terms.details
     }
   }
 
@@ -109,7 +109,7 @@ fn describe(db: State, user: User, id: Str, saved: Handover, clock: TownClock) -
   claim result.plan == arranging.plan_of(db, id, saved)
   claim shows_suggestion(result, user, saved)
   claim if saved.stage is :proposed | :confirmed and not result.is_edited {
-    db.listings.get(result.item_id)?.details == saved.terms.details
+    db.listings.get(saved.item_id)?.details == saved.terms.details
   }
 
   claim (result.standing is :upcoming)
