@@ -1,8 +1,5 @@
 # Notes
 
-## Open questions
-- Should Add to calendar ask the server first? A file has the time and the version that its card showed. So a screen that's offline or out of date can still give an old time after another has given the new one. That file has the lower version, against the letter of rule 20, so a calendar keeps the right time. Asking first would stop the button from working offline.
-
 ## Rules that must always hold
 Who may see and do what:
 - A **visitor** sees the board's name, and can sign in, or join if the board is open. They see nothing else.
@@ -45,7 +42,7 @@ What I see:
 
 18. Once I've picked a time, the page never sends another in its place.
 19. We both see the item and price that we agreed, whatever was edited and whatever anyone is called.
-20. Of two calendar files for one handover at different times, the later file has the higher version.
+20. Of two calendar files that up-to-date screens give for one handover at different times, the later file has the higher version.
 
 ## Other rules
 - All times are on the board's own clock, in the zone that an organizer chooses. An hour that the clocks skip doesn't count toward the ten minutes. An overlap that has ten minutes outside that hour is shown whole, but no handover is suggested that starts in that hour, and a proposal without ten real minutes is refused. An hour that they repeat is offered only the first time.
