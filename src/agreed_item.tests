@@ -2,7 +2,7 @@
 import calls { Edit }
 import random { Rng }
 import test_tabs { BrowserTab, css }
-import server/scenarios { wait }
+import server/scenarios { checkpoint, wait }
 import ../share/item_details { Category, ItemDetails }
 import ./helpers {
   Village, call_off_first, confirm_first, in_march, march, suggest_time, with_a_proposal,
@@ -87,6 +87,27 @@ test "the card that asks about another time says that the item was edited, as it
     confirm_first(village.ann)
     suggest_time(village.ann, in_march(village.gate, 4, "08:30"))
     expect notices(village.bo.open_tab("/handovers")) == [edited, edited]
+  })
+}
+
+test "an edited kite that's handed over is a kite in Bo's mail and on his page, with no notice" {
+  play(() => {
+    (village, since) = (with_a_proposal(), checkpoint())
+    Village { ann, bo, kite, .. } = village
+    edit_kite(village, bike)
+    confirm_first(ann)
+    wait(1m)
+    ann.send(Server.arranging.complete(first_plan(ann)))
+    wait(1m)
+    mail = since.outgoing_calls("MAIL Bo@example.com")
+    expect mail.map(call => call.header("subject")) == ["Your handover is confirmed", "Handed over"]
+    expect mail.all(call => call.body.lines()[2] == "Kite" and not call.body.contains("Bike"))
+
+    tab = bo.open_tab("/items/{kite}")
+    expect heading(tab) == ["Kite", "$3", "Handed over"]
+    expect set_apart(tab)
+      == ["Edited since: not what you agreed", "Bike · $90 · Other", "A red bike"]
+    expect tab.count(css(".ticket")) == 1 and notices(tab).is_empty()
   })
 }
 

@@ -3,9 +3,13 @@ import calls { Edit }
 import test_tabs { BrowserTab }
 import server/scenarios { kill, start }
 import ../share/spot_details { SpotDetails }
+import ./moving
 import ./spots
 import ./account { signed_in }
-import ./helpers { Village, agree_on, call_off_first, in_march, with_a_confirmed_handover }
+import ./helpers {
+  Village, agree_on, call_off_first, first_move, in_march, suggest_time, undo_first,
+  with_a_confirmed_handover,
+}
 import ./main { play }
 import ./town { change_settings }
 import ./upgrade { play_misnamed }
@@ -66,6 +70,32 @@ test "a spot's new name is a later version too, and a change that alters no even
     renaming = Edit.of(SpotDetails { name: "Gate" }, SpotDetails { name: "Station" })
     _ = admin.send(Server.spots.update(gate, renaming))
     expect add_to_calendar(tab) == (Event { ..first, version: first.version + 1, place: "Station" })
+  })
+}
+
+test "a suggestion that's turned down, and calling off and undoing that, leave the file as it was" {
+  play(() => {
+    Village { ann, bo, gate, .. } = with_a_confirmed_handover()
+    tab = ann.open_tab("/handovers")
+    tab.click("Add to calendar")
+    suggest_time(bo, in_march(gate, 4, "08:30"))
+    ann.send(Server.moving.turn_down(first_move(ann)))
+    call_off_first(ann)
+    undo_first(ann)
+    tab.reload()
+    tab.click("Add to calendar")
+
+    files = tab.downloads().map(file => {
+      file.text()
+        .lines()
+        .filter(line => not line.starts_with("DTSTAMP:"))
+        .map(line => Text(line.trim()))
+    })
+
+    expect files.size == 2 and files[1] == files[0]
+    for line in ["SUMMARY:Bring Kite for Bo", "SEQUENCE:1", "DTSTART:20270302T083000Z"] {
+      expect files[0].has(line)
+    }
   })
 }
 

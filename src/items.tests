@@ -1,7 +1,9 @@
 import test_tabs { css }
 import server/scenarios { kill, start, wait }
 import ./account { joined, signed_in }
-import ./helpers { Village, agree_on, in_march, post_item, set_up_village }
+import ./helpers {
+  Village, agree_on, call_off_first, in_march, post_item, set_up_village, with_a_confirmed_handover,
+}
 import ./main { play }
 
 with scenarios
@@ -45,6 +47,20 @@ test "a member can offer 50 items at once" {
     ann.send(Server.items.withdraw(first))
     _ = post_item(ann, "Hat")
     expect ann.send(Server.items.put_back(first)) fails e and e.message.contains("up to 50")
+  })
+}
+
+test "an item whose handover is called off goes back on offer past the 50, and counts" {
+  play(() => {
+    Village { ann, bo, .. } = with_a_confirmed_handover()
+    mugs = List.filled_by(50, _ => post_item(ann, "Mug"))
+    call_off_first(bo)
+    expect ann.send(Server.items.mine()).count(item => item.availability is :on_offer) == 51
+
+    limit = "You can offer up to 50 items at once. Withdraw one first."
+    expect post_item(ann, "Hat") fails e and e.message == limit
+    ann.send(Server.items.withdraw(mugs[0]))
+    expect post_item(ann, "Hat") fails e and e.message == limit
   })
 }
 

@@ -174,6 +174,24 @@ test "the card says why there's no Undo while the item is promised to someone el
   })
 }
 
+test "a handover that didn't happen can't be brought back, and its item is on offer again" {
+  play(() => {
+    village = with_a_confirmed_handover()
+    wait(24h)
+    ann = village.ann.open_tab("/handovers")
+    ann.click("It didn't happen")
+    ann.click("Call it off")
+    expect tickets(ann, "Just ended")
+      == "Today, Mar 2, 8:30–8:40 AM, Kite, To Bo · $3, You called it off, Gate"
+    expect ann.texts(css("[aria-label='Just ended'] .alert"))
+      == ["This can't be undone now. That time has passed."]
+    expect not ann.is_visible("Undo")
+    expect tickets(ann, "Needs your answer")
+      == "Saturday, Mar 6, 11:00–11:10 AM, Kite, To Cy · $3, Proposed, Library"
+    expect village.cy.open_tab("/").texts(css(".item-card h3")) == ["Kite"]
+  })
+}
+
 test "all that can be undone are at the top, the latest first, and then go under Ended" {
   play(() => {
     Village { ann, bo, gate, .. } = set_up_village()

@@ -3,9 +3,14 @@ import calls { Seen }
 import test_tabs { css }
 import server/scenarios { TestClient, checkpoint, wait }
 import ../share/schedule { Absence, Visit }
+import ./agenda { tickets }
 import ./arranging
-import ./helpers { Village, confirm_first, first_plan, habit, march, standings, with_a_proposal }
+import ./helpers {
+  Village, add_habit, confirm_first, first_plan, habit, march, standings, with_a_confirmed_handover,
+  with_a_proposal,
+}
 import ./main { play }
+import ./people { id_of }
 import ./spots
 import ./week
 
@@ -90,5 +95,53 @@ test "My week says nothing of a handover that's no longer upcoming" {
     go_away(ann)
     if each(true, false) { wait(24h) } else { ann.send(Server.arranging.call_off(first_plan(ann))) }
     expect not is_warned_on_week(ann)
+  })
+}
+
+test "once its buyer is disabled, a handover can be ended but not moved or brought back" {
+  play(() => {
+    Village { admin, ann, .. } = with_a_confirmed_handover()
+    wait(1m)
+    since = checkpoint()
+    admin.send(Server.people.set_disabled(id_of(admin, "Bo"), true))
+    tab = ann.open_tab("/handovers")
+    expect tab.texts(css("[aria-label=Upcoming] .alert"))
+      == ["They're no longer a member of this board."]
+    expect tab.texts(css("[aria-label=Upcoming] .steps > *"))
+      == ["Add to calendar", "Mark as handed over", "Call off"]
+
+    tab.click("Call off")
+    tab.click("Call it off")
+    expect tab.texts(css("[aria-label='Just ended'] .alert"))
+      == ["This can't be undone now. The buyer is no longer a member."]
+    wait(1m)
+    expect since.outgoing_calls("MAIL").is_empty()
+  })
+}
+
+test "a handover whose spot is closed has a warning and no mail, and can move to another spot" {
+  play(() => {
+    Village { admin, ann, bo, gate, library, .. } = with_a_confirmed_handover()
+    wait(1m)
+    since = checkpoint()
+    admin.send(Server.spots.set_open(gate, false))
+    wait(1m)
+    expect since.outgoing_calls("MAIL").is_empty()
+    expect warnings(bo) == ["An organizer has closed this spot."]
+
+    add_habit(bo, library, [6], "10:00", "11:00")
+    tab = bo.open_tab("/handovers")
+    tab.click("Suggest another time")
+    expect tab.texts(css(".overlap")) == [
+      "Saturday, Mar 6 10:00–11:00 AM at Library",
+      "Next Saturday, Mar 13 10:00–11:00 AM at Library",
+    ]
+
+    tab.click("Suggest Mar 6, 10:00–10:10 AM")
+    ann.open_tab("/handovers").click("Accept new time")
+    wait(10s)
+    expect tickets(tab, "Upcoming")
+      == "Saturday, Mar 6, 10:00–10:10 AM, Kite, From Ann · $3, Confirmed, Library"
+    expect warnings(bo).is_empty()
   })
 }

@@ -1,7 +1,7 @@
 import test_tabs { BrowserTab, css }
-import server/scenarios
+import server/scenarios { wait }
 import ./account { joined, signed_in }
-import ./helpers { add_habit, add_spot, standings, with_a_proposal }
+import ./helpers { add_habit, add_spot, march, standings, with_a_proposal }
 import ./main { play }
 import ./spots
 import ./board
@@ -91,6 +91,23 @@ test "a week can't have an unknown or closed spot, or more than 70 times" {
     expect add_habit(ann, "moon", [1], "08:00", "09:00") fails e and e.kind is :not_found
     admin.send(Server.spots.set_open(gate, false))
     expect add_habit(ann, gate, [1], "10:00", "10:40") fails e and e.message.contains("closed")
+  })
+}
+
+test "a member can list 20 times away, not counting one that's repeated or has passed" {
+  play(() => {
+    cy = joined("Cy")
+    for day in 2..=21 { cy.send(Server.week.add_absence(march(day), march(day))) }
+    one_more = Server.week.add_absence(march(22), march(22))
+    expect cy.send(one_more) fails e
+      and e.message == "You can list up to 20 times away. Remove one first."
+    cy.send(Server.week.add_absence(march(5), march(5)))
+    expect cy.send(Server.week.mine()).absences.size == 20
+
+    wait(48h)
+    cy.send(one_more)
+    expect cy.send(Server.week.mine()).absences.map(it => Int(it.first.day))
+      == List.filled_by(20, i => i + 3)
   })
 }
 
