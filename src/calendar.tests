@@ -12,7 +12,7 @@ import ./helpers {
 }
 import ./main { play }
 import ./town { change_settings }
-import ./upgrade { play_misnamed }
+import ./upgrade { misnamed_board, play_upgraded }
 
 with scenarios, test_tabs
 
@@ -100,7 +100,7 @@ test "a suggestion that's turned down, and calling off and undoing that, leave t
 }
 
 test "a file is a later version than one from an earlier release, which has since changed zone" {
-  play_misnamed(() => {
+  play_upgraded(misnamed_board, () => {
     earlier = Event {
       id: "0668a13e1031c00fbbda0f47790af502",
       version: 1,

@@ -14,7 +14,7 @@ import ./week { add_by_form }
 import ./account { joined, signed_in }
 import ./main { play }
 import ./naming { own_name, rename }
-import ./upgrade { play_misnamed }
+import ./upgrade { misnamed_board, play_upgraded }
 
 with scenarios, test_tabs
 
@@ -25,7 +25,7 @@ fn is_price_at_the_right(tab: BrowserTab) -> Bool {
 }
 
 test "a name and a title that were saved with U+202E don't turn the price around" {
-  play_misnamed(() => {
+  play_upgraded(misnamed_board, () => {
     tab = signed_in("bo").open_tab("/handovers")
     expect is_price_at_the_right(tab) and tab.texts(css(".deal")) == ["From Ann · $91"]
     tab.click("Suggest another time")
@@ -36,7 +36,7 @@ test "a name and a title that were saved with U+202E don't turn the price around
 }
 
 test "an Arabic or a Hebrew name is welcome, and the price comes after it" {
-  play_misnamed(() => {
+  play_upgraded(misnamed_board, () => {
     name = each("سارة", "שרה")
     rename(signed_in("ann"), name)
     tab = signed_in("bo").open_tab("/handovers")

@@ -1,9 +1,4 @@
-// These scenes start on data that an earlier release wrote, the one that saved/0002 describes. It
-// played `with_a_proposal`, and then:
-// - Ann confirmed Cy's proposal for her boots, which cost $3 as the kite does.
-// - A second member, annie@example.com, took the name Ann.
-// - Olga became an admin, and disabled the first, who is named Admin.
-// Nobody touched the settings.
+// These scenes start on data that earlier releases wrote.
 import test_tabs { css }
 import server/scenarios { checkpoint, kill, set_peer, start, wait }
 import ./account { joined, signed_in }
@@ -19,19 +14,23 @@ import ./agenda
 
 with scenarios
 
-const journal_0: [u8] = embed "../test/earlier_board/state.0"
-const journal_1: [u8] = embed "../test/earlier_board/state.1"
-const journal_end: [u8] = embed "../test/earlier_board/state.end"
-
-fn play_upgraded(scene: fn()) {
-  play_from(
-    [("data/state.0", journal_0), ("data/state.1", journal_1), ("data/state.end", journal_end)],
-    scene,
-  )
+// `board` has the files of the folder that the release saved in.
+pub fn play_upgraded(board: [(Str, [u8])], scene: fn()) {
+  paths = board.map(((name, _)) => "data/{name}")
+  play_from(List.filled_by(board.size, i => (paths[i][..], board[i].1)), scene)
 }
 
+// ## The release before handovers had currencies
+// That one, which saved/0002 describes, played `with_a_proposal`, and then:
+// - Ann confirmed Cy's proposal for her boots, which cost $3 as the kite does.
+// - A second member, annie@example.com, took the name Ann.
+// - Olga became an admin, and disabled the first, who is named Admin.
+// Nobody touched the settings.
+
+const earlier_board = embed "../test/earlier_board/"
+
 test "an earlier release's board opens, with its members and their handovers" with test_tabs {
-  play_upgraded(() => {
+  play_upgraded(earlier_board, () => {
     ann = signed_in("ann")
     expect standings(ann) == [:to_answer, :upcoming]
     expect ann.open_tab("/handovers").texts(css(".deal")) == ["To Bo · $3", "To Cy · $3"]
@@ -39,7 +38,7 @@ test "an earlier release's board opens, with its members and their handovers" wi
 }
 
 test "an earlier release's handovers keep the currency that they showed" with test_tabs {
-  play_upgraded(() => {
+  play_upgraded(earlier_board, () => {
     (ann, olga) = (signed_in("ann"), signed_in("olga"))
     for currency in ["GBP", "JPY"] {
       change_settings(olga, town => town.currency = currency)
@@ -55,7 +54,7 @@ test "an earlier release's handovers keep the currency that they showed" with te
 }
 
 test "a handover that has no currency of its own keeps the one that it showed when it's moved" {
-  play_upgraded(() => {
+  play_upgraded(earlier_board, () => {
     (ann, bo) = (signed_in("ann"), signed_in("bo"))
     change_settings(signed_in("olga"), town => town.currency = "JPY")
     suggest_time(ann, in_march(first_plan(ann).value.meeting.spot_id, 4, "08:30"))
@@ -65,13 +64,13 @@ test "a handover that has no currency of its own keeps the one that it showed wh
 }
 
 test "an earlier release's board is still open, though nobody touched its settings" {
-  play_upgraded(() => {
+  play_upgraded(earlier_board, () => {
     expect not joined("Di").send(Server.town.settings()).is_invitation_only
   })
 }
 
 test "two members who already share a name carry on, until one gives it up" {
-  play_upgraded(() => {
+  play_upgraded(earlier_board, () => {
     (ann, annie) = (signed_in("ann"), signed_in("annie"))
     expect own_name(ann) == "Ann" and own_name(annie) == "Ann"
     gate = copy ann.send(Server.spots.list())[0].id
@@ -87,7 +86,7 @@ test "two members who already share a name carry on, until one gives it up" {
 }
 
 test "an admin who is added after the upgrade is Admin 2, and the board stays open" {
-  play_upgraded(() => {
+  play_upgraded(earlier_board, () => {
     kill()
     start(["ADMIN_EMAIL=pat@example.com"])
     pat = signed_in("pat")
@@ -99,23 +98,10 @@ test "an admin who is added after the upgrade is Admin 2, and the board stays op
 // That one, which saved/0004 describes, played `with_a_proposal`. Cy then proposed March 6 at
 // 11:00, Bo asked "Does it fly?", and Ann confirmed Bo's handover while the mail relay was down.
 
-const confirmed_0: [u8] = embed "../test/confirmed_board/state.0"
-const confirmed_1: [u8] = embed "../test/confirmed_board/state.1"
-const confirmed_end: [u8] = embed "../test/confirmed_board/state.end"
-
-fn play_confirmed(scene: fn()) {
-  play_from(
-    [
-      ("data/state.0", confirmed_0),
-      ("data/state.1", confirmed_1),
-      ("data/state.end", confirmed_end),
-    ],
-    scene,
-  )
-}
+const confirmed_board = embed "../test/confirmed_board/"
 
 test "a handover that was confirmed before the upgrade stands, and its mail is still sent" {
-  play_confirmed(() => {
+  play_upgraded(confirmed_board, () => {
     since = checkpoint()
     expect standings(signed_in("ann")) == [:upcoming, :on_hold]
     wait(30m)
@@ -125,7 +111,7 @@ test "a handover that was confirmed before the upgrade stands, and its mail is s
 }
 
 test "a handover that was confirmed before the upgrade can be moved, ten suggestions each" {
-  play_confirmed(() => {
+  play_upgraded(confirmed_board, () => {
     (ann, bo) = (signed_in("ann"), signed_in("bo"))
     gate = copy first_plan(bo).value.meeting.spot_id
     for _ in 1..=10 { suggest_time(bo, in_march(gate, 9, "08:30")) }
@@ -140,7 +126,7 @@ test "a handover that was confirmed before the upgrade can be moved, ten suggest
 }
 
 test "a confirmation that was queued before the upgrade is an earlier step once it's been moved" {
-  play_confirmed(() => {
+  play_upgraded(confirmed_board, () => {
     since = checkpoint()
     set_peer("smtp", :down)
     (ann, bo) = (signed_in("ann"), signed_in("bo"))
@@ -157,19 +143,10 @@ test "a confirmation that was queued before the upgrade is an earlier step once 
 // That one, which saved/0005 describes, played `with_two_proposals`. Ann confirmed Cy's, and Cy
 // called it off. Ann then declined Bo's while the mail relay was down. All that was at 9:00.
 
-const ended_0: [u8] = embed "../test/ended_board/state.0"
-const ended_1: [u8] = embed "../test/ended_board/state.1"
-const ended_end: [u8] = embed "../test/ended_board/state.end"
-
-fn play_ended(scene: fn()) {
-  play_from(
-    [("data/state.0", ended_0), ("data/state.1", ended_1), ("data/state.end", ended_end)],
-    scene,
-  )
-}
+const ended_board = embed "../test/ended_board/"
 
 test "handovers that ended before the upgrade stay ended, and their mail is still sent" {
-  play_ended(() => {
+  play_upgraded(ended_board, () => {
     since = checkpoint()
     expect signed_in("ann").send(Server.agenda.mine()).entries.map(entry => entry.plan.stage)
       == [:declined, :called_off(:buyer)]
@@ -180,7 +157,7 @@ test "handovers that ended before the upgrade stay ended, and their mail is stil
 }
 
 test "a handover that ended before the upgrade can't be undone, but its next ending can" {
-  play_ended(() => {
+  play_upgraded(ended_board, () => {
     (ann, bo, cy) = (signed_in("ann"), signed_in("bo"), signed_in("cy"))
     for member in [copy ann, cy] {
       expect first_entry(member).undo is none
@@ -202,19 +179,10 @@ test "a handover that ended before the upgrade can't be undone, but its next end
 // - Bo's handover of her $91 "Bike", also with U+202E, was confirmed and then moved to March 2.
 // - Bo added it to his calendar, and then the board's zone went from UTC to New York.
 
-const misnamed_0: [u8] = embed "../test/misnamed_board/state.0"
-const misnamed_1: [u8] = embed "../test/misnamed_board/state.1"
-const misnamed_end: [u8] = embed "../test/misnamed_board/state.end"
-
-pub fn play_misnamed(scene: fn()) {
-  play_from(
-    [("data/state.0", misnamed_0), ("data/state.1", misnamed_1), ("data/state.end", misnamed_end)],
-    scene,
-  )
-}
+pub const misnamed_board = embed "../test/misnamed_board/"
 
 test "names and titles that were saved with invisible characters are kept" {
-  play_misnamed(() => {
+  play_upgraded(misnamed_board, () => {
     expect own_name(signed_in("ann")) == "Ann\u{202e}" and own_name(signed_in("cy")) == "Bo\u{fffc}"
     entry = first_entry(signed_in("bo"))
     expect entry.standing is :upcoming and entry.plan.details.title == "Bike\u{202e}"
@@ -222,7 +190,7 @@ test "names and titles that were saved with invisible characters are kept" {
 }
 
 test "members keep names that would now be refused, and nobody else can take them" {
-  play_misnamed(() => {
+  play_upgraded(misnamed_board, () => {
     (ann, bo, cy) = (signed_in("ann"), signed_in("bo"), signed_in("cy"))
     for member in [copy ann, copy bo, copy cy] { rename(member, own_name(member)) }
     expect rename(ann, "ANN\u{202e}") fails e and e.message.contains("sets the direction of text")
