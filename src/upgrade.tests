@@ -200,3 +200,30 @@ test "members keep names that would now be refused, and nobody else can take the
     expect own_name(ann) == "Ann\u{202e}" and own_name(cy) == "Bo\u{fffc}"
   })
 }
+
+// ## A release with every kind of mail
+// That one, which saved/0008 describes, played `set_up_village`. The mail relay then went down, and
+// Bo proposed for four of Ann's items:
+// - The kite: she suggested another time, and he accepted.
+// - The boots: she confirmed and suggested another time, and he turned that down.
+// - The atlas: he wrote, took his proposal back, and undid that.
+// - The lamp: she suggested another time.
+
+const queued_board = embed "../test/queued_board/"
+
+test "mail that was queued before the upgrade is sent, and knows whether it's an earlier step" {
+  play_upgraded(queued_board, () => {
+    since = checkpoint()
+    wait(30m)
+    mail = since.outgoing_calls("MAIL")
+    news = mail.filter(call => call.header("subject") != "An earlier step in your handover")
+    expect mail.size == 13
+    expect news.map(call => call.body.lines()[..5].join("|")).sorted() == [
+      "Ann has suggested another time:||Lamp|Present time: Gate, Tuesday, March 2 at 08:30|Suggested time: Gate, Thursday, March 4 at 08:40",
+      "Bo has accepted the time that you suggested:||Kite|Now confirmed for: Gate, Thursday, March 11 at 08:30|Instead of: Gate, Tuesday, March 9 at 08:30",
+      "Bo has brought back this proposal, which isn't confirmed yet:||Atlas|Gate, Thursday, March 4 at 08:30|",
+      "Bo has left you a message about this handover:||Atlas|Gate, Thursday, March 4 at 08:30|",
+      "Bo has turned down the time that you suggested:||Boots|Present time: Gate, Tuesday, March 9 at 08:30|Suggested time: Gate, Thursday, March 11 at 08:40",
+    ]
+  })
+}
