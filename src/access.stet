@@ -286,12 +286,7 @@ const max_suggestions = 10
 pub fn suggestion_refusal(db: State, user: User, saved: Handover, clock: TownClock) -> Text? {
   if step_refusal(user, saved, :suggest, clock) is some(reason) { return Text(reason) }
   if obstacles.at_any_time(db, saved) is some(obstacle) { return Text(obstacle.message) }
-  made = match side(user, saved) {
-    :buyer => saved.suggestions_by_buyer
-    :seller => saved.suggestions_by_seller
-  }
-
-  if made < max_suggestions { return none }
+  if saved.suggestions_by(side(user, saved)) < max_suggestions { return none }
   "You've made {max_suggestions} suggestions for this handover, which is the limit."
 }
 
@@ -321,11 +316,6 @@ const max_undos = 3
 pub fn undo_refusal(user: User, saved: Handover, ending: Ending, now: Moment) -> Text? {
   if ending.by != side(user, saved) { return "Only the person who ended a handover can undo that." }
   if now - ending.at >= time_to_undo { return "The ten minutes for undoing this are over." }
-  made = match ending.by {
-    :buyer => saved.undos_by_buyer
-    :seller => saved.undos_by_seller
-  }
-
-  if made < max_undos { return none }
+  if saved.undos_by(ending.by) < max_undos { return none }
   "You've used Undo {max_undos} times for this handover, which is the limit."
 }

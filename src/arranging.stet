@@ -126,11 +126,7 @@ export mutation undo(user: User, edit db: State, edit tx: Tx, seen: Seen<Plan>) 
   // one would take someone else's promise for its own.
   check_can_go_ahead(db, user, saved, tx.now)
   var restored = saved.at_stage(if ending.was_confirmed { :confirmed } else { :proposed })
-  match ending.by {
-    :buyer => restored.undos_by_buyer += 1
-    :seller => restored.undos_by_seller += 1
-  }
-
+  restored.undos_by(ending.by) += 1
   tell_other(edit tx, restored, if ending.was_confirmed { :handover_back } else { :proposal_back })
   save(edit db, seen.value.id, restored)
 }

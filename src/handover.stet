@@ -56,6 +56,16 @@ pub fn Handover.at_meeting(self, meeting: Meeting) -> Handover {
   Handover { ..self, terms: Terms { ..@terms, meeting } }
 }
 
+pub fn Handover.suggestions_by(self, side: Side) -> edit Int {
+  if side is :buyer { return @suggestions_by_buyer }
+  @suggestions_by_seller
+}
+
+pub fn Handover.undos_by(self, side: Side) -> edit Int {
+  if side is :buyer { return @undos_by_buyer }
+  @undos_by_seller
+}
+
 pub fn Handover.suggestion_count(self) -> Int { @suggestions_by_buyer + @suggestions_by_seller }
 
 pub fn Handover.undo_count(self) -> Int { @undos_by_buyer + @undos_by_seller }

@@ -77,11 +77,7 @@ export mutation suggest(
   arranging.check_can_go_ahead(db, user, saved.at_meeting(meeting), tx.now)
   by = access.side(user, saved)
   saved.suggestion = Suggestion { by, meeting }
-  match by {
-    :buyer => saved.suggestions_by_buyer += 1
-    :seller => saved.suggestions_by_seller += 1
-  }
-
+  saved.suggestions_by(by) += 1
   tell_other(edit tx, saved, :suggested, suggested: meeting)
   arranging.save(edit db, seen.value.id, saved)
 }
