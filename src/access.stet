@@ -7,6 +7,7 @@ import ../share/schedule { Meeting }
 import ./handover { Ending, Handover, Side, Stage, Suggestion }
 import ./meeting_specs { contains, is_soonest_first }
 import ./obstacles
+import ./progress { Progress }
 import ./routine { Routine }
 import ./state { Listing, Spot, State }
 import ./town_clock { TownClock }
@@ -222,15 +223,6 @@ pub fn own_proposal(db: State, user: User, item_id: Str) -> (Text, Handover)? {
   (id, saved)
 }
 
-pub data Progress {
-  stage: Stage,
-  proposal_count: Int,
-  suggestion_count: Int,
-  move_count: Int,
-  undo_count: Int,
-  has_suggestion: Bool,
-}
-
 // How far a handover has got, for a mail to this member, who isn't signed in.
 pub fn progress(db: State, member_id: Str, item_id: Str, buyer_id: Str) -> Progress? {
   claim if result is not none {
@@ -241,15 +233,7 @@ pub fn progress(db: State, member_id: Str, item_id: Str, buyer_id: Str) -> Progr
 
   (_, stored) = try db.handovers.find(it => it.item_and_buyer, (item_id, buyer_id))
   saved = try stored.read(private_rows.read_as(stored.owner))
-  if not saved.involves(member_id) { return none }
-  Progress {
-    stage: saved.stage,
-    proposal_count: saved.proposal_count,
-    suggestion_count: saved.suggestion_count(),
-    move_count: saved.move_count,
-    undo_count: saved.undo_count(),
-    has_suggestion: saved.suggestion is not none,
-  }
+  if saved.involves(member_id) { Progress.of(saved) } else { none }
 }
 
 pub fn side(user: User, saved: Handover) -> Side {

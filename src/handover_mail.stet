@@ -1,5 +1,6 @@
 // The mail that tells each person what the other has done about a handover.
 import error
+import format { Flat }
 import json { Json }
 import smtp
 import time { Date }
@@ -13,7 +14,8 @@ import ../share/schedule { Meeting, Minute, time_at }
 import ./access
 import ./account
 import ./account_mail
-import ./handover { Handover, Stage }
+import ./handover { Handover, Side, Stage }
+import ./progress { Counts, Progress }
 import ./state { database, State }
 
 pub type Event =
@@ -48,38 +50,36 @@ table wording(event: Event) -> (Str, Str) {
   :handover_back => ("Your handover is back on", "has brought back this handover, which is confirmed again")
 }
 
-// How far the handover had got. A buyer's first proposal for an item is number 1.
-data Proposal {
-  item_id: Text,
-  buyer_id: Text,
-  number: Int,
-  suggestion_count: Int = 0,
-  move_count: Int = 0,
-  was_confirmed: Bool = false,
-  undo_count: Int = 0,
-}
+// Which handover a letter is about, and how it stood when that was written.
+data Snapshot { item_id: Text, buyer_id: Text, counts: Flat<Counts>, was_confirmed: Bool = false }
 
-Proposal is Json
+Snapshot is Json
 
 data Appointment { spot_id: Text, date: Date, start: Minute }
 
 Appointment is Json
 
-// This is saved with the change that caused it, so it's sent even after a crash.
+fn Appointment.of(meeting: Meeting) -> Appointment {
+  Appointment { spot_id: meeting.spot_id, date: meeting.date, start: meeting.from }
+}
+
+// This is saved with the change that caused it, so it's sent even after a crash. `Flat` and `as`
+// keep it in the form that earlier releases queued.
 data Letter {
   event: Event,
   from_id: Text,
   to_id: Text,
   title: Text,
-  spot_id: Text,
-  date: Date,
-  start: Minute,
-  proposal: Proposal? = none,  // Letters that an earlier release queued have none.
+  present: Flat<Appointment>,
+  snapshot: Snapshot? = none,  // Letters that an earlier release queued have none.
   is_unasked: Bool = false,  // It's from a buyer, about something that the seller hasn't agreed to.
   suggested: Appointment? = none,
 }
 
-Letter is Json { is_saved = true }
+Letter is Json {
+  is_saved = true
+  snapshot as "proposal"
+}
 
 data Letters {}
 
@@ -90,33 +90,23 @@ Letters is jobs.Queue {
 
 // Queues a mail to whichever of the two didn't make this change.
 pub fn tell_other(edit tx: Tx, about: Handover, event: Event, suggested: Meeting? = none) {
-  meeting = about.terms.meeting
   to_id = about.other_than(tx.user_id)
   letter = Letter {
     event,
     from_id: tx.user_id,
     to_id,
     title: about.terms.details.title,
-    spot_id: meeting.spot_id,
-    date: meeting.date,
-    start: meeting.from,
-    proposal: Proposal {
+    present: Flat(Appointment.of(about.terms.meeting)),
+    snapshot: Snapshot {
       item_id: about.item_id,
       buyer_id: about.buyer_id,
-      number: about.proposal_count,
-      suggestion_count: about.suggestion_count(),
-      move_count: about.move_count,
+      counts: Flat(Counts.of(about)),
       was_confirmed: about.stage is :confirmed,
-      undo_count: about.undo_count(),
     },
     is_unasked: to_id == about.seller_id
       and about.stage is :proposed
       and event is not :accepted | :turned_down,
-    suggested: suggested.map(it => Appointment {
-      spot_id: it.spot_id,
-      date: it.date,
-      start: it.from,
-    }),
+    suggested: suggested.map(it => Appointment.of(it)),
   }
 
   Letters {}.add(edit tx, to_id, letter)
@@ -165,31 +155,39 @@ fn send(letter: Letter) {
 
 const overtaken_warning = "This handover has changed again. The link shows how it stands now."
 
-// A letter that has to be tried again can arrive after a later one.
+// A letter that has to be tried again can arrive after a later one. Any later step overtakes it,
+// since even a confirmation that still stands could be taken for the answer to a later suggestion.
+// But a message is still worth reading until the handover has a new time.
 fn is_overtaken(db: State, letter: Letter) -> Bool {
-  sent = letter.proposal else return false
-  latest = access.progress(db, letter.to_id, sent.item_id, sent.buyer_id)
+  snapshot = letter.snapshot else return false
+  latest = access.progress(db, letter.to_id, snapshot.item_id, snapshot.buyer_id)
     else panic("a letter goes to the buyer or the seller, and a handover is never removed")
-  if sent.number != latest.proposal_count { return true }
-  if letter.event is :wrote { return sent.move_count != latest.move_count }
-
-  // Even a confirmation that still stands could be taken for the answer to a later suggestion.
-  sent.suggestion_count != latest.suggestion_count
-    or sent.undo_count != latest.undo_count
-    or not is_news(letter.event, latest.stage, latest.has_suggestion, sent.was_confirmed)
+  told = progress_after(letter, snapshot)
+  if letter.event is :wrote { latest.has_new_time_since(told) } else { latest != told }
 }
 
-table is_news(event: Event, stage: Stage, has_suggestion: Bool, was_confirmed: Bool) -> Bool {
-  :proposed or :proposal_back | :proposed      | _    | _    => true
-  :confirmed or :accepted     | :confirmed     | _    | _    => true
-  :handover_back              | :confirmed     | _    | _    => true
-  :declined                   | :declined      | _    | _    => true
-  :called_off                 | :called_off(_) | _    | _    => true
-  :completed                  | :completed     | _    | _    => true
-  :suggested                  | _              | true | _    => true
-  :turned_down or :taken_back | :proposed      | _    | _    => true
-  :turned_down or :taken_back | :confirmed     | _    | true => true
-  _                           | _              | _    | _    => false
+// Where the letter's own step left the handover.
+fn progress_after(letter: Letter, snapshot: Snapshot) -> Progress {
+  var counts = copy snapshot.counts.value
+  if letter.event is :accepted { counts.moves += 1 }  // It's written before the move.
+  by: Side = if letter.from_id == snapshot.buyer_id { :buyer } else { :seller }
+  stage = stage_after(letter.event, by, snapshot.was_confirmed)
+  Progress { counts, stage, has_suggestion: letter.event is :suggested }
+}
+
+fn stage_after(event: Event, by: Side, was_confirmed: Bool) -> Stage {
+  match event {
+    :proposed | :proposal_back => :proposed
+    :confirmed | :accepted | :handover_back => :confirmed
+    :declined => :declined
+    :called_off => :called_off(by)
+    :completed => :completed
+    :wrote | :suggested | :turned_down | :taken_back => if was_confirmed {
+      :confirmed
+    } else {
+      :proposed
+    }
+  }
 }
 
 fn summary(db: State, letter: Letter) -> Text {
@@ -202,13 +200,12 @@ fn summary(db: State, letter: Letter) -> Text {
 }
 
 fn times(db: State, letter: Letter) -> Text {
-  Letter { spot_id, date, start, .. } = letter
-  own = appointment_text(db, Appointment { spot_id, date, start })
-  suggested = appointment_text(db, letter.suggested else return own)
+  present = appointment_text(db, letter.present.value)
+  suggested = appointment_text(db, letter.suggested else return present)
   if letter.event is :accepted {
-    "Now confirmed for: {suggested}\nInstead of: {own}"
+    "Now confirmed for: {suggested}\nInstead of: {present}"
   } else {
-    "Present time: {own}\nSuggested time: {suggested}"
+    "Present time: {present}\nSuggested time: {suggested}"
   }
 }
 
