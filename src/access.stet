@@ -167,12 +167,12 @@ pub spec fn could_meet(
 }
 
 // This tells the user nothing about a time when they aren't at the spot themselves.
-pub fn is_in_both_weeks(db: State, user: User, proposal: Handover) -> Bool {
-  claim if result { own_routine(db, user).covers(proposal.terms.meeting) }
+pub fn is_in_both_weeks(db: State, user: User, deal: Handover) -> Bool {
+  claim if result { own_routine(db, user).covers(deal.terms.meeting) }
 
-  proposal.involves(user.id)
-    and routine_of(db, proposal.buyer_id).covers(proposal.terms.meeting)
-    and routine_of(db, proposal.seller_id).covers(proposal.terms.meeting)
+  deal.involves(user.id)
+    and routine_of(db, deal.buyer_id).covers(deal.terms.meeting)
+    and routine_of(db, deal.seller_id).covers(deal.terms.meeting)
 }
 
 // ## Handovers
@@ -269,7 +269,10 @@ const max_suggestions = 10
 // Returns why the user can't suggest any other time for a handover of theirs, or none if they can.
 pub fn suggestion_refusal(db: State, user: User, saved: Handover, clock: TownClock) -> Text? {
   if step_refusal(user, saved, :suggest, clock) is some(reason) { return Text(reason) }
-  if obstacles.at_any_time(db, saved) is some(obstacle) { return Text(obstacle.message) }
+  if obstacles.at_any_time(db, saved, obstacles.need_to_move(saved)) is some(obstacle) {
+    return Text(obstacle.message)
+  }
+
   if saved.suggestions_by(side(user, saved)) < max_suggestions { return none }
   "You've made {max_suggestions} suggestions for this handover, which is the limit."
 }

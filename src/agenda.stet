@@ -153,7 +153,8 @@ fn shown_suggestion(
   clock: TownClock,
 ) -> Suggestion? {
   waiting = try saved.suggestion
-  obstacle = obstacles.find(db, user, saved.at_meeting(waiting.meeting), clock)
+  moved = saved.at_meeting(waiting.meeting)
+  obstacle = obstacles.find(db, user, moved, obstacles.need_to_move(saved), clock)
   Suggestion {
     move: moving.move_of(db, id, saved, waiting),
     is_mine: waiting.by == access.side(user, saved),
@@ -164,7 +165,7 @@ fn shown_suggestion(
 fn shown_undo(db: State, user: User, saved: Handover, clock: TownClock) -> Undo? {
   ending = try saved.ending
   if access.undo_refusal(user, saved, ending, clock.now) is not none { return none }
-  obstacle = obstacles.find(db, user, saved, clock)
+  obstacle = obstacles.find(db, user, saved, :free_item, clock)
   Undo { ended_at: ending.at, obstacle: obstacle.map(it => Text(it.message)) }
 }
 
@@ -182,7 +183,7 @@ fn assess(db: State, user: User, saved: Handover, clock: TownClock) -> (Standing
   }
 
   if saved.stage is not :proposed { return (:closed, none) }
-  if obstacles.find(db, user, saved, clock) is some(obstacle) {
+  if obstacles.find(db, user, saved, :free_item, clock) is some(obstacle) {
     if obstacle is not :item_promised { return (:lapsed, Text(obstacle.message)) }
     return (
       :on_hold,

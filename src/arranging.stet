@@ -9,7 +9,7 @@ import ../share/schedule { Meeting }
 import ./access
 import ./handover { Handover, Terms }
 import ./handover_mail { tell_other }
-import ./obstacles
+import ./obstacles { Need }
 import ./state { State }
 
 pub type Stage = handover.Stage
@@ -63,12 +63,12 @@ export mutation propose(
   terms = Terms { details: listing.details, meeting, currency: db.town.currency }
   if access.own_proposal(db, user, item_id) is some((id, earlier)) {
     proposal = proposed_again(earlier, terms)
-    check_can_go_ahead(db, user, proposal, tx.now)
+    check_can_go_ahead(db, user, proposal, :free_item, tx.now)
     tell_other(edit tx, proposal, :proposed)
     save(edit db, id, proposal)
   } else {
     proposal = Handover { item_id, buyer_id: user.id, seller_id: listing.seller_id, terms }
-    check_can_go_ahead(db, user, proposal, tx.now)
+    check_can_go_ahead(db, user, proposal, :free_item, tx.now)
     tell_other(edit tx, proposal, :proposed)
     db.handovers.insert(tx.new_id(), Private(user.id, proposal))
   }
@@ -88,7 +88,7 @@ fn proposed_again(earlier: Handover, terms: Terms) -> Handover {
 
 export mutation confirm(user: User, edit db: State, edit tx: Tx, seen: Seen<Plan>) {
   saved = as_seen(db, user, seen, :answer, tx.now)
-  check_can_go_ahead(db, user, saved, tx.now)
+  check_can_go_ahead(db, user, saved, :free_item, tx.now)
 
   // The `prove` lines show the rules that this is the only confirmed handover of a listed item.
   spec item_id = saved.item_id
@@ -122,11 +122,11 @@ export mutation undo(user: User, edit db: State, edit tx: Tx, seen: Seen<Plan>) 
 
   seen.check_unchanged(plan_of(db, seen.value.id, saved))
 
-  // The item hasn't been held meanwhile. This is given the handover as it ended, since a confirmed
-  // one would take someone else's promise for its own.
-  check_can_go_ahead(db, user, saved, tx.now)
   var restored = saved.at_stage(if ending.was_confirmed { :confirmed } else { :proposed })
   restored.undos_by(ending.by) += 1
+
+  // The item hasn't been held meanwhile, even for a handover that was confirmed.
+  check_can_go_ahead(db, user, restored, :free_item, tx.now)
   tell_other(edit tx, restored, if ending.was_confirmed { :handover_back } else { :proposal_back })
   save(edit db, seen.value.id, restored)
 }
@@ -169,14 +169,14 @@ pub fn as_seen(
   saved
 }
 
-pub fn check_can_go_ahead(db: State, user: User, proposal: Handover, now: Moment) {
+pub fn check_can_go_ahead(db: State, user: User, deal: Handover, need: Need, now: Moment) {
   claim if succeeds {
-    db.suits_both(proposal, now)
-      and db.is_listed(proposal.item_id)
-      and (proposal.stage is :confirmed or not db.is_promised(proposal.item_id))
+    db.suits_both(deal, now)
+      and db.is_listed(deal.item_id)
+      and (need is :own_promise or not db.is_promised(deal.item_id))
   }
 
-  if obstacles.find(db, user, proposal, db.clock(now)) is some(obstacle) {
+  if obstacles.find(db, user, deal, need, db.clock(now)) is some(obstacle) {
     fail calls.invalid(obstacle.message)
   }
 }

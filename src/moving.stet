@@ -10,6 +10,7 @@ import ./board { Overlap }
 import ./handover { Handover, Suggestion }
 import ./handover_mail { tell_other }
 import ./meeting_specs { contains }
+import ./obstacles { need_to_move }
 import ./slots
 import ./state { State }
 import ./town_clock { TownClock }
@@ -74,7 +75,7 @@ export mutation suggest(
     fail calls.invalid("That's the time and spot that this handover already has.")
   }
 
-  arranging.check_can_go_ahead(db, user, saved.at_meeting(meeting), tx.now)
+  arranging.check_can_go_ahead(db, user, saved.at_meeting(meeting), need_to_move(saved), tx.now)
   by = access.side(user, saved)
   saved.suggestion = Suggestion { by, meeting }
   saved.suggestions_by(by) += 1
@@ -86,7 +87,7 @@ export mutation suggest(
 export mutation accept(user: User, edit db: State, edit tx: Tx, seen: Seen<Move>) {
   saved = as_seen(db, user, seen, :answer)
   var moved = saved.at_meeting(seen.value.meeting)
-  arranging.check_can_go_ahead(db, user, moved, tx.now)
+  arranging.check_can_go_ahead(db, user, moved, need_to_move(saved), tx.now)
   moved.move_count += 1
   tell_other(edit tx, saved, :accepted, suggested: seen.value.meeting)
   arranging.save(edit db, seen.value.plan.id, moved.at_stage(:confirmed))
