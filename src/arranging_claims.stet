@@ -46,23 +46,9 @@ pub fn confirming(user: User, edit db: State, edit tx: Tx, seen: Seen<Plan>) {
       and db.currency_of(agreed.terms) == seen.value.currency
   }
 
-  // Nobody turns up for an item that's promised or sold to someone else. This reads the handovers
-  // themselves, and not the index by which the code and the saved rule count them.
-  claim every other_id: Text {
-    if succeeds and other_id != seen.value.id and db.saved_handover(other_id) is some(other) {
-      other.stage is not :confirmed | :completed
-        or db.saved_handover(seen.value.id)?.item_id != other.item_id
-    }
-  }
+  claim if succeeds { nobody_else_has_item(db, seen.value.id) }
 
-  prove every id: Text {
-    if db.saved_handover(id) is some(saved) and saved.stage is :confirmed | :completed {
-      if db.is_promised(saved.item_id) returns is_counted { is_counted }
-    }
-  } by {
-    promise_is_counted(db, id)
-  }
-
+  proof promises_are_counted(db)
   confirm(user, edit db, edit tx, seen)
 }
 
@@ -83,29 +69,16 @@ pub fn undoing(user: User, edit db: State, edit tx: Tx, seen: Seen<Plan>) {
       }
   }
 
-  // Nobody else's handover changes, and nobody turns up for an item that's someone else's. Like
-  // `confirming`, this reads the handovers themselves, and not their index.
+  // Nobody else's handover changes.
   claim every other_id: Text {
     if other_id != plan.id {
       db.saved_handover(other_id) == (old db).saved_handover(other_id)
     }
   }
 
-  claim every other_id: Text {
-    if succeeds and other_id != plan.id and db.saved_handover(other_id) is some(other) {
-      other.stage is not :confirmed | :completed
-        or db.saved_handover(plan.id)?.item_id != other.item_id
-    }
-  }
+  claim if succeeds { nobody_else_has_item(db, plan.id) }
 
-  prove every id: Text {
-    if db.saved_handover(id) is some(saved) and saved.stage is :confirmed | :completed {
-      if db.is_promised(saved.item_id) returns is_counted { is_counted }
-    }
-  } by {
-    promise_is_counted(db, id)
-  }
-
+  proof promises_are_counted(db)
   undo(user, edit db, edit tx, seen)
 }
 
@@ -141,8 +114,22 @@ pub fn slipping_and_undoing(
   undo(undoer, edit db, edit later, ended)
 }
 
-pub proof fn promise_is_counted(db: State, id: Text) {
-  claim if db.saved_handover(id) is some(saved) and saved.stage is :confirmed | :completed {
-    db.is_promised(saved.item_id)
+// No other handover of this one's item is confirmed or completed, so nobody turns up in vain. This
+// reads the handovers themselves, and not the index by which the code and the saved rule count
+// them.
+pub spec fn nobody_else_has_item(db: State, id: Text) -> Bool {
+  every other_id: Text {
+    if other_id != id and db.saved_handover(other_id) is some(other) {
+      other.stage is not :confirmed | :completed or db.saved_handover(id)?.item_id != other.item_id
+    }
+  }
+}
+
+// That index misses no promise.
+pub proof fn promises_are_counted(db: State) {
+  claim every id: Text {
+    if db.saved_handover(id) is some(saved) and saved.stage is :confirmed | :completed {
+      db.is_promised(saved.item_id)
+    }
   }
 }

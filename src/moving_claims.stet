@@ -20,7 +20,13 @@ pub fn suggesting(user: User, edit db: State, edit tx: Tx, seen: Seen<Plan>, mee
   suggest(user, edit db, edit tx, seen, meeting)
 }
 
-pub fn ending(user: User, edit db: State, edit tx: Tx, seen: Seen<Move>, is_taken_back: Bool) {
+pub fn turning_down_or_taking_back(
+  user: User,
+  edit db: State,
+  edit tx: Tx,
+  seen: Seen<Move>,
+  is_taken_back: Bool,
+) {
   claim if succeeds { db.saved_handover(seen.value.plan.id)?.suggestion is none }
   claim every id: Text {
     stands_as_it_was((old db).saved_handover(id), db.saved_handover(id))
@@ -70,25 +76,9 @@ pub fn accepting(user: User, edit db: State, edit tx: Tx, seen: Seen<Move>) {
     }
   }
 
-  // And nobody gains one that's promised or sold to someone else. Like `arranging.confirming`, this
-  // reads the handovers themselves, and not their index.
-  claim every other_id: Text {
-    if succeeds
-        and plan.stage is not :confirmed
-        and other_id != plan.id
-        and db.saved_handover(other_id) is some(other) {
-      other.stage is not :confirmed | :completed
-        or db.saved_handover(plan.id)?.item_id != other.item_id
-    }
-  }
+  // And nobody gains one that's promised or sold to someone else.
+  claim if succeeds and plan.stage is not :confirmed { arranging.nobody_else_has_item(db, plan.id) }
 
-  prove every id: Text {
-    if db.saved_handover(id) is some(saved) and saved.stage is :confirmed | :completed {
-      if db.is_promised(saved.item_id) returns is_counted { is_counted }
-    }
-  } by {
-    arranging.promise_is_counted(db, id)
-  }
-
+  proof arranging.promises_are_counted(db)
   accept(user, edit db, edit tx, seen)
 }
