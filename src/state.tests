@@ -176,7 +176,7 @@ test "what the seller confirms is what the buyer proposed" {
 }
 
 fn edit_bos_handover(edit db: State, make_edit: fn(edit Handover)) {
-  var saved = opened(db.handovers.get("bo")) else panic("Bo has no handover")
+  var saved: Handover = opened(db.handovers.get("bo")) else panic("Bo has no handover")
   make_edit(edit saved)
   db.handovers.put("bo", Private("bo", saved))
 }
