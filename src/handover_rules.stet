@@ -30,7 +30,10 @@ fn step_rules(before: State, after: State, edit tx: saved_state.Tx) {
       and (is_undo(earlier, current) or may_step(tx.user_id, earlier, current))
   })
 
-  kept_turns = tx.keeps_rule("only the buyer proposes, and only the seller confirms", in_turn)
+  kept_turns = tx.keeps_rule(
+    "a handover keeps its item and its people, who each take only their own steps",
+    in_turn,
+  )
   proved require kept_turns
 
   not_early = all_handover_changes(before, after, (was, now) => {
@@ -124,7 +127,8 @@ fn agreement_rules(before: State, after: State, edit tx: saved_state.Tx) {
     not is_newly_agreed(was, now) or after.suits_both(now, tx.now)
   })
 
-  kept_times = tx.keeps_rule("a handover is ahead, at an open spot, and in both weeks", suits_both)
+  kept_times =
+    tx.keeps_rule("a newly agreed time is ahead, at an open spot, and in both weeks", suits_both)
   proved require kept_times
 
   // It's `invariants` that refuses to confirm an item that's already promised.
@@ -134,7 +138,10 @@ fn agreement_rules(before: State, after: State, edit tx: saved_state.Tx) {
       and (now.stage is :confirmed or not before.is_promised(now.item_id))
   })
 
-  kept_offers = tx.keeps_rule("only an item that's on offer is proposed or confirmed", on_offer)
+  kept_offers = tx.keeps_rule(
+    "nothing is agreed for an item that's gone, or proposed for one that's promised",
+    on_offer,
+  )
   proved require kept_offers
 
   as_listed = all_handover_changes(before, after, (was, now) => {
@@ -144,7 +151,8 @@ fn agreement_rules(before: State, after: State, edit tx: saved_state.Tx) {
       and now.terms.currency == after.town.currency
   })
 
-  kept_details = tx.keeps_rule("a proposal has its item's title and price", as_listed)
+  kept_details =
+    tx.keeps_rule("a proposal has its item's details and the board's currency", as_listed)
   proved require kept_details
 
   // No change, to the settings or to anything else, puts the same terms in another currency.

@@ -89,8 +89,10 @@ fn board_rules(before: State, after: State, edit tx: saved_state.Tx) {
     and after.calendar_revision == before.calendar_revision
     and after.departures.all_changes(before.departures, (_, _, _) => false)
     and after.spots.all_changes(before.spots, (_, _, _) => false)
-  kept_board =
-    tx.keeps_rule("only an organizer can set up the board", is_organizer(tx) or is_same_board)
+  kept_board = tx.keeps_rule(
+    "only an organizer changes the settings, the spots or who is disabled",
+    is_organizer(tx) or is_same_board,
+  )
   proved require kept_board
 
   spots_stay = after.spots.all_changes(before.spots, (_, _, now) => now is not none)
@@ -114,7 +116,10 @@ fn listing_rules(before: State, after: State, edit tx: saved_state.Tx) {
     may_change_listing(tx, was, now)
   })
 
-  kept_items = tx.keeps_rule("only its seller can post or edit an item", only_own_items)
+  kept_items = tx.keeps_rule(
+    "only its seller changes an item, and only an organizer takes it down",
+    only_own_items,
+  )
   proved require kept_items
 
   promises_stand = after.listings.all_changes(before.listings, (id, was, now) => {

@@ -87,6 +87,12 @@ test "an item is never removed, edited as it's taken down, or put back after tha
 
 // ## Handovers
 
+const bad_step = "a handover keeps its item and its people, who each take only their own steps"
+const not_as_listed = "a proposal has its item's details and the board's currency"
+
+const not_on_offer =
+  "nothing is agreed for an item that's gone, or proposed for one that's promised"
+
 // The rules are run on Thursday, January 1, 1970.
 const friday = Meeting {
   spot_id: "library",
@@ -97,6 +103,8 @@ const friday = Meeting {
 
 fn put_handover(edit db: State, buyer_id: Str, stage: Stage, meeting: Meeting = friday) {
   terms = Terms { details: kite.details, meeting, currency: "USD" }
+
+  // Another time counts as a move, or the rule about calendar versions would refuse it.
   move_count = if meeting == friday { 0 } else { 1 }
   saved = Handover { item_id: "kite", buyer_id, seller_id: "ann", terms, stage, move_count }
   db.handovers.put(buyer_id, Private(buyer_id, saved))
@@ -204,7 +212,7 @@ test "a proposal is made to the item's own seller" {
     edit_bos_handover(edit db, saved => saved.seller_id = "cy")
   })
 
-  expect broken == "only the buyer proposes, and only the seller confirms"
+  expect broken == bad_step
 }
 
 const not_the_kite: List<ItemDetails> = [
@@ -221,7 +229,7 @@ test "a proposal has its item's title and price" {
     edit_bos_handover(edit db, saved => saved.terms.details = details)
   })
 
-  expect broken == "a proposal has its item's title and price"
+  expect broken == not_as_listed
 }
 
 test "a proposal has the board's currency, and is confirmed in its own" {
@@ -231,7 +239,7 @@ test "a proposal has the board's currency, and is confirmed in its own" {
     edit_bos_handover(edit db, saved => saved.terms.currency = other)
   })
 
-  expect proposing == "a proposal has its item's title and price"
+  expect proposing == not_as_listed
 
   var before = with_bos_handover(:proposed)
   before.town.currency = "JPY"
@@ -241,7 +249,7 @@ test "a proposal has the board's currency, and is confirmed in its own" {
     edit_bos_handover(edit db, saved => saved.terms.currency = other)
   })
 
-  expect confirming == "only the buyer proposes, and only the seller confirms"
+  expect confirming == bad_step
 }
 
 test "once an item is edited, it's the title and price in the proposal that are confirmed" {
@@ -255,7 +263,7 @@ test "once an item is edited, it's the title and price in the proposal that are 
     edit_bos_handover(edit db, saved => saved.terms.details = details)
   })
 
-  expect broken == "only the buyer proposes, and only the seller confirms"
+  expect broken == bad_step
 }
 
 test "an item isn't proposed or confirmed once it's withdrawn, taken down or its seller has left" {
@@ -267,14 +275,12 @@ test "an item isn't proposed or confirmed once it's withdrawn, taken down or its
   status = each(ListingStatus.listed, ListingStatus.withdrawn, ListingStatus.taken_down)
   before.listings.put("kite", Listing { ..kite, status })
   if status is :listed { before.departures.put("ann", Moment.epoch()) }
-  expect broken_rule(user_id, before, db => put_handover(edit db, "bo", to))
-    == "only an item that's on offer is proposed or confirmed"
+  expect broken_rule(user_id, before, db => put_handover(edit db, "bo", to)) == not_on_offer
 }
 
 test "an item isn't proposed once it's promised or sold" {
   before = with_bos_handover(each(Stage.confirmed, Stage.completed))
-  expect broken_rule("cy", before, db => put_handover(edit db, "cy", :proposed))
-    == "only an item that's on offer is proposed or confirmed"
+  expect broken_rule("cy", before, db => put_handover(edit db, "cy", :proposed)) == not_on_offer
 }
 
 test "a handover is ahead, at an open spot, and in both weeks" {
@@ -286,7 +292,7 @@ test "a handover is ahead, at an open spot, and in both weeks" {
   before.routines.remove(missing)
   _ = before.spots.update(missing, spot => { spot.is_open = false })
   expect broken_rule("ann", before, db => put_handover(edit db, "bo", :confirmed))
-    == "a handover is ahead, at an open spot, and in both weeks"
+    == "a newly agreed time is ahead, at an open spot, and in both weeks"
 }
 
 test "an item has only one confirmed handover" {
@@ -395,7 +401,7 @@ test "accepting changes neither the item's title and price nor the currency, and
     })
   })
 
-  expect broken == "only the buyer proposes, and only the seller confirms"
+  expect broken == bad_step
 }
 
 test "a suggestion isn't accepted once it doesn't suit both, or its item is gone or promised" {
@@ -489,7 +495,7 @@ test "a handover with no ending isn't undone, and an undo can't go uncounted" {
     db => put_back(edit db, :confirmed),
   ) is not none
   expect broken_rule("ann", ended_by_ann(true), db => put_handover(edit db, "bo", :confirmed))
-    == "only the buyer proposes, and only the seller confirms"
+    == bad_step
 }
 
 test "an undo keeps the terms even if the item is edited, and uses up nothing" {
