@@ -14,8 +14,8 @@ import ./handovers_screen { HandoverList }
 import ./item_card { AvailabilityBadge, as_agreed }
 import ./item_photo { ItemPhoto }
 import ./layout { MemberLayout }
-import ./moment_picker { MomentPicker }
 import ./parts { Isolated }
+import ./proposal_section { ProposalSection }
 import ./suggestion_dialog { SuggestionDialog }
 import ./wording { price_text }
 
@@ -55,7 +55,7 @@ view ItemScreen(id: Text) at "/items/{id}" in MemberLayout {
         on.suggest={@suggesting = value}
       />
       if not @item.is_mine {
-        <MomentPicker
+        <ProposalSection
           item={@item}
           overlaps={@overlaps}
           proposed={@proposed}

@@ -56,14 +56,18 @@ pub fn choice_for(pick: Pick?, overlaps: [Overlap], present: Meeting?, now: Wall
 }
 
 fn is_within(part: Meeting, whole: Meeting) -> Bool {
-  whole.from <= part.from and part.to <= whole.to
+  is_same_spot_and_day(part, whole) and whole.from <= part.from and part.to <= whole.to
+}
+
+fn is_same_spot_and_day(a: Meeting, b: Meeting) -> Bool {
+  a.spot_id == b.spot_id and a.date == b.date
 }
 
 // Whether ten real minutes of `wanted` are in the overlap.
 fn has_room(overlap: Overlap, wanted: Meeting) -> Bool {
   whole = overlap.whole
   (from, to) = (max(whole.from, wanted.from), min(whole.to, wanted.to))
-  (whole.spot_id, whole.date) == (wanted.spot_id, wanted.date)
+  is_same_spot_and_day(whole, wanted)
     and to - from - overlap.skipped.count(minute => from <= minute < to) >= handover_minutes
 }
 

@@ -8,7 +8,7 @@ import ../../share/schedule { WallTime }
 import ../../src/agenda { Agenda, Entry }
 import ../../src/moving
 import ../../src/spots { Spot }
-import ./moment_picker { OverlapPicker }
+import ./overlap_picker { OverlapPicker }
 import ./parts { Empty, Isolated }
 import ./pick { Pick }
 import ./wording { calendar_date, price_text, time_span }

@@ -1,76 +1,13 @@
 // Where someone chooses one of their overlaps with the other person, and ten minutes in it.
-import calls
-import icons
-import widgets/toasts
-import ../../share/direction { isolated }
 import ../../share/schedule { Meeting, WallTime }
-import ../../src/arranging { Offer, Plan }
 import ../../src/board { Overlap }
-import ../../src/items { Item }
 import ../../src/spots { Spot }
-import ./parts { Empty, Isolated }
+import ./parts { Isolated }
 import ./pick { Pick, choice_for, slots_with }
 import ./spot_mark { SpotMark }
-import ./wording { calendar_date, clock_time, day_name, overlap_span, time_span }
+import ./wording { calendar_date, clock_time, day_name, overlap_span }
 
 const first_few = 4
-
-// `proposed` is the buyer's proposal that's waiting for an answer, which a new one would replace.
-pub view MomentPicker(
-  item: Item,
-  overlaps: [Overlap],
-  proposed: Plan?,
-  is_agreed: Bool,
-  now: WallTime,
-  all_spots: [Spot],
-) {
-  live decision = calls.deciding_on(Offer { details: item.details, currency: item.currency })
-  live is_on_offer = item.availability is :on_offer
-  var pick: Pick? = none
-
-  // Someone who has picked a time is still told that it's gone if the item goes to another buyer.
-  if is_agreed or (not @is_on_offer and @pick is none) { return }
-
-  <section id="moments" class="stack">
-    <h2>"When you'll both be there"</h2>
-    if overlaps.is_empty() and @is_on_offer {
-      <Empty icon={icons.route_off} title="Your paths don't cross in the next two weeks">
-        <a href="/week">"Add more of your week"</a>
-      </Empty>
-    }
-    <OverlapPicker
-      overlaps={overlaps}
-      pick={edit @pick}
-      now={now}
-      all_spots={all_spots}
-      on.send={
-        await Server.arranging.propose(item.id, @decision.seen, value)
-        toasts.show("Sent. Now it's up to {isolated(item.seller)} to confirm.", kind: :success)
-      }
-    >
-      view submit(meeting) {
-        <ProposeButton item={item} meeting={meeting} proposed={proposed}/>
-      }
-    </OverlapPicker>
-  </section>
-}
-
-view ProposeButton(item: Item, meeting: Meeting, proposed: Plan?) {
-  live label = "{calendar_date(meeting.date)}, {time_span(meeting.from, meeting.to)}"
-  live is_sent = proposed?.meeting == meeting
-    and proposed?.details == item.details
-    and proposed?.currency == item.currency
-
-  <button class="primary" disabled={@is_sent}>
-    if @is_sent {
-      "Proposed"
-    } else if proposed is none {
-      "Propose {@label}"
-    } else {
-      "Change to {@label}"
-    }
-  </button>
-}
 
 // `submit` draws the button that sends the ten minutes that are chosen. `present` is the time of
 // the handover that's being moved.
@@ -86,7 +23,7 @@ pub view OverlapPicker(
   var shows_all = false
   live choice = choice_for(@pick, overlaps, present, now)
   live current = @choice.overlap?.whole
-  live is_lost = @pick is not none and @choice.time is none
+  live is_pick_unavailable = @pick is not none and @choice.time is none
   live position = overlaps.find_where(it => it.whole == @current) else 0
   live shown_count = if @shows_all {
     overlaps.size
@@ -94,14 +31,15 @@ pub view OverlapPicker(
     min(overlaps.size, max(first_few, @position + 1))
   }
 
+  // The pick then stays lost, even if its time becomes possible again.
   task remember_loss {
-    run while @is_lost
+    run while @is_pick_unavailable
 
     @pick = @pick.map(it => Pick { ..it, is_lost: true })
   }
 
   fn pick_overlap(overlap: Meeting) {
-    time = if overlap == @current and not @is_lost { @pick?.time } else { none }
+    time = if overlap == @current and not @is_pick_unavailable { @pick?.time } else { none }
     @pick = Pick { overlap, time }
   }
 
@@ -127,7 +65,7 @@ pub view OverlapPicker(
       "Show {overlaps.size - @shown_count} more"
     </button>
   }
-  if @is_lost {
+  if @is_pick_unavailable {
     <p class="alert warning" role="alert">
       "The time that you picked is no longer available."
       if not overlaps.is_empty() { " Pick another." }
