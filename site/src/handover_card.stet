@@ -10,14 +10,40 @@ import ./suggestion { SuggestionPanel }
 import ./undo_panel { UndoPanel }
 import ./wording { calendar_date, day_name, price_text, time_span }
 
-// If `is_asked_above`, the suggestion has a SuggestionCard of its own.
-pub view HandoverCard(
-  entry: Entry,
-  now: WallTime,
-  all_spots: [Spot],
-  is_asked_above: Bool,
-  on.suggest,
-) {
+pub view HandoverCard(entry: Entry, now: WallTime, all_spots: [Spot], on.suggest) {
+  <Ticket entry={entry} now={now} all_spots={all_spots} on.suggest={on.suggest()}>
+    if entry.suggestion is some(suggestion) {
+      <SuggestionPanel entry={entry} suggestion={suggestion} now={now} all_spots={all_spots}/>
+    }
+  </Ticket>
+}
+
+// This leaves a suggestion that needs an answer to a SuggestionCard, and only mentions it.
+pub view UpcomingCard(entry: Entry, now: WallTime, all_spots: [Spot], on.suggest) {
+  <Ticket entry={entry} now={now} all_spots={all_spots} on.suggest={on.suggest()}>
+    if entry.needs_answer {
+      <p class="muted aside">
+        <Isolated text={entry.other_person}/>
+        " has suggested another time. This one stands unless you accept that."
+      </p>
+    } else if entry.suggestion is some(suggestion) {
+      <SuggestionPanel entry={entry} suggestion={suggestion} now={now} all_spots={all_spots}/>
+    }
+  </Ticket>
+}
+
+pub view SuggestionCard(entry: Entry, now: WallTime, all_spots: [Spot]) {
+  suggestion = entry.suggestion else return
+
+  <article class="card body">
+    <div class="top"><Deal entry={entry}/><span class="badge warning">"Another time?"</span></div>
+    <EditNotice entry={entry}/>
+    <SuggestionPanel entry={entry} suggestion={suggestion} now={now} all_spots={all_spots}/>
+  </article>
+}
+
+// `children` say what has been suggested.
+view Ticket(entry: Entry, now: WallTime, all_spots: [Spot], children: view(), on.suggest) {
   live meeting = entry.plan.meeting
   spot = all_spots.first_where(it => it.id == @meeting.spot_id) else return
 
@@ -45,28 +71,11 @@ pub view HandoverCard(
       </div>
       if entry.notice is some(notice) { <p class="alert warning">{notice}</p> }
       <EditNotice entry={entry}/>
-      if is_asked_above {
-        <p class="muted aside">
-          <Isolated text={entry.other_person}/>
-          " has suggested another time. This one stands unless you accept that."
-        </p>
-      } else if entry.suggestion is some(suggestion) {
-        <SuggestionPanel entry={entry} suggestion={suggestion} now={now} all_spots={all_spots}/>
-      }
+      children()
       if entry.undo is some(undo) { <UndoPanel entry={entry} undo={undo}/> }
       <Steps entry={entry} spot={spot} on.suggest={on.suggest()}/>
       <Conversation entry={entry}/>
     </div>
-  </article>
-}
-
-pub view SuggestionCard(entry: Entry, now: WallTime, all_spots: [Spot]) {
-  suggestion = entry.suggestion else return
-
-  <article class="card body">
-    <div class="top"><Deal entry={entry}/><span class="badge warning">"Another time?"</span></div>
-    <EditNotice entry={entry}/>
-    <SuggestionPanel entry={entry} suggestion={suggestion} now={now} all_spots={all_spots}/>
   </article>
 }
 

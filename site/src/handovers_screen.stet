@@ -1,10 +1,10 @@
 // A member's handovers, with any that they've just ended first, and then those that need something
 // from them.
 import icons
-import ../../share/schedule { WallTime }
 import ../../src/agenda { Entry }
-import ../../src/spots { Spot }
-import ./handover_card { HandoverCard, SuggestionCard }
+import ../../src/spots
+import ./handover_card { HandoverCard, SuggestionCard, UpcomingCard }
+import ./handover_list { CardList, HandoverList }
 import ./layout { MemberLayout }
 import ./parts { Empty }
 import ./suggestion { has_live_suggestion }
@@ -40,22 +40,31 @@ view HandoversScreen() at "/handovers" in MemberLayout {
   <div class="agenda">
     <hgroup><h1>"Handovers"</h1><p>"Money changes hands when you meet."</p></hgroup>
     <HandoverList title="Just ended" entries={@just_ended} now={@mine.now} all_spots={@all_spots}/>
-    <HandoverList
-      title="Needs your answer"
-      entries={@to_do}
-      part={:suggestion}
-      now={@mine.now}
-      all_spots={@all_spots}
-      on.suggest={@suggesting = value}
-    />
-    <HandoverList
-      title="Upcoming"
-      entries={@upcoming}
-      part={:ticket}
-      now={@mine.now}
-      all_spots={@all_spots}
-      on.suggest={@suggesting = value}
-    />
+    // An upcoming handover whose suggestion needs an answer is in both of these, with a card each.
+    <CardList title="Needs your answer" entries={@to_do}>
+      view card(entry) {
+        if entry.standing is :upcoming {
+          <SuggestionCard entry={entry} now={@mine.now} all_spots={@all_spots}/>
+        } else {
+          <HandoverCard
+            entry={entry}
+            now={@mine.now}
+            all_spots={@all_spots}
+            on.suggest={@suggesting = entry.plan.id}
+          />
+        }
+      }
+    </CardList>
+    <CardList title="Upcoming" entries={@upcoming}>
+      view card(entry) {
+        <UpcomingCard
+          entry={entry}
+          now={@mine.now}
+          all_spots={@all_spots}
+          on.suggest={@suggesting = entry.plan.id}
+        />
+      }
+    </CardList>
     <HandoverList
       title="Waiting"
       entries={@waiting}
@@ -91,36 +100,4 @@ fn undoable(entries: [Entry]) -> List<Entry> {
 
 fn has_ended(entry: Entry) -> Bool {
   entry.standing is :lapsed | :closed and not has_live_suggestion(entry)
-}
-
-// An upcoming handover whose suggestion needs an answer is in two lists, and each draws one part.
-pub type Part = whole | suggestion | ticket
-
-pub view HandoverList(
-  title: Str,
-  entries: [Entry],
-  now: WallTime,
-  all_spots: [Spot],
-  part: Part = :whole,
-  on.suggest: Text,
-) {
-  if not entries.is_empty() {
-    <section class="stack" aria-label={title}>
-      <h2>{title}</h2>
-      for entry in entries key entry.plan.id {
-        is_split = part is not :whole and entry.standing is :upcoming and entry.needs_answer
-        if is_split and part is :suggestion {
-          <SuggestionCard entry={entry} now={now} all_spots={all_spots}/>
-        } else {
-          <HandoverCard
-            entry={entry}
-            now={now}
-            all_spots={all_spots}
-            is_asked_above={is_split}
-            on.suggest={on.suggest(entry.plan.id)}
-          />
-        }
-      }
-    </section>
-  }
 }

@@ -10,7 +10,7 @@ import ../../src/agenda
 import ../../src/board
 import ../../src/items { Item }
 import ../../src/spots
-import ./handovers_screen { HandoverList }
+import ./handover_list { HandoverList }
 import ./item_card { AvailabilityBadge, as_agreed }
 import ./item_photo { ItemPhoto }
 import ./layout { MemberLayout }
