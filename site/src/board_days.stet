@@ -5,7 +5,7 @@ import ../../src/board { Entry }
 import ../../src/spots { Spot }
 import ./item_card { ItemCard }
 import ./parts { Isolated }
-import ./spot_mark { SpotMark }
+import ./spot_mark { SpotMark, find_spot }
 import ./wording { calendar_date, day_name, overlap_span }
 
 // `date` is none for the items that have no overlap.
@@ -56,8 +56,7 @@ view EntryCard(entry: Entry, is_asked_for: Bool, now: WallTime, all_spots: [Spot
   <ItemCard item={entry.item}>
     if is_asked_for { <span class="badge warning">"You've proposed"</span> }
     <small class="muted">"from " <Isolated text={entry.item.seller}/></small>
-    if entry.next is some(next)
-        and all_spots.first_where(it => it.id == next.spot_id) is some(spot) {
+    if entry.next is some(next) and find_spot(all_spots, next.spot_id) is some(spot) {
       <div class="next">
         <SpotMark spot={spot}/>
         <p><b>{overlap_span(next, now)}</b> " at " <Isolated text={spot.details.name}/></p>

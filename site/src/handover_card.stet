@@ -5,7 +5,7 @@ import ../../src/spots { Spot }
 import ./conversation { Conversation }
 import ./handover_steps { Steps }
 import ./parts { Isolated }
-import ./spot_mark { SpotMark }
+import ./spot_mark { SpotMark, find_spot }
 import ./suggestion { SuggestionPanel }
 import ./undo_panel { UndoPanel }
 import ./wording { calendar_date, day_name, price_text, time_span }
@@ -45,7 +45,7 @@ pub view SuggestionCard(entry: Entry, now: WallTime, all_spots: [Spot]) {
 // `children` say what has been suggested.
 view Ticket(entry: Entry, now: WallTime, all_spots: [Spot], children: view(), on.suggest) {
   live meeting = entry.plan.meeting
-  spot = all_spots.first_where(it => it.id == @meeting.spot_id) else return
+  spot = find_spot(all_spots, @meeting.spot_id) else return
 
   <article
     class="ticket"

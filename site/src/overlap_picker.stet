@@ -4,7 +4,7 @@ import ../../src/board { Overlap }
 import ../../src/spots { Spot }
 import ./parts { Isolated }
 import ./pick { Pick, choice_for, slots_with }
-import ./spot_mark { SpotMark }
+import ./spot_mark { SpotMark, find_spot }
 import ./wording { calendar_date, clock_time, day_name, overlap_span }
 
 const first_few = 4
@@ -45,7 +45,7 @@ pub view OverlapPicker(
 
   <div class="overlaps">
     for overlap in overlaps[..@shown_count].map(it => it.whole) key key_of(overlap) {
-      spot = all_spots.first_where(it => it.id == overlap.spot_id) else continue
+      spot = find_spot(all_spots, overlap.spot_id) else continue
       <button
         class="plain overlap"
         aria-pressed={overlap == @current}

@@ -1,7 +1,9 @@
-// A spot's icon, in its color.
+// Finding a spot, and drawing its icon in its color.
 import icons { Icon }
 import ../../share/spot_details { SpotKind }
 import ../../src/spots { Spot }
+
+pub fn find_spot(all_spots: [Spot], id: Str) -> read Spot? { all_spots.first_where(it => it.id == id) }
 
 pub view SpotMark(spot: Spot) {
   <span class="spot-mark tone-{spot.hue}"><Icon name={icon_for(spot.details.kind)}/></span>

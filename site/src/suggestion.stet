@@ -6,6 +6,7 @@ import ../../src/agenda { Entry, Suggestion }
 import ../../src/moving
 import ../../src/spots { Spot }
 import ./parts { Isolated }
+import ./spot_mark { find_spot }
 import ./wording { calendar_date, day_name, time_span }
 
 pub view SuggestionPanel(entry: Entry, suggestion: Suggestion, now: WallTime, all_spots: [Spot]) {
@@ -51,7 +52,7 @@ pub view SuggestionPanel(entry: Entry, suggestion: Suggestion, now: WallTime, al
 }
 
 view TimeAndSpot(meeting: Meeting, now: WallTime, all_spots: [Spot]) {
-  spot = all_spots.first_where(it => it.id == meeting.spot_id) else return
+  spot = find_spot(all_spots, meeting.spot_id) else return
 
   <dd>
     <b>"{day_name(meeting.date, now.date)}, {calendar_date(meeting.date)}"</b>

@@ -3,7 +3,7 @@ import ../../share/schedule { Visit, weekday_name }
 import ../../src/spots { Spot }
 import ./habit_forms { VisitEditor }
 import ./parts { Isolated }
-import ./spot_mark { SpotMark }
+import ./spot_mark { SpotMark, find_spot }
 import ./wording { hour_text, time_span }
 
 // The minutes of the day that the lines span.
@@ -40,7 +40,7 @@ pub view WeekChart(visits: [Visit], all_spots: [Spot]) {
         <DayLine visits={that_day} all_spots={all_spots} scale={@scale}/>
         <div class="visits">
           for visit in that_day key (visit.spot_id, visit.from, visit.to) {
-            spot = all_spots.first_where(it => it.id == visit.spot_id) else continue
+            spot = find_spot(all_spots, visit.spot_id) else continue
             <VisitButton visit={visit} spot={spot} all_spots={all_spots}/>
           }
         </div>
@@ -52,7 +52,7 @@ pub view WeekChart(visits: [Visit], all_spots: [Spot]) {
 view DayLine(visits: [Visit], all_spots: [Spot], scale: Scale) {
   <div class="line">
     for visit in visits key visit.from {
-      spot = all_spots.first_where(it => it.id == visit.spot_id) else continue
+      spot = find_spot(all_spots, visit.spot_id) else continue
       <span
         class="stop tone-{spot.hue}"
         style.left="{scale.percent(visit.from - scale.first)}%"
