@@ -154,11 +154,6 @@ fn agreement_rules(before: State, after: State, edit tx: saved_state.Tx) {
   kept_details =
     tx.keeps_rule("a proposal has its item's details and the board's currency", as_listed)
   proved require kept_details
-
-  // No change, to the settings or to anything else, puts the same terms in another currency.
-  if not tx.skips_proof {
-    proved require every terms: Terms { after.currency_of(terms) == before.currency_of(terms) }
-  }
 }
 
 // Whether this time has just been proposed, confirmed, accepted or brought back.
@@ -239,11 +234,6 @@ fn calendar_rules(before: State, after: State, edit tx: saved_state.Tx) {
 
   kept_versions = tx.keeps_rule("a new time or spot is a later calendar version", later_versions)
   proved require kept_versions
-
-  // So it is when the handover's own row stays as it was, as in a change of zone.
-  if not tx.skips_proof {
-    proved require every saved: Handover { keeps_calendar_right(before, saved, after, saved) }
-  }
 }
 
 // A handover's version never goes down, and goes up whenever its event would be different.

@@ -2,9 +2,7 @@
 // handover_rules.stet has those about handovers.
 //
 // `keeps_rule` tests a rule on every save, and the `proved require` after it has `stet prove` show
-// that no mutation breaks it. A rule about every possible value can't be tested, so it's only
-// proved. That goes inside `if not tx.skips_proof`, which leaves out of the proof the changes with
-// which state.tests breaks rules on purpose. `keeps_rule` leaves them out by itself.
+// that no mutation breaks it.
 part of state
 
 pub State is saved_state.Stored {
@@ -39,6 +37,18 @@ pub State is saved_state.Stored {
     suggestion_rules(before, after, edit tx)
     message_rules(before, after, edit tx)
     calendar_rules(before, after, edit tx)
+
+    // These two are about every possible value, so they're proved but can't be tested on a save.
+    // They stay in this function, which needs a `proved require` of its own to pass those above on
+    // to each mutation. `skips_proof` is only set when state.tests breaks a rule on purpose, which
+    // `keeps_rule` allows for by itself.
+    if not tx.skips_proof {
+      // No change, to the settings or to anything else, puts the same terms in another currency.
+      proved require every terms: Terms { after.currency_of(terms) == before.currency_of(terms) }
+
+      // A changed event is a later version even if its row is as it was, as in a change of zone.
+      proved require every saved: Handover { keeps_calendar_right(before, saved, after, saved) }
+    }
   }
 
   // This is also tested on all of the rows when a new release starts.

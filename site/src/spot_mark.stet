@@ -3,7 +3,9 @@ import icons { Icon }
 import ../../share/spot_details { SpotKind }
 import ../../src/spots { Spot }
 
-pub fn find_spot(all_spots: [Spot], id: Str) -> read Spot? { all_spots.first_where(it => it.id == id) }
+pub fn find_spot(all_spots: [Spot], id: Str) -> read Spot? {
+  all_spots.first_where(it => it.id == id)
+}
 
 pub view SpotMark(spot: Spot) {
   <span class="spot-mark tone-{spot.hue}"><Icon name={icon_for(spot.details.kind)}/></span>
