@@ -1,10 +1,10 @@
-import calls { Edit, Seen }
+import calls { Seen }
 import test_tabs { BrowserTab, css }
 import server/scenarios { kill, start, wait }
 import ../share/item_details { ItemDetails }
 import ./helpers {
-  Village, add_habit, agree_on, confirm_first, first_plan, in_march, march, post_item, propose_for,
-  set_up_village, standings, with_a_proposal,
+  Village, add_habit, agree_on, confirm_first, decline_first, edit_item, first_plan, in_march,
+  march, post_item, propose_for, set_up_village, standings, with_a_proposal,
 }
 import ./items
 import ./main { play }
@@ -163,7 +163,7 @@ test "an item's card shows the proposals that are waiting" with test_tabs {
     propose_for(village.cy, village.kite, in_march(village.library, 6, "11:00"))
     expect village.ann.open_tab("/selling").texts(cards)
       == ["Boots", "On offer", "Kite", "2 proposals"]
-    village.ann.send(Server.arranging.decline(first_plan(village.ann)))
+    decline_first(village.ann)
     expect village.ann.open_tab("/selling").texts(cards)[3] == "1 proposal"
   })
 }
@@ -183,12 +183,7 @@ test "a proposal says when its item is edited, its buyer leaves or its item is w
     (village, (di, di_id)) = (set_up_village(), invited("di"))
     add_habit(di, village.gate, [2], "08:00", "09:00")
     propose_for(di, village.kite, in_march(village.gate, 2, "08:30"))
-    kite = copy first_plan(di).value.details
-    _ = village.ann.send(Server.items.update(village.kite, Edit.of(kite, ItemDetails {
-      ..kite,
-      price: 9,
-    })))
-
+    edit_item(village.ann, village.kite, ItemDetails { title: "Kite", price: 9 })
     tab = village.ann.open_tab("/handovers")
     expect tab.has_text(css(".ticket"), "edited since")
       and tab.texts(css(".deal")) == ["To di · $3"]

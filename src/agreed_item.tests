@@ -1,15 +1,13 @@
 // What each person sees of an item that's edited after it has been proposed for.
-import calls { Edit }
 import random { Rng }
 import test_tabs { BrowserTab, css }
 import server/scenarios { checkpoint, wait }
 import ../share/item_details { Category, ItemDetails }
 import ./helpers {
-  Village, call_off_first, confirm_first, in_march, march, suggest_time, with_a_proposal,
-  accept_first, first_entry, first_plan, propose_for, undo_first,
+  Village, accept_first, call_off_first, confirm_first, edit_item, first_entry, first_plan,
+  in_march, march, propose_for, suggest_time, undo_first, with_a_proposal,
 }
 import ./arranging
-import ./items
 import ./main { play }
 import ./week
 
@@ -17,11 +15,6 @@ with scenarios, test_tabs
 
 const edited = "The item has been edited since. This is how it was when proposed."
 const bike = ItemDetails { title: "Bike", price: 90, description: "A red bike" }
-
-fn edit_kite(village: Village, details: ItemDetails) {
-  was = copy village.ann.send(Server.items.one(village.kite)).details
-  _ = village.ann.send(Server.items.update(village.kite, Edit.of(was, details)))
-}
 
 fn heading(tab: BrowserTab) -> List<Text> {
   tab.texts(css(".about > .stack > :is(hgroup, .row) > :is(h1, .asking, .badge)"))
@@ -33,9 +26,8 @@ fn notices(tab: BrowserTab) -> List<Text> { tab.texts(css("article .alert")) }
 
 test "a kite that's edited into a bike and then confirmed is still a kite for those two" {
   play(() => {
-    village = with_a_proposal()
-    Village { ann, bo, cy, kite, .. } = village
-    edit_kite(village, bike)
+    Village { ann, bo, cy, kite, .. } = with_a_proposal()
+    edit_item(ann, kite, bike)
     confirm_first(ann)
     for member in [copy ann, copy bo] {
       tab = member.open_tab("/items/{kite}")
@@ -62,11 +54,10 @@ test "a kite that's edited into a bike and then confirmed is still a kite for th
 
 test "Bo is told that the kite was edited before and after he accepts a time, beside a warning" {
   play(() => {
-    village = with_a_proposal()
-    Village { ann, bo, gate, kite, .. } = village
+    Village { ann, bo, gate, kite, .. } = with_a_proposal()
     wait(24h)
     suggest_time(ann, in_march(gate, 4, "08:30"))
-    edit_kite(village, ItemDetails { title: "Kite", price: 3, description: "Now torn" })
+    edit_item(ann, kite, ItemDetails { title: "Kite", price: 3, description: "Now torn" })
     tab = bo.open_tab("/handovers")
     expect notices(tab) == ["That time has passed.", edited]
     tab.click("Accept new time")
@@ -83,7 +74,7 @@ test "Bo is told that the kite was edited before and after he accepts a time, be
 test "the card that asks about another time says that the item was edited, as its ticket does" {
   play(() => {
     village = with_a_proposal()
-    edit_kite(village, bike)
+    edit_item(village.ann, village.kite, bike)
     confirm_first(village.ann)
     suggest_time(village.ann, in_march(village.gate, 4, "08:30"))
     expect notices(village.bo.open_tab("/handovers")) == [edited, edited]
@@ -92,9 +83,8 @@ test "the card that asks about another time says that the item was edited, as it
 
 test "an edited kite that's handed over is a kite in Bo's mail and on his page, with no notice" {
   play(() => {
-    (village, since) = (with_a_proposal(), checkpoint())
-    Village { ann, bo, kite, .. } = village
-    edit_kite(village, bike)
+    (Village { ann, bo, kite, .. }, since) = (with_a_proposal(), checkpoint())
+    edit_item(ann, kite, bike)
     confirm_first(ann)
     wait(1m)
     ann.send(Server.arranging.complete(first_plan(ann)))
@@ -171,7 +161,7 @@ test "the two see all of what was agreed and all of the edit, and others see onl
     for _ in 0..6 {
       if not is_agreed and rng.below(3) != 0 {
         listed = edited_at_random(listed, edit rng)
-        edit_kite(village, listed)
+        edit_item(ann, kite, listed)
       }
 
       if take_a_step(village, edit rng) { proposed = listed }

@@ -1,13 +1,12 @@
 // What both people see of a handover's price, whatever changes around it.
-import calls { Edit }
 import test_tabs { css }
 import server/scenarios { checkpoint, kill, start, wait }
 import ../share/item_details { ItemDetails }
 import ./agenda
 import ./arranging
 import ./helpers {
-  Village, confirm_first, first_plan, in_march, post_item, propose_for, set_up_village, standings,
-  with_a_proposal,
+  Village, call_off_first, confirm_first, edit_item, first_plan, in_march, post_item, propose_for,
+  set_up_village, standings, with_a_proposal,
 }
 import ./items
 import ./main { play }
@@ -82,8 +81,7 @@ table Money | code: Str {
 
 fn raise_price(village: Village) {
   was = copy village.ann.send(Server.items.one(village.kite)).details
-  dearer = ItemDetails { ..was, price: was.price + 1 }
-  _ = village.ann.send(Server.items.update(village.kite, Edit.of(was, dearer)))
+  edit_item(village.ann, village.kite, ItemDetails { ..was, price: was.price + 1 })
 }
 
 test "whatever changes, both see the price and the currency that the buyer last proposed" (
@@ -100,7 +98,7 @@ test "whatever changes, both see the price and the currency that the buyer last 
       match standings(ann).first() {
         some(:to_answer) if turn.goes_ahead => confirm_first(ann)
         some(:upcoming) if turn.goes_ahead => ann.send(Server.arranging.complete(first_plan(ann)))
-        some(:upcoming) => ann.send(Server.arranging.call_off(first_plan(ann)))
+        some(:upcoming) => call_off_first(ann)
         _ if is_on_offer => {
           proposed = bo.send(Server.items.one(kite))
           propose_for(bo, kite, in_march(gate, 2, "08:30"))

@@ -1,11 +1,10 @@
-import calls { Edit }
 import tasks
 import test_tabs { css }
 import server/scenarios { wait }
 import ./account { joined }
 import ./helpers {
-  Village, add_habit, confirm_first, first_plan, in_march, propose_for, seen_offer, set_up_village,
-  standings, with_a_proposal,
+  Village, add_habit, call_off_first, confirm_first, decline_first, edit_item, first_plan, in_march,
+  propose_for, seen_offer, set_up_village, standings, with_a_proposal,
 }
 import ./items
 import ./main { play }
@@ -161,16 +160,14 @@ test "a buyer is never held to a price that they didn't see" {
     village = with_a_proposal()
     as_it_was = seen_offer(village.cy, village.kite)
     cheap = as_it_was.value.details
-    dear = ItemDetails { ..cheap, price: 30 }
-    _ = village.ann.send(Server.items.update(village.kite, Edit.of(cheap, dear)))
+    edit_item(village.ann, village.kite, ItemDetails { ..cheap, price: 30 })
     proposing =
       Server.arranging.propose(village.kite, as_it_was, in_march(village.library, 6, "11:00"))
     expect village.cy.send(proposing) fails e and e.code == "changed_elsewhere"
 
     confirm_first(village.ann)
     expect first_plan(village.bo).value.details.price == 3
-    expect village.ann.send(Server.items.update(village.kite, Edit.of(dear, cheap))) fails e
-      and e.kind is :forbidden
+    expect edit_item(village.ann, village.kite, cheap) fails e and e.kind is :forbidden
     expect village.ann.send(Server.items.withdraw(village.kite)) fails e
       and e.message.contains("Call that off first")
   })
@@ -184,8 +181,7 @@ test "a buyer can't complete a handover early, and a completed one is final" {
     expect village.bo.send(completing) fails e and e.kind is :forbidden
     wait(24h)
     village.bo.send(completing)
-    expect village.ann.send(Server.arranging.call_off(first_plan(village.ann))) fails e
-      and e.kind is :forbidden
+    expect call_off_first(village.ann) fails e and e.kind is :forbidden
     expect propose_for(village.cy, village.kite, in_march(village.library, 6, "11:00")) fails e
       and e.message == "This item is no longer on offer."
   })
@@ -196,7 +192,7 @@ test "a buyer can make ten proposals for one item" {
     village = with_a_proposal()
     thursday = in_march(village.gate, 4, "08:30")
     for _ in 2..=10 {
-      village.ann.send(Server.arranging.decline(first_plan(village.ann)))
+      decline_first(village.ann)
       propose_for(village.bo, village.kite, thursday)
     }
 

@@ -2,7 +2,9 @@ import test_tabs { css }
 import server/scenarios { wait }
 import ./items
 import ./spots
-import ./helpers { Village, first_plan, in_march, propose_for, standings, with_a_proposal }
+import ./helpers {
+  Village, decline_first, first_plan, in_march, propose_for, standings, with_a_proposal,
+}
 import ./main { play }
 
 with scenarios
@@ -30,7 +32,7 @@ test "only the two can write, up to 30 times each, until the handover is over" {
     for _ in 0..30 { village.bo.send(writing) }
     expect village.bo.send(writing) fails e and e.message.contains("up to 30")
     village.ann.send(writing)
-    village.ann.send(Server.arranging.decline(first_plan(village.ann)))
+    decline_first(village.ann)
     expect village.ann.send(writing) fails e and e.message == "This handover is already over."
   })
 }

@@ -6,7 +6,7 @@ import server/scenarios { checkpoint, wait }
 import ../share/item_details { ItemDetails }
 import ../share/spot_details { SpotDetails }
 import ./chat
-import ./helpers { Village, first_plan, set_up_village, confirm_first, with_a_proposal }
+import ./helpers { Village, confirm_first, edit_item, first_plan, set_up_village, with_a_proposal }
 import ./items
 import ./spots
 import ./town { change_settings }
@@ -121,9 +121,8 @@ test "in Chromium, no title gets out of its isolation and past the price" {
   set_time_limit(2m)
   play(() => {
     Village { ann, bo, kite, .. } = with_a_proposal()
-    was = copy first_plan(bo).value.details
     title = hebrew(1, tricks[each(0..tricks.size)])
-    _ = ann.send(Server.items.update(kite, Edit.of(was, ItemDetails { title, price: 91 })))
+    edit_item(ann, kite, ItemDetails { title, price: 91 })
     confirm_first(ann)
     tab = bo.open_tab("/items/{kite}")
     (shown, price) = (tab.bounding_box(css(".edited bdi")), tab.bounding_box(css(".edited b")))
@@ -164,8 +163,7 @@ test "no name, title or spot can reorder the text around it, on a screen, in a m
     buying.click("Propose Mar 2, 8:30–8:40 AM")
     expect_all_isolated(buying)
 
-    edited = ItemDetails { ..lamp, title: hebrew(7, trick) }
-    _ = ann.send(Server.items.update(lamp_id, Edit.of(lamp, edited)))
+    edit_item(ann, lamp_id, ItemDetails { ..lamp, title: hebrew(7, trick) })
     ann.send(Server.chat.send(first_plan(ann).value.id, "See you there"))
     selling = ann.open_tab("/items/{lamp_id}")
     for button in ["Confirm", "Suggest another time", "Suggest Mar 2, 8:35–8:45 AM", "Call off"] {
@@ -195,12 +193,7 @@ test "a title is isolated where a form says that it changed while it was being e
     Village { ann, kite, .. } = set_up_village()
     tab = ann.open_tab("/selling/{kite}/edit")
     tab.type("What is it?", "Red kite")
-    was = ItemDetails { title: "Kite", price: 3 }
-    _ = ann.send(Server.items.update(kite, Edit.of(was, ItemDetails {
-      ..was,
-      title: hebrew(1, ""),
-    })))
-
+    edit_item(ann, kite, ItemDetails { title: hebrew(1, ""), price: 3 })
     wait(10s)
     tab.click("Save")
     expect_all_isolated(tab)

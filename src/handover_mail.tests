@@ -4,9 +4,9 @@ import ./agenda
 import ./arranging
 import ./chat
 import ./helpers {
-  Village, accept_first, add_habit, agree_on, confirm_first, first_entry, first_move, first_plan,
-  in_march, post_item, propose_for, set_up_village, standings, seen_offer, suggest_time,
-  with_a_confirmed_handover, with_a_proposal, call_off_first, decline_first, undo_first,
+  Village, accept_first, add_habit, agree_on, call_off_first, confirm_first, decline_first,
+  first_entry, first_move, first_plan, in_march, post_item, propose_for, seen_offer, set_up_village,
+  standings, suggest_time, undo_first, with_a_confirmed_handover, with_a_proposal,
 }
 import ./main { play }
 import ./moving
@@ -30,7 +30,7 @@ test "each step is mailed to the other person, and to nobody else" {
     expect mail_to("Bo", since)[0].starts_with("Ann has confirmed your handover")
     village.ann.send(Server.chat.send(first_plan(village.ann).value.id, "See you there"))
     expect mail_to("Bo", since)[1].starts_with("Ann has left you a message")
-    village.bo.send(Server.arranging.call_off(first_plan(village.bo)))
+    call_off_first(village.bo)
     expect mail_to("Ann", since)[1].starts_with("Bo has called off")
     expect since.outgoing_calls("MAIL").size == 4
   })
@@ -39,7 +39,7 @@ test "each step is mailed to the other person, and to nobody else" {
 test "a mail is sent even if the server is killed just after the change" {
   play(() => {
     (village, since) = (with_a_proposal(), checkpoint())
-    village.ann.send(Server.arranging.decline(first_plan(village.ann)))
+    decline_first(village.ann)
     kill()
     start([])
     expect mail_to("Bo", since)[0].starts_with("Ann has declined")
@@ -59,7 +59,7 @@ test "a confirmation that's held up doesn't arrive after the handover is called 
     confirm_first(village.ann)
     wait(30m)
     set_peer("smtp", :ok)
-    village.ann.send(Server.arranging.call_off(first_plan(village.ann)))
+    call_off_first(village.ann)
     wait(30m)
     expect latest_news("Bo", since) == "Ann has called off this handover:"
   })
@@ -82,11 +82,11 @@ test "whenever the relay is down, each step is mailed, and the latest news is th
           last = ("Bo", "Ann has confirmed your handover:")
         }
         some(:to_answer) => {
-          ann.send(Server.arranging.decline(first_plan(ann)))
+          decline_first(ann)
           last = ("Bo", "Ann has declined your proposal:")
         }
         some(:upcoming) => {
-          ann.send(Server.arranging.call_off(first_plan(ann)))
+          call_off_first(ann)
           last = ("Bo", "Ann has called off this handover:")
         }
         else => {
@@ -149,7 +149,7 @@ test "whatever a buyer does unasked is mailed 50 times a day, and silences no ot
     propose_for(village.cy, village.kite, in_march(village.library, 6, "11:00"))
     expect latest_news("Ann", since) == "Cy has proposed a handover:"
     agree_on(ann, bo, village.kite, in_march(village.gate, 2, "08:30"))
-    bo.send(Server.arranging.call_off(first_plan(bo)))
+    call_off_first(bo)
     expect latest_news("Ann", since) == "Bo has called off this handover:"
 
     wait(24h)

@@ -1,5 +1,5 @@
 // What the scenes share. Each scene starts on Monday 2027-03-01, just after 09:00 UTC.
-import calls { Seen }
+import calls { Edit, Seen }
 import time { Date, TimeOfDay }
 import server/scenarios { TestClient }
 import ../share/item_details { ItemDetails }
@@ -30,6 +30,11 @@ pub fn add_habit(member: TestClient, spot_id: Str, weekdays: [Weekday], from: St
 
 pub fn post_item(seller: TestClient, title: Str) -> Text {
   seller.send(Server.items.post(ItemDetails { title, price: 3 }))
+}
+
+pub fn edit_item(seller: TestClient, item_id: Str, details: ItemDetails) {
+  was = seller.send(Server.items.one(item_id)).details
+  _ = seller.send(Server.items.update(item_id, Edit.of(was, details)))
 }
 
 pub data Village {

@@ -2,7 +2,8 @@ import test_tabs { css }
 import server/scenarios { kill, start, wait }
 import ./account { joined, signed_in }
 import ./helpers {
-  Village, agree_on, call_off_first, in_march, post_item, set_up_village, with_a_confirmed_handover,
+  Village, agree_on, call_off_first, edit_item, in_march, post_item, set_up_village,
+  with_a_confirmed_handover,
 }
 import ./main { play }
 
@@ -15,7 +16,7 @@ test "only its seller can edit, withdraw or put back an item" {
     (ann, other) =
       (joined("ann"), if each(true, false) { joined("bo") } else { signed_in("admin") })
     id = post_item(ann, "Kite")
-    expect other.send(Server.items.update(id, Edit.of(kite, kite))) fails e and e.kind is :forbidden
+    expect edit_item(other, id, kite) fails e and e.kind is :forbidden
     expect other.send(Server.items.withdraw(id)) fails e and e.message == "That isn't your item."
 
     ann.send(Server.items.withdraw(id))

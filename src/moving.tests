@@ -1,13 +1,13 @@
-import calls { Edit, Seen }
+import calls { Seen }
 import tasks
 import server/scenarios { TestClient, checkpoint, stored_rows, wait }
 import ../share/item_details { ItemDetails }
 import ../share/schedule { Meeting }
 import ./chat
 import ./helpers {
-  Village, accept_first, add_habit, agree_on, confirm_first, first_entry, first_move, first_plan,
-  in_march, march, propose_for, standings, suggest_time, with_a_confirmed_handover,
-  with_two_proposals,
+  Village, accept_first, add_habit, agree_on, call_off_first, confirm_first, edit_item, first_entry,
+  first_move, first_plan, in_march, march, propose_for, standings, suggest_time,
+  with_a_confirmed_handover, with_two_proposals,
 }
 import ./items
 import ./main { play }
@@ -334,11 +334,7 @@ test "accepting confirms a proposal at its own price, but only while its item is
     Village { ann, bo, gate, kite, .. } = with_two_proposals()
     suggest_time(ann, in_march(gate, 4, "08:30"))
     proposed = copy first_plan(bo).value.details
-    _ = ann.send(Server.items.update(kite, Edit.of(proposed, ItemDetails {
-      title: "Bike",
-      price: 30,
-    })))
-
+    edit_item(ann, kite, ItemDetails { title: "Bike", price: 30 })
     ann.send(Server.items.withdraw(kite))
     expect accept_first(bo) fails e and e.message == "This item is no longer on offer."
     ann.send(Server.items.put_back(kite))
@@ -375,7 +371,7 @@ test "of two buyers who accept at once, one is confirmed, and the other can if t
       expect first_entry(loser).suggestion?.obstacle
         == "This item already has a confirmed handover."
 
-      winner.send(Server.arranging.call_off(first_plan(winner)))
+      call_off_first(winner)
       loser.send(Server.moving.accept(moves[1 - first]))
       expect_upcoming([copy ann, copy loser], lost)
     })

@@ -5,9 +5,9 @@ import test_tabs { BrowserTab, css }
 import server/scenarios { TestClient, wait }
 import ../share/schedule { Absence, Visit }
 import ./helpers {
-  Village, add_habit, first_entry, first_move, first_plan, in_march, march, set_up_village,
-  standings, with_a_confirmed_handover, with_a_proposal, habit, agree_on, call_off_first,
-  accept_first, confirm_first, suggest_time, undo_first,
+  Village, accept_first, add_habit, agree_on, call_off_first, confirm_first, first_entry,
+  first_move, first_plan, habit, in_march, march, set_up_village, standings, suggest_time,
+  undo_first, with_a_confirmed_handover, with_a_proposal,
 }
 import ./spots
 import ./main { play }

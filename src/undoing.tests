@@ -1,14 +1,14 @@
 // Undoing the end of a handover, as the server sees it.
-import calls { Edit, Seen }
+import calls { Seen }
 import tasks
 import server/scenarios { TestClient, checkpoint, wait }
 import ../share/item_details { ItemDetails }
 import ./agenda
 import ./arranging { Plan }
 import ./helpers {
-  Village, add_habit, agree_on, call_off_first, confirm_first, decline_first, first_entry,
-  first_move, first_plan, in_march, march, propose_for, seen_offer, set_up_village, standings,
-  suggest_time, undo_first, with_a_confirmed_handover, with_a_proposal, with_a_question,
+  Village, add_habit, agree_on, call_off_first, confirm_first, decline_first, edit_item,
+  first_entry, first_move, first_plan, in_march, march, propose_for, seen_offer, set_up_village,
+  standings, suggest_time, undo_first, with_a_confirmed_handover, with_a_proposal, with_a_question,
   with_two_proposals,
 }
 import ./items
@@ -41,12 +41,7 @@ test "an undo puts back the stage and terms that a handover had, whatever has be
     if each(true, false) { confirm_first(ann) }
     (member, before) = (if each(true, false) { copy ann } else { copy bo }, first_entry(bo))
     call_off_first(member)
-    cheap = before.plan.details
-    _ = ann.send(Server.items.update(kite, Edit.of(cheap, ItemDetails {
-      title: "Bike",
-      price: 30,
-    })))
-
+    edit_item(ann, kite, ItemDetails { title: "Bike", price: 30 })
     change_settings(admin, town => town.currency = "JPY")
     undo_first(member)
 

@@ -5,8 +5,9 @@ import server/scenarios { checkpoint, kill, start, wait }
 import ./agenda { tickets }
 import ./arranging
 import ./helpers {
-  Village, confirm_first, decline_first, first_plan, in_march, propose_for, standings, suggest_time,
-  undo_first, post_item, set_up_village, with_a_confirmed_handover, with_a_question,
+  Village, call_off_first, confirm_first, decline_first, first_plan, in_march, post_item,
+  propose_for, set_up_village, standings, suggest_time, undo_first, with_a_confirmed_handover,
+  with_a_question,
 }
 import ./main { play }
 
@@ -160,14 +161,14 @@ test "neither is shown Undo once it's marked as handed over" {
 test "the card says why there's no Undo while the item is promised to someone else" {
   play(() => {
     Village { ann, bo, cy, .. } = with_a_confirmed_handover()
-    bo.send(Server.arranging.call_off(first_plan(bo)))
+    call_off_first(bo)
     tab = bo.open_tab("/handovers")
     ann.send(Server.arranging.confirm(first_plan(cy)))
     wait(1s)
     expect tab.is_visible("This can't be undone now. This item already has a confirmed handover.")
     expect not tab.is_visible("Undo")
 
-    cy.send(Server.arranging.call_off(first_plan(cy)))
+    call_off_first(cy)
     wait(1s)
     tab.click("Undo")
     expect standings(bo) == [:upcoming]

@@ -3,8 +3,8 @@ import test_tabs { css }
 import server/scenarios { checkpoint, kill, set_peer, start, wait }
 import ./account { joined, signed_in }
 import ./helpers {
-  accept_first, add_habit, first_entry, first_plan, in_march, post_item, propose_for, standings,
-  suggest_time, decline_first, undo_first,
+  accept_first, add_habit, decline_first, first_entry, first_plan, in_march, post_item, propose_for,
+  standings, suggest_time, undo_first,
 }
 import ./main { play_from }
 import ./naming { own_name, rename }

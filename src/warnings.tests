@@ -4,10 +4,9 @@ import test_tabs { css }
 import server/scenarios { TestClient, checkpoint, wait }
 import ../share/schedule { Absence, Visit }
 import ./agenda { tickets }
-import ./arranging
 import ./helpers {
-  Village, add_habit, confirm_first, first_plan, habit, march, standings, with_a_confirmed_handover,
-  with_a_proposal,
+  Village, add_habit, call_off_first, confirm_first, habit, march, standings,
+  with_a_confirmed_handover, with_a_proposal,
 }
 import ./main { play }
 import ./people { id_of }
@@ -93,7 +92,7 @@ test "My week says nothing of a handover that's no longer upcoming" {
   play(() => {
     Village { ann, .. } = with_a_handover()
     go_away(ann)
-    if each(true, false) { wait(24h) } else { ann.send(Server.arranging.call_off(first_plan(ann))) }
+    if each(true, false) { wait(24h) } else { call_off_first(ann) }
     expect not is_warned_on_week(ann)
   })
 }
