@@ -6,9 +6,9 @@ import server/two_worlds
 import ../share/schedule { Absence, Meeting, Visit, Weekday }
 import ./account { joined, signed_in }
 import ./helpers {
-  Village, accept_first, add_habit, add_spot, agree_on, confirm_first, first_move, first_plan,
-  habit, in_march, march, post_item, propose_for, seen_offer, set_up_village, suggest_time,
-  with_a_confirmed_handover, with_a_proposal, with_two_proposals,
+  Village, accept_first, add_habit, add_spot, agree_on, confirm_first, first_plan, habit, in_march,
+  march, post_item, propose_for, seen_offer, set_up_village, suggest_time,
+  with_bo_confirmed_and_cy_on_hold, with_a_proposal, with_two_proposals,
 }
 import ./main { play }
 import ./people { invited }
@@ -192,7 +192,7 @@ test "nobody else can tell that the two have left each other messages" with scen
 test "nobody else can tell that a handover has been moved, or has a suggestion" with scenarios {
   set_time_limit(20m)
   two_worlds.run(play, worlds => {
-    Village { admin, ann, bo, cy, gate, .. } = with_a_confirmed_handover()
+    Village { admin, ann, bo, cy, gate, .. } = with_bo_confirmed_and_cy_on_hold()
     plan = first_plan(bo)
     _ = worlds.secretly(owner: bo, outsiders: [cy, admin], () => {
       suggest_time(ann, in_march(gate, 4, "08:30"))
@@ -208,7 +208,7 @@ test "nobody else can tell that a handover has been moved, or has a suggestion" 
 test "nobody else can tell that a handover was called off and brought back" with scenarios {
   set_time_limit(20m)
   two_worlds.run(play, worlds => {
-    Village { admin, bo, cy, gate, .. } = with_a_confirmed_handover()
+    Village { admin, bo, cy, gate, .. } = with_bo_confirmed_and_cy_on_hold()
     plan = first_plan(bo)
     _ = worlds.secretly(owner: bo, outsiders: [cy, admin], () => {
       bo.send(Server.arranging.call_off(plan))

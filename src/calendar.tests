@@ -8,7 +8,7 @@ import ./spots
 import ./account { signed_in }
 import ./helpers {
   Village, agree_on, call_off_first, first_move, in_march, suggest_time, undo_first,
-  with_a_confirmed_handover,
+  with_bo_confirmed_and_cy_on_hold,
 }
 import ./main { play }
 import ./town { change_settings }
@@ -38,7 +38,7 @@ fn add_to_calendar(tab: BrowserTab) -> Event {
 
 test "a handover that's agreed afresh, or whose zone changes, is a later version of its event" {
   play(() => {
-    Village { admin, ann, bo, gate, kite, .. } = with_a_confirmed_handover()
+    Village { admin, ann, bo, gate, kite, .. } = with_bo_confirmed_and_cy_on_hold()
     tab = bo.open_tab("/handovers")
     var files: List<Event> = [add_to_calendar(tab)]
     call_off_first(bo)
@@ -61,7 +61,7 @@ test "a handover that's agreed afresh, or whose zone changes, is a later version
 
 test "a spot's new name is a later version too, and a change that alters no event isn't" {
   play(() => {
-    Village { admin, bo, gate, .. } = with_a_confirmed_handover()
+    Village { admin, bo, gate, .. } = with_bo_confirmed_and_cy_on_hold()
     tab = bo.open_tab("/handovers")
     first = add_to_calendar(tab)
     change_settings(admin, town => town.currency = "GBP")
@@ -75,7 +75,7 @@ test "a spot's new name is a later version too, and a change that alters no even
 
 test "a suggestion that's turned down, and calling off and undoing that, leave the file as it was" {
   play(() => {
-    Village { ann, bo, gate, .. } = with_a_confirmed_handover()
+    Village { ann, bo, gate, .. } = with_bo_confirmed_and_cy_on_hold()
     tab = ann.open_tab("/handovers")
     tab.click("Add to calendar")
     suggest_time(bo, in_march(gate, 4, "08:30"))

@@ -6,7 +6,7 @@ import ./chat
 import ./helpers {
   Village, accept_first, add_habit, agree_on, call_off_first, confirm_first, decline_first,
   first_entry, first_move, first_plan, in_march, post_item, propose_for, seen_offer, set_up_village,
-  standings, suggest_time, undo_first, with_a_confirmed_handover, with_a_proposal,
+  standings, suggest_time, undo_first, with_bo_confirmed_and_cy_on_hold, with_a_proposal,
 }
 import ./main { play }
 import ./moving
@@ -162,7 +162,7 @@ test "whatever a buyer does unasked is mailed 50 times a day, and silences no ot
 
 test "each step with a suggestion is mailed to the other person, with both times and spots" {
   play(() => {
-    Village { ann, bo, library, .. } = with_a_confirmed_handover()
+    Village { ann, bo, library, .. } = with_bo_confirmed_and_cy_on_hold()
     add_habit(bo, library, [6], "10:00", "11:00")
     wait(1m)
     since = checkpoint()
@@ -246,7 +246,7 @@ test "of all the mail that's held up, only the last step's doesn't say that it's
 
 test "a held-up mail about a message is overtaken by a move, and not by a suggestion" {
   play(() => {
-    Village { ann, bo, gate, .. } = with_a_confirmed_handover()
+    Village { ann, bo, gate, .. } = with_bo_confirmed_and_cy_on_hold()
     wait(5s)
     since = checkpoint()
     set_peer("smtp", :down)

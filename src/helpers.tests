@@ -71,15 +71,22 @@ pub fn with_a_proposal() -> Village {
   village
 }
 
-// The same, and Cy has proposed the library on Saturday at 11:00.
+// The same, once Ann has confirmed it.
+pub fn with_only_bo_confirmed() -> Village {
+  village = with_a_proposal()
+  confirm_first(village.ann)
+  village
+}
+
+// Bo has proposed as above, and Cy has proposed the library on Saturday at 11:00.
 pub fn with_two_proposals() -> Village {
   village = with_a_proposal()
   propose_for(village.cy, village.kite, in_march(village.library, 6, "11:00"))
   village
 }
 
-// The same again, once Ann has confirmed Bo's.
-pub fn with_a_confirmed_handover() -> Village {
+// The same, once Ann has confirmed Bo's.
+pub fn with_bo_confirmed_and_cy_on_hold() -> Village {
   village = with_two_proposals()
   confirm_first(village.ann)
   village

@@ -3,7 +3,7 @@ import server/scenarios { kill, start, wait }
 import ./account { joined, signed_in }
 import ./helpers {
   Village, agree_on, call_off_first, edit_item, in_march, post_item, set_up_village,
-  with_a_confirmed_handover,
+  with_bo_confirmed_and_cy_on_hold,
 }
 import ./main { play }
 
@@ -53,7 +53,7 @@ test "a member can offer 50 items at once" {
 
 test "an item whose handover is called off goes back on offer past the 50, and counts" {
   play(() => {
-    Village { ann, bo, .. } = with_a_confirmed_handover()
+    Village { ann, bo, .. } = with_bo_confirmed_and_cy_on_hold()
     mugs = List.filled_by(50, _ => post_item(ann, "Mug"))
     call_off_first(bo)
     expect ann.send(Server.items.mine()).count(item => item.availability is :on_offer) == 51

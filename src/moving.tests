@@ -7,7 +7,7 @@ import ./chat
 import ./helpers {
   Village, accept_first, add_habit, agree_on, call_off_first, confirm_first, edit_item, first_entry,
   first_move, first_plan, in_march, march, propose_for, standings, suggest_time,
-  with_a_confirmed_handover, with_two_proposals,
+  with_bo_confirmed_and_cy_on_hold, with_two_proposals,
 }
 import ./items
 import ./main { play }
@@ -44,7 +44,7 @@ fn expect_cannot_suggest(member: TestClient, id: Str, gate: Str) {
 
 test "both are offered their overlaps for a confirmed handover, without its own time" {
   play(() => {
-    Village { ann, bo, gate, library, .. } = with_a_confirmed_handover()
+    Village { ann, bo, gate, library, .. } = with_bo_confirmed_and_cy_on_hold()
     (member, id) = (if each(true, false) { ann } else { bo }, copy first_plan(bo).value.id)
     expect offered(member, id) == at_the_gate(gate, [2, 4, 9, 11])
     expect member.send(Server.moving.overlaps(id))[0].slots
@@ -61,7 +61,7 @@ test "both are offered their overlaps for a confirmed handover, without its own 
 
 test "a handover that's overdue, or no longer in a week, still has overlaps" {
   play(() => {
-    Village { ann, bo, gate, .. } = with_a_confirmed_handover()
+    Village { ann, bo, gate, .. } = with_bo_confirmed_and_cy_on_hold()
     if each(true, false) {
       wait(24h)
     } else {
@@ -109,7 +109,7 @@ test "a seller can't see overlaps or suggest, if more than its time is in a prop
 
 test "nobody can see overlaps or suggest, once a handover is over, taken down, or one has left" {
   play(() => {
-    Village { admin, ann, bo, gate, kite, .. } = with_a_confirmed_handover()
+    Village { admin, ann, bo, gate, kite, .. } = with_bo_confirmed_and_cy_on_hold()
     (member, other) = if each(true, false) { (copy ann, "Bo") } else { (copy bo, "Ann") }
     plan = first_plan(bo)
     match each("called off", "handed over", "taken down", "left") {
@@ -127,7 +127,7 @@ test "nobody can see overlaps or suggest, once a handover is over, taken down, o
 
 test "a suggestion has to be another time that could be proposed, or nothing is saved or mailed" {
   play(() => {
-    Village { bo, gate, .. } = with_a_confirmed_handover()
+    Village { bo, gate, .. } = with_bo_confirmed_and_cy_on_hold()
     wait(1m)
     (since, rows) = (checkpoint(), stored_rows("handovers"))
     for (day, start, why) in [
@@ -149,7 +149,7 @@ test "a suggestion has to be another time that could be proposed, or nothing is 
 
 test "anyone else is refused as if there were no such handover" {
   play(() => {
-    Village { admin, bo, cy, gate, .. } = with_a_confirmed_handover()
+    Village { admin, bo, cy, gate, .. } = with_bo_confirmed_and_cy_on_hold()
     suggest_time(bo, in_march(gate, 2, "08:40"))
     (stranger, move) = (if each(true, false) { cy } else { admin }, copy first_move(bo).value)
     for id in [copy move.plan.id, "no such id"] {
@@ -194,7 +194,7 @@ test "only the other person turns a suggestion down, or its author takes it back
 
 test "a reply to an earlier suggestion is refused, even if the new one is for the same time" {
   play(() => {
-    Village { ann, bo, gate, .. } = with_a_confirmed_handover()
+    Village { ann, bo, gate, .. } = with_bo_confirmed_and_cy_on_hold()
     suggest_time(bo, in_march(gate, 4, "08:30"))
     earlier = first_move(ann)
     suggest_time(bo, in_march(gate, each(4, 9), "08:30"))
@@ -261,7 +261,7 @@ fn expect_upcoming(members: [TestClient], meeting: Meeting) {
 
 test "an overdue handover is upcoming again once it's moved, and the buyer waits for the new time" {
   play(() => {
-    Village { ann, bo, gate, .. } = with_a_confirmed_handover()
+    Village { ann, bo, gate, .. } = with_bo_confirmed_and_cy_on_hold()
     wait(24h)
     suggest_time(bo, in_march(gate, 4, "08:30"))
     expect standings(bo) == [:overdue] and first_entry(bo).may_complete
@@ -278,7 +278,7 @@ test "an overdue handover is upcoming again once it's moved, and the buyer waits
 
 test "a suggestion is gone once its handover is handed over or called off" {
   play(() => {
-    Village { ann, bo, gate, .. } = with_a_confirmed_handover()
+    Village { ann, bo, gate, .. } = with_bo_confirmed_and_cy_on_hold()
     wait(24h)
     suggest_time(bo, in_march(gate, 4, "08:30"))
     (plan, move) = (first_plan(ann), first_move(ann))
@@ -291,7 +291,7 @@ test "a suggestion is gone once its handover is handed over or called off" {
 
 test "a suggestion that can't be accepted says why, can be ended, and otherwise comes back" {
   play(() => {
-    Village { admin, ann, bo, gate, kite, .. } = with_a_confirmed_handover()
+    Village { admin, ann, bo, gate, kite, .. } = with_bo_confirmed_and_cy_on_hold()
     (author, other, name, why) = if each(true, false) {
       (ann, bo, "Ann", "The seller is no longer a member.")
     } else {
@@ -345,7 +345,7 @@ test "accepting confirms a proposal at its own price, but only while its item is
 
 test "a step from a screen that was drawn before a move is refused, even after a move back" {
   play(() => {
-    Village { ann, bo, gate, .. } = with_a_confirmed_handover()
+    Village { ann, bo, gate, .. } = with_bo_confirmed_and_cy_on_hold()
     earlier = first_plan(bo)
     for day in [4, 2] {
       suggest_time(bo, in_march(gate, day, "08:30"))

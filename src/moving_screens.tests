@@ -6,7 +6,7 @@ import ./agenda { tickets }
 import ./chat
 import ./helpers {
   Village, accept_first, first_entry, first_move, first_plan, in_march, march, standings,
-  suggest_time, with_a_confirmed_handover, with_a_proposal, with_two_proposals,
+  suggest_time, with_bo_confirmed_and_cy_on_hold, with_a_proposal, with_two_proposals,
 }
 import ./items
 import ./main { play }
@@ -25,7 +25,7 @@ const thursday = "Thursday, Mar 4 8:30–8:40 AM at Gate"
 
 test "Ann suggests Thursday, it's upcoming on Tuesday until Bo accepts, and Cy stays on hold" {
   play(() => {
-    village = with_a_confirmed_handover()
+    village = with_bo_confirmed_and_cy_on_hold()
     village.bo.send(Server.chat.send(first_plan(village.bo).value.id, "Does it fly?"))
     (ann, bo) = (village.ann.open_tab("/handovers"), village.bo.open_tab("/handovers"))
     wait(1m)
@@ -67,7 +67,7 @@ test "Ann suggests Thursday, it's upcoming on Tuesday until Bo accepts, and Cy s
 
 test "an acceptance of a suggestion that has been replaced is refused, and Tuesday stands" {
   play(() => {
-    village = with_a_confirmed_handover()
+    village = with_bo_confirmed_and_cy_on_hold()
     suggest_time(village.bo, in_march(village.gate, 4, "08:30"))
     ann = village.ann.open_tab("/handovers")
 
@@ -95,7 +95,7 @@ test "an acceptance of a suggestion that has been replaced is refused, and Tuesd
 
 test "a suggestion waits while Ann is away, and keeps its price through a change and a restart" {
   play(() => {
-    Village { admin, ann, bo, gate, .. } = with_a_confirmed_handover()
+    Village { admin, ann, bo, gate, .. } = with_bo_confirmed_and_cy_on_hold()
     suggest_time(bo, in_march(gate, 4, "08:30"))
     ann.send(Server.week.add_absence(march(4), march(4)))
     for member in [copy ann, copy bo] {
@@ -139,7 +139,7 @@ test "a proposal doesn't count for its seller while her suggestion for it can be
 
 test "an overdue handover counts once for each person, whoever has suggested a time" {
   play(() => {
-    Village { ann, bo, gate, .. } = with_a_confirmed_handover()
+    Village { ann, bo, gate, .. } = with_bo_confirmed_and_cy_on_hold()
     wait(24h)
     suggest_time(bo, in_march(gate, 4, "08:30"))
     expect number(ann) == "1" and number(bo) == "1"
@@ -172,7 +172,7 @@ test "a lapsed proposal hasn't ended while its suggestion can be accepted" {
 
 test "either person picks another time from their overlaps, as a buyer does" {
   play(() => {
-    Village { ann, bo, gate, kite, .. } = with_a_confirmed_handover()
+    Village { ann, bo, gate, kite, .. } = with_bo_confirmed_and_cy_on_hold()
     (member, other) = if each(true, false) { (ann, bo) } else { (bo, ann) }
     tab = member.open_tab(each("/handovers", "/items/{kite}"))
     tab.click("Suggest another time")
@@ -217,7 +217,7 @@ test "a seller is offered the button on a proposal, and a buyer picks another ti
 
 test "the dialog says when there's no other overlap, and can be left" {
   play(() => {
-    Village { ann, bo, .. } = with_a_confirmed_handover()
+    Village { ann, bo, .. } = with_bo_confirmed_and_cy_on_hold()
     bo.send(Server.week.add_absence(march(1), march(14)))
     tab = ann.open_tab("/handovers")
     tab.click("Suggest another time")
@@ -241,7 +241,7 @@ fn calendar_lines(tab: BrowserTab) -> List<Text> {
 
 test "after each move, the calendar file is a later version of the same event" {
   play(() => {
-    Village { ann, bo, gate, .. } = with_a_confirmed_handover()
+    Village { ann, bo, gate, .. } = with_bo_confirmed_and_cy_on_hold()
     (tab, identity) = (bo.open_tab("/handovers"), "UID:{first_plan(bo).value.id}")
     suggest_time(ann, in_march(gate, 4, "08:30"))
     expect calendar_lines(tab) == [identity, "SEQUENCE:1", "DTSTART:20270302T083000Z"]
@@ -262,7 +262,7 @@ test "My week says that a seller can see which of a buyer's times match theirs" 
 
 test "a warning goes by the present time until a move is accepted" {
   play(() => {
-    Village { ann, bo, gate, .. } = with_a_confirmed_handover()
+    Village { ann, bo, gate, .. } = with_bo_confirmed_and_cy_on_hold()
     ann.send(Server.week.add_absence(march(2), march(2)))
     suggest_time(ann, in_march(gate, 4, "08:30"))
     expect bo.open_tab("/handovers").texts(css(".alert"))

@@ -1,13 +1,13 @@
 // How the screens are laid out on a phone. These tests run in Chromium.
 import calls { Seen }
-import test_tabs { BrowserTab, css, in_row }
+import test_tabs { BrowserTab, css }
 import server/scenarios { wait }
 import ./account { signed_in }
 import ./agenda
 import ./arranging
 import ./helpers {
-  Village, add_habit, add_spot, agree_on, first_plan, in_march, post_item, propose_for, standings,
-  suggest_time, with_a_confirmed_handover, with_a_question,
+  Village, add_habit, add_spot, agree_on, in_march, post_item, propose_for, standings, suggest_time,
+  with_bo_confirmed_and_cy_on_hold, with_a_question,
 }
 import ./main { play }
 import ./naming { rename }
@@ -81,7 +81,7 @@ test "the hours are apart and within the chart at every width, however long the 
 test "the present time and the suggested one are apart and on the screen, however long the names" {
   set_time_limit(2m)
   play(() => {
-    Village { admin, ann, bo, .. } = with_a_confirmed_handover()
+    Village { admin, ann, bo, .. } = with_bo_confirmed_and_cy_on_hold()
     spot_id = add_spot(admin, "W".repeat(40))
     for member in [copy ann, copy bo] { add_habit(member, spot_id, [3], "11:55", "13:00") }
     rename(ann, "W".repeat(100))

@@ -7,7 +7,7 @@ import ../share/schedule { Absence, Visit }
 import ./helpers {
   Village, accept_first, add_habit, agree_on, call_off_first, confirm_first, first_entry,
   first_move, first_plan, habit, in_march, march, set_up_village, standings, suggest_time,
-  undo_first, with_a_confirmed_handover, with_a_proposal,
+  undo_first, with_bo_confirmed_and_cy_on_hold, with_a_proposal,
 }
 import ./spots
 import ./main { play }
@@ -50,7 +50,7 @@ test "Bo's Thursday at 8:40 is still what he proposes after Ann stays longer" {
 
 test "and it's still what he suggests" {
   play(() => {
-    Village { ann, bo, gate, .. } = with_a_confirmed_handover()
+    Village { ann, bo, gate, .. } = with_bo_confirmed_and_cy_on_hold()
     tab = bo.open_tab("/handovers")
     tab.click("Suggest another time")
     pick_thursday_at_8_40(tab)
@@ -145,7 +145,7 @@ test "a pick outlasts a handover that's confirmed and then called off" {
 
 test "a picked time can't be suggested once the handover has moved to it, or has ended" {
   play(() => {
-    Village { ann, bo, gate, .. } = with_a_confirmed_handover()
+    Village { ann, bo, gate, .. } = with_bo_confirmed_and_cy_on_hold()
     suggest_time(bo, in_march(gate, 4, "08:40"))
     tab = bo.open_tab("/handovers")
     tab.click("Suggest another time")
@@ -158,7 +158,7 @@ test "a picked time can't be suggested once the handover has moved to it, or has
 
 test "the dialog goes if nothing was picked and nothing can be suggested, and doesn't come back" {
   play(() => {
-    Village { ann, bo, .. } = with_a_confirmed_handover()
+    Village { ann, bo, .. } = with_bo_confirmed_and_cy_on_hold()
     tab = bo.open_tab("/handovers")
     tab.click("Suggest another time")
     for is_undone in [false, true] {

@@ -8,8 +8,8 @@ import ./arranging { Plan }
 import ./helpers {
   Village, add_habit, agree_on, call_off_first, confirm_first, decline_first, edit_item,
   first_entry, first_move, first_plan, in_march, march, propose_for, seen_offer, set_up_village,
-  standings, suggest_time, undo_first, with_a_confirmed_handover, with_a_proposal, with_a_question,
-  with_two_proposals,
+  standings, suggest_time, undo_first, with_bo_confirmed_and_cy_on_hold, with_a_proposal,
+  with_a_question, with_two_proposals,
 }
 import ./items
 import ./main { play }
@@ -206,7 +206,7 @@ test "an undo doesn't bring back what couldn't be proposed or confirmed" {
 
 test "of an undo and a change that race, exactly one goes through" {
   play(() => {
-    Village { ann, bo, cy, gate, kite, .. } = with_a_confirmed_handover()
+    Village { ann, bo, cy, gate, kite, .. } = with_bo_confirmed_and_cy_on_hold()
     call_off_first(ann)
     undoing = Server.arranging.undo(first_plan(ann))
     rivals = [

@@ -6,8 +6,8 @@ import ./agenda { tickets }
 import ./arranging
 import ./helpers {
   Village, call_off_first, confirm_first, decline_first, first_plan, in_march, post_item,
-  propose_for, set_up_village, standings, suggest_time, undo_first, with_a_confirmed_handover,
-  with_a_question,
+  propose_for, set_up_village, standings, suggest_time, undo_first,
+  with_bo_confirmed_and_cy_on_hold, with_a_question,
 }
 import ./main { play }
 
@@ -160,7 +160,7 @@ test "neither is shown Undo once it's marked as handed over" {
 
 test "the card says why there's no Undo while the item is promised to someone else" {
   play(() => {
-    Village { ann, bo, cy, .. } = with_a_confirmed_handover()
+    Village { ann, bo, cy, .. } = with_bo_confirmed_and_cy_on_hold()
     call_off_first(bo)
     tab = bo.open_tab("/handovers")
     ann.send(Server.arranging.confirm(first_plan(cy)))
@@ -177,7 +177,7 @@ test "the card says why there's no Undo while the item is promised to someone el
 
 test "a handover that didn't happen can't be brought back, and its item is on offer again" {
   play(() => {
-    village = with_a_confirmed_handover()
+    village = with_bo_confirmed_and_cy_on_hold()
     wait(24h)
     ann = village.ann.open_tab("/handovers")
     ann.click("It didn't happen")

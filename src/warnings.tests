@@ -5,8 +5,8 @@ import server/scenarios { TestClient, checkpoint, wait }
 import ../share/schedule { Absence, Visit }
 import ./agenda { tickets }
 import ./helpers {
-  Village, add_habit, call_off_first, confirm_first, habit, march, standings,
-  with_a_confirmed_handover, with_a_proposal,
+  Village, add_habit, call_off_first, habit, march, standings, with_bo_confirmed_and_cy_on_hold,
+  with_only_bo_confirmed,
 }
 import ./main { play }
 import ./people { id_of }
@@ -17,13 +17,6 @@ with scenarios, test_tabs
 
 const my_week = "This is no longer in your week. If you won't be there, move it or call it off."
 const their_week = "This is no longer in their week. Ask whether they'll still be there."
-
-// Ann and Bo are to meet tomorrow, from 8:30 to 8:40.
-fn with_a_handover() -> Village {
-  village = with_a_proposal()
-  confirm_first(village.ann)
-  village
-}
 
 fn warnings(member: TestClient) -> List<Text> {
   expect standings(member) == [:upcoming]
@@ -44,7 +37,7 @@ fn go_away(member: TestClient) { member.send(Server.week.add_absence(march(2), m
 
 test "both are warned while one is away, and nobody is mailed" {
   play(() => {
-    Village { ann, bo, .. } = with_a_handover()
+    Village { ann, bo, .. } = with_only_bo_confirmed()
     (leaver, other) = if each(true, false) { (ann, bo) } else { (bo, ann) }
     wait(1m)
     since = checkpoint()
@@ -65,7 +58,7 @@ test "both are warned while one is away, and nobody is mailed" {
 
 test "a visit that ends a minute too soon gives the same warning" {
   play(() => {
-    Village { ann, bo, gate, .. } = with_a_handover()
+    Village { ann, bo, gate, .. } = with_only_bo_confirmed()
     ann.send(Server.week.replace(tuesday(ann), habit(gate, [2], "08:15", "08:39")))
     expect warnings(bo) == [their_week] and is_warned_on_week(ann)
     ann.send(Server.week.replace(tuesday(ann), habit(gate, [2], "08:15", "08:40")))
@@ -75,7 +68,7 @@ test "a visit that ends a minute too soon gives the same warning" {
 
 test "the warning about their week comes last, and no other hides the one on My week" {
   play(() => {
-    Village { admin, ann, bo, gate, .. } = with_a_handover()
+    Village { admin, ann, bo, gate, .. } = with_only_bo_confirmed()
     bo.send(Server.week.remove(tuesday(bo)))
     expect warnings(ann) == [their_week]
 
@@ -90,7 +83,7 @@ test "the warning about their week comes last, and no other hides the one on My 
 
 test "My week says nothing of a handover that's no longer upcoming" {
   play(() => {
-    Village { ann, .. } = with_a_handover()
+    Village { ann, .. } = with_only_bo_confirmed()
     go_away(ann)
     if each(true, false) { wait(24h) } else { call_off_first(ann) }
     expect not is_warned_on_week(ann)
@@ -99,7 +92,7 @@ test "My week says nothing of a handover that's no longer upcoming" {
 
 test "once its buyer is disabled, a handover can be ended but not moved or brought back" {
   play(() => {
-    Village { admin, ann, .. } = with_a_confirmed_handover()
+    Village { admin, ann, .. } = with_bo_confirmed_and_cy_on_hold()
     wait(1m)
     since = checkpoint()
     admin.send(Server.people.set_disabled(id_of(admin, "Bo"), true))
@@ -120,7 +113,7 @@ test "once its buyer is disabled, a handover can be ended but not moved or broug
 
 test "a handover whose spot is closed has a warning and no mail, and can move to another spot" {
   play(() => {
-    Village { admin, ann, bo, gate, library, .. } = with_a_confirmed_handover()
+    Village { admin, ann, bo, gate, library, .. } = with_bo_confirmed_and_cy_on_hold()
     wait(1m)
     since = checkpoint()
     admin.send(Server.spots.set_open(gate, false))
