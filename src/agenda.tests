@@ -10,7 +10,6 @@ import ./items
 import ./main { play }
 import ./people { invited }
 import ./spots
-import ./town { change_settings }
 import ./week
 
 with scenarios
@@ -134,21 +133,6 @@ test "a confirmed handover stands when things change around it, with a warning" 
       entry = copy ann.send(Server.agenda.mine()).entries[0]
       expect entry.standing is :upcoming and (entry.notice else "").contains(words)
     }
-  })
-}
-
-test "a confirmed handover goes in a calendar at its real time" with test_tabs {
-  play(() => {
-    village = with_a_proposal()
-    change_settings(village.admin, town => town.zone = "America/New_York")
-    confirm_first(village.ann)
-    tab = village.bo.open_tab("/handovers")
-    tab.click("Add to calendar")
-    expect tab.downloads()[0]
-      .text()
-      .contains(
-        "DTSTART:20270302T133000Z\r\nDTEND:20270302T134000Z\r\nSUMMARY:Collect Kite from Ann\r\nLOCATION:Gate\r\n"
-      )
   })
 }
 

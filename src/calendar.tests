@@ -7,8 +7,8 @@ import ./moving
 import ./spots
 import ./account { signed_in }
 import ./helpers {
-  Village, agree_on, call_off_first, first_move, in_march, suggest_time, undo_first,
-  with_bo_confirmed_and_cy_on_hold,
+  Village, accept_first, agree_on, call_off_first, confirm_first, first_move, first_plan, in_march,
+  suggest_time, undo_first, with_a_proposal, with_bo_confirmed_and_cy_on_hold,
 }
 import ./main { play }
 import ./town { change_settings }
@@ -16,24 +16,55 @@ import ./upgrade { misnamed_board, play_upgraded }
 
 with scenarios, test_tabs
 
-data Event { id: Text, version: Int, start: Text, end: Text, place: Text }
+// `text` is all of the file but its DTSTAMP, which says when it was made.
+data Event { id: Text, version: Int, start: Text, text: Text }
 
 fn add_to_calendar(tab: BrowserTab) -> Event {
   tab.reload()
   tab.click("Add to calendar")
-  file = tab.downloads().last() else never
-  fields = Map.of(file.text().lines(), line => {
-    (name, value) = line.trim().cut(':')
-    (Text(name), Text(value else ""))
-  })
-
+  text = (tab.downloads().last() else never).text()
   Event {
-    id: fields.get("UID") else never,
-    version: (fields.get("SEQUENCE") else never).to_int() else never,
-    start: fields.get("DTSTART") else never,
-    end: fields.get("DTEND") else never,
-    place: fields.get("LOCATION") else never,
+    id: field(text, "UID"),
+    version: field(text, "SEQUENCE").to_int() else never,
+    start: field(text, "DTSTART"),
+    text: text.replace("DTSTAMP:{field(text, "DTSTAMP")}\r\n", ""),
   }
+}
+
+fn field(text: Str, name: Str) -> Text {
+  values = text.lines().filter_map(line => line.trim().strip_prefix("{name}:").map(it => Text(it)))
+  expect values.size == 1
+  values[0]
+}
+
+test "a confirmed handover goes in a calendar at its real time" {
+  play(() => {
+    Village { admin, ann, bo, .. } = with_a_proposal()
+    change_settings(admin, town => town.zone = "America/New_York")
+    confirm_first(ann)
+    file = add_to_calendar(bo.open_tab("/handovers"))
+    expect file.text.contains(
+      "DTSTART:20270302T133000Z\r\nDTEND:20270302T134000Z\r\nSUMMARY:Collect Kite from Ann\r\nLOCATION:Gate\r\n"
+    )
+  })
+}
+
+test "after each move, the calendar file is a later version of the same event" {
+  play(() => {
+    Village { ann, bo, gate, .. } = with_bo_confirmed_and_cy_on_hold()
+    (tab, id) = (bo.open_tab("/handovers"), copy first_plan(bo).value.id)
+    suggest_time(ann, in_march(gate, 4, "08:30"))
+    var files: List<Event> = [add_to_calendar(tab)]
+    accept_first(bo)
+    files.push(add_to_calendar(tab))
+    suggest_time(bo, in_march(gate, 2, "08:30"))
+    accept_first(ann)
+    files.push(add_to_calendar(tab))
+
+    expect files.all(file => file.id == id) and files.map(file => file.version) == [1, 2, 3]
+    expect files.map(file => copy file.start)
+      == ["20270302T083000Z", "20270304T083000Z", "20270302T083000Z"]
+  })
 }
 
 test "a handover that's agreed afresh, or whose zone changes, is a later version of its event" {
@@ -59,7 +90,7 @@ test "a handover that's agreed afresh, or whose zone changes, is a later version
   })
 }
 
-test "a spot's new name is a later version too, and a change that alters no event isn't" {
+test "renaming a spot makes a later version of its event, and changing the currency doesn't" {
   play(() => {
     Village { admin, bo, gate, .. } = with_bo_confirmed_and_cy_on_hold()
     tab = bo.open_tab("/handovers")
@@ -69,7 +100,10 @@ test "a spot's new name is a later version too, and a change that alters no even
 
     renaming = Edit.of(SpotDetails { name: "Gate" }, SpotDetails { name: "Station" })
     _ = admin.send(Server.spots.update(gate, renaming))
-    expect add_to_calendar(tab) == (Event { ..first, version: first.version + 1, place: "Station" })
+    expect add_to_calendar(tab).text
+      == first.text
+        .replace("SEQUENCE:{first.version}", "SEQUENCE:{first.version + 1}")
+        .replace("LOCATION:Gate", "LOCATION:Station")
   })
 }
 
@@ -77,40 +111,24 @@ test "a suggestion that's turned down, and calling off and undoing that, leave t
   play(() => {
     Village { ann, bo, gate, .. } = with_bo_confirmed_and_cy_on_hold()
     tab = ann.open_tab("/handovers")
-    tab.click("Add to calendar")
+    first = add_to_calendar(tab)
+    expect (first.version, first.start) == (1, "20270302T083000Z")
+    expect field(first.text, "SUMMARY") == "Bring Kite for Bo"
+
     suggest_time(bo, in_march(gate, 4, "08:30"))
     ann.send(Server.moving.turn_down(first_move(ann)))
     call_off_first(ann)
     undo_first(ann)
-    tab.reload()
-    tab.click("Add to calendar")
-
-    files = tab.downloads().map(file => {
-      file.text()
-        .lines()
-        .filter(line => not line.starts_with("DTSTAMP:"))
-        .map(line => Text(line.trim()))
-    })
-
-    expect files.size == 2 and files[1] == files[0]
-    for line in ["SUMMARY:Bring Kite for Bo", "SEQUENCE:1", "DTSTART:20270302T083000Z"] {
-      expect files[0].has(line)
-    }
+    expect add_to_calendar(tab) == first
   })
 }
 
 test "a file is a later version than one from an earlier release, which has since changed zone" {
   play_upgraded(misnamed_board, () => {
-    earlier = Event {
-      id: "0668a13e1031c00fbbda0f47790af502",
-      version: 1,
-      start: "20270302T083000Z",
-      end: "20270302T084000Z",
-      place: "Gate",
-    }
-
+    // The file that Bo got from that release had this id, version 1 and 20270302T083000Z.
+    earlier_id = "0668a13e1031c00fbbda0f47790af502"
     file = add_to_calendar(signed_in("bo").open_tab("/handovers"))
     expect file.start == "20270302T133000Z"
-    expect file.id == earlier.id and file.version > earlier.version
+    expect file.id == earlier_id and file.version > 1
   })
 }

@@ -229,30 +229,6 @@ test "the dialog says when there's no other overlap, and can be left" {
 
 // ## Elsewhere
 
-fn calendar_lines(tab: BrowserTab) -> List<Text> {
-  tab.reload()
-  tab.click("Add to calendar")
-  file = tab.downloads().last() else never
-  file.text()
-    .lines()
-    .filter(line => line.cut(':').0 is "UID" | "SEQUENCE" | "DTSTART")
-    .map(line => Text(line.trim()))
-}
-
-test "after each move, the calendar file is a later version of the same event" {
-  play(() => {
-    Village { ann, bo, gate, .. } = with_bo_confirmed_and_cy_on_hold()
-    (tab, identity) = (bo.open_tab("/handovers"), "UID:{first_plan(bo).value.id}")
-    suggest_time(ann, in_march(gate, 4, "08:30"))
-    expect calendar_lines(tab) == [identity, "SEQUENCE:1", "DTSTART:20270302T083000Z"]
-    accept_first(bo)
-    expect calendar_lines(tab) == [identity, "SEQUENCE:2", "DTSTART:20270304T083000Z"]
-    suggest_time(bo, in_march(gate, 2, "08:30"))
-    accept_first(ann)
-    expect calendar_lines(tab) == [identity, "SEQUENCE:3", "DTSTART:20270302T083000Z"]
-  })
-}
-
 test "My week says that a seller can see which of a buyer's times match theirs" {
   play(() => {
     tab = with_a_proposal().bo.open_tab("/week")
