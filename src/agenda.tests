@@ -1,10 +1,9 @@
-import calls { Seen }
 import test_tabs { BrowserTab, css }
 import server/scenarios { kill, start, wait }
 import ../share/item_details { ItemDetails }
 import ./helpers {
-  Village, add_habit, agree_on, confirm_first, decline_first, edit_item, first_plan, in_march,
-  march, post_item, propose_for, set_up_village, standings, with_a_proposal,
+  Village, add_habit, agree_on, confirm_first, decline_first, edit_item, in_march, march, post_item,
+  propose_for, set_up_village, standings, with_a_proposal,
 }
 import ./items
 import ./main { play }
@@ -103,36 +102,6 @@ test "after its time, both are asked whether a handover happened" with test_tabs
     bo.click("Yes, it's handed over")
     expect tickets(bo, "Ended").contains("Handed over")
     expect village.ann.send(Server.items.one(village.kite)).availability is :sold
-  })
-}
-
-test "a confirmed handover stands when things change around it, with a warning" {
-  play(() => {
-    (village, (di, di_id)) = (set_up_village(), invited("di"))
-    (ann, admin) = (village.ann, village.admin)
-    add_habit(di, village.gate, [2], "08:00", "09:00")
-    propose_for(di, village.kite, in_march(village.gate, 2, "08:30"))
-    confirm_first(ann)
-    changes = [
-      (
-        copy ann,
-        Server.week.remove(Seen.of(ann.send(Server.week.mine()).visits[0])),
-        "no longer in your week",
-      ),
-      (copy admin, Server.spots.set_open(village.gate, false), "closed this spot"),
-      (
-        copy admin,
-        Server.items.take_down(village.kite, Seen.of(first_plan(ann).value.details)),
-        "taken this item down",
-      ),
-      (copy admin, Server.people.set_disabled(di_id, true), "no longer a member"),
-    ]
-
-    for (person, change, words) in changes {
-      person.send(change)
-      entry = copy ann.send(Server.agenda.mine()).entries[0]
-      expect entry.standing is :upcoming and (entry.notice else "").contains(words)
-    }
   })
 }
 

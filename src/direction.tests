@@ -1,7 +1,6 @@
 // Names, titles and spots that are written from right to left, or that try to turn the text around.
 import calls { Edit }
 import test_tabs { BrowserTab, css, open_tab }
-import unicode
 import server/scenarios { checkpoint, wait }
 import ../share/item_details { ItemDetails }
 import ../share/spot_details { SpotDetails }
@@ -11,9 +10,9 @@ import ./items
 import ./spots
 import ./town { change_settings }
 import ./week { add_by_form }
-import ./account { joined, signed_in }
+import ./account { signed_in }
 import ./main { play }
-import ./naming { own_name, rename }
+import ./naming { rename }
 import ./upgrade { misnamed_board, play_upgraded }
 
 with scenarios, test_tabs
@@ -41,34 +40,6 @@ test "an Arabic or a Hebrew name is welcome, and the price comes after it" {
     rename(signed_in("ann"), name)
     tab = signed_in("bo").open_tab("/handovers")
     expect is_price_at_the_right(tab) and tab.texts(css(".deal")) == ["From {name} · $91"]
-  })
-}
-
-test "a new name is refused if it has a character that sets a direction" {
-  play(() => {
-    cy = joined("Cy")
-    for name in ["Cy\u{202e}", "\u{202e}oB"] {
-      expect rename(cy, name) fails e and e.message.contains("sets the direction of text")
-    }
-
-    expect own_name(cy) == "Cy"
-  })
-}
-
-test "that goes for each of the characters that Unicode says set one" {
-  ranges = unicode.property_ranges("Bidi_Control") else never
-  play(() => {
-    cy = joined("Cy")
-    var count = 0
-    for range in ranges.chunks(2) {
-      for code in range[0]..=range[1] {
-        count += 1
-        expect rename(cy, "C{Char.of(code) else never}y") fails e
-          and e.message.contains("sets the direction of text")
-      }
-    }
-
-    expect count == 12
   })
 }
 

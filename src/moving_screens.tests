@@ -5,8 +5,8 @@ import ../share/schedule { Absence }
 import ./agenda { tickets }
 import ./chat
 import ./helpers {
-  Village, accept_first, first_entry, first_move, first_plan, in_march, march, standings,
-  suggest_time, with_bo_confirmed_and_cy_on_hold, with_a_proposal, with_two_proposals,
+  Village, first_entry, first_move, first_plan, in_march, march, standings, suggest_time,
+  with_bo_confirmed_and_cy_on_hold, with_a_proposal, with_two_proposals,
 }
 import ./items
 import ./main { play }
@@ -224,26 +224,5 @@ test "the dialog says when there's no other overlap, and can be left" {
     expect tab.is_visible("You have no other overlap in the next two weeks")
     tab.click("Cancel")
     expect tab.count(css("dialog")) == 0
-  })
-}
-
-// ## Elsewhere
-
-test "My week says that a seller can see which of a buyer's times match theirs" {
-  play(() => {
-    tab = with_a_proposal().bo.open_tab("/week")
-    expect tab.has_text(css("hgroup"), "When you're buying, so can the seller")
-  })
-}
-
-test "a warning goes by the present time until a move is accepted" {
-  play(() => {
-    Village { ann, bo, gate, .. } = with_bo_confirmed_and_cy_on_hold()
-    ann.send(Server.week.add_absence(march(2), march(2)))
-    suggest_time(ann, in_march(gate, 4, "08:30"))
-    expect bo.open_tab("/handovers").texts(css(".alert"))
-      == ["This is no longer in their week. Ask whether they'll still be there."]
-    accept_first(bo)
-    expect first_entry(ann).notice is none and first_entry(bo).notice is none
   })
 }

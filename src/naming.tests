@@ -113,6 +113,34 @@ test "a character that draws nothing doesn't make a new name, to rename, invite 
   })
 }
 
+test "a new name is refused if it has a character that sets a direction" with scenarios {
+  play(() => {
+    cy = joined("Cy")
+    for name in ["Cy\u{202e}", "\u{202e}oB"] {
+      expect rename(cy, name) fails e and e.message.contains("sets the direction of text")
+    }
+
+    expect own_name(cy) == "Cy"
+  })
+}
+
+test "a new name is refused for each character that Unicode says sets a direction" with scenarios {
+  ranges = unicode.property_ranges("Bidi_Control") else never
+  play(() => {
+    cy = joined("Cy")
+    var count = 0
+    for range in ranges.chunks(2) {
+      for code in range[0]..=range[1] {
+        count += 1
+        expect rename(cy, "C{Char.of(code) else never}y") fails e
+          and e.message.contains("sets the direction of text")
+      }
+    }
+
+    expect count == 12
+  })
+}
+
 test "an initial makes a new name, and a Persian name can have U+200C in it" with scenarios {
   play(() => {
     (_, cy) = (joined("Bo"), joined("Cy"))

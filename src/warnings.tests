@@ -1,15 +1,17 @@
-// What each person is told when a week changes under a confirmed handover.
+// What each person is told when a week, or anything else, changes under a confirmed handover.
 import calls { Seen }
 import test_tabs { css }
 import server/scenarios { TestClient, checkpoint, wait }
 import ../share/schedule { Absence, Visit }
 import ./agenda { tickets }
 import ./helpers {
-  Village, add_habit, call_off_first, habit, march, standings, with_bo_confirmed_and_cy_on_hold,
-  with_only_bo_confirmed,
+  Village, accept_first, add_habit, call_off_first, confirm_first, first_entry, first_plan, habit,
+  in_march, march, propose_for, set_up_village, standings, suggest_time,
+  with_bo_confirmed_and_cy_on_hold, with_only_bo_confirmed,
 }
+import ./items
 import ./main { play }
-import ./people { id_of }
+import ./people { id_of, invited }
 import ./spots
 import ./week
 
@@ -87,6 +89,48 @@ test "My week says nothing of a handover that's no longer upcoming" {
     go_away(ann)
     if each(true, false) { wait(24h) } else { call_off_first(ann) }
     expect not is_warned_on_week(ann)
+  })
+}
+
+test "a confirmed handover stands when things change around it, with a warning" {
+  play(() => {
+    (village, (di, di_id)) = (set_up_village(), invited("di"))
+    (ann, admin) = (village.ann, village.admin)
+    add_habit(di, village.gate, [2], "08:00", "09:00")
+    propose_for(di, village.kite, in_march(village.gate, 2, "08:30"))
+    confirm_first(ann)
+    changes = [
+      (
+        copy ann,
+        Server.week.remove(Seen.of(ann.send(Server.week.mine()).visits[0])),
+        "no longer in your week",
+      ),
+      (copy admin, Server.spots.set_open(village.gate, false), "closed this spot"),
+      (
+        copy admin,
+        Server.items.take_down(village.kite, Seen.of(first_plan(ann).value.details)),
+        "taken this item down",
+      ),
+      (copy admin, Server.people.set_disabled(di_id, true), "no longer a member"),
+    ]
+
+    for (person, change, words) in changes {
+      person.send(change)
+      entry = copy ann.send(Server.agenda.mine()).entries[0]
+      expect entry.standing is :upcoming and (entry.notice else "").contains(words)
+    }
+  })
+}
+
+test "a warning goes by the present time until a move is accepted" {
+  play(() => {
+    Village { ann, bo, gate, .. } = with_bo_confirmed_and_cy_on_hold()
+    ann.send(Server.week.add_absence(march(2), march(2)))
+    suggest_time(ann, in_march(gate, 4, "08:30"))
+    expect bo.open_tab("/handovers").texts(css(".alert"))
+      == ["This is no longer in their week. Ask whether they'll still be there."]
+    accept_first(bo)
+    expect first_entry(ann).notice is none and first_entry(bo).notice is none
   })
 }
 

@@ -135,3 +135,10 @@ test "nothing is suggested or confirmed for a day when either person is away" wi
     expect standings(village.ann) == [:to_answer]
   })
 }
+
+test "My week says that a seller can see which of a buyer's times match theirs" with test_tabs {
+  play(() => {
+    tab = with_a_proposal().bo.open_tab("/week")
+    expect tab.has_text(css("hgroup"), "When you're buying, so can the seller")
+  })
+}
