@@ -112,7 +112,7 @@ test "a seller's days away show only as overlaps that are missing" with scenario
   }, except: adding_to_a_week)
 }
 
-test "a seller can't tell any more about a buyer's week" with scenarios {
+test "a seller can't tell anything about a buyer's week beyond their overlaps" with scenarios {
   set_time_limit(20m)
   two_worlds.run(play, worlds => {
     Village { admin, ann, bo, gate, .. } = with_a_proposal()

@@ -301,7 +301,7 @@ test "whatever changes, both see the price and the currency that the buyer last 
   })
 }
 
-test "once it's agreed, no screen shows either of the two another price" {
+test "once a handover is agreed, no screen shows its buyer or its seller another price" {
   play(() => {
     village = with_a_proposal()
     Village { admin, ann, bo, cy, kite, .. } = village

@@ -123,7 +123,7 @@ test "a suggestion that's turned down, and calling off and undoing that, leave t
   })
 }
 
-test "a file is a later version than one from an earlier release, which has since changed zone" {
+test "a calendar file is a later version than an earlier release's, whose zone then changed" {
   play_upgraded(misnamed_board, () => {
     // The file that Bo got from that release had this id, version 1 and 20270302T083000Z.
     earlier_id = "0668a13e1031c00fbbda0f47790af502"

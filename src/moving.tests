@@ -147,7 +147,7 @@ test "a suggestion has to be another time that could be proposed, or nothing is 
   })
 }
 
-test "anyone else is refused as if there were no such handover" {
+test "a stranger who tries to move a handover is refused as if there were none" {
   play(() => {
     Village { admin, bo, cy, gate, .. } = with_bo_confirmed_and_cy_on_hold()
     suggest_time(bo, in_march(gate, 2, "08:40"))

@@ -195,7 +195,7 @@ test "either person picks another time from their overlaps, as a buyer does" {
   })
 }
 
-test "a seller is offered the button on a proposal, and a buyer picks another time as before" {
+test "for a proposal, the seller has Suggest another time, and the buyer Pick another time" {
   play(() => {
     Village { ann, bo, kite, .. } = with_a_proposal()
     if each(true, false) { wait(48h) }
@@ -215,7 +215,7 @@ test "a seller is offered the button on a proposal, and a buyer picks another ti
   })
 }
 
-test "the dialog says when there's no other overlap, and can be left" {
+test "Suggest another time says when there's no other overlap, and can be left" {
   play(() => {
     Village { ann, bo, .. } = with_bo_confirmed_and_cy_on_hold()
     bo.send(Server.week.add_absence(march(1), march(14)))

@@ -48,7 +48,7 @@ test "Bo's Thursday at 8:40 is still what he proposes after Ann stays longer" {
   })
 }
 
-test "and it's still what he suggests" {
+test "Bo's Thursday at 8:40 is still what he suggests after Ann stays longer" {
   play(() => {
     Village { ann, bo, gate, .. } = with_bo_confirmed_and_cy_on_hold()
     tab = bo.open_tab("/handovers")
@@ -156,7 +156,7 @@ test "a picked time can't be suggested once the handover has moved to it, or has
   })
 }
 
-test "the dialog goes if nothing was picked and nothing can be suggested, and doesn't come back" {
+test "Suggest another time closes for good if nothing was picked and nothing can be suggested" {
   play(() => {
     Village { ann, bo, .. } = with_bo_confirmed_and_cy_on_hold()
     tab = bo.open_tab("/handovers")

@@ -142,7 +142,7 @@ test "Ann's fourth decline works and has no Undo, but Bo still has his" {
   })
 }
 
-test "neither is shown Undo once it's marked as handed over" {
+test "neither person is shown Undo once an item is marked as handed over" {
   play(() => {
     Village { ann, bo, kite, .. } = with_a_question()
     confirm_first(ann)
@@ -193,7 +193,7 @@ test "a handover that didn't happen can't be brought back, and its item is on of
   })
 }
 
-test "all that can be undone are at the top, the latest first, and then go under Ended" {
+test "handovers that can be undone are at the top, the latest first, and then go under Ended" {
   play(() => {
     Village { ann, bo, gate, .. } = set_up_village()
     for number in 1..=7 {

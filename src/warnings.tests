@@ -58,7 +58,7 @@ test "both are warned while one is away, and nobody is mailed" {
   })
 }
 
-test "a visit that ends a minute too soon gives the same warning" {
+test "both are warned when a visit ends a minute before their handover does" {
   play(() => {
     Village { ann, bo, gate, .. } = with_only_bo_confirmed()
     ann.send(Server.week.replace(tuesday(ann), habit(gate, [2], "08:15", "08:39")))
