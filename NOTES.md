@@ -45,47 +45,44 @@ What I see:
 20. Of two calendar files that up-to-date screens give for one handover at different times, the later file has the higher version.
 
 ## Other rules
-- All times are on the board's own clock, in the zone that an organizer chooses. An hour that the clocks skip doesn't count toward the ten minutes. An overlap that has ten minutes outside that hour is shown whole, but no handover is suggested that starts in that hour, and a proposal without ten real minutes is refused. An hour that they repeat is offered only the first time.
-- After a change of zone, times keep their numbers, since 8:30 at the gate is still 8:30.
+Times and the board:
+- All times are on the board's own clock. An hour that the clocks repeat is offered only the first time, and one that they skip doesn't count toward the ten minutes. An overlap with ten minutes outside a skipped hour is shown whole, but no time that starts in that hour is offered.
 - Overlaps are looked for over 14 days, counting today. One that's under way is offered while ten minutes of it are left.
 - Items that tie are listed newest first, those with no overlap come last, and my own aren't on my board.
 - A search has up to 100 characters, and finds the items that have all of its words, whatever their case and accents.
 - A visit can't run past midnight, or overlap a visit to another spot. Visits to one spot that touch are joined.
-- The page proposes ten minutes. The server accepts any longer part of an overlap too.
-- A picked time stays picked while it can be proposed or suggested, even if the menu wouldn't otherwise offer it. Going to the menu or pressing the button picks the time that it shows. Someone who picked only an overlap keeps that day and spot while ten minutes of it remain. A pick lasts until they leave or reload the screen, or close the dialog.
-- Once a pick isn't possible, the page says so without saying why, and sends nothing until they pick again, even if it becomes possible again.
-- A buyer has one proposal for each item, and a new one replaces it. It keeps the title, price and currency that they saw, whatever changes later, and is refused if their screen showed earlier ones. A handover that was saved before handovers had currencies keeps the one that its board had at the upgrade.
-- An item's asking price keeps its number and follows the board's currency. Once it's promised or handed over, its page and its card show the buyer and the seller the title, category, description and price that were proposed instead. If it has been edited since, its page also shows those two the edited listing, set apart. Everyone else sees only the listing.
-- A handover's cards say that its item was edited, beside any other notice, until it's declined, taken back, called off or handed over. A change of the board's currency isn't an edit.
-- The photo isn't part of the deal, since the buyer sees the item before paying.
-- A proposal lapses when its time comes. While the item is promised to someone else or withdrawn, the spot is closed, or a week no longer fits, it can't be confirmed, and it comes back if that changes in time. No mail is sent for any of these, and it can still be taken back or declined.
-- Either person can suggest another time or spot for a confirmed handover, even an overdue one. The seller can for a proposal whose item is on offer, even a lapsed one. Nobody can suggest or accept once either person is disabled or the item is taken down.
-- A handover stands as it was while its one suggestion waits. A new suggestion from either person replaces that one, and it ends when the handover is confirmed, declined, called off, handed over or proposed afresh.
-- Accepting a suggestion confirms a proposal, at the proposal's title and price even if the item has been edited since. One that can't be accepted says why and comes back as a proposal does, and it can always be turned down or taken back.
-- The handover's own ten minutes aren't offered again. An upcoming handover stays under Upcoming while its suggestion is under Needs your answer.
-- An answer to a suggestion is refused if the screen showed an earlier suggestion or handover, even one for the same time. Any other step is refused only if the handover itself has changed, so a new suggestion never stops me from calling off.
-- The number beside Handovers counts each handover once: if it's overdue, if it has a suggestion that I can accept, or if it's a proposal that I can confirm. A proposal doesn't count while a suggestion of mine for it can be accepted, and is then listed under Waiting.
-- Whoever declined a proposal, took theirs back or called off a handover can undo that, until the buyer proposes afresh. There's no Undo for marking as handed over, for a step with a suggestion, or for a handover that ended under a release without Undo.
-- An undo brings back the same title, price, currency, spot, time and messages, even if the item has been edited since, but no suggestion. It uses up no proposal or suggestion. The other person is mailed its time and spot, and whether it's a proposal or confirmed.
-- An item isn't held during those ten minutes. An undo is refused while the item is promised to someone else or no longer on offer, the buyer is disabled, the time has begun, the spot is closed, or a week no longer fits. The card then says why in place of Undo, which returns if that changes in time.
-- For those ten minutes, the card is at the top of Handovers, under Just ended, with the latest first. It's only there for the person who ended it, and only if they have an undo left.
-- An undo counts as a change to the handover, so a step from a screen that showed it before that undo is refused.
-- A calendar file keeps its event's identity, and its version goes up with each new proposal, move, change of the board's zone and renaming of a spot. It's higher than in any file from an earlier release.
-- The other person is mailed both times and spots when a time is suggested, accepted, turned down or taken back.
-- A mail that's held up until its handover has changed again is still sent, but says so first, and its subject is "An earlier step in your handover". An undo or any step with a suggestion counts as a change, but a mail about a message is only overtaken by a new proposal or a move.
-- A seller gets at most 50 mails a day from one buyer about proposals that they haven't confirmed. The rest only show on the page, and a restart begins the count again. An answer to the seller's own suggestion isn't counted, and is always mailed.
-- Someone may have several handovers at the same time.
-- Either person can call a handover off until it's marked as handed over, which is final. The seller can mark it at any time once it's confirmed, and the buyer once it has begun. Until then the item stays promised.
-- A confirmed handover stands when a week changes, and no mail is sent. While it's upcoming, it shows the first of these that's true: the other person has left, the item is taken down, the spot is closed, it's no longer in my week, it's no longer in theirs. My week says when one no longer fits my own week, whichever of those it shows.
+- The page proposes ten minutes, and the server accepts any longer part of an overlap too. Someone may have several handovers at the same time.
+- A pick stays while it can be proposed or suggested, even if the menu wouldn't otherwise offer it, until I leave or reload the screen or close the dialog. Going to the menu or pressing the button picks the time that it shows, and picking only an overlap keeps that day and spot while ten minutes of it remain. Once a pick isn't possible, the page says so without saying why, and sends nothing until I pick again, even if it becomes possible again.
+
+Items:
+- An item's asking price keeps its number and follows the board's currency, which doesn't count as an edit. A handover that was saved without a currency has the one that its board had at the upgrade.
+- Once an item is promised or handed over, its page and its card show the buyer and the seller the title, category, description and price that were proposed, and its page sets any later edit apart. Everyone else sees only the listing. The photo isn't part of the deal.
+- A proposed or confirmed handover's cards say that its item was edited, beside any other notice.
 - Any member with an item's link can see that it's promised or handed over, but not to whom.
 - An item that's withdrawn or taken down is hidden from all but its seller, and only a withdrawn one can be put back. A disabled member's items leave the board.
-- A spot can be closed but not deleted, and no two have the same name.
-- A board that has no accounts is invitation-only, and stays so until an organizer opens it. One that had members under an earlier release keeps its setting.
-- An organizer who is alone on the board is pointed to inviting people. Someone who is invited counts as company, and someone who is disabled doesn't.
-- Nothing limits a week's hours or how often it changes.
-- Names are the same if they differ only in case, accents, spaces or invisible characters. Those are the control, format and default-ignorable characters, U+FFFC and U+2800. I can respell my own, even if I already share it with someone. A withdrawn invitation frees its name.
-- A member's new name is refused if it has an invisible character that sets a direction, or has nothing left once it's compared in that way. Members keep the names that they have, and one that's saved again unchanged isn't new.
+
+Handovers:
+- A buyer has one proposal for each item, and a new one replaces it.
+- A step is refused if my screen showed an earlier item, price or handover, and an undo counts as a change. A newer suggestion only stops an answer to an earlier one, even for the same time, so it never stops me from calling off.
+- A proposal can't be confirmed, a suggestion accepted or an ending undone while the item is promised to someone else or gone, either person is disabled, the time has begun, the spot is closed, or a week no longer fits. The card says why, and the step comes back if that changes in time. No mail is sent for that, and a proposal or a suggestion can still be ended.
+- Either person can call a handover off until it's marked as handed over, and the item stays promised until then. The seller can mark it at any time once it's confirmed.
+- A confirmed handover stands when a week changes, and no mail is sent. While it's upcoming, it shows the first of these that's true: the other person has left, the item is taken down, the spot is closed, it's no longer in my week, it's no longer in theirs. My week says when one no longer fits my own week, whichever of those it shows.
+- **Suggestions.** Either person can suggest a different time or spot for a confirmed handover, even an overdue one, and the seller can for a proposal whose item is on offer, even a lapsed one. Nobody can once either person is disabled or the item is taken down. The handover stands while its one suggestion waits, so an upcoming one is under both Upcoming and Needs your answer. A new suggestion from either person replaces that one, and it ends when the handover is confirmed, ended or proposed afresh. Accepting one confirms a proposal.
+- **Undo.** Whoever declined a proposal, took theirs back or called off a handover can undo that, unless the buyer has proposed afresh or it ended under a release without Undo. No other step can be undone. While they have the time and an undo left, their card has Undo on the item's page and at the top of Handovers, under Just ended with the latest first. The item isn't held meanwhile. The handover comes back with its terms and messages, even if the item has been edited, but with no suggestion, and that uses up no proposal or suggestion.
+- The number beside Handovers counts each handover once: if it's overdue, if it has a suggestion that I can accept, or if it's a proposal that I can confirm. A proposal doesn't count while a suggestion of mine for it can be accepted, and is then listed under Waiting.
+- A calendar file keeps its event's identity, and its version goes up with each new proposal, move, change of the board's zone and renaming of a spot. It's higher than in any file from an earlier release.
+
+Mail:
+- A mail about a suggestion gives both times and spots. One about an undo gives the time and spot, and says whether the handover is a proposal or confirmed.
+- A mail that's held up until its handover has had another step is still sent, but says so first, and its subject is "An earlier step in your handover". A message isn't a step, and a mail about one is only overtaken by a new proposal or a move.
+- A seller gets at most 50 mails a day from one buyer about proposals that they haven't confirmed. The rest only show on the page, and a restart begins the count again. An answer to the seller's own suggestion isn't counted, and is always mailed.
+
+People and spots:
+- **Names** are the same if they differ only in case, accents, spaces or invisible characters, which are the control, format and default-ignorable ones, U+FFFC and U+2800. A new name is refused if it has nothing else, or has a character that sets a direction, but one that's saved again unchanged isn't new. I can respell my own, even if I share it, and a withdrawn invitation frees its name. Someone who is joining learns that a name is taken only after giving a valid code, which they can use again. An admin who is added by ADMIN_EMAIL gets the first free name of "Admin", "Admin 2" and so on.
 - No name, title or spot changes the order of the text around it, on a screen, in a mail or in a calendar file's title. Each reads in its own direction. Any characters in it that override or isolate a direction are saved but not shown, and a break between paragraphs is shown as a space.
-- Someone who is joining learns that a name is taken only after giving a valid code, which they can use again with another name.
-- An admin who is added by ADMIN_EMAIL gets the first free name of "Admin", "Admin 2" and so on.
-- Each member can have 70 visits, 20 times away, 50 items on offer and 200 MB of photos, and can post 100 items in any 24 hours. An item whose handover is called off goes back on offer even past the 50. For one item, a buyer can make 10 proposals, and each person can make 10 suggestions, undo 3 times and send 30 messages. A new proposal doesn't begin those counts again, and someone who has no suggestions left is shown no overlaps through that handover.
+- A spot can be closed but not deleted, and no two have the same name.
+- An organizer who is alone on the board is pointed to inviting people. Someone who is invited counts as company, and someone who is disabled doesn't.
+
+Counts:
+- Each member can have 70 visits, 20 times away, 50 items on offer and 200 MB of photos, and can post 100 items in any 24 hours. An item whose handover is called off goes back on offer even past the 50.
+- For one item, a buyer can make 10 proposals, and each person can make 10 suggestions, undo 3 times and send 30 messages. A new proposal doesn't begin those counts again, and someone who has no suggestions left is shown no overlaps through that handover.
