@@ -175,19 +175,14 @@ fn progress_after(letter: Letter, snapshot: Snapshot) -> Progress {
   Progress { counts, stage, has_suggestion: letter.event is :suggested }
 }
 
-fn stage_after(event: Event, by: Side, was_confirmed: Bool) -> Stage {
-  match event {
-    :proposed | :proposal_back => :proposed
-    :confirmed | :accepted | :handover_back => :confirmed
-    :declined => :declined
-    :called_off => :called_off(by)
-    :completed => :completed
-    :wrote | :suggested | :turned_down | :taken_back => if was_confirmed {
-      :confirmed
-    } else {
-      :proposed
-    }
-  }
+table stage_after(event: Event, by: Side, was_confirmed: Bool) -> Stage {
+  :proposed or :proposal_back               | _           | _     => :proposed
+  :confirmed or :accepted or :handover_back | _           | _     => :confirmed
+  :declined                                 | _           | _     => :declined
+  :called_off                               | _           | _     => :called_off(by)
+  :completed                                | _           | _     => :completed
+  :wrote or :suggested or :turned_down or :taken_back | _ | true  => :confirmed
+  :wrote or :suggested or :turned_down or :taken_back | _ | false => :proposed
 }
 
 fn summary(db: State, letter: Letter) -> Text {
