@@ -62,8 +62,8 @@ Items:
 - An item that's withdrawn or taken down is hidden from all but its seller, and only a withdrawn one can be put back. A disabled member's items leave the board.
 
 Handovers:
-- A buyer has one proposal for each item, and a new one replaces it.
-- A step is refused if my screen showed an earlier item, price or handover, and an undo counts as a change. A newer suggestion only stops an answer to an earlier one, even for the same time, so it never stops me from calling off.
+- A buyer has one proposal for each item, and a new one replaces it. It's refused if their screen showed an earlier listing or currency, and it lapses when its time comes.
+- Any other step is refused if the handover has changed since my screen showed it, and an undo counts as a change. A newer suggestion only stops an answer to an earlier one, even for the same time, so it never stops me from calling off.
 - A proposal can't be confirmed, a suggestion accepted or an ending undone while the item is promised to someone else or gone, either person is disabled, the time has begun, the spot is closed, or a week no longer fits. The card says why, and the step comes back if that changes in time. No mail is sent for that, and a proposal or a suggestion can still be ended.
 - Either person can call a handover off until it's marked as handed over, and the item stays promised until then. The seller can mark it at any time once it's confirmed.
 - A confirmed handover stands when a week changes, and no mail is sent. While it's upcoming, it shows the first of these that's true: the other person has left, the item is taken down, the spot is closed, it's no longer in my week, it's no longer in theirs. My week says when one no longer fits my own week, whichever of those it shows.
